@@ -1,0 +1,23 @@
+# Notes
+
+## Open questions about the spec
+- **What does "may" mean, in "might wait" and "may be read later"?** No pass can know which way a
+  branch goes, so both ways count, even after a test of a constant. Code that no path reaches doesn't
+  count, and nor does what follows a call of a function that has no path to a `return`. Each function
+  is judged once for all its callers and waits, so if it can return at all, its callers save what
+  they'd read afterward.
+- **What's a read?** Any use as an operand, even if the result is never used, or the callee ignores
+  the argument.
+- **Should a live constant be saved?** It could be worked out again, which would make a smaller
+  record. "Saved exactly when it may be read later" is the firmer rule, so it's saved.
+- **Must a record outlast a change to the scripts?** The spec asks only for small records, so one has
+  no version or checksum, and means something only to the bytecode that made it.
+
+## Rules that must always hold
+1. A caller carries on just after the wait. Nobody is charged twice or misses a prompt: the rewritten
+   script does the same actions, in the same order, with the same values, as the blocking one.
+2. A value is saved exactly when it may be read later before being overwritten.
+3. Every function that might wait is found, however long the chain of calls, and even if it's a cycle.
+4. A function that can never wait comes out byte for byte unchanged.
+5. A waiting caller is nothing but a small record, so callers can't disturb each other.
+6. Bad bytecode or a bad record never crashes the helpline, and if it's refused, no action was done.
