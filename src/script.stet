@@ -1,0 +1,121 @@
+// The instruction set, and the rules that make a script well formed.
+//
+// A function has up to 256 registers of its own, which hold 64-bit integers. Its arguments arrive
+// in the first ones, and the rest start at 0.
+
+pub type Register = u8
+
+// An instruction's place in its function, counted in instructions from 0.
+pub type Position = Size
+
+// A function's place in Script.functions, and an action's in Script.actions.
+pub type FunctionId = Size
+pub type ActionId = Size
+
+// The order is part of the binary format. `equal` and `less` give 1 or 0.
+pub type Operator = add | subtract | multiply | divide | remainder | equal | less
+
+// Where an instruction writes a register, that's the first one that it names.
+pub type Instruction =
+  | constant(Register, Int)
+  | move(Register, Register)
+  | compute(Operator, Register, Register, Register)
+  | jump(Position)
+  | jump_if(Register, Position)  // Jumps unless the register is 0.
+  | call(Register, FunctionId, List<Register>)
+  | act(Register, ActionId, List<Register>)  // Has the host do something, and keeps its answer.
+  | wait(Register)                           // Blocks until there's a keypress.
+  | finish(Register)                         // Returns the register's value.
+
+pub data Function { name: Text, parameter_count: u8, code: List<Instruction> }
+pub data Script { actions: List<Text>, functions: List<Function> }
+
+// The register that it overwrites, after it has read its operands.
+pub fn Instruction.destination(self) -> Register? {
+  match self {
+    :constant(to, _) | :move(to, _) | :compute(_, to, _, _) => to
+    :call(to, _, _) | :act(to, _, _) | :wait(to) => to
+    :jump(_) | :jump_if(_, _) | :finish(_) => none
+  }
+}
+
+pub inline fn Instruction.each_read(self, visit: fn(Register)) {
+  match self {
+    :move(_, from) | :jump_if(from, _) | :finish(from) => visit(from)
+    :compute(_, _, left, right) => {
+      visit(left)
+      visit(right)
+    }
+    :call(_, _, registers) | :act(_, _, registers) => for register in registers { visit(register) }
+    :constant(_, _) | :jump(_) | :wait(_) => {}
+  }
+}
+
+pub inline fn Instruction.each_target(self, visit: fn(Position)) {
+  match self {
+    :jump(target) | :jump_if(_, target) => visit(target)
+    :constant(_, _) | :move(_, _) | :compute(_, _, _, _) => {}
+    :call(_, _, _) | :act(_, _, _) | :wait(_) | :finish(_) => {}
+  }
+}
+
+// Whether the next instruction can run straight after this one.
+pub fn Instruction.falls_through(self) -> Bool { self is not :jump(_) | :finish(_) }
+
+// Names are limited to what a listing can spell.
+pub fn is_name(word: [u8]) -> Bool {
+  word.first() is some(first)
+    and not first.is_digit()
+    and word.all(byte => byte.is_letter() or byte.is_digit() or byte == '_')
+}
+
+pub table Flaw         | message: Str {
+  runs_off_end         | "it can run past the end of its code"
+  bad_target           | "it jumps outside the function"
+  unknown_function     | "it calls a function that doesn't exist"
+  unknown_action       | "it uses an action that isn't declared"
+  wrong_argument_count | "it passes the wrong number of arguments"
+  duplicate_function   | "an earlier function has the same name"
+}
+
+// Says why a script was refused, and where.
+pub data Invalid { function: Text, position: Position, flaw: Flaw }
+
+Invalid is Shown {
+  fn text(self) -> Text { "{@function}, instruction {@position}: {@flaw.message}" }
+}
+
+// Everything that analyzes or runs a script relies on this, so it covers unreachable code too.
+pub fn Script.validate(self) fails Invalid {
+  var names = Set<Str>()
+  for function in @functions {
+    if names.has(function.name) { fail function.invalid(0, :duplicate_function) }
+    names.add(function.name)
+
+    last = function.code.last() else fail function.invalid(0, :runs_off_end)
+    if last.falls_through() { fail function.invalid(function.code.size - 1, :runs_off_end) }
+
+    for position, instruction in function.code {
+      if @flaw_in(function, instruction) is some(flaw) { fail function.invalid(position, flaw) }
+    }
+  }
+}
+
+pub fn Function.invalid(self, position: Position, flaw: Flaw) -> Invalid {
+  Invalid { function: @name, position, flaw }
+}
+
+fn Script.flaw_in(self, function: Function, instruction: Instruction) -> Flaw? {
+  var leaves_function = false
+  instruction.each_target(target => if target >= function.code.size { leaves_function = true })
+  if leaves_function { return :bad_target }
+
+  match instruction {
+    :call(_, id, arguments) => {
+      callee = @functions.get(id) else return :unknown_function
+      if arguments.size != callee.parameter_count { :wrong_argument_count } else { none }
+    }
+    :act(_, id, _) if id >= @actions.size => :unknown_action
+    else => none
+  }
+}
