@@ -1,0 +1,144 @@
+// Turns a listing into a script. README.md describes the syntax.
+
+import ./script { Function, FunctionId, Instruction, Operator, Position, Register, Script, is_name }
+
+pub type Mistake =
+  | unknown_instruction
+  | outside_function
+  | bad_heading
+  | bad_name(Text)
+  | bad_register(Text)
+  | bad_number(Text)
+  | unknown_label(Text)
+  | unknown_function(Text)
+  | duplicate_name(Text)
+
+Mistake is Shown {
+  fn text(self) -> Text {
+    match self {
+      :unknown_instruction => "no instruction has this form"
+      :outside_function => "this comes before the first function"
+      :bad_heading => "expected `function`, a name and a number of parameters from 0 to 255"
+      :bad_name(word) => "{word} isn't a valid name"
+      :bad_register(word) => "{word} isn't a register from r0 to r255"
+      :bad_number(word) => "{word} isn't a number that fits here"
+      :unknown_label(word) => "this function has no label {word}"
+      :unknown_function(word) => "there's no function {word}"
+      :duplicate_name(word) => "{word} is already defined"
+    }
+  }
+}
+
+// Lines are numbered from 1.
+pub data BadLine { line: Int, mistake: Mistake }
+
+BadLine is Shown {
+  fn text(self) -> Text { "line {@line}: {@mistake}" }
+}
+
+type Line { number: Int, words: List<Str> }
+
+// A function whose instructions are still text, since they may name labels and functions below
+// them.
+type Outline {
+  name: Str,
+  parameter_count: u8,
+  labels: Map<Str, Position> = Map(),
+  lines: List<Line> = [],
+}
+
+// Actions are numbered in the order that they're first used.
+type Names { functions: Map<Str, FunctionId> = Map(), actions: Map<Text, Size> = Map() }
+
+pub fn assemble(listing: Str) -> Script {
+  var outlines = List<Outline>(), names = Names {}
+  for index, text in listing.lines() {
+    line = Line { number: index + 1, words: text.cut(';').0.words().list() }
+    add_line(edit outlines, edit names, line) catch mistake {
+      fail BadLine { line: index + 1, mistake }
+    }
+  }
+
+  var functions = List<Function>()
+  for outline in outlines {
+    var code = List<Instruction>()
+    for line in outline.lines {
+      instruction = outline.parse(line.words, edit names) catch mistake {
+        fail BadLine { line: line.number, mistake }
+      }
+
+      code.push(instruction)
+    }
+
+    functions.push(Function { name: outline.name, parameter_count: outline.parameter_count, code })
+  }
+
+  assembled = Script { actions: names.actions.keys(), functions }
+  assembled.validate()
+  assembled
+}
+
+fn add_line(edit outlines: List<Outline>, edit names: Names, take line: Line) {
+  first = line.words.first() else return
+  if first == "function" {
+    [_, name, count] = line.words else fail Mistake.bad_heading
+    parameter_count =
+      u8.of(count.to_int() else fail Mistake.bad_heading) else fail Mistake.bad_heading
+    define(edit names.functions, name, outlines.size)
+    outlines.push(Outline { name, parameter_count })
+    return
+  }
+
+  edit outline = outlines.last() else fail Mistake.outside_function
+  if line.words.size == 1 and first.strip_suffix(":") is some(label) {
+    define(edit outline.labels, label, outline.lines.size)
+  } else {
+    outline.lines.push(line)
+  }
+}
+
+fn define(edit known: Map<Str, Size>, name: Str, number: Size) {
+  from name
+
+  if not is_name(name) { fail Mistake.bad_name(name) }
+  if known.has(name) { fail Mistake.duplicate_name(name) }
+  known[name] = number
+}
+
+fn Outline.parse(self, words: [Str], edit names: Names) -> Instruction {
+  match words {
+    [to, "=", "constant", value] =>
+      :constant(register(to), value.to_int() else fail Mistake.bad_number(value))
+    [to, "=", "move", from] => :move(register(to), register(from))
+    [to, "=", "call", callee, ..] =>
+      :call(register(to), names.function(callee), registers(words[4..]))
+    [to, "=", "act", action, ..] => :act(register(to), names.action(action), registers(words[4..]))
+    [to, "=", "wait"] => :wait(register(to))
+    [to, "=", word, left, right] if Operator.from_name(word) is some(operator) =>
+      :compute(operator, register(to), register(left), register(right))
+    ["jump", label] => :jump(@target(label))
+    ["jump_if", condition, label] => :jump_if(register(condition), @target(label))
+    ["return", from] => :finish(register(from))
+    else => fail Mistake.unknown_instruction
+  }
+}
+
+fn Outline.target(self, label: Str) -> Position {
+  @labels.get(label) else fail Mistake.unknown_label(label)
+}
+
+fn Names.function(self, name: Str) -> FunctionId {
+  @functions.get(name) else fail Mistake.unknown_function(name)
+}
+
+fn Names.action(edit self, name: Str) -> Size {
+  if not is_name(name) { fail Mistake.bad_name(name) }
+  next = @actions.size
+  @actions.get_or_insert(name, next)
+}
+
+fn register(word: Str) -> Register { parse_register(word) else fail Mistake.bad_register(word) }
+
+fn parse_register(word: Str) -> Register? { u8.of(try (try word.strip_prefix("r")).to_u64()) }
+
+fn registers(words: [Str]) -> List<Register> { words.map(word => register(word)) }

@@ -1,0 +1,60 @@
+import ./listing { listing }
+import ./script { Invalid }
+
+const every_instruction = """
+  function main 0
+  at0:
+    r1 = constant -9223372036854775808
+    r2 = move r1
+    r3 = remainder r1 r255
+    jump_if r3 at5
+    jump at0
+  at5:
+    r4 = call helper r1 r2
+    r5 = act say r4
+    r5 = act beep
+    r6 = wait
+    return r6
+
+  function helper 2
+    r0 = act say r0 r1
+    return r0
+
+  """
+
+test "a listing of an assembled script is the text that it came from" {
+  assembled = assemble(every_instruction)
+  expect assembled.actions == ["say", "beep"]
+  expect assembled.functions[0].code[3..7]
+    == [:jump_if(3, 5), :jump(0), :call(4, 1, [1, 2]), :act(5, 0, [4])]
+  expect listing(assembled) == every_instruction
+}
+
+test "comments, blank lines and spacing are ignored" {
+  assembled = assemble("; Spins.\r\n\r\nfunction f 0 ; none\r\n top:\r\n\tjump   top;again")
+  expect assembled.functions == [Function { name: "f", parameter_count: 0, code: [:jump(0)] }]
+}
+
+fn mistake_in(text: Str) -> (Int, Mistake)? {
+  _ = assemble(text) catch BadLine(e) { return (e.line, e.mistake) }
+  none
+}
+
+test mistake_in {
+  "return r0"                                       => (1, :outside_function)
+  "function f"                                      => (1, :bad_heading)
+  "function f 256"                                  => (1, :bad_heading)
+  "function 9f 0"                                   => (1, :bad_name("9f"))
+  "function f 0\nreturn r0\nfunction f 0"           => (3, :duplicate_name("f"))
+  "function f 0\na:\na:"                            => (3, :duplicate_name("a"))
+  "function f 0\nr0 = power r0 r0"                  => (2, :unknown_instruction)
+  "function f 0\nreturn r256"                       => (2, :bad_register("r256"))
+  "function f 0\nr0 = constant 9223372036854775808" => (2, :bad_number("9223372036854775808"))
+  "function f 0\nr0 = act a-b"                      => (2, :bad_name("a-b"))
+  "function f 0\nr0 = call g"                       => (2, :unknown_function("g"))
+  "function f 0\na:\njump a\nfunction g 0\njump a"  => (5, :unknown_label("a"))
+}
+
+test "what's assembled is validated" {
+  expect assemble("function f 0\njump end\nend:") fails Invalid { flaw: :bad_target, .. }
+}

@@ -1,0 +1,41 @@
+// Prints a script in the syntax that the assembler reads.
+
+import ./script { Function, Instruction, Position, Register, Script }
+
+pub fn listing(source: Script) -> Text {
+  source.functions.map(function => function_listing(source, function)).join("\n")
+}
+
+fn function_listing(source: Script, function: Function) -> Text {
+  var is_target = List.filled(function.code.size, false)
+  for instruction in function.code {
+    instruction.each_target(target => { is_target[target] = true })
+  }
+
+  var text = "function {function.name} {function.parameter_count}\n"
+  for position, instruction in function.code {
+    if is_target[position] { text.add("{label(position)}:\n") }
+    text.add("  {spell(source, instruction)}\n")
+  }
+
+  text
+}
+
+fn spell(source: Script, instruction: Instruction) -> Text {
+  match instruction {
+    :constant(to, value) => "r{to} = constant {value}"
+    :move(to, from) => "r{to} = move r{from}"
+    :compute(operator, to, left, right) => "r{to} = {operator.name} r{left} r{right}"
+    :jump(target) => "jump {label(target)}"
+    :jump_if(condition, target) => "jump_if r{condition} {label(target)}"
+    :call(to, callee, arguments) =>
+      "r{to} = call {source.functions[callee].name}{spaced(arguments)}"
+    :act(to, action, arguments) => "r{to} = act {source.actions[action]}{spaced(arguments)}"
+    :wait(to) => "r{to} = wait"
+    :finish(from) => "return r{from}"
+  }
+}
+
+fn label(position: Position) -> Text { "at{position}" }
+
+fn spaced(registers: [Register]) -> Text { registers.map(register => " r{register}").join("") }
