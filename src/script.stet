@@ -59,6 +59,10 @@ pub inline fn Instruction.each_target(self, visit: fn(Position)) {
   }
 }
 
+pub fn Instruction.callee(self) -> FunctionId? {
+  if self is :call(_, id, _) { id } else { none }
+}
+
 // Whether the next instruction can run straight after this one.
 pub fn Instruction.falls_through(self) -> Bool { self is not :jump(_) | :finish(_) }
 
