@@ -119,6 +119,19 @@ fn Outline.parse(self, words: [Str], edit names: Names) -> Instruction {
     ["jump", label] => :jump(@target(label))
     ["jump_if", condition, label] => :jump_if(register(condition), @target(label))
     ["return", from] => :finish(register(from))
+    ["save", ..] => :save(registers(words[1..]))
+    ["pause", point] => :pause(parse_size(point) else fail Mistake.bad_number(point))
+    ["dispatch", ..] => :dispatch(words[1..].map(label => @target(label)))
+    ["restore", ..] => :restore(registers(words[1..]))
+    [to, "=", "receive"] => :receive(register(to))
+    [to, "=", "start", callee, .., "on_pause", label] => :start(
+      register(to),
+      names.function(callee),
+      registers(words[4..words.size - 2]),
+      @target(label),
+    )
+    [to, "=", "resume", callee, "on_pause", label] =>
+      :resume(register(to), names.function(callee), @target(label))
     else => fail Mistake.unknown_instruction
   }
 }
@@ -140,5 +153,7 @@ fn Names.action(edit self, name: Str) -> Size {
 fn register(word: Str) -> Register { parse_register(word) else fail Mistake.bad_register(word) }
 
 fn parse_register(word: Str) -> Register? { u8.of(try (try word.strip_prefix("r")).to_u64()) }
+
+fn parse_size(word: Str) -> Size? { Size.of(try word.to_int()) }
 
 fn registers(words: [Str]) -> List<Register> { words.map(word => register(word)) }

@@ -20,6 +20,17 @@ const every_instruction = """
     r0 = act say r0 r1
     return r0
 
+  function resumable 1
+    r0 = start resumable r3 on_pause at1
+  at1:
+    save r1 r2
+    pause 1
+  at3:
+    restore r1 r2
+    r0 = receive
+    r0 = resume resumable on_pause at1
+    dispatch at3 at1
+
   """
 
 test "a listing of an assembled script is the text that it came from" {
@@ -50,6 +61,7 @@ test mistake_in {
   "function f 0\nr0 = power r0 r0"                  => (2, :unknown_instruction)
   "function f 0\nreturn r256"                       => (2, :bad_register("r256"))
   "function f 0\nr0 = constant 9223372036854775808" => (2, :bad_number("9223372036854775808"))
+  "function f 0\npause -1"                          => (2, :bad_number("-1"))
   "function f 0\nr0 = act a-b"                      => (2, :bad_name("a-b"))
   "function f 0\nr0 = call g"                       => (2, :unknown_function("g"))
   "function f 0\na:\njump a\nfunction g 0\njump a"  => (5, :unknown_label("a"))

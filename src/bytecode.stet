@@ -1,5 +1,6 @@
 // The binary format. Counts, ids and positions are LEB128 varints, a constant is a zigzag varint,
-// and a register is one byte. A name or a list of registers has its length in front.
+// and a register is one byte. A name or a list of registers has its length in front, as does a list
+// of positions.
 //
 //   "PAUS"
 //   the number of actions, and each one's name
@@ -28,6 +29,13 @@ const op_call: u8 = 0x05
 const op_act: u8 = 0x06
 const op_wait: u8 = 0x07
 const op_return: u8 = 0x08
+const op_save: u8 = 0x09
+const op_pause: u8 = 0x0a
+const op_dispatch: u8 = 0x0b
+const op_restore: u8 = 0x0c
+const op_receive: u8 = 0x0d
+const op_start: u8 = 0x0e
+const op_resume: u8 = 0x0f
 
 // Each operator has an opcode of its own, counting up from this one.
 const op_compute: u8 = 0x10
@@ -119,6 +127,18 @@ fn read_instruction(edit input: Cursor) -> Instruction {
     bytecode.op_act => :act(input.u8(), input.varint_size(), copy input.length_prefixed())
     bytecode.op_wait => :wait(input.u8())
     bytecode.op_return => :finish(input.u8())
+    bytecode.op_save => :save(copy input.length_prefixed())
+    bytecode.op_pause => :pause(input.varint_size())
+    bytecode.op_dispatch => {
+      var targets = List<Size>()
+      for _ in 0..input.varint_size() { targets.push(input.varint_size()) }
+      :dispatch(targets)
+    }
+    bytecode.op_restore => :restore(copy input.length_prefixed())
+    bytecode.op_receive => :receive(input.u8())
+    bytecode.op_start =>
+      :start(input.u8(), input.varint_size(), copy input.length_prefixed(), input.varint_size())
+    bytecode.op_resume => :resume(input.u8(), input.varint_size(), input.varint_size())
     opcode => {
       operator =
         Operator.all.get(Int(opcode) - op_compute) else fail Malformed.unknown_opcode(offset)
@@ -165,6 +185,33 @@ fn put_instruction(edit output: List<u8>, instruction: Instruction) {
     :act(to, action, arguments) => put_call(edit output, op_act, to, action, arguments)
     :wait(to) => output.extend([op_wait, to])
     :finish(from) => output.extend([op_return, from])
+    :save(registers) => {
+      output.push(op_save)
+      cursor.put_length_prefixed(edit output, registers)
+    }
+    :pause(point) => {
+      output.push(op_pause)
+      put_size(edit output, point)
+    }
+    :dispatch(targets) => {
+      output.push(op_dispatch)
+      put_size(edit output, targets.size)
+      for target in targets { put_size(edit output, target) }
+    }
+    :restore(registers) => {
+      output.push(op_restore)
+      cursor.put_length_prefixed(edit output, registers)
+    }
+    :receive(to) => output.extend([op_receive, to])
+    :start(to, callee, arguments, on_pause) => {
+      put_call(edit output, op_start, to, callee, arguments)
+      put_size(edit output, on_pause)
+    }
+    :resume(to, callee, on_pause) => {
+      output.extend([op_resume, to])
+      put_size(edit output, callee)
+      put_size(edit output, on_pause)
+    }
   }
 }
 

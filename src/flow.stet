@@ -5,7 +5,7 @@
 import ./script { FunctionId, Instruction, Position, Script }
 
 pub data FunctionFlow {
-  is_reached: List<Bool>,  // By position, supposing that the function is called.
+  is_reached: List<Bool>,  // By position, from either of its entries.
   can_return: Bool = false,
   might_wait: Bool = false,
 }
@@ -26,6 +26,10 @@ pub fn analyze(source: Script) -> Flow {
   // For each function, the calls of it that have been reached.
   var calls = List.filled(source.functions.size, List<Place>())
   var pending = List.filled_by(source.functions.size, function => Place { function, position: 0 })
+  for id, function in source.functions {
+    if function.resume_entry() is some(position) { pending.push(Place { function: id, position }) }
+  }
+
   while pending.pop() is some(Place { function, position }) {
     if replace(edit flow.functions[function].is_reached[position], true) { continue }
     instruction = source.functions[function].code[position]

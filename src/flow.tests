@@ -77,3 +77,9 @@ test "nothing is reached after a call that can't return" {
   expect waiting_in(listing).is_empty()
   expect analyze(assemble(listing)).functions[1].is_reached == [true, false, false]
 }
+
+test "code is reached from a resume entry too" {
+  source = assemble("function f 0\npause 0\nback:\nreturn r0\nreturn r1\ndispatch back")
+  expect analyze(source).functions
+    == [FunctionFlow { is_reached: [true, true, false, true], can_return: true }]
+}

@@ -33,6 +33,15 @@ fn spell(source: Script, instruction: Instruction) -> Text {
     :act(to, action, arguments) => "r{to} = act {source.actions[action]}{spaced(arguments)}"
     :wait(to) => "r{to} = wait"
     :finish(from) => "return r{from}"
+    :save(registers) => "save{spaced(registers)}"
+    :pause(point) => "pause {point}"
+    :dispatch(targets) => "dispatch{targets.map(target => " {label(target)}").join("")}"
+    :restore(registers) => "restore{spaced(registers)}"
+    :receive(to) => "r{to} = receive"
+    :start(to, callee, arguments, on_pause) =>
+      "r{to} = start {source.functions[callee].name}{spaced(arguments)} on_pause {label(on_pause)}"
+    :resume(to, callee, on_pause) =>
+      "r{to} = resume {source.functions[callee].name} on_pause {label(on_pause)}"
   }
 }
 

@@ -51,7 +51,7 @@ fn live_after(flow: Flow, code: [Instruction], is_reached: [Bool]) -> List<Regis
 
 // Returns those of the registers that the instruction doesn't overwrite.
 fn surviving(instruction: Instruction, take registers: RegisterSet) -> RegisterSet {
-  if instruction.destination() is some(register) { registers.remove(register) }
+  instruction.each_written(register => registers.remove(register))
   registers
 }
 

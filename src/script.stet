@@ -15,7 +15,7 @@ pub type ActionId = Size
 // The order is part of the binary format. `equal` and `less` give 1 or 0.
 pub type Operator = add | subtract | multiply | divide | remainder | equal | less
 
-// Where an instruction writes a register, that's the first one that it names.
+// Where an instruction has a result, it goes in the first register that's named.
 pub type Instruction =
   | constant(Register, Int)
   | move(Register, Register)
@@ -24,18 +24,39 @@ pub type Instruction =
   | jump_if(Register, Position)  // Jumps unless the register is 0.
   | call(Register, FunctionId, List<Register>)
   | act(Register, ActionId, List<Register>)  // Has the host do something, and keeps its answer.
-  | wait(Register)                           // Blocks until there's a keypress.
-  | finish(Register)                         // Returns the register's value.
+  | wait(Register)  // Blocks until there's a keypress.
+  | finish(Register)  // Returns the register's value.
+  // The pass emits the rest. A function that ends with `dispatch` is resumable, and that
+  // instruction is its second entry.
+  | save(List<Register>)  // Adds their values to the front of the record.
+  | pause(Size)  // Adds this pause point's number to the front of the record, and leaves.
+  | dispatch(List<Position>)  // Takes a pause point's number off the record, and jumps by it.
+  | restore(List<Register>)  // Takes their values off the record.
+  | receive(Register)  // Takes the keypress, once the record has been used up.
+  | start(Register, FunctionId, List<Register>, Position)  // Calls, and jumps if the callee pauses.
+  | resume(Register, FunctionId, Position)  // The same, through the callee's second entry.
 
 pub data Function { name: Text, parameter_count: u8, code: List<Instruction> }
 pub data Script { actions: List<Text>, functions: List<Function> }
 
-// The register that it overwrites, after it has read its operands.
-pub fn Instruction.destination(self) -> Register? {
+// Returns none unless the function is resumable.
+pub fn Function.resume_entry(self) -> Position? {
+  if @code.last() is some(:dispatch(_)) { @code.size - 1 } else { none }
+}
+
+// Returns how many pause points its resume entry chooses among.
+pub fn Function.pause_point_count(self) -> Size {
+  if @code.last() is some(:dispatch(targets)) { targets.size } else { 0 }
+}
+
+// Visits the registers that it overwrites, which it does after it has read its operands.
+pub inline fn Instruction.each_written(self, visit: fn(Register)) {
   match self {
-    :constant(to, _) | :move(to, _) | :compute(_, to, _, _) => to
-    :call(to, _, _) | :act(to, _, _) | :wait(to) => to
-    :jump(_) | :jump_if(_, _) | :finish(_) => none
+    :constant(to, _) | :move(to, _) | :compute(_, to, _, _) => visit(to)
+    :call(to, _, _) | :act(to, _, _) | :wait(to) => visit(to)
+    :receive(to) | :start(to, _, _, _) | :resume(to, _, _) => visit(to)
+    :restore(registers) => for register in registers { visit(register) }
+    :jump(_) | :jump_if(_, _) | :finish(_) | :save(_) | :pause(_) | :dispatch(_) => {}
   }
 }
 
@@ -46,25 +67,44 @@ pub inline fn Instruction.each_read(self, visit: fn(Register)) {
       visit(left)
       visit(right)
     }
-    :call(_, _, registers) | :act(_, _, registers) => for register in registers { visit(register) }
+    :call(_, _, registers)
+      | :act(_, _, registers)
+      | :save(registers)
+      | :start(_, _, registers, _) => for register in registers { visit(register) }
     :constant(_, _) | :jump(_) | :wait(_) => {}
+    :pause(_) | :dispatch(_) | :restore(_) | :receive(_) | :resume(_, _, _) => {}
   }
 }
 
 pub inline fn Instruction.each_target(self, visit: fn(Position)) {
   match self {
     :jump(target) | :jump_if(_, target) => visit(target)
+    :start(_, _, _, target) | :resume(_, _, target) => visit(target)
+    :dispatch(targets) => for target in targets { visit(target) }
     :constant(_, _) | :move(_, _) | :compute(_, _, _, _) => {}
     :call(_, _, _) | :act(_, _, _) | :wait(_) | :finish(_) => {}
+    :save(_) | :pause(_) | :restore(_) | :receive(_) => {}
   }
 }
 
 pub fn Instruction.callee(self) -> FunctionId? {
-  if self is :call(_, id, _) { id } else { none }
+  if self is :call(_, id, _) | :start(_, id, _, _) | :resume(_, id, _) { id } else { none }
 }
 
 // Whether the next instruction can run straight after this one.
-pub fn Instruction.falls_through(self) -> Bool { self is not :jump(_) | :finish(_) }
+pub fn Instruction.falls_through(self) -> Bool {
+  self is not :jump(_) | :finish(_) | :pause(_) | :dispatch(_)
+}
+
+fn Instruction.is_for_pausing(self) -> Bool {
+  self is :save(_)
+    | :pause(_)
+    | :dispatch(_)
+    | :restore(_)
+    | :receive(_)
+    | :start(_, _, _, _)
+    | :resume(_, _, _)
+}
 
 // Names are limited to what a listing can spell.
 pub fn is_name(word: [u8]) -> Bool {
@@ -80,6 +120,9 @@ pub table Flaw         | message: Str {
   unknown_action       | "it uses an action that isn't declared"
   wrong_argument_count | "it passes the wrong number of arguments"
   duplicate_function   | "an earlier function has the same name"
+  not_resumable        | "it's only for a function that ends with a dispatch"
+  callee_not_resumable | "it starts or resumes a function that doesn't end with a dispatch"
+  unknown_pause_point  | "the function's dispatch has no such pause point"
 }
 
 // Says why a script was refused, and where.
@@ -114,11 +157,22 @@ fn Script.flaw_in(self, function: Function, instruction: Instruction) -> Flaw? {
   instruction.each_target(target => if target >= function.code.size { leaves_function = true })
   if leaves_function { return :bad_target }
 
-  match instruction {
-    :call(_, id, arguments) => {
-      callee = @functions.get(id) else return :unknown_function
-      if arguments.size != callee.parameter_count { :wrong_argument_count } else { none }
+  if instruction.is_for_pausing() and function.resume_entry() is none { return :not_resumable }
+
+  if instruction.callee() is some(id) {
+    callee = @functions.get(id) else return :unknown_function
+    if instruction.is_for_pausing() and callee.resume_entry() is none {
+      return :callee_not_resumable
     }
+
+    if instruction is :call(_, _, arguments) | :start(_, _, arguments, _)
+        and arguments.size != callee.parameter_count {
+      return :wrong_argument_count
+    }
+  }
+
+  match instruction {
+    :pause(point) if point >= function.pause_point_count() => :unknown_pause_point
     :act(_, id, _) if id >= @actions.size => :unknown_action
     else => none
   }

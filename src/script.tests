@@ -20,6 +20,21 @@ test "each flaw is reported with its position" {
   expect flaw_of([:act(0, 1, []), :finish(0)]) == (0, :unknown_action)
 }
 
+test "the instructions for pausing need a resume entry that fits them" {
+  expect flaw_of([:start(0, 0, [0], 2), :resume(0, 0, 2), :pause(0), :dispatch([1])]) is none
+  expect flaw_of([:save([]), :finish(0)]) == (0, :not_resumable)
+  expect flaw_of([:pause(1), :dispatch([0])]) == (0, :unknown_pause_point)
+  expect flaw_of([:pause(0), :dispatch([0, 2])]) == (1, :bad_target)
+  expect flaw_of([:resume(0, 0, 2), :dispatch([0])]) == (0, :bad_target)
+  expect flaw_of([:start(0, 0, [], 0), :dispatch([0])]) == (0, :wrong_argument_count)
+}
+
+test "only a resumable function can be resumed" {
+  var script = script_of([:resume(0, 1, 0), :dispatch([0])])
+  script.functions.push(Function { name: "plain", parameter_count: 0, code: [:finish(0)] })
+  expect script.validate() fails Invalid { flaw: :callee_not_resumable, .. }
+}
+
 test "unreachable code has to be well formed too" {
   expect flaw_of([:finish(0), :jump(9)]) == (1, :bad_target)
 }
