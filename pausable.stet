@@ -5,6 +5,8 @@ pub module
 import ./src/assembler
 import ./src/bytecode
 import ./src/listing
+import ./src/liveness
+import ./src/pass
 import ./src/script
 
 pub type BadLine = assembler.BadLine
@@ -12,6 +14,14 @@ pub type Mistake = assembler.Mistake
 pub type Malformed = bytecode.Malformed
 pub type Invalid = script.Invalid
 pub type Flaw = script.Flaw
+pub type WaitingFunction = pass.WaitingFunction
+pub type PausePoint = liveness.PausePoint
+
+// Makes each function that might wait resumable, and copies the others byte for byte.
+pub fn rewrite(bytes: [u8]) -> List<u8> fails Malformed | Invalid { pass.rewrite(bytes) }
+
+// Lists the functions that `rewrite` would change, with where they'd pause and what they'd save.
+pub fn survey(bytes: [u8]) -> List<WaitingFunction> fails Malformed | Invalid { pass.survey(bytes) }
 
 // Turns a listing into bytecode.
 pub fn assemble(text: Str) -> List<u8> fails BadLine | Invalid {

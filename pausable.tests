@@ -4,3 +4,118 @@ test "bytecode can be listed and assembled again" {
   expect text == "function ask 0\nat0:\n  r0 = wait\n  jump_if r0 at0\n  return r0\n"
   expect assemble(text) == bytes
 }
+
+const payment = """
+  function pay 1
+    r1 = act balance r0
+    r2 = call confirm r1
+    r2 = act charge r0 r2
+    return r2
+
+  function confirm 1
+    r1 = act say r0
+    r1 = wait
+    r0 = call times r0 r1
+    r1 = wait
+    r0 = call times r0 r1
+    r1 = wait
+    return r1
+
+  function times 2
+    r0 = multiply r0 r1
+    return r0
+  """
+
+test "the survey names each function that might wait, and what it saves" {
+  expect survey(assemble(payment)) == [
+    WaitingFunction { name: "pay", pause_points: [PausePoint { position: 1, saved: [0] }] },
+    WaitingFunction {
+      name: "confirm",
+      pause_points: [
+        PausePoint { position: 1, saved: [0] },
+        PausePoint { position: 3, saved: [0] },
+        PausePoint { position: 5, saved: [] },
+      ],
+    },
+  ]
+}
+
+test "the rewritten code, worked by hand" {
+  expected = """
+    function pay 1
+      r1 = act balance r0
+      r2 = start confirm r1 on_pause out
+    next:
+      r2 = act charge r0 r2
+      return r2
+    out:
+      save r0
+      pause 0
+    back:
+      restore r0
+      r2 = resume confirm on_pause out
+      jump next
+      dispatch back
+
+    function confirm 1
+      r1 = act say r0
+      jump out0
+    next0:
+      r0 = call times r0 r1
+      jump out1
+    next1:
+      r0 = call times r0 r1
+      jump out2
+    next2:
+      return r1
+    out0:
+      save r0
+      pause 0
+    back0:
+      restore r0
+      r1 = receive
+      jump next0
+    out1:
+      save r0
+      pause 1
+    back1:
+      restore r0
+      r1 = receive
+      jump next1
+    out2:
+      pause 2
+    back2:
+      r1 = receive
+      jump next2
+      dispatch back0 back1 back2
+
+    function times 2
+      r0 = multiply r0 r1
+      return r0
+    """
+
+  expect rewrite(assemble(payment)) == assemble(expected)
+}
+
+test "a function that can't wait keeps its bytes, even ones that the assembler wouldn't write" {
+  // Its length and its constant are padded varints, and it has a wait that can't be reached.
+  odd: List<u8> = [0x8e, 0x00, 1, 'f', 0, 0x01, 0, 0x82, 0x00, 0x08, 0, 0x07, 0, 0x03, 0x80, 0x00]
+  waits: List<u8> = [7, 1, 'g', 0, 0x07, 0, 0x08, 0]
+  before = concat(["PAUS", [0, 2], odd, waits])
+  after = rewrite(before)
+  expect after != before and after.starts_with(concat(["PAUS", [0, 2], odd]))
+}
+
+test "a script with no waits comes out as it went in" {
+  for text in ["", payment.replace("wait", "constant 1")] {
+    expect rewrite(assemble(text)) == assemble(text)
+  }
+}
+
+test "a script can't be rewritten twice" {
+  expect rewrite(rewrite(assemble(payment))) fails Invalid {
+    function: "pay",
+    flaw: :already_rewritten,
+    ..,
+  }
+}

@@ -123,6 +123,7 @@ pub table Flaw         | message: Str {
   not_resumable        | "it's only for a function that ends with a dispatch"
   callee_not_resumable | "it starts or resumes a function that doesn't end with a dispatch"
   unknown_pause_point  | "the function's dispatch has no such pause point"
+  already_rewritten    | "the function has been rewritten already"
 }
 
 // Says why a script was refused, and where.
