@@ -13,8 +13,6 @@
 // A function's bytes don't depend on where it is in the file, so the pass can copy them as they
 // are.
 
-must not panic
-
 import cursor { Cursor }
 import leb128
 import ./script { Function, Instruction, Operator, Script, is_name }
@@ -66,6 +64,8 @@ Malformed is Shown {
 pub data Decoded { script: Script, header: [u8], functions: List<[u8]> }
 
 pub fn decode(bytes: [u8]) -> Decoded {
+  claim never panics
+
   if not bytes.starts_with(magic) { fail Malformed.not_bytecode }
   decoded = read_parts(bytes) catch cursor.Error(e) {
     fail if e.kind == :truncated {
