@@ -6,7 +6,9 @@ import ./src/assembler
 import ./src/bytecode
 import ./src/listing
 import ./src/liveness
+import ./src/machine
 import ./src/pass
+import ./src/record
 import ./src/script
 
 pub type BadLine = assembler.BadLine
@@ -16,6 +18,15 @@ pub type Invalid = script.Invalid
 pub type Flaw = script.Flaw
 pub type WaitingFunction = pass.WaitingFunction
 pub type PausePoint = liveness.PausePoint
+
+// Rewritten bytecode that's ready to run, with the methods `load`, `start` and `resume`.
+pub type Program = machine.Program
+pub type Outcome = machine.Outcome
+pub type Record = machine.Record
+pub type BadStart = machine.BadStart
+pub type BadRecord = record.BadRecord
+pub type Fault = machine.Fault
+pub type Cause = machine.Cause
 
 // Makes each function that might wait resumable, and copies the others byte for byte.
 pub fn rewrite(bytes: [u8]) -> List<u8> fails Malformed | Invalid { pass.rewrite(bytes) }

@@ -124,6 +124,7 @@ pub table Flaw         | message: Str {
   callee_not_resumable | "it starts or resumes a function that doesn't end with a dispatch"
   unknown_pause_point  | "the function's dispatch has no such pause point"
   already_rewritten    | "the function has been rewritten already"
+  not_rewritten        | "it could block, so the script has to be rewritten first"
 }
 
 // Says why a script was refused, and where.

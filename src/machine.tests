@@ -1,0 +1,138 @@
+import ./assembler { assemble }
+import ./pass { rewrite }
+import ./script { Invalid }
+
+fn load(listing: Str) -> Program { Program.load(rewrite(bytecode.encode(assemble(listing)))) }
+
+// Stands in for the host. It answers each action with how many there have been.
+fn note(edit log: List<Text>, action: Str, arguments: [Int]) -> Int {
+  log.push("{action} {arguments}")
+  log.size
+}
+
+fn record_of(take outcome: Outcome) -> Record {
+  :waiting(waiting) = take outcome else panic("it should be waiting")
+  waiting
+}
+
+const payment = """
+  function pay 1
+    r1 = act balance r0
+    r2 = call ask r1
+    r3 = call ask r2
+    r3 = act charge r0 r2 r3
+    return r3
+  function ask 1
+    r1 = act say r0
+    r1 = wait
+    return r1
+  """
+
+test "resuming continues just after the wait, with no action repeated or skipped" {
+  program = load(payment)
+  var log = List<Text>()
+  first =
+    record_of(program.start("pay", [7], (action, arguments) => note(edit log, action, arguments)))
+  expect log == ["balance [7]", "say [1]"]
+
+  // It's the first of two functions, at the first of two points, with a 7 that takes eight bits.
+  expect first.bytes == [0b0_0_010_011, 0b10_000000]
+
+  second =
+    record_of(program.resume(first, 5, (action, arguments) => note(edit log, action, arguments)))
+  expect log[2..] == ["say [5]"]
+  stored = Record.from_bytes(second.bytes)
+  expect program.resume(stored, 9, (action, arguments) => note(edit log, action, arguments))
+    is :finished(4)
+  expect log[3..] == ["charge [7, 5, 9]"]
+}
+
+test "with one place to wait and nothing to save, a record is empty" {
+  program = load("function f 0\nr0 = wait\nreturn r0")
+  waiting = record_of(program.start("f", [], (_, _) => 0))
+  expect waiting.bytes.is_empty()
+  expect program.resume(waiting, 3, (_, _) => 0) is :finished(3)
+}
+
+test "a record that's cut short or too long is refused before any action" {
+  program = load(payment)
+  bytes = record_of(program.start("pay", [7], (_, _) => 0)).bytes
+  for damaged in [copy bytes[..0], copy bytes[..1], bytes + [0], [bytes[0], bytes[1] | 1]] {
+    expect program.resume(
+      Record.from_bytes(damaged),
+      1,
+      (_, _) => panic("it acted"),
+    ) fails BadRecord {}
+  }
+
+  expect load("").resume(Record.from_bytes([]), 1, (_, _) => 0) fails BadRecord {}
+}
+
+test "bytecode that could block isn't loaded" {
+  expect Program.load(bytecode.encode(assemble(payment))) fails Invalid {
+    function: "ask",
+    position: 1,
+    flaw: :not_rewritten,
+  }
+
+  half_done = "function f 0\nr0 = call g\nreturn r0\nfunction g 0\nout:\npause 0\ndispatch out"
+  expect Program.load(bytecode.encode(assemble(half_done))) fails Invalid {
+    function: "f",
+    position: 0,
+    flaw: :not_rewritten,
+  }
+
+  expect load("function f 0\nreturn r0\nr0 = wait\nreturn r0").start("f", [], (_, _) => 0)
+    is :finished(0)
+}
+
+test "a start has to name a function and give it its arguments" {
+  expect load(payment).start("refund", [7], (_, _) => 0) fails BadStart.unknown_function
+  expect load(payment).start("pay", [], (_, _) => 0) fails BadStart.wrong_argument_count
+}
+
+data Declined {}
+
+test "the host's failure ends the script" {
+  expect load(payment).start("pay", [7], (action, _) => if action == "say" {
+    fail Declined {}
+  } else {
+    0
+  }) fails Declined {}
+}
+
+test "a fault after a wait gives the position in the script as it was written" {
+  program = load("function f 1\nr1 = wait\nr0 = divide r0 r1\nreturn r0")
+  waiting = record_of(program.start("f", [6], (_, _) => 0))
+  expect program.resume(waiting, 0, (_, _) => 0) fails Fault {
+    function: "f",
+    position: 1,
+    cause: :division_by_zero,
+  }
+}
+
+test "max_steps stops a script that runs away" {
+  program = load("function spin 0\ntop:\njump top\nfunction two 0\nr0 = constant 1\nreturn r0")
+  expect program.start("spin", [], (_, _) => 0, max_steps: 1000) fails Fault {
+    cause: :out_of_steps,
+    ..,
+  }
+
+  expect program.start("two", [], (_, _) => 0, max_steps: 1) fails Fault {
+    cause: :out_of_steps,
+    ..,
+  }
+
+  expect program.start("two", [], (_, _) => 0, max_steps: 2) is :finished(1)
+}
+
+test "arithmetic at its edges" {
+  (least, most) = (Int.min_value(), Int.max_value())
+  expect compute(:add, most, 1) fails :overflow
+  expect compute(:subtract, least, 1) fails :overflow
+  expect compute(:multiply, least, -1) fails :overflow
+  expect compute(:divide, least, -1) fails :overflow
+  expect compute(:remainder, 1, 0) fails :division_by_zero
+  expect compute(:remainder, least, -1) == 0
+  expect compute(:divide, -7, 2) == -3 and compute(:remainder, -7, 2) == -1
+}
