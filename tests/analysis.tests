@@ -1,0 +1,37 @@
+import pausable { PausePoint, WaitingFunction }
+import random
+import ../src/bytecode
+import ./plain_analysis { Plain }
+import ./random_script { random_script, registers }
+
+const scripts_per_seed = 20
+
+test "the pass finds the waits and saves the values that a plain search does" (seed: u32) {
+  var rng = random.new(seed)
+  for _ in 0..scripts_per_seed {
+    source = random_script(edit rng)
+    plain = Plain.of(source)
+    expected = plain.might_wait.keys().sorted().map(id => WaitingFunction {
+      name: source.functions[id].name,
+      pause_points: plain.pause_points(id)
+        .map(position => PausePoint { position, saved: plain.saved(id, position, registers) }),
+    })
+
+    expect pausable.survey(bytecode.encode(source)) == expected
+  }
+}
+
+test "a function's bytes are unchanged exactly if it can never wait" (seed: u32) {
+  var rng = random.new(seed)
+  for _ in 0..scripts_per_seed {
+    source = random_script(edit rng)
+    plain = Plain.of(source)
+    input = bytecode.encode(source)
+    output = pausable.rewrite(input)
+    (before, after) = (bytecode.decode(input), bytecode.decode(output))
+    expect after.header == before.header
+    for id, bytes in before.functions {
+      expect (after.functions[id] != bytes) == plain.might_wait.has(id)
+    }
+  }
+}
