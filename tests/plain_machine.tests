@@ -1,0 +1,140 @@
+// Runs a script as it was written, blocking at each wait, to say what its rewritten form has to do.
+// It also works out each record from the format's description, a bit at a time.
+
+import ../src/script { FunctionId, Operator, Position, Register }
+import ./plain_analysis { Plain }
+import ./random_script { registers }
+
+// What can be seen of a run from outside.
+pub type Event =
+  | acted(Text, List<Int>)
+  | waited(List<u8>)
+  | finished(Int)
+  | faulted(Text, Position)
+  | cut_off
+
+// The host's answer depends on the past, so an action that's repeated or skipped changes the rest.
+pub fn answer(edit events: List<Event>, action: Str, arguments: [Int]) -> Int {
+  events.push(:acted(action, arguments))
+  events.size % 3
+}
+
+type Frame { function: FunctionId, position: Position, values: Map<Register, Int> }
+
+fn Frame.new(function: FunctionId, arguments: [Int]) -> Frame {
+  Frame {
+    function,
+    position: 0,
+    values: Map.of_pairs(List.filled_by(arguments.size, i => (u8(i), arguments[i]))),
+  }
+}
+
+fn Frame.get(self, register: Register) -> Int { @values.get(register) else 0 }
+
+fn Frame.complete(edit self, to: Register, value: Int) {
+  @values[to] = value
+  @position += 1
+}
+
+// It stops when the script ends, when it waits with no keys left, or after max_steps.
+pub fn run_blocking(
+  plain: Plain,
+  function: FunctionId,
+  arguments: [Int],
+  keys: [Int],
+  max_steps: Int,
+) -> List<Event> {
+  var events = List<Event>()
+  var frame = Frame.new(function, arguments)
+  var outer = List<Frame>()
+  var keys_used = 0
+  for _ in 0..max_steps {
+    running = plain.source.functions[frame.function]
+    match running.code[frame.position] {
+      :constant(to, value) => frame.complete(to, value)
+      :move(to, from) => frame.complete(to, frame.get(from))
+      :compute(operator, to, left, right) => {
+        value = exact(operator, frame.get(left), frame.get(right))
+          else return events + [:faulted(running.name, frame.position)]
+        frame.complete(to, value)
+      }
+      :jump(target) => frame.position = target
+      :jump_if(condition, target) => frame.position = if frame.get(condition) == 0 {
+        frame.position + 1
+      } else {
+        target
+      }
+      :act(to, action, from) => frame.complete(
+        to,
+        answer(edit events, plain.source.actions[action], from.map(r => frame.get(r))),
+      )
+      :wait(to) => {
+        events.push(:waited(record_for(plain, outer + [frame])))
+        frame.complete(to, keys.get(keys_used) else return events)
+        keys_used += 1
+      }
+      :call(_, callee, from) => {
+        outer.push(frame)
+        frame = Frame.new(callee, from.map(r => frame.get(r)))
+      }
+      :finish(from) => {
+        value = frame.get(from)
+        frame = outer.pop() else return events + [:finished(value)]
+        :call(to, _, _) =
+          plain.source.functions[frame.function].code[frame.position] else panic("it called")
+        frame.complete(to, value)
+      }
+      else => panic("a blocking script has no other instruction")
+    }
+  }
+
+  events + [:cut_off]
+}
+
+fn exact(operator: Operator, left: i128, right: i128) -> Int? {
+  Int.of(match operator {
+    :add => left + right
+    :subtract => left - right
+    :multiply => left * right
+    :divide => if right == 0 { return none } else { left / right }
+    :remainder => if right == 0 { return none } else { left % right }
+    :equal => if left == right { 1 } else { 0 }
+    :less => if left < right { 1 } else { 0 }
+  })
+}
+
+fn record_for(plain: Plain, frames: [Frame]) -> List<u8> {
+  var bits = List<u8>()
+  put_choice(edit bits, frames[0].function, plain.might_wait.keys().sorted())
+  for frame in frames {
+    put_choice(edit bits, frame.position, plain.pause_points(frame.function))
+    for register in plain.saved(frame.function, frame.position, registers) {
+      put_value(edit bits, frame.get(register))
+    }
+  }
+
+  var bytes = List.filled(bits.size.ceil_div(8), u8(0))
+  for index, bit in bits { bytes[index / 8] |= bit << (7 - index % 8) }
+  bytes
+}
+
+fn put_choice(edit bits: List<u8>, chosen: Size, choices: [Size]) {
+  var width = 0
+  while 1 << width < choices.size { width += 1 }
+  put_bits(edit bits, choices.find(chosen) else panic("it's a choice"), width)
+}
+
+fn put_value(edit bits: List<u8>, value: i128) {
+  code = if value >= 0 { 2 * value } else { -2 * value - 1 }
+  for class, width in [0, 2, 5, 9, 15, 21, 35, 64] {
+    if code >> width == 0 {
+      put_bits(edit bits, class, 3)
+      put_bits(edit bits, code, width)
+      return
+    }
+  }
+}
+
+fn put_bits(edit bits: List<u8>, number: i128, width: Int) {
+  for shift in reverse 0..width { bits.push(u8((number >> shift) & 1)) }
+}

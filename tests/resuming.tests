@@ -1,0 +1,157 @@
+import pausable { Outcome, Program, Record }
+import random
+import ../src/bytecode
+import ./plain_analysis { Plain }
+import ./plain_machine { Event, answer, run_blocking }
+import ./random_script { random_script, random_value }
+
+const scripts_per_seed = 10
+const callers_per_script = 4
+const plain_steps = 150
+
+// Each call that's in progress costs at most five more steps between one wait and the next, and it
+// took one to begin. So the rewritten script gets at least as far as the blocking one.
+const rewritten_steps = 8 * plain_steps
+
+type Caller {
+  keys: List<Int>,
+  expected: List<Event>,
+  events: List<Event> = [],
+  record: List<u8>? = none,
+}
+
+// Notes how a run ended.
+fn Caller.follow(
+  edit self,
+  run: fn(
+    edit List<Event>,
+  ) -> Outcome fails pausable.Fault | pausable.BadRecord | pausable.BadStart,
+) {
+  outcome = run(edit @events) catch pausable.Fault(fault) {
+    @events.push(
+      if fault.cause == :out_of_steps { :cut_off } else { :faulted(fault.function, fault.position) }
+    )
+    return
+  }
+
+  match outcome {
+    :finished(value) => @events.push(:finished(value))
+    :waiting(record) => {
+      @events.push(:waited(record.bytes))
+      @record = record.bytes
+    }
+  }
+}
+
+test "callers who take turns each see what the blocking script would do, and get the record that it calls for" (
+  seed: u32,
+) {
+  var rng = random.new(seed)
+  for _ in 0..scripts_per_seed {
+    source = random_script(edit rng)
+    plain = Plain.of(source)
+    program = Program.load(pausable.rewrite(bytecode.encode(source)))
+
+    var callers = List<Caller>()
+    for _ in 0..callers_per_script {
+      id = rng.below(source.functions.size)
+      arguments = List.filled_by(source.functions[id].parameter_count, _ => random_value(edit rng))
+      keys = List.filled_by(6, _ => random_value(edit rng))
+      var caller = Caller {
+        keys: keys.reversed(),
+        expected: run_blocking(plain, id, arguments, keys, plain_steps),
+      }
+
+      caller.follow(
+        (edit events) => program.start(
+          source.functions[id].name,
+          arguments,
+          (action, values) => answer(edit events, action, values),
+          rewritten_steps,
+        )
+      )
+      callers.push(caller)
+    }
+
+    while not callers.is_empty() {
+      index = rng.below(callers.size)
+      edit caller = callers[index]
+      if caller.record.take() is some(bytes) and caller.keys.pop() is some(key) {
+        caller.follow(
+          (edit events) => program.resume(
+            Record.from_bytes(bytes),
+            key,
+            (action, values) => answer(edit events, action, values),
+            rewritten_steps,
+          )
+        )
+      } else {
+        expect_same(caller.events, caller.expected)
+        _ = callers.swap_remove(index)
+      }
+    }
+  }
+}
+
+// If the blocking run was cut off, it says nothing about what comes later.
+fn expect_same(events: [Event], expected: [Event]) {
+  if expected.last() is some(:cut_off) {
+    expect events.first_items(expected.size - 1) == expected[..expected.size - 1]
+  } else {
+    expect events == expected
+  }
+}
+
+test "any bytes are either refused as a record before any action, or resumed" (seed: u32) {
+  var rng = random.new(seed)
+  program = Program.load(pausable.rewrite(bytecode.encode(random_script(edit rng))))
+  for _ in 0..100 {
+    bytes = List.filled_by(rng.below(4), _ => u8(rng.below(256) & rng.below(256)))
+    var events = List<Event>()
+    _ = program.resume(
+      Record.from_bytes(bytes),
+      1,
+      (action, values) => answer(edit events, action, values),
+      100,
+    ) catch e {
+      if e is pausable.BadRecord(_) { expect events.is_empty() }
+      continue
+    }
+  }
+}
+
+// Most damage is refused, but some makes a different program, which mustn't crash the machine.
+test "damaged bytecode never causes a panic" (seed: u32) {
+  var rng = random.new(seed)
+  blocking = bytecode.encode(random_script(edit rng))
+  for intact in [blocking, pausable.rewrite(blocking)] {
+    for _ in 0..50 {
+      var bytes = copy intact
+      for _ in 0..=rng.below(2) { bytes[rng.below(bytes.size)] = u8(rng.below(24)) }
+      run_each_function(bytes) catch _ {}
+      run_each_function(pausable.rewrite(bytes)) catch _ {}
+    }
+  }
+}
+
+fn run_each_function(bytes: [u8]) {
+  listing = pausable.disassemble(bytes)
+  expect pausable.disassemble(pausable.assemble(listing)) == listing
+
+  program = Program.load(bytes)
+  for function in bytecode.decode(bytes).script.functions {
+    var outcome = program.start(
+      function.name,
+      List.filled(function.parameter_count, 1),
+      (_, _) => 1,
+      100,
+    ) catch _ {
+      continue
+    }
+
+    for key in 0..4 {
+      :waiting(record) = take outcome else break
+      outcome = program.resume(record, key, (_, _) => 1, 100) catch _ { break }
+    }
+  }
+}
