@@ -1,0 +1,107 @@
+// Runs the package on large inputs, checks the answers, and prints how long each part took.
+
+import pausable { Outcome, Program, Record }
+
+const helpline: Str = embed "../demo/helpline.script"
+const hash_key = 11
+
+fn main() {
+  many_callers(100_000)
+  long_function(100_000)
+  long_chain(100_000)
+}
+
+// Everyone is waiting at once, and each pays a different amount from a different account.
+fn many_callers(count: Size) {
+  program = Program.load(pausable.rewrite(pausable.assemble(helpline)))
+  var waiting = List.filled_by(count, _ => record_of(program.start("helpline", [], (_, _) => 0)))
+  keys = List.filled_by(count, caller => keys_for(caller))
+  var charges = 0, largest = 0
+
+  started = Clock.monotonic()
+  for turn in 0..keys[0].size {
+    for caller, edit record in waiting {
+      outcome = program.resume(
+        replace(edit record, Record.from_bytes([])),
+        keys[caller][turn],
+        (action, values) => {
+          if action == "charge" {
+            check(values == [account_of(caller), cents_of(caller)], "the wrong charge")
+            charges += 1
+          }
+
+          0
+        },
+      )
+
+      record = record_of(outcome)
+      largest = max(largest, record.bytes.size)
+    }
+  }
+
+  nanoseconds = (Clock.monotonic() - started).micros() * 1000 / (count * keys[0].size)
+  check(charges == count, "the wrong number of charges")
+  check(largest == 13, "the largest record has {largest} bytes")
+  Console.print("{count} callers: {nanoseconds} ns a keypress, and at most {largest} bytes each")
+}
+
+fn account_of(caller: Int) -> Int { 10_000_000 + caller }
+
+fn cents_of(caller: Int) -> Int { 1000 + caller % 9000 }
+
+fn keys_for(caller: Int) -> List<Int> {
+  digits(account_of(caller)) + [hash_key, 2] + digits(cents_of(caller)) + [hash_key, 1]
+}
+
+fn digits(number: Int) -> List<Int> { "{number}".bytes.map(digit => Int(digit - '0')) }
+
+// A hard case for liveness: the blocks run from last to first, against the order of the code, and
+// each of the 256 registers has to be carried through all of them from a different place.
+fn long_function(blocks: Size) {
+  var listing = "function f 0\njump b{blocks}\nb0:\njump b{blocks}\n"
+  for block in 1..=blocks {
+    listing.add("b{block}:\nr0 = wait\nr0 = act say r{block % 256}\njump b{block - 1}\n")
+  }
+
+  program = Program.load(timed_rewrite("a function with {blocks} waits", listing))
+  record = record_of(program.start("f", [], (_, _) => 0))
+
+  // The pause point takes 17 bits, and then there's a zero for each register but r0.
+  check(record.bytes.size == (17 + 255 * 3).ceil_div(8), "the long function's record")
+}
+
+// Only the last function waits, and each of the others adds 1 to what its callee returns.
+fn long_chain(depth: Size) {
+  var listing = ""
+  for level in 0..depth {
+    listing.add(
+      "function f{level} 0\nr1 = constant 1\nr0 = call f{level + 1}\nr0 = add r0 r1\nreturn r0\n"
+    )
+  }
+
+  listing.add("function f{depth} 0\nr0 = wait\nreturn r0\n")
+  program = Program.load(timed_rewrite("a chain of {depth} calls", listing))
+  record = record_of(program.start("f0", [], (_, _) => 0))
+  check(record.bytes.size == (17 + depth * 5).ceil_div(8), "the chain's record")
+  outcome = program.resume(record, 7, (_, _) => 0)
+  check(outcome is :finished(total) and total == depth + 7, "the chain's result")
+}
+
+fn timed_rewrite(title: Str, listing: Str) -> List<u8> {
+  blocking = pausable.assemble(listing)
+  started = Clock.monotonic()
+  rewritten = pausable.rewrite(blocking)
+  Console.print(
+    "{title}: {blocking.size} bytes became {rewritten.size} in {Clock.monotonic() - started}"
+  )
+  rewritten
+}
+
+fn record_of(take outcome: Outcome) -> Record {
+  :waiting(record) = take outcome else panic("the script ended early")
+  record
+}
+
+fn check(holds: Bool, problem: Str) {
+  if not holds { panic("wrong: {problem}") }
+}
