@@ -119,3 +119,14 @@ test "a script can't be rewritten twice" {
     ..,
   }
 }
+
+fn refusal_of(text: Str) -> Text {
+  _ = Program.load(assemble(text)) catch e { return "{e}" }
+  "none"
+}
+
+test refusal_of {
+  "function f 0\nreturn x"             => "line 2: x isn't a register from r0 to r255"
+  "function f 0\nr0 = wait"            => "f, instruction 0: it can run past the end of its code"
+  "function f 0\nr0 = wait\nreturn r0" => "f, instruction 0: it could block, so the script has to be rewritten first"
+}

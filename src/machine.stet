@@ -204,6 +204,7 @@ fn Program.run<E>(
       :dispatch(targets) => position = targets[entry.saved.choice(targets.size)]
       :restore(live) => for to in live { registers[base + to] = entry.saved.value() }
       :receive(to) => {
+        // Only hand-written code can get here with no key, as it can restore with no record.
         entry.saved.finish()
         registers[base + to] = entry.key.take() else fail BadRecord {}
       }
