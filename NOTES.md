@@ -21,3 +21,12 @@
 4. A function that can never wait comes out byte for byte unchanged.
 5. A waiting caller is nothing but a small record, so callers can't disturb each other.
 6. Bad bytecode or a bad record never crashes the helpline, and if it's refused, no action was done.
+
+## Other rules
+- Bytecode is refused if any of it is ill formed, even code that can't be reached.
+- A blocking function's last instruction has to be a `return` or a `jump`.
+- `rewrite` and `survey` refuse bytecode in which a function has been rewritten already.
+- The pass keeps each function's name and number, and each instruction's position, so a fault in a
+  script's arithmetic gives the position as it was written. Positions count instructions from 0.
+- `max_steps` counts the instructions that the pass added too, and starts again at each `resume`.
+- A record is used up even if `resume` fails. The actions that were done by then stay done.
