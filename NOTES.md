@@ -25,6 +25,9 @@
 ## Other rules
 - Bytecode is refused if any of it is ill formed, even code that can't be reached.
 - A blocking function's last instruction has to be a `return` or a `jump`.
+- `Program.load` refuses bytecode unless `dispatch`, `restore`, `receive` and `resume` are kept apart
+  from the rest, as the pass keeps them. A `dispatch` or a `restore` has to lead to one of those four,
+  nothing else may, and a function can't begin with one.
 - `rewrite` and `survey` refuse bytecode in which a function has been rewritten already.
 - The pass keeps each function's name and number, and each instruction's position, so a fault in a
   script's arithmetic gives the position as it was written. Positions count instructions from 0.

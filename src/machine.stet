@@ -4,7 +4,7 @@
 import ./bytecode
 import ./flow { analyze }
 import ./record { BadRecord }
-import ./script { Function, FunctionId, Instruction, Operator, Position, Register, Script }
+import ./script { Flaw, Function, FunctionId, Instruction, Operator, Position, Register, Script }
 
 // All that's kept of a waiting caller. It can't be copied, so it can't be resumed twice by
 // accident.
@@ -46,7 +46,8 @@ pub type Program {
   resumable: List<FunctionId>,  // In ascending order. A record begins with a choice of these.
 }
 
-// Refuses bytecode that could block, so that no caller finds that out halfway through a payment.
+// Refuses bytecode that could block, or could read its record after an action, so that no caller
+// finds that out halfway through a payment.
 pub fn Program.load(bytes: [u8]) -> Program fails bytecode.Malformed | script.Invalid {
   source = bytecode.decode(bytes).script
   flow = analyze(source)
@@ -58,6 +59,10 @@ pub fn Program.load(bytes: [u8]) -> Program fails bytecode.Malformed | script.In
       if flow.functions[id].is_reached[position] and blocks(source, instruction) {
         fail function.invalid(position, :not_rewritten)
       }
+
+      if resuming_flaw(function.code, position) is some(flaw) {
+        fail function.invalid(position, flaw)
+      }
     }
   }
 
@@ -68,6 +73,23 @@ pub fn Program.load(bytes: [u8]) -> Program fails bytecode.Malformed | script.In
 fn blocks(source: Script, instruction: Instruction) -> Bool {
   instruction is :wait(_)
     or (instruction is :call(_, callee, _) and source.functions[callee].resume_entry() is not none)
+}
+
+// The instructions for resuming have to be kept apart from the rest. The only way in is by a resume
+// entry, and the only way out is by a `receive`, so a record is used up before the first action.
+fn resuming_flaw(code: [Instruction], position: Position) -> Flaw? {
+  instruction = code[position]
+  if position == 0 and instruction.is_for_resuming() { return :resumes_unasked }
+
+  // What follows a `resume` runs only once its callee has received the keypress.
+  stays_resuming = instruction is :dispatch(_) | :restore(_)
+  var strays =
+    instruction.falls_through() and code[position + 1].is_for_resuming() != stays_resuming
+  instruction.each_target(target => if code[target].is_for_resuming() != stays_resuming {
+    strays = true
+  })
+
+  if not strays { none } else if stays_resuming { :resumes_halfway } else { :resumes_unasked }
 }
 
 fn register_count(function: Function) -> Size {
@@ -204,9 +226,8 @@ fn Program.run<E>(
       :dispatch(targets) => position = targets[entry.saved.choice(targets.size)]
       :restore(live) => for to in live { registers[base + to] = entry.saved.value() }
       :receive(to) => {
-        // Only hand-written code can get here with no key, as it can restore with no record.
         entry.saved.finish()
-        registers[base + to] = entry.key.take() else fail BadRecord {}
+        registers[base + to] = entry.key.take() else panic("load refuses a second `receive`")
       }
       :wait(_) => panic("load refuses a wait that can be reached")
     }

@@ -86,6 +86,43 @@ test "bytecode that could block isn't loaded" {
     is :finished(0)
 }
 
+test "bytecode that could act and then find its record bad isn't loaded" {
+  listing = """
+    function f 0
+      pause 0
+    back:
+      r0 = act charge
+      restore r1
+      r2 = receive
+      return r2
+      dispatch back
+    """
+
+  expect Program.load(bytecode.encode(assemble(listing))) fails Invalid {
+    function: "f",
+    position: 1,
+    flaw: :resumes_unasked,
+  }
+}
+
+// Loads a function whose lines are separated by bars.
+fn flaw_in(body: Str) -> (Position, Flaw)? {
+  bytes = bytecode.encode(assemble("function f 0\n{body.replace("|", "\n")}"))
+  _ = Program.load(bytes) catch Invalid(e) { return (e.position, e.flaw) }
+  none
+}
+
+test flaw_in {
+  "pause 0 | a: | restore r1 | restore r2 | r0 = receive | return r0 | dispatch a" => none
+  "a: | r0 = receive | return r0 | dispatch a"                                     => (0, :resumes_unasked)
+  "pause 0 | a: | r0 = receive | jump a | dispatch a"                              => (2, :resumes_unasked)
+  "pause 0 | a: | r0 = receive | r0 = receive | return r0 | dispatch a"            => (1, :resumes_unasked)
+  "pause 0 | a: | r0 = receive | dispatch a"                                       => (1, :resumes_unasked)
+  "pause 0 | a: | r0 = resume f on_pause a | return r0 | dispatch a"               => (1, :resumes_unasked)
+  "pause 0 | a: | restore r0 | return r0 | dispatch a"                             => (1, :resumes_halfway)
+  "pause 0 | a: | r0 = act charge | return r0 | dispatch a"                        => (3, :resumes_halfway)
+}
+
 test "a start has to name a function and give it its arguments" {
   expect load(payment).start("refund", [7], (_, _) => 0) fails BadStart.unknown_function
   expect load(payment).start("pay", [], (_, _) => 0) fails BadStart.wrong_argument_count

@@ -96,6 +96,11 @@ pub fn Instruction.falls_through(self) -> Bool {
   self is not :jump(_) | :finish(_) | :pause(_) | :dispatch(_)
 }
 
+// Whether it's part of the way from a resume entry back to a wait, on which the record is read.
+pub fn Instruction.is_for_resuming(self) -> Bool {
+  self is :dispatch(_) | :restore(_) | :receive(_) | :resume(_, _, _)
+}
+
 fn Instruction.is_for_pausing(self) -> Bool {
   self is :save(_)
     | :pause(_)
@@ -125,6 +130,8 @@ pub table Flaw         | message: Str {
   unknown_pause_point  | "the function's dispatch has no such pause point"
   already_rewritten    | "the function has been rewritten already"
   not_rewritten        | "it could block, so the script has to be rewritten first"
+  resumes_unasked      | "it leads into code that's only for resuming"
+  resumes_halfway      | "it carries on before the keypress has been received"
 }
 
 // Says why a script was refused, and where.

@@ -121,7 +121,7 @@ test "any bytes are either refused as a record before any action, or resumed" (s
 }
 
 // Most damage is refused, but some makes a different program, which mustn't crash the machine.
-test "damaged bytecode never causes a panic" (seed: u32) {
+test "damaged bytecode never causes a panic, or a refusal after an action" (seed: u32) {
   var rng = random.new(seed)
   blocking = bytecode.encode(random_script(edit rng))
   for intact in [blocking, pausable.rewrite(blocking)] {
@@ -130,6 +130,20 @@ test "damaged bytecode never causes a panic" (seed: u32) {
       for _ in 0..=rng.below(2) { bytes[rng.below(bytes.size)] = u8(rng.below(24)) }
       run_each_function(bytes) catch _ {}
       run_each_function(pausable.rewrite(bytes)) catch _ {}
+    }
+  }
+}
+
+const helpline: Str = embed "../demo/helpline.script"
+
+// These bytes cover each opcode, and each position in the helpline's functions.
+test "nor does any small change to one byte of the rewritten helpline" {
+  intact = pausable.rewrite(pausable.assemble(helpline))
+  for offset in 0..intact.size {
+    for byte in 0..40 {
+      var bytes = copy intact
+      bytes[offset] = u8(byte)
+      run_each_function(bytes) catch _ {}
     }
   }
 }
@@ -145,13 +159,23 @@ fn run_each_function(bytes: [u8]) {
       List.filled(function.parameter_count, 1),
       (_, _) => 1,
       100,
-    ) catch _ {
+    ) catch e {
+      expect e is pausable.Fault(_)
       continue
     }
 
     for key in 0..4 {
       :waiting(record) = take outcome else break
-      outcome = program.resume(record, key, (_, _) => 1, 100) catch _ { break }
+      var events = List<Event>()
+      outcome = program.resume(
+        record,
+        key,
+        (action, values) => answer(edit events, action, values),
+        100,
+      ) catch e {
+        if e is pausable.BadRecord(_) { expect events.is_empty() }
+        break
+      }
     }
   }
 }
