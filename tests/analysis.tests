@@ -2,19 +2,20 @@ import pausable { PausePoint, WaitingFunction }
 import random
 import ../src/bytecode
 import ./plain_analysis { Plain }
-import ./random_script { random_script, registers }
+import ./random_script { Scale, random_script }
 
-const scripts_per_seed = 20
+// Twenty small scripts, and one of each larger kind.
+fn scales() -> List<Scale> { List.filled(19, Scale.small) + Scale.all }
 
 test "the pass finds the waits and saves the values that a plain search does" (seed: u32) {
   var rng = random.new(seed)
-  for _ in 0..scripts_per_seed {
-    source = random_script(edit rng)
+  for scale in scales() {
+    source = random_script(edit rng, scale)
     plain = Plain.of(source)
     expected = plain.might_wait.keys().sorted().map(id => WaitingFunction {
       name: source.functions[id].name,
       pause_points: plain.pause_points(id)
-        .map(position => PausePoint { position, saved: plain.saved(id, position, registers) }),
+        .map(position => PausePoint { position, saved: plain.saved(id, position) }),
     })
 
     expect pausable.survey(bytecode.encode(source)) == expected
@@ -23,8 +24,8 @@ test "the pass finds the waits and saves the values that a plain search does" (s
 
 test "a function's bytes are unchanged exactly if it can never wait" (seed: u32) {
   var rng = random.new(seed)
-  for _ in 0..scripts_per_seed {
-    source = random_script(edit rng)
+  for scale in scales() {
+    source = random_script(edit rng, scale)
     plain = Plain.of(source)
     input = bytecode.encode(source)
     output = pausable.rewrite(input)

@@ -3,10 +3,19 @@
 
 import ../src/script { FunctionId, Instruction, Position, Register, Script }
 
-pub type Plain { pub source: Script, can_return: Set<FunctionId>, pub might_wait: Set<FunctionId> }
+pub type Plain {
+  pub source: Script,
+  registers_read: List<Register>,
+  can_return: Set<FunctionId>,
+  pub might_wait: Set<FunctionId>,
+}
 
 pub fn Plain.of(source: Script) -> Plain {
-  var plain = Plain { source, can_return: Set(), might_wait: Set() }
+  registers_read = List.filled_by(256, i => u8(i)).filter(register => {
+    source.functions.any(function => function.code.any(instruction => reads(instruction, register)))
+  })
+
+  var plain = Plain { source, registers_read, can_return: Set(), might_wait: Set() }
 
   // Each round adds a function, or else no later round will.
   for _ in source.functions {
@@ -35,14 +44,9 @@ pub fn Plain.pause_points(self, id: FunctionId) -> List<Position> {
 }
 
 // "A value is saved exactly when it may be read later before being overwritten."
-pub fn Plain.saved(
-  self,
-  id: FunctionId,
-  position: Position,
-  registers: [Register],
-) -> List<Register> {
+pub fn Plain.saved(self, id: FunctionId, position: Position) -> List<Register> {
   code = @source.functions[id].code
-  registers.filter(register => {
+  @registers_read.filter(register => {
     if overwrites(code[position], register) { return false }
     later = @search(id, @next(id, position), stop => overwrites(stop, register))
     later.any(place => reads(code[place], register))
@@ -59,11 +63,14 @@ fn Plain.search(
   take found: List<Position>,
   stops: fn(Instruction) -> Bool,
 ) -> List<Position> {
-  var done = 0
+  var is_found = List.filled(@source.functions[id].code.size, false), done = 0
+  for position in found { is_found[position] = true }
   while done < found.size {
     position = found[done]
     if not stops(@source.functions[id].code[position]) {
-      for next in @next(id, position) { found.push_unique(next) }
+      for next in @next(id, position) {
+        if not replace(edit is_found[next], true) { found.push(next) }
+      }
     }
 
     done += 1

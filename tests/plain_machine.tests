@@ -3,7 +3,6 @@
 
 import ../src/script { FunctionId, Operator, Position, Register }
 import ./plain_analysis { Plain }
-import ./random_script { registers }
 
 // What can be seen of a run from outside.
 pub type Event =
@@ -108,7 +107,7 @@ fn record_for(plain: Plain, frames: [Frame]) -> List<u8> {
   put_choice(edit bits, frames[0].function, plain.might_wait.keys().sorted())
   for frame in frames {
     put_choice(edit bits, frame.position, plain.pause_points(frame.function))
-    for register in plain.saved(frame.function, frame.position, registers) {
+    for register in plain.saved(frame.function, frame.position) {
       put_value(edit bits, frame.get(register))
     }
   }

@@ -1,22 +1,52 @@
-// Makes small, valid, blocking scripts, with loops, recursion and dead code.
+// Makes valid, blocking scripts, with loops, recursion and dead code.
 
 import random
 import ../src/script { Function, Instruction, Operator, Register, Script }
 
-// There are few, so that instructions share them, and they're spread over a register set's words.
-pub const registers: [Register; 7] = [0, 1, 2, 63, 64, 130, 255]
+// The most that a script may have of each thing. A large one needs two bytes for some positions.
+pub table Scale  | functions: Int | instructions: Int | parameters: Int | registers: Int {
+  small          | 5              | 16                | 3               | 7
+  many_functions | 40             | 12                | 3               | 12
+  long_functions | 3              | 300               | 8               | 24
+  many_registers | 2              | 80                | 255             | 256
+}
 
-pub fn random_script(edit rng: random.Rng) -> Script {
-  parameter_counts = List.filled_by(1 + rng.below(5), _ => u8(rng.below(4)))
+// These are at the edges of a register set's words, and there are few, so instructions share them.
+const first_registers: [Register; 7] = [0, 1, 2, 63, 64, 130, 255]
+
+pub fn random_script(edit rng: random.Rng, scale: Scale = :small) -> Script {
+  var registers: List<Register> = first_registers
+  while registers.size < scale.registers { registers.push_unique(u8(rng.below(256))) }
+
+  parameter_counts =
+    List.filled_by(1 + rng.below(scale.functions), _ => u8(rng.below(scale.parameters + 1)))
   var functions = List<Function>()
   for id, parameter_count in parameter_counts {
-    size = 1 + rng.below(16)
-    var code = List.filled_by(size - 1, _ => random_instruction(edit rng, size, parameter_counts))
-    code.push(if rng.below(8) == 0 { :jump(rng.below(size)) } else { :finish(register(edit rng)) })
+    size = 1 + rng.below(scale.instructions)
+    var code =
+      List.filled_by(size - 1, _ => random_instruction(edit rng, size, parameter_counts, registers))
+
+    // Left alone, a long function would soon return or jump away, and most of it would be dead.
+    if size > 16 {
+      code =
+        code.map(instruction => if rng.below(8) > 0 { carry_on(instruction) } else { instruction })
+    }
+
+    code.push(
+      if rng.below(8) == 0 { :jump(rng.below(size)) } else { :finish(one_of(edit rng, registers)) }
+    )
     functions.push(Function { name: "f{id}", parameter_count, code })
   }
 
   Script { actions: ["say", "charge"], functions }
+}
+
+fn carry_on(instruction: Instruction) -> Instruction {
+  match instruction {
+    :jump(target) => :jump_if(0, target)
+    :finish(from) | :call(from, _, _) => :act(from, 0, [from])
+    else => instruction
+  }
 }
 
 // Numbers of every size and either sign, but mostly small ones.
@@ -26,27 +56,35 @@ pub fn random_value(edit rng: random.Rng) -> Int {
   if rng.below(2) == 0 { magnitude } else { -magnitude - 1 }
 }
 
-fn random_instruction(edit rng: random.Rng, size: Size, parameter_counts: [u8]) -> Instruction {
-  to = register(edit rng)
+fn random_instruction(
+  edit rng: random.Rng,
+  size: Size,
+  parameter_counts: [u8],
+  registers: [Register],
+) -> Instruction {
+  to = one_of(edit rng, registers)
   match rng.below(24) {
     0..=2 => :constant(to, random_value(edit rng))
-    3 => :move(to, register(edit rng))
+    3 => :move(to, one_of(edit rng, registers))
     4..=6 => :compute(
       Operator.all[rng.below(Operator.all.size)],
       to,
-      register(edit rng),
-      register(edit rng),
+      one_of(edit rng, registers),
+      one_of(edit rng, registers),
     )
     7 => :jump(rng.below(size))
     8..=10 => :jump_if(to, rng.below(size))
     11..=14 => {
       callee = rng.below(parameter_counts.size)
-      :call(to, callee, List.filled_by(parameter_counts[callee], _ => register(edit rng)))
+      :call(to, callee, List.filled_by(parameter_counts[callee], _ => one_of(edit rng, registers)))
     }
-    15..=18 => :act(to, rng.below(2), List.filled_by(rng.below(4), _ => register(edit rng)))
+    15..=18 =>
+      :act(to, rng.below(2), List.filled_by(rng.below(4), _ => one_of(edit rng, registers)))
     19..=22 => :wait(to)
     else => :finish(to)
   }
 }
 
-fn register(edit rng: random.Rng) -> Register { registers[rng.below(registers.size)] }
+fn one_of(edit rng: random.Rng, registers: [Register]) -> Register {
+  registers[rng.below(registers.size)]
+}

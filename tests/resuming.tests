@@ -3,9 +3,8 @@ import random
 import ../src/bytecode
 import ./plain_analysis { Plain }
 import ./plain_machine { Event, answer, run_blocking }
-import ./random_script { random_script, random_value }
+import ./random_script { Scale, random_script, random_value }
 
-const scripts_per_seed = 10
 const callers_per_script = 4
 const plain_steps = 150
 
@@ -47,8 +46,8 @@ test "callers who take turns each see what the blocking script would do, and get
   seed: u32,
 ) {
   var rng = random.new(seed)
-  for _ in 0..scripts_per_seed {
-    source = random_script(edit rng)
+  for scale in List.filled(9, Scale.small) + Scale.all {
+    source = random_script(edit rng, scale)
     plain = Plain.of(source)
     program = Program.load(pausable.rewrite(bytecode.encode(source)))
 
