@@ -65,6 +65,7 @@ pub data Decoded { script: Script, header: [u8], functions: List<[u8]> }
 
 pub fn decode(bytes: [u8]) -> Decoded {
   claim never panics
+  claim if succeeds { result.script.is_valid() }
 
   if not bytes.starts_with(magic) { fail Malformed.not_bytecode }
   decoded = read_parts(bytes) catch cursor.Error(e) {

@@ -142,9 +142,68 @@ Invalid is Shown {
 }
 
 // Everything that analyzes or runs a script relies on this, so it covers unreachable code too.
+pub spec fn Script.is_valid(self) -> Bool {
+  every function in @functions { @accepts(function) }
+}
+
+pub spec fn Script.accepts(self, function: Function) -> Bool {
+  function.code.size > 0
+    and not function.code[function.code.size - 1].falls_through()
+    and every instruction in function.code { @allows(function, instruction) }
+}
+
+pub spec fn Script.allows(self, function: Function, instruction: Instruction) -> Bool {
+  size = function.code.size
+  match instruction {
+    :constant(_, _) | :move(_, _) | :compute(_, _, _, _) | :wait(_) | :finish(_) => true
+    :jump(target) | :jump_if(_, target) => target < size
+    :act(_, action, _) => action < @actions.size
+    :call(_, callee, arguments) => @takes(callee, arguments)
+    :save(_) | :restore(_) | :receive(_) => function.is_resumable()
+    :pause(point) => point < function.pause_point_count()
+    :dispatch(targets) => function.is_resumable() and every target in targets { target < size }
+    :start(_, callee, arguments, target) => function.is_resumable()
+      and target < size
+      and @takes(callee, arguments)
+      and @functions[callee].is_resumable()
+    :resume(_, callee, target) => function.is_resumable()
+      and target < size
+      and callee < @functions.size
+      and @functions[callee].is_resumable()
+  }
+}
+
+pub spec fn Script.takes(self, callee: FunctionId, arguments: [Register]) -> Bool {
+  callee < @functions.size and arguments.size == @functions[callee].parameter_count
+}
+
+pub spec fn Function.is_resumable(self) -> Bool {
+  @code.size > 0 and @code[@code.size - 1] is :dispatch(_)
+}
+
+pub spec fn Script.has_distinct_names(self) -> Bool {
+  every later in 0..@functions.size {
+    every earlier in 0..later { @functions[earlier].name != @functions[later].name }
+  }
+}
+
 pub fn Script.validate(self) fails Invalid {
+  claim succeeds == (@is_valid() and @has_distinct_names())
+
   var names = Set<Str>()
-  for function in @functions {
+  for id, function in @functions {
+    invariant every earlier in 0..id {
+      @accepts(@functions[earlier]) and names.has(@functions[earlier].name)
+    }
+
+    invariant every name in names {
+      any earlier in 0..id { @functions[earlier].name == name }
+    }
+
+    invariant every later in 0..id {
+      every earlier in 0..later { @functions[earlier].name != @functions[later].name }
+    }
+
     if names.has(function.name) { fail function.invalid(0, :duplicate_function) }
     names.add(function.name)
 
@@ -162,6 +221,8 @@ pub fn Function.invalid(self, position: Position, flaw: Flaw) -> Invalid {
 }
 
 fn Script.flaw_in(self, function: Function, instruction: Instruction) -> Flaw? {
+  claim (result is none) == @allows(function, instruction)
+
   var leaves_function = false
   instruction.each_target(target => if target >= function.code.size { leaves_function = true })
   if leaves_function { return :bad_target }
