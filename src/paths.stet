@@ -1,0 +1,99 @@
+// Says what the spec's "might wait" means, in terms of paths through a script. The claims of the
+// analysis are stated in these words. None of this is built.
+
+part proofs/paths
+
+import ./script { Instruction, Script }
+
+// The length of a path, which has no limit.
+pub spec data Steps { count: Int }
+
+// A function that doesn't exist has no code.
+pub spec fn code_of(source: Script, id: Int) -> [Instruction] {
+  if 0 <= id < source.functions.size { source.functions[id].code } else { [] }
+}
+
+pub spec fn jumps_to(instruction: Instruction, position: Int) -> Bool {
+  match instruction {
+    :jump(target) | :jump_if(_, target) => target == position
+    :start(_, _, _, target) | :resume(_, _, target) => target == position
+    :dispatch(targets) => any target in targets { target == position }
+    else => false
+  }
+}
+
+// Whether the next instruction follows, once any function that this one calls has returned.
+pub spec fn goes_on(instruction: Instruction) -> Bool {
+  instruction is not :jump(_) | :finish(_) | :pause(_) | :dispatch(_)
+}
+
+pub spec fn callee_of(instruction: Instruction) -> Int? {
+  if instruction is :call(_, id, _) | :start(_, id, _, _) | :resume(_, id, _) { id } else { none }
+}
+
+pub spec fn is_entry(code: [Instruction], position: Int) -> Bool {
+  0 <= position < code.size
+    and (position == 0 or (position == code.size - 1 and code[position] is :dispatch(_)))
+}
+
+// Some path leads here from an entry of the function. It may go either way at a branch, but it only
+// gets past a call if the callee has a path to a `return`.
+pub spec fn is_reached(source: Script, id: Int, position: Int) -> Bool {
+  opaque
+  any steps: Steps { is_reached_within(source, id, position, steps.count) }
+}
+
+pub spec fn is_reached_within(source: Script, id: Int, position: Int, steps: Int) -> Bool {
+  decreases steps
+
+  code = code_of(source, id)
+  if steps <= 0 or not (0 <= position < code.size) { return false }
+  is_entry(code, position)
+    or (any from, instruction in code {
+      jumps_to(instruction, position) and is_reached_within(source, id, from, steps - 1)
+    })
+    or (position > 0
+      and goes_on(code[position - 1])
+      and is_reached_within(source, id, position - 1, steps - 1)
+      and if callee_of(code[position - 1]) is some(callee) {
+        any end, last in code_of(source, callee) {
+          last is :finish(_) and is_reached_within(source, callee, end, steps - 1)
+        }
+      } else {
+        true
+      })
+}
+
+pub spec fn can_return(source: Script, id: Int) -> Bool {
+  opaque
+  any end, last in code_of(source, id) { last is :finish(_) and is_reached(source, id, end) }
+}
+
+// Whether the instruction at `to` can run straight after this one, which is at `from`.
+pub spec fn leads_to(source: Script, instruction: Instruction, from: Int, to: Int) -> Bool {
+  jumps_to(instruction, to)
+    or (to == from + 1
+      and goes_on(instruction)
+      and if callee_of(instruction) is some(callee) { can_return(source, callee) } else { true })
+}
+
+// The function reaches a wait, directly or through any number of calls.
+pub spec fn might_wait(source: Script, id: Int) -> Bool {
+  opaque
+  any calls: Steps { waits_within(source, id, calls.count) }
+}
+
+pub spec fn waits_within(source: Script, id: Int, calls: Int) -> Bool {
+  decreases calls
+
+  calls > 0 and any position, instruction in code_of(source, id) {
+    is_reached(source, id, position)
+      and (instruction is :wait(_)
+        or (callee_of(instruction) is some(callee) and waits_within(source, callee, calls - 1)))
+  }
+}
+
+// A function can be held up here: it's a wait, or a call that might wait.
+pub spec fn holds_up(source: Script, instruction: Instruction) -> Bool {
+  instruction is :wait(_) or (callee_of(instruction) is some(callee) and might_wait(source, callee))
+}

@@ -1,0 +1,70 @@
+// The one-step rules that follow from the definitions by paths.
+
+part of paths
+
+pub proof fn entry_is_reached(source: Script, id: Int, position: Int) {
+  require is_entry(code_of(source, id), position)
+  claim is_reached(source, id, position)
+
+  prove is_reached_within(source, id, position, Steps { count: 1 }.count)
+}
+
+proof fn more_steps_reach(source: Script, id: Int, position: Int, steps: Int, more: Int) {
+  require is_reached_within(source, id, position, steps), steps <= more
+  decreases steps
+  claim is_reached_within(source, id, position, more)
+
+  prove every other: Size {
+    every from in 0..code_of(source, other).size {
+      if is_reached_within(source, other, from, steps - 1) {
+        is_reached_within(source, other, from, more - 1)
+      }
+    }
+  } by {
+    more_steps_reach(source, other, from, steps - 1, more - 1)
+  }
+}
+
+pub proof fn successor_is_reached(source: Script, id: Int, from: Int, to: Int) {
+  require 0 <= from < code_of(source, id).size, 0 <= to < code_of(source, id).size
+  require is_reached(source, id, from), leads_to(source, code_of(source, id)[from], from, to)
+  claim is_reached(source, id, to)
+
+  instruction = code_of(source, id)[from]
+  prove every steps: Steps {
+    if is_reached_within(source, id, from, steps.count) { is_reached(source, id, to) }
+  } by {
+    if not jumps_to(instruction, to) and callee_of(instruction) is some(callee) {
+      prove every end, last in code_of(source, callee) {
+        every inner: Steps {
+          if last is :finish(_) and is_reached_within(source, callee, end, inner.count) {
+            is_reached(source, id, to)
+          }
+        }
+      } by {
+        both = max(steps.count, inner.count)
+        more_steps_reach(source, id, from, steps.count, both)
+        more_steps_reach(source, callee, end, inner.count, both)
+        prove is_reached_within(source, id, to, Steps { count: both + 1 }.count)
+      }
+    } else {
+      prove is_reached_within(source, id, to, Steps { count: steps.count + 1 }.count)
+    }
+  }
+}
+
+pub proof fn holding_up_waits(source: Script, id: Int, position: Int) {
+  require 0 <= position < code_of(source, id).size
+  require is_reached(source, id, position), holds_up(source, code_of(source, id)[position])
+  claim might_wait(source, id)
+
+  if callee_of(code_of(source, id)[position]) is some(callee) {
+    prove every calls: Steps {
+      if waits_within(source, callee, calls.count) { might_wait(source, id) }
+    } by {
+      prove waits_within(source, id, Steps { count: calls.count + 1 }.count)
+    }
+  } else {
+    prove waits_within(source, id, Steps { count: 1 }.count)
+  }
+}
