@@ -16,7 +16,7 @@ const callees = """
 // Returns what's saved at each pause point of a function, whose lines are separated by bars.
 fn saved_in(body: Str) -> List<List<Register>> {
   source = assemble("function f 0\n{body.replace("|", "\n")}\n{callees}")
-  pause_points(analyze(source), 0, source.functions[0]).map(point => point.saved)
+  pause_points(source, analyze(source), 0).map(point => point.saved)
 }
 
 test "a value is saved if it's read afterward, and not if it was only read before" {

@@ -30,7 +30,7 @@ pub fn survey(bytes: [u8]) -> List<WaitingFunction> {
     if flow.functions[id].might_wait {
       waiting.push(WaitingFunction {
         name: function.name,
-        pause_points: pause_points(flow, id, function),
+        pause_points: pause_points(source, flow, id),
       })
     }
   }
@@ -42,9 +42,9 @@ pub fn rewrite(bytes: [u8]) -> List<u8> {
   bytecode.Decoded { script: source, header, functions: originals } = decode_blocking(bytes)
   flow = analyze(source)
   var output = copy header
-  for id, function in take source.functions {
+  for id, function in source.functions {
     if flow.functions[id].might_wait {
-      points = pause_points(flow, id, function)
+      points = pause_points(source, flow, id)
       bytecode.put_function(edit output, split(function, points))
     } else {
       // It's copied and not encoded again, since a varint can be spelled in more than one way.

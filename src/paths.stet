@@ -1,9 +1,9 @@
-// Says what the spec's "might wait" means, in terms of paths through a script. The claims of the
-// analysis are stated in these words. None of this is built.
+// Says what the spec's "might wait" and "may be read later" mean, in terms of paths through a
+// script. The claims of the analysis are stated in these words. None of this is built.
 
 part proofs/paths
 
-import ./script { Instruction, Script }
+import ./script { Instruction, Register, Script }
 
 // The length of a path, which has no limit.
 pub spec data Steps { count: Int }
@@ -96,4 +96,102 @@ pub spec fn waits_within(source: Script, id: Int, calls: Int) -> Bool {
 // A function can be held up here: it's a wait, or a call that might wait.
 pub spec fn holds_up(source: Script, instruction: Instruction) -> Bool {
   instruction is :wait(_) or (callee_of(instruction) is some(callee) and might_wait(source, callee))
+}
+
+pub spec fn reads(instruction: Instruction, register: Register) -> Bool {
+  match instruction {
+    :move(_, from) | :jump_if(from, _) | :finish(from) => from == register
+    :compute(_, _, left, right) => left == register or right == register
+    :call(_, _, operands) | :act(_, _, operands) | :save(operands) | :start(_, _, operands, _) =>
+      operands.has(register)
+    else => false
+  }
+}
+
+pub spec fn overwrites(instruction: Instruction, register: Register) -> Bool {
+  match instruction {
+    :constant(to, _) | :move(to, _) | :compute(_, to, _, _) => to == register
+    :call(to, _, _) | :act(to, _, _) | :wait(to) => to == register
+    :receive(to) | :start(to, _, _, _) | :resume(to, _, _) => to == register
+    :restore(registers) => registers.has(register)
+    else => false
+  }
+}
+
+// Some path that starts with this instruction reads the register before it overwrites it.
+pub spec fn is_live(source: Script, id: Int, position: Int, register: Register) -> Bool {
+  opaque
+  any steps: Steps { is_read_within(source, id, position, register, steps.count) }
+}
+
+pub spec fn is_read_within(
+  source: Script,
+  id: Int,
+  position: Int,
+  register: Register,
+  steps: Int,
+) -> Bool {
+  decreases steps
+
+  code = code_of(source, id)
+  if steps <= 0 or not (0 <= position < code.size) { return false }
+  if reads(code[position], register) { return true }
+  not overwrites(code[position], register) and any next in 0..code.size {
+    leads_to(source, code[position], position, next)
+      and is_read_within(source, id, next, register, steps - 1)
+  }
+}
+
+// The value that the register has before this instruction may be read after it, before being
+// overwritten.
+pub spec fn outlasts(source: Script, id: Int, position: Int, register: Register) -> Bool {
+  code = code_of(source, id)
+  0 <= position < code.size
+    and not overwrites(code[position], register)
+    and any next in 0..code.size {
+      leads_to(source, code[position], position, next) and is_live(source, id, next, register)
+    }
+}
+
+pub spec fn is_pause_point(source: Script, id: Int, position: Int) -> Bool {
+  code = code_of(source, id)
+  0 <= position < code.size
+    and is_reached(source, id, position)
+    and holds_up(source, code[position])
+}
+
+// A pause point's number is its place in this list.
+pub spec fn pause_positions(source: Script, id: Int) -> [Int] {
+  opaque
+
+  claim every position in result { is_pause_point(source, id, position) }
+  claim every position in 0..code_of(source, id).size {
+    if is_pause_point(source, id, position) { result.has(position) }
+  }
+
+  claim every later in 0..result.size {
+    every earlier in 0..later { result[earlier] < result[later] }
+  }
+
+  range_list(0, code_of(source, id).size).filter(position => is_pause_point(source, id, position))
+}
+
+// "A value is saved exactly when it may be read later before being overwritten."
+pub spec fn to_save(source: Script, id: Int, position: Int) -> [Register] {
+  opaque
+
+  claim is_ascending(result) and result.size <= 256
+  claim every register: Register {
+    result.has(register) == outlasts(source, id, position, register)
+  }
+
+  range_list(0, 256)
+    .map(number => u8(number % 256))
+    .filter(register => outlasts(source, id, position, register))
+}
+
+pub spec fn is_ascending(registers: [Register]) -> Bool {
+  every later in 0..registers.size {
+    every earlier in 0..later { registers[earlier] < registers[later] }
+  }
 }

@@ -68,3 +68,36 @@ pub proof fn holding_up_waits(source: Script, id: Int, position: Int) {
     prove waits_within(source, id, Steps { count: 1 }.count)
   }
 }
+
+pub proof fn live_is_read_or_outlasts(source: Script, id: Int, position: Int, register: Register) {
+  require 0 <= position < code_of(source, id).size
+  claim is_live(source, id, position, register)
+    == (reads(code_of(source, id)[position], register) or outlasts(source, id, position, register))
+
+  code = code_of(source, id)
+  if reads(code[position], register) {
+    prove is_read_within(source, id, position, register, Steps { count: 1 }.count)
+  } else {
+    prove every next in 0..code.size {
+      every steps: Steps {
+        if not overwrites(code[position], register)
+            and leads_to(source, code[position], position, next)
+            and is_read_within(source, id, next, register, steps.count) {
+          is_live(source, id, position, register)
+        }
+      }
+    } by {
+      prove is_read_within(source, id, position, register, Steps { count: steps.count + 1 }.count)
+    }
+
+    prove every steps: Steps {
+      every next in 0..code.size {
+        if is_read_within(source, id, next, register, steps.count - 1) {
+          is_live(source, id, next, register)
+        }
+      }
+    } by {
+      prove is_read_within(source, id, next, register, Steps { count: steps.count - 1 }.count)
+    }
+  }
+}
