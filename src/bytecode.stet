@@ -65,7 +65,9 @@ pub data Decoded { script: Script, header: [u8], functions: List<[u8]> }
 
 pub fn decode(bytes: [u8]) -> Decoded {
   claim never panics
-  claim if succeeds { result.script.is_valid() }
+  claim if succeeds {
+    result.script.is_valid() and result.functions.size == result.script.functions.size
+  }
 
   if not bytes.starts_with(magic) { fail Malformed.not_bytecode }
   decoded = read_parts(bytes) catch cursor.Error(e) {

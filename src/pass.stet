@@ -15,18 +15,106 @@
 // from the innermost outward, and resuming goes back in from the outermost, through stubs alone.
 // None of the script's own instructions runs again.
 
+part proofs/pass
+
 import ./bytecode
 import ./flow { analyze }
-import ./liveness { PausePoint, pause_points }
-import ./script { Function, Instruction, Position }
+import ./liveness { PausePoint, are_pause_points, pause_points }
+import ./paths { code_of }
+import ./script { Function, FunctionId, Instruction, Position, Script }
 
 pub data WaitingFunction { name: Text, pause_points: List<PausePoint> }
 
+// `after` is the function with this id, split at exactly its pause points as in the table above.
+pub spec fn is_split(source: Script, id: Int, after: Function) -> Bool {
+  before = code_of(source, id)
+  positions = paths.pause_positions(source, id)
+  0 <= id < source.functions.size
+    and after.name == source.functions[id].name
+    and after.parameter_count == source.functions[id].parameter_count
+    and after.code.size == stubs_start(source, id, positions.size) + 1
+    and after.code[after.code.size - 1] is :dispatch(ways_back)
+    and ways_back.size == positions.size
+    and (every number, back in ways_back {
+      has_stubs(source, id, number, after.code) and back == way_back(source, id, number)
+    })
+    and every position, instruction in before {
+      paths.is_pause_point(source, id, position) or after.code[position] == instruction
+    }
+}
+
+// Where a pause point's `out` is. The stubs follow the function's own code, with no gaps.
+pub spec fn stubs_start(source: Script, id: Int, number: Int) -> Int {
+  claim result >= code_of(source, id).size
+
+  if number <= 0 { return code_of(source, id).size }
+  stubs_start(source, id, number - 1) + 3 + 2 * saves(source, id, number - 1)
+}
+
+pub spec fn way_back(source: Script, id: Int, number: Int) -> Int {
+  stubs_start(source, id, number) + saves(source, id, number) + 1
+}
+
+// How many `save` instructions a pause point has, which is none if nothing is live there.
+pub spec fn saves(source: Script, id: Int, number: Int) -> Int {
+  claim 0 <= result <= 1
+
+  position = paths.pause_positions(source, id).get(number) else return 0
+  if paths.to_save(source, id, position).size == 0 { 0 } else { 1 }
+}
+
+pub spec fn has_stubs(source: Script, id: Int, number: Int, code: [Instruction]) -> Bool {
+  position = paths.pause_positions(source, id).get(number) else return false
+  live = paths.to_save(source, id, position)
+  (out, back) = (stubs_start(source, id, number), way_back(source, id, number))
+  last = back + saves(source, id, number) + 1
+  last < code.size
+    and (live.size == 0
+      or (code[out] is :save(saved)
+        and saved == live
+        and code[back] is :restore(restored)
+        and restored == live))
+    and code[back - 1] is :pause(point)
+    and point == number
+    and code[last] is :jump(next)
+    and next == position + 1
+    and stands_in(code_of(source, id)[position], code[position], code[last - 1], out)
+}
+
+pub spec fn stands_in(
+  blocking: Instruction,
+  way_in: Instruction,
+  ending: Instruction,
+  out: Int,
+) -> Bool {
+  match blocking {
+    :wait(to) => way_in is :jump(target) and target == out and ending == :receive(to)
+    :call(to, callee, arguments) => way_in is :start(_, _, _, target)
+      and target == out
+      and way_in == :start(to, callee, arguments, target)
+      and ending == :resume(to, callee, target)
+    else => false
+  }
+}
+
+// No function has been rewritten yet.
+pub spec fn is_blocking(source: Script) -> Bool {
+  source.is_valid() and every function in source.functions { not function.is_resumable() }
+}
+
 pub fn survey(bytes: [u8]) -> List<WaitingFunction> {
+  claim never panics
+  claim succeeds == (bytecode.decode(bytes) returns decoded and is_blocking(decoded.script))
+  claim if succeeds {
+    surveys(result, bytecode.decode(bytes).script, bytecode.decode(bytes).script.functions.size)
+  }
+
   source = decode_blocking(bytes).script
   flow = analyze(source)
   var waiting = List<WaitingFunction>()
   for id, function in source.functions {
+    invariant surveys(waiting, source, id)
+
     if flow.functions[id].might_wait {
       waiting.push(WaitingFunction {
         name: function.name,
@@ -38,14 +126,26 @@ pub fn survey(bytes: [u8]) -> List<WaitingFunction> {
   waiting
 }
 
+// Of the first `count` functions, it lists exactly those that might wait, with their pause points.
+pub spec fn surveys(waiting: [WaitingFunction], source: Script, count: Int) -> Bool {
+  ids = range_list(0, count).filter(id => paths.might_wait(source, id))
+  waiting.size == ids.size and every i, id in ids {
+    0 <= id < source.functions.size
+      and waiting[i].name == source.functions[id].name
+      and are_pause_points(source, id, waiting[i].pause_points)
+  }
+}
+
 pub fn rewrite(bytes: [u8]) -> List<u8> {
+  claim never panics
+  claim succeeds == (bytecode.decode(bytes) returns decoded and is_blocking(decoded.script))
+
   bytecode.Decoded { script: source, header, functions: originals } = decode_blocking(bytes)
   flow = analyze(source)
   var output = copy header
-  for id, function in source.functions {
+  for id in 0..source.functions.size {
     if flow.functions[id].might_wait {
-      points = pause_points(source, flow, id)
-      bytecode.put_function(edit output, split(function, points))
+      bytecode.put_function(edit output, split(source, id, pause_points(source, flow, id)))
     } else {
       // It's copied and not encoded again, since a varint can be spelled in more than one way.
       output.extend(originals[id])
@@ -57,6 +157,9 @@ pub fn rewrite(bytes: [u8]) -> List<u8> {
 
 // A second resume entry would hide the first, so a script can only be rewritten once.
 fn decode_blocking(bytes: [u8]) -> bytecode.Decoded {
+  claim succeeds == (bytecode.decode(bytes) returns decoded and is_blocking(decoded.script))
+  claim if succeeds { result == bytecode.decode(bytes) }
+
   decoded = bytecode.decode(bytes)
   for function in decoded.script.functions {
     if function.resume_entry() is some(entry) { fail function.invalid(entry, :already_rewritten) }
@@ -65,12 +168,21 @@ fn decode_blocking(bytes: [u8]) -> bytecode.Decoded {
   decoded
 }
 
-fn split(take function: Function, points: [PausePoint]) -> Function {
+fn split(source: Script, id: FunctionId, points: [PausePoint]) -> Function {
+  proved require is_blocking(source)
+    and id < source.functions.size
+    and are_pause_points(source, id, points)
+  claim never panics
+  claim is_split(source, id, result)
+
+  var function = copy source.functions[id]
   edit code = function.code
   var ways_back = List<Position>()
   for number, point in points {
+    invariant is_split_up_to(source, id, number, code, ways_back)
+
     out = code.size
-    (way_in, way_back) = replacements(code[point.position], out)
+    (way_in, ending) = replacements(code[point.position], out)
     code[point.position] = way_in
 
     if not point.saved.is_empty() { code.push(:save(point.saved)) }
@@ -78,7 +190,7 @@ fn split(take function: Function, points: [PausePoint]) -> Function {
 
     ways_back.push(code.size)
     if not point.saved.is_empty() { code.push(:restore(point.saved)) }
-    code.push(way_back)
+    code.push(ending)
     code.push(:jump(point.position + 1))
   }
 
