@@ -13,9 +13,11 @@
 // A function's bytes don't depend on where it is in the file, so the pass can copy them as they
 // are.
 
+part spelling, proofs/bytecode
+
 import cursor { Cursor }
 import leb128
-import ./script { Function, Instruction, Operator, Script, is_name }
+import ./script { Function, Instruction, Operator, Position, Script, is_name }
 
 const magic = "PAUS"
 
@@ -66,7 +68,13 @@ pub data Decoded { script: Script, header: [u8], functions: List<[u8]> }
 pub fn decode(bytes: [u8]) -> Decoded {
   claim never panics
   claim if succeeds {
-    result.script.is_valid() and result.functions.size == result.script.functions.size
+    result.parts().spell(bytes) and result.script.is_valid() and result.script.has_distinct_names()
+  }
+
+  claim every parts: Parts {
+    if parts.spell(bytes) and parts.script.is_valid() and parts.script.has_distinct_names() {
+      succeeds and result.parts() == parts
+    }
   }
 
   if not bytes.starts_with(magic) { fail Malformed.not_bytecode }
@@ -83,43 +91,255 @@ pub fn decode(bytes: [u8]) -> Decoded {
 }
 
 fn read_parts(bytes: [u8]) -> Decoded {
-  var input = cursor.new(bytes), actions = List<Text>()
-  _ = input.bytes(magic.size)
-  for _ in 0..input.varint_size() { actions.push(read_name(edit input)) }
-  function_count = input.varint_size()
+  proved require bytes.starts_with(magic)
+  claim if succeeds { result.parts().spell(bytes) }
+  claim every parts: Parts {
+    if parts.spell(bytes) { succeeds and result.parts() == parts }
+  }
+
+  var input = cursor.new(bytes)
+  prove every parts: Parts {
+    if parts.spell(bytes) {
+      after_header(bytes, parts.script.actions, parts.functions.size) == joined(parts.functions)
+    }
+  } by {
+    header_moves(
+      parts.header,
+      parts.script.actions,
+      parts.functions.size,
+      [],
+      joined(parts.functions),
+    )
+  }
+
+  (actions, function_count) = read_header(edit input)
   header = bytes[..input.position()]
+  proof header_moves(bytes, actions, function_count, input.rest, [])
+  prove spells_header(header, actions, function_count)
 
   var functions = List<Function>(), sources = List<[u8]>()
-  for _ in 0..function_count {
+  for id in 0..function_count {
+    invariant size_of(input) == bytes.size and bytes == header + joined(sources) + input.rest
+    invariant sources.size == id
+      and functions.size == id
+      and every i in 0..id { spells_function(sources[i], functions[i]) }
+    invariant every parts: Parts {
+      if parts.spell(bytes) {
+        sources == parts.functions[..id]
+          and functions == parts.script.functions[..id]
+          and input.rest == joined(parts.functions[id..])
+      }
+    }
+
     start = input.position()
-    body = input.length_prefixed()
-    end = input.position()
-    functions.push(read_function(bytes[..end], end - body.size))
-    sources.push(bytes[start..end])
+    prove every parts: Parts {
+      if parts.spell(bytes) { parts.functions[id].is_prefix_of(input.rest) }
+    }
+
+    functions.push(read_function(bytes, edit input))
+    sources.push(bytes[start..input.position()])
   }
 
   if not input.is_at_end() { fail Malformed.trailing_bytes(input.position()) }
   Decoded { script: Script { actions, functions }, header, functions: sources }
 }
 
-// Reads from `start` to the end. It's given the earlier bytes too, so that offsets are the file's.
-fn read_function(bytes: [u8], start: Int) -> Function {
-  var input = cursor.new(bytes), code = List<Instruction>()
-  _ = input.bytes(start)
+// Returns the actions, and the number of functions.
+fn read_header(edit input: Cursor) -> (List<Text>, Size) {
+  proved require input.rest.starts_with(magic)
+  claim size_of(input) == size_of(old input)
+  claim if succeeds {
+    after_header(old input.rest, result.0, result.1) == input.rest
+  }
+
+  claim every actions: List<Text> {
+    every functions: Size {
+      if after_header(old input.rest, actions, functions) is not none {
+        succeeds and result.0 == actions and result.1 == functions
+      }
+    }
+  }
+
+  _ = input.bytes(magic.size)
+  count = input.varint_size()
+  actions = read_names(edit input, count)
+  (actions, input.varint_size())
+}
+
+fn read_names(edit input: Cursor, count: Size) -> List<Text> {
+  claim size_of(input) == size_of(old input)
+  claim if succeeds {
+    result.size == count and after_names(old input.rest, result) == input.rest
+  }
+
+  claim every names: List<Text> {
+    if names.size == count and after_names(old input.rest, names) is not none {
+      succeeds and result == names
+    }
+  }
+
+  var found = List<Text>()
+  for i in 0..count {
+    invariant size_of(input) == size_of(old input)
+    invariant found.size == i and after_names(old input.rest, found) == input.rest
+    invariant every names: List<Text> {
+      if names.size == count and after_names(old input.rest, names) is not none {
+        found == names[..i]
+      }
+    }
+
+    prove every names: List<Text> {
+      if names.size == count and after_names(old input.rest, names) is not none {
+        after_name(input.rest, names[i]) is not none
+      }
+    } by {
+      names_begin(old input.rest, names, i + 1)
+    }
+
+    found.push(read_name(edit input))
+  }
+
+  found
+}
+
+// The cursor is in `file`.
+fn read_function(file: [u8], edit input: Cursor) -> Function {
+  spec at = old input.position()
+  proved require at <= file.size and input.rest == file[at..]
+  claim if succeeds {
+    at <= input.position() <= file.size
+      and input.rest == file[input.position()..]
+      and spells_function(file[at..input.position()], result)
+  }
+
+  claim every bytes: List<u8> {
+    every function: Function {
+      if bytes.is_prefix_of(old input.rest) and spells_function(bytes, function) {
+        succeeds and result == function and input.position() == at + bytes.size
+      }
+    }
+  }
+
+  prove every bytes: List<u8> {
+    if bytes.is_prefix_of(input.rest) and leb128.end(bytes, 0) > 0 {
+      leb128.end(input.rest, 0) == leb128.end(bytes, 0)
+        and leb128.first(input.rest) == leb128.first(bytes)
+    }
+  } by {
+    number_ignores_rest(bytes, input.rest)
+  }
+
+  body = input.length_prefixed()
+  end = input.position()
+  proof number_ignores_rest(old input.rest, file[at..end])
+
+  // This cursor is given the earlier bytes too, so that offsets are the file's.
+  var inner = cursor.new(file[..end])
+  _ = inner.bytes(end - body.size)
+  prove inner.rest == body
+  read_body(edit inner)
+}
+
+fn read_body(edit input: Cursor) -> Function {
+  claim if succeeds { spells_body(old input.rest, result) }
+  claim every function: Function {
+    if spells_body(old input.rest, function) { succeeds and result == function }
+  }
+
   name = read_name(edit input)
   parameter_count = input.u8()
-  while not input.is_at_end() { code.push(read_instruction(edit input)) }
-  Function { name, parameter_count, code }
+  Function { name, parameter_count, code: read_code(edit input) }
+}
+
+fn read_code(edit input: Cursor) -> List<Instruction> {
+  claim if succeeds { after_code(old input.rest, result) == [] }
+  claim every code: List<Instruction> {
+    if after_code(old input.rest, code) == [] { succeeds and result == code }
+  }
+
+  var found = List<Instruction>()
+  while not input.is_at_end() {
+    invariant after_code(old input.rest, found) == input.rest
+    invariant every code: List<Instruction> {
+      if after_code(old input.rest, code) == [] { found.is_prefix_of(code) }
+    }
+
+    prove every code: List<Instruction> {
+      if after_code(old input.rest, code) == [] {
+        found.size < code.size and after_instruction(input.rest, code[found.size]) is not none
+      }
+    } by {
+      code_begins(old input.rest, code, min(found.size + 1, code.size))
+    }
+
+    found.push(read_instruction(edit input))
+  }
+
+  prove every code: List<Instruction> {
+    if after_code(old input.rest, code) == [] { found == code }
+  } by {
+    code_begins(old input.rest, code, min(found.size + 1, code.size))
+  }
+
+  found
 }
 
 fn read_name(edit input: Cursor) -> Text {
+  claim size_of(input) == size_of(old input)
+  claim if succeeds { after_name(old input.rest, result) == input.rest }
+  claim every name: Text {
+    if after_name(old input.rest, name) is not none { succeeds and result == name }
+  }
+
   offset = input.position()
   name = input.length_prefixed()
   if not is_name(name) { fail Malformed.bad_name(offset) }
+  proof utf8_ascii(name)
   name.utf8_lossy()
 }
 
+fn read_positions(edit input: Cursor, count: Size) -> List<Position> {
+  claim if succeeds {
+    result.size == count and after_positions(old input.rest, result) == input.rest
+  }
+
+  claim every positions: List<Position> {
+    if positions.size == count and after_positions(old input.rest, positions) is not none {
+      succeeds and result == positions
+    }
+  }
+
+  var found = List<Position>()
+  for i in 0..count {
+    invariant found.size == i and after_positions(old input.rest, found) == input.rest
+    invariant every positions: List<Position> {
+      if positions.size == count and after_positions(old input.rest, positions) is not none {
+        found == positions[..i]
+      }
+    }
+
+    prove every positions: List<Position> {
+      if positions.size == count and after_positions(old input.rest, positions) is not none {
+        after_number(input.rest, positions[i]) is not none
+      }
+    } by {
+      positions_begin(old input.rest, positions, i + 1)
+    }
+
+    found.push(input.varint_size())
+  }
+
+  found
+}
+
 fn read_instruction(edit input: Cursor) -> Instruction {
+  claim if succeeds { after_instruction(old input.rest, result) == input.rest }
+  claim every instruction: Instruction {
+    if after_instruction(old input.rest, instruction) is not none {
+      succeeds and result == instruction
+    }
+  }
+
   offset = input.position()
   match input.u8() {
     bytecode.op_constant => :constant(input.u8(), input.zigzag_varint())
@@ -133,9 +353,8 @@ fn read_instruction(edit input: Cursor) -> Instruction {
     bytecode.op_save => :save(copy input.length_prefixed())
     bytecode.op_pause => :pause(input.varint_size())
     bytecode.op_dispatch => {
-      var targets = List<Size>()
-      for _ in 0..input.varint_size() { targets.push(input.varint_size()) }
-      :dispatch(targets)
+      count = input.varint_size()
+      :dispatch(read_positions(edit input, count))
     }
     bytecode.op_restore => :restore(copy input.length_prefixed())
     bytecode.op_receive => :receive(input.u8())

@@ -1,0 +1,107 @@
+part of bytecode
+
+spec fn size_of(input: Cursor) -> Int { input.position() + input.rest.size }
+
+// ## A spelling means the same whatever follows it
+
+proof fn number_ignores_rest(bytes: [u8], other: [u8]) {
+  spec size = leb128.end(bytes, 0)
+
+  require size > 0, size <= other.size, other[..size] == bytes[..size]
+
+  claim leb128.end(other, 0) == size and leb128.first(other) == leb128.first(bytes)
+
+  prove every i in 0..size { other[i] == bytes[i] }
+  same_end(bytes, other, 0)
+  prove every i in 0..size + 1 { leb128.value(other, i) == leb128.value(bytes, i) }
+}
+
+proof fn same_end(bytes: [u8], other: [u8], at: Int) {
+  spec size = leb128.end(bytes, at)
+
+  require at >= 0, size > 0, size <= other.size, every i in 0..size { other[i] == bytes[i] }
+  decreases 10 - at
+
+  claim leb128.end(other, at) == size and at < size
+
+  if bytes[at] >= 128 { same_end(bytes, other, at + 1) }
+}
+
+// `bytes` lost its start and became `rest`. The same start in front of `other`.
+spec fn with_rest(bytes: [u8], rest: [u8], other: [u8]) -> [u8] {
+  bytes[..max(bytes.size - rest.size, 0)] + other
+}
+
+proof fn number_moves(bytes: [u8], number: Int, rest: [u8], other: [u8]) {
+  require after_number(bytes, number) == rest
+  claim bytes == with_rest(bytes, rest, rest)
+    and after_number(with_rest(bytes, rest, other), number) == other
+
+  number_ignores_rest(bytes, with_rest(bytes, rest, other))
+}
+
+proof fn name_moves(bytes: [u8], name: Text, rest: [u8], other: [u8]) {
+  require after_name(bytes, name) == rest
+  claim bytes == with_rest(bytes, rest, rest)
+    and after_name(with_rest(bytes, rest, other), name) == other
+
+  number_ignores_rest(bytes, with_rest(bytes, rest, other))
+}
+
+proof fn names_move(bytes: [u8], names: [Text], rest: [u8], other: [u8]) {
+  require after_names(bytes, names) == rest
+  decreases names.size
+  claim bytes == with_rest(bytes, rest, rest)
+    and after_names(with_rest(bytes, rest, other), names) == other
+
+  if names.last() is some(last) and after_names(bytes, names[..names.size - 1]) is some(middle) {
+    name_moves(middle, last, rest, other)
+    names_move(bytes, names[..names.size - 1], middle, with_rest(middle, rest, other))
+    prove with_rest(bytes, middle, with_rest(middle, rest, other)) == with_rest(bytes, rest, other)
+  }
+}
+
+proof fn header_moves(bytes: [u8], actions: [Text], count: Int, rest: [u8], other: [u8]) {
+  require after_header(bytes, actions, count) == rest
+  claim bytes == with_rest(bytes, rest, rest)
+    and after_header(with_rest(bytes, rest, other), actions, count) == other
+
+  if after_bytes(bytes, magic.bytes) is some(first)
+      and after_number(first, actions.size) is some(second)
+      and after_names(second, actions) is some(third) {
+    number_moves(third, count, rest, other)
+    names_move(second, actions, third, with_rest(third, rest, other))
+    prove with_rest(second, third, with_rest(third, rest, other)) == with_rest(second, rest, other)
+    number_moves(first, actions.size, second, with_rest(second, rest, other))
+    prove with_rest(first, second, with_rest(second, rest, other)) == with_rest(first, rest, other)
+    prove with_rest(bytes, rest, other) == magic.bytes + with_rest(first, rest, other)
+  }
+}
+
+// ## The start of a list's spelling spells the start of the list
+
+proof fn positions_begin(bytes: [u8], positions: [Position], count: Int) {
+  require after_positions(bytes, positions) is not none, 0 <= count <= positions.size
+  decreases positions.size
+  claim after_positions(bytes, positions[..count]) is not none
+
+  if count < positions.size {
+    positions_begin(bytes, positions[..positions.size - 1], count)
+  }
+}
+
+proof fn code_begins(bytes: [u8], code: [Instruction], count: Int) {
+  require after_code(bytes, code) is not none, 0 <= count <= code.size
+  decreases code.size
+  claim after_code(bytes, code[..count]) is not none
+
+  if count < code.size { code_begins(bytes, code[..code.size - 1], count) }
+}
+
+proof fn names_begin(bytes: [u8], names: [Text], count: Int) {
+  require after_names(bytes, names) is not none, 0 <= count <= names.size
+  decreases names.size
+  claim after_names(bytes, names[..count]) is not none
+
+  if count < names.size { names_begin(bytes, names[..names.size - 1], count) }
+}
