@@ -379,14 +379,26 @@ pub fn encode(script: Script) -> List<u8> {
 }
 
 pub fn put_function(edit output: List<u8>, function: Function) {
+  claim (old output).is_prefix_of(output)
+  claim if is_name(function.name) { spells_function(output[old output.size..], function) }
+
   var body = List<u8>()
   cursor.put_length_prefixed(edit body, function.name)
   body.push(function.parameter_count)
-  for instruction in function.code { put_instruction(edit body, instruction) }
+  spec heading = body
+  for position, instruction in function.code {
+    invariant body == heading + code_bytes(function.code[..position])
+
+    put_instruction(edit body, instruction)
+  }
+
+  proof if is_name(function.name) { function_reads_back(function, body) }
   cursor.put_length_prefixed(edit output, body)
 }
 
 fn put_instruction(edit output: List<u8>, instruction: Instruction) {
+  claim output == old output + instruction_bytes(instruction)
+
   match instruction {
     :constant(to, value) => {
       output.extend([op_constant, to])
@@ -418,7 +430,12 @@ fn put_instruction(edit output: List<u8>, instruction: Instruction) {
     :dispatch(targets) => {
       output.push(op_dispatch)
       put_size(edit output, targets.size)
-      for target in targets { put_size(edit output, target) }
+      spec start = output
+      for i, target in targets {
+        invariant output == start + positions_bytes(targets[..i])
+
+        put_size(edit output, target)
+      }
     }
     :restore(registers) => {
       output.push(op_restore)

@@ -136,29 +136,91 @@ pub spec fn surveys(waiting: [WaitingFunction], source: Script, count: Int) -> B
   }
 }
 
+// Each function that might wait is split, and everything else is as it was.
+pub spec fn is_rewritten(source: Script, target: Script) -> Bool {
+  target.actions == source.actions
+    and target.functions.size == source.functions.size
+    and every id, function in target.functions { is_rewritten_function(source, id, function) }
+}
+
+pub spec fn is_rewritten_function(source: Script, id: Int, function: Function) -> Bool {
+  0 <= id < source.functions.size
+    and if paths.might_wait(source, id) {
+      is_split(source, id, function)
+    } else {
+      function == source.functions[id]
+    }
+}
+
 pub fn rewrite(bytes: [u8]) -> List<u8> {
   claim never panics
   claim succeeds == (bytecode.decode(bytes) returns decoded and is_blocking(decoded.script))
+  claim if succeeds { bytecode.decode(result) never fails }
+  claim if succeeds and bytecode.decode(result) returns after {
+    is_rewritten(bytecode.decode(bytes).script, after.script)
+  }
+
+  // Functions that can never wait come out byte for byte unchanged.
+  claim if succeeds and bytecode.decode(result) returns after {
+    before = bytecode.decode(bytes)
+    after.header == before.header
+      and after.functions.size == before.functions.size
+      and every id, original in before.functions {
+        paths.might_wait(before.script, id) or after.functions[id] == original
+      }
+  }
 
   bytecode.Decoded { script: source, header, functions: originals } = decode_blocking(bytes)
   flow = analyze(source)
   var output = copy header
+  spec var pieces: List<List<u8>> = []
+  spec var functions: List<Function> = []
   for id in 0..source.functions.size {
+    invariant output == header + bytecode.joined(pieces)
+      and pieces.size == id
+      and functions.size == id
+    invariant every i, function in functions {
+      is_rewritten_function(source, i, function)
+        and bytecode.spells_function(pieces[i], function)
+        and (paths.might_wait(source, i) or pieces[i] == originals[i])
+    }
+
+    spec start = output.size
     if flow.functions[id].might_wait {
-      bytecode.put_function(edit output, split(source, id, pause_points(source, flow, id)))
+      function = split(source, id, pause_points(source, flow, id))
+      bytecode.put_function(edit output, function)
+      spec functions = functions + [function]
     } else {
       // It's copied and not encoded again, since a varint can be spelled in more than one way.
       output.extend(originals[id])
+      spec functions = functions + [source.functions[id]]
     }
+
+    spec pieces = pieces + [output[start..]]
   }
 
+  spec parts = bytecode.Parts {
+    script: Script { actions: source.actions, functions },
+    header,
+    functions: pieces,
+  }
+
+  proof rewritten_is_valid(source, parts.script)
+  prove parts.spell(output)
+  prove if bytecode.decode(output) returns after { after.parts() == parts }
   output
 }
 
 // A second resume entry would hide the first, so a script can only be rewritten once.
 fn decode_blocking(bytes: [u8]) -> bytecode.Decoded {
   claim succeeds == (bytecode.decode(bytes) returns decoded and is_blocking(decoded.script))
-  claim if succeeds { result == bytecode.decode(bytes) }
+  claim if succeeds {
+    result == bytecode.decode(bytes) and result.parts().spell(bytes)
+  }
+
+  claim if succeeds {
+    is_blocking(result.script) and result.script.has_distinct_names()
+  }
 
   decoded = bytecode.decode(bytes)
   for function in decoded.script.functions {

@@ -108,6 +108,8 @@ spec fn spells_body(body: [u8], function: Function) -> Bool {
 pub spec fn spells_function(bytes: [u8], function: Function) -> Bool {
   opaque
 
+  claim if result { is_name(function.name) }
+
   size = leb128.end(bytes, 0)
   size > 0 and bytes.size == size + leb128.first(bytes) and spells_body(bytes[size..], function)
 }

@@ -105,3 +105,118 @@ proof fn names_begin(bytes: [u8], names: [Text], count: Int) {
 
   if count < names.size { names_begin(bytes, names[..names.size - 1], count) }
 }
+
+// ## What the writer puts is a spelling
+
+spec fn field_bytes(contents: [u8]) -> [u8] { leb128.encoding(contents.size) + contents }
+
+spec fn positions_bytes(positions: [Position]) -> [u8] {
+  last = positions.last() else return []
+  positions_bytes(positions[..positions.size - 1]) + leb128.encoding(last)
+}
+
+spec fn instruction_bytes(instruction: Instruction) -> [u8] {
+  opaque
+
+  operands: [u8] = match instruction {
+    :constant(to, value) => [to] + leb128.encoding(leb128.zigzag(value))
+    :move(to, from) => [to, from]
+    :compute(_, to, left, right) => [to, left, right]
+    :jump(number) | :pause(number) => leb128.encoding(number)
+    :jump_if(condition, target) => [condition] + leb128.encoding(target)
+    :call(to, id, arguments) | :act(to, id, arguments) =>
+      [to] + leb128.encoding(id) + field_bytes(arguments)
+    :wait(register) | :finish(register) | :receive(register) => [register]
+    :save(registers) | :restore(registers) => field_bytes(registers)
+    :dispatch(targets) => leb128.encoding(targets.size) + positions_bytes(targets)
+    :start(to, id, arguments, target) =>
+      [to] + leb128.encoding(id) + field_bytes(arguments) + leb128.encoding(target)
+    :resume(to, id, target) => [to] + leb128.encoding(id) + leb128.encoding(target)
+  }
+
+  [u8(opcode_of(instruction))] + operands
+}
+
+spec fn code_bytes(code: [Instruction]) -> [u8] {
+  last = code.last() else return []
+  code_bytes(code[..code.size - 1]) + instruction_bytes(last)
+}
+
+proof fn number_reads_back(number: Int, rest: [u8]) {
+  require 0 <= number <= u64.max_value()
+  claim after_number(leb128.encoding(number) + rest, number) == rest
+
+  leb128.reads_back(leb128.encoding(number) + rest, u64(number))
+}
+
+proof fn field_reads_back(contents: [u8], rest: [u8]) {
+  require contents.size <= Size.largest()
+  claim after_field(field_bytes(contents) + rest, contents) == rest
+
+  number_reads_back(contents.size, contents + rest)
+}
+
+proof fn positions_read_back(positions: [Position], rest: [u8]) {
+  decreases positions.size
+  claim after_positions(positions_bytes(positions) + rest, positions) == rest
+
+  if positions.last() is some(last) {
+    number_reads_back(last, rest)
+    positions_read_back(positions[..positions.size - 1], leb128.encoding(last) + rest)
+  }
+}
+
+proof fn instruction_reads_back(instruction: Instruction, rest: [u8]) {
+  claim after_instruction(instruction_bytes(instruction) + rest, instruction) == rest
+
+  if instruction is :constant(_, value) { number_reads_back(leb128.zigzag(value), rest) }
+  if instruction is :jump(number) | :pause(number) | :jump_if(_, number) {
+    number_reads_back(number, rest)
+  }
+
+  if instruction is :save(registers) | :restore(registers) { field_reads_back(registers, rest) }
+  if instruction is :call(_, id, arguments) | :act(_, id, arguments) {
+    field_reads_back(arguments, rest)
+    number_reads_back(id, field_bytes(arguments) + rest)
+  }
+
+  if instruction is :dispatch(targets) {
+    positions_read_back(targets, rest)
+    number_reads_back(targets.size, positions_bytes(targets) + rest)
+  }
+
+  if instruction is :start(_, id, arguments, target) {
+    number_reads_back(target, rest)
+    field_reads_back(arguments, leb128.encoding(target) + rest)
+    number_reads_back(id, field_bytes(arguments) + leb128.encoding(target) + rest)
+  }
+
+  if instruction is :resume(_, id, target) {
+    number_reads_back(target, rest)
+    number_reads_back(id, leb128.encoding(target) + rest)
+  }
+
+  cases instruction
+}
+
+proof fn code_reads_back(code: [Instruction], rest: [u8]) {
+  decreases code.size
+  claim after_code(code_bytes(code) + rest, code) == rest
+
+  if code.last() is some(last) {
+    instruction_reads_back(last, rest)
+    code_reads_back(code[..code.size - 1], instruction_bytes(last) + rest)
+  }
+}
+
+proof fn function_reads_back(function: Function, body: [u8]) {
+  require is_name(function.name), body.size <= Size.largest()
+  require body
+    == field_bytes(function.name.bytes) + [function.parameter_count] + code_bytes(function.code)
+  claim spells_function(field_bytes(body), function)
+
+  code_reads_back(function.code, [])
+  field_reads_back(function.name.bytes, [function.parameter_count] + code_bytes(function.code))
+  prove spells_body(body, function)
+  number_reads_back(body.size, body)
+}
