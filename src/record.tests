@@ -31,9 +31,9 @@ test bits_for {
   Int.min_value() => 67
 }
 
-type Item = value(Int) | choice(u32, u32)
+type Sample = value(Int) | choice(u32, u32)
 
-fn expect_round_trip(items: [Item]) {
+fn expect_round_trip(items: [Sample]) {
   var writer = Writer.new()
   for item in reverse items {
     match item {
@@ -54,7 +54,7 @@ fn expect_round_trip(items: [Item]) {
   expect reader.finish() succeeds
 }
 
-test "any fields read back as they were written" (items: List<Item>) { expect_round_trip(items) }
+test "any fields read back as they were written" (items: List<Sample>) { expect_round_trip(items) }
 
 test "values around each power of two read back" {
   for power in 0..63 {
