@@ -1,6 +1,8 @@
 // Runs rewritten bytecode. It knows nothing about liveness: it saves and restores only what the
 // code tells it to, and keeps nothing between one run and the next.
 
+part stepping
+
 import ./bytecode
 import ./flow { analyze }
 import ./record { BadRecord }
@@ -113,11 +115,7 @@ pub fn Program.start<E>(
 ) -> Outcome fails BadStart | BadRecord | Fault | E {
   id = @ids.get(name) else fail BadStart.unknown_function
   if arguments.size != @script.functions[id].parameter_count { fail BadStart.wrong_argument_count }
-  @run(
-    Entry { function: id, position: 0, arguments, saved: record.Reader.new([]), key: none },
-    perform,
-    max_steps,
-  )
+  @run(Machine.starting(self, id, arguments), perform, max_steps)
 }
 
 // Gives a waiting caller's keypress to their script, and runs it until it returns or waits again.
@@ -128,145 +126,37 @@ pub fn Program.resume<E>(
   perform: fn(Str, [Int]) -> Int fails E,
   max_steps: Size? = none,
 ) -> Outcome fails BadRecord | Fault | E {
-  var saved = record.Reader.new(waiting.bytes)
-  id = @resumable[saved.choice(@resumable.size)]
-  @run(
-    Entry { function: id, position: @resume_entry(id), arguments: [], saved, key },
-    perform,
-    max_steps,
-  )
+  @run(Machine.resuming(self, waiting.bytes, key), perform, max_steps)
 }
 
 fn Program.resume_entry(self, id: FunctionId) -> Position {
   @script.functions[id].resume_entry() else panic("only a resumable function is resumed")
 }
 
-type Entry {
-  function: FunctionId,
-  position: Position,
-  arguments: [Int],
-  saved: record.Reader,
-  key: Int?,
-}
-
-// A function that's in the middle of a call. Its registers begin at `base`.
-type Caller { function: FunctionId, base: Size, to: Register, next: Position, on_pause: Position? }
-
-// Calls are kept in lists and not on the native stack, so a script may recurse as deeply as it
-// likes.
 fn Program.run<E>(
   self,
-  take entry: Entry,
+  take machine: Machine,
   perform: fn(Str, [Int]) -> Int fails E,
   max_steps: Size?,
 ) -> Outcome fails BadRecord | Fault | E {
-  var function = entry.function, position = entry.position, base: Size = 0
-  var registers = copy entry.arguments, callers = List<Caller>()
-  var values = List<Int>(), saving = record.Writer.new(), steps_left = max_steps
-  registers.grow_to(@register_counts[function], 0)
-
+  var values = List<Int>(), steps_left = max_steps
   loop {
     if steps_left is some(left) {
-      if left == 0 { fail @fault(function, position, :out_of_steps) }
+      if left == 0 { fail machine.fault(self, :out_of_steps) }
       steps_left = left - 1
     }
 
-    instruction = @script.functions[function].code[position]
-    position += 1
-    match instruction {
-      :constant(to, value) => registers[base + to] = value
-      :move(to, from) => registers[base + to] = registers[base + from]
-      :compute(operator, to, left, right) => {
-        registers[base + to] = compute(
-          operator,
-          registers[base + left],
-          registers[base + right],
-        ) catch cause {
-          fail @fault(function, position - 1, cause)
-        }
-      }
-      :jump(target) => position = target
-      :jump_if(condition, target) => if registers[base + condition] != 0 { position = target }
-      :act(to, action, arguments) => {
-        values.clear()
-        for from in arguments { values.push(registers[base + from]) }
-        registers[base + to] = perform(@script.actions[action], values)
-      }
-      :call(to, callee, arguments) => {
-        callers.push(Caller { function, base, to, next: position, on_pause: none })
-        base = add_frame(edit registers, base, arguments, @register_counts[callee])
-        (function, position) = (callee, 0)
-      }
-      :start(to, callee, arguments, on_pause) => {
-        callers.push(Caller { function, base, to, next: position, on_pause })
-        base = add_frame(edit registers, base, arguments, @register_counts[callee])
-        (function, position) = (callee, 0)
-      }
-      :resume(to, callee, on_pause) => {
-        callers.push(Caller { function, base, to, next: position, on_pause })
-        base = add_frame(edit registers, base, [], @register_counts[callee])
-        (function, position) = (callee, @resume_entry(callee))
-      }
-      :finish(from) => {
-        result = registers[base + from]
-        caller = callers.pop() else return :finished(result)
-        registers.truncate(base)
-        (function, position, base) = (caller.function, caller.next, caller.base)
-        registers[base + caller.to] = result
-      }
-      :save(live) => for from in reverse live { saving.prepend_value(registers[base + from]) }
-      :pause(point) => {
-        saving.prepend_choice(point, @script.functions[function].pause_point_count())
-        caller = callers.pop() else return :waiting(@seal(saving, function))
-        registers.truncate(base)
-        (function, base) = (caller.function, caller.base)
-        position =
-          caller.on_pause else panic("load refuses a plain call of a function that can pause")
-      }
-      :dispatch(targets) => position = targets[entry.saved.choice(targets.size)]
-      :restore(live) => for to in live { registers[base + to] = entry.saved.value() }
-      :receive(to) => {
-        entry.saved.finish()
-        registers[base + to] = entry.key.take() else panic("load refuses a second `receive`")
-      }
-      :wait(_) => panic("load refuses a wait that can be reached")
+    var answer = 0
+    if machine.instruction(self) is :act(_, action, arguments) {
+      values.clear()
+      for from in arguments { values.push(machine.get(from)) }
+      answer = perform(@script.actions[action], values)
     }
-  }
-}
 
-// Adds a callee's registers after those of its caller, which begin at `base`. Returns where they
-// begin.
-inline fn add_frame(
-  edit registers: List<Int>,
-  base: Size,
-  arguments: [Register],
-  count: Size,
-) -> Size {
-  start = registers.size
-  registers.grow_by(count, 0)
-  for index, from in arguments { registers[start + index] = registers[base + from] }
-  start
-}
-
-fn Program.seal(self, take saving: record.Writer, outermost: FunctionId) -> Record {
-  saving.prepend_choice(@resumable.partition_point(id => id < outermost), @resumable.size)
-  Record { bytes: saving.finish() }
-}
-
-fn Program.fault(self, id: FunctionId, position: Position, cause: Cause) -> Fault {
-  Fault { function: @script.functions[id].name, position, cause }
-}
-
-// Money mustn't wrap around, so an overflow is a fault. Division rounds toward zero.
-fn compute(operator: Operator, left: Int, right: Int) -> Int fails Cause {
-  match operator {
-    :add => left.checked_add(right) else fail :overflow
-    :subtract => left.checked_sub(right) else fail :overflow
-    :multiply => left.checked_mul(right) else fail :overflow
-    :divide | :remainder if right == 0 => fail :division_by_zero
-    :divide => left.checked_div(right) else fail :overflow
-    :remainder => if right == -1 { 0 } else { left % right }
-    :equal => Int(left == right)
-    :less => Int(left < right)
+    match machine.step(self, answer) {
+      :running => {}
+      :finished(result) => return :finished(result)
+      :paused => return :waiting(machine.seal(self))
+    }
   }
 }

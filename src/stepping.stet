@@ -1,0 +1,171 @@
+// Runs one instruction at a time.
+
+part of machine
+
+// Calls are kept in lists and not on the native stack, so a script may recurse as deeply as it
+// likes. The running function's registers begin at `base`, and its callers' are below them.
+type Machine {
+  function: FunctionId,
+  position: Position,
+  base: Size = 0,
+  registers: List<Int>,
+  callers: List<Caller> = [],
+  saved: record.Reader,
+  saving: record.Writer,
+  key: Int?,  // It's none once it has been received.
+}
+
+// A function that's in the middle of a call. Its registers begin at `base`.
+type Caller { function: FunctionId, base: Size, to: Register, next: Position, on_pause: Position? }
+
+// How an instruction left the outermost function.
+type Status = running | finished(Int) | paused
+
+inline fn Machine.starting(program: Program, function: FunctionId, arguments: [Int]) -> Machine {
+  var registers = copy arguments
+  registers.grow_to(program.register_counts[function], 0)
+  Machine {
+    function,
+    position: 0,
+    registers,
+    saved: record.Reader.new([]),
+    saving: record.Writer.new(),
+    key: none,
+  }
+}
+
+inline fn Machine.resuming(program: Program, bytes: [u8], key: Int) -> Machine {
+  var saved = record.Reader.new(bytes)
+  function = program.resumable[saved.choice(program.resumable.size)]
+  Machine {
+    function,
+    position: program.resume_entry(function),
+    registers: List.filled(program.register_counts[function], 0),
+    saved,
+    saving: record.Writer.new(),
+    key,
+  }
+}
+
+inline fn Machine.instruction(self, program: Program) -> read Instruction {
+  from program
+
+  program.script.functions[@function].code[@position]
+}
+
+// If the instruction is an action, the host has done it already, and `answer` is what it returned.
+inline fn Machine.step(edit self, program: Program, answer: Int) -> Status fails BadRecord | Fault {
+  match @instruction(program) {
+    :constant(to, value) => @complete(to, value)
+    :move(to, from) => @complete(to, @get(from))
+    :compute(operator, to, left, right) => {
+      value = compute(operator, @get(left), @get(right)) catch cause { fail @fault(program, cause) }
+      @complete(to, value)
+    }
+    :jump(target) => @position = target
+    :jump_if(condition, target) => @position = if @get(condition) != 0 {
+      target
+    } else {
+      @position + 1
+    }
+    :act(to, _, _) => @complete(to, answer)
+    :call(to, callee, arguments) => @enter(program, to, callee, arguments, none)
+    :start(to, callee, arguments, on_pause) => @enter(program, to, callee, arguments, on_pause)
+    :resume(to, callee, on_pause) => {
+      @enter(program, to, callee, [], on_pause)
+      @position = program.resume_entry(callee)
+    }
+    :finish(from) => {
+      result = @get(from)
+      caller = @leave() else return :finished(result)
+      @position = caller.next
+      @registers[@base + caller.to] = result
+    }
+    :save(live) => @save(live)
+    :pause(point) => {
+      @saving.prepend_choice(point, program.script.functions[@function].pause_point_count())
+      caller = @leave() else return :paused
+      @position =
+        caller.on_pause else panic("load refuses a plain call of a function that can pause")
+    }
+    :dispatch(targets) => @position = targets[@saved.choice(targets.size)]
+    :restore(live) => @restore(live)
+    :receive(to) => {
+      @saved.finish()
+      @complete(to, @key.take() else panic("load refuses a second `receive`"))
+    }
+    :wait(_) => panic("load refuses a wait that can be reached")
+  }
+
+  :running
+}
+
+inline fn Machine.get(self, register: Register) -> Int { @registers[@base + register] }
+
+// Keeps an instruction's result, and goes on to the next.
+inline fn Machine.complete(edit self, to: Register, value: Int) {
+  @registers[@base + to] = value
+  @position += 1
+}
+
+// Adds a callee's registers after those of its caller, and goes to its first instruction.
+inline fn Machine.enter(
+  edit self,
+  program: Program,
+  to: Register,
+  callee: FunctionId,
+  arguments: [Register],
+  on_pause: Position?,
+) {
+  @callers.push(Caller { function: @function, base: @base, to, next: @position + 1, on_pause })
+  start = @registers.size
+  @registers.grow_by(program.register_counts[callee], 0)
+  for index, from in arguments { @registers[start + index] = @get(from) }
+  (@function, @position, @base) = (callee, 0, start)
+}
+
+// Goes back to the caller's registers, unless this is the outermost function.
+inline fn Machine.leave(edit self) -> Caller? {
+  caller = try @callers.pop()
+  @registers.truncate(@base)
+  (@function, @base) = (caller.function, caller.base)
+  caller
+}
+
+inline fn Machine.save(edit self, live: [Register]) {
+  for from in reverse live { @saving.prepend_value(@registers[@base + from]) }
+  @position += 1
+}
+
+inline fn Machine.restore(edit self, live: [Register]) fails BadRecord {
+  for to in live { @registers[@base + to] = @saved.value() }
+  @position += 1
+}
+
+// Returns the record, once the outermost function has paused.
+fn Machine.seal(take self, program: Program) -> Record {
+  var saving = take @saving
+  saving.prepend_choice(
+    program.resumable.partition_point(id => id < @function),
+    program.resumable.size,
+  )
+  Record { bytes: saving.finish() }
+}
+
+fn Machine.fault(self, program: Program, cause: Cause) -> Fault {
+  Fault { function: program.script.functions[@function].name, position: @position, cause }
+}
+
+// Money mustn't wrap around, so an overflow is a fault. Division rounds toward zero.
+fn compute(operator: Operator, left: Int, right: Int) -> Int fails Cause {
+  match operator {
+    :add => left.checked_add(right) else fail :overflow
+    :subtract => left.checked_sub(right) else fail :overflow
+    :multiply => left.checked_mul(right) else fail :overflow
+    :divide | :remainder if right == 0 => fail :division_by_zero
+    :divide => left.checked_div(right) else fail :overflow
+    :remainder => if right == -1 { 0 } else { left % right }
+    :equal => Int(left == right)
+    :less => Int(left < right)
+  }
+}
