@@ -1,10 +1,11 @@
 // Runs rewritten bytecode. It knows nothing about liveness: it saves and restores only what the
 // code tells it to, and keeps nothing between one run and the next.
 
-part stepping
+part stepping, proofs/machine
 
 import ./bytecode
 import ./flow { analyze }
+import ./paths
 import ./record { BadRecord }
 import ./script { Flaw, Function, FunctionId, Instruction, Operator, Position, Register, Script }
 
@@ -47,17 +48,65 @@ pub type Program {
   ids: Map<Text, FunctionId>,
   resumable: List<FunctionId>,  // In ascending order. A record begins with a choice of these.
 }
+  claim @script.is_valid() and is_runnable(@script)
+  claim @register_counts.size == @script.functions.size
+  claim every id, function in @script.functions { has_room(function, @register_counts[id]) }
+  claim has_names(@ids, @script, @script.functions.size)
+  claim has_resumable(@resumable, @script, @script.functions.size)
+
+// Nothing that's reached could block, and a record is used up before any other code runs.
+pub spec fn is_runnable(source: Script) -> Bool {
+  every id, function in source.functions {
+    every position in 0..function.code.size { is_runnable_at(source, id, position) }
+  }
+}
+
+pub spec fn is_runnable_at(source: Script, id: Int, position: Int) -> Bool {
+  code = paths.code_of(source, id)
+  0 <= position < code.size
+    and not (paths.is_reached(source, id, position) and could_block(source, code[position]))
+    and keeps_resuming_apart(code, position)
+}
+
+pub spec fn could_block(source: Script, instruction: Instruction) -> Bool {
+  instruction is :wait(_)
+    or (instruction is :call(_, id, _)
+      and id < source.functions.size
+      and source.functions[id].is_resumable())
+}
+
+pub spec fn keeps_resuming_apart(code: [Instruction], position: Int) -> Bool {
+  instruction = code.get(position) else return false
+  (position > 0 or not instruction.is_for_resuming()) and every at, next in code {
+    if paths.jumps_to(instruction, at) or (at == position + 1 and paths.goes_on(instruction)) {
+      next.is_for_resuming() == (instruction is :dispatch(_) | :restore(_))
+    }
+  }
+}
 
 // Refuses bytecode that could block, or could read its record after an action, so that no caller
 // finds that out halfway through a payment.
 pub fn Program.load(bytes: [u8]) -> Program fails bytecode.Malformed | script.Invalid {
+  claim never panics
+  claim succeeds == (bytecode.decode(bytes) returns decoded and is_runnable(decoded.script))
+  claim if succeeds { result.script == bytecode.decode(bytes).script }
+
   source = bytecode.decode(bytes).script
   flow = analyze(source)
   var ids = Map<Text, FunctionId>(), resumable = List<FunctionId>()
   for id, function in source.functions {
+    invariant has_names(ids, source, id) and has_resumable(resumable, source, id)
+    invariant every earlier in 0..id {
+      every position in 0..source.functions[earlier].code.size {
+        is_runnable_at(source, earlier, position)
+      }
+    }
+
     ids[function.name] = id
     if function.resume_entry() is not none { resumable.push(id) }
     for position, instruction in function.code {
+      invariant every earlier in 0..position { is_runnable_at(source, id, earlier) }
+
       if flow.functions[id].is_reached[position] and blocks(source, instruction) {
         fail function.invalid(position, :not_rewritten)
       }
@@ -72,7 +121,7 @@ pub fn Program.load(bytes: [u8]) -> Program fails bytecode.Malformed | script.In
 }
 
 // A plain call has nowhere to go if its callee pauses.
-fn blocks(source: Script, instruction: Instruction) -> Bool {
+inline fn blocks(source: Script, instruction: Instruction) -> Bool {
   instruction is :wait(_)
     or (instruction is :call(_, callee, _) and source.functions[callee].resume_entry() is not none)
 }
@@ -80,6 +129,15 @@ fn blocks(source: Script, instruction: Instruction) -> Bool {
 // The instructions for resuming have to be kept apart from the rest. The only way in is by a resume
 // entry, and the only way out is by a `receive`, so a record is used up before the first action.
 fn resuming_flaw(code: [Instruction], position: Position) -> Flaw? {
+  proved require position < code.size
+    and (position + 1 < code.size or not code[position].falls_through())
+  proved require every at: Position {
+    if paths.jumps_to(code[position], at) { at < code.size }
+  }
+
+  claim never panics
+  claim (result is none) == keeps_resuming_apart(code, position)
+
   instruction = code[position]
   if position == 0 and instruction.is_for_resuming() { return :resumes_unasked }
 
@@ -87,18 +145,57 @@ fn resuming_flaw(code: [Instruction], position: Position) -> Flaw? {
   stays_resuming = instruction is :dispatch(_) | :restore(_)
   var strays =
     instruction.falls_through() and code[position + 1].is_for_resuming() != stays_resuming
-  instruction.each_target(target => if code[target].is_for_resuming() != stays_resuming {
-    strays = true
+  spec var visits = 0
+  instruction.each_target(target => {
+    invariant if instruction is :dispatch(targets) {
+      visits <= targets.size
+        and strays == any i in 0..visits { not code[targets[i]].is_for_resuming() }
+    }
+
+    spec visits += 1
+    if code[target].is_for_resuming() != stays_resuming { strays = true }
   })
 
   if not strays { none } else if stays_resuming { :resumes_halfway } else { :resumes_unasked }
 }
 
 fn register_count(function: Function) -> Size {
+  claim has_room(function, result)
+
   var count: Size = function.parameter_count
-  for instruction in function.code {
-    instruction.each_read(register => { count = max(count, Int(register) + 1) })
-    instruction.each_written(register => { count = max(count, Int(register) + 1) })
+  for position, instruction in function.code {
+    invariant function.parameter_count <= count <= 256
+    invariant every earlier in 0..position { stays_below(function.code[earlier], count) }
+
+    count = max(count, registers_in(instruction))
+  }
+
+  count
+}
+
+inline fn registers_in(instruction: Instruction) -> Size {
+  claim result <= 256 and stays_below(instruction, result)
+
+  var count: Size = 0
+  spec var visits: List<Register> = []
+  instruction.each_read(register => {
+    invariant count <= 256 and every seen in visits { seen < count }
+
+    spec visits = visits + [register]
+    count = max(count, Int(register) + 1)
+  })
+
+  instruction.each_written(register => {
+    invariant count <= 256 and every seen in visits { seen < count }
+
+    spec visits = visits + [register]
+    count = max(count, Int(register) + 1)
+  })
+
+  prove every register: Register {
+    if paths.reads(instruction, register) or paths.overwrites(instruction, register) {
+      visits.has(register)
+    }
   }
 
   count
@@ -113,6 +210,8 @@ pub fn Program.start<E>(
   perform: fn(Str, [Int]) -> Int fails E,
   max_steps: Size? = none,
 ) -> Outcome fails BadStart | BadRecord | Fault | E {
+  claim never fails BadRecord
+
   id = @ids.get(name) else fail BadStart.unknown_function
   if arguments.size != @script.functions[id].parameter_count { fail BadStart.wrong_argument_count }
   @run(Machine.starting(self, id, arguments), perform, max_steps)
@@ -126,10 +225,16 @@ pub fn Program.resume<E>(
   perform: fn(Str, [Int]) -> Int fails E,
   max_steps: Size? = none,
 ) -> Outcome fails BadRecord | Fault | E {
+  // A record is refused before any action is done, or not at all.
+  claim if fails BadRecord(_) { ask never called } except [perform]
+
   @run(Machine.resuming(self, waiting.bytes, key), perform, max_steps)
 }
 
 fn Program.resume_entry(self, id: FunctionId) -> Position {
+  proved require id < @script.functions.size and @script.functions[id].is_resumable()
+  claim never panics
+
   @script.functions[id].resume_entry() else panic("only a resumable function is resumed")
 }
 
@@ -139,8 +244,16 @@ fn Program.run<E>(
   perform: fn(Str, [Int]) -> Int fails E,
   max_steps: Size?,
 ) -> Outcome fails BadRecord | Fault | E {
+  proved require machine.is_sound(self)
+  claim if fails BadRecord(_) { machine.key is not none }
+  claim if fails BadRecord(_) { ask never called } except [perform]
+
   var values = List<Int>(), steps_left = max_steps
   loop {
+    invariant machine.is_sound(self)
+    invariant machine.key is none or ((old machine).key is not none and ask never called)
+
+    proof step_can_run(self, machine)
     if steps_left is some(left) {
       if left == 0 { fail machine.fault(self, :out_of_steps) }
       steps_left = left - 1
@@ -150,7 +263,7 @@ fn Program.run<E>(
     if machine.instruction(self) is :act(_, action, arguments) {
       values.clear()
       for from in arguments { values.push(machine.get(from)) }
-      answer = perform(@script.actions[action], values)
+      answer = ask(@script.actions[action], values, perform)
     }
 
     match machine.step(self, answer) {
@@ -159,4 +272,9 @@ fn Program.run<E>(
       :paused => return :waiting(machine.seal(self))
     }
   }
+}
+
+// Every action goes through here, so that claims can speak of it.
+fn ask<E>(action: Str, values: [Int], perform: fn(Str, [Int]) -> Int fails E) -> Int fails E {
+  perform(action, values)
 }

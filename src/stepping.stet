@@ -22,6 +22,11 @@ type Caller { function: FunctionId, base: Size, to: Register, next: Position, on
 type Status = running | finished(Int) | paused
 
 inline fn Machine.starting(program: Program, function: FunctionId, arguments: [Int]) -> Machine {
+  proved require function < program.script.functions.size
+    and arguments.size == program.script.functions[function].parameter_count
+  claim result.is_sound(program) and result.key is none
+
+  proof entries_are_reached(program, function)
   var registers = copy arguments
   registers.grow_to(program.register_counts[function], 0)
   Machine {
@@ -35,8 +40,11 @@ inline fn Machine.starting(program: Program, function: FunctionId, arguments: [I
 }
 
 inline fn Machine.resuming(program: Program, bytes: [u8], key: Int) -> Machine {
+  claim if succeeds { result.is_sound(program) }
+
   var saved = record.Reader.new(bytes)
   function = program.resumable[saved.choice(program.resumable.size)]
+  proof entries_are_reached(program, function)
   Machine {
     function,
     position: program.resume_entry(function),
@@ -55,6 +63,13 @@ inline fn Machine.instruction(self, program: Program) -> read Instruction {
 
 // If the instruction is an action, the host has done it already, and `answer` is what it returned.
 inline fn Machine.step(edit self, program: Program, answer: Int) -> Status fails BadRecord | Fault {
+  proved require @is_sound(program)
+  claim never panics
+  claim if succeeds and result is :running { @is_sound(program) }
+  claim if succeeds and result is :paused { @has_paused(program) }
+  claim if old @key is none { @key is none and not fails BadRecord(_) }
+
+  proof step_can_run(program, self)
   match @instruction(program) {
     :constant(to, value) => @complete(to, value)
     :move(to, from) => @complete(to, @get(from))
@@ -78,8 +93,8 @@ inline fn Machine.step(edit self, program: Program, answer: Int) -> Status fails
     :finish(from) => {
       result = @get(from)
       caller = @leave() else return :finished(result)
-      @position = caller.next
-      @registers[@base + caller.to] = result
+      @position = caller.next - 1
+      @complete(caller.to, result)
     }
     :save(live) => @save(live)
     :pause(point) => {
@@ -100,16 +115,24 @@ inline fn Machine.step(edit self, program: Program, answer: Int) -> Status fails
   :running
 }
 
-inline fn Machine.get(self, register: Register) -> Int { @registers[@base + register] }
+fn Machine.get(self, register: Register) -> Int {
+  proved require @has(register)
+  claim never panics
+
+  @registers[@base + register]
+}
 
 // Keeps an instruction's result, and goes on to the next.
-inline fn Machine.complete(edit self, to: Register, value: Int) {
+fn Machine.complete(edit self, to: Register, value: Int) {
+  proved require @has(to) and @position < Size.largest()
+  claim never panics
+
   @registers[@base + to] = value
   @position += 1
 }
 
 // Adds a callee's registers after those of its caller, and goes to its first instruction.
-inline fn Machine.enter(
+fn Machine.enter(
   edit self,
   program: Program,
   to: Register,
@@ -117,6 +140,22 @@ inline fn Machine.enter(
   arguments: [Register],
   on_pause: Position?,
 ) {
+  proved require @has_all(arguments) and @position < Size.largest()
+  proved require callee < program.register_counts.size
+    and arguments.size <= program.register_counts[callee]
+  claim never panics
+  claim @function == callee and @position == 0 and @base == old @registers.size
+  claim @callers
+    == old (
+      @callers + [Caller { function: @function, base: @base, to, next: @position + 1, on_pause }]
+    )
+  claim @registers.size == @base + program.register_counts[callee]
+    and (old @registers).is_prefix_of(@registers)
+  claim every i in 0..program.register_counts[callee] {
+    @registers[@base + i]
+      == if i < arguments.size { old @registers[@base + arguments[i]] } else { 0 }
+  }
+
   @callers.push(Caller { function: @function, base: @base, to, next: @position + 1, on_pause })
   start = @registers.size
   @registers.grow_by(program.register_counts[callee], 0)
@@ -132,18 +171,27 @@ inline fn Machine.leave(edit self) -> Caller? {
   caller
 }
 
-inline fn Machine.save(edit self, live: [Register]) {
+fn Machine.save(edit self, live: [Register]) {
+  proved require @has_all(live) and @position < Size.largest()
+  claim never panics
+
   for from in reverse live { @saving.prepend_value(@registers[@base + from]) }
   @position += 1
 }
 
-inline fn Machine.restore(edit self, live: [Register]) fails BadRecord {
+fn Machine.restore(edit self, live: [Register]) fails BadRecord {
+  proved require @has_all(live) and @position < Size.largest()
+  claim never panics
+
   for to in live { @registers[@base + to] = @saved.value() }
   @position += 1
 }
 
 // Returns the record, once the outermost function has paused.
 fn Machine.seal(take self, program: Program) -> Record {
+  proved require @has_paused(program)
+  claim never panics
+
   var saving = take @saving
   saving.prepend_choice(
     program.resumable.partition_point(id => id < @function),

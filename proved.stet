@@ -1,0 +1,37 @@
+// Claims that can't go on the package's own functions.
+
+import ./pausable { Outcome, Program, Record }
+
+pub data HostFailed {}
+
+// A `claim never panics` on `start` or `resume` would cover each user's `perform` too. So it's made
+// here, for a host that gives any answers at all and may fail at any action.
+
+pub fn start_never_panics(
+  program: Program,
+  name: Str,
+  arguments: [Int],
+  take answers: List<Int>,
+  max_steps: Size?,
+) -> Outcome {
+  claim never panics
+
+  program.start(name, arguments, (_, _) => answers.pop() else fail HostFailed {}, max_steps)
+}
+
+pub fn resume_never_panics(
+  program: Program,
+  take bytes: List<u8>,
+  key: Int,
+  take answers: List<Int>,
+  max_steps: Size?,
+) -> Outcome {
+  claim never panics
+
+  program.resume(
+    Record.from_bytes(bytes),
+    key,
+    (_, _) => answers.pop() else fail HostFailed {},
+    max_steps,
+  )
+}

@@ -1,0 +1,171 @@
+// What the machine relies on between one instruction and the next.
+
+part of machine
+
+// Each register that the instruction names is one of the first `count`.
+spec fn stays_below(instruction: Instruction, count: Int) -> Bool {
+  match instruction {
+    :constant(one, _)
+      | :jump_if(one, _)
+      | :wait(one)
+      | :finish(one)
+      | :receive(one)
+      | :resume(one, _, _) => one < count
+    :move(to, from) => to < count and from < count
+    :compute(_, to, left, right) => to < count and left < count and right < count
+    :call(to, _, list) | :act(to, _, list) | :start(to, _, list, _) => to < count
+      and every register in list { register < count }
+    :save(list) | :restore(list) => every register in list { register < count }
+    :jump(_) | :pause(_) | :dispatch(_) => true
+  }
+}
+
+spec fn has_room(function: Function, count: Int) -> Bool {
+  function.parameter_count <= count <= 256
+    and every instruction in function.code { stays_below(instruction, count) }
+}
+
+// It has the names of the first `count` functions, and no others.
+spec fn has_names(ids: Map<Text, FunctionId>, source: Script, count: Int) -> Bool {
+  count <= source.functions.size
+    and (every name, id in ids { id < count and source.functions[id].name == name })
+    and every id in 0..count { ids.has(source.functions[id].name) }
+}
+
+// It lists those of the first `count` functions that are resumable, in order.
+spec fn has_resumable(ids: [FunctionId], source: Script, count: Int) -> Bool {
+  count <= source.functions.size
+    and (every id in ids { id < count and source.functions[id].is_resumable() })
+    and (every id in 0..count {
+      if source.functions[id].is_resumable() { ids.has(id) }
+    })
+    and every later in 0..ids.size {
+      every earlier in 0..later { ids[earlier] < ids[later] }
+    }
+}
+
+spec fn Program.has(self, id: Int, position: Int) -> Bool {
+  0 <= id < @script.functions.size and 0 <= position < @script.functions[id].code.size
+}
+
+// The caller is at a call of this function, and its registers end where the callee's begin.
+spec fn Program.is_calling(self, caller: Caller, callee: Int, callee_base: Int) -> Bool {
+  at = caller.next - 1
+  @has(caller.function, at)
+    and paths.is_reached(@script, caller.function, at)
+    and caller.function < @register_counts.size
+    and caller.base + @register_counts[caller.function] == callee_base
+    and match @script.functions[caller.function].code[at] {
+      :call(to, id, _) => to == caller.to and id == callee and caller.on_pause is none
+      :start(to, id, _, out) | :resume(to, id, out) =>
+        to == caller.to and id == callee and caller.on_pause == out
+      else => false
+    }
+}
+
+spec fn Machine.has(self, register: Register) -> Bool { @base + register < @registers.size }
+
+spec fn Machine.has_all(self, registers: [Register]) -> Bool {
+  every register in registers { @has(register) }
+}
+
+spec fn Machine.has_sound_calls(self, program: Program) -> Bool {
+  @function < program.register_counts.size
+    and @base + program.register_counts[@function] == @registers.size
+    and (every i, caller in @callers {
+      if i + 1 < @callers.size {
+        program.is_calling(caller, @callers[i + 1].function, @callers[i + 1].base)
+      } else {
+        program.is_calling(caller, @function, @base)
+      }
+    })
+}
+
+spec fn Machine.is_sound(self, program: Program) -> Bool {
+  @has_sound_calls(program)
+    and program.has(@function, @position)
+    and paths.is_reached(program.script, @function, @position)
+    and (@key is not none) == program.script.functions[@function].code[@position].is_for_resuming()
+}
+
+// The outermost function has paused, so there's a record to seal.
+spec fn Machine.has_paused(self, program: Program) -> Bool {
+  @function < program.script.functions.size and program.script.functions[@function].is_resumable()
+}
+
+// All that load and the analysis have shown about an instruction that's reached.
+spec fn Program.can_run(self, id: Int, position: Int) -> Bool {
+  if not @has(id, position) or id >= @register_counts.size { return false }
+  function = @script.functions[id]
+  instruction = function.code[position]
+  @script.allows(function, instruction)
+    and not could_block(@script, instruction)
+    and keeps_resuming_apart(function.code, position)
+    and (not paths.goes_on(instruction) or position + 1 < function.code.size)
+    and stays_below(instruction, @register_counts[id])
+    and (instruction is not :finish(_) or paths.can_return(@script, id))
+    and every next in 0..function.code.size {
+      if paths.leads_to(@script, instruction, position, next) {
+        paths.is_reached(@script, id, next)
+      }
+    }
+}
+
+proof fn reached_can_run(program: Program, id: Int, position: Int) {
+  spec source = program.script
+
+  require program.has(id, position), paths.is_reached(source, id, position)
+
+  claim program.can_run(id, position)
+
+  prove every next in 0..source.functions[id].code.size {
+    if paths.leads_to(source, source.functions[id].code[position], position, next) {
+      paths.is_reached(source, id, next)
+    }
+  } by {
+    paths.successor_is_reached(source, id, position, next)
+  }
+}
+
+proof fn entries_are_reached(program: Program, id: Int) {
+  spec function = program.script.functions[id]
+
+  require 0 <= id < program.script.functions.size
+
+  claim paths.is_reached(program.script, id, 0) and not function.code[0].is_for_resuming()
+  claim if function.is_resumable() { paths.is_reached(program.script, id, function.code.size - 1) }
+
+  paths.entry_is_reached(program.script, id, 0)
+  if function.is_resumable() {
+    paths.entry_is_reached(program.script, id, function.code.size - 1)
+  }
+}
+
+// What a step needs to know about its own instruction, its caller's and its callee's.
+proof fn step_can_run(program: Program, machine: Machine) {
+  spec instruction = program.script.functions[machine.function].code[machine.position]
+
+  require machine.is_sound(program)
+
+  claim program.can_run(machine.function, machine.position)
+  claim if machine.callers.last() is some(caller) {
+    program.is_calling(caller, machine.function, machine.base)
+      and program.can_run(caller.function, caller.next - 1)
+  }
+
+  claim if paths.callee_of(instruction) is some(callee) {
+    program.has(callee, 0)
+      and paths.is_reached(program.script, callee, 0)
+      and not program.script.functions[callee].code[0].is_for_resuming()
+      and program.script.functions[callee].parameter_count <= program.register_counts[callee]
+      and (instruction is :call(_, _, _)
+        or paths.is_reached(program.script, callee, program.script.functions[callee].code.size - 1))
+  }
+
+  reached_can_run(program, machine.function, machine.position)
+  if machine.callers.last() is some(caller) {
+    reached_can_run(program, caller.function, caller.next - 1)
+  }
+
+  if paths.callee_of(instruction) is some(callee) { entries_are_reached(program, callee) }
+}
