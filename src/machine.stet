@@ -3,9 +3,11 @@
 
 part stepping, proofs/machine
 
+import ./blocking { Frame, Stack }
 import ./bytecode
 import ./flow { analyze }
 import ./paths
+import ./proofs/pausing { State }
 import ./record { BadRecord }
 import ./script { Flaw, Function, FunctionId, Instruction, Operator, Position, Register, Script }
 

@@ -52,6 +52,9 @@ fn size_class(code: u64) -> SizeClass {
 // A choice is which one it is, and then how many there are.
 pub type Item = choice(Size, Size) | value(Int)
 
+// Any number of them, however large.
+pub spec data Items { list: List<Item> }
+
 // From this bit on, the bytes have exactly these items, and then the padding.
 pub spec fn holds(bytes: [u8], at: Int, items: [Item]) -> Bool {
   decreases items.size
@@ -222,16 +225,18 @@ pub type Reader { bytes: [u8], position: Int } where 0 <= position <= 8 * bytes.
 pub spec fn Reader.holds(self, items: [Item]) -> Bool { holds(@bytes, @position, items) }
 
 pub fn Reader.new(record: [u8]) -> Reader {
-  claim every items: List<Item> { result.holds(items) == holds(record, 0, items) }
+  claim every items: Items { result.holds(items.list) == holds(record, 0, items.list) }
 
   Reader { bytes: record, position: 0 }
 }
 
 pub fn Reader.choice(edit self, count: Size) -> Size fails BadRecord {
   claim if succeeds { result < count }
-  claim every items: List<Item> {
-    if (old self).holds(items) and items.first() is some(:choice(written, of)) and of == count {
-      succeeds and result == written and @holds(items[1..])
+  claim every items: Items {
+    if (old self).holds(items.list)
+        and items.list.first() is some(:choice(written, of))
+        and of == count {
+      succeeds and result == written and @holds(items.list[1..])
     }
   }
 
@@ -241,9 +246,9 @@ pub fn Reader.choice(edit self, count: Size) -> Size fails BadRecord {
 }
 
 pub fn Reader.value(edit self) -> Int fails BadRecord {
-  claim every items: List<Item> {
-    if (old self).holds(items) and items.first() is some(:value(written)) {
-      succeeds and result == written and @holds(items[1..])
+  claim every items: Items {
+    if (old self).holds(items.list) and items.list.first() is some(:value(written)) {
+      succeeds and result == written and @holds(items.list[1..])
     }
   }
 

@@ -16,7 +16,13 @@ type Machine {
 }
 
 // A function that's in the middle of a call. Its registers begin at `base`.
-type Caller { function: FunctionId, base: Size, to: Register, next: Position, on_pause: Position? }
+type Caller {
+  function: FunctionId,
+  position: Position,
+  base: Size,
+  to: Register,
+  on_pause: Position?,
+}
 
 // How an instruction left the outermost function.
 type Status = running | finished(Int) | paused
@@ -68,6 +74,16 @@ inline fn Machine.step(edit self, program: Program, answer: Int) -> Status fails
   claim if succeeds and result is :running { @is_sound(program) }
   claim if succeeds and result is :paused { @has_paused(program) }
   claim if old @key is none { @key is none and not fails BadRecord(_) }
+  claim if succeeds { @follows(program.script, old self, answer, result) }
+  claim every state: State {
+    if (old self).shows(state) and state.can_read(program.script) { never fails BadRecord(_) }
+  }
+
+  claim if fails Fault(fault) {
+    every stack: Stack {
+      if (old self).holds(stack) { is_fault_of(program.script, stack, fault) }
+    }
+  }
 
   proof step_can_run(program, self)
   match @instruction(program) {
@@ -93,7 +109,6 @@ inline fn Machine.step(edit self, program: Program, answer: Int) -> Status fails
     :finish(from) => {
       result = @get(from)
       caller = @leave() else return :finished(result)
-      @position = caller.next - 1
       @complete(caller.to, result)
     }
     :save(live) => @save(live)
@@ -126,6 +141,9 @@ fn Machine.get(self, register: Register) -> Int {
 fn Machine.complete(edit self, to: Register, value: Int) {
   proved require @has(to) and @position < Size.largest()
   claim never panics
+  claim every stack: Stack {
+    if (old self).holds(stack) { @holds(stack.completed(to, value)) }
+  }
 
   @registers[@base + to] = value
   @position += 1
@@ -147,43 +165,95 @@ fn Machine.enter(
   claim @function == callee and @position == 0 and @base == old @registers.size
   claim @callers
     == old (
-      @callers + [Caller { function: @function, base: @base, to, next: @position + 1, on_pause }]
+      @callers + [Caller { function: @function, base: @base, to, position: @position, on_pause }]
     )
   claim @registers.size == @base + program.register_counts[callee]
-    and (old @registers).is_prefix_of(@registers)
-  claim every i in 0..program.register_counts[callee] {
-    @registers[@base + i]
-      == if i < arguments.size { old @registers[@base + arguments[i]] } else { 0 }
+  claim every stack: Stack {
+    if (old self).holds(stack) { @holds(stack.calling(callee, arguments)) }
   }
 
-  @callers.push(Caller { function: @function, base: @base, to, next: @position + 1, on_pause })
+  @callers.push(Caller { function: @function, base: @base, to, position: @position, on_pause })
   start = @registers.size
   @registers.grow_by(program.register_counts[callee], 0)
-  for index, from in arguments { @registers[start + index] = @get(from) }
+  for index, from in arguments {
+    invariant @registers.size == start + program.register_counts[callee]
+      and @registers[..start] == old @registers
+    invariant every i in 0..program.register_counts[callee] {
+      @registers[start + i] == if i < index { (old @registers)[@base + arguments[i]] } else { 0 }
+    }
+
+    @registers[start + index] = @get(from)
+  }
+
   (@function, @position, @base) = (callee, 0, start)
 }
 
-// Goes back to the caller's registers, unless this is the outermost function.
+// Goes back to the caller's call, unless this is the outermost function.
 inline fn Machine.leave(edit self) -> Caller? {
+  claim every stack: Stack {
+    if (old self).holds(stack) {
+      @holds(stack.left()) and (result is none) == (stack.outer.size == 0)
+    }
+  }
+
   caller = try @callers.pop()
   @registers.truncate(@base)
-  (@function, @base) = (caller.function, caller.base)
+  (@function, @position, @base) = (caller.function, caller.position, caller.base)
   caller
 }
 
 fn Machine.save(edit self, live: [Register]) {
   proved require @has_all(live) and @position < Size.largest()
   claim never panics
+  claim @position == old @position + 1
+  claim every stack: Stack {
+    if (old self).holds(stack) {
+      @saving.items() == pausing.items_of(stack.top, live) + (old @saving).items()
+    }
+  }
 
-  for from in reverse live { @saving.prepend_value(@registers[@base + from]) }
+  for at, from in reverse live {
+    invariant every stack: Stack {
+      if @holds(stack) {
+        @saving.items() == pausing.items_of(stack.top, live[at..]) + (old @saving).items()
+      }
+    }
+
+    @saving.prepend_value(@registers[@base + from])
+  }
+
   @position += 1
 }
 
 fn Machine.restore(edit self, live: [Register]) fails BadRecord {
   proved require @has_all(live) and @position < Size.largest()
   claim never panics
+  claim @registers.size == old @registers.size and if succeeds { @position == old @position + 1 }
+  claim every state: State {
+    if (old self).is_restoring(state, live, 0) {
+      succeeds and Machine { ..self, position: old @position }.is_restoring(state, live, live.size)
+    }
+  }
 
-  for to in live { @registers[@base + to] = @saved.value() }
+  for at, to in live {
+    invariant @registers.size == old @registers.size
+    invariant every state: State {
+      if (old self).is_restoring(state, live, 0) { @is_restoring(state, live, at) }
+    }
+
+    spec before = self
+    value = @saved.value()
+    prove every state: State {
+      if before.is_restoring(state, live, at) {
+        state.unread[at] == :value(value) and @saved.holds(state.unread[at + 1..])
+      }
+    } by {
+      prove before.saved.holds(record.Items { list: state.unread[at..] }.list)
+    }
+
+    @registers[@base + to] = value
+  }
+
   @position += 1
 }
 

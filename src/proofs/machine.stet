@@ -50,7 +50,7 @@ spec fn Program.has(self, id: Int, position: Int) -> Bool {
 
 // The caller is at a call of this function, and its registers end where the callee's begin.
 spec fn Program.is_calling(self, caller: Caller, callee: Int, callee_base: Int) -> Bool {
-  at = caller.next - 1
+  at = caller.position
   @has(caller.function, at)
     and paths.is_reached(@script, caller.function, at)
     and caller.function < @register_counts.size
@@ -150,7 +150,7 @@ proof fn step_can_run(program: Program, machine: Machine) {
   claim program.can_run(machine.function, machine.position)
   claim if machine.callers.last() is some(caller) {
     program.is_calling(caller, machine.function, machine.base)
-      and program.can_run(caller.function, caller.next - 1)
+      and program.can_run(caller.function, caller.position)
   }
 
   claim if paths.callee_of(instruction) is some(callee) {
@@ -164,8 +164,105 @@ proof fn step_can_run(program: Program, machine: Machine) {
 
   reached_can_run(program, machine.function, machine.position)
   if machine.callers.last() is some(caller) {
-    reached_can_run(program, caller.function, caller.next - 1)
+    reached_can_run(program, caller.function, caller.position)
   }
 
   if paths.callee_of(instruction) is some(callee) { entries_are_reached(program, callee) }
+}
+
+// ## The machine as a stack of frames
+
+spec fn holds_frame(registers: [Int], frame: Frame) -> Bool {
+  every register: Register {
+    if register < registers.size { registers[register] == frame.get(register) }
+  }
+}
+
+spec fn holds_callers(registers: [Int], callers: [Caller], outer: [Frame]) -> Bool {
+  decreases callers.size
+  claim if result { callers.size == outer.size }
+
+  caller = callers.last() else return outer.size == 0
+  frame = outer.last() else return false
+  caller.function == frame.function
+    and caller.position == frame.position
+    and caller.base <= registers.size
+    and holds_frame(registers[caller.base..], frame)
+    and holds_callers(
+      registers[..caller.base],
+      callers[..callers.size - 1],
+      outer[..outer.size - 1],
+    )
+}
+
+spec fn Machine.holds(self, stack: Stack) -> Bool {
+  @function == stack.top.function
+    and @position == stack.top.position
+    and @base <= @registers.size
+    and holds_frame(@registers[@base..], stack.top)
+    and holds_callers(@registers[..@base], @callers, stack.outer)
+}
+
+spec fn Machine.shows(self, state: State) -> Bool {
+  @holds(state.stack)
+    and @saving.items() == state.written
+    and @key == state.key
+    and (@key is none or @saved.holds(state.unread))
+}
+
+// The first `count` of these registers have been restored, from a record that has them all.
+spec fn Machine.is_restoring(self, state: State, live: [Register], count: Int) -> Bool {
+  0 <= count <= live.size
+    and pausing.has_values(state.unread, live.size)
+    and @saved.holds(state.unread[count..])
+    and @holds(Stack {
+      ..state.stack,
+      top: pausing.restored(state.stack.top, live[..count], state.unread),
+    })
+}
+
+// A step from `before` to here was the one that pausing.stet calls for.
+spec fn Machine.follows(
+  self,
+  source: Script,
+  before: Machine,
+  answer: blocking.Word,
+  status: Status,
+) -> Bool {
+  opaque
+
+  every state: State {
+    if before.shows(state) and state.can_read(source) {
+      @follows_state(source, state, answer, status)
+    }
+  }
+}
+
+spec fn Machine.follows_state(
+  self,
+  source: Script,
+  state: State,
+  answer: blocking.Word,
+  status: Status,
+) -> Bool {
+  match status {
+    :running => state.stack.ending(source) is none
+      and not state.is_done_pausing(source)
+      and @shows(state.step(source, answer))
+    :finished(value) => state.stack.ending(source) is some(:returns(expected)) and value == expected
+    :paused => state.is_done_pausing(source)
+      and @function == state.stack.top.function
+      and @saving.items() == state.step(source, answer).written
+  }
+}
+
+spec fn is_fault_of(source: Script, stack: Stack, fault: Fault) -> Bool {
+  0 <= stack.top.function < source.functions.size
+    and fault.function == source.functions[stack.top.function].name
+    and fault.position == stack.top.position
+    and match stack.ending(source) {
+      some(:overflows) => fault.cause == :overflow
+      some(:divides_by_zero) => fault.cause == :division_by_zero
+      else => false
+    }
 }

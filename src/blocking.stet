@@ -1,0 +1,164 @@
+// Says what a script does as it was written, when it blocks at each wait. The machine's claims are
+// stated in these words. None of this is built.
+
+import ./paths { code_of }
+import ./script { Instruction, Operator, Register, Script }
+
+// What a register holds.
+pub type Word = Int where Int.min_value() <= it <= Int.max_value()
+
+// A call that's in progress. While it's calling another function, its position is that call's.
+pub spec data Frame { function: Int, position: Int, values: List<Word> }
+
+pub spec data Stack { outer: List<Frame>, top: Frame }
+
+// Something that the host was asked to do, with its answer.
+pub spec data Action { name: List<u8>, values: List<Word>, answer: Word }
+
+// Why a script can go no further for now.
+pub spec type Ending = returns(Word) | waits | overflows | divides_by_zero
+
+// Where a script has got to, and all that it has had the host do on the way.
+pub spec data Run { stack: Stack, actions: List<Action> }
+
+// One for each instruction that has run. Only those of the actions matter.
+pub spec data Answers { list: List<Word> }
+
+// The script, carrying on from `start`, does exactly these actions in this order, given their
+// answers, and comes to `end` without passing a wait.
+pub spec fn runs_to(source: Script, start: Stack, actions: [Action], end: Stack) -> Bool {
+  opaque
+
+  any answers: Answers {
+    run = run_with(source, start, answers.list)
+    run.stack == end and run.actions == actions
+  }
+}
+
+pub spec fn run_with(source: Script, start: Stack, answers: [Word]) -> Run {
+  answer = answers.last() else return Run { stack: start, actions: [] }
+  run = run_with(source, start, answers[..answers.size - 1])
+  if run.stack.ending(source) is not none { return run }
+  Run {
+    stack: run.stack.step(source, answer),
+    actions: run.actions + run.stack.actions(source, answer),
+  }
+}
+
+pub spec fn Stack.starting(function: Int, arguments: [Word]) -> Stack {
+  Stack { outer: [], top: Frame { function, position: 0, values: arguments } }
+}
+
+// Runs one instruction. `input` is the host's answer to an action, or the key that ends a wait.
+pub spec fn Stack.step(self, source: Script, input: Word) -> Stack {
+  match @top.instruction(source) {
+    :constant(to, value) => @completed(to, value)
+    :move(to, from) => @completed(to, @top.get(from))
+    :compute(operator, to, left, right) => if arithmetic(operator, @top.get(left), @top.get(right))
+        is some(value) {
+      @completed(to, value)
+    } else {
+      self
+    }
+    :jump(target) => @at(target)
+    :jump_if(condition, target) =>
+      @at(if @top.get(condition) != 0 { target } else { @top.position + 1 })
+    :act(to, _, _) | :wait(to) => @completed(to, input)
+    :call(_, callee, arguments) => @calling(callee, arguments)
+    :finish(from) => if @outer.size == 0 {
+      self
+    } else {
+      @left().completed(@left().top.destination(source), @top.get(from))
+    }
+    else => self
+  }
+}
+
+pub spec fn Stack.ending(self, source: Script) -> Ending? {
+  match @top.instruction(source) {
+    :wait(_) => :waits
+    :finish(from) if @outer.size == 0 => :returns(@top.get(from))
+    :compute(:divide | :remainder, _, _, right) if @top.get(right) == 0 => :divides_by_zero
+    :compute(operator, _, left, right)
+      if arithmetic(operator, @top.get(left), @top.get(right)) is none => :overflows
+    else => none
+  }
+}
+
+// The action that the next instruction does, if it is one.
+pub spec fn Stack.actions(self, source: Script, answer: Word) -> [Action] {
+  :act(_, id, arguments) = @top.instruction(source) else return []
+  name = source.actions.get(id) else return []
+  [Action { name: name.bytes, values: @top.get_all(arguments), answer }]
+}
+
+pub spec fn arithmetic(operator: Operator, left: Int, right: Int) -> Word? {
+  if operator is :divide | :remainder and right == 0 { return none }
+  exact = match operator {
+    :add => left + right
+    :subtract => left - right
+    :multiply => left * right
+    :divide => left / right
+    :remainder => left % right
+    :equal => if left == right { 1 } else { 0 }
+    :less => if left < right { 1 } else { 0 }
+  }
+
+  if Int.min_value() <= exact <= Int.max_value() { exact } else { none }
+}
+
+pub spec fn Stack.at(self, position: Int) -> Stack {
+  Stack { ..self, top: Frame { ..@top, position } }
+}
+
+pub spec fn Stack.completed(self, to: Register, value: Word) -> Stack {
+  Stack { ..self, top: @top.setting(to, value) }.at(@top.position + 1)
+}
+
+pub spec fn Stack.calling(self, callee: Int, arguments: [Register]) -> Stack {
+  Stack {
+    outer: @outer + [@top],
+    top: Frame { function: callee, position: 0, values: @top.get_all(arguments) },
+  }
+}
+
+// Without the innermost call.
+pub spec fn Stack.left(self) -> Stack {
+  top = @outer.last() else return self
+  Stack { outer: @outer[..@outer.size - 1], top }
+}
+
+// A register that hasn't been set holds 0.
+pub spec fn Frame.get(self, register: Register) -> Word { @values.get(register) else 0 }
+
+pub spec fn Frame.get_all(self, registers: [Register]) -> [Word] {
+  registers.map(register => @get(register))
+}
+
+pub spec fn Frame.setting(self, to: Register, value: Word) -> Frame {
+  opaque
+
+  claim result.function == @function and result.position == @position
+  claim every register: Register {
+    result.get(register) == if register == to { value } else { @get(register) }
+  }
+
+  Frame {
+    ..self,
+    values: range_list(0, 256).map(i => if i == to { value } else { @values.get(i) else 0 }),
+  }
+}
+
+// A valid script never leaves its code, so it doesn't matter what's there.
+pub spec fn Frame.instruction(self, source: Script) -> Instruction {
+  code_of(source, @function).get(@position) else :jump(0)
+}
+
+// The register that's to get the result of the call that this frame is in the middle of.
+pub spec fn Frame.destination(self, source: Script) -> Register {
+  if @instruction(source) is :call(to, _, _) | :start(to, _, _, _) | :resume(to, _, _) {
+    to
+  } else {
+    0
+  }
+}
