@@ -2,6 +2,7 @@
 // stated in these words. None of this is built.
 
 import ./paths { code_of }
+import ./record { Item }
 import ./script { Instruction, Operator, Register, Script }
 
 // What a register holds.
@@ -161,4 +162,69 @@ pub spec fn Frame.destination(self, source: Script) -> Register {
   } else {
     0
   }
+}
+
+// ## The record of a waiting caller
+
+// The script is at a wait, and the bytes have exactly this: which of the functions that might wait
+// is the outermost, and then for each call, its pause point and the values that may be read later.
+pub spec fn Stack.is_saved_in(self, source: Script, bytes: [u8]) -> Bool {
+  @is_waiting(source) and record.holds(bytes, 0, [@outermost(source)] + @items_from(source, 0))
+}
+
+pub spec fn Stack.is_waiting(self, source: Script) -> Bool {
+  @is_reached(source)
+    and @top.instruction(source) is :wait(_)
+    and every i in 0..@outer.size + 1 { @frame(i).can_pause(source) }
+}
+
+// Each frame is at a position that's reached, and is calling the next one's function.
+pub spec fn Stack.is_reached(self, source: Script) -> Bool {
+  @top.is_reached(source) and every i, caller in @outer {
+    caller.is_reached(source) and caller.calls(source, @frame(i + 1))
+  }
+}
+
+// They're counted from the outermost.
+pub spec fn Stack.frame(self, depth: Int) -> Frame { @outer.get(depth) else @top }
+
+pub spec fn Stack.outermost(self, source: Script) -> Item {
+  ids = paths.waiting_functions(source)
+  :choice(ids.find(@frame(0).function) else 0, ids.size)
+}
+
+pub spec fn Stack.items_from(self, source: Script, depth: Int) -> [Item] {
+  decreases @outer.size + 1 - depth
+
+  if depth > @outer.size { return [] }
+  frame = @frame(depth)
+  [Item.choice(frame.point(source), frame.point_count(source))]
+    + frame.live_items(source)
+    + @items_from(source, depth + 1)
+}
+
+pub spec fn Frame.is_reached(self, source: Script) -> Bool {
+  0 <= @position < code_of(source, @function).size
+    and paths.is_reached(source, @function, @position)
+}
+
+pub spec fn Frame.calls(self, source: Script, callee: Frame) -> Bool {
+  @instruction(source) is :call(_, id, _) and id == callee.function
+}
+
+pub spec fn Frame.can_pause(self, source: Script) -> Bool {
+  paths.is_pause_point(source, @function, @position)
+}
+
+// The number of the pause point that it's at.
+pub spec fn Frame.point(self, source: Script) -> Size {
+  paths.pause_positions(source, @function).find(@position) else 0
+}
+
+pub spec fn Frame.point_count(self, source: Script) -> Size {
+  paths.pause_positions(source, @function).size
+}
+
+pub spec fn Frame.live_items(self, source: Script) -> [Item] {
+  paths.to_save(source, @function, @position).map(register => Item.value(@get(register)))
 }

@@ -93,6 +93,20 @@ pub spec fn waits_within(source: Script, id: Int, calls: Int) -> Bool {
   }
 }
 
+pub spec fn waiting_functions(source: Script) -> [Int] {
+  claim result.size <= source.functions.size
+  claim every id in result { 0 <= id < source.functions.size and might_wait(source, id) }
+  claim every id in 0..source.functions.size {
+    if might_wait(source, id) { result.has(id) }
+  }
+
+  claim every later in 0..result.size {
+    every earlier in 0..later { result[earlier] < result[later] }
+  }
+
+  range_list(0, source.functions.size).filter(id => might_wait(source, id))
+}
+
 // A function can be held up here: it's a wait, or a call that might wait.
 pub spec fn holds_up(source: Script, instruction: Instruction) -> Bool {
   instruction is :wait(_) or (callee_of(instruction) is some(callee) and might_wait(source, callee))
@@ -164,6 +178,7 @@ pub spec fn is_pause_point(source: Script, id: Int, position: Int) -> Bool {
 pub spec fn pause_positions(source: Script, id: Int) -> [Int] {
   opaque
 
+  claim result.size <= code_of(source, id).size
   claim every position in result { is_pause_point(source, id, position) }
   claim every position in 0..code_of(source, id).size {
     if is_pause_point(source, id, position) { result.has(position) }
