@@ -1,13 +1,15 @@
 // Runs rewritten bytecode. It knows nothing about liveness: it saves and restores only what the
 // code tells it to, and keeps nothing between one run and the next.
 
-part stepping, proofs/machine
+part stepping, outcomes, proofs/machine, proofs/runs
 
-import ./blocking { Frame, Stack }
+import ./blocking { Action, Answers, Frame, Stack, Word, runs_to }
 import ./bytecode
 import ./flow { analyze }
+import ./pass { is_rewriting_of }
 import ./paths
 import ./proofs/pausing { State }
+import ./proofs/simulation
 import ./record { BadRecord }
 import ./script { Flaw, Function, FunctionId, Instruction, Operator, Position, Register, Script }
 
@@ -50,7 +52,7 @@ pub type Program {
   ids: Map<Text, FunctionId>,
   resumable: List<FunctionId>,  // In ascending order. A record begins with a choice of these.
 }
-  claim @script.is_valid() and is_runnable(@script)
+  claim @script.is_valid() and @script.has_distinct_names() and is_runnable(@script)
   claim @register_counts.size == @script.functions.size
   claim every id, function in @script.functions { has_room(function, @register_counts[id]) }
   claim has_names(@ids, @script, @script.functions.size)
@@ -213,10 +215,44 @@ pub fn Program.start<E>(
   max_steps: Size? = none,
 ) -> Outcome fails BadStart | BadRecord | Fault | E {
   claim never fails BadRecord
+  claim (fails BadStart(_)) == not any function in @script.functions {
+    function.name == name and function.parameter_count == arguments.size
+  }
+
+  // It does what the blocking script would, up to its first wait.
+  claim every source: Script {
+    every id, function in source.functions {
+      if @runs(source) and function.name == name {
+        (if succeeds {
+          ends_with(source, Stack.starting(id, arguments), actions_done(), result)
+        })
+          and if fails Fault(fault) {
+            faults_with(source, Stack.starting(id, arguments), actions_done(), fault)
+          }
+      }
+    }
+  } except [perform]
 
   id = @ids.get(name) else fail BadStart.unknown_function
   if arguments.size != @script.functions[id].parameter_count { fail BadStart.wrong_argument_count }
-  @run(Machine.starting(self, id, arguments), perform, max_steps)
+  machine = Machine.starting(self, id, arguments)
+  prove every source: Script {
+    if @runs(source) {
+      machine.tracks(self, Origin { source, start: Stack.starting(id, arguments) }, [])
+    }
+  } by {
+    start_is_tracked(self, machine, source, arguments)
+  }
+
+  prove every source: Script {
+    every other, function in source.functions {
+      if @runs(source) and function.name == name { other == id }
+    }
+  } by {
+    pass.resumable_if_waiting(source, @script, other)
+  }
+
+  @run(machine, perform, max_steps)
 }
 
 // Gives a waiting caller's keypress to their script, and runs it until it returns or waits again.
@@ -229,6 +265,22 @@ pub fn Program.resume<E>(
 ) -> Outcome fails BadRecord | Fault | E {
   // A record is refused before any action is done, or not at all.
   claim if fails BadRecord(_) { ask never called } except [perform]
+
+  // A record that was given for a wait is accepted, and carries on just after that wait, with no
+  // action repeated or skipped.
+  claim every source: Script {
+    every stack: Stack {
+      if @runs(source) and stack.is_saved_in(source, waiting.bytes) {
+        (not fails BadRecord(_))
+          and (if succeeds {
+            ends_with(source, stack.step(source, key), actions_done(), result)
+          })
+          and if fails Fault(fault) {
+            faults_with(source, stack.step(source, key), actions_done(), fault)
+          }
+      }
+    }
+  } except [perform]
 
   @run(Machine.resuming(self, waiting.bytes, key), perform, max_steps)
 }
@@ -249,13 +301,29 @@ fn Program.run<E>(
   proved require machine.is_sound(self)
   claim if fails BadRecord(_) { machine.key is not none }
   claim if fails BadRecord(_) { ask never called } except [perform]
+  claim every origin: Origin {
+    if machine.tracks(self, origin, []) {
+      (not fails BadRecord(_))
+        and (if succeeds {
+          ends_with(origin.source, origin.start, actions_done(), result)
+        })
+        and if fails Fault(fault) {
+          faults_with(origin.source, origin.start, actions_done(), fault)
+        }
+    }
+  } except [perform]
 
   var values = List<Int>(), steps_left = max_steps
   loop {
     invariant machine.is_sound(self)
     invariant machine.key is none or ((old machine).key is not none and ask never called)
+    invariant every origin: Origin {
+      if (old machine).tracks(self, origin, []) { machine.tracks(self, origin, actions_done()) }
+    }
 
+    spec (before, done) = (machine, actions_done())
     proof step_can_run(self, machine)
+    proof failures_are_tracked(self, machine, done)
     if steps_left is some(left) {
       if left == 0 { fail machine.fault(self, :out_of_steps) }
       steps_left = left - 1
@@ -263,12 +331,14 @@ fn Program.run<E>(
 
     var answer = 0
     if machine.instruction(self) is :act(_, action, arguments) {
-      values.clear()
-      for from in arguments { values.push(machine.get(from)) }
-      answer = ask(@script.actions[action], values, perform)
+      machine.get_all(arguments, edit values)
+      answer = ask(@script.actions[action], values, perform).answer
     }
 
-    match machine.step(self, answer) {
+    prove actions_done() == done + machine.actions(self, answer)
+    status = machine.step(self, answer)
+    proof steps_keep_track(self, before, machine, done, answer, status)
+    match status {
       :running => {}
       :finished(result) => return :finished(result)
       :paused => return :waiting(machine.seal(self))
@@ -276,7 +346,14 @@ fn Program.run<E>(
   }
 }
 
+type Reply { answer: Int, action: ProofOnly<Action> }
+
 // Every action goes through here, so that claims can speak of it.
-fn ask<E>(action: Str, values: [Int], perform: fn(Str, [Int]) -> Int fails E) -> Int fails E {
-  perform(action, values)
+fn ask<E>(action: Str, values: [Int], perform: fn(Str, [Int]) -> Int fails E) -> Reply fails E {
+  claim if succeeds {
+    result.action == Action { name: action.bytes, values, answer: result.answer }
+  }
+
+  answer = perform(action, values)
+  Reply { answer, action: proof_only(Action { name: action.bytes, values, answer }) }
 }

@@ -143,6 +143,12 @@ pub spec fn is_rewritten(source: Script, target: Script) -> Bool {
     and every id, function in target.functions { is_rewritten_function(source, id, function) }
 }
 
+pub spec fn is_rewriting_of(source: Script, target: Script) -> Bool {
+  opaque
+
+  is_blocking(source) and is_rewritten(source, target)
+}
+
 pub spec fn is_rewritten_function(source: Script, id: Int, function: Function) -> Bool {
   0 <= id < source.functions.size
     and if paths.might_wait(source, id) {

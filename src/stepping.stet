@@ -31,6 +31,12 @@ inline fn Machine.starting(program: Program, function: FunctionId, arguments: [I
   proved require function < program.script.functions.size
     and arguments.size == program.script.functions[function].parameter_count
   claim result.is_sound(program) and result.key is none
+  claim result.function == function and result.shows(State {
+    stack: Stack.starting(function, arguments),
+    unread: [],
+    written: [],
+    key: none,
+  })
 
   proof entries_are_reached(program, function)
   var registers = copy arguments
@@ -47,11 +53,30 @@ inline fn Machine.starting(program: Program, function: FunctionId, arguments: [I
 
 inline fn Machine.resuming(program: Program, bytes: [u8], key: Int) -> Machine {
   claim if succeeds { result.is_sound(program) }
+  claim every source: Script {
+    every waiting: Stack {
+      if program.runs(source) and waiting.is_saved_in(source, bytes) {
+        succeeds and result.tracks(program, Origin { source, start: waiting.step(source, key) }, [])
+      }
+    }
+  }
 
   var saved = record.Reader.new(bytes)
+  prove every source: Script {
+    every waiting: Stack {
+      if program.runs(source) and waiting.is_saved_in(source, bytes) {
+        saved.holds(
+          record.Items { list: [waiting.outermost(source)] + waiting.items_from(source, 0) }.list
+        ) and program.is_outermost(waiting.outermost(source), waiting.frame(0).function)
+      }
+    }
+  } by {
+    outermost_is_chosen(program, source, waiting)
+  }
+
   function = program.resumable[saved.choice(program.resumable.size)]
   proof entries_are_reached(program, function)
-  Machine {
+  machine = Machine {
     function,
     position: program.resume_entry(function),
     registers: List.filled(program.register_counts[function], 0),
@@ -59,6 +84,18 @@ inline fn Machine.resuming(program: Program, bytes: [u8], key: Int) -> Machine {
     saving: record.Writer.new(),
     key,
   }
+
+  prove every source: Script {
+    every waiting: Stack {
+      if program.runs(source) and waiting.is_saved_in(source, bytes) {
+        machine.tracks(program, Origin { source, start: waiting.step(source, key) }, [])
+      }
+    }
+  } by {
+    resume_is_tracked(program, machine, source, waiting, key)
+  }
+
+  machine
 }
 
 inline fn Machine.instruction(self, program: Program) -> read Instruction {
@@ -75,14 +112,9 @@ inline fn Machine.step(edit self, program: Program, answer: Int) -> Status fails
   claim if succeeds and result is :paused { @has_paused(program) }
   claim if old @key is none { @key is none and not fails BadRecord(_) }
   claim if succeeds { @follows(program.script, old self, answer, result) }
-  claim every state: State {
-    if (old self).shows(state) and state.can_read(program.script) { never fails BadRecord(_) }
-  }
-
+  claim if (old self).can_read(program) { never fails BadRecord(_) }
   claim if fails Fault(fault) {
-    every stack: Stack {
-      if (old self).holds(stack) { is_fault_of(program.script, stack, fault) }
-    }
+    (old self).is_at_fault(program, fault) and (old self).actions(program, answer).size == 0
   }
 
   proof step_can_run(program, self)
@@ -135,6 +167,15 @@ fn Machine.get(self, register: Register) -> Int {
   claim never panics
 
   @registers[@base + register]
+}
+
+fn Machine.get_all(self, registers: [Register], edit values: List<Int>) {
+  proved require @has_all(registers)
+  claim never panics
+  claim values == registers.map(from => @registers.get(@base + from) else 0)
+
+  values.clear()
+  for from in registers { values.push(@get(from)) }
 }
 
 // Keeps an instruction's result, and goes on to the next.
@@ -261,12 +302,32 @@ fn Machine.restore(edit self, live: [Register]) fails BadRecord {
 fn Machine.seal(take self, program: Program) -> Record {
   proved require @has_paused(program)
   claim never panics
+  claim every source: Script {
+    every waiting: Stack {
+      if program.runs(source)
+          and waiting.is_waiting(source)
+          and waiting.frame(0).function == @function
+          and @saving.items() == waiting.items_from(source, 0) {
+        waiting.is_saved_in(source, result.bytes)
+      }
+    }
+  }
+
+  index = program.resumable.partition_point(id => id < @function)
+  prove every source: Script {
+    every waiting: Stack {
+      if program.runs(source)
+          and waiting.is_waiting(source)
+          and waiting.frame(0).function == @function {
+        waiting.outermost(source) == :choice(index, program.resumable.size)
+      }
+    }
+  } by {
+    outermost_is_chosen(program, source, waiting)
+  }
 
   var saving = take @saving
-  saving.prepend_choice(
-    program.resumable.partition_point(id => id < @function),
-    program.resumable.size,
-  )
+  saving.prepend_choice(index, program.resumable.size)
   Record { bytes: saving.finish() }
 }
 

@@ -226,7 +226,7 @@ spec fn Machine.follows(
   self,
   source: Script,
   before: Machine,
-  answer: blocking.Word,
+  answer: Word,
   status: Status,
 ) -> Bool {
   opaque
@@ -242,7 +242,7 @@ spec fn Machine.follows_state(
   self,
   source: Script,
   state: State,
-  answer: blocking.Word,
+  answer: Word,
   status: Status,
 ) -> Bool {
   match status {
@@ -254,15 +254,4 @@ spec fn Machine.follows_state(
       and @function == state.stack.top.function
       and @saving.items() == state.step(source, answer).written
   }
-}
-
-spec fn is_fault_of(source: Script, stack: Stack, fault: Fault) -> Bool {
-  0 <= stack.top.function < source.functions.size
-    and fault.function == source.functions[stack.top.function].name
-    and fault.position == stack.top.position
-    and match stack.ending(source) {
-      some(:overflows) => fault.cause == :overflow
-      some(:divides_by_zero) => fault.cause == :division_by_zero
-      else => false
-    }
 }

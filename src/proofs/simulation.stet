@@ -5,19 +5,13 @@
 // go through while the blocking one stands still. So it's always running, pausing or resuming.
 
 import ./pausing { State, items_of, restored }
-import ../blocking { Action, Answers, Frame, Stack, Word, run_with, runs_to }
-import ../pass { has_stubs, is_blocking, is_rewritten, is_split, saves, stubs_start, way_back }
+import ../blocking { Frame, Stack, Word }
+import ../pass { has_stubs, is_rewriting_of, is_split, saves, stubs_start, way_back }
 import ../paths { code_of, is_pause_point, to_save }
 import ../record { Item }
 import ../script { Register, Script }
 
 // ## How the two are related
-
-pub spec fn are_paired(source: Script, target: Script) -> Bool {
-  opaque
-
-  is_blocking(source) and is_rewritten(source, target)
-}
 
 // The positions of the stubs of the pause point that a blocking frame is at.
 spec fn out_of(source: Script, frame: Frame) -> Int {
@@ -126,10 +120,10 @@ spec fn has_stubs_for(source: Script, target: Script, frame: Frame) -> Bool {
     and back == back_of(source, frame)
 }
 
-proof fn code_at(source: Script, target: Script, frame: Frame) {
+pub proof fn code_at(source: Script, target: Script, frame: Frame) {
   spec id = frame.function
 
-  require are_paired(source, target), frame.is_reached(source)
+  require is_rewriting_of(source, target), frame.is_reached(source)
 
   claim target.actions == source.actions and code_of(source, id).size <= code_of(target, id).size
   claim source.functions.size == target.functions.size
@@ -219,7 +213,7 @@ spec fn is_in_step(source: Script, target: Script, state: State, stack: Stack) -
 }
 
 proof fn plain_step(source: Script, target: Script, state: State, stack: Stack, answer: Word) {
-  require are_paired(source, target),
+  require is_rewriting_of(source, target),
     is_in_step(source, target, state, stack),
     stack.ending(source) is none
   require stack.top.instruction(source) is not :call(_, _, _) | :finish(_)
@@ -238,7 +232,7 @@ proof fn plain_step(source: Script, target: Script, state: State, stack: Stack, 
 }
 
 proof fn call_step(source: Script, target: Script, state: State, stack: Stack, answer: Word) {
-  require are_paired(source, target), is_in_step(source, target, state, stack)
+  require is_rewriting_of(source, target), is_in_step(source, target, state, stack)
   require stack.top.instruction(source) is :call(_, _, _)
   claim is_running(source, target, state.step(target, answer), stack.step(source, answer))
 
@@ -255,7 +249,9 @@ proof fn call_step(source: Script, target: Script, state: State, stack: Stack, a
 }
 
 proof fn return_step(source: Script, target: Script, state: State, stack: Stack, answer: Word) {
-  require are_paired(source, target), is_in_step(source, target, state, stack), stack.outer.size > 0
+  require is_rewriting_of(source, target),
+    is_in_step(source, target, state, stack),
+    stack.outer.size > 0
   require stack.top.instruction(source) is :finish(_)
   claim is_running(source, target, state.step(target, answer), stack.step(source, answer))
 
@@ -279,16 +275,10 @@ proof fn return_step(source: Script, target: Script, state: State, stack: Stack,
   prove next.is_reached(source)
 }
 
-pub proof fn running_step(
-  source: Script,
-  target: Script,
-  state: State,
-  stack: Stack,
-  answer: Word,
-) {
+proof fn running_step(source: Script, target: Script, state: State, stack: Stack, answer: Word) {
   spec next_state = state.step(target, answer)
 
-  require are_paired(source, target), is_running(source, target, state, stack)
+  require is_rewriting_of(source, target), is_running(source, target, state, stack)
 
   claim state.can_read(target) and not state.is_done_pausing(target)
   claim if state.stack.top.position != stack.top.position {
@@ -318,16 +308,10 @@ pub proof fn running_step(
   }
 }
 
-pub proof fn pausing_step(
-  source: Script,
-  target: Script,
-  state: State,
-  stack: Stack,
-  answer: Word,
-) {
+proof fn pausing_step(source: Script, target: Script, state: State, stack: Stack, answer: Word) {
   spec next_state = state.step(target, answer)
 
-  require are_paired(source, target), is_pausing(source, state, stack)
+  require is_rewriting_of(source, target), is_pausing(source, state, stack)
 
   claim is_quiet(target, state, answer)
   claim if state.is_done_pausing(target) {
@@ -368,16 +352,10 @@ proof fn values_are_restored(frame: Frame, saved: Frame, live: [Register], items
   }
 }
 
-pub proof fn resuming_step(
-  source: Script,
-  target: Script,
-  state: State,
-  stack: Stack,
-  answer: Word,
-) {
+proof fn resuming_step(source: Script, target: Script, state: State, stack: Stack, answer: Word) {
   spec next_state = state.step(target, answer)
 
-  require are_paired(source, target), is_resuming(source, target, state, stack)
+  require is_rewriting_of(source, target), is_resuming(source, target, state, stack)
 
   claim is_quiet(target, state, answer) and not state.is_done_pausing(target)
   claim if state.stack.top.instruction(target) is :receive(_) {
@@ -401,5 +379,48 @@ pub proof fn resuming_step(
     if top.position == back_of(source, frame) {
       values_are_restored(top, frame, to_save(source, frame.function, frame.position), state.unread)
     }
+  }
+}
+
+// The next instruction is one of the blocking script's own, and isn't a wait.
+pub spec fn takes_own_step(source: Script, target: Script, state: State, stack: Stack) -> Bool {
+  is_in_step(source, target, state, stack) and stack.top.instruction(source) is not :wait(_)
+}
+
+pub proof fn any_step(source: Script, target: Script, state: State, stack: Stack, answer: Word) {
+  spec next_state = state.step(target, answer)
+
+  require is_rewriting_of(source, target)
+  require is_running(source, target, state, stack)
+    or is_pausing(source, state, stack)
+    or is_resuming(source, target, state, stack)
+
+  claim state.can_read(target)
+  claim if takes_own_step(source, target, state, stack) {
+    not state.is_done_pausing(target)
+      and state.stack.ending(target) == stack.ending(source)
+      and state.stack.actions(target, answer) == stack.actions(source, answer)
+      and (stack.ending(source) is not none
+        or is_running(source, target, next_state, stack.step(source, answer)))
+  } else {
+    is_quiet(target, state, answer)
+      and if state.key is some(key) {
+        not state.is_done_pausing(target)
+          and if state.stack.top.instruction(target) is :receive(_) {
+            is_running(source, target, next_state, stack.step(source, key))
+          } else {
+            next_state.key == key and is_resuming(source, target, next_state, stack)
+          }
+      } else if state.is_done_pausing(target) {
+        stack.is_waiting(source) and next_state.written == stack.items_from(source, 0)
+      } else {
+        is_running(source, target, next_state, stack) or is_pausing(source, next_state, stack)
+      }
+  }
+
+  if is_running(source, target, state, stack) { running_step(source, target, state, stack, answer) }
+  if is_pausing(source, state, stack) { pausing_step(source, target, state, stack, answer) }
+  if is_resuming(source, target, state, stack) {
+    resuming_step(source, target, state, stack, answer)
   }
 }

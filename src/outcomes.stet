@@ -1,0 +1,54 @@
+// Says when a call of `start` or `resume` has done what the blocking script would.
+
+part of machine
+
+// The program is what the pass makes of this blocking script.
+spec fn Program.runs(self, source: Script) -> Bool { is_rewriting_of(source, @script) }
+
+// The actions that the host has done during the call, in order.
+spec fn actions_done() -> [Action] {
+  ask.calls.filter_map(call => call.result).map(reply => reply.action)
+}
+
+// From `start`, the blocking script does the same actions, and then returns the same value, or
+// comes to a wait that the record is exactly right for.
+pub spec fn ends_with(source: Script, start: Stack, actions: [Action], outcome: Outcome) -> Bool {
+  match outcome {
+    :finished(value) => returns_value(source, start, actions, value)
+    :waiting(waiting) => any end: Stack {
+      runs_to(source, start, actions, end) and end.is_saved_in(source, waiting.bytes)
+    }
+  }
+}
+
+spec fn returns_value(source: Script, start: Stack, actions: [Action], value: Int) -> Bool {
+  any end: Stack {
+    runs_to(source, start, actions, end)
+      and end.ending(source) is some(:returns(expected))
+      and value == expected
+  }
+}
+
+// It does the same actions, and then has the same fault in the same place. If the call ran out of
+// steps, the blocking script may go on to do more.
+pub spec fn faults_with(source: Script, start: Stack, actions: [Action], fault: Fault) -> Bool {
+  if fault.cause == :out_of_steps { return gets_as_far(source, start, actions) }
+  any end: Stack {
+    runs_to(source, start, actions, end) and is_fault_of(source, end, fault)
+  }
+}
+
+spec fn gets_as_far(source: Script, start: Stack, actions: [Action]) -> Bool {
+  any end: Stack { runs_to(source, start, actions, end) }
+}
+
+spec fn is_fault_of(source: Script, stack: Stack, fault: Fault) -> Bool {
+  0 <= stack.top.function < source.functions.size
+    and fault.function == source.functions[stack.top.function].name
+    and fault.position == stack.top.position
+    and match stack.ending(source) {
+      some(:overflows) => fault.cause == :overflow
+      some(:divides_by_zero) => fault.cause == :division_by_zero
+      else => false
+    }
+}

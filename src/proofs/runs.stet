@@ -1,0 +1,334 @@
+// Joins the machine's steps into whole calls of `start` and `resume`.
+
+part of machine
+
+// The blocking script that a call is compared with, and where that begins.
+spec data Origin { source: Script, start: Stack }
+
+// The rewritten script has done these actions, and so has the blocking one on its way to `stack`.
+// Until the keypress is received, `stack` is the wait that comes just before the start.
+spec fn mirrors(
+  origin: Origin,
+  target: Script,
+  state: State,
+  stack: Stack,
+  actions: [Action],
+) -> Bool {
+  source = origin.source
+  if state.key is some(key) {
+    simulation.is_resuming(source, target, state, stack)
+      and stack.step(source, key) == origin.start
+      and actions.size == 0
+  } else {
+    runs_to(source, origin.start, actions, stack)
+      and (simulation.is_running(source, target, state, stack)
+        or simulation.is_pausing(source, state, stack))
+  }
+}
+
+spec fn Machine.tracks(self, program: Program, origin: Origin, actions: [Action]) -> Bool {
+  opaque
+
+  program.runs(origin.source) and any state: State {
+    @shows(state) and any stack: Stack { mirrors(origin, program.script, state, stack, actions) }
+  }
+}
+
+// The action that the next instruction does, if it is one.
+spec fn Machine.actions(self, program: Program, answer: Word) -> [Action] {
+  some(:act(_, id, arguments)) =
+    paths.code_of(program.script, @function).get(@position) else return []
+  name = program.script.actions.get(id) else return []
+  [
+    Action {
+      name: name.bytes,
+      values: arguments.map(from => @registers.get(@base + from) else 0),
+      answer,
+    },
+  ]
+}
+
+// The items that the machine has saved are those of a wait that the blocking script comes to.
+spec fn Machine.has_saved(self, origin: Origin, actions: [Action]) -> Bool {
+  any end: Stack {
+    runs_to(origin.source, origin.start, actions, end)
+      and end.is_waiting(origin.source)
+      and end.frame(0).function == @function
+      and @saving.items() == end.items_from(origin.source, 0)
+  }
+}
+
+spec fn Machine.has_come_to(
+  self,
+  program: Program,
+  origin: Origin,
+  actions: [Action],
+  status: Status,
+) -> Bool {
+  match status {
+    :running => @tracks(program, origin, actions)
+    :finished(value) => returns_value(origin.source, origin.start, actions, value)
+    :paused => @has_saved(origin, actions)
+  }
+}
+
+proof fn run_begins(source: Script, start: Stack) {
+  claim runs_to(source, start, [], start)
+
+  prove blocking.run_with(source, start, Answers { list: [] }.list).stack == start
+}
+
+proof fn run_goes_on(source: Script, start: Stack, actions: [Action], stack: Stack, answer: Word) {
+  spec more = actions + stack.actions(source, answer)
+
+  require runs_to(source, start, actions, stack), stack.ending(source) is none
+
+  claim runs_to(source, start, more, stack.step(source, answer))
+
+  prove every answers: Answers {
+    if blocking.run_with(source, start, answers.list).stack == stack
+        and blocking.run_with(source, start, answers.list).actions == actions {
+      runs_to(source, start, more, stack.step(source, answer))
+    }
+  } by {
+    run = blocking.run_with(source, start, Answers { list: answers.list + [answer] }.list)
+    prove run.stack == stack.step(source, answer) and run.actions == more
+  }
+}
+
+proof fn tracking_is_shown(
+  program: Program,
+  machine: Machine,
+  origin: Origin,
+  state: State,
+  stack: Stack,
+  actions: [Action],
+) {
+  require program.runs(origin.source),
+    machine.shows(state),
+    mirrors(origin, program.script, state, stack, actions)
+  claim machine.tracks(program, origin, actions)
+}
+
+// Whichever phase it's in, the record fits, and only the blocking script's own ending ends it.
+proof fn mirrored_step(
+  origin: Origin,
+  target: Script,
+  state: State,
+  stack: Stack,
+  actions: [Action],
+  answer: Word,
+) {
+  spec source = origin.source
+
+  require is_rewriting_of(source, target), mirrors(origin, target, state, stack, actions)
+
+  claim state.can_read(target) and gets_as_far(source, origin.start, actions)
+  claim if state.stack.ending(target) is not none {
+    runs_to(source, origin.start, actions, stack)
+      and stack.ending(source) == state.stack.ending(target)
+      and stack.top.function == state.stack.top.function
+      and stack.top.position == state.stack.top.position
+      and stack.top.is_reached(source)
+  }
+
+  simulation.any_step(source, target, state, stack, answer)
+  run_begins(source, origin.start)
+}
+
+proof fn step_keeps_track(
+  program: Program,
+  before: Machine,
+  after: Machine,
+  origin: Origin,
+  state: State,
+  stack: Stack,
+  actions: [Action],
+  answer: Word,
+  status: Status,
+) {
+  spec source = origin.source
+  spec target = program.script
+
+  require program.runs(source),
+    before.is_sound(program),
+    before.shows(state),
+    mirrors(origin, target, state, stack, actions)
+  require after.follows(target, before, answer, status)
+
+  claim after.has_come_to(program, origin, actions + before.actions(program, answer), status)
+
+  (next, more) = (state.step(target, answer), actions + before.actions(program, answer))
+  step_can_run(program, before)
+  prove before.actions(program, answer) == state.stack.actions(target, answer)
+  mirrored_step(origin, target, state, stack, actions, answer)
+  simulation.any_step(source, target, state, stack, answer)
+  prove after.follows_state(target, state, answer, status)
+  if status is :running {
+    if state.key is some(key) and state.stack.top.instruction(target) is :receive(_) {
+      run_begins(source, origin.start)
+      tracking_is_shown(program, after, origin, next, origin.start, more)
+    } else {
+      if simulation.takes_own_step(source, target, state, stack) {
+        run_goes_on(source, origin.start, actions, stack, answer)
+        tracking_is_shown(program, after, origin, next, stack.step(source, answer), more)
+      } else {
+        tracking_is_shown(program, after, origin, next, stack, more)
+      }
+    }
+  } else {
+    prove more == actions
+  }
+}
+
+proof fn steps_keep_track(
+  program: Program,
+  before: Machine,
+  after: Machine,
+  actions: [Action],
+  answer: Word,
+  status: Status,
+) {
+  require before.is_sound(program), after.follows(program.script, before, answer, status)
+  claim every origin: Origin {
+    if before.tracks(program, origin, actions) {
+      after.has_come_to(program, origin, actions + before.actions(program, answer), status)
+    }
+  } by {
+    prove every state: State {
+      every stack: Stack {
+        if before.shows(state) and mirrors(origin, program.script, state, stack, actions) {
+          after.has_come_to(program, origin, actions + before.actions(program, answer), status)
+        }
+      }
+    } by {
+      step_keeps_track(program, before, after, origin, state, stack, actions, answer, status)
+    }
+  }
+}
+
+spec fn Machine.can_read(self, program: Program) -> Bool {
+  any state: State { @shows(state) and state.can_read(program.script) }
+}
+
+spec fn Machine.is_at_fault(self, program: Program, fault: Fault) -> Bool {
+  opaque
+
+  every stack: Stack {
+    if @holds(stack) { is_fault_of(program.script, stack, fault) }
+  }
+}
+
+// What a step's failure, or running out of steps before it, would mean.
+proof fn failures_are_tracked(program: Program, machine: Machine, actions: [Action]) {
+  claim every origin: Origin {
+    if machine.tracks(program, origin, actions) {
+      machine.can_read(program)
+        and gets_as_far(origin.source, origin.start, actions)
+        and every fault: Fault {
+          if machine.is_at_fault(program, fault) {
+            faults_with(origin.source, origin.start, actions, fault)
+          }
+        }
+    }
+  } by {
+    prove every state: State {
+      every stack: Stack {
+        if machine.shows(state) and mirrors(origin, program.script, state, stack, actions) {
+          state.can_read(program.script)
+            and gets_as_far(origin.source, origin.start, actions)
+            and every fault: Fault {
+              if machine.is_at_fault(program, fault) {
+                faults_with(origin.source, origin.start, actions, fault)
+              }
+            }
+        }
+      }
+    } by {
+      mirrored_step(origin, program.script, state, stack, actions, 0)
+      if stack.top.is_reached(origin.source) {
+        simulation.code_at(origin.source, program.script, stack.top)
+      }
+    }
+  }
+}
+
+proof fn resumable_are_waiting(program: Program, source: Script) {
+  spec waiting = paths.waiting_functions(source)
+  spec resumable = program.resumable.map(id => Int(id))
+
+  require program.runs(source)
+
+  claim resumable == waiting
+
+  prove every id in 0..source.functions.size {
+    program.script.functions[id].is_resumable() == paths.might_wait(source, id)
+  } by {
+    pass.resumable_if_waiting(source, program.script, id)
+  }
+
+  prove every id in resumable { waiting.has(id) }
+  prove every id in waiting { resumable.has(id) }
+  same_members_sorted(resumable, waiting, (a, b) => a < b)
+}
+
+proof fn start_is_tracked(program: Program, machine: Machine, source: Script, arguments: [Word]) {
+  spec start = Stack.starting(machine.function, arguments)
+  spec state = State { stack: start, unread: [], written: [], key: none }
+
+  require program.runs(source),
+    machine.function < program.script.functions.size,
+    machine.shows(state)
+
+  claim machine.tracks(program, Origin { source, start }, [])
+
+  prove paths.code_of(source, machine.function).size > 0
+  paths.entry_is_reached(source, machine.function, 0)
+  run_begins(source, start)
+  tracking_is_shown(program, machine, Origin { source, start }, state, start, [])
+}
+
+// A record's first item is the choice of its outermost function.
+spec fn Program.is_outermost(self, item: record.Item, id: Int) -> Bool {
+  item is :choice(index, count)
+    and count == @resumable.size
+    and index < count
+    and @resumable[index] == id
+}
+
+proof fn outermost_is_chosen(program: Program, source: Script, waiting: Stack) {
+  require program.runs(source), waiting.is_waiting(source)
+  claim program.is_outermost(waiting.outermost(source), waiting.frame(0).function)
+
+  resumable_are_waiting(program, source)
+  prove waiting.frame(0).can_pause(source)
+  simulation.code_at(source, program.script, waiting.frame(0))
+  prove paths.waiting_functions(source).has(waiting.frame(0).function)
+}
+
+proof fn resume_is_tracked(
+  program: Program,
+  machine: Machine,
+  source: Script,
+  waiting: Stack,
+  key: Word,
+) {
+  spec id = waiting.frame(0).function
+  spec entry = Stack.starting(id, []).at(paths.code_of(program.script, id).size - 1)
+  spec state = State { stack: entry, unread: waiting.items_from(source, 0), written: [], key }
+
+  require program.runs(source), waiting.is_waiting(source), machine.shows(state)
+
+  claim machine.tracks(program, Origin { source, start: waiting.step(source, key) }, [])
+
+  prove waiting.frame(0).can_pause(source)
+  simulation.code_at(source, program.script, waiting.frame(0))
+  tracking_is_shown(
+    program,
+    machine,
+    Origin { source, start: waiting.step(source, key) },
+    state,
+    waiting,
+    [],
+  )
+}
