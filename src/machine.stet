@@ -1,7 +1,7 @@
 // Runs rewritten bytecode. It knows nothing about liveness: it saves and restores only what the
 // code tells it to, and keeps nothing between one run and the next.
 
-part stepping, outcomes, proofs/machine, proofs/runs
+part stepping, outcomes, proofs/loading, proofs/machine, proofs/runs
 
 import ./blocking { Action, Answers, Frame, Stack, Word, runs_to }
 import ./bytecode

@@ -5,6 +5,24 @@ part of machine
 // The program is what the pass makes of this blocking script.
 spec fn Program.runs(self, source: Script) -> Bool { is_rewriting_of(source, @script) }
 
+// Whatever the pass emits is loaded, as a program that `start` and `resume`'s claims apply to.
+pub proof fn rewritten_bytes_load(blocking_bytes: [u8]) {
+  claim if bytecode.decode(blocking_bytes) returns before
+      and pass.rewrite(blocking_bytes) returns bytes
+      and bytecode.decode(bytes) returns _ {
+    (Program.load(bytes) never fails)
+      and if Program.load(bytes) returns program { program.runs(before.script) }
+  }
+
+  prove every source: Script {
+    every target: Script {
+      if is_rewriting_of(source, target) { is_runnable(target) }
+    }
+  } by {
+    rewritten_is_runnable(source, target)
+  }
+}
+
 // The actions that the host has done during the call, in order.
 spec fn actions_done() -> [Action] {
   ask.calls.filter_map(call => call.result).map(reply => reply.action)
