@@ -36,10 +36,14 @@ pub fn survey(bytes: [u8]) -> List<WaitingFunction> fails Malformed | Invalid { 
 
 // Turns a listing into bytecode.
 pub fn assemble(text: Str) -> List<u8> fails BadLine | Invalid {
+  claim never panics
+
   bytecode.encode(assembler.assemble(text))
 }
 
 // Turns bytecode into a listing that `assemble` can read.
 pub fn disassemble(bytes: [u8]) -> Text fails Malformed | Invalid {
+  claim never panics
+
   listing.listing(bytecode.decode(bytes).script)
 }

@@ -215,6 +215,7 @@ pub fn Program.start<E>(
   max_steps: Size? = none,
 ) -> Outcome fails BadStart | BadRecord | Fault | E {
   claim never fails BadRecord
+  claim if fails Fault(fault) { fault.cause != :out_of_steps or max_steps is not none }
   claim (fails BadStart(_)) == not any function in @script.functions {
     function.name == name and function.parameter_count == arguments.size
   }
@@ -263,6 +264,8 @@ pub fn Program.resume<E>(
   perform: fn(Str, [Int]) -> Int fails E,
   max_steps: Size? = none,
 ) -> Outcome fails BadRecord | Fault | E {
+  claim if fails Fault(fault) { fault.cause != :out_of_steps or max_steps is not none }
+
   // A record is refused before any action is done, or not at all.
   claim if fails BadRecord(_) { ask never called } except [perform]
 
@@ -299,6 +302,7 @@ fn Program.run<E>(
   max_steps: Size?,
 ) -> Outcome fails BadRecord | Fault | E {
   proved require machine.is_sound(self)
+  claim if fails Fault(fault) { fault.cause != :out_of_steps or max_steps is not none }
   claim if fails BadRecord(_) { machine.key is not none }
   claim if fails BadRecord(_) { ask never called } except [perform]
   claim every origin: Origin {
