@@ -17,7 +17,7 @@ part spelling, proofs/bytecode
 
 import cursor { Cursor }
 import leb128
-import ./script { Function, Instruction, Operator, Position, Script, is_name }
+import ./script { Function, Instruction, Operator, Position, Script, is_name, spells_name }
 
 const magic = "PAUS"
 
@@ -380,7 +380,7 @@ pub fn encode(script: Script) -> List<u8> {
 
 pub fn put_function(edit output: List<u8>, function: Function) {
   claim (old output).is_prefix_of(output)
-  claim if is_name(function.name) { spells_function(output[old output.size..], function) }
+  claim if spells_name(function.name) { spells_function(output[old output.size..], function) }
 
   var body = List<u8>()
   cursor.put_length_prefixed(edit body, function.name)
@@ -392,7 +392,7 @@ pub fn put_function(edit output: List<u8>, function: Function) {
     put_instruction(edit body, instruction)
   }
 
-  proof if is_name(function.name) { function_reads_back(function, body) }
+  proof if spells_name(function.name) { function_reads_back(function, body) }
   cursor.put_length_prefixed(edit output, body)
 }
 

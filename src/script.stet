@@ -112,7 +112,15 @@ fn Instruction.is_for_pausing(self) -> Bool {
 }
 
 // Names are limited to what a listing can spell.
+pub spec fn spells_name(word: [u8]) -> Bool {
+  word.size > 0
+    and word[0] is not '0'..='9'
+    and every byte in word { byte is 'a'..='z' | 'A'..='Z' | '0'..='9' | '_' }
+}
+
 pub fn is_name(word: [u8]) -> Bool {
+  claim result == spells_name(word)
+
   word.first() is some(first)
     and not first.is_digit()
     and word.all(byte => byte.is_letter() or byte.is_digit() or byte == '_')

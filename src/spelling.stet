@@ -84,7 +84,7 @@ spec fn after_code(bytes: [u8], code: [Instruction]) -> [u8]? {
 }
 
 spec fn after_name(bytes: [u8], name: Text) -> [u8]? {
-  if is_name(name.bytes) { after_field(bytes, name.bytes) } else { none }
+  if spells_name(name.bytes) { after_field(bytes, name.bytes) } else { none }
 }
 
 spec fn after_names(bytes: [u8], names: [Text]) -> [u8]? {
@@ -108,7 +108,7 @@ spec fn spells_body(body: [u8], function: Function) -> Bool {
 pub spec fn spells_function(bytes: [u8], function: Function) -> Bool {
   opaque
 
-  claim if result { is_name(function.name) }
+  claim if result { spells_name(function.name) }
 
   size = leb128.end(bytes, 0)
   size > 0 and bytes.size == size + leb128.first(bytes) and spells_body(bytes[size..], function)

@@ -210,7 +210,7 @@ proof fn code_reads_back(code: [Instruction], rest: [u8]) {
 }
 
 proof fn function_reads_back(function: Function, body: [u8]) {
-  require is_name(function.name), body.size <= Size.largest()
+  require spells_name(function.name), body.size <= Size.largest()
   require body
     == field_bytes(function.name.bytes) + [function.parameter_count] + code_bytes(function.code)
   claim spells_function(field_bytes(body), function)
