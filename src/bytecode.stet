@@ -180,7 +180,6 @@ fn read_names(edit input: Cursor, count: Size) -> List<Text> {
 
   var found = List<Text>()
   for i in 0..count {
-    invariant size_of(input) == size_of(old input)
     invariant found.size == i and after_names(old input.rest, found) == input.rest
     invariant every names: List<Text> {
       if names.size == count and after_names(old input.rest, names) is not none {
@@ -236,7 +235,6 @@ fn read_function(file: [u8], edit input: Cursor) -> Function {
   // This cursor is given the earlier bytes too, so that offsets are the file's.
   var inner = cursor.new(file[..end])
   _ = inner.bytes(end - body.size)
-  prove inner.rest == body
   read_body(edit inner)
 }
 
@@ -294,7 +292,6 @@ fn read_name(edit input: Cursor) -> Text {
   offset = input.position()
   name = input.length_prefixed()
   if not is_name(name) { fail Malformed.bad_name(offset) }
-  proof utf8_ascii(name)
   name.utf8_lossy()
 }
 
@@ -385,12 +382,7 @@ pub fn put_function(edit output: List<u8>, function: Function) {
   var body = List<u8>()
   cursor.put_length_prefixed(edit body, function.name)
   body.push(function.parameter_count)
-  spec heading = body
-  for position, instruction in function.code {
-    invariant body == heading + code_bytes(function.code[..position])
-
-    put_instruction(edit body, instruction)
-  }
+  for instruction in function.code { put_instruction(edit body, instruction) }
 
   proof if spells_name(function.name) { function_reads_back(function, body) }
   cursor.put_length_prefixed(edit output, body)
@@ -430,12 +422,7 @@ fn put_instruction(edit output: List<u8>, instruction: Instruction) {
     :dispatch(targets) => {
       output.push(op_dispatch)
       put_size(edit output, targets.size)
-      spec start = output
-      for i, target in targets {
-        invariant output == start + positions_bytes(targets[..i])
-
-        put_size(edit output, target)
-      }
+      for target in targets { put_size(edit output, target) }
     }
     :restore(registers) => {
       output.push(op_restore)

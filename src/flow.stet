@@ -156,7 +156,6 @@ fn Flow.spread_waiting(edit self, calls: [List<Place>], source: ProofOnly<Script
 
     for done, call in calls[callee] {
       invariant @is_sound(source, calls) and @only_adds_waiting(old self)
-      invariant every each in pending { each < @functions.size and @functions[each].might_wait }
       invariant @functions[callee].might_wait
       invariant every each in 0..calls.size {
         every i, other in calls[each] {

@@ -176,9 +176,6 @@ inline fn Predecessors.add(edit self, flow: Flow, from: Position, instruction: I
   }
 
   flow.each_successor(from, instruction, to => {
-    invariant @is_linked(size)
-      and (old @edges).is_prefix_of(@edges)
-      and @edges.size <= start + successors.size
     invariant every i in 0..@edges.size - start {
       @edges[start + i].from == from and @edges[start + i].to == successors[i]
     }
@@ -229,7 +226,6 @@ fn RegisterSet.list(self) -> List<Register> {
 
   var registers = List<Register>()
   for i, word in @words {
-    invariant paths.is_ascending(registers)
     invariant every each: Register { registers.has(each) == (each < i * 64 and @has(each)) }
 
     var rest = word

@@ -167,13 +167,7 @@ fn register_count(function: Function) -> Size {
   claim has_room(function, result)
 
   var count: Size = function.parameter_count
-  for position, instruction in function.code {
-    invariant function.parameter_count <= count <= 256
-    invariant every earlier in 0..position { stays_below(function.code[earlier], count) }
-
-    count = max(count, registers_in(instruction))
-  }
-
+  for instruction in function.code { count = max(count, registers_in(instruction)) }
   count
 }
 
@@ -190,17 +184,9 @@ inline fn registers_in(instruction: Instruction) -> Size {
   })
 
   instruction.each_written(register => {
-    invariant count <= 256 and every seen in visits { seen < count }
-
     spec visits = visits + [register]
     count = max(count, Int(register) + 1)
   })
-
-  prove every register: Register {
-    if paths.reads(instruction, register) or paths.overwrites(instruction, register) {
-      visits.has(register)
-    }
-  }
 
   count
 }
@@ -249,8 +235,6 @@ pub fn Program.start<E>(
     every other, function in source.functions {
       if @runs(source) and function.name == name { other == id }
     }
-  } by {
-    pass.resumable_if_waiting(source, @script, other)
   }
 
   @run(machine, perform, max_steps)

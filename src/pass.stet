@@ -113,8 +113,6 @@ pub fn survey(bytes: [u8]) -> List<WaitingFunction> {
   flow = analyze(source)
   var waiting = List<WaitingFunction>()
   for id, function in source.functions {
-    invariant surveys(waiting, source, id)
-
     if flow.functions[id].might_wait {
       waiting.push(WaitingFunction {
         name: function.name,
@@ -213,7 +211,6 @@ pub fn rewrite(bytes: [u8]) -> List<u8> {
 
   proof rewritten_is_valid(source, parts.script)
   prove parts.spell(output)
-  prove if bytecode.decode(output) returns after { after.parts() == parts }
   output
 }
 

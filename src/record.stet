@@ -121,8 +121,9 @@ pub fn Writer.finish(self) -> List<u8> {
   output.bytes.reserve(@backward.sum(item => item.width()).ceil_div(8))
 
   for at, item in reverse @backward {
-    invariant output.is_padded() and output.size <= 67 * (@backward.size - at)
-    invariant begins_with(output.bytes, @backward[at..].reversed(), output.size)
+    // The bits so far are exactly the items so far.
+    invariant output.is_padded()
+      and begins_with(output.bytes, @backward[at..].reversed(), output.size)
 
     spec before = output
     output.put_item(item)
@@ -188,7 +189,6 @@ inline fn Bits.put_some(edit self, number: u64, left: Int) -> Int {
   }
 
   if @size % 8 == 0 { @bytes.push(0) }
-  prove every at in 0..8 * @bytes.size { bit_at(@bytes, at) == bit_at(old @bytes, at) }
   spec before = @bytes
   room = 8 - @size % 8
   @bytes[@size / 8] = with_bits(@bytes[@size / 8], room, number, left)
@@ -200,7 +200,6 @@ inline fn Bits.put_some(edit self, number: u64, left: Int) -> Int {
         bit_at(before, at)
       }
   } by {
-    bit_is_in_byte(@bytes, at)
     bit_is_in_byte(before, at)
   }
 

@@ -208,10 +208,6 @@ pub fn Script.validate(self) fails Invalid {
       any earlier in 0..id { @functions[earlier].name == name }
     }
 
-    invariant every later in 0..id {
-      every earlier in 0..later { @functions[earlier].name != @functions[later].name }
-    }
-
     if names.has(function.name) { fail function.invalid(0, :duplicate_function) }
     names.add(function.name)
 

@@ -253,16 +253,7 @@ fn Machine.save(edit self, live: [Register]) {
     }
   }
 
-  for at, from in reverse live {
-    invariant every stack: Stack {
-      if @holds(stack) {
-        @saving.items() == pausing.items_of(stack.top, live[at..]) + (old @saving).items()
-      }
-    }
-
-    @saving.prepend_value(@registers[@base + from])
-  }
-
+  for from in reverse live { @saving.prepend_value(@registers[@base + from]) }
   @position += 1
 }
 
@@ -277,22 +268,11 @@ fn Machine.restore(edit self, live: [Register]) fails BadRecord {
   }
 
   for at, to in live {
-    invariant @registers.size == old @registers.size
     invariant every state: State {
       if (old self).is_restoring(state, live, 0) { @is_restoring(state, live, at) }
     }
 
-    spec before = self
-    value = @saved.value()
-    prove every state: State {
-      if before.is_restoring(state, live, at) {
-        state.unread[at] == :value(value) and @saved.holds(state.unread[at + 1..])
-      }
-    } by {
-      prove before.saved.holds(record.Items { list: state.unread[at..] }.list)
-    }
-
-    @registers[@base + to] = value
+    @registers[@base + to] = @saved.value()
   }
 
   @position += 1

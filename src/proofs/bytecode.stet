@@ -11,20 +11,7 @@ proof fn number_ignores_rest(bytes: [u8], other: [u8]) {
 
   claim leb128.end(other, 0) == size and leb128.first(other) == leb128.first(bytes)
 
-  prove every i in 0..size { other[i] == bytes[i] }
-  same_end(bytes, other, 0)
   prove every i in 0..size + 1 { leb128.value(other, i) == leb128.value(bytes, i) }
-}
-
-proof fn same_end(bytes: [u8], other: [u8], at: Int) {
-  spec size = leb128.end(bytes, at)
-
-  require at >= 0, size > 0, size <= other.size, every i in 0..size { other[i] == bytes[i] }
-  decreases 10 - at
-
-  claim leb128.end(other, at) == size and at < size
-
-  if bytes[at] >= 128 { same_end(bytes, other, at + 1) }
 }
 
 // `bytes` lost its start and became `rest`. The same start in front of `other`.
@@ -57,7 +44,6 @@ proof fn names_move(bytes: [u8], names: [Text], rest: [u8], other: [u8]) {
   if names.last() is some(last) and after_names(bytes, names[..names.size - 1]) is some(middle) {
     name_moves(middle, last, rest, other)
     names_move(bytes, names[..names.size - 1], middle, with_rest(middle, rest, other))
-    prove with_rest(bytes, middle, with_rest(middle, rest, other)) == with_rest(bytes, rest, other)
   }
 }
 
@@ -71,10 +57,7 @@ proof fn header_moves(bytes: [u8], actions: [Text], count: Int, rest: [u8], othe
       and after_names(second, actions) is some(third) {
     number_moves(third, count, rest, other)
     names_move(second, actions, third, with_rest(third, rest, other))
-    prove with_rest(second, third, with_rest(third, rest, other)) == with_rest(second, rest, other)
     number_moves(first, actions.size, second, with_rest(second, rest, other))
-    prove with_rest(first, second, with_rest(second, rest, other)) == with_rest(first, rest, other)
-    prove with_rest(bytes, rest, other) == magic.bytes + with_rest(first, rest, other)
   }
 }
 
@@ -145,15 +128,11 @@ spec fn code_bytes(code: [Instruction]) -> [u8] {
 proof fn number_reads_back(number: Int, rest: [u8]) {
   require 0 <= number <= u64.max_value()
   claim after_number(leb128.encoding(number) + rest, number) == rest
-
-  leb128.reads_back(leb128.encoding(number) + rest, u64(number))
 }
 
 proof fn field_reads_back(contents: [u8], rest: [u8]) {
   require contents.size <= Size.largest()
   claim after_field(field_bytes(contents) + rest, contents) == rest
-
-  number_reads_back(contents.size, contents + rest)
 }
 
 proof fn positions_read_back(positions: [Position], rest: [u8]) {
@@ -161,7 +140,6 @@ proof fn positions_read_back(positions: [Position], rest: [u8]) {
   claim after_positions(positions_bytes(positions) + rest, positions) == rest
 
   if positions.last() is some(last) {
-    number_reads_back(last, rest)
     positions_read_back(positions[..positions.size - 1], leb128.encoding(last) + rest)
   }
 }
@@ -216,7 +194,4 @@ proof fn function_reads_back(function: Function, body: [u8]) {
   claim spells_function(field_bytes(body), function)
 
   code_reads_back(function.code, [])
-  field_reads_back(function.name.bytes, [function.parameter_count] + code_bytes(function.code))
-  prove spells_body(body, function)
-  number_reads_back(body.size, body)
 }

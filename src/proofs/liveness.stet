@@ -139,6 +139,8 @@ proof fn all_reads_are_found(
   claim is_complete(source, id, live)
 
   predecessors_are_reached(source, id, predecessors)
+
+  // Nothing is left to flow, so each read has reached every position that has a path to it.
   prove is_settled(source, id, live)
   prove every position, instruction in code {
     every register: Register {
@@ -174,6 +176,4 @@ proof fn ascending_lists_agree(left: [Register], right: [Register]) {
 
   prove every register in left { right.has(register) }
   prove every register in right { left.has(register) }
-
-  same_members_sorted(left, right, (a, b) => a < b)
 }

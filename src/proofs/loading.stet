@@ -14,7 +14,6 @@ proof fn own_position(source: Script, target: Script, id: Int, position: Int) {
   claim instruction is not :finish(_) or paths.code_of(source, id)[position] is :finish(_)
 
   frame = Frame { function: id, position, values: [] }
-  prove source.allows(source.functions[id], paths.code_of(source, id)[position])
   if frame.is_reached(source) { simulation.code_at(source, target, frame) }
   if paths.code_of(source, id)[position] is :call(_, callee, _) {
     pass.resumable_if_waiting(source, target, callee)
@@ -53,15 +52,12 @@ proof fn edge_from_own(source: Script, target: Script, id: Int, from: Int, to: I
   instruction = paths.code_of(source, id)[from]
   prove source.allows(source.functions[id], instruction)
     and (from + 1 < size or not paths.goes_on(instruction))
-  own_position(source, target, id, from)
   if to < size { own_position(source, target, id, to) }
   if frame.is_reached(source) {
     simulation.code_at(source, target, frame)
     if to < size and paths.leads_to(source, instruction, from, to) {
       paths.successor_is_reached(source, id, from, to)
     }
-  } else {
-    prove paths.code_of(target, id)[from] == instruction
   }
 }
 
@@ -125,9 +121,7 @@ proof fn short_paths_are_accounted_for(source: Script, target: Script, steps: In
         }
       }
 
-      prove paths.code_of(source, id).size > 0
       paths.entry_is_reached(source, id, 0)
-      if position < paths.code_of(source, id).size { own_position(source, target, id, position) }
     }
   }
 }
@@ -138,7 +132,6 @@ proof fn rewritten_is_runnable(source: Script, target: Script) {
     every position in 0..function.code.size { is_runnable_at(target, id, position) }
   } by {
     size = paths.code_of(source, id).size
-    prove size > 0
     if position < size {
       own_position(source, target, id, position)
     } else {

@@ -64,8 +64,6 @@ pub proof fn holding_up_waits(source: Script, id: Int, position: Int) {
     } by {
       prove waits_within(source, id, Steps { count: calls.count + 1 }.count)
     }
-  } else {
-    prove waits_within(source, id, Steps { count: 1 }.count)
   }
 }
 
@@ -88,16 +86,6 @@ pub proof fn live_is_read_or_outlasts(source: Script, id: Int, position: Int, re
       }
     } by {
       prove is_read_within(source, id, position, register, Steps { count: steps.count + 1 }.count)
-    }
-
-    prove every steps: Steps {
-      every next in 0..code.size {
-        if is_read_within(source, id, next, register, steps.count - 1) {
-          is_live(source, id, next, register)
-        }
-      }
-    } by {
-      prove is_read_within(source, id, next, register, Steps { count: steps.count - 1 }.count)
     }
   }
 }

@@ -49,11 +49,7 @@ proof fn bits_make_number(bytes: [u8], at: Int, number: u64, width: Int) {
   decreases width
   claim number_at(bytes, at, width) == number
 
-  if width > 0 {
-    prove every bit in 0..63 { has_bit(number >> 1, bit) == has_bit(number, bit + 1) }
-    prove number == 2 * (number >> 1) + Int(has_bit(number, 0))
-    bits_make_number(bytes, at, number >> 1, width - 1)
-  }
+  if width > 0 { bits_make_number(bytes, at, number >> 1, width - 1) }
 }
 
 proof fn number_splits(bytes: [u8], at: Int, high: Int, low: Int) {
@@ -74,7 +70,6 @@ proof fn items_are_kept(before: Bits, after: Bits, items: [Item], size: Int) {
     start = size - last.width()
     items_are_kept(before, after, items[..items.size - 1], start)
     if last is :value(_) {
-      same_bits_same_number(before.bytes, after.bytes, start, class_width)
       same_bits_same_number(
         before.bytes,
         after.bytes,
@@ -101,7 +96,6 @@ proof fn ends_meet(bytes: [u8], front: [Item], at: Int, back: [Item]) {
   claim holds(bytes, 0, front + back)
 
   if front.last() is some(last) {
-    prove holds(bytes, at - last.width(), [last] + back)
     ends_meet(bytes, front[..front.size - 1], at - last.width(), [last] + back)
   }
 }

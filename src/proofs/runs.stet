@@ -159,9 +159,7 @@ proof fn step_keeps_track(
   claim after.has_come_to(program, origin, actions + before.actions(program, answer), status)
 
   (next, more) = (state.step(target, answer), actions + before.actions(program, answer))
-  step_can_run(program, before)
   prove before.actions(program, answer) == state.stack.actions(target, answer)
-  mirrored_step(origin, target, state, stack, actions, answer)
   simulation.any_step(source, target, state, stack, answer)
   prove after.follows_state(target, state, answer, status)
   if status is :running {
@@ -246,9 +244,6 @@ proof fn failures_are_tracked(program: Program, machine: Machine, actions: [Acti
       }
     } by {
       mirrored_step(origin, program.script, state, stack, actions, 0)
-      if stack.top.is_reached(origin.source) {
-        simulation.code_at(origin.source, program.script, stack.top)
-      }
     }
   }
 }
@@ -263,12 +258,9 @@ proof fn resumable_are_waiting(program: Program, source: Script) {
 
   prove every id in 0..source.functions.size {
     program.script.functions[id].is_resumable() == paths.might_wait(source, id)
-  } by {
-    pass.resumable_if_waiting(source, program.script, id)
   }
 
   prove every id in resumable { waiting.has(id) }
-  prove every id in waiting { resumable.has(id) }
   same_members_sorted(resumable, waiting, (a, b) => a < b)
 }
 
@@ -282,10 +274,8 @@ proof fn start_is_tracked(program: Program, machine: Machine, source: Script, ar
 
   claim machine.tracks(program, Origin { source, start }, [])
 
-  prove paths.code_of(source, machine.function).size > 0
   paths.entry_is_reached(source, machine.function, 0)
   run_begins(source, start)
-  tracking_is_shown(program, machine, Origin { source, start }, state, start, [])
 }
 
 // A record's first item is the choice of its outermost function.
@@ -301,9 +291,7 @@ proof fn outermost_is_chosen(program: Program, source: Script, waiting: Stack) {
   claim program.is_outermost(waiting.outermost(source), waiting.frame(0).function)
 
   resumable_are_waiting(program, source)
-  prove waiting.frame(0).can_pause(source)
   simulation.code_at(source, program.script, waiting.frame(0))
-  prove paths.waiting_functions(source).has(waiting.frame(0).function)
 }
 
 proof fn resume_is_tracked(
@@ -321,14 +309,5 @@ proof fn resume_is_tracked(
 
   claim machine.tracks(program, Origin { source, start: waiting.step(source, key) }, [])
 
-  prove waiting.frame(0).can_pause(source)
   simulation.code_at(source, program.script, waiting.frame(0))
-  tracking_is_shown(
-    program,
-    machine,
-    Origin { source, start: waiting.step(source, key) },
-    state,
-    waiting,
-    [],
-  )
 }

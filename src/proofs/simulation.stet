@@ -138,15 +138,7 @@ pub proof fn code_at(source: Script, target: Script, frame: Frame) {
     frame.instruction(target) == frame.instruction(source)
   }
 
-  if frame.can_pause(source) {
-    paths.holding_up_waits(source, id, frame.position)
-    prove is_split(source, id, target.functions[id])
-    count = paths.pause_positions(source, id).size
-    prove has_stubs(source, id, frame.point(source), code_of(target, id))
-    prove every number in frame.point(source) + 1..count + 1 {
-      stubs_start(source, id, number) >= ending_of(source, frame) + 2
-    }
-  }
+  if frame.can_pause(source) { paths.holding_up_waits(source, id, frame.position) }
 }
 
 // ## What liveness says of a frame
@@ -239,11 +231,6 @@ proof fn call_step(source: Script, target: Script, state: State, stack: Stack, a
   code_at(source, target, stack.top)
   liveness_at(source, state.stack.top, stack.top)
   if stack.top.instruction(source) is :call(_, callee, arguments) {
-    prove code_of(source, callee).size > 0
-    paths.entry_is_reached(source, callee, 0)
-    prove state.stack.top.get_all(arguments) == stack.top.get_all(arguments)
-    prove state.step(target, answer)
-      == State { ..state, stack: state.stack.calling(callee, arguments) }
     prove stack.calling(callee, arguments).is_reached(source)
   }
 }
