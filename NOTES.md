@@ -12,6 +12,9 @@
   record. "Saved exactly when it may be read later" is the firmer rule, so it's saved.
 - **Must a record outlast a change to the scripts?** The spec asks only for small records, so one has
   no version or checksum, and means something only to the bytecode that made it.
+- **Should `Program.load` refuse hand-written code whose `save` and `restore` don't match?** It loads
+  today. Such a script can act and pause, and then have its own record refused, though that `resume`
+  does no action. Rule 6 is read as being about the call that's refused. The pass never emits such code.
 
 ## Rules that must always hold
 1. A caller carries on just after the wait. Nobody is charged twice or misses a prompt: the rewritten

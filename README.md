@@ -8,7 +8,8 @@ later before being overwritten. Functions that can never wait come out byte for 
 package also has an assembler for the bytecode, and a machine that runs what the pass emits.
 
 ## Using it
-Add it with `stet add DIR acme/pausable`, where DIR is this folder.
+Add it with `stet add DIR acme/pausable`, where DIR is this folder. Your first `stet prove` or
+release then proves some of the package's claims again, which takes about 20 seconds.
 
 ```stet
 import acme/pausable
@@ -54,7 +55,7 @@ demo/main.stet runs a whole helpline for two callers at once. To try it:
 | `rewrite(bytes)` | The pass: takes blocking bytecode, and returns resumable bytecode. |
 | `survey(bytes)` | Lists the functions that might wait, where they'd pause, and what they'd save. |
 | `assemble(text)`, `disassemble(bytes)` | Convert between a listing and bytecode, before or after the pass. |
-| `Program.load(bytes)` | Checks rewritten bytecode. It refuses any that could still block. |
+| `Program.load(bytes)` | Checks rewritten bytecode. It refuses any that could still block, or could read its record after an action. |
 | `program.start(name, arguments, perform)` | Runs a function, and returns `:finished(value)` or `:waiting(record)`. |
 | `program.resume(record, key, perform)` | Carries on just after the wait, and returns the same. |
 | `record.bytes`, `Record.from_bytes(bytes)` | For keeping a record somewhere else. |
@@ -97,17 +98,43 @@ a payment under way, a record is at most 13 bytes, and a keypress takes about 0.
 functions, and about a second for one function with 100,000 waits and 255 values live at each.
 
 ## What's proved, and what's tested
-Proved:
-- No bytes can make the bytecode's decoder and validator panic, or the record's reader.
-- The width that's chosen for a value is the narrowest of the format's eight that holds it, and the
-  width for a pause point is the fewest bits that can count them. Packing the bits is only tested.
+These are proved for scripts of any size:
 
-The pass and the machine are only tested, by hand-worked cases and on random scripts with loops,
-recursion and dead code:
-- Which functions might wait, and what's saved, agree with a plain search along paths.
-- A function's bytes are unchanged exactly if it can never wait.
-- Callers who take turns each get the same actions and result as from a plain blocking interpreter,
-  and each record is, bit for bit, what that interpreter's state calls for.
-- Damaged bytecode and records cause no panic, and a record is refused before any action is done.
+| What's proved | The claim is on |
+|-|-|
+| Exactly the functions that might wait are found, directly or through any chain or cycle of calls. | `analyze`, `survey` |
+| A value is saved exactly when it may be read later before being overwritten. | `pause_points`, `start`, `resume` |
+| A function that can never wait comes out byte for byte unchanged, and each other one is split at exactly its pause points. | `rewrite` |
+| The pass accepts all well-formed blocking bytecode, and `Program.load` accepts all that it emits. | `rewrite`, `rewritten_bytes_load` |
+| Resuming continues just after the wait, with no action repeated or skipped. A call does the same actions as the blocking script, in the same order and with the same values. It then has the same result or fault, or gives the record for the same wait, which `resume` will accept. | `start`, `resume` |
+| A record reads back as the pause points and values that were written into it. A value takes the narrowest of the format's eight widths that holds it, and a pause point takes the fewest bits that can count them. | src/record.stet |
+| `resume` refuses a record before any action or not at all, and `start` never refuses one. That holds for any bytecode that loads, even if it's hand-written or damaged. | `start`, `resume` |
+| No listing, bytecode or record can make `assemble`, `disassemble`, `survey`, `rewrite`, `Program.load`, `start` or `resume` panic. | each of them, or proved.stet |
 
-Indexes in the pass and the machine are checked at run time.
+The claims are only as right as their definitions, which are kept apart from the code that they
+judge. src/paths.stet says what "might wait" and "may be read later" mean, and src/blocking.stet what
+a blocking script does and what its record has in it. src/outcomes.stet compares a call with that,
+and src/spelling.stet says which bytes stand for a script.
+
+Where the proofs stop:
+- They're about calls that end. It's only tested that the pass ends, and that a rewritten script gets
+  as far as the blocking one would.
+- If a call runs out of `max_steps`, its actions are proved to be the first ones that the blocking
+  script does. Counting the steps is only tested, as is what happens when `perform` fails.
+- The actions in the claims are those that go through `ask`, a two-line function in src/machine.stet.
+  That it's the only caller of `perform`, and passes everything on unchanged, is only tested.
+- The claims of `start` and `resume` are proved for the `perform` closures in this package. Those in
+  proved.stet give any answers, and may fail at any action. A panic in your own isn't covered.
+- Running out of memory isn't covered, and a script that recurses forever will unless it has `max_steps`.
+- A record that was changed, or is from other bytecode, is only proved to cause no panic and no
+  refusal after an action. Hand-written rewritten bytecode has just the same guarantees.
+- It's only tested that `assemble` and `disassemble` give the right bytes and text, and that a
+  refusal names the right place and reason.
+
+The tests check the definitions too, since they compare the package with a separate path search and
+blocking interpreter, and compare records bit for bit. They use hand-worked cases, damaged bytecode
+and records, callers who take turns, and random scripts with loops, recursion and dead code. Those
+have up to 40 functions, 300 instructions in one, and all 256 registers.
+
+Indexes and sums may still have guards at run time, though the claims about panics show that none of
+them fails.
