@@ -123,8 +123,9 @@ Where the proofs stop:
   script does. Counting the steps is only tested, as is what happens when `perform` fails.
 - The actions in the claims are those that go through `ask`, a two-line function in src/machine.stet.
   That it's the only caller of `perform`, and passes everything on unchanged, is only tested.
-- The claims of `start` and `resume` are proved for the `perform` closures in this package. Those in
-  proved.stet give any answers, and may fail at any action. A panic in your own isn't covered.
+- That `start` and `resume` never panic is proved for a host that gives any answers, and may fail at
+  any action. A panic in your own `perform` isn't covered. Their other claims are proved for the
+  `perform` closures that this package's own programs pass.
 - Running out of memory isn't covered, and a script that recurses forever will unless it has `max_steps`.
 - A record that was changed, or is from other bytecode, is only proved to cause no panic and no
   refusal after an action. Hand-written rewritten bytecode has just the same guarantees.
