@@ -54,6 +54,62 @@ test "with one place to wait and nothing to save, a record is empty" {
   expect program.resume(waiting, 3, (_, _) => 0) is :finished(3)
 }
 
+test "a value isn't saved at a wait that can't return to the function that would read it" {
+  program = load("""
+    function pay 2
+      r1 = call check r1
+      r1 = act charge r0
+      return r0
+    function check 1
+      jump_if r0 on_hold
+      r0 = wait
+      return r0
+    on_hold:
+      r0 = wait
+      jump on_hold
+    """)
+
+  on_hold = record_of(program.start("pay", [73_015_512, 1], (_, _) => 0))
+  expect on_hold.bytes == record_of(program.start("pay", [0, 1], (_, _) => 0)).bytes
+
+  // The same call does need the account at its other wait.
+  asked = record_of(program.start("pay", [73_015_512, 0], (_, _) => 0))
+  expect program.resume(asked, 1, (_, _) => 0) is :finished(73_015_512)
+}
+
+test "going round menus that call each other doesn't grow the record, or use up max_steps" {
+  program = load("""
+    function menu 1
+      r1 = wait
+      r1 = call pay r0
+      return r1
+    function pay 1
+      r1 = wait
+      r1 = act charge r0 r1
+      r1 = call menu r0
+      return r1
+    """)
+
+  var waiting = record_of(program.start("menu", [7], (_, _) => 0))
+  first = copy waiting.bytes
+  for cents in 0..100 {
+    var log = List<Text>()
+    for key in [2, cents] {
+      waiting = record_of(
+        program.resume(
+          waiting,
+          key,
+          (action, arguments) => note(edit log, action, arguments),
+          max_steps: 20,
+        )
+      )
+    }
+
+    expect log == ["charge [7, {cents}]"]
+    expect waiting.bytes == first
+  }
+}
+
 test "a record that's cut short or too long is refused before any action" {
   program = load(payment)
   bytes = record_of(program.start("pay", [7], (_, _) => 0)).bytes
