@@ -166,9 +166,34 @@ pub spec fn Frame.destination(self, source: Script) -> Register {
 
 // ## The record of a waiting caller
 
+// The bytes have the calls that may run again, and nothing of the others.
+pub spec fn Stack.is_saved_in(self, source: Script, bytes: [u8]) -> Bool {
+  @needed(source).is_written_in(source, bytes)
+}
+
+pub spec fn Stack.needed(self, source: Script) -> Stack {
+  @inward_from(@first_needed(source, @outer.size))
+}
+
+// The depth of the outermost call that the script can get back to from the one at `depth`.
+pub spec fn Stack.first_needed(self, source: Script, depth: Int) -> Int {
+  decreases depth
+  claim 0 <= result <= max(depth, 0)
+  claim every i in result + 1..depth + 1 { @frame(i).can_return(source) }
+  claim result == 0 or not @frame(result).can_return(source)
+
+  if depth <= 0 { return 0 }
+  if @frame(depth).can_return(source) { @first_needed(source, depth - 1) } else { depth }
+}
+
+// Without the outermost `depth` calls.
+pub spec fn Stack.inward_from(self, depth: Int) -> Stack {
+  if 0 <= depth <= @outer.size { Stack { ..self, outer: @outer[depth..] } } else { self }
+}
+
 // The script is at a wait, and the bytes have exactly this: which of the functions that might wait
 // is the outermost, and then for each call, its pause point and the values that may be read later.
-pub spec fn Stack.is_saved_in(self, source: Script, bytes: [u8]) -> Bool {
+pub spec fn Stack.is_written_in(self, source: Script, bytes: [u8]) -> Bool {
   @is_waiting(source) and record.holds(bytes, 0, [@outermost(source)] + @items_from(source, 0))
 }
 
@@ -214,6 +239,10 @@ pub spec fn Frame.calls(self, source: Script, callee: Frame) -> Bool {
 
 pub spec fn Frame.can_pause(self, source: Script) -> Bool {
   paths.is_pause_point(source, @function, @position)
+}
+
+pub spec fn Frame.can_return(self, source: Script) -> Bool {
+  paths.returns_after(source, @function, @position)
 }
 
 // The number of the pause point that it's at.

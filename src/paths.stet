@@ -167,6 +167,30 @@ pub spec fn outlasts(source: Script, id: Int, position: Int, register: Register)
     }
 }
 
+// Some path that starts with this instruction comes to a `return` of the same function.
+pub spec fn leads_to_return(source: Script, id: Int, position: Int) -> Bool {
+  opaque
+  any steps: Steps { returns_within(source, id, position, steps.count) }
+}
+
+pub spec fn returns_within(source: Script, id: Int, position: Int, steps: Int) -> Bool {
+  decreases steps
+
+  code = code_of(source, id)
+  if steps <= 0 or not (0 <= position < code.size) { return false }
+  code[position] is :finish(_) or any next in 0..code.size {
+    leads_to(source, code[position], position, next) and returns_within(source, id, next, steps - 1)
+  }
+}
+
+// The function may return once this instruction is done. If not, its callers never run again.
+pub spec fn returns_after(source: Script, id: Int, position: Int) -> Bool {
+  code = code_of(source, id)
+  0 <= position < code.size and any next in 0..code.size {
+    leads_to(source, code[position], position, next) and leads_to_return(source, id, next)
+  }
+}
+
 pub spec fn is_pause_point(source: Script, id: Int, position: Int) -> Bool {
   code = code_of(source, id)
   0 <= position < code.size

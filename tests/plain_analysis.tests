@@ -53,6 +53,11 @@ pub fn Plain.saved(self, id: FunctionId, position: Position) -> List<Register> {
   })
 }
 
+pub fn Plain.returns_after(self, id: FunctionId, position: Position) -> Bool {
+  later = @search(id, @next(id, position), _ => false)
+  later.any(place => @source.functions[id].code[place] is :finish(_))
+}
+
 fn Plain.reached(self, id: FunctionId) -> List<Position> { @search(id, [0], _ => false) }
 
 // Returns the positions that can be reached from these, going no further than an instruction that

@@ -102,7 +102,11 @@ fn exact(operator: Operator, left: i128, right: i128) -> Int? {
   })
 }
 
-fn record_for(plain: Plain, frames: [Frame]) -> List<u8> {
+fn record_for(plain: Plain, stack: [Frame]) -> List<u8> {
+  // Nothing outside a call that can't return will be read again.
+  stuck = stack.find_last_where(frame => not plain.returns_after(frame.function, frame.position))
+  frames = stack[(stuck else 0)..]
+
   var bits = List<u8>()
   put_choice(edit bits, frames[0].function, plain.might_wait.keys().sorted())
   for frame in frames {
