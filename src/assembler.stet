@@ -120,7 +120,8 @@ fn Outline.parse(self, words: [Str], edit names: Names) -> Instruction {
     ["jump_if", condition, label] => :jump_if(register(condition), @target(label))
     ["return", from] => :finish(register(from))
     ["save", ..] => :save(registers(words[1..]))
-    ["pause", point] => :pause(parse_size(point) else fail Mistake.bad_number(point))
+    ["pause", point] => :pause(point_number(point))
+    ["pause_alone", point] => :pause_alone(point_number(point))
     ["dispatch", ..] => :dispatch(words[1..].map(label => @target(label)))
     ["restore", ..] => :restore(registers(words[1..]))
     [to, "=", "receive"] => :receive(register(to))
@@ -153,6 +154,8 @@ fn Names.action(edit self, name: Str) -> Size {
 fn register(word: Str) -> Register { parse_register(word) else fail Mistake.bad_register(word) }
 
 fn parse_register(word: Str) -> Register? { u8.of(try (try word.strip_prefix("r")).to_u64()) }
+
+fn point_number(word: Str) -> Size { parse_size(word) else fail Mistake.bad_number(word) }
 
 fn parse_size(word: Str) -> Size? { Size.of(try word.to_int()) }
 

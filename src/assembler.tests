@@ -29,6 +29,7 @@ const every_instruction = """
     restore r1 r2
     r0 = receive
     r0 = resume resumable on_pause at1
+    pause_alone 0
     dispatch at3 at1
 
   """

@@ -36,6 +36,7 @@ const op_restore: u8 = 0x0c
 const op_receive: u8 = 0x0d
 const op_start: u8 = 0x0e
 const op_resume: u8 = 0x0f
+const op_pause_alone: u8 = 0x20
 
 // Each operator has an opcode of its own, counting up from this one.
 const op_compute: u8 = 0x10
@@ -349,6 +350,7 @@ fn read_instruction(edit input: Cursor) -> Instruction {
     bytecode.op_return => :finish(input.u8())
     bytecode.op_save => :save(copy input.length_prefixed())
     bytecode.op_pause => :pause(input.varint_size())
+    bytecode.op_pause_alone => :pause_alone(input.varint_size())
     bytecode.op_dispatch => {
       count = input.varint_size()
       :dispatch(read_positions(edit input, count))
@@ -417,6 +419,10 @@ fn put_instruction(edit output: List<u8>, instruction: Instruction) {
     }
     :pause(point) => {
       output.push(op_pause)
+      put_size(edit output, point)
+    }
+    :pause_alone(point) => {
+      output.push(op_pause_alone)
       put_size(edit output, point)
     }
     :dispatch(targets) => {

@@ -35,6 +35,7 @@ fn spell(source: Script, instruction: Instruction) -> Text {
     :finish(from) => "return r{from}"
     :save(registers) => "save{spaced(registers)}"
     :pause(point) => "pause {point}"
+    :pause_alone(point) => "pause_alone {point}"
     :dispatch(targets) => "dispatch{targets.map(target => " {label(target)}").join("")}"
     :restore(registers) => "restore{spaced(registers)}"
     :receive(to) => "r{to} = receive"

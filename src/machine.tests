@@ -54,6 +54,33 @@ test "with one place to wait and nothing to save, a record is empty" {
   expect program.resume(waiting, 3, (_, _) => 0) is :finished(3)
 }
 
+test "after pause_alone, a record has only that function and resuming begins with it" {
+  listing = """
+    function outer 1
+      r1 = start inner on_pause out
+      return r0
+    out:
+      save r0
+      pause 0
+    back:
+      restore r0
+      r1 = resume inner on_pause out
+      return r0
+      dispatch back
+    function inner 0
+      pause_alone 0
+    back:
+      r0 = receive
+      return r0
+      dispatch back
+    """
+
+  program = Program.load(bytecode.encode(assemble(listing)))
+  waiting = record_of(program.start("outer", [7], (_, _) => 0))
+  expect waiting.bytes == [0b1_0000000]
+  expect program.resume(waiting, 3, (_, _) => 0) is :finished(3)
+}
+
 test "a value isn't saved at a wait that can't return to the function that would read it" {
   program = load("""
     function pay 2

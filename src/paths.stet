@@ -24,7 +24,7 @@ pub spec fn jumps_to(instruction: Instruction, position: Int) -> Bool {
 
 // Whether the next instruction follows, once any function that this one calls has returned.
 pub spec fn goes_on(instruction: Instruction) -> Bool {
-  instruction is not :jump(_) | :finish(_) | :pause(_) | :dispatch(_)
+  instruction is not :jump(_) | :finish(_) | :pause(_) | :pause_alone(_) | :dispatch(_)
 }
 
 pub spec fn callee_of(instruction: Instruction) -> Int? {

@@ -30,6 +30,7 @@ pub type Instruction =
   // instruction is its second entry.
   | save(List<Register>)  // Adds their values to the front of the record.
   | pause(Size)  // Adds this pause point's number to the front of the record, and leaves.
+  | pause_alone(Size)  // The same, but the function's callers are dropped and not saved.
   | dispatch(List<Position>)  // Takes a pause point's number off the record, and jumps by it.
   | restore(List<Register>)  // Takes their values off the record.
   | receive(Register)  // Takes the keypress, once the record has been used up.
@@ -56,7 +57,13 @@ pub inline fn Instruction.each_written(self, visit: fn(Register)) {
     :call(to, _, _) | :act(to, _, _) | :wait(to) => visit(to)
     :receive(to) | :start(to, _, _, _) | :resume(to, _, _) => visit(to)
     :restore(registers) => for register in registers { visit(register) }
-    :jump(_) | :jump_if(_, _) | :finish(_) | :save(_) | :pause(_) | :dispatch(_) => {}
+    :jump(_)
+      | :jump_if(_, _)
+      | :finish(_)
+      | :save(_)
+      | :pause(_)
+      | :pause_alone(_)
+      | :dispatch(_) => {}
   }
 }
 
@@ -72,7 +79,7 @@ pub inline fn Instruction.each_read(self, visit: fn(Register)) {
       | :save(registers)
       | :start(_, _, registers, _) => for register in registers { visit(register) }
     :constant(_, _) | :jump(_) | :wait(_) => {}
-    :pause(_) | :dispatch(_) | :restore(_) | :receive(_) | :resume(_, _, _) => {}
+    :pause(_) | :pause_alone(_) | :dispatch(_) | :restore(_) | :receive(_) | :resume(_, _, _) => {}
   }
 }
 
@@ -83,7 +90,7 @@ pub inline fn Instruction.each_target(self, visit: fn(Position)) {
     :dispatch(targets) => for target in targets { visit(target) }
     :constant(_, _) | :move(_, _) | :compute(_, _, _, _) => {}
     :call(_, _, _) | :act(_, _, _) | :wait(_) | :finish(_) => {}
-    :save(_) | :pause(_) | :restore(_) | :receive(_) => {}
+    :save(_) | :pause(_) | :pause_alone(_) | :restore(_) | :receive(_) => {}
   }
 }
 
@@ -93,7 +100,7 @@ pub fn Instruction.callee(self) -> FunctionId? {
 
 // Whether the next instruction can run straight after this one.
 pub fn Instruction.falls_through(self) -> Bool {
-  self is not :jump(_) | :finish(_) | :pause(_) | :dispatch(_)
+  self is not :jump(_) | :finish(_) | :pause(_) | :pause_alone(_) | :dispatch(_)
 }
 
 // Whether it's part of the way from a resume entry back to a wait, on which the record is read.
@@ -104,6 +111,7 @@ pub fn Instruction.is_for_resuming(self) -> Bool {
 fn Instruction.is_for_pausing(self) -> Bool {
   self is :save(_)
     | :pause(_)
+    | :pause_alone(_)
     | :dispatch(_)
     | :restore(_)
     | :receive(_)
@@ -168,7 +176,7 @@ pub spec fn Script.allows(self, function: Function, instruction: Instruction) ->
     :act(_, action, _) => action < @actions.size
     :call(_, callee, arguments) => @takes(callee, arguments)
     :save(_) | :restore(_) | :receive(_) => function.is_resumable()
-    :pause(point) => point < function.pause_point_count()
+    :pause(point) | :pause_alone(point) => point < function.pause_point_count()
     :dispatch(targets) => function.is_resumable() and every target in targets { target < size }
     :start(_, callee, arguments, target) => function.is_resumable()
       and target < size
@@ -246,7 +254,8 @@ fn Script.flaw_in(self, function: Function, instruction: Instruction) -> Flaw? {
   }
 
   match instruction {
-    :pause(point) if point >= function.pause_point_count() => :unknown_pause_point
+    :pause(point) | :pause_alone(point) if point >= function.pause_point_count() =>
+      :unknown_pause_point
     :act(_, id, _) if id >= @actions.size => :unknown_action
     else => none
   }

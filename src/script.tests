@@ -24,6 +24,8 @@ test "the instructions for pausing need a resume entry that fits them" {
   expect flaw_of([:start(0, 0, [0], 2), :resume(0, 0, 2), :pause(0), :dispatch([1])]) is none
   expect flaw_of([:save([]), :finish(0)]) == (0, :not_resumable)
   expect flaw_of([:pause(1), :dispatch([0])]) == (0, :unknown_pause_point)
+  expect flaw_of([:pause_alone(1), :dispatch([0])]) == (0, :unknown_pause_point)
+  expect flaw_of([:pause_alone(0)]) == (0, :not_resumable)
   expect flaw_of([:pause(0), :dispatch([0, 2])]) == (1, :bad_target)
   expect flaw_of([:resume(0, 0, 2), :dispatch([0])]) == (0, :bad_target)
   expect flaw_of([:start(0, 0, [], 0), :dispatch([0])]) == (0, :wrong_argument_count)

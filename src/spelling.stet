@@ -41,7 +41,7 @@ spec fn after_instruction(bytes: [u8], instruction: Instruction) -> [u8]? {
     :move(to, from) => after_byte(try after_byte(rest, to), from)
     :compute(_, to, left, right) =>
       after_byte(try after_byte(try after_byte(rest, to), left), right)
-    :jump(number) | :pause(number) => after_number(rest, number)
+    :jump(number) | :pause(number) | :pause_alone(number) => after_number(rest, number)
     :jump_if(condition, target) => after_number(try after_byte(rest, condition), target)
     :call(to, id, arguments) | :act(to, id, arguments) => after_call(rest, to, id, arguments)
     :wait(register) | :finish(register) | :receive(register) => after_byte(rest, register)
@@ -70,6 +70,7 @@ spec fn opcode_of(instruction: Instruction) -> Int {
     :finish(_) => op_return
     :save(_) => op_save
     :pause(_) => op_pause
+    :pause_alone(_) => op_pause_alone
     :dispatch(_) => op_dispatch
     :restore(_) => op_restore
     :receive(_) => op_receive

@@ -24,7 +24,7 @@ type Caller {
   on_pause: Position?,
 }
 
-// How an instruction left the outermost function.
+// Whether an instruction ended the run, and how.
 type Status = running | finished(Int) | paused
 
 inline fn Machine.starting(program: Program, function: FunctionId, arguments: [Int]) -> Machine {
@@ -149,6 +149,10 @@ inline fn Machine.step(edit self, program: Program, answer: Int) -> Status fails
       caller = @leave() else return :paused
       @position =
         caller.on_pause else panic("load refuses a plain call of a function that can pause")
+    }
+    :pause_alone(point) => {
+      @saving.prepend_choice(point, program.script.functions[@function].pause_point_count())
+      return :paused
     }
     :dispatch(targets) => @position = targets[@saved.choice(targets.size)]
     :restore(live) => @restore(live)
@@ -278,7 +282,7 @@ fn Machine.restore(edit self, live: [Register]) fails BadRecord {
   @position += 1
 }
 
-// Returns the record, once the outermost function has paused.
+// Returns the record. The function that paused last is the one that resuming will begin with.
 fn Machine.seal(take self, program: Program) -> Record {
   proved require @has_paused(program)
   claim never panics

@@ -105,7 +105,7 @@ spec fn instruction_bytes(instruction: Instruction) -> [u8] {
     :constant(to, value) => [to] + leb128.encoding(leb128.zigzag(value))
     :move(to, from) => [to, from]
     :compute(_, to, left, right) => [to, left, right]
-    :jump(number) | :pause(number) => leb128.encoding(number)
+    :jump(number) | :pause(number) | :pause_alone(number) => leb128.encoding(number)
     :jump_if(condition, target) => [condition] + leb128.encoding(target)
     :call(to, id, arguments) | :act(to, id, arguments) =>
       [to] + leb128.encoding(id) + field_bytes(arguments)
@@ -148,7 +148,7 @@ proof fn instruction_reads_back(instruction: Instruction, rest: [u8]) {
   claim after_instruction(instruction_bytes(instruction) + rest, instruction) == rest
 
   if instruction is :constant(_, value) { number_reads_back(leb128.zigzag(value), rest) }
-  if instruction is :jump(number) | :pause(number) | :jump_if(_, number) {
+  if instruction is :jump(number) | :pause(number) | :pause_alone(number) | :jump_if(_, number) {
     number_reads_back(number, rest)
   }
 

@@ -16,7 +16,7 @@ spec fn stays_below(instruction: Instruction, count: Int) -> Bool {
     :call(to, _, list) | :act(to, _, list) | :start(to, _, list, _) => to < count
       and every register in list { register < count }
     :save(list) | :restore(list) => every register in list { register < count }
-    :jump(_) | :pause(_) | :dispatch(_) => true
+    :jump(_) | :pause(_) | :pause_alone(_) | :dispatch(_) => true
   }
 }
 
@@ -88,7 +88,7 @@ spec fn Machine.is_sound(self, program: Program) -> Bool {
     and (@key is not none) == program.script.functions[@function].code[@position].is_for_resuming()
 }
 
-// The outermost function has paused, so there's a record to seal.
+// The last function to be saved has paused, so there's a record to seal.
 spec fn Machine.has_paused(self, program: Program) -> Bool {
   @function < program.script.functions.size and program.script.functions[@function].is_resumable()
 }

@@ -21,7 +21,7 @@ pub spec fn State.step(self, script: Script, answer: Word) -> State {
       stack: @stack.at(top.position + 1),
       written: items_of(top, live) + @written,
     }
-    :pause(point) => State {
+    :pause(point) | :pause_alone(point) => State {
       ..self,
       stack: @stack.left().at(on_pause(script, @stack.left().top)),
       written: [Item.choice(point, point_count(script, top.function))] + @written,
@@ -50,9 +50,10 @@ pub spec fn State.can_read(self, script: Script) -> Bool {
   }
 }
 
-// The next instruction pauses the outermost function.
+// The next instruction pauses the outermost function that's to be saved.
 pub spec fn State.is_done_pausing(self, script: Script) -> Bool {
-  @stack.outer.size == 0 and @stack.top.instruction(script) is :pause(_)
+  instruction = @stack.top.instruction(script)
+  instruction is :pause_alone(_) or (@stack.outer.size == 0 and instruction is :pause(_))
 }
 
 pub spec fn has_values(items: [Item], count: Int) -> Bool {
