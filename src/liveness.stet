@@ -1,5 +1,5 @@
 // Finds where a function can be held up, and which registers are live there: those that some path
-// goes on to read before it overwrites them.
+// goes on to read before it overwrites them. It also finds whether it can still return there.
 
 part proofs/liveness
 
@@ -8,15 +8,17 @@ import ./paths { Steps, code_of }
 import ./script { FunctionId, Instruction, Position, Register, Script }
 
 // A wait, or a call that might wait, with the registers that have to outlast it, in ascending
-// order.
-pub data PausePoint { position: Position, saved: List<Register> }
+// order. If the function can't return afterward, nothing of its callers is saved there.
+pub data PausePoint { position: Position, saved: List<Register>, can_return: Bool = true }
 
 // They're exactly the places where the function can be held up, and each saves exactly the values
 // that may be read later before being overwritten.
 pub spec fn are_pause_points(source: Script, id: Int, points: [PausePoint]) -> Bool {
   positions = paths.pause_positions(source, id)
   points.size == positions.size and every number, point in points {
-    point.position == positions[number] and point.saved == paths.to_save(source, id, point.position)
+    point.position == positions[number]
+      and point.saved == paths.to_save(source, id, point.position)
+      and point.can_return == paths.returns_after(source, id, point.position)
   }
 }
 
@@ -25,18 +27,23 @@ pub fn pause_points(source: Script, flow: Flow, id: FunctionId) -> List<PausePoi
   claim never panics
   claim are_pause_points(source, id, result)
 
-  live = live_after(source, flow, id)
+  predecessors = Predecessors.of(source, flow, id)
+  live = live_after(source, flow, id, predecessors)
+  can_return = returns_after(source, id, predecessors)
   var points = List<PausePoint>()
   for position, instruction in source.functions[id].code {
     invariant points.map(point => Int(point.position))
       == range_list(0, position).filter(earlier => paths.is_pause_point(source, id, earlier))
-    invariant every point in points { point.saved == paths.to_save(source, id, point.position) }
+    invariant every point in points {
+      point.saved == paths.to_save(source, id, point.position)
+        and point.can_return == paths.returns_after(source, id, point.position)
+    }
 
     if flow.functions[id].is_reached[position] and flow.might_wait_at(instruction) {
       // The answer will overwrite the destination, and a call has already read its arguments.
       saved = surviving(instruction, live[position]).list()
       proof ascending_lists_agree(saved, paths.to_save(source, id, position))
-      points.push(PausePoint { position, saved })
+      points.push(PausePoint { position, saved, can_return: can_return[position] })
     }
   }
 
@@ -45,13 +52,18 @@ pub fn pause_points(source: Script, flow: Flow, id: FunctionId) -> List<PausePoi
 
 // Returns the registers that are live just after each instruction. An instruction is looked at
 // again only when its set has grown, which can happen at most once for each register.
-fn live_after(source: Script, flow: Flow, id: FunctionId) -> List<RegisterSet> {
+fn live_after(
+  source: Script,
+  flow: Flow,
+  id: FunctionId,
+  predecessors: Predecessors,
+) -> List<RegisterSet> {
   proved require source.is_valid() and flow.describes(source) and id < source.functions.size
+  proved require predecessors.describes(source, id)
   claim is_sound(source, id, result) and is_complete(source, id, result)
 
   code = source.functions[id].code
   is_reached = flow.functions[id].is_reached
-  predecessors = Predecessors.of(source, flow, id)
   var live = List.filled(code.size, RegisterSet {})
 
   // The last instruction comes off first, so code with no backward jumps takes one pass.
@@ -131,6 +143,28 @@ fn surviving(instruction: Instruction, take registers: RegisterSet) -> RegisterS
   registers
 }
 
+// Returns whether some path goes on from each instruction to a `return`.
+fn returns_after(source: Script, id: FunctionId, predecessors: Predecessors) -> List<Bool> {
+  proved require id < source.functions.size and predecessors.describes(source, id)
+
+  code = source.functions[id].code
+  var can_return = List.filled(code.size, false), pending = List<Position>()
+  for position, instruction in code {
+    if instruction is :finish(_) { pending.push(position) }
+  }
+
+  while pending.pop() is some(position) {
+    var link = predecessors.first[position]
+    while link is some(index) {
+      earlier = predecessors.edges[index].from
+      if not replace(edit can_return[earlier], true) { pending.push(earlier) }
+      link = predecessors.edges[index].next
+    }
+  }
+
+  can_return
+}
+
 // For each position, a linked list of the reachable instructions that lead straight to it. The
 // lists share one allocation.
 type Predecessors { first: List<Size?>, edges: List<Edge> }
@@ -142,8 +176,7 @@ inline fn Edge.new(from: Position, to: Position, next: Size?) -> Edge {
 
 fn Predecessors.of(source: Script, flow: Flow, id: FunctionId) -> Predecessors {
   proved require source.is_valid() and flow.describes(source) and id < source.functions.size
-  claim result.is_linked(code_of(source, id).size)
-    and result.covers(source, id, code_of(source, id).size)
+  claim result.describes(source, id)
 
   code = source.functions[id].code
   var predecessors = Predecessors { first: List<Size?>.filled(code.size, none), edges: [] }

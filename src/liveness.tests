@@ -13,11 +13,13 @@ const callees = """
     jump again
   """
 
-// Returns what's saved at each pause point of a function, whose lines are separated by bars.
-fn saved_in(body: Str) -> List<List<Register>> {
+// Returns the pause points of a function, whose lines are separated by bars.
+fn points_in(body: Str) -> List<PausePoint> {
   source = assemble("function f 0\n{body.replace("|", "\n")}\n{callees}")
-  pause_points(source, analyze(source), 0).map(point => point.saved)
+  pause_points(source, analyze(source), 0)
 }
+
+fn saved_in(body: Str) -> List<List<Register>> { points_in(body).map(point => point.saved) }
 
 test "a value is saved if it's read afterward, and not if it was only read before" {
   expect saved_in("r0 = act say r1 r2 | r0 = wait | return r2") == [[2]]
@@ -60,4 +62,15 @@ test "a call that can't wait isn't a pause point, and nor is a wait that can't b
 test "registers at the edges of the set's words" {
   expect saved_in("r64 = wait | r0 = act say r255 r192 r191 r128 r127 r64 r63 r0 | return r0")
     == [[0, 63, 127, 128, 191, 192, 255]]
+}
+
+fn can_return_in(body: Str) -> List<Bool> { points_in(body).map(point => point.can_return) }
+
+test can_return_in {
+  "top: | r0 = wait | jump_if r0 top | return r0"                               => [true]
+  "jump ask | end: | return r0 | ask: | r0 = wait | jump end"                   => [true]
+  "top: | r0 = wait | jump top | return r0"                                     => [false]
+  "r0 = wait | jump_if r0 end | top: | r0 = wait | jump top | end: | return r0" => [true, false]
+  "r0 = call asks r0 | r0 = call pure r0 | return r0"                           => [true]
+  "r0 = call asks r0 | r0 = call hold | return r0"                              => [false, false]
 }

@@ -14,6 +14,9 @@
 // Last comes the resume entry, a `dispatch` to each point's `back`. So a pause leaves the functions
 // from the innermost outward, and resuming goes back in from the outermost, through stubs alone.
 // None of the script's own instructions runs again.
+//
+// Where no path goes on from the point to a `return`, the function's callers will never read
+// anything again. So its `pause` is a `pause_alone`, and the record begins with this function.
 
 part proofs/pass
 
@@ -74,8 +77,9 @@ pub spec fn has_stubs(source: Script, id: Int, number: Int, code: [Instruction])
         and saved == live
         and code[back] is :restore(restored)
         and restored == live))
-    and code[back - 1] is :pause(point)
+    and code[back - 1] is :pause(point) | :pause_alone(point)
     and point == number
+    and (code[back - 1] is :pause(_)) == paths.returns_after(source, id, position)
     and code[last] is :jump(next)
     and next == position + 1
     and stands_in(code_of(source, id)[position], code[position], code[last - 1], out)
@@ -251,7 +255,7 @@ fn split(source: Script, id: FunctionId, points: [PausePoint]) -> Function {
     code[point.position] = way_in
 
     if not point.saved.is_empty() { code.push(:save(point.saved)) }
-    code.push(:pause(number))
+    code.push(if point.can_return { :pause(number) } else { :pause_alone(number) })
 
     ways_back.push(code.size)
     if not point.saved.is_empty() { code.push(:restore(point.saved)) }

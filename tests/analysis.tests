@@ -14,8 +14,11 @@ test "the pass finds the waits and saves the values that a plain search does" (s
     plain = Plain.of(source)
     expected = plain.might_wait.keys().sorted().map(id => WaitingFunction {
       name: source.functions[id].name,
-      pause_points: plain.pause_points(id)
-        .map(position => PausePoint { position, saved: plain.saved(id, position) }),
+      pause_points: plain.pause_points(id).map(position => PausePoint {
+        position,
+        saved: plain.saved(id, position),
+        can_return: plain.returns_after(id, position),
+      }),
     })
 
     expect pausable.survey(bytecode.encode(source)) == expected

@@ -3,6 +3,10 @@
 
 part of liveness
 
+spec fn Predecessors.describes(self, source: Script, id: Int) -> Bool {
+  @is_linked(code_of(source, id).size) and @covers(source, id, code_of(source, id).size)
+}
+
 // Each list starts at the newest edge to its position, and goes through them all to the oldest.
 spec fn Predecessors.is_linked(self, size: Int) -> Bool {
   @first.size == size
@@ -40,8 +44,7 @@ spec fn Predecessors.covers(self, source: Script, id: Int, end: Int) -> Bool {
 }
 
 proof fn predecessors_are_reached(source: Script, id: Int, predecessors: Predecessors) {
-  require predecessors.is_linked(code_of(source, id).size),
-    predecessors.covers(source, id, code_of(source, id).size)
+  require predecessors.describes(source, id)
   claim every edge in predecessors.edges { paths.is_reached(source, id, edge.to) } by {
     paths.successor_is_reached(source, id, edge.from, edge.to)
   }
@@ -131,9 +134,7 @@ proof fn all_reads_are_found(
 ) {
   spec code = code_of(source, id)
 
-  require live.size == code.size,
-    predecessors.is_linked(code.size),
-    predecessors.covers(source, id, code.size)
+  require live.size == code.size, predecessors.describes(source, id)
   require every edge in predecessors.edges { has_flowed(code, live, edge) }
 
   claim is_complete(source, id, live)
