@@ -146,22 +146,52 @@ fn surviving(instruction: Instruction, take registers: RegisterSet) -> RegisterS
 // Returns whether some path goes on from each instruction to a `return`.
 fn returns_after(source: Script, id: FunctionId, predecessors: Predecessors) -> List<Bool> {
   proved require id < source.functions.size and predecessors.describes(source, id)
+  claim only_marks_returning(source, id, result) and marks_all_returning(source, id, result)
 
   code = source.functions[id].code
   var can_return = List.filled(code.size, false), pending = List<Position>()
   for position, instruction in code {
+    invariant every each in pending { each < code.size and paths.leads_to_return(source, id, each) }
+    invariant every each in 0..position {
+      if code[each] is :finish(_) { pending.has(each) }
+    }
+
+    proof paths.returns_here_or_after(source, id, position)
     if instruction is :finish(_) { pending.push(position) }
   }
 
   while pending.pop() is some(position) {
+    invariant only_marks_returning(source, id, can_return)
+    invariant every each in pending { each < code.size and paths.leads_to_return(source, id, each) }
+    invariant every edge in predecessors.edges {
+      pending.has(edge.to) or has_spread(code, can_return, edge)
+    }
+
     var link = predecessors.first[position]
     while link is some(index) {
+      invariant only_marks_returning(source, id, can_return)
+      invariant every each in pending {
+        each < code.size and paths.leads_to_return(source, id, each)
+      }
+
+      invariant if link is some(at) {
+        at < predecessors.edges.size and predecessors.edges[at].to == position
+      }
+
+      invariant every at, edge in predecessors.edges {
+        pending.has(edge.to)
+          or has_spread(code, can_return, edge)
+          or (edge.to == position and link is some(last) and at <= last)
+      }
+
       earlier = predecessors.edges[index].from
+      proof paths.returns_here_or_after(source, id, earlier)
       if not replace(edit can_return[earlier], true) { pending.push(earlier) }
       link = predecessors.edges[index].next
     }
   }
 
+  proof all_returns_are_found(source, id, predecessors, can_return)
   can_return
 }
 

@@ -89,3 +89,25 @@ pub proof fn live_is_read_or_outlasts(source: Script, id: Int, position: Int, re
     }
   }
 }
+
+pub proof fn returns_here_or_after(source: Script, id: Int, position: Int) {
+  require 0 <= position < code_of(source, id).size
+  claim leads_to_return(source, id, position)
+    == (code_of(source, id)[position] is :finish(_) or returns_after(source, id, position))
+
+  code = code_of(source, id)
+  if code[position] is :finish(_) {
+    prove returns_within(source, id, position, Steps { count: 1 }.count)
+  } else {
+    prove every next in 0..code.size {
+      every steps: Steps {
+        if leads_to(source, code[position], position, next)
+            and returns_within(source, id, next, steps.count) {
+          leads_to_return(source, id, position)
+        }
+      }
+    } by {
+      prove returns_within(source, id, position, Steps { count: steps.count + 1 }.count)
+    }
+  }
+}
