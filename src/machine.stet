@@ -8,6 +8,7 @@ import ./bytecode
 import ./flow { analyze }
 import ./pass { is_rewriting_of }
 import ./paths
+import ./proofs/dropping { stands_for }
 import ./proofs/pausing { State }
 import ./proofs/simulation
 import ./record { BadRecord }

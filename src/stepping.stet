@@ -64,7 +64,7 @@ inline fn Machine.resuming(program: Program, bytes: [u8], key: Int) -> Machine {
   var saved = record.Reader.new(bytes)
   prove every source: Script {
     every waiting: Stack {
-      if program.runs(source) and waiting.is_saved_in(source, bytes) {
+      if program.runs(source) and waiting.is_written_in(source, bytes) {
         saved.holds(
           record.Items { list: [waiting.outermost(source)] + waiting.items_from(source, 0) }.list
         ) and program.is_outermost(waiting.outermost(source), waiting.frame(0).function)
@@ -292,7 +292,7 @@ fn Machine.seal(take self, program: Program) -> Record {
           and waiting.is_waiting(source)
           and waiting.frame(0).function == @function
           and @saving.items() == waiting.items_from(source, 0) {
-        waiting.is_saved_in(source, result.bytes)
+        waiting.is_written_in(source, result.bytes)
       }
     }
   }

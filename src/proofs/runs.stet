@@ -5,6 +5,16 @@ part of machine
 // The blocking script that a call is compared with, and where that begins.
 spec data Origin { source: Script, start: Stack }
 
+// The blocking script does these actions on its way to `stack`, which may lack the calls that will
+// never run again.
+spec fn comes_to(origin: Origin, actions: [Action], stack: Stack) -> Bool {
+  opaque
+
+  any whole: Stack {
+    runs_to(origin.source, origin.start, actions, whole) and stands_for(origin.source, stack, whole)
+  }
+}
+
 // The rewritten script has done these actions, and so has the blocking one on its way to `stack`.
 // Until the keypress is received, `stack` is the wait that comes just before the start.
 spec fn mirrors(
@@ -17,10 +27,10 @@ spec fn mirrors(
   source = origin.source
   if state.key is some(key) {
     simulation.is_resuming(source, target, state, stack)
-      and stack.step(source, key) == origin.start
+      and stands_for(source, stack.step(source, key), origin.start)
       and actions.size == 0
   } else {
-    runs_to(source, origin.start, actions, stack)
+    comes_to(origin, actions, stack)
       and (simulation.is_running(source, target, state, stack)
         or simulation.is_pausing(source, state, stack))
   }
@@ -52,9 +62,7 @@ spec fn Machine.actions(self, program: Program, answer: Word) -> [Action] {
 spec fn Machine.has_saved(self, origin: Origin, actions: [Action]) -> Bool {
   any end: Stack {
     runs_to(origin.source, origin.start, actions, end)
-      and end.is_waiting(origin.source)
-      and end.frame(0).function == @function
-      and @saving.items() == end.items_from(origin.source, 0)
+      and simulation.has_paused(origin.source, end, @function, @saving.items())
   }
 }
 
@@ -96,6 +104,49 @@ proof fn run_goes_on(source: Script, start: Stack, actions: [Action], stack: Sta
   }
 }
 
+proof fn comes_further(origin: Origin, actions: [Action], stack: Stack, answer: Word) {
+  spec source = origin.source
+  spec more = actions + stack.actions(source, answer)
+
+  require comes_to(origin, actions, stack), stack.is_reached(source), stack.ending(source) is none
+
+  claim comes_to(origin, more, stack.step(source, answer))
+
+  prove every whole: Stack {
+    if runs_to(source, origin.start, actions, whole) and stands_for(source, stack, whole) {
+      comes_to(origin, more, stack.step(source, answer))
+    }
+  } by {
+    prove whole.actions(source, answer) == stack.actions(source, answer)
+    run_goes_on(source, origin.start, actions, whole, answer)
+    dropping.steps_alike(source, stack, whole, answer)
+  }
+}
+
+// The calls that were dropped make no difference to how a run ends.
+proof fn ends_alike(origin: Origin, actions: [Action], stack: Stack) {
+  spec source = origin.source
+
+  require comes_to(origin, actions, stack)
+
+  claim any whole: Stack {
+    runs_to(source, origin.start, actions, whole)
+      and whole.top == stack.top
+      and whole.ending(source) == stack.ending(source)
+      and whole.needed(source) == stack.needed(source)
+  }
+
+  prove every whole: Stack {
+    if stands_for(source, stack, whole) {
+      whole.top == stack.top
+        and whole.ending(source) == stack.ending(source)
+        and whole.needed(source) == stack.needed(source)
+    }
+  } by {
+    dropping.needs_are_alike(source, stack, whole)
+  }
+}
+
 proof fn tracking_is_shown(
   program: Program,
   machine: Machine,
@@ -125,7 +176,7 @@ proof fn mirrored_step(
 
   claim state.can_read(target) and gets_as_far(source, origin.start, actions)
   claim if state.stack.ending(target) is not none {
-    runs_to(source, origin.start, actions, stack)
+    comes_to(origin, actions, stack)
       and stack.ending(source) == state.stack.ending(target)
       and stack.top.function == state.stack.top.function
       and stack.top.position == state.stack.top.position
@@ -134,6 +185,7 @@ proof fn mirrored_step(
 
   simulation.any_step(source, target, state, stack, answer)
   run_begins(source, origin.start)
+  if state.key is none { ends_alike(origin, actions, stack) }
 }
 
 proof fn step_keeps_track(
@@ -165,10 +217,10 @@ proof fn step_keeps_track(
   if status is :running {
     if state.key is some(key) and state.stack.top.instruction(target) is :receive(_) {
       run_begins(source, origin.start)
-      tracking_is_shown(program, after, origin, next, origin.start, more)
+      tracking_is_shown(program, after, origin, next, stack.step(source, key), more)
     } else {
       if simulation.takes_own_step(source, target, state, stack) {
-        run_goes_on(source, origin.start, actions, stack, answer)
+        comes_further(origin, actions, stack, answer)
         tracking_is_shown(program, after, origin, next, stack.step(source, answer), more)
       } else {
         tracking_is_shown(program, after, origin, next, stack, more)
@@ -176,6 +228,7 @@ proof fn step_keeps_track(
     }
   } else {
     prove more == actions
+    ends_alike(origin, actions, stack)
   }
 }
 
@@ -244,6 +297,7 @@ proof fn failures_are_tracked(program: Program, machine: Machine, actions: [Acti
       }
     } by {
       mirrored_step(origin, program.script, state, stack, actions, 0)
+      if state.key is none { ends_alike(origin, actions, stack) }
     }
   }
 }
@@ -298,16 +352,19 @@ proof fn resume_is_tracked(
   program: Program,
   machine: Machine,
   source: Script,
-  waiting: Stack,
+  whole: Stack,
   key: Word,
 ) {
+  spec waiting = whole.needed(source)
   spec id = waiting.frame(0).function
   spec entry = Stack.starting(id, []).at(paths.code_of(program.script, id).size - 1)
   spec state = State { stack: entry, unread: waiting.items_from(source, 0), written: [], key }
 
   require program.runs(source), waiting.is_waiting(source), machine.shows(state)
 
-  claim machine.tracks(program, Origin { source, start: waiting.step(source, key) }, [])
+  claim machine.tracks(program, Origin { source, start: whole.step(source, key) }, [])
 
+  dropping.needed_stands_for_all(source, whole)
+  dropping.steps_alike(source, waiting, whole, key)
   simulation.code_at(source, program.script, waiting.frame(0))
 }

@@ -4,6 +4,7 @@
 // They differ in registers that won't be read again, and in that the rewritten script has stubs to
 // go through while the blocking one stands still. So it's always running, pausing or resuming.
 
+import ./dropping
 import ./pausing { State, items_of, restored }
 import ../blocking { Frame, Stack, Word }
 import ../pass { has_stubs, is_rewriting_of, is_split, saves, stubs_start, way_back }
@@ -77,6 +78,7 @@ pub spec fn is_pausing(source: Script, state: State, stack: Stack) -> Bool {
     and has_same_calls(source, state, stack)
     and stack.top.instruction(source) is :wait(_)
     and (every i in depth..stack.outer.size + 1 { stack.frame(i).can_pause(source) })
+    and stack.first_needed(source, stack.outer.size) == stack.first_needed(source, depth)
     and if top.position == back_of(source, frame) - 1 {
       state.written == frame.live_items(source) + inner
     } else {
@@ -84,6 +86,14 @@ pub spec fn is_pausing(source: Script, state: State, stack: Stack) -> Bool {
         and keeps_values(source, top, frame)
         and state.written == inner
     }
+}
+
+// The items are those of the calls that are needed at this wait, the outermost of which is `id`'s.
+pub spec fn has_paused(source: Script, stack: Stack, id: Int, items: [Item]) -> Bool {
+  needed = stack.needed(source)
+  needed.is_waiting(source)
+    and needed.frame(0).function == id
+    and items == needed.items_from(source, 0)
 }
 
 pub spec fn is_resuming(source: Script, target: Script, state: State, stack: Stack) -> Bool {
@@ -302,7 +312,7 @@ proof fn pausing_step(source: Script, target: Script, state: State, stack: Stack
 
   claim is_quiet(target, state, answer)
   claim if state.is_done_pausing(target) {
-    stack.is_waiting(source) and next_state.written == stack.items_from(source, 0)
+    has_paused(source, stack, state.stack.top.function, next_state.written)
   } else {
     is_pausing(source, next_state, stack)
   }
@@ -315,7 +325,11 @@ proof fn pausing_step(source: Script, target: Script, state: State, stack: Stack
     prove items_of(top, to_save(source, frame.function, frame.position)) == frame.live_items(source)
   } else {
     prove next_state.written == stack.items_from(source, depth)
-    if depth > 0 {
+    if state.is_done_pausing(target) {
+      prove stack.first_needed(source, depth) == depth
+      dropping.inner_calls_wait(source, stack, depth)
+      dropping.items_are_alike(source, stack, depth, 0)
+    } else {
       caller = stack.frame(depth - 1)
       prove is_same_call(source, state.stack.left().top, caller)
         and caller.calls(source, frame)
@@ -399,7 +413,7 @@ pub proof fn any_step(source: Script, target: Script, state: State, stack: Stack
             next_state.key == key and is_resuming(source, target, next_state, stack)
           }
       } else if state.is_done_pausing(target) {
-        stack.is_waiting(source) and next_state.written == stack.items_from(source, 0)
+        has_paused(source, stack, state.stack.top.function, next_state.written)
       } else {
         is_running(source, target, next_state, stack) or is_pausing(source, next_state, stack)
       }
