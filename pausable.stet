@@ -29,10 +29,20 @@ pub type Fault = machine.Fault
 pub type Cause = machine.Cause
 
 // Makes each function that might wait resumable, and copies the others byte for byte.
-pub fn rewrite(bytes: [u8]) -> List<u8> fails Malformed | Invalid { pass.rewrite(bytes) }
+pub fn rewrite(bytes: [u8]) -> List<u8> fails Malformed | Invalid {
+  claim never panics
+  claim same as pass.rewrite
+
+  pass.rewrite(bytes)
+}
 
 // Lists the functions that `rewrite` would change, with where they'd pause and what they'd save.
-pub fn survey(bytes: [u8]) -> List<WaitingFunction> fails Malformed | Invalid { pass.survey(bytes) }
+pub fn survey(bytes: [u8]) -> List<WaitingFunction> fails Malformed | Invalid {
+  claim never panics
+  claim same as pass.survey
+
+  pass.survey(bytes)
+}
 
 // Turns a listing into bytecode.
 pub fn assemble(text: Str) -> List<u8> fails BadLine | Invalid {
