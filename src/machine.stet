@@ -302,6 +302,9 @@ fn Program.run<E>(
     }
   } except [perform]
 
+  // An action that failed may still have taken effect, so it isn't tried again, and none follows.
+  claim before ask(_, _, _) { ask never failed } except [perform]
+
   var values = List<Int>(), steps_left = max_steps
   loop {
     invariant machine.is_sound(self)

@@ -246,6 +246,21 @@ test "max_steps stops a script that runs away" {
   expect program.start("two", [], (_, _) => 0, max_steps: 2) is :finished(1)
 }
 
+test "max_steps counts the instructions that the pass added, and starts again at each resume" {
+  program = load("function f 1\ntop:\nr1 = wait\nr1 = act say r0\njump top")
+
+  // A turn is dispatch, restore, receive and jump, the script's three, and then save and pause.
+  var waiting = record_of(program.start("f", [7], (_, _) => 0))
+  for _ in 0..3 {
+    waiting = record_of(program.resume(waiting, 1, (_, _) => 0, max_steps: 9))
+  }
+
+  expect program.resume(waiting, 1, (_, _) => 0, max_steps: 8) fails Fault {
+    cause: :out_of_steps,
+    ..,
+  }
+}
+
 test "arithmetic at its edges" {
   (least, most) = (Int.min_value(), Int.max_value())
   expect compute(:add, most, 1) fails :overflow

@@ -101,6 +101,58 @@ fn expect_same(events: [Event], expected: [Event]) {
   }
 }
 
+data Declined {}
+
+fn answer_or_decline(edit events: List<Event>, declined: Size, action: Str, values: [Int]) -> Int {
+  reply = answer(edit events, action, values)
+  if events.size - 1 == declined { fail Declined {} }
+  reply
+}
+
+// The host would accept a second try, as a bank might after it has timed out and taken the money.
+test "an action that fails isn't tried again, and nothing is done after it" (seed: u32) {
+  var rng = random.new(seed)
+  for _ in 0..20 {
+    source = random_script(edit rng)
+    program = Program.load(pausable.rewrite(bytecode.encode(source)))
+    arguments = List.filled_by(source.functions[0].parameter_count, _ => random_value(edit rng))
+    keys = List.filled_by(6, _ => random_value(edit rng))
+    expected = run_blocking(Plain.of(source), 0, arguments, keys, plain_steps)
+
+    for declined, event in expected {
+      if event is not :acted(_, _) { continue }
+      var events = List<Event>()
+      expect run_until_declined(program, arguments, keys, edit events, declined) fails Declined {}
+      expect events == expected[..declined + 1]
+    }
+  }
+}
+
+fn run_until_declined(
+  program: Program,
+  arguments: [Int],
+  keys: [Int],
+  edit events: List<Event>,
+  declined: Size,
+) {
+  var outcome = program.start(
+    "f0",
+    arguments,
+    (action, values) => answer_or_decline(edit events, declined, action, values),
+    rewritten_steps,
+  )
+  for key in keys {
+    :waiting(record) = take outcome else return
+    events.push(:waited(record.bytes))
+    outcome = program.resume(
+      record,
+      key,
+      (action, values) => answer_or_decline(edit events, declined, action, values),
+      rewritten_steps,
+    )
+  }
+}
+
 test "any bytes are either refused as a record before any action, or resumed" (seed: u32) {
   var rng = random.new(seed)
   program = Program.load(pausable.rewrite(bytecode.encode(random_script(edit rng))))
