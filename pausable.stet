@@ -31,6 +31,7 @@ pub type Cause = machine.Cause
 // Makes each function that might wait resumable, and copies the others byte for byte.
 pub fn rewrite(bytes: [u8]) -> List<u8> fails Malformed | Invalid {
   claim never panics
+  claim terminates
   claim same as pass.rewrite
 
   pass.rewrite(bytes)
@@ -39,6 +40,7 @@ pub fn rewrite(bytes: [u8]) -> List<u8> fails Malformed | Invalid {
 // Lists the functions that `rewrite` would change, with where they'd pause and what they'd save.
 pub fn survey(bytes: [u8]) -> List<WaitingFunction> fails Malformed | Invalid {
   claim never panics
+  claim terminates
   claim same as pass.survey
 
   pass.survey(bytes)
@@ -47,6 +49,7 @@ pub fn survey(bytes: [u8]) -> List<WaitingFunction> fails Malformed | Invalid {
 // Turns a listing into bytecode.
 pub fn assemble(text: Str) -> List<u8> fails BadLine | Invalid {
   claim never panics
+  claim terminates
 
   bytecode.encode(assembler.assemble(text))
 }
@@ -54,6 +57,7 @@ pub fn assemble(text: Str) -> List<u8> fails BadLine | Invalid {
 // Turns bytecode into a listing that `assemble` can read.
 pub fn disassemble(bytes: [u8]) -> Text fails Malformed | Invalid {
   claim never panics
+  claim terminates
 
   listing.listing(bytecode.decode(bytes).script)
 }

@@ -258,6 +258,7 @@ fn read_code(edit input: Cursor) -> List<Instruction> {
 
   var found = List<Instruction>()
   while not input.is_at_end() {
+    decreases input.rest.size
     invariant after_code(old input.rest, found) == input.rest
     invariant every code: List<Instruction> {
       if after_code(old input.rest, code) == [] { found.is_prefix_of(code) }

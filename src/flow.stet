@@ -70,6 +70,10 @@ pub fn analyze(source: Script) -> Flow {
   }
 
   while pending.pop() is some(Place { function, position }) {
+    decreases (
+      flow.functions.sum(each => each.is_reached.count(is_reached => not is_reached)),
+      pending.size,
+    )
     invariant flow.is_sound(source, calls) and flow.notes_instructions(source)
     invariant every place in pending { is_reachable(source, place) }
     invariant flow.is_closed_but_for(source, pending)
@@ -150,11 +154,14 @@ fn Flow.spread_waiting(edit self, calls: [List<Place>], source: ProofOnly<Script
   }
 
   while pending.pop() is some(callee) {
+    decreases pending.size + @functions.count(each => not each.might_wait)
     invariant @is_sound(source, calls) and @only_adds_waiting(old self)
     invariant every each in pending { each < @functions.size and @functions[each].might_wait }
     invariant @has_spread(calls, pending)
 
+    spec left = pending.size + @functions.count(each => not each.might_wait)
     for done, call in calls[callee] {
+      invariant pending.size + @functions.count(each => not each.might_wait) == left
       invariant @is_sound(source, calls) and @only_adds_waiting(old self)
       invariant @functions[callee].might_wait
       invariant every each in 0..calls.size {

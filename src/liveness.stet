@@ -79,6 +79,7 @@ fn live_after(
 
   proof predecessors_are_reached(source, id, predecessors)
   while pending.pop() is some(position) {
+    decreases pending.size + live.sum(registers => registers.room())
     invariant is_sound(source, id, live) and is_queue(pending, is_pending, code.size)
     invariant every edge in predecessors.edges {
       is_pending[edge.to] or has_flowed(code, live, edge)
@@ -94,6 +95,7 @@ fn live_after(
 
     var link = predecessors.first[position]
     while link is some(index) {
+      decreases if link is some(at) { at + 1 } else { 0 }
       invariant is_sound(source, id, live) and is_queue(pending, is_pending, code.size)
       invariant if link is some(at) {
         at < predecessors.edges.size and predecessors.edges[at].to == position
@@ -161,6 +163,7 @@ fn returns_after(source: Script, id: FunctionId, predecessors: Predecessors) -> 
   }
 
   while pending.pop() is some(position) {
+    decreases pending.size + can_return.count(is_marked => not is_marked)
     invariant only_marks_returning(source, id, can_return)
     invariant every each in pending { each < code.size and paths.leads_to_return(source, id, each) }
     invariant every edge in predecessors.edges {
@@ -169,6 +172,7 @@ fn returns_after(source: Script, id: FunctionId, predecessors: Predecessors) -> 
 
     var link = predecessors.first[position]
     while link is some(index) {
+      decreases if link is some(at) { at + 1 } else { 0 }
       invariant only_marks_returning(source, id, can_return)
       invariant every each in pending {
         each < code.size and paths.leads_to_return(source, id, each)
@@ -256,6 +260,13 @@ spec fn RegisterSet.has(self, register: Register) -> Bool {
   has_bit(@words[register / 64], Int(register % 64))
 }
 
+// A number that falls whenever a register is added.
+spec fn RegisterSet.room(self) -> Int {
+  claim result >= 0
+
+  Int(~@words[0]) + Int(~@words[1]) + Int(~@words[2]) + Int(~@words[3])
+}
+
 fn bit_of(register: Register) -> u64 { u64(1) << (register % 64) }
 
 fn RegisterSet.add(edit self, register: Register) {
@@ -273,7 +284,7 @@ fn RegisterSet.remove(edit self, register: Register) {
 // Returns true if any of them was new.
 fn RegisterSet.add_all(edit self, other: RegisterSet) -> Bool {
   claim every each: Register { @has(each) == (other.has(each) or (old self).has(each)) }
-  claim result or self == old self
+  claim if result { @room() < (old self).room() } else { self == old self }
 
   var added = u64(0)
   for i in 0..4 {

@@ -93,6 +93,7 @@ pub spec fn keeps_resuming_apart(code: [Instruction], position: Int) -> Bool {
 // finds that out halfway through a payment.
 pub fn Program.load(bytes: [u8]) -> Program fails bytecode.Malformed | script.Invalid {
   claim never panics
+  claim terminates
   claim succeeds == (bytecode.decode(bytes) returns decoded and is_runnable(decoded.script))
   claim if succeeds { result.script == bytecode.decode(bytes).script }
 
