@@ -153,12 +153,10 @@ fn returns_after(source: Script, id: FunctionId, predecessors: Predecessors) -> 
   code = source.functions[id].code
   var can_return = List.filled(code.size, false), pending = List<Position>()
   for position, instruction in code {
-    invariant every each in pending { each < code.size and paths.leads_to_return(source, id, each) }
     invariant every each in 0..position {
       if code[each] is :finish(_) { pending.has(each) }
     }
 
-    proof paths.returns_here_or_after(source, id, position)
     if instruction is :finish(_) { pending.push(position) }
   }
 
@@ -166,18 +164,11 @@ fn returns_after(source: Script, id: FunctionId, predecessors: Predecessors) -> 
     decreases pending.size + can_return.count(is_marked => not is_marked)
     invariant only_marks_returning(source, id, can_return)
     invariant every each in pending { each < code.size and paths.leads_to_return(source, id, each) }
-    invariant every edge in predecessors.edges {
-      pending.has(edge.to) or has_spread(code, can_return, edge)
-    }
 
     var link = predecessors.first[position]
     while link is some(index) {
       decreases if link is some(at) { at + 1 } else { 0 }
       invariant only_marks_returning(source, id, can_return)
-      invariant every each in pending {
-        each < code.size and paths.leads_to_return(source, id, each)
-      }
-
       invariant if link is some(at) {
         at < predecessors.edges.size and predecessors.edges[at].to == position
       }

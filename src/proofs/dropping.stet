@@ -19,10 +19,7 @@ pub proof fn steps_alike(source: Script, inner: Stack, whole: Stack, input: Word
   claim stands_for(source, inner.step(source, input), whole.step(source, input))
 
   dropped = whole.outer.size - inner.outer.size
-  if dropped > 0 {
-    prove inner.step(source, input) == whole.step(source, input).inward_from(dropped)
-    stays_inside(source, inner, input)
-  }
+  if dropped > 0 { stays_inside(source, inner, input) }
 }
 
 // If the outermost function has no path to a `return`, it has none after a step either.
@@ -36,13 +33,6 @@ proof fn stays_inside(source: Script, stack: Stack, input: Word) {
 
   claim not next.can_return(source) and next.instruction(source) is not :finish(_)
 
-  if stack.top.instruction(source) is :finish(_) {
-    prove paths.can_return(source, stack.top.function)
-  }
-
-  prove next.function == first.function
-  prove next.position == first.position
-    or paths.leads_to(source, first.instruction(source), first.position, next.position)
   if 0 <= next.position < paths.code_of(source, next.function).size {
     paths.returns_here_or_after(source, next.function, next.position)
   }
@@ -51,21 +41,6 @@ proof fn stays_inside(source: Script, stack: Stack, input: Word) {
 pub proof fn needed_stands_for_all(source: Script, whole: Stack) {
   require whole.needed(source).is_waiting(source)
   claim stands_for(source, whole.needed(source), whole)
-
-  prove whole.needed(source).frame(0).can_pause(source)
-}
-
-pub proof fn needs_are_alike(source: Script, inner: Stack, whole: Stack) {
-  require stands_for(source, inner, whole)
-  claim inner.needed(source) == whole.needed(source)
-
-  dropped = whole.outer.size - inner.outer.size
-  (near, far) =
-    (inner.first_needed(source, inner.outer.size), whole.first_needed(source, whole.outer.size))
-  prove inner.frame(near) == whole.frame(near + dropped)
-  prove far >= near + dropped
-  prove inner.frame(far - dropped) == whole.frame(far)
-  prove far == near + dropped
 }
 
 pub proof fn items_are_alike(source: Script, whole: Stack, dropped: Int, depth: Int) {
@@ -74,10 +49,7 @@ pub proof fn items_are_alike(source: Script, whole: Stack, dropped: Int, depth: 
   claim whole.inward_from(dropped).items_from(source, depth)
     == whole.items_from(source, dropped + depth)
 
-  if dropped + depth <= whole.outer.size {
-    prove whole.inward_from(dropped).frame(depth) == whole.frame(dropped + depth)
-    items_are_alike(source, whole, dropped, depth + 1)
-  }
+  if dropped + depth <= whole.outer.size { items_are_alike(source, whole, dropped, depth + 1) }
 }
 
 pub proof fn inner_calls_wait(source: Script, whole: Stack, dropped: Int) {
@@ -89,6 +61,4 @@ pub proof fn inner_calls_wait(source: Script, whole: Stack, dropped: Int) {
   require every i in dropped..whole.outer.size + 1 { whole.frame(i).can_pause(source) }
 
   claim inner.is_waiting(source)
-
-  prove every i in 0..inner.outer.size + 1 { inner.frame(i) == whole.frame(dropped + i) }
 }

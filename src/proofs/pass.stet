@@ -39,7 +39,7 @@ pub spec fn owner(source: Script, id: Int, position: Int, count: Int) -> Int {
   }
 }
 
-pub proof fn resumable_if_waiting(source: Script, target: Script, id: Int) {
+proof fn resumable_if_waiting(source: Script, target: Script, id: Int) {
   require is_blocking(source), is_rewritten(source, target), 0 <= id < source.functions.size
   claim target.functions[id].is_resumable() == paths.might_wait(source, id)
   claim target.functions[id].parameter_count == source.functions[id].parameter_count

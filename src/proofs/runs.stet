@@ -117,7 +117,6 @@ proof fn comes_further(origin: Origin, actions: [Action], stack: Stack, answer: 
       comes_to(origin, more, stack.step(source, answer))
     }
   } by {
-    prove whole.actions(source, answer) == stack.actions(source, answer)
     run_goes_on(source, origin.start, actions, whole, answer)
     dropping.steps_alike(source, stack, whole, answer)
   }
@@ -134,16 +133,6 @@ proof fn ends_alike(origin: Origin, actions: [Action], stack: Stack) {
       and whole.top == stack.top
       and whole.ending(source) == stack.ending(source)
       and whole.needed(source) == stack.needed(source)
-  }
-
-  prove every whole: Stack {
-    if stands_for(source, stack, whole) {
-      whole.top == stack.top
-        and whole.ending(source) == stack.ending(source)
-        and whole.needed(source) == stack.needed(source)
-    }
-  } by {
-    dropping.needs_are_alike(source, stack, whole)
   }
 }
 
@@ -185,7 +174,6 @@ proof fn mirrored_step(
 
   simulation.any_step(source, target, state, stack, answer)
   run_begins(source, origin.start)
-  if state.key is none { ends_alike(origin, actions, stack) }
 }
 
 proof fn step_keeps_track(
@@ -297,7 +285,6 @@ proof fn failures_are_tracked(program: Program, machine: Machine, actions: [Acti
       }
     } by {
       mirrored_step(origin, program.script, state, stack, actions, 0)
-      if state.key is none { ends_alike(origin, actions, stack) }
     }
   }
 }
@@ -364,6 +351,7 @@ proof fn resume_is_tracked(
 
   claim machine.tracks(program, Origin { source, start: whole.step(source, key) }, [])
 
+  // The record's calls stand for all of the blocking script's, and still do after the keypress.
   dropping.needed_stands_for_all(source, whole)
   dropping.steps_alike(source, waiting, whole, key)
   simulation.code_at(source, program.script, waiting.frame(0))
