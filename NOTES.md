@@ -3,15 +3,20 @@
 ## Open questions about the spec
 - **What does "may" mean, in "might wait" and "may be read later"?** No pass can know which way a
   branch goes, so both ways count, even after a test of a constant. Code that no path reaches doesn't
-  count, and nor does what follows a call of a function that has no path to a `return`. Each function
-  is judged once for all its callers and waits, so if it can return at all, its callers save what
-  they'd read afterward.
+  count, and nor does what follows a call of a function that has no path to a `return`. A caller's
+  values count only at a wait from which some path returns to it.
 - **What's a read?** Any use as an operand, even if the result is never used, or the callee ignores
   the argument.
 - **Should a live constant be saved?** It could be worked out again, which would make a smaller
   record. "Saved exactly when it may be read later" is the firmer rule, so it's saved.
 - **Must a record outlast a change to the scripts?** The spec asks only for small records, so one has
-  no version or checksum, and means something only to the bytecode that made it.
+  no version or checksum, and means something only to the bytecode that made it. If a script's
+  `charge` becomes a `refund` while a caller waits, their old record does the refund. A fingerprint of
+  the bytecode would catch that, for about 4 bytes more on a record that now has up to 13.
+- **Should there be a limit on how deep calls go?** There's none but `max_steps`, which is off by
+  default. A call takes up to 2 KB, so a script that recurses forever takes 2 GB in a million steps,
+  and running out of memory ends the whole helpline. A default limit would make that one caller's
+  `Fault`, but would also refuse scripts that rightly go deeper.
 - **Should `Program.load` refuse hand-written code whose `save` and `restore` don't match?** It loads
   today. Such a script can act and pause, and then have its own record refused, though that `resume`
   does no action. Rule 6 is read as being about the call that's refused. The pass never emits such code.
@@ -24,15 +29,19 @@
 4. A function that can never wait comes out byte for byte unchanged.
 5. A waiting caller is nothing but a small record, so callers can't disturb each other.
 6. Bad bytecode or a bad record never crashes the helpline, and if it's refused, no action was done.
+   Running out of memory is the exception, as asked above.
 
 ## Other rules
 - Bytecode is refused if any of it is ill formed, even code that can't be reached.
+- A listing's lines end at LF or CR LF. A CR alone doesn't end a line, or a comment.
 - A blocking function's last instruction has to be a `return` or a `jump`.
 - `Program.load` refuses bytecode unless `dispatch`, `restore`, `receive` and `resume` are kept apart
   from the rest, as the pass keeps them. A `dispatch` or a `restore` has to lead to one of those four,
   nothing else may, and a function can't begin with one.
 - `rewrite` and `survey` refuse bytecode in which a function has been rewritten already.
+- For a call, `survey` lists what's saved if the wait below can return to it, even if none of them can.
 - The pass keeps each function's name and number, and each instruction's position, so a fault in a
   script's arithmetic gives the position as it was written. Positions count instructions from 0.
 - `max_steps` counts the instructions that the pass added too, and starts again at each `resume`.
+  If it runs out in one of those, the fault's position is past the end of the function as written.
 - A record is used up even if `resume` fails. The actions that were done by then stay done.

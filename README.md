@@ -84,13 +84,16 @@ line of its own is a label, and `;` begins a comment. src/bytecode.stet has the 
 | `r0 = act NAME r1 r2` | Has the host do an action, and keeps its answer. |
 | `r0 = wait` | Blocks until there's a keypress, which can be any integer. |
 
-The pass emits seven more: `save`, `pause`, `dispatch`, `restore`, `receive`, `start` and `resume`.
-src/pass.stet shows how they fit together.
+The pass emits eight more: `save`, `pause`, `pause_alone`, `dispatch`, `restore`, `receive`, `start`
+and `resume`. src/pass.stet shows how they fit together.
 
 ## Size and speed
 A record has, for each call in progress, which pause point it's at and its live values. A pause point
 takes the fewest bits that can count the function's points, which is none if there's only one. A value
 takes from 3 to 67 bits: 5 for a flag, 8 for a key, and 38 for ten digits (src/record.stet).
+
+If a function can't return from where it has paused, its callers are left out of the record. So menus
+that call each other forever keep a small one. Recursion that might still return makes it grow.
 
 test/scale.stet has 100,000 callers wait at once on the demo's script. With an eight-digit account and
 a payment under way, a record is at most 13 bytes, and a keypress takes about 0.35 µs. In memory, a
@@ -103,13 +106,15 @@ These are proved for scripts of any size:
 | What's proved | The claim is on |
 |-|-|
 | Exactly the functions that might wait are found, directly or through any chain or cycle of calls. | `analyze`, `survey` |
-| A value is saved exactly when it may be read later before being overwritten. | `pause_points`, `start`, `resume` |
+| A value is saved exactly when it may be read later before being overwritten. So nothing is saved of a call that the script can't get back to. | `pause_points`, `start`, `resume` |
 | A function that can never wait comes out byte for byte unchanged, and each other one is split at exactly its pause points. | `rewrite` |
 | The pass accepts all well-formed blocking bytecode, and `Program.load` accepts all that it emits. | `rewrite`, `rewritten_bytes_load` |
 | Resuming continues just after the wait, with no action repeated or skipped. A call does the same actions as the blocking script, in the same order and with the same values. It then has the same result or fault, or gives the record for the same wait, which `resume` will accept. | `start`, `resume` |
 | A record reads back as the pause points and values that were written into it. A value takes the narrowest of the format's eight widths that holds it, and a pause point takes the fewest bits that can count them. | src/record.stet |
 | `resume` refuses a record before any action or not at all, and `start` never refuses one. That holds for any bytecode that loads, even if it's hand-written or damaged. | `start`, `resume` |
 | No listing, bytecode or record can make `assemble`, `disassemble`, `survey`, `rewrite`, `Program.load`, `start` or `resume` panic. | each of them, or proved.stet |
+| `assemble`, `disassemble`, `survey`, `rewrite` and `Program.load` always end. | each of them |
+| An action that fails isn't tried again, and no other follows it in that call. | `Program.run` |
 
 The claims are only as right as their definitions, which are kept apart from the code that they
 judge. src/paths.stet says what "might wait" and "may be read later" mean, and src/blocking.stet what
@@ -117,12 +122,14 @@ a blocking script does and what its record has in it. src/outcomes.stet compares
 and src/spelling.stet says which bytes stand for a script.
 
 Where the proofs stop:
-- They're about calls that end. It's only tested that the pass ends, and that a rewritten script gets
-  as far as the blocking one would.
+- Those of `start` and `resume` are about calls that end. It's only tested that a rewritten script
+  gets as far as the blocking one would.
 - If a call runs out of `max_steps`, its actions are proved to be the first ones that the blocking
-  script does. Counting the steps is only tested, as is what happens when `perform` fails.
+  script does. Counting the steps is only tested, as is the rest of what happens when `perform`
+  fails: that the actions until then were right, and that you get its failure.
 - The actions in the claims are those that go through `ask`, a two-line function in src/machine.stet.
-  That it's the only caller of `perform`, and passes everything on unchanged, is only tested.
+  That it's the only caller of `perform`, calls it once, and passes everything on unchanged, is only
+  tested.
 - That `start` and `resume` never panic is proved for a host that gives any answers, and may fail at
   any action. A panic in your own `perform` isn't covered. Their other claims are proved for the
   `perform` closures that this package's own programs pass.
