@@ -1,0 +1,21 @@
+// What the worked cases need of a host.
+
+import pausable { Outcome, Record }
+
+// In the listing, " / " stands for a line break.
+pub fn rewritten(listing: Str) -> List<u8> {
+  pausable.rewrite(pausable.assemble(listing.replace(" / ", "\n")))
+}
+
+// Answers each action with how many there have been.
+pub fn note(edit log: List<Text>, action: Str, values: [Int]) -> Int {
+  log.push("{action} {values}")
+  log.size
+}
+
+pub fn forbid(action: Str, values: [Int]) -> Int { panic("it did {action} {values}") }
+
+pub fn record_of(take outcome: Outcome) -> Record {
+  :waiting(record) = take outcome else panic("it should be waiting")
+  record
+}

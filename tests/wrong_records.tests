@@ -1,0 +1,59 @@
+import pausable { BadRecord, Program, Record }
+import ./hosting { forbid, note, record_of, rewritten }
+
+const payment = "function pay 2 / r2 = wait / r2 = act charge r0 r1 / return r2"
+const helpline: Str = embed "../demo/helpline.script"
+
+fn payment_record() -> List<u8> {
+  record_of(Program.load(rewritten(payment)).start("pay", [730155, 1999], forbid)).bytes
+}
+
+fn expect_refused(program: Program, take bytes: List<u8>) {
+  expect program.resume(Record.from_bytes(bytes), 1, forbid, max_steps: 1000) fails BadRecord {}
+}
+
+test "the same bytecode, loaded afresh, resumes a copy of a record" {
+  bytes = payment_record()
+  expect bytes.size <= 9
+
+  var log = List<Text>()
+  outcome = Program.load(rewritten(payment))
+    .resume(Record.from_bytes(bytes), 1, (action, values) => note(edit log, action, values))
+  expect outcome is :finished(1)
+  expect log == ["charge [730155, 1999]"]
+}
+
+test "a script that has been changed refuses the old one's record" {
+  changed = payment.replace("charge r0 r1", each("refund r0 r1", "charge r1 r0"))
+  expect_refused(Program.load(rewritten(changed)), payment_record())
+}
+
+test "a record with no checksum is refused, and so is an empty one" {
+  program = Program.load(rewritten(payment))
+  expect_refused(program, [0xb6, 0x48, 0x56, 0x83, 0xe7, 0x80])
+  expect_refused(program, [])
+}
+
+test "a payment on the helpline isn't made if any one bit of its record has changed" {
+  program = Program.load(rewritten(helpline))
+  var record = record_of(program.start("helpline", [], (_, _) => 0))
+  for key in [7, 3, 0, 1, 5, 5, 11, 2, 1, 9, 9, 9, 11] {
+    record = record_of(program.resume(record, key, (_, _) => 0))
+  }
+
+  expect record.bytes.size <= 12
+  expect_each_changed_bit_refused(program, record.bytes)
+
+  var log = List<Text>()
+  expect program.resume(record, 1, (action, values) => note(edit log, action, values))
+    is :waiting(_)
+  expect log == ["charge [730155, 1999]", "offer_menu []"]
+}
+
+fn expect_each_changed_bit_refused(program: Program, intact: [u8]) {
+  for bit in 0..8 * intact.size {
+    var bytes = copy intact
+    bytes[bit / 8] ^= u8(1 << (bit % 8))
+    expect_refused(program, bytes)
+  }
+}
