@@ -255,6 +255,11 @@ pub fn Program.resume<E>(
   // A record is refused before any action is done, or not at all.
   claim if fails BadRecord(_) { ask never called } except [perform]
 
+  // A record in which one byte has changed is always refused.
+  claim every given: Record {
+    if @could_give(given) and differ_in_one_byte(given.bytes, waiting.bytes) { fails BadRecord(_) }
+  }
+
   // A record that was given for a wait is accepted, and carries on just after that wait, with no
   // action repeated or skipped.
   claim every source: Script {

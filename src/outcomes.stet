@@ -23,6 +23,19 @@ pub proof fn rewritten_bytes_load(blocking_bytes: [u8]) {
   }
 }
 
+// The record is the right one for some wait of the program's script.
+spec fn Program.could_give(self, given: Record) -> Bool {
+  any source: Script {
+    any stack: Stack { @runs(source) and stack.is_saved_in(source, given.bytes) }
+  }
+}
+
+spec fn differ_in_one_byte(left: [u8], right: [u8]) -> Bool {
+  left.size == right.size and any at in 0..left.size {
+    left[at] != right[at] and every i in 0..left.size { i == at or left[i] == right[i] }
+  }
+}
+
 // The actions that the host has done during the call, in order.
 spec fn actions_done() -> [Action] {
   ask.calls.filter_map(call => call.result).map(reply => reply.action)

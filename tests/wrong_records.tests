@@ -1,5 +1,9 @@
 import pausable { BadRecord, Program, Record }
+import random
+import ../src/bytecode
+import ../src/script { Script }
 import ./hosting { forbid, note, record_of, rewritten }
+import ./random_script { random_script, random_value }
 
 const payment = "function pay 2 / r2 = wait / r2 = act charge r0 r1 / return r2"
 const helpline: Str = embed "../demo/helpline.script"
@@ -55,5 +59,71 @@ fn expect_each_changed_bit_refused(program: Program, intact: [u8]) {
     var bytes = copy intact
     bytes[bit / 8] ^= u8(1 << (bit % 8))
     expect_refused(program, bytes)
+  }
+}
+
+// Starts each function, and returns the records of its first few waits.
+fn random_records(edit rng: random.Rng, source: Script, program: Program) -> List<List<u8>> {
+  var records = List<List<u8>>()
+  for function in source.functions {
+    arguments = List.filled_by(function.parameter_count, _ => random_value(edit rng))
+    var outcome = program.start(
+      function.name,
+      arguments,
+      (_, _) => 1,
+      100,
+    ) catch pausable.Fault(_) {
+      continue
+    }
+
+    for key in 0..3 {
+      :waiting(record) = take outcome else break
+      records.push(record.bytes)
+      outcome = program.resume(record, key, (_, _) => 1, 100) catch pausable.Fault(_) { break }
+    }
+  }
+
+  records
+}
+
+test "any script's record is refused if any one bit of it has changed" (seed: u32) {
+  var rng = random.new(seed)
+  source = random_script(edit rng)
+  program = Program.load(pausable.rewrite(bytecode.encode(source)))
+  for bytes in random_records(edit rng, source, program) {
+    expect_each_changed_bit_refused(program, bytes)
+  }
+}
+
+test "any script's record is refused if any one byte of its bytecode has changed" (seed: u32) {
+  var rng = random.new(seed)
+  source = random_script(edit rng)
+  intact = pausable.rewrite(bytecode.encode(source))
+  records = random_records(edit rng, source, Program.load(intact))
+  for offset in 0..intact.size {
+    var changed = copy intact
+    changed[offset] ^= u8(1 + rng.below(15))
+    program = Program.load(changed) catch _ { continue }
+    for bytes in records { expect_refused(program, bytes) }
+  }
+}
+
+// A record of these kinds may get through by chance, so the seed is fixed.
+test "records are refused if they're another script's, or are cut, extended or shuffled" {
+  var rng = random.new(1), earlier = List<List<u8>>()
+  for _ in 0..100 {
+    source = random_script(edit rng)
+    program = Program.load(pausable.rewrite(bytecode.encode(source)))
+    for bytes in earlier { expect_refused(program, bytes) }
+
+    for intact in random_records(edit rng, source, program) {
+      for size in 0..intact.size { expect_refused(program, copy intact[..size]) }
+      for byte in 0..256 { expect_refused(program, intact + [u8(byte)]) }
+
+      var shuffled = copy intact
+      rng.shuffle(edit shuffled)
+      if shuffled != intact { expect_refused(program, shuffled) }
+      earlier.push(intact)
+    }
   }
 }
