@@ -5,6 +5,7 @@ part stepping, outcomes, proofs/loading, proofs/machine, proofs/runs
 
 import ./blocking { Action, Answers, Frame, Stack, Word, runs_to }
 import ./bytecode
+import ./checksum { differ_in_one_byte }
 import ./flow { analyze }
 import ./pass { is_rewriting_of }
 import ./paths

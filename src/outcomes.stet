@@ -30,12 +30,6 @@ spec fn Program.could_give(self, given: Record) -> Bool {
   }
 }
 
-spec fn differ_in_one_byte(left: [u8], right: [u8]) -> Bool {
-  left.size == right.size and any at in 0..left.size {
-    left[at] != right[at] and every i in 0..left.size { i == at or left[i] == right[i] }
-  }
-}
-
 // The actions that the host has done during the call, in order.
 spec fn actions_done() -> [Action] {
   ask.calls.filter_map(call => call.result).map(reply => reply.action)
