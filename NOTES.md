@@ -9,10 +9,6 @@
   the argument.
 - **Should a live constant be saved?** It could be worked out again, which would make a smaller
   record. "Saved exactly when it may be read later" is the firmer rule, so it's saved.
-- **Must a record outlast a change to the scripts?** The spec asks only for small records, so one has
-  no version or checksum, and means something only to the bytecode that made it. If a script's
-  `charge` becomes a `refund` while a caller waits, their old record does the refund. A fingerprint of
-  the bytecode would catch that, for about 4 bytes more on a record that now has up to 13.
 - **Should there be a limit on how deep calls go?** There's none but `max_steps`, which is off by
   default. A call takes up to 2 KB, so a script that recurses forever takes 2 GB in a million steps,
   and running out of memory ends the whole helpline. A default limit would make that one caller's
@@ -30,6 +26,8 @@
 5. A waiting caller is nothing but a small record, so callers can't disturb each other.
 6. Bad bytecode or a bad record never crashes the helpline, and if it's refused, no action was done.
    Running out of memory is the exception, as asked above.
+7. A stale or damaged record does no action, but for a chance of about 1 in 16 million, which is none if
+   just one bit has changed. A good record is never refused as bad, whenever its bytecode is loaded.
 
 ## Other rules
 - Bytecode is refused if any of it is ill formed, even code that can't be reached.
@@ -44,4 +42,5 @@
   script's arithmetic gives the position as it was written. Positions count instructions from 0.
 - `max_steps` counts the instructions that the pass added too, and starts again at each `resume`.
   If it runs out in one of those, the fault's position is past the end of the function as written.
+- A record from before records had checksums is a wrong record. Bytecode from then still loads.
 - A record is used up even if `resume` fails. The actions that were done by then stay done.

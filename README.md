@@ -42,7 +42,7 @@ fn main() {
 ```text
 balance [730155]
 say [4250]
-waiting in 6 bytes
+waiting in 9 bytes
 charge [730155, 4250]
 paid 4250
 ```
@@ -66,9 +66,18 @@ demo/main.stet runs a whole helpline for two callers at once. To try it:
   one if a script might loop or recurse forever without waiting.
 - `resume` uses the record up, so resuming it twice doesn't compile. If you store its bytes, it's up
   to you to resume them only once.
-- **A record has no checksum or version.** Keep it where callers can't change it, and resume it only
-  with the bytecode that made it. One that doesn't fit is refused with `BadRecord`, but one that
-  happens to fit is resumed.
+
+### Wrong records
+A record ends with a 3-byte checksum of its contents and of the rewritten bytecode that made it. The
+same bytecode accepts it whenever it's loaded, in any process. If the record has been changed, or the
+bytecode differs in any byte, `resume` refuses it with `BadRecord` before any action.
+
+A record with just one bit changed is always refused. Any other wrong record may get through by
+chance, about once in 16 million. **That's no defence against forgery,** since anyone can work out a
+checksum. So keep records where callers can't change them.
+
+To change scripts while callers wait, keep the old program loaded until its callers are done. Start
+new callers on the new one, and keep track of which program each caller is on.
 
 ## The bytecode
 `function NAME N` begins a function with N parameters. It has registers r0 to r255 of its own, which
@@ -90,13 +99,15 @@ and `resume`. src/pass.stet shows how they fit together.
 ## Size and speed
 A record has, for each call in progress, which pause point it's at and its live values. A pause point
 takes the fewest bits that can count the function's points, which is none if there's only one. A value
-takes from 3 to 67 bits: 5 for a flag, 8 for a key, and 38 for ten digits (src/record.stet).
+takes from 3 to 67 bits: 5 for a flag, 8 for a key, and 38 for ten digits (src/record.stet). The
+checksum adds 3 bytes (src/checksum.stet). `Program.load` works out the bytecode's part of it, so
+large bytecode doesn't slow a keypress.
 
 If a function can't return from where it has paused, its callers are left out of the record. So menus
 that call each other forever keep a small one. Recursion that might still return makes it grow.
 
 test/scale.stet has 100,000 callers wait at once on the demo's script. With an eight-digit account and
-a payment under way, a record is at most 13 bytes, and a keypress takes about 0.35 µs. In memory, a
+a payment under way, a record is at most 16 bytes, and a keypress takes about 0.35 µs. In memory, a
 `Record` of that size takes about 40 bytes in all. The pass takes about 0.1 s for a chain of 100,000
 functions, and about a second for one function with 100,000 waits and 255 values live at each.
 
@@ -111,6 +122,7 @@ These are proved for scripts of any size:
 | The pass accepts all well-formed blocking bytecode, and `Program.load` accepts all that it emits. | `rewrite`, `rewritten_bytes_load` |
 | Resuming continues just after the wait, with no action repeated or skipped. A call does the same actions as the blocking script, in the same order and with the same values. It then has the same result or fault, or gives the record for the same wait, which `resume` will accept. | `start`, `resume` |
 | A record reads back as the pause points and values that were written into it. A value takes the narrowest of the format's eight widths that holds it, and a pause point takes the fewest bits that can count them. | src/record.stet |
+| Each record is given the right checksum, and one with a wrong checksum is refused. So a record is always refused if just one byte of it has changed, or just one byte of its bytecode. The same bytecode, loaded again, expects the same checksum. | `start`, `resume`, `records_keep_to_their_bytecode` |
 | `resume` refuses a record before any action or not at all, and `start` never refuses one. That holds for any bytecode that loads, even if it's hand-written or damaged. | `start`, `resume` |
 | No listing, bytecode or record can make `assemble`, `disassemble`, `survey`, `rewrite`, `Program.load`, `start` or `resume` panic. | each of them, or proved.stet |
 | `assemble`, `disassemble`, `survey`, `rewrite` and `Program.load` always end. | each of them |
@@ -134,8 +146,11 @@ Where the proofs stop:
   any action. A panic in your own `perform` isn't covered. Their other claims are proved for the
   `perform` closures that this package's own programs pass.
 - Running out of memory isn't covered, and a script that recurses forever will unless it has `max_steps`.
-- A record that was changed, or is from other bytecode, is only proved to cause no panic and no
-  refusal after an action. Hand-written rewritten bytecode has just the same guarantees.
+- The chance of 1 in 16 million is that of a 24-bit CRC, and isn't proved. Refusing records after
+  larger changes, and those that have no checksum, is only tested. Two programs may share a fingerprint
+  by the same chance, and then the checksum tells none of their records apart.
+- A wrong record that has the right checksum is only proved to cause no panic and no refusal after an
+  action. Hand-written rewritten bytecode has the same guarantees, and those about checksums.
 - It's only tested that `assemble` and `disassemble` give the right bytes and text, and that a
   refusal names the right place and reason.
 

@@ -12,22 +12,22 @@ const transcript = """
     Ann: ask_account []
     Bo: ask_account []
   Ann presses 7301
-    Ann waits in 3 bytes
+    Ann waits in 6 bytes
   Bo presses 88#1
     Bo: offer_menu []
     Bo: look_up_balance [88]
     Bo: say_balance [4250]
     Bo: offer_menu []
-    Bo waits in 2 bytes
+    Bo waits in 5 bytes
   Ann presses 55#2
     Ann: offer_menu []
     Ann: ask_amount []
-    Ann waits in 7 bytes
+    Ann waits in 10 bytes
   Bo presses 9
     Bo: say_goodbye []
   Ann presses 1999#
     Ann: ask_to_confirm [1999]
-    Ann waits in 9 bytes
+    Ann waits in 12 bytes
   Ann presses 19
     Ann: charge [730155, 1999]
     Ann: offer_menu []

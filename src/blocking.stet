@@ -164,7 +164,7 @@ pub spec fn Frame.destination(self, source: Script) -> Register {
   }
 }
 
-// ## The record of a waiting caller
+// ## The record of a waiting caller, without its checksum
 
 // The bytes have the calls that may run again, and nothing of the others.
 pub spec fn Stack.is_saved_in(self, source: Script, bytes: [u8]) -> Bool {

@@ -5,7 +5,7 @@ part stepping, outcomes, proofs/loading, proofs/machine, proofs/runs
 
 import ./blocking { Action, Answers, Frame, Stack, Word, runs_to }
 import ./bytecode
-import ./checksum { differ_in_one_byte }
+import ./checksum { Checksum, differ_in_one_byte }
 import ./flow { analyze }
 import ./pass { is_rewriting_of }
 import ./paths
@@ -53,6 +53,7 @@ pub type Program {
   register_counts: List<Size>,  // By FunctionId.
   ids: Map<Text, FunctionId>,
   resumable: List<FunctionId>,  // In ascending order. A record begins with a choice of these.
+  fingerprint: Checksum,        // Of the bytecode. Each record's checksum carries on from it.
 }
   claim @script.is_valid() and @script.has_distinct_names() and is_runnable(@script)
   claim @register_counts.size == @script.functions.size
@@ -97,6 +98,7 @@ pub fn Program.load(bytes: [u8]) -> Program fails bytecode.Malformed | script.In
   claim terminates
   claim succeeds == (bytecode.decode(bytes) returns decoded and is_runnable(decoded.script))
   claim if succeeds { result.script == bytecode.decode(bytes).script }
+  claim if succeeds { result.fingerprint == checksum.checksum_of(0, bytes) }
 
   source = bytecode.decode(bytes).script
   flow = analyze(source)
@@ -124,7 +126,13 @@ pub fn Program.load(bytes: [u8]) -> Program fails bytecode.Malformed | script.In
     }
   }
 
-  Program { register_counts: source.functions.map(register_count), script: source, ids, resumable }
+  Program {
+    register_counts: source.functions.map(register_count),
+    script: source,
+    ids,
+    resumable,
+    fingerprint: checksum.fingerprint_of(bytes),
+  }
 }
 
 // A plain call has nowhere to go if its callee pauses.
@@ -209,6 +217,8 @@ pub fn Program.start<E>(
     function.name == name and function.parameter_count == arguments.size
   }
 
+  claim if succeeds and result is :waiting(given) { @recognizes(given) }
+
   // It does what the blocking script would, up to its first wait.
   claim every source: Script {
     every id, function in source.functions {
@@ -256,16 +266,22 @@ pub fn Program.resume<E>(
   // A record is refused before any action is done, or not at all.
   claim if fails BadRecord(_) { ask never called } except [perform]
 
+  // A record with the wrong checksum is refused, and the next one gets the right checksum.
+  claim if not @recognizes(waiting) { fails BadRecord(_) }
+  claim if succeeds and result is :waiting(given) { @recognizes(given) }
+
   // A record in which one byte has changed is always refused.
   claim every given: Record {
-    if @could_give(given) and differ_in_one_byte(given.bytes, waiting.bytes) { fails BadRecord(_) }
+    if @recognizes(given) and differ_in_one_byte(given.bytes, waiting.bytes) { fails BadRecord(_) }
+  } by {
+    checksum.changed_record_shows(given.bytes, waiting.bytes, @fingerprint)
   }
 
   // A record that was given for a wait is accepted, and carries on just after that wait, with no
   // action repeated or skipped.
   claim every source: Script {
     every stack: Stack {
-      if @runs(source) and stack.is_saved_in(source, waiting.bytes) {
+      if @runs(source) and @recognizes(waiting) and stack.is_saved_in(source, waiting.fields()) {
         (not fails BadRecord(_))
           and (if succeeds {
             ends_with(source, stack.step(source, key), actions_done(), result)
@@ -277,7 +293,8 @@ pub fn Program.resume<E>(
     }
   } except [perform]
 
-  @run(Machine.resuming(self, waiting.bytes, key), perform, max_steps)
+  fields = checksum.strip(waiting.bytes, @fingerprint) else fail BadRecord {}
+  @run(Machine.resuming(self, fields, key), perform, max_steps)
 }
 
 fn Program.resume_entry(self, id: FunctionId) -> Position {
@@ -297,6 +314,7 @@ fn Program.run<E>(
   claim if fails Fault(fault) { fault.cause != :out_of_steps or max_steps is not none }
   claim if fails BadRecord(_) { machine.key is not none }
   claim if fails BadRecord(_) { ask never called } except [perform]
+  claim if succeeds and result is :waiting(given) { @recognizes(given) }
   claim every origin: Origin {
     if machine.tracks(self, origin, []) {
       (not fails BadRecord(_))

@@ -15,6 +15,11 @@ fn record_of(take outcome: Outcome) -> Record {
   waiting
 }
 
+fn sealed(program: Program, take fields: List<u8>) -> List<u8> {
+  checksum.append(edit fields, program.fingerprint)
+  fields
+}
+
 const payment = """
   function pay 1
     r1 = act balance r0
@@ -36,7 +41,7 @@ test "resuming continues just after the wait, with no action repeated or skipped
   expect log == ["balance [7]", "say [1]"]
 
   // It's the first of two functions, at the first of two points, with a 7 that takes eight bits.
-  expect first.bytes == [0b0_0_010_011, 0b10_000000]
+  expect first.bytes == sealed(program, [0b0_0_010_011, 0b10_000000])
 
   second =
     record_of(program.resume(first, 5, (action, arguments) => note(edit log, action, arguments)))
@@ -47,10 +52,10 @@ test "resuming continues just after the wait, with no action repeated or skipped
   expect log[3..] == ["charge [7, 5, 9]"]
 }
 
-test "with one place to wait and nothing to save, a record is empty" {
+test "with one place to wait and nothing to save, a record is just its checksum" {
   program = load("function f 0\nr0 = wait\nreturn r0")
   waiting = record_of(program.start("f", [], (_, _) => 0))
-  expect waiting.bytes.is_empty()
+  expect waiting.bytes == sealed(program, [])
   expect program.resume(waiting, 3, (_, _) => 0) is :finished(3)
 }
 
@@ -77,7 +82,7 @@ test "after pause_alone, a record has only that function and resuming begins wit
 
   program = Program.load(bytecode.encode(assemble(listing)))
   waiting = record_of(program.start("outer", [7], (_, _) => 0))
-  expect waiting.bytes == [0b1_0000000]
+  expect waiting.bytes == sealed(program, [0b1_0000000])
   expect program.resume(waiting, 3, (_, _) => 0) is :finished(3)
 }
 
@@ -137,18 +142,20 @@ test "going round menus that call each other doesn't grow the record, or use up 
   }
 }
 
-test "a record that's cut short or too long is refused before any action" {
+test "a record that's cut short or too long is refused before any action, whatever its checksum" {
   program = load(payment)
-  bytes = record_of(program.start("pay", [7], (_, _) => 0)).bytes
+  whole = record_of(program.start("pay", [7], (_, _) => 0)).bytes
+  bytes = whole[..whole.size - checksum.size]
   for damaged in [copy bytes[..0], copy bytes[..1], bytes + [0], [bytes[0], bytes[1] | 1]] {
     expect program.resume(
-      Record.from_bytes(damaged),
+      Record.from_bytes(if each(true, false) { sealed(program, damaged) } else { damaged }),
       1,
       (_, _) => panic("it acted"),
     ) fails BadRecord {}
   }
 
-  expect load("").resume(Record.from_bytes([]), 1, (_, _) => 0) fails BadRecord {}
+  empty = load("")
+  expect empty.resume(Record.from_bytes(sealed(empty, [])), 1, (_, _) => 0) fails BadRecord {}
 }
 
 test "bytecode that could block isn't loaded" {

@@ -23,10 +23,32 @@ pub proof fn rewritten_bytes_load(blocking_bytes: [u8]) {
   }
 }
 
-// The record is the right one for some wait of the program's script.
-spec fn Program.could_give(self, given: Record) -> Bool {
-  any source: Script {
-    any stack: Stack { @runs(source) and stack.is_saved_in(source, given.bytes) }
+// The record has the checksum that this program would give it.
+spec fn Program.recognizes(self, given: Record) -> Bool {
+  checksum.is_intact(given.bytes, @fingerprint)
+}
+
+// All but its checksum.
+spec fn Record.fields(self) -> [u8] { @bytes[..max(@bytes.size - checksum.size, 0)] }
+
+// Any load of the same bytecode recognizes a record, and none does if one byte of it has changed.
+pub proof fn records_keep_to_their_bytecode(bytes: [u8], other_bytes: [u8], given: Record) {
+  claim if Program.load(bytes) returns maker
+      and maker.recognizes(given)
+      and Program.load(other_bytes) returns other {
+    (if bytes == other_bytes { other.recognizes(given) })
+      and if differ_in_one_byte(bytes, other_bytes) { not other.recognizes(given) }
+  }
+
+  if differ_in_one_byte(bytes, other_bytes) { checksum.changed_byte_shows(0, bytes, other_bytes) }
+  prove every one: Checksum {
+    every other: Checksum {
+      if checksum.is_intact(given.bytes, one) and other != one {
+        not checksum.is_intact(given.bytes, other)
+      }
+    }
+  } by {
+    checksum.other_fingerprint_shows(given.bytes, one, other)
   }
 }
 
@@ -41,7 +63,7 @@ pub spec fn ends_with(source: Script, start: Stack, actions: [Action], outcome: 
   match outcome {
     :finished(value) => returns_value(source, start, actions, value)
     :waiting(waiting) => any end: Stack {
-      runs_to(source, start, actions, end) and end.is_saved_in(source, waiting.bytes)
+      runs_to(source, start, actions, end) and end.is_saved_in(source, waiting.fields())
     }
   }
 }

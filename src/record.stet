@@ -1,4 +1,5 @@
-// A waiting caller's saved state, as a string of bits that's padded with zeros to a whole byte.
+// A waiting caller's saved state, as a string of bits that's padded with zeros to a whole byte. A
+// checksum follows it (checksum.stet).
 //
 // The code that reads a record knows what comes next, so there are no tags, counts or register
 // numbers. There are just two kinds of field:
@@ -13,6 +14,7 @@ part proofs/record
 
 import leb128
 import cursor/bits { bit_at, number_at }
+import ./checksum
 
 type Width = Int where 0 <= it <= 64
 type SizeClass = Int where 0 <= it < 8
@@ -116,9 +118,9 @@ pub fn Writer.prepend_value(edit self, value: Int) {
 pub fn Writer.finish(self) -> List<u8> {
   claim holds(result, 0, @items())
 
-  // A record may be kept for a long time, so it gets no spare capacity.
+  // A record may be kept for a long time, so it gets room for its checksum and no more.
   var output = Bits { bytes: [], size: 0 }
-  output.bytes.reserve(@backward.sum(item => item.width()).ceil_div(8))
+  output.bytes.reserve(@backward.sum(item => item.width()).ceil_div(8) + checksum.size)
 
   for at, item in reverse @backward {
     // The bits so far are exactly the items so far.

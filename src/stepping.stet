@@ -51,20 +51,20 @@ inline fn Machine.starting(program: Program, function: FunctionId, arguments: [I
   }
 }
 
-inline fn Machine.resuming(program: Program, bytes: [u8], key: Int) -> Machine {
+inline fn Machine.resuming(program: Program, fields: [u8], key: Int) -> Machine {
   claim if succeeds { result.is_sound(program) }
   claim every source: Script {
     every waiting: Stack {
-      if program.runs(source) and waiting.is_saved_in(source, bytes) {
+      if program.runs(source) and waiting.is_saved_in(source, fields) {
         succeeds and result.tracks(program, Origin { source, start: waiting.step(source, key) }, [])
       }
     }
   }
 
-  var saved = record.Reader.new(bytes)
+  var saved = record.Reader.new(fields)
   prove every source: Script {
     every waiting: Stack {
-      if program.runs(source) and waiting.is_written_in(source, bytes) {
+      if program.runs(source) and waiting.is_written_in(source, fields) {
         saved.holds(
           record.Items { list: [waiting.outermost(source)] + waiting.items_from(source, 0) }.list
         ) and program.is_outermost(waiting.outermost(source), waiting.frame(0).function)
@@ -87,7 +87,7 @@ inline fn Machine.resuming(program: Program, bytes: [u8], key: Int) -> Machine {
 
   prove every source: Script {
     every waiting: Stack {
-      if program.runs(source) and waiting.is_saved_in(source, bytes) {
+      if program.runs(source) and waiting.is_saved_in(source, fields) {
         machine.tracks(program, Origin { source, start: waiting.step(source, key) }, [])
       }
     }
@@ -286,13 +286,14 @@ fn Machine.restore(edit self, live: [Register]) fails BadRecord {
 fn Machine.seal(take self, program: Program) -> Record {
   proved require @has_paused(program)
   claim never panics
+  claim program.recognizes(result)
   claim every source: Script {
     every waiting: Stack {
       if program.runs(source)
           and waiting.is_waiting(source)
           and waiting.frame(0).function == @function
           and @saving.items() == waiting.items_from(source, 0) {
-        waiting.is_written_in(source, result.bytes)
+        waiting.is_written_in(source, result.fields())
       }
     }
   }
@@ -312,7 +313,9 @@ fn Machine.seal(take self, program: Program) -> Record {
 
   var saving = take @saving
   saving.prepend_choice(index, program.resumable.size)
-  Record { bytes: saving.finish() }
+  var bytes = saving.finish()
+  checksum.append(edit bytes, program.fingerprint)
+  Record { bytes }
 }
 
 fn Machine.fault(self, program: Program, cause: Cause) -> Fault {

@@ -4,6 +4,7 @@ import pausable { Outcome, Program, Record }
 
 const helpline: Str = embed "../demo/helpline.script"
 const hash_key = 11
+const checksum_size = 3
 
 fn main() {
   many_callers(100_000)
@@ -41,7 +42,7 @@ fn many_callers(count: Size) {
 
   nanoseconds = (Clock.monotonic() - started).micros() * 1000 / (count * keys[0].size)
   check(charges == count, "the wrong number of charges")
-  check(largest == 13, "the largest record has {largest} bytes")
+  check(largest == 16, "the largest record has {largest} bytes")
   Console.print("{count} callers: {nanoseconds} ns a keypress, and at most {largest} bytes each")
 }
 
@@ -67,7 +68,10 @@ fn long_function(blocks: Size) {
   record = record_of(program.start("f", [], (_, _) => 0))
 
   // The pause point takes 17 bits, and then there's a zero for each register but r0.
-  check(record.bytes.size == (17 + 255 * 3).ceil_div(8), "the long function's record")
+  check(
+    record.bytes.size == (17 + 255 * 3).ceil_div(8) + checksum_size,
+    "the long function's record",
+  )
 }
 
 // Only the last function waits, and each of the others adds 1 to what its callee returns.
@@ -82,7 +86,7 @@ fn long_chain(depth: Size) {
   listing.add("function f{depth} 0\nr0 = wait\nreturn r0\n")
   program = Program.load(timed_rewrite("a chain of {depth} calls", listing))
   record = record_of(program.start("f0", [], (_, _) => 0))
-  check(record.bytes.size == (17 + depth * 5).ceil_div(8), "the chain's record")
+  check(record.bytes.size == (17 + depth * 5).ceil_div(8) + checksum_size, "the chain's record")
   outcome = program.resume(record, 7, (_, _) => 0)
   check(outcome is :finished(total) and total == depth + 7, "the chain's result")
 }

@@ -35,9 +35,11 @@ fn Frame.complete(edit self, to: Register, value: Int) {
   @position += 1
 }
 
-// It stops when the script ends, when it waits with no keys left, or after max_steps.
+// It stops when the script ends, when it waits with no keys left, or after max_steps. The
+// rewritten bytecode is only for the records' checksums.
 pub fn run_blocking(
   plain: Plain,
+  rewritten: [u8],
   function: FunctionId,
   arguments: [Int],
   keys: [Int],
@@ -47,6 +49,7 @@ pub fn run_blocking(
   var frame = Frame.new(function, arguments)
   var outer = List<Frame>()
   var keys_used = 0
+  fingerprint = crc_after(0, rewritten)
   for _ in 0..max_steps {
     running = plain.source.functions[frame.function]
     match running.code[frame.position] {
@@ -68,7 +71,7 @@ pub fn run_blocking(
         answer(edit events, plain.source.actions[action], from.map(r => frame.get(r))),
       )
       :wait(to) => {
-        events.push(:waited(record_for(plain, outer + [frame])))
+        events.push(:waited(with_checksum(fields_for(plain, outer + [frame]), fingerprint)))
         frame.complete(to, keys.get(keys_used) else return events)
         keys_used += 1
       }
@@ -102,7 +105,23 @@ fn exact(operator: Operator, left: i128, right: i128) -> Int? {
   })
 }
 
-fn record_for(plain: Plain, stack: [Frame]) -> List<u8> {
+pub fn with_checksum(fields: [u8], fingerprint: u32) -> List<u8> {
+  fields + crc_after(fingerprint, fields).le_bytes()[..3]
+}
+
+pub fn crc_after(earlier: u32, bytes: [u8]) -> u32 {
+  var register = earlier ^ 0xff_ffff
+  for byte in bytes {
+    register ^= u32(byte)
+    for _ in 0..8 {
+      register = if register % 2 == 0 { register / 2 } else { (register / 2) ^ 0xe3_84f8 }
+    }
+  }
+
+  register ^ 0xff_ffff
+}
+
+fn fields_for(plain: Plain, stack: [Frame]) -> List<u8> {
   // Nothing outside a call that can't return will be read again.
   stuck = stack.find_last_where(frame => not plain.returns_after(frame.function, frame.position))
   frames = stack[(stuck else 0)..]

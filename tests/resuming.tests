@@ -2,7 +2,7 @@ import pausable { Outcome, Program, Record }
 import random
 import ../src/bytecode
 import ./plain_analysis { Plain }
-import ./plain_machine { Event, answer, run_blocking }
+import ./plain_machine { Event, answer, crc_after, run_blocking, with_checksum }
 import ./random_script { Scale, random_script, random_value }
 
 const callers_per_script = 4
@@ -49,7 +49,8 @@ test "callers who take turns each see what the blocking script would do, and get
   for scale in List.filled(9, Scale.small) + Scale.all {
     source = random_script(edit rng, scale)
     plain = Plain.of(source)
-    program = Program.load(pausable.rewrite(bytecode.encode(source)))
+    rewritten = pausable.rewrite(bytecode.encode(source))
+    program = Program.load(rewritten)
 
     var callers = List<Caller>()
     for _ in 0..callers_per_script {
@@ -58,7 +59,7 @@ test "callers who take turns each see what the blocking script would do, and get
       keys = List.filled_by(6, _ => random_value(edit rng))
       var caller = Caller {
         keys: keys.reversed(),
-        expected: run_blocking(plain, id, arguments, keys, plain_steps),
+        expected: run_blocking(plain, rewritten, id, arguments, keys, plain_steps),
       }
 
       caller.follow(
@@ -114,10 +115,11 @@ test "an action that fails isn't tried again, and nothing is done after it" (see
   var rng = random.new(seed)
   for _ in 0..20 {
     source = random_script(edit rng)
-    program = Program.load(pausable.rewrite(bytecode.encode(source)))
+    rewritten = pausable.rewrite(bytecode.encode(source))
+    program = Program.load(rewritten)
     arguments = List.filled_by(source.functions[0].parameter_count, _ => random_value(edit rng))
     keys = List.filled_by(6, _ => random_value(edit rng))
-    expected = run_blocking(Plain.of(source), 0, arguments, keys, plain_steps)
+    expected = run_blocking(Plain.of(source), rewritten, 0, arguments, keys, plain_steps)
 
     for declined, event in expected {
       if event is not :acted(_, _) { continue }
@@ -153,14 +155,16 @@ fn run_until_declined(
   }
 }
 
+// They have the right checksum, as a forged record would, or else hardly any would be read.
 test "any bytes are either refused as a record before any action, or resumed" (seed: u32) {
   var rng = random.new(seed)
-  program = Program.load(pausable.rewrite(bytecode.encode(random_script(edit rng))))
+  rewritten = pausable.rewrite(bytecode.encode(random_script(edit rng)))
+  (program, fingerprint) = (Program.load(rewritten), crc_after(0, rewritten))
   for _ in 0..100 {
     bytes = List.filled_by(rng.below(4), _ => u8(rng.below(256) & rng.below(256)))
     var events = List<Event>()
     _ = program.resume(
-      Record.from_bytes(bytes),
+      Record.from_bytes(with_checksum(bytes, fingerprint)),
       1,
       (action, values) => answer(edit events, action, values),
       100,
