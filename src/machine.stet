@@ -39,6 +39,7 @@ pub table Cause    | message: Str {
   overflow         | "the result doesn't fit in 64 bits"
   division_by_zero | "division by zero"
   out_of_steps     | "it ran for more than max_steps"
+  too_deep         | "it would have more than max_depth calls in progress"
 }
 
 // Ends a script. The actions that it has done stay done.
@@ -54,7 +55,9 @@ pub type Program {
   ids: Map<Text, FunctionId>,
   resumable: List<FunctionId>,  // In ascending order. A record begins with a choice of these.
   fingerprint: Checksum,        // Of the bytecode. Each record's checksum carries on from it.
+  max_depth: Size,
 }
+  claim @max_depth >= 1
   claim @script.is_valid() and @script.has_distinct_names() and is_runnable(@script)
   claim @register_counts.size == @script.functions.size
   claim every id, function in @script.functions { has_room(function, @register_counts[id]) }
@@ -93,12 +96,16 @@ pub spec fn keeps_resuming_apart(code: [Instruction], position: Int) -> Bool {
 
 // Refuses bytecode that could block, or could read its record after an action, so that no caller
 // finds that out halfway through a payment.
-pub fn Program.load(bytes: [u8]) -> Program fails bytecode.Malformed | script.Invalid {
+//
+// A script may have `max_depth` calls in progress. The outermost counts, but is always entered.
+pub fn Program.load(bytes: [u8], max_depth: Size = 10_000) -> Program
+    fails bytecode.Malformed | script.Invalid {
   claim never panics
   claim terminates
   claim succeeds == (bytecode.decode(bytes) returns decoded and is_runnable(decoded.script))
   claim if succeeds { result.script == bytecode.decode(bytes).script }
   claim if succeeds { result.fingerprint == checksum.checksum_of(0, bytes) }
+  claim if succeeds { result.max_depth == max(max_depth, 1) }
 
   source = bytecode.decode(bytes).script
   flow = analyze(source)
@@ -132,6 +139,7 @@ pub fn Program.load(bytes: [u8]) -> Program fails bytecode.Malformed | script.In
     ids,
     resumable,
     fingerprint: checksum.fingerprint_of(bytes),
+    max_depth: max(max_depth, 1),
   }
 }
 
@@ -332,6 +340,9 @@ fn Program.run<E>(
 
   var values = List<Int>(), steps_left = max_steps
   loop {
+    // No script or record gets more calls in progress than the limit allows.
+    invariant machine.callers.size + 1 <= @max_depth
+
     invariant machine.is_sound(self)
     invariant machine.key is none or ((old machine).key is not none and ask never called)
     invariant every origin: Origin {

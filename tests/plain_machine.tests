@@ -10,6 +10,7 @@ pub type Event =
   | waited(List<u8>)
   | finished(Int)
   | faulted(Text, Position)
+  | too_deep(Text, Position)
   | cut_off
 
 // The host's answer depends on the past, so an action that's repeated or skipped changes the rest.
@@ -44,11 +45,12 @@ pub fn run_blocking(
   arguments: [Int],
   keys: [Int],
   max_steps: Int,
+  max_depth: Int = 10_000,
 ) -> List<Event> {
   var events = List<Event>()
   var frame = Frame.new(function, arguments)
   var outer = List<Frame>()
-  var keys_used = 0
+  var keys_used = 0, calls_left_out = 0
   fingerprint = crc_after(0, rewritten)
   for _ in 0..max_steps {
     running = plain.source.functions[frame.function]
@@ -71,12 +73,21 @@ pub fn run_blocking(
         answer(edit events, plain.source.actions[action], from.map(r => frame.get(r))),
       )
       :wait(to) => {
-        events.push(:waited(with_checksum(fields_for(plain, outer + [frame]), fingerprint)))
+        // Nothing outside a call that can't return will be read again.
+        stack = outer + [frame]
+        calls_left_out = stack.find_last_where(
+          call => not plain.returns_after(call.function, call.position)
+        ) else 0
+        events.push(:waited(with_checksum(fields_for(plain, stack[calls_left_out..]), fingerprint)))
         frame.complete(to, keys.get(keys_used) else return events)
         keys_used += 1
       }
       :call(_, callee, from) => {
         outer.push(frame)
+        if outer.size + 1 - calls_left_out > max_depth {
+          return events + [:too_deep(running.name, frame.position)]
+        }
+
         frame = Frame.new(callee, from.map(r => frame.get(r)))
       }
       :finish(from) => {
@@ -121,11 +132,7 @@ pub fn crc_after(earlier: u32, bytes: [u8]) -> u32 {
   register ^ 0xff_ffff
 }
 
-fn fields_for(plain: Plain, stack: [Frame]) -> List<u8> {
-  // Nothing outside a call that can't return will be read again.
-  stuck = stack.find_last_where(frame => not plain.returns_after(frame.function, frame.position))
-  frames = stack[(stuck else 0)..]
-
+fn fields_for(plain: Plain, frames: [Frame]) -> List<u8> {
   var bits = List<u8>()
   put_choice(edit bits, frames[0].function, plain.might_wait.keys().sorted())
   for frame in frames {

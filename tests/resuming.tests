@@ -27,9 +27,12 @@ fn Caller.follow(
   ) -> Outcome fails pausable.Fault | pausable.BadRecord | pausable.BadStart,
 ) {
   outcome = run(edit @events) catch pausable.Fault(fault) {
-    @events.push(
-      if fault.cause == :out_of_steps { :cut_off } else { :faulted(fault.function, fault.position) }
-    )
+    @events.push(match fault.cause {
+      :overflow | :division_by_zero => :faulted(fault.function, fault.position)
+      :too_deep => :too_deep(fault.function, fault.position)
+      :out_of_steps => :cut_off
+    })
+
     return
   }
 
@@ -46,11 +49,12 @@ test "callers who take turns each see what the blocking script would do, and get
   seed: u32,
 ) {
   var rng = random.new(seed)
+  max_depth = each(10_000, rng.below(5))
   for scale in List.filled(9, Scale.small) + Scale.all {
     source = random_script(edit rng, scale)
     plain = Plain.of(source)
     rewritten = pausable.rewrite(bytecode.encode(source))
-    program = Program.load(rewritten)
+    program = Program.load(rewritten, max_depth)
 
     var callers = List<Caller>()
     for _ in 0..callers_per_script {
@@ -59,7 +63,7 @@ test "callers who take turns each see what the blocking script would do, and get
       keys = List.filled_by(6, _ => random_value(edit rng))
       var caller = Caller {
         keys: keys.reversed(),
-        expected: run_blocking(plain, rewritten, id, arguments, keys, plain_steps),
+        expected: run_blocking(plain, rewritten, id, arguments, keys, plain_steps, max_depth),
       }
 
       caller.follow(
