@@ -341,7 +341,7 @@ fn Program.run<E>(
   var values = List<Int>(), steps_left = max_steps
   loop {
     // No script or record gets more calls in progress than the limit allows.
-    invariant machine.callers.size + 1 <= @max_depth
+    invariant machine.depth() <= @max_depth
 
     invariant machine.is_sound(self)
     invariant machine.key is none or ((old machine).key is not none and ask never called)

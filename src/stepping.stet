@@ -2,8 +2,8 @@
 
 part of machine
 
-// Calls are kept in lists and not on the native stack, so a script may recurse as deeply as it
-// likes. The running function's registers begin at `base`, and its callers' are below them.
+// Calls are kept in lists and not on the native stack, so a script may recurse as deeply as
+// `max_depth` allows. The running function's registers begin at `base`, above those of its callers.
 type Machine {
   function: FunctionId,
   position: Position,
@@ -97,6 +97,9 @@ inline fn Machine.resuming(program: Program, fields: [u8], key: Int) -> Machine 
 
   machine
 }
+
+// How many calls are in progress.
+inline fn Machine.depth(self) -> Int { @callers.size + 1 }
 
 inline fn Machine.instruction(self, program: Program) -> read Instruction {
   from program
@@ -194,7 +197,8 @@ fn Machine.complete(edit self, to: Register, value: Int) {
   @position += 1
 }
 
-// Adds a callee's registers after those of its caller, and goes to its first instruction.
+// Adds a callee's registers after those of its caller, and goes to its first instruction. Every
+// call comes through here, and so does each one that's restored from a record.
 fn Machine.enter(
   edit self,
   program: Program,
@@ -202,21 +206,31 @@ fn Machine.enter(
   callee: FunctionId,
   arguments: [Register],
   on_pause: Position?,
-) {
+) fails Fault {
   proved require @has_all(arguments) and @position < Size.largest()
+  proved require @function < program.script.functions.size
   proved require callee < program.register_counts.size
     and arguments.size <= program.register_counts[callee]
   claim never panics
-  claim @function == callee and @position == 0 and @base == old @registers.size
-  claim @callers
-    == old (
-      @callers + [Caller { function: @function, base: @base, to, position: @position, on_pause }]
-    )
-  claim @registers.size == @base + program.register_counts[callee]
-  claim every stack: Stack {
-    if (old self).holds(stack) { @holds(stack.calling(callee, arguments)) }
+  claim succeeds == ((old self).depth() < program.max_depth)
+  claim if fails Fault(fault) { fault == (old self).fault(program, :too_deep) }
+  claim if succeeds {
+    @function == callee and @position == 0 and @base == old @registers.size
   }
 
+  claim if succeeds {
+    @callers
+      == old (
+        @callers + [Caller { function: @function, base: @base, to, position: @position, on_pause }]
+      )
+  }
+
+  claim if succeeds { @registers.size == @base + program.register_counts[callee] }
+  claim every stack: Stack {
+    if succeeds and (old self).holds(stack) { @holds(stack.calling(callee, arguments)) }
+  }
+
+  if @depth() >= program.max_depth { fail @fault(program, :too_deep) }
   @callers.push(Caller { function: @function, base: @base, to, position: @position, on_pause })
   start = @registers.size
   @registers.grow_by(program.register_counts[callee], 0)

@@ -1,6 +1,6 @@
 // Runs the package on large inputs, checks the answers, and prints how long each part took.
 
-import pausable { Outcome, Program, Record }
+import pausable { Fault, Outcome, Program, Record }
 
 const helpline: Str = embed "../demo/helpline.script"
 const hash_key = 11
@@ -84,11 +84,19 @@ fn long_chain(depth: Size) {
   }
 
   listing.add("function f{depth} 0\nr0 = wait\nreturn r0\n")
-  program = Program.load(timed_rewrite("a chain of {depth} calls", listing))
+  rewritten = timed_rewrite("a chain of {depth} calls", listing)
+  program = Program.load(rewritten, max_depth: depth + 1)
   record = record_of(program.start("f0", [], (_, _) => 0))
   check(record.bytes.size == (17 + depth * 5).ceil_div(8) + checksum_size, "the chain's record")
   outcome = program.resume(record, 7, (_, _) => 0)
   check(outcome is :finished(total) and total == depth + 7, "the chain's result")
+
+  _ = Program.load(rewritten, max_depth: depth).start("f0", [], (_, _) => 0) catch Fault(fault) {
+    check(fault == Fault { function: "f{depth - 1}", position: 1, cause: :too_deep }, "{fault}")
+    return
+  }
+
+  panic("wrong: the chain went past its limit")
 }
 
 fn timed_rewrite(title: Str, listing: Str) -> List<u8> {

@@ -1,14 +1,105 @@
 import pausable { Fault, Program }
-import ./hosting { forbid, rewritten }
+import ./hosting { forbid, note, record_of, rewritten }
 
 test "runaway recursion ends its own script" {
   program = Program.load(rewritten("function f 0 / r255 = call f / return r255"))
 
-  // max_steps keeps this test from taking all the memory, and shouldn't be what stops the script.
-  _ = program.start("f", [], forbid, max_steps: 20_000) catch Fault(fault) {
-    expect fault.cause != :out_of_steps
-    return
-  }
+  // max_steps comes first, so that a broken limit fails the test before it takes all the memory.
+  expect program.start("f", [], forbid, max_steps: 20_000) fails Fault { cause: :too_deep, .. }
+  expect program.start("f", [], forbid) fails Fault { function: "f", position: 0, cause: :too_deep }
+}
 
-  panic("it should have ended with a fault")
+const countdown = """
+  function down 1
+    jump_if r0 deeper
+    r0 = wait
+    return r0
+  deeper:
+    r1 = act step r0
+    r1 = constant 1
+    r0 = subtract r0 r1
+    r0 = call down r0
+    return r0
+  """
+
+test "a script may have exactly max_depth calls in progress" {
+  program = Program.load(rewritten(countdown), max_depth: 3)
+  var log = List<Text>()
+  record = record_of(program.start("down", [2], (action, values) => note(edit log, action, values)))
+  expect log == ["step [2]", "step [1]"]
+  expect program.resume(record, 7, forbid) is :finished(7)
+}
+
+test "one call more is a fault, and the actions before it stay done" {
+  program = Program.load(rewritten(countdown), max_depth: 3)
+  var log = List<Text>()
+  expect program.start(
+    "down",
+    [3],
+    (action, values) => note(edit log, action, values),
+  ) fails Fault { function: "down", position: 6, cause: :too_deep }
+  expect log == ["step [3]", "step [2]", "step [1]"]
+}
+
+test "the default limit is 10,000" {
+  program = Program.load(rewritten(countdown))
+  record = record_of(program.start("down", [9999], (_, _) => 0))
+  expect program.resume(record, 7, forbid) is :finished(7)
+
+  var log = List<Text>()
+  expect program.start(
+    "down",
+    [10_000],
+    (action, values) => note(edit log, action, values),
+  ) fails Fault { function: "down", position: 6, cause: :too_deep }
+  expect log.size == 10_000
+}
+
+test "a record is resumed under any limit that it fits, and is too deep for any other" {
+  bytes = rewritten(countdown)
+  depth = each(1..=5)
+  record = record_of(Program.load(bytes, max_depth: depth).start("down", [depth - 1], (_, _) => 0))
+
+  limit = each(0, 1, 2, 3, 4, 5, 10_000)
+  program = Program.load(bytes, max_depth: limit)
+  if depth <= max(limit, 1) {
+    expect program.resume(record, 7, forbid) is :finished(7)
+  } else {
+    expect program.resume(record, 7, forbid) fails Fault { function: "down", cause: :too_deep, .. }
+  }
+}
+
+const menu = "function menu 0 / r0 = wait / r0 = call menu / return r0"
+
+test "calls that a record leaves out no longer count" {
+  program = Program.load(rewritten(menu), max_depth: 2)
+  var record = record_of(program.start("menu", [], forbid))
+  size = record.bytes.size
+  for key in 0..50_000 { record = record_of(program.resume(record, key, forbid)) }
+  expect record.bytes.size == size
+}
+
+test "the outermost call is always entered" {
+  program = Program.load(rewritten(menu), max_depth: each(0, 1))
+  record = record_of(program.start("menu", [], forbid))
+  expect program.resume(record, 1, forbid) fails Fault {
+    function: "menu",
+    position: 1,
+    cause: :too_deep,
+  }
+}
+
+test "hand-written code that resumes itself without end is too deep" {
+  program = Program.load(pausable.assemble("""
+    function f 0
+    out:
+      pause 0
+    back:
+      r0 = resume f on_pause out
+      return r0
+      dispatch back
+    """))
+
+  record = record_of(program.start("f", [], forbid))
+  expect program.resume(record, 1, forbid, max_steps: 100_000) fails Fault { cause: :too_deep, .. }
 }
