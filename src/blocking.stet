@@ -25,25 +25,47 @@ pub spec data Run { stack: Stack, actions: List<Action> }
 // One for each instruction that has run. Only those of the actions matter.
 pub spec data Answers { list: List<Word> }
 
-// The script, carrying on from `start`, does exactly these actions in this order, given their
-// answers, and comes to `end` without passing a wait.
-pub spec fn runs_to(source: Script, start: Stack, actions: [Action], end: Stack) -> Bool {
+// The blocking script that a call is compared with, where that begins, and how deep it may go. The
+// outermost `left_out` calls don't count toward `max_depth`, because a record has left them out.
+pub spec data Origin { source: Script, start: Stack, max_depth: Int, left_out: Int }
+
+// The most calls that the whole stack may have.
+pub spec fn Origin.limit(self) -> Int { @left_out + @max_depth }
+
+pub spec fn Origin.is_too_deep(self) -> Bool { @start.depth() > @limit() }
+
+// The script does exactly these actions in this order, given their answers, and comes to `end`
+// without passing a wait or ever being deeper than its limit.
+pub spec fn runs_to(origin: Origin, actions: [Action], end: Stack) -> Bool {
   opaque
 
-  any answers: Answers {
-    run = run_with(source, start, answers.list)
+  claim if result { not origin.is_too_deep() }
+
+  not origin.is_too_deep() and any answers: Answers {
+    run = run_with(origin, answers.list)
     run.stack == end and run.actions == actions
   }
 }
 
-pub spec fn run_with(source: Script, start: Stack, answers: [Word]) -> Run {
-  answer = answers.last() else return Run { stack: start, actions: [] }
-  run = run_with(source, start, answers[..answers.size - 1])
-  if run.stack.ending(source) is not none { return run }
+pub spec fn run_with(origin: Origin, answers: [Word]) -> Run {
+  source = origin.source
+  answer = answers.last() else return Run { stack: origin.start, actions: [] }
+  run = run_with(origin, answers[..answers.size - 1])
+  if run.stack.ending(source) is not none or run.stack.calls_past(source, origin.limit()) {
+    return run
+  }
+
   Run {
     stack: run.stack.step(source, answer),
     actions: run.actions + run.stack.actions(source, answer),
   }
+}
+
+pub spec fn Stack.depth(self) -> Int { @outer.size + 1 }
+
+// The next instruction is a call that would put more than `limit` calls in progress.
+pub spec fn Stack.calls_past(self, source: Script, limit: Int) -> Bool {
+  paths.callee_of(@top.instruction(source)) is not none and @depth() + 1 > limit
 }
 
 pub spec fn Stack.starting(function: Int, arguments: [Word]) -> Stack {

@@ -3,7 +3,7 @@
 
 part stepping, outcomes, proofs/loading, proofs/machine, proofs/runs
 
-import ./blocking { Action, Answers, Frame, Stack, Word, runs_to }
+import ./blocking { Action, Answers, Frame, Origin, Stack, Word, runs_to }
 import ./bytecode
 import ./checksum { Checksum, differ_in_one_byte }
 import ./flow { analyze }
@@ -232,10 +232,10 @@ pub fn Program.start<E>(
     every id, function in source.functions {
       if @runs(source) and function.name == name {
         (if succeeds {
-          ends_with(source, Stack.starting(id, arguments), actions_done(), result)
+          ends_with(@at_start(source, id, arguments), actions_done(), result)
         })
           and if fails Fault(fault) {
-            faults_with(source, Stack.starting(id, arguments), actions_done(), fault)
+            faults_with(@at_start(source, id, arguments), actions_done(), fault)
           }
       }
     }
@@ -245,9 +245,7 @@ pub fn Program.start<E>(
   if arguments.size != @script.functions[id].parameter_count { fail BadStart.wrong_argument_count }
   machine = Machine.starting(self, id, arguments)
   prove every source: Script {
-    if @runs(source) {
-      machine.tracks(self, Origin { source, start: Stack.starting(id, arguments) }, [])
-    }
+    if @runs(source) { machine.tracks(self, @at_start(source, id, arguments), []) }
   } by {
     start_is_tracked(self, machine, source, arguments)
   }
@@ -292,11 +290,23 @@ pub fn Program.resume<E>(
       if @runs(source) and @recognizes(waiting) and stack.is_saved_in(source, waiting.fields()) {
         (not fails BadRecord(_))
           and (if succeeds {
-            ends_with(source, stack.step(source, key), actions_done(), result)
+            ends_with(@after_wait(source, stack, key), actions_done(), result)
           })
           and if fails Fault(fault) {
-            faults_with(source, stack.step(source, key), actions_done(), fault)
+            faults_with(@after_wait(source, stack, key), actions_done(), fault)
           }
+      }
+    }
+  } except [perform]
+
+  // A record that's deeper than the limit gives a fault before any action.
+  claim every source: Script {
+    every stack: Stack {
+      if @runs(source)
+          and @recognizes(waiting)
+          and stack.is_saved_in(source, waiting.fields())
+          and stack.needed(source).depth() > @max_depth {
+        fails Fault(_) and ask never called
       }
     }
   } except [perform]
@@ -326,12 +336,14 @@ fn Program.run<E>(
   claim every origin: Origin {
     if machine.tracks(self, origin, []) {
       (not fails BadRecord(_))
-        and (if succeeds {
-          ends_with(origin.source, origin.start, actions_done(), result)
-        })
-        and if fails Fault(fault) {
-          faults_with(origin.source, origin.start, actions_done(), fault)
-        }
+        and (if succeeds { ends_with(origin, actions_done(), result) })
+        and if fails Fault(fault) { faults_with(origin, actions_done(), fault) }
+    }
+  } except [perform]
+
+  claim every origin: Origin {
+    if machine.tracks(self, origin, []) and origin.is_too_deep() {
+      fails Fault(_) and ask never called
     }
   } except [perform]
 

@@ -57,45 +57,60 @@ spec fn actions_done() -> [Action] {
   ask.calls.filter_map(call => call.result).map(reply => reply.action)
 }
 
-// From `start`, the blocking script does the same actions, and then returns the same value, or
-// comes to a wait that the record is exactly right for.
-pub spec fn ends_with(source: Script, start: Stack, actions: [Action], outcome: Outcome) -> Bool {
+spec fn Program.at_start(self, source: Script, id: Int, arguments: [Word]) -> Origin {
+  Origin { source, start: Stack.starting(id, arguments), max_depth: @max_depth, left_out: 0 }
+}
+
+spec fn Program.after_wait(self, source: Script, waiting: Stack, key: Word) -> Origin {
+  Origin {
+    source,
+    start: waiting.step(source, key),
+    max_depth: @max_depth,
+    left_out: waiting.depth() - waiting.needed(source).depth(),
+  }
+}
+
+// The blocking script does the same actions, and then returns the same value, or comes to a wait
+// that the record is exactly right for.
+pub spec fn ends_with(origin: Origin, actions: [Action], outcome: Outcome) -> Bool {
   match outcome {
-    :finished(value) => returns_value(source, start, actions, value)
+    :finished(value) => returns_value(origin, actions, value)
     :waiting(waiting) => any end: Stack {
-      runs_to(source, start, actions, end) and end.is_saved_in(source, waiting.fields())
+      runs_to(origin, actions, end) and end.is_saved_in(origin.source, waiting.fields())
     }
   }
 }
 
-spec fn returns_value(source: Script, start: Stack, actions: [Action], value: Int) -> Bool {
+spec fn returns_value(origin: Origin, actions: [Action], value: Int) -> Bool {
   any end: Stack {
-    runs_to(source, start, actions, end)
-      and end.ending(source) is some(:returns(expected))
+    runs_to(origin, actions, end)
+      and end.ending(origin.source) is some(:returns(expected))
       and value == expected
   }
 }
 
 // It does the same actions, and then has the same fault in the same place. If the call ran out of
-// steps, the blocking script may go on to do more.
-pub spec fn faults_with(source: Script, start: Stack, actions: [Action], fault: Fault) -> Bool {
-  if fault.cause == :out_of_steps { return gets_as_far(source, start, actions) }
+// steps, the blocking script may go on to do more. A record that's too deep does nothing.
+pub spec fn faults_with(origin: Origin, actions: [Action], fault: Fault) -> Bool {
+  if fault.cause == :out_of_steps { return gets_as_far(origin, actions) }
+  if origin.is_too_deep() { return fault.cause == :too_deep and actions.size == 0 }
   any end: Stack {
-    runs_to(source, start, actions, end) and is_fault_of(source, end, fault)
+    runs_to(origin, actions, end) and is_fault_of(origin.source, origin.limit(), end, fault)
   }
 }
 
-spec fn gets_as_far(source: Script, start: Stack, actions: [Action]) -> Bool {
-  any end: Stack { runs_to(source, start, actions, end) }
+spec fn gets_as_far(origin: Origin, actions: [Action]) -> Bool {
+  actions.size == 0 or any end: Stack { runs_to(origin, actions, end) }
 }
 
-spec fn is_fault_of(source: Script, stack: Stack, fault: Fault) -> Bool {
+spec fn is_fault_of(source: Script, limit: Int, stack: Stack, fault: Fault) -> Bool {
   0 <= stack.top.function < source.functions.size
     and fault.function == source.functions[stack.top.function].name
     and fault.position == stack.top.position
-    and match stack.ending(source) {
-      some(:overflows) => fault.cause == :overflow
-      some(:divides_by_zero) => fault.cause == :division_by_zero
-      else => false
+    and match fault.cause {
+      :overflow => stack.ending(source) is some(:overflows)
+      :division_by_zero => stack.ending(source) is some(:divides_by_zero)
+      :too_deep => stack.calls_past(source, limit)
+      :out_of_steps => false
     }
 }

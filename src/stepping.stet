@@ -56,7 +56,7 @@ inline fn Machine.resuming(program: Program, fields: [u8], key: Int) -> Machine 
   claim every source: Script {
     every waiting: Stack {
       if program.runs(source) and waiting.is_saved_in(source, fields) {
-        succeeds and result.tracks(program, Origin { source, start: waiting.step(source, key) }, [])
+        succeeds and result.tracks(program, program.after_wait(source, waiting, key), [])
       }
     }
   }
@@ -88,7 +88,7 @@ inline fn Machine.resuming(program: Program, fields: [u8], key: Int) -> Machine 
   prove every source: Script {
     every waiting: Stack {
       if program.runs(source) and waiting.is_saved_in(source, fields) {
-        machine.tracks(program, Origin { source, start: waiting.step(source, key) }, [])
+        machine.tracks(program, program.after_wait(source, waiting, key), [])
       }
     }
   } by {

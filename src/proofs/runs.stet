@@ -2,8 +2,10 @@
 
 part of machine
 
-// The blocking script that a call is compared with, and where that begins.
-spec data Origin { source: Script, start: Stack }
+// `inner` is the whole stack, but for the calls that were left out of the record.
+spec fn is_kept_of(origin: Origin, inner: Stack, whole: Stack) -> Bool {
+  stands_for(origin.source, inner, whole) and whole.depth() == origin.left_out + inner.depth()
+}
 
 // The blocking script does these actions on its way to `stack`, which may lack the calls that will
 // never run again.
@@ -11,7 +13,7 @@ spec fn comes_to(origin: Origin, actions: [Action], stack: Stack) -> Bool {
   opaque
 
   any whole: Stack {
-    runs_to(origin.source, origin.start, actions, whole) and stands_for(origin.source, stack, whole)
+    runs_to(origin, actions, whole) and is_kept_of(origin, stack, whole)
   }
 }
 
@@ -27,7 +29,7 @@ spec fn mirrors(
   source = origin.source
   if state.key is some(key) {
     simulation.is_resuming(source, target, state, stack)
-      and stands_for(source, stack.step(source, key), origin.start)
+      and is_kept_of(origin, stack.step(source, key), origin.start)
       and actions.size == 0
   } else {
     comes_to(origin, actions, stack)
@@ -39,7 +41,7 @@ spec fn mirrors(
 spec fn Machine.tracks(self, program: Program, origin: Origin, actions: [Action]) -> Bool {
   opaque
 
-  program.runs(origin.source) and any state: State {
+  program.runs(origin.source) and origin.max_depth == program.max_depth and any state: State {
     @shows(state) and any stack: Stack { mirrors(origin, program.script, state, stack, actions) }
   }
 }
@@ -61,7 +63,7 @@ spec fn Machine.actions(self, program: Program, answer: Word) -> [Action] {
 // The items that the machine has saved are those of a wait that the blocking script comes to.
 spec fn Machine.has_saved(self, origin: Origin, actions: [Action]) -> Bool {
   any end: Stack {
-    runs_to(origin.source, origin.start, actions, end)
+    runs_to(origin, actions, end)
       and simulation.has_paused(origin.source, end, @function, @saving.items())
   }
 }
@@ -75,31 +77,34 @@ spec fn Machine.has_come_to(
 ) -> Bool {
   match status {
     :running => @tracks(program, origin, actions)
-    :finished(value) => returns_value(origin.source, origin.start, actions, value)
+    :finished(value) => returns_value(origin, actions, value)
     :paused => @has_saved(origin, actions)
   }
 }
 
-proof fn run_begins(source: Script, start: Stack) {
-  claim runs_to(source, start, [], start)
+proof fn run_begins(origin: Origin) {
+  require not origin.is_too_deep()
+  claim runs_to(origin, [], origin.start)
 
-  prove blocking.run_with(source, start, Answers { list: [] }.list).stack == start
+  prove blocking.run_with(origin, Answers { list: [] }.list).stack == origin.start
 }
 
-proof fn run_goes_on(source: Script, start: Stack, actions: [Action], stack: Stack, answer: Word) {
+proof fn run_goes_on(origin: Origin, actions: [Action], stack: Stack, answer: Word) {
+  spec source = origin.source
   spec more = actions + stack.actions(source, answer)
 
-  require runs_to(source, start, actions, stack), stack.ending(source) is none
+  require runs_to(origin, actions, stack), stack.ending(source) is none
+  require not stack.calls_past(source, origin.limit())
 
-  claim runs_to(source, start, more, stack.step(source, answer))
+  claim runs_to(origin, more, stack.step(source, answer))
 
   prove every answers: Answers {
-    if blocking.run_with(source, start, answers.list).stack == stack
-        and blocking.run_with(source, start, answers.list).actions == actions {
-      runs_to(source, start, more, stack.step(source, answer))
+    if blocking.run_with(origin, answers.list).stack == stack
+        and blocking.run_with(origin, answers.list).actions == actions {
+      runs_to(origin, more, stack.step(source, answer))
     }
   } by {
-    run = blocking.run_with(source, start, Answers { list: answers.list + [answer] }.list)
+    run = blocking.run_with(origin, Answers { list: answers.list + [answer] }.list)
     prove run.stack == stack.step(source, answer) and run.actions == more
   }
 }
@@ -109,15 +114,16 @@ proof fn comes_further(origin: Origin, actions: [Action], stack: Stack, answer: 
   spec more = actions + stack.actions(source, answer)
 
   require comes_to(origin, actions, stack), stack.is_reached(source), stack.ending(source) is none
+  require not stack.calls_past(source, origin.max_depth)
 
   claim comes_to(origin, more, stack.step(source, answer))
 
   prove every whole: Stack {
-    if runs_to(source, origin.start, actions, whole) and stands_for(source, stack, whole) {
+    if runs_to(origin, actions, whole) and is_kept_of(origin, stack, whole) {
       comes_to(origin, more, stack.step(source, answer))
     }
   } by {
-    run_goes_on(source, origin.start, actions, whole, answer)
+    run_goes_on(origin, actions, whole, answer)
     dropping.steps_alike(source, stack, whole, answer)
   }
 }
@@ -129,8 +135,9 @@ proof fn ends_alike(origin: Origin, actions: [Action], stack: Stack) {
   require comes_to(origin, actions, stack)
 
   claim any whole: Stack {
-    runs_to(source, origin.start, actions, whole)
+    runs_to(origin, actions, whole)
       and whole.top == stack.top
+      and whole.depth() == origin.left_out + stack.depth()
       and whole.ending(source) == stack.ending(source)
       and whole.needed(source) == stack.needed(source)
   }
@@ -145,6 +152,7 @@ proof fn tracking_is_shown(
   actions: [Action],
 ) {
   require program.runs(origin.source),
+    origin.max_depth == program.max_depth,
     machine.shows(state),
     mirrors(origin, program.script, state, stack, actions)
   claim machine.tracks(program, origin, actions)
@@ -160,20 +168,24 @@ proof fn mirrored_step(
   answer: Word,
 ) {
   spec source = origin.source
+  spec is_too_deep = state.stack.calls_past(target, origin.max_depth)
 
   require is_rewriting_of(source, target), mirrors(origin, target, state, stack, actions)
 
-  claim state.can_read(target) and gets_as_far(source, origin.start, actions)
-  claim if state.stack.ending(target) is not none {
+  claim state.can_read(target) and gets_as_far(origin, actions)
+  claim if state.stack.ending(target) is not none or (state.key is none and is_too_deep) {
     comes_to(origin, actions, stack)
+      and (not is_too_deep or stack.calls_past(source, origin.max_depth))
       and stack.ending(source) == state.stack.ending(target)
       and stack.top.function == state.stack.top.function
       and stack.top.position == state.stack.top.position
       and stack.top.is_reached(source)
   }
 
+  claim if state.key is not none and is_too_deep { origin.is_too_deep() and actions.size == 0 }
+
   simulation.any_step(source, target, state, stack, answer)
-  run_begins(source, origin.start)
+  if is_too_deep { simulation.calls_match(source, target, state, stack) }
 }
 
 proof fn step_keeps_track(
@@ -195,6 +207,8 @@ proof fn step_keeps_track(
     before.shows(state),
     mirrors(origin, target, state, stack, actions)
   require after.follows(target, before, answer, status)
+  require origin.max_depth == program.max_depth,
+    status is not :running or after.depth() <= program.max_depth
 
   claim after.has_come_to(program, origin, actions + before.actions(program, answer), status)
 
@@ -204,7 +218,7 @@ proof fn step_keeps_track(
   prove after.follows_state(target, state, answer, status)
   if status is :running {
     if state.key is some(key) and state.stack.top.instruction(target) is :receive(_) {
-      run_begins(source, origin.start)
+      run_begins(origin)
       tracking_is_shown(program, after, origin, next, stack.step(source, key), more)
     } else {
       if simulation.takes_own_step(source, target, state, stack) {
@@ -229,6 +243,7 @@ proof fn steps_keep_track(
   status: Status,
 ) {
   require before.is_sound(program), after.follows(program.script, before, answer, status)
+  require status is not :running or after.depth() <= program.max_depth
   claim every origin: Origin {
     if before.tracks(program, origin, actions) {
       after.has_come_to(program, origin, actions + before.actions(program, answer), status)
@@ -254,7 +269,7 @@ spec fn Machine.is_at_fault(self, program: Program, fault: Fault) -> Bool {
   opaque
 
   every stack: Stack {
-    if @holds(stack) { is_fault_of(program.script, stack, fault) }
+    if @holds(stack) { is_fault_of(program.script, program.max_depth, stack, fault) }
   }
 }
 
@@ -263,28 +278,24 @@ proof fn failures_are_tracked(program: Program, machine: Machine, actions: [Acti
   claim every origin: Origin {
     if machine.tracks(program, origin, actions) {
       machine.can_read(program)
-        and gets_as_far(origin.source, origin.start, actions)
+        and (machine.key is not none or not origin.is_too_deep())
+        and gets_as_far(origin, actions)
         and every fault: Fault {
-          if machine.is_at_fault(program, fault) {
-            faults_with(origin.source, origin.start, actions, fault)
-          }
+          if machine.is_at_fault(program, fault) { faults_with(origin, actions, fault) }
         }
     }
   } by {
     prove every state: State {
       every stack: Stack {
         if machine.shows(state) and mirrors(origin, program.script, state, stack, actions) {
-          state.can_read(program.script)
-            and gets_as_far(origin.source, origin.start, actions)
-            and every fault: Fault {
-              if machine.is_at_fault(program, fault) {
-                faults_with(origin.source, origin.start, actions, fault)
-              }
-            }
+          state.can_read(program.script) and gets_as_far(origin, actions) and every fault: Fault {
+            if machine.is_at_fault(program, fault) { faults_with(origin, actions, fault) }
+          }
         }
       }
     } by {
       mirrored_step(origin, program.script, state, stack, actions, 0)
+      if state.key is none { ends_alike(origin, actions, stack) }
     }
   }
 }
@@ -306,17 +317,17 @@ proof fn resumable_are_waiting(program: Program, source: Script) {
 }
 
 proof fn start_is_tracked(program: Program, machine: Machine, source: Script, arguments: [Word]) {
-  spec start = Stack.starting(machine.function, arguments)
-  spec state = State { stack: start, unread: [], written: [], key: none }
+  spec origin = program.at_start(source, machine.function, arguments)
+  spec state = State { stack: origin.start, unread: [], written: [], key: none }
 
   require program.runs(source),
     machine.function < program.script.functions.size,
     machine.shows(state)
 
-  claim machine.tracks(program, Origin { source, start }, [])
+  claim machine.tracks(program, origin, [])
 
   paths.entry_is_reached(source, machine.function, 0)
-  run_begins(source, start)
+  run_begins(origin)
 }
 
 // A record's first item is the choice of its outermost function.
@@ -349,7 +360,7 @@ proof fn resume_is_tracked(
 
   require program.runs(source), waiting.is_waiting(source), machine.shows(state)
 
-  claim machine.tracks(program, Origin { source, start: whole.step(source, key) }, [])
+  claim machine.tracks(program, program.after_wait(source, whole, key), [])
 
   // The record's calls stand for all of the blocking script's, and still do after the keypress.
   dropping.needed_stands_for_all(source, whole)

@@ -425,3 +425,20 @@ pub proof fn any_step(source: Script, target: Script, state: State, stack: Stack
     resuming_step(source, target, state, stack, answer)
   }
 }
+
+// The rewritten script only calls where the blocking one does, or to restore one of a record's
+// calls.
+pub proof fn calls_match(source: Script, target: Script, state: State, stack: Stack) {
+  require is_rewriting_of(source, target),
+    paths.callee_of(state.stack.top.instruction(target)) is not none
+  require is_running(source, target, state, stack)
+    or is_pausing(source, state, stack)
+    or is_resuming(source, target, state, stack)
+  claim if state.key is none {
+    takes_own_step(source, target, state, stack) and stack.top.instruction(source) is :call(_, _, _)
+  } else {
+    state.stack.depth() < stack.depth()
+  }
+
+  code_at(source, target, stack.frame(state.stack.outer.size))
+}
