@@ -10,6 +10,8 @@ fn main() {
   many_callers(100_000)
   long_function(100_000)
   long_chain(100_000)
+  large_bytecode(100_000)
+  largest_record()
 }
 
 // Everyone is waiting at once, and each pays a different amount from a different account.
@@ -97,6 +99,46 @@ fn long_chain(depth: Size) {
   }
 
   panic("wrong: the chain went past its limit")
+}
+
+// Reading all of the bytecode for each keypress would make it thousands of times slower.
+fn large_bytecode(functions: Size) {
+  (small, large) = (time_for_keys(0), time_for_keys(functions))
+  Console.print("1,000 keypresses: {small}, and {large} with {functions} more functions")
+  check(large < small * 10, "a keypress takes longer if the bytecode is large")
+}
+
+// It's the best of many tries, since the machine may be busy.
+fn time_for_keys(spare_functions: Size) -> Duration {
+  var listing = "function f 0\ntop:\nr0 = wait\njump top\n"
+  for id in 0..spare_functions { listing.add("function f{id} 0\nreturn r0\n") }
+
+  program = Program.load(pausable.rewrite(pausable.assemble(listing)))
+  var record = record_of(program.start("f", [], (_, _) => 0)), best = 1h
+  for _ in 0..20 {
+    started = Clock.monotonic()
+    for key in 0..1000 { record = record_of(program.resume(record, key, (_, _) => 0)) }
+    best = min(best, Clock.monotonic() - started)
+  }
+
+  best
+}
+
+// The most memory that the default limit allows: 10,000 calls, each with 255 live values of 64
+// bits.
+fn largest_record() {
+  registers = List.filled_by(255, index => "r{index + 1}")
+  var listing = "function f 1\nr1 = constant 1\nr0 = subtract r0 r1\n"
+  for register in registers { listing.add("{register} = constant {Int.max_value()}\n") }
+  listing.add("jump_if r0 deeper\nr0 = wait\nr0 = wait\njump end\ndeeper:\nr0 = call f r0\n")
+  listing.add("end:\nr0 = act say {registers.join(" ")}\nreturn r255\n")
+
+  program = Program.load(pausable.rewrite(pausable.assemble(listing)))
+  var record = record_of(program.start("f", [10_000], (_, _) => 0))
+  record = record_of(program.resume(record, 1, (_, _) => 0))
+  check(record.bytes.size == 10_000 * (2 + 255 * 67) / 8 + checksum_size, "the largest record")
+  outcome = program.resume(record, 1, (_, _) => 0)
+  check(outcome is :finished(value) and value == Int.max_value(), "the largest record's result")
 }
 
 fn timed_rewrite(title: Str, listing: Str) -> List<u8> {
