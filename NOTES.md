@@ -1,21 +1,11 @@
 # Notes
 
 ## Open questions about the spec
-- **What does "may" mean, in "might wait" and "may be read later"?** No pass can know which way a
-  branch goes, so both ways count, even after a test of a constant. Code that no path reaches doesn't
-  count, and nor does what follows a call of a function that has no path to a `return`. A caller's
-  values count only at a wait from which some path returns to it.
-- **What's a read?** Any use as an operand, even if the result is never used, or the callee ignores
-  the argument.
-- **Should a live constant be saved?** It could be worked out again, which would make a smaller
-  record. "Saved exactly when it may be read later" is the firmer rule, so it's saved.
-- **Should there be a limit on how deep calls go?** There's none but `max_steps`, which is off by
-  default. A call takes up to 2 KB, so a script that recurses forever takes 2 GB in a million steps,
-  and running out of memory ends the whole helpline. A default limit would make that one caller's
-  `Fault`, but would also refuse scripts that rightly go deeper.
-- **Should `Program.load` refuse hand-written code whose `save` and `restore` don't match?** It loads
-  today. Such a script can act and pause, and then have its own record refused, though that `resume`
-  does no action. Rule 6 is read as being about the call that's refused. The pass never emits such code.
+- **Should a loop of `save` instructions be stopped?** Hand-written or damaged bytecode such as
+  `top: / save r0 / jump top` makes no call, so `max_depth` doesn't stop it. It took 170 MB in 20 million
+  steps, and without `max_steps` it would break rule 6. The pass never emits such code. Refusing it at
+  `load` would refuse bytecode that has loaded until now, and a fault would be a new limit, against
+  rule 9. Until that's decided, pass `max_steps` for bytecode that didn't come straight from `rewrite`.
 
 ## Rules that must always hold
 1. A caller carries on just after the wait. Nobody is charged twice or misses a prompt: the rewritten
@@ -25,11 +15,24 @@
 4. A function that can never wait comes out byte for byte unchanged.
 5. A waiting caller is nothing but a small record, so callers can't disturb each other.
 6. Bad bytecode or a bad record never crashes the helpline, and if it's refused, no action was done.
-   Running out of memory is the exception, as asked above.
 7. A stale or damaged record does no action, but for a chance of about 1 in 16 million, which is none if
    just one bit has changed. A good record is never refused as bad, whenever its bytecode is loaded.
+8. No script or record gets more calls in progress than the limit allows.
+9. A script that stays within the limit never gets `too_deep`, and does the same actions, with the same
+   result, as it would with no limit.
 
 ## Other rules
+- "May" is judged by paths, in "might wait" and in "may be read later". Both ways of a branch count, even
+  after a test of a constant. Code that no path reaches doesn't count, and nor does what follows a call
+  of a function that has no path to a `return`. A caller's values count only at a wait from which some
+  path returns to it.
+- Any use as an operand is a read, even if the result is never used, or the callee ignores the argument.
+- A live constant is saved.
+- Hand-written code whose `save` and `restore` don't match loads. It can act and pause, and then have its
+  own record refused, though that `resume` does no action.
+- A wrong record gives `BadRecord`, even if it's also too deep.
+- For a record that's too deep, the fault names the deepest function that fits. Its position is that of a
+  `resume` that the pass added, so it's past the end of the function as written.
 - Bytecode is refused if any of it is ill formed, even code that can't be reached.
 - A listing's lines end at LF or CR LF. A CR alone doesn't end a line, or a comment.
 - A blocking function's last instruction has to be a `return` or a `jump`.

@@ -9,7 +9,7 @@ package also has an assembler for the bytecode, and a machine that runs what the
 
 ## Using it
 Add it with `stet add DIR acme/pausable`, where DIR is this folder. Your first `stet prove` or
-release then proves some of the package's claims again, which takes about 20 seconds.
+release then proves some of the package's claims again, which takes about 30 seconds.
 
 ```stet
 import acme/pausable
@@ -55,7 +55,7 @@ demo/main.stet runs a whole helpline for two callers at once. To try it:
 | `rewrite(bytes)` | The pass: takes blocking bytecode, and returns resumable bytecode. |
 | `survey(bytes)` | Lists the functions that might wait, where they'd pause, and what they'd save. |
 | `assemble(text)`, `disassemble(bytes)` | Convert between a listing and bytecode, before or after the pass. |
-| `Program.load(bytes)` | Checks rewritten bytecode. It refuses any that could still block, or could read its record after an action. |
+| `Program.load(bytes, max_depth)` | Checks rewritten bytecode. It refuses any that could still block, or could read its record after an action. `max_depth` is 10,000 if you leave it out. |
 | `program.start(name, arguments, perform)` | Runs a function, and returns `:finished(value)` or `:waiting(record)`. |
 | `program.resume(record, key, perform)` | Carries on just after the wait, and returns the same. |
 | `record.bytes`, `Record.from_bytes(bytes)` | For keeping a record somewhere else. |
@@ -63,7 +63,7 @@ demo/main.stet runs a whole helpline for two callers at once. To try it:
 - `perform` does each of the script's actions. If it fails, the script ends with that failure.
 - An overflow or a division by zero ends the script with a `Fault`. So does running for more than
   `max_steps` instructions, which `start` and `resume` take last. There's no limit by default, so pass
-  one if a script might loop or recurse forever without waiting.
+  one if a script might loop forever without waiting.
 - `resume` uses the record up, so resuming it twice doesn't compile. If you store its bytes, it's up
   to you to resume them only once.
 
@@ -78,6 +78,22 @@ checksum. So keep records where callers can't change them.
 
 To change scripts while callers wait, keep the old program loaded until its callers are done. Start
 new callers on the new one, and keep track of which program each caller is on.
+
+### Depth and memory
+A call that would put more than `max_depth` calls in progress ends that script with a `Fault`. Its
+cause is `too_deep`, and it gives the function and position of the call. Earlier actions stay done.
+
+- Every call counts, whether or not it might wait. The outermost counts too, but is always entered, so
+  0 acts as 1. Calls that a record leaves out no longer count after that wait.
+- The limit is no part of what a record has to match. A record that's deeper than the limit gives
+  `too_deep` before any action.
+
+A call in progress takes up to 2.1 KB, so the default limit allows one running script about 21 MB of
+calls. Pausing and resuming take more. At worst, with every register of every call live and 64 bits
+wide, that's **about 130 MB in all**, and the record is 21 MB. These grow roughly in step with the limit.
+
+That holds for all that `rewrite` emits. Hand-written or damaged bytecode can `save` in a loop without
+going any deeper, and only `max_steps` limits the memory that takes.
 
 ## The bytecode
 `function NAME N` begins a function with N parameters. It has registers r0 to r255 of its own, which
@@ -123,6 +139,8 @@ These are proved for scripts of any size:
 | Resuming continues just after the wait, with no action repeated or skipped. A call does the same actions as the blocking script, in the same order and with the same values. It then has the same result or fault, or gives the record for the same wait, which `resume` will accept. | `start`, `resume` |
 | A record reads back as the pause points and values that were written into it. A value takes the narrowest of the format's eight widths that holds it, and a pause point takes the fewest bits that can count them. | src/record.stet |
 | Each record is given the right checksum, and one with a wrong checksum is refused. So a record is always refused if just one byte of it has changed, or just one byte of its bytecode. The same bytecode, loaded again, expects the same checksum. | `start`, `resume`, `records_keep_to_their_bytecode` |
+| No script or record gets more calls in progress than `max_depth` allows, in any bytecode that loads. | `Program.run` |
+| A script gets `too_deep` only at the first call that would take the blocking script past the limit, or from a record that's deeper than the limit. Such a record gives a fault before any action. | `start`, `resume` |
 | `resume` refuses a record before any action or not at all, and `start` never refuses one. That holds for any bytecode that loads, even if it's hand-written or damaged. | `start`, `resume` |
 | No listing, bytecode or record can make `assemble`, `disassemble`, `survey`, `rewrite`, `Program.load`, `start` or `resume` panic. | each of them, or proved.stet |
 | `assemble`, `disassemble`, `survey`, `rewrite` and `Program.load` always end. | each of them |
@@ -131,7 +149,8 @@ These are proved for scripts of any size:
 The claims are only as right as their definitions, which are kept apart from the code that they
 judge. src/paths.stet says what "might wait" and "may be read later" mean, and src/blocking.stet what
 a blocking script does and what its record has in it. src/outcomes.stet compares a call with that,
-and src/spelling.stet says which bytes stand for a script.
+src/spelling.stet says which bytes stand for a script, and the top of src/checksum.stet which checksum
+is right.
 
 Where the proofs stop:
 - Those of `start` and `resume` are about calls that end. It's only tested that a rewritten script
@@ -145,12 +164,13 @@ Where the proofs stop:
 - That `start` and `resume` never panic is proved for a host that gives any answers, and may fail at
   any action. A panic in your own `perform` isn't covered. Their other claims are proved for the
   `perform` closures that this package's own programs pass.
-- Running out of memory isn't covered, and a script that recurses forever will unless it has `max_steps`.
+- The limit on calls is proved, but the memory that they take is only measured.
 - The chance of 1 in 16 million is that of a 24-bit CRC, and isn't proved. Refusing records after
   larger changes, and those that have no checksum, is only tested. Two programs may share a fingerprint
   by the same chance, and then the checksum tells none of their records apart.
 - A wrong record that has the right checksum is only proved to cause no panic and no refusal after an
-  action. Hand-written rewritten bytecode has the same guarantees, and those about checksums.
+  action. Hand-written rewritten bytecode has the same guarantees, and those about checksums and the
+  number of calls in progress.
 - It's only tested that `assemble` and `disassemble` give the right bytes and text, and that a
   refusal names the right place and reason.
 
