@@ -136,7 +136,7 @@ These are proved for scripts of any size:
 | A value is saved exactly when it may be read later before being overwritten. So nothing is saved of a call that the script can't get back to. | `pause_points`, `start`, `resume` |
 | A function that can never wait comes out byte for byte unchanged, and each other one is split at exactly its pause points. | `rewrite` |
 | The pass accepts all well-formed blocking bytecode, and `Program.load` accepts all that it emits. | `rewrite`, `rewritten_bytes_load` |
-| Resuming continues just after the wait, with no action repeated or skipped. A call does the same actions as the blocking script, in the same order and with the same values. It then has the same result or fault, or gives the record for the same wait, which `resume` will accept. | `start`, `resume` |
+| Resuming continues just after the wait, with no action repeated or skipped. A call does the same actions as the blocking script would with the same `max_depth`, in the same order and with the same values. It then has the same result or fault, or gives the record for the same wait, which `resume` will accept. | `start`, `resume` |
 | A record reads back as the pause points and values that were written into it. A value takes the narrowest of the format's eight widths that holds it, and a pause point takes the fewest bits that can count them. | src/record.stet |
 | Each record is given the right checksum, and one with a wrong checksum is refused. So a record is always refused if just one byte of it has changed, or just one byte of its bytecode. The same bytecode, loaded again, expects the same checksum. | `start`, `resume`, `records_keep_to_their_bytecode` |
 | No script or record gets more calls in progress than `max_depth` allows, in any bytecode that loads. | `Program.run` |

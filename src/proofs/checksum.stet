@@ -37,10 +37,7 @@ proof fn register_fits(start: Checksum, bytes: [u8], count: Int) {
   decreases count
   claim register_after(start, bytes, count) <= all_ones
 
-  if count > 0 {
-    register_fits(start, bytes, count - 1)
-    shifting_keeps_apart(register_after(start, bytes, count - 1) ^ u32(bytes[count - 1]), 0, 8)
-  }
+  if count > 0 { register_fits(start, bytes, count - 1) }
 }
 
 proof fn byte_keeps_apart(left: Checksum, left_byte: u8, right: Checksum, right_byte: u8) {
@@ -60,8 +57,6 @@ proof fn start_shows(left: Checksum, right: Checksum, bytes: [u8], count: Int) {
   if count > 0 {
     last = count - 1
     start_shows(left, right, bytes, last)
-    register_fits(left, bytes, last)
-    register_fits(right, bytes, last)
     byte_keeps_apart(
       register_after(left, bytes, last),
       bytes[last],
@@ -80,8 +75,6 @@ proof fn byte_shows(start: Checksum, left: [u8], right: [u8], at: Int, count: In
   if count > 0 {
     last = count - 1
     byte_shows(start, left, right, at, last)
-    register_fits(start, left, last)
-    register_fits(start, right, last)
     byte_keeps_apart(
       register_after(start, left, last),
       left[last],

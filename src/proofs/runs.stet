@@ -185,6 +185,8 @@ proof fn mirrored_step(
   claim if state.key is not none and is_too_deep { origin.is_too_deep() and actions.size == 0 }
 
   simulation.any_step(source, target, state, stack, answer)
+
+  // A call that's refused is one of the blocking script's own, or else one of the record's.
   if is_too_deep { simulation.calls_match(source, target, state, stack) }
 }
 
@@ -295,7 +297,6 @@ proof fn failures_are_tracked(program: Program, machine: Machine, actions: [Acti
       }
     } by {
       mirrored_step(origin, program.script, state, stack, actions, 0)
-      if state.key is none { ends_alike(origin, actions, stack) }
     }
   }
 }
