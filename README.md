@@ -166,8 +166,8 @@ Where the proofs stop:
   `perform` closures that this package's own programs pass.
 - The limit on calls is proved, but the memory that they take is only measured.
 - The chance of 1 in 16 million is that of a 24-bit CRC, and isn't proved. Refusing records after
-  larger changes, and those that have no checksum, is only tested. Two programs may share a fingerprint
-  by the same chance, and then the checksum tells none of their records apart.
+  larger changes, and those that have no checksum, is only tested. By the same chance, the bytecode's
+  part may be equal for two programs, and then the checksum tells none of their records apart.
 - A wrong record that has the right checksum is only proved to cause no panic and no refusal after an
   action. Hand-written rewritten bytecode has the same guarantees, and those about checksums and the
   number of calls in progress.
