@@ -1,18 +1,15 @@
 # Notes
 
 ## Open questions about the spec
-- **Should a loop of `save` instructions be stopped?** Hand-written or damaged bytecode such as
-  `top: / save r0 / jump top` makes no call, so `max_depth` doesn't stop it. It took 170 MB in 20 million
-  steps, and without `max_steps` it would break rule 6. The pass never emits such code. Refusing it at
-  `load` would refuse bytecode that has loaded until now, and a fault would be a new limit, against
-  rule 9. Until that's decided, pass `max_steps` for bytecode that didn't come straight from `rewrite`.
+None.
 
 ## Rules that must always hold
 1. A caller carries on just after the wait. Nobody is charged twice or misses a prompt: the rewritten
    script does the same actions, in the same order, with the same values, as the blocking one.
-2. A value is saved exactly when it may be read later before being overwritten.
+2. A value is saved exactly when some path from the wait may read it before overwriting it, even if only
+   a handler does.
 3. Every function that might wait is found, however long the chain of calls, and even if it's a cycle.
-4. A function that can never wait comes out byte for byte unchanged.
+4. A function that can never wait comes out byte for byte unchanged, even if it raises or catches.
 5. A waiting caller is nothing but a small record, so callers can't disturb each other.
 6. Bad bytecode or a bad record never crashes the helpline, and if it's refused, no action was done.
 7. A stale or damaged record does no action, but for a chance of about 1 in 16 million, which is none if
@@ -20,12 +17,15 @@
 8. No script or record gets more calls in progress than the limit allows.
 9. A script that stays within the limit never gets `too_deep`, and does the same actions, with the same
    result, as it would with no limit.
+10. A raise goes to the nearest `catch` around it, exactly once, however many waits have passed.
+11. A script with no `catch` or `raise` is rewritten to the same bytes, and has the same records, as before
+    there were any. All that the pass emits or has emitted loads.
+12. No bytecode that loads can go on adding to a record without end.
 
 ## Other rules
 - "May" is judged by paths, in "might wait" and in "may be read later". Both ways of a branch count, even
   after a test of a constant. Code that no path reaches doesn't count, and nor does what follows a call
-  of a function that has no path to a `return`. A caller's values count only at a wait from which some
-  path returns to it.
+  of a function that has no path to a `return`, or the `catch` of one that has no path that raises out.
 - Any use as an operand is a read, even if the result is never used, or the callee ignores the argument.
 - A live constant is saved.
 - Hand-written code whose `save` and `restore` don't match loads. It can act and pause, and then have its
@@ -35,12 +35,22 @@
   `resume` that the pass added, so it's past the end of the function as written.
 - Bytecode is refused if any of it is ill formed, even code that can't be reached.
 - A listing's lines end at LF or CR LF. A CR alone doesn't end a line, or a comment.
-- A blocking function's last instruction has to be a `return` or a `jump`.
+- A blocking function's last instruction has to be a `return`, a `raise` or a `jump`.
+- A `catch` may name the register that's meant for the result, and its label may be the next instruction.
+- `raise` and `interrupt` may give any code, even -1 or -2. If nothing catches it, the cause is still
+  `raised`. So a handler that raises an arithmetic fault's code again gives `raised`, at its own `raise`.
+- `catch` isn't a reserved word. A function, an action or a label may still have that name.
 - `Program.load` refuses bytecode unless `dispatch`, `restore`, `receive` and `resume` are kept apart
   from the rest, as the pass keeps them. A `dispatch` or a `restore` has to lead to one of those four,
   nothing else may, and a function can't begin with one.
+- `Program.load` refuses bytecode unless each `save` and each `on_pause` that can be reached leads straight
+  to another `save` or to a pause. Not even a `jump` may come between.
+- In hand-written bytecode, an interrupt that nothing catches gives the position of the `receive`. But if a
+  `jump` follows that, as in what the pass emits, it gives the position before the jump's label.
+- If hand-written bytecode or a forged record returns to a call that was left out, the script finishes.
 - `rewrite` and `survey` refuse bytecode in which a function has been rewritten already.
-- For a call, `survey` lists what's saved if the wait below can return to it, even if none of them can.
+- For a call, `survey` lists what's saved if all of its callee's ways out are open, even if no wait below
+  leaves them all open. A point's `can_return` counts paths through its `catch` too.
 - The pass keeps each function's name and number, and each instruction's position, so a fault in a
   script's arithmetic gives the position as it was written. Positions count instructions from 0.
 - `max_steps` counts the instructions that the pass added too, and starts again at each `resume`.
