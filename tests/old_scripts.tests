@@ -1,0 +1,31 @@
+// Callers are waiting on scripts that have no `catch` or `raise`, so those have to come out as they
+// did before there were any. The numbers here are from the package as it was then.
+
+import pausable { Program }
+import random
+import ../src/bytecode
+import ./hosting { forbid, record_of, rewritten }
+import ./plain_machine { crc_after }
+import ./random_script { Scale, random_script }
+
+const helpline: Str = embed "../demo/helpline.script"
+const payment = "function pay 2 / r2 = wait / r2 = act charge r0 r1 / return r2"
+const payment_record: List<u8> = [0xb6, 0x48, 0x56, 0x83, 0xe7, 0x80, 0x68, 0xe2, 0x98]
+
+test "a payment has the same record" {
+  program = Program.load(rewritten(payment))
+  expect record_of(program.start("pay", [730155, 1999], forbid)).bytes == payment_record
+}
+
+test "the helpline is rewritten to the same bytes" {
+  expect crc_after(0, rewritten(helpline)) == 0xb0_6a52
+}
+
+test "so are random scripts" {
+  var rng = random.new(1), sum = u32(0)
+  for scale in List.filled(300, Scale.small) + Scale.all {
+    sum = crc_after(sum, pausable.rewrite(bytecode.encode(random_script(edit rng, scale))))
+  }
+
+  expect sum == 0xea_c203
+}
