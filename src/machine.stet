@@ -64,7 +64,8 @@ pub type Program {
   claim has_names(@ids, @script, @script.functions.size)
   claim has_resumable(@resumable, @script, @script.functions.size)
 
-// Nothing that's reached could block, and a record is used up before any other code runs.
+// Nothing that's reached could block, a record is used up before any other code runs, and nothing
+// else runs once the next one has been begun.
 pub spec fn is_runnable(source: Script) -> Bool {
   every id, function in source.functions {
     every position in 0..function.code.size { is_runnable_at(source, id, position) }
@@ -74,8 +75,10 @@ pub spec fn is_runnable(source: Script) -> Bool {
 pub spec fn is_runnable_at(source: Script, id: Int, position: Int) -> Bool {
   code = paths.code_of(source, id)
   0 <= position < code.size
-    and not (paths.is_reached(source, id, position) and could_block(source, code[position]))
     and keeps_resuming_apart(code, position)
+    and if paths.is_reached(source, id, position) {
+      not could_block(source, code[position]) and goes_on_pausing(code, position)
+    }
 }
 
 pub spec fn could_block(source: Script, instruction: Instruction) -> Bool {
@@ -94,8 +97,21 @@ pub spec fn keeps_resuming_apart(code: [Instruction], position: Int) -> Bool {
   }
 }
 
+// What follows a `save`, or a callee's pause, is another `save` or a pause.
+pub spec fn goes_on_pausing(code: [Instruction], position: Int) -> Bool {
+  here = code.get(position) else return false
+  next = match here {
+    :save(_) => position + 1
+    :start(_, _, _, out) | :resume(_, _, out) => out
+    else => return true
+  }
+
+  code.get(next) is some(instruction) and instruction.adds_to_record()
+}
+
 // Refuses bytecode that could block, or could read its record after an action, so that no caller
-// finds that out halfway through a payment.
+// finds that out halfway through a payment. It also refuses any that could add to a record without
+// end, and so take all the memory.
 //
 // A script may have `max_depth` calls in progress. The outermost counts, but is always entered.
 pub fn Program.load(bytes: [u8], max_depth: Size = 10_000) -> Program
@@ -129,6 +145,10 @@ pub fn Program.load(bytes: [u8], max_depth: Size = 10_000) -> Program
 
       if resuming_flaw(function.code, position) is some(flaw) {
         fail function.invalid(position, flaw)
+      }
+
+      if flow.functions[id].is_reached[position] and stops_pausing(function.code, position) {
+        fail function.invalid(position, :pauses_halfway)
       }
     }
   }
@@ -180,6 +200,12 @@ fn resuming_flaw(code: [Instruction], position: Position) -> Flaw? {
   })
 
   if not strays { none } else if stays_resuming { :resumes_halfway } else { :resumes_unasked }
+}
+
+// A pause has to go straight down a function's code and then out to a caller, so it always ends.
+inline fn stops_pausing(code: [Instruction], position: Position) -> Bool {
+  next = if code[position] is :save(_) { position + 1 } else { code[position].on_pause() }
+  next is some(at) and not code[at].adds_to_record()
 }
 
 fn register_count(function: Function) -> Size {

@@ -213,6 +213,27 @@ test flaw_in {
   "pause 0 | a: | r0 = act charge | return r0 | dispatch a"                        => (3, :resumes_halfway)
 }
 
+test "bytecode that could go on adding to a record isn't loaded" {
+  expect flaw_in("top: | save r0 | jump top | dispatch") == (0, :pauses_halfway)
+
+  callee = "function g 0 | save r0 | pause 0 | back: | r0 = receive | return r0 | dispatch back"
+  expect flaw_in("top: | r0 = start g on_pause top | return r0 | dispatch | {callee}")
+    == (0, :pauses_halfway)
+  expect flaw_in(
+    "top: | r0 = start g on_pause out | out: | pause 0 | a: | r0 = resume g on_pause top | return r0 | dispatch a | {callee}"
+  ) == (2, :pauses_halfway)
+}
+
+test "once a pause has begun, it can only be finished" {
+  ending = "pause 0 | a: | r0 = receive | return r0 | dispatch a"
+  expect flaw_in("save r0 | save r1 | {ending}") is none
+  expect flaw_in("save r0 | r0 = act charge | {ending}") == (0, :pauses_halfway)
+  expect flaw_in("save r0 | return r0 | {ending}") == (0, :pauses_halfway)
+
+  // This loop can't be reached.
+  expect flaw_in("jump out | top: | save r0 | jump top | out: | {ending}") is none
+}
+
 test "a start has to name a function and give it its arguments" {
   expect load(payment).start("refund", [7], (_, _) => 0) fails BadStart.unknown_function
   expect load(payment).start("pay", [], (_, _) => 0) fails BadStart.wrong_argument_count

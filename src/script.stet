@@ -108,6 +108,13 @@ pub fn Instruction.is_for_resuming(self) -> Bool {
   self is :dispatch(_) | :restore(_) | :receive(_) | :resume(_, _, _)
 }
 
+pub fn Instruction.adds_to_record(self) -> Bool { self is :save(_) | :pause(_) | :pause_alone(_) }
+
+// Where a call goes on if its callee pauses.
+pub fn Instruction.on_pause(self) -> Position? {
+  if self is :start(_, _, _, out) | :resume(_, _, out) { out } else { none }
+}
+
 fn Instruction.is_for_pausing(self) -> Bool {
   self is :save(_)
     | :pause(_)
@@ -148,6 +155,7 @@ pub table Flaw         | message: Str {
   not_rewritten        | "it could block, so the script has to be rewritten first"
   resumes_unasked      | "it leads into code that's only for resuming"
   resumes_halfway      | "it carries on before the keypress has been received"
+  pauses_halfway       | "it carries on before it has finished pausing"
 }
 
 // Says why a script was refused, and where.
