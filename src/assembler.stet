@@ -119,6 +119,7 @@ fn Outline.parse(self, words: [Str], edit names: Names) -> Instruction {
     ["jump", label] => :jump(@target(label))
     ["jump_if", condition, label] => :jump_if(register(condition), @target(label))
     ["return", from] => :finish(register(from))
+    ["raise", from] => :raise(register(from))
     ["save", ..] => :save(registers(words[1..]))
     ["pause", point] => :pause(point_number(point))
     ["pause_alone", point] => :pause_alone(point_number(point))

@@ -18,7 +18,7 @@ const every_instruction = """
 
   function helper 2
     r0 = act say r0 r1
-    return r0
+    raise r0
 
   function resumable 1
     r0 = start resumable r3 on_pause at1

@@ -17,7 +17,7 @@ pub spec data Stack { outer: List<Frame>, top: Frame }
 pub spec data Action { name: List<u8>, values: List<Word>, answer: Word }
 
 // Why a script can go no further for now.
-pub spec type Ending = returns(Word) | waits | overflows | divides_by_zero
+pub spec type Ending = returns(Word) | waits | overflows | divides_by_zero | raises(Word)
 
 // Where a script has got to, and all that it has had the host do on the way.
 pub spec data Run { stack: Stack, actions: List<Action> }
@@ -100,6 +100,7 @@ pub spec fn Stack.step(self, source: Script, input: Word) -> Stack {
 pub spec fn Stack.ending(self, source: Script) -> Ending? {
   match @top.instruction(source) {
     :wait(_) => :waits
+    :raise(from) => :raises(@top.get(from))
     :finish(from) if @outer.size == 0 => :returns(@top.get(from))
     :compute(:divide | :remainder, _, _, right) if @top.get(right) == 0 => :divides_by_zero
     :compute(operator, _, left, right)

@@ -37,6 +37,7 @@ const op_receive: u8 = 0x0d
 const op_start: u8 = 0x0e
 const op_resume: u8 = 0x0f
 const op_pause_alone: u8 = 0x20
+const op_raise: u8 = 0x21
 
 // Each operator has an opcode of its own, counting up from this one.
 const op_compute: u8 = 0x10
@@ -349,6 +350,7 @@ fn read_instruction(edit input: Cursor) -> Instruction {
     bytecode.op_act => :act(input.u8(), input.varint_size(), copy input.length_prefixed())
     bytecode.op_wait => :wait(input.u8())
     bytecode.op_return => :finish(input.u8())
+    bytecode.op_raise => :raise(input.u8())
     bytecode.op_save => :save(copy input.length_prefixed())
     bytecode.op_pause => :pause(input.varint_size())
     bytecode.op_pause_alone => :pause_alone(input.varint_size())
@@ -414,6 +416,7 @@ fn put_instruction(edit output: List<u8>, instruction: Instruction) {
     :act(to, action, arguments) => put_call(edit output, op_act, to, action, arguments)
     :wait(to) => output.extend([op_wait, to])
     :finish(from) => output.extend([op_return, from])
+    :raise(from) => output.extend([op_raise, from])
     :save(registers) => {
       output.push(op_save)
       cursor.put_length_prefixed(edit output, registers)

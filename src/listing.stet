@@ -33,6 +33,7 @@ fn spell(source: Script, instruction: Instruction) -> Text {
     :act(to, action, arguments) => "r{to} = act {source.actions[action]}{spaced(arguments)}"
     :wait(to) => "r{to} = wait"
     :finish(from) => "return r{from}"
+    :raise(from) => "raise r{from}"
     :save(registers) => "save{spaced(registers)}"
     :pause(point) => "pause {point}"
     :pause_alone(point) => "pause_alone {point}"

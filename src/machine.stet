@@ -40,13 +40,17 @@ pub table Cause    | message: Str {
   division_by_zero | "division by zero"
   out_of_steps     | "it ran for more than max_steps"
   too_deep         | "it would have more than max_depth calls in progress"
+  raised(Int)      | "nothing caught the code"
 }
 
 // Ends a script. The actions that it has done stay done.
 pub data Fault { function: Text, position: Position, cause: Cause }
 
 Fault is Shown {
-  fn text(self) -> Text { "{@function}, instruction {@position}: {@cause.message}" }
+  fn text(self) -> Text {
+    code = if @cause is :raised(raised) { " {raised}" } else { "" }
+    "{@function}, instruction {@position}: {@cause.message}{code}"
+  }
 }
 
 pub type Program {

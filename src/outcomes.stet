@@ -110,6 +110,7 @@ spec fn is_fault_of(source: Script, limit: Int, stack: Stack, fault: Fault) -> B
     and match fault.cause {
       :overflow => stack.ending(source) is some(:overflows)
       :division_by_zero => stack.ending(source) is some(:divides_by_zero)
+      :raised(code) => stack.ending(source) is some(:raises(expected)) and code == expected
       :too_deep => stack.calls_past(source, limit)
       :out_of_steps => false
     }

@@ -24,7 +24,7 @@ pub spec fn jumps_to(instruction: Instruction, position: Int) -> Bool {
 
 // Whether the next instruction follows, once any function that this one calls has returned.
 pub spec fn goes_on(instruction: Instruction) -> Bool {
-  instruction is not :jump(_) | :finish(_) | :pause(_) | :pause_alone(_) | :dispatch(_)
+  instruction is not :jump(_) | :finish(_) | :raise(_) | :pause(_) | :pause_alone(_) | :dispatch(_)
 }
 
 pub spec fn callee_of(instruction: Instruction) -> Int? {
@@ -114,7 +114,7 @@ pub spec fn holds_up(source: Script, instruction: Instruction) -> Bool {
 
 pub spec fn reads(instruction: Instruction, register: Register) -> Bool {
   match instruction {
-    :move(_, from) | :jump_if(from, _) | :finish(from) => from == register
+    :move(_, from) | :jump_if(from, _) | :finish(from) | :raise(from) => from == register
     :compute(_, _, left, right) => left == register or right == register
     :call(_, _, operands) | :act(_, _, operands) | :save(operands) | :start(_, _, operands, _) =>
       operands.has(register)

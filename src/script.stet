@@ -26,6 +26,7 @@ pub type Instruction =
   | act(Register, ActionId, List<Register>)  // Has the host do something, and keeps its answer.
   | wait(Register)  // Blocks until there's a keypress.
   | finish(Register)  // Returns the register's value.
+  | raise(Register)  // Raises the register's value.
   // The pass emits the rest. A function that ends with `dispatch` is resumable, and that
   // instruction is its second entry.
   | save(List<Register>)  // Adds their values to the front of the record.
@@ -60,6 +61,7 @@ pub inline fn Instruction.each_written(self, visit: fn(Register)) {
     :jump(_)
       | :jump_if(_, _)
       | :finish(_)
+      | :raise(_)
       | :save(_)
       | :pause(_)
       | :pause_alone(_)
@@ -69,7 +71,7 @@ pub inline fn Instruction.each_written(self, visit: fn(Register)) {
 
 pub inline fn Instruction.each_read(self, visit: fn(Register)) {
   match self {
-    :move(_, from) | :jump_if(from, _) | :finish(from) => visit(from)
+    :move(_, from) | :jump_if(from, _) | :finish(from) | :raise(from) => visit(from)
     :compute(_, _, left, right) => {
       visit(left)
       visit(right)
@@ -89,7 +91,7 @@ pub inline fn Instruction.each_target(self, visit: fn(Position)) {
     :start(_, _, _, target) | :resume(_, _, target) => visit(target)
     :dispatch(targets) => for target in targets { visit(target) }
     :constant(_, _) | :move(_, _) | :compute(_, _, _, _) => {}
-    :call(_, _, _) | :act(_, _, _) | :wait(_) | :finish(_) => {}
+    :call(_, _, _) | :act(_, _, _) | :wait(_) | :finish(_) | :raise(_) => {}
     :save(_) | :pause(_) | :pause_alone(_) | :restore(_) | :receive(_) => {}
   }
 }
@@ -100,7 +102,7 @@ pub fn Instruction.callee(self) -> FunctionId? {
 
 // Whether the next instruction can run straight after this one.
 pub fn Instruction.falls_through(self) -> Bool {
-  self is not :jump(_) | :finish(_) | :pause(_) | :pause_alone(_) | :dispatch(_)
+  self is not :jump(_) | :finish(_) | :raise(_) | :pause(_) | :pause_alone(_) | :dispatch(_)
 }
 
 // Whether it's part of the way from a resume entry back to a wait, on which the record is read.
@@ -179,7 +181,7 @@ pub spec fn Script.accepts(self, function: Function) -> Bool {
 pub spec fn Script.allows(self, function: Function, instruction: Instruction) -> Bool {
   size = function.code.size
   match instruction {
-    :constant(_, _) | :move(_, _) | :compute(_, _, _, _) | :wait(_) | :finish(_) => true
+    :constant(_, _) | :move(_, _) | :compute(_, _, _, _) | :wait(_) | :finish(_) | :raise(_) => true
     :jump(target) | :jump_if(_, target) => target < size
     :act(_, action, _) => action < @actions.size
     :call(_, callee, arguments) => @takes(callee, arguments)

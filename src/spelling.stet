@@ -44,7 +44,8 @@ spec fn after_instruction(bytes: [u8], instruction: Instruction) -> [u8]? {
     :jump(number) | :pause(number) | :pause_alone(number) => after_number(rest, number)
     :jump_if(condition, target) => after_number(try after_byte(rest, condition), target)
     :call(to, id, arguments) | :act(to, id, arguments) => after_call(rest, to, id, arguments)
-    :wait(register) | :finish(register) | :receive(register) => after_byte(rest, register)
+    :wait(register) | :finish(register) | :raise(register) | :receive(register) =>
+      after_byte(rest, register)
     :save(registers) | :restore(registers) => after_field(rest, registers)
     :dispatch(targets) => after_positions(try after_number(rest, targets.size), targets)
     :start(to, id, arguments, target) =>
@@ -68,6 +69,7 @@ spec fn opcode_of(instruction: Instruction) -> Int {
     :act(_, _, _) => op_act
     :wait(_) => op_wait
     :finish(_) => op_return
+    :raise(_) => op_raise
     :save(_) => op_save
     :pause(_) => op_pause
     :pause_alone(_) => op_pause_alone

@@ -146,6 +146,7 @@ inline fn Machine.step(edit self, program: Program, answer: Int) -> Status fails
       caller = @leave() else return :finished(result)
       @complete(caller.to, result)
     }
+    :raise(from) => fail @fault(program, :raised(@get(from)))
     :save(live) => @save(live)
     :pause(point) => {
       @saving.prepend_choice(point, program.script.functions[@function].pause_point_count())

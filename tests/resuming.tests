@@ -28,7 +28,7 @@ fn Caller.follow(
 ) {
   outcome = run(edit @events) catch pausable.Fault(fault) {
     @events.push(match fault.cause {
-      :overflow | :division_by_zero => :faulted(fault.function, fault.position)
+      :overflow | :division_by_zero | :raised(_) => :faulted(fault.function, fault.position)
       :too_deep => :too_deep(fault.function, fault.position)
       :out_of_steps => :cut_off
     })

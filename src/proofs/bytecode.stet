@@ -109,7 +109,7 @@ spec fn instruction_bytes(instruction: Instruction) -> [u8] {
     :jump_if(condition, target) => [condition] + leb128.encoding(target)
     :call(to, id, arguments) | :act(to, id, arguments) =>
       [to] + leb128.encoding(id) + field_bytes(arguments)
-    :wait(register) | :finish(register) | :receive(register) => [register]
+    :wait(register) | :finish(register) | :raise(register) | :receive(register) => [register]
     :save(registers) | :restore(registers) => field_bytes(registers)
     :dispatch(targets) => leb128.encoding(targets.size) + positions_bytes(targets)
     :start(to, id, arguments, target) =>

@@ -9,6 +9,7 @@ spec fn stays_below(instruction: Instruction, count: Int) -> Bool {
       | :jump_if(one, _)
       | :wait(one)
       | :finish(one)
+      | :raise(one)
       | :receive(one)
       | :resume(one, _, _) => one < count
     :move(to, from) => to < count and from < count
