@@ -1,6 +1,8 @@
 // Turns a listing into a script. README.md describes the syntax.
 
-import ./script { Function, FunctionId, Instruction, Operator, Position, Register, Script, is_name }
+import ./script {
+  Function, FunctionId, Handler, Instruction, Operator, Position, Register, Script, is_name,
+}
 
 pub type Mistake =
   | unknown_instruction
@@ -106,14 +108,31 @@ fn define(edit known: Map<Str, Size>, name: Str, number: Size) {
 }
 
 fn Outline.parse(self, words: [Str], edit names: Names) -> Instruction {
+  // The `catch` has to follow the callee's name, since a function may be named catch.
+  match words {
+    [_, "=", "wait" | "receive", "catch", to, label]
+        | [_, "=", "call" | "start" | "resume", _, .., "catch", to, label] => {
+      handler = Handler { register: register(to), target: @target(label) }
+      @parse_operation(words[..words.size - 3], handler, edit names)
+    }
+    else => @parse_operation(words, none, edit names)
+  }
+}
+
+fn Outline.parse_operation(
+  self,
+  words: [Str],
+  handler: Handler?,
+  edit names: Names,
+) -> Instruction {
   match words {
     [to, "=", "constant", value] =>
       :constant(register(to), value.to_int() else fail Mistake.bad_number(value))
     [to, "=", "move", from] => :move(register(to), register(from))
     [to, "=", "call", callee, ..] =>
-      :call(register(to), names.function(callee), registers(words[4..]))
+      :call(register(to), names.function(callee), registers(words[4..]), handler)
     [to, "=", "act", action, ..] => :act(register(to), names.action(action), registers(words[4..]))
-    [to, "=", "wait"] => :wait(register(to))
+    [to, "=", "wait"] => :wait(register(to), handler)
     [to, "=", word, left, right] if Operator.from_name(word) is some(operator) =>
       :compute(operator, register(to), register(left), register(right))
     ["jump", label] => :jump(@target(label))
@@ -125,15 +144,16 @@ fn Outline.parse(self, words: [Str], edit names: Names) -> Instruction {
     ["pause_alone", point] => :pause_alone(point_number(point))
     ["dispatch", ..] => :dispatch(words[1..].map(label => @target(label)))
     ["restore", ..] => :restore(registers(words[1..]))
-    [to, "=", "receive"] => :receive(register(to))
+    [to, "=", "receive"] => :receive(register(to), handler)
     [to, "=", "start", callee, .., "on_pause", label] => :start(
       register(to),
       names.function(callee),
       registers(words[4..words.size - 2]),
       @target(label),
+      handler,
     )
     [to, "=", "resume", callee, "on_pause", label] =>
-      :resume(register(to), names.function(callee), @target(label))
+      :resume(register(to), names.function(callee), @target(label), handler)
     else => fail Mistake.unknown_instruction
   }
 }

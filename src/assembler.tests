@@ -14,6 +14,8 @@ const every_instruction = """
     r5 = act say r4
     r5 = act beep
     r6 = wait
+    r6 = wait catch r7 at0
+    r4 = call helper r1 r2 catch r255 at5
     return r6
 
   function helper 2
@@ -29,6 +31,9 @@ const every_instruction = """
     restore r1 r2
     r0 = receive
     r0 = resume resumable on_pause at1
+    r0 = start resumable r3 on_pause at1 catch r1 at3
+    r0 = resume resumable on_pause at1 catch r1 at3
+    r0 = receive catch r1 at3
     pause_alone 0
     dispatch at3 at1
 
@@ -38,7 +43,7 @@ test "a listing of an assembled script is the text that it came from" {
   assembled = assemble(every_instruction)
   expect assembled.actions == ["say", "beep"]
   expect assembled.functions[0].code[3..7]
-    == [:jump_if(3, 5), :jump(0), :call(4, 1, [1, 2]), :act(5, 0, [4])]
+    == [:jump_if(3, 5), :jump(0), :call(4, 1, [1, 2], none), :act(5, 0, [4])]
   expect listing(assembled) == every_instruction
 }
 
@@ -68,6 +73,39 @@ test mistake_in {
   "function f 0\na:\njump a\nfunction g 0\njump a"  => (5, :unknown_label("a"))
 }
 
+test "a catch needs a register and a label of its own function, after a wait or a call" {
+  expect mistake_in("function f 0\nr0 = wait catch r1 a") == (2, :unknown_label("a"))
+  expect mistake_in("function f 0\na:\njump a\nfunction g 0\nr0 = call f catch r1 a")
+    == (5, :unknown_label("a"))
+  expect mistake_in("function f 0\na:\nr0 = wait catch x a") == (3, :bad_register("x"))
+  expect mistake_in("function f 0\na:\nr0 = wait catch a") == (3, :unknown_instruction)
+  expect mistake_in("function f 0\na:\nr0 = add r0 r0 catch r1 a") == (3, :unknown_instruction)
+  expect mistake_in("function f 0\na:\nr0 = act say catch r1 a") == (3, :bad_register("catch"))
+}
+
+test "a function, an action or a label may be named catch" {
+  assembled = assemble("""
+    function catch 2
+    catch:
+      r0 = call catch r1 r2
+      r0 = act catch r1 r2
+      r0 = call catch r1 r2 catch r3 catch
+      jump catch
+    """)
+
+  expect assembled.functions[0].code[..3] == [
+    :call(0, 0, [1, 2], none),
+    :act(0, 0, [1, 2]),
+    :call(0, 0, [1, 2], Handler { register: 3, target: 0 }),
+  ]
+}
+
 test "what's assembled is validated" {
+  expect assemble("function f 0\nr0 = wait catch r0 end\nreturn r0\nend:") fails Invalid {
+    position: 0,
+    flaw: :bad_target,
+    ..,
+  }
+
   expect assemble("function f 0\njump end\nend:") fails Invalid { flaw: :bad_target, .. }
 }

@@ -86,8 +86,8 @@ pub spec fn Stack.step(self, source: Script, input: Word) -> Stack {
     :jump(target) => @at(target)
     :jump_if(condition, target) =>
       @at(if @top.get(condition) != 0 { target } else { @top.position + 1 })
-    :act(to, _, _) | :wait(to) => @completed(to, input)
-    :call(_, callee, arguments) => @calling(callee, arguments)
+    :act(to, _, _) | :wait(to, _) => @completed(to, input)
+    :call(_, callee, arguments, _) => @calling(callee, arguments)
     :finish(from) => if @outer.size == 0 {
       self
     } else {
@@ -99,7 +99,7 @@ pub spec fn Stack.step(self, source: Script, input: Word) -> Stack {
 
 pub spec fn Stack.ending(self, source: Script) -> Ending? {
   match @top.instruction(source) {
-    :wait(_) => :waits
+    :wait(_, _) => :waits
     :raise(from) => :raises(@top.get(from))
     :finish(from) if @outer.size == 0 => :returns(@top.get(from))
     :compute(:divide | :remainder, _, _, right) if @top.get(right) == 0 => :divides_by_zero
@@ -180,7 +180,7 @@ pub spec fn Frame.instruction(self, source: Script) -> Instruction {
 
 // The register that's to get the result of the call that this frame is in the middle of.
 pub spec fn Frame.destination(self, source: Script) -> Register {
-  if @instruction(source) is :call(to, _, _) | :start(to, _, _, _) | :resume(to, _, _) {
+  if @instruction(source) is :call(to, _, _, _) | :start(to, _, _, _, _) | :resume(to, _, _, _) {
     to
   } else {
     0
@@ -222,7 +222,7 @@ pub spec fn Stack.is_written_in(self, source: Script, bytes: [u8]) -> Bool {
 
 pub spec fn Stack.is_waiting(self, source: Script) -> Bool {
   @is_reached(source)
-    and @top.instruction(source) is :wait(_)
+    and @top.instruction(source) is :wait(_, _)
     and every i in 0..@outer.size + 1 { @frame(i).can_pause(source) }
 }
 
@@ -257,7 +257,7 @@ pub spec fn Frame.is_reached(self, source: Script) -> Bool {
 }
 
 pub spec fn Frame.calls(self, source: Script, callee: Frame) -> Bool {
-  @instruction(source) is :call(_, id, _) and id == callee.function
+  @instruction(source) is :call(_, id, _, _) and id == callee.function
 }
 
 pub spec fn Frame.can_pause(self, source: Script) -> Bool {

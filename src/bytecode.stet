@@ -10,6 +10,9 @@
 //     one byte with the number of its parameters
 //     its instructions, each an opcode and then its operands
 //
+// If an instruction has a `catch`, that comes in front of it, as an opcode, a register and a
+// position.
+//
 // A function's bytes don't depend on where it is in the file, so the pass can copy them as they
 // are.
 
@@ -17,7 +20,7 @@ part spelling, proofs/bytecode
 
 import cursor { Cursor }
 import leb128
-import ./script { Function, Instruction, Operator, Position, Script, is_name, spells_name }
+import ./script { Function, Handler, Instruction, Operator, Position, Script, is_name, spells_name }
 
 const magic = "PAUS"
 
@@ -38,6 +41,7 @@ const op_start: u8 = 0x0e
 const op_resume: u8 = 0x0f
 const op_pause_alone: u8 = 0x20
 const op_raise: u8 = 0x21
+const op_catch: u8 = 0x22
 
 // Each operator has an opcode of its own, counting up from this one.
 const op_compute: u8 = 0x10
@@ -341,14 +345,47 @@ fn read_instruction(edit input: Cursor) -> Instruction {
   }
 
   offset = input.position()
+  handler = read_handler(edit input)
+  instruction = read_operation(edit input, handler)
+
+  // The opcode for a `catch` means nothing in front of an instruction that can't have one.
+  if instruction.handler() != handler { fail Malformed.unknown_opcode(offset) }
+  instruction
+}
+
+fn read_handler(edit input: Cursor) -> Handler? {
+  claim if succeeds { after_handler(old input.rest, result) == input.rest }
+  claim every instruction: Instruction {
+    if after_instruction(old input.rest, instruction) is not none {
+      succeeds and result == instruction.handler()
+    }
+  }
+
+  if input.rest.first() != op_catch { return none }
+  _ = input.u8()
+  Handler { register: input.u8(), target: input.varint_size() }
+}
+
+// Reads all of an instruction but its `catch`, which is passed in.
+fn read_operation(edit input: Cursor, handler: Handler?) -> Instruction {
+  claim if succeeds { after_operation(old input.rest, result) == input.rest }
+  claim every instruction: Instruction {
+    if after_operation(old input.rest, instruction) is not none
+        and instruction.handler() == handler {
+      succeeds and result == instruction
+    }
+  }
+
+  offset = input.position()
   match input.u8() {
     bytecode.op_constant => :constant(input.u8(), input.zigzag_varint())
     bytecode.op_move => :move(input.u8(), input.u8())
     bytecode.op_jump => :jump(input.varint_size())
     bytecode.op_jump_if => :jump_if(input.u8(), input.varint_size())
-    bytecode.op_call => :call(input.u8(), input.varint_size(), copy input.length_prefixed())
+    bytecode.op_call =>
+      :call(input.u8(), input.varint_size(), copy input.length_prefixed(), handler)
     bytecode.op_act => :act(input.u8(), input.varint_size(), copy input.length_prefixed())
-    bytecode.op_wait => :wait(input.u8())
+    bytecode.op_wait => :wait(input.u8(), handler)
     bytecode.op_return => :finish(input.u8())
     bytecode.op_raise => :raise(input.u8())
     bytecode.op_save => :save(copy input.length_prefixed())
@@ -359,10 +396,15 @@ fn read_instruction(edit input: Cursor) -> Instruction {
       :dispatch(read_positions(edit input, count))
     }
     bytecode.op_restore => :restore(copy input.length_prefixed())
-    bytecode.op_receive => :receive(input.u8())
-    bytecode.op_start =>
-      :start(input.u8(), input.varint_size(), copy input.length_prefixed(), input.varint_size())
-    bytecode.op_resume => :resume(input.u8(), input.varint_size(), input.varint_size())
+    bytecode.op_receive => :receive(input.u8(), handler)
+    bytecode.op_start => :start(
+      input.u8(),
+      input.varint_size(),
+      copy input.length_prefixed(),
+      input.varint_size(),
+      handler,
+    )
+    bytecode.op_resume => :resume(input.u8(), input.varint_size(), input.varint_size(), handler)
     opcode => {
       operator =
         Operator.all.get(Int(opcode) - op_compute) else fail Malformed.unknown_opcode(offset)
@@ -396,6 +438,17 @@ pub fn put_function(edit output: List<u8>, function: Function) {
 fn put_instruction(edit output: List<u8>, instruction: Instruction) {
   claim output == old output + instruction_bytes(instruction)
 
+  if instruction.handler() is some(handler) {
+    output.extend([op_catch, handler.register])
+    put_size(edit output, handler.target)
+  }
+
+  put_operation(edit output, instruction)
+}
+
+fn put_operation(edit output: List<u8>, instruction: Instruction) {
+  claim output == old output + operation_bytes(instruction)
+
   match instruction {
     :constant(to, value) => {
       output.extend([op_constant, to])
@@ -412,9 +465,9 @@ fn put_instruction(edit output: List<u8>, instruction: Instruction) {
       output.extend([op_jump_if, condition])
       put_size(edit output, target)
     }
-    :call(to, callee, arguments) => put_call(edit output, op_call, to, callee, arguments)
+    :call(to, callee, arguments, _) => put_call(edit output, op_call, to, callee, arguments)
     :act(to, action, arguments) => put_call(edit output, op_act, to, action, arguments)
-    :wait(to) => output.extend([op_wait, to])
+    :wait(to, _) => output.extend([op_wait, to])
     :finish(from) => output.extend([op_return, from])
     :raise(from) => output.extend([op_raise, from])
     :save(registers) => {
@@ -438,12 +491,12 @@ fn put_instruction(edit output: List<u8>, instruction: Instruction) {
       output.push(op_restore)
       cursor.put_length_prefixed(edit output, registers)
     }
-    :receive(to) => output.extend([op_receive, to])
-    :start(to, callee, arguments, on_pause) => {
+    :receive(to, _) => output.extend([op_receive, to])
+    :start(to, callee, arguments, on_pause, _) => {
       put_call(edit output, op_start, to, callee, arguments)
       put_size(edit output, on_pause)
     }
-    :resume(to, callee, on_pause) => {
+    :resume(to, callee, on_pause, _) => {
       output.extend([op_resume, to])
       put_size(edit output, callee)
       put_size(edit output, on_pause)

@@ -7,9 +7,9 @@ fn sample() -> Script {
     :compute(:less, 3, 1, 2),
     :jump_if(3, 5),
     :jump(0),
-    :call(4, 0, [2]),
+    :call(4, 0, [2], none),
     :act(5, 0, [1, 255]),
-    :wait(6),
+    :wait(6, none),
     :finish(6),
   ]
 
@@ -36,6 +36,16 @@ test "the format, worked by hand" {
   decoded = decode(bytes)
   expect decoded.script == sample()
   expect decoded.header == bytes[..10] and decoded.functions == [bytes[10..]]
+}
+
+test "a catch comes in front of its instruction, and only of one that can have it" {
+  start = concat(["PAUS", [0], [1, 10, 1, 'f', 0]])
+  code: List<Instruction> = [:wait(6, Handler { register: 9, target: 1 }), :raise(9)]
+  expect decode(start + [0x22, 9, 1, 0x07, 6, 0x21, 9]).script.functions[0].code == code
+
+  expect decode(start + [0x22, 9, 1, 0x08, 6, 0x21, 9]) fails Malformed.unknown_opcode(10)
+  expect decode(start + [0x22, 9, 1, 0x22, 9, 1, 0x07]) fails Malformed.unknown_opcode(13)
+  expect decode(start + [0x22, 9, 2, 0x07, 6, 0x21, 9]) fails Invalid { flaw: :bad_target, .. }
 }
 
 test "any instruction reads back as it was written" (instruction: Instruction) {

@@ -89,7 +89,7 @@ pub fn analyze(source: Script) -> Flow {
     if replace(edit flow.functions[function].is_reached[position], true) { continue }
     instruction = source.functions[function].code[position]
     if instruction.callee() is some(callee) { calls[callee].push(Place { function, position }) }
-    if instruction is :wait(_) {
+    if instruction is :wait(_, _) {
       proof paths.holding_up_waits(source, function, position)
       flow.functions[function].might_wait = true
     }
@@ -196,6 +196,6 @@ pub inline fn Flow.each_successor(
 
 // Whether a function can be held up at this instruction: it's a wait, or a call that might wait.
 pub fn Flow.might_wait_at(self, instruction: Instruction) -> Bool {
-  instruction is :wait(_)
+  instruction is :wait(_, _)
     or (instruction.callee() is some(callee) and @functions[callee].might_wait)
 }

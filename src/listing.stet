@@ -1,6 +1,6 @@
 // Prints a script in the syntax that the assembler reads.
 
-import ./script { Function, Instruction, Position, Register, Script }
+import ./script { Function, Handler, Instruction, Position, Register, Script }
 
 pub fn listing(source: Script) -> Text {
   source.functions.map(function => function_listing(source, function)).join("\n")
@@ -10,12 +10,13 @@ fn function_listing(source: Script, function: Function) -> Text {
   var is_target = List.filled(function.code.size, false)
   for instruction in function.code {
     instruction.each_target(target => { is_target[target] = true })
+    if instruction.handler() is some(handler) { is_target[handler.target] = true }
   }
 
   var text = "function {function.name} {function.parameter_count}\n"
   for position, instruction in function.code {
     if is_target[position] { text.add("{label(position)}:\n") }
-    text.add("  {spell(source, instruction)}\n")
+    text.add("  {spell(source, instruction)}{spell_catch(instruction.handler())}\n")
   }
 
   text
@@ -28,10 +29,10 @@ fn spell(source: Script, instruction: Instruction) -> Text {
     :compute(operator, to, left, right) => "r{to} = {operator.name} r{left} r{right}"
     :jump(target) => "jump {label(target)}"
     :jump_if(condition, target) => "jump_if r{condition} {label(target)}"
-    :call(to, callee, arguments) =>
+    :call(to, callee, arguments, _) =>
       "r{to} = call {source.functions[callee].name}{spaced(arguments)}"
     :act(to, action, arguments) => "r{to} = act {source.actions[action]}{spaced(arguments)}"
-    :wait(to) => "r{to} = wait"
+    :wait(to, _) => "r{to} = wait"
     :finish(from) => "return r{from}"
     :raise(from) => "raise r{from}"
     :save(registers) => "save{spaced(registers)}"
@@ -39,12 +40,17 @@ fn spell(source: Script, instruction: Instruction) -> Text {
     :pause_alone(point) => "pause_alone {point}"
     :dispatch(targets) => "dispatch{targets.map(target => " {label(target)}").join("")}"
     :restore(registers) => "restore{spaced(registers)}"
-    :receive(to) => "r{to} = receive"
-    :start(to, callee, arguments, on_pause) =>
+    :receive(to, _) => "r{to} = receive"
+    :start(to, callee, arguments, on_pause, _) =>
       "r{to} = start {source.functions[callee].name}{spaced(arguments)} on_pause {label(on_pause)}"
-    :resume(to, callee, on_pause) =>
+    :resume(to, callee, on_pause, _) =>
       "r{to} = resume {source.functions[callee].name} on_pause {label(on_pause)}"
   }
+}
+
+fn spell_catch(handler: Handler?) -> Text {
+  some(Handler { register, target }) = handler else return ""
+  " catch r{register} {label(target)}"
 }
 
 fn label(position: Position) -> Text { "at{position}" }

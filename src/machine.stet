@@ -86,8 +86,8 @@ pub spec fn is_runnable_at(source: Script, id: Int, position: Int) -> Bool {
 }
 
 pub spec fn could_block(source: Script, instruction: Instruction) -> Bool {
-  instruction is :wait(_)
-    or (instruction is :call(_, id, _)
+  instruction is :wait(_, _)
+    or (instruction is :call(_, id, _, _)
       and id < source.functions.size
       and source.functions[id].is_resumable())
 }
@@ -106,7 +106,7 @@ pub spec fn goes_on_pausing(code: [Instruction], position: Int) -> Bool {
   here = code.get(position) else return false
   next = match here {
     :save(_) => position + 1
-    :start(_, _, _, out) | :resume(_, _, out) => out
+    :start(_, _, _, out, _) | :resume(_, _, out, _) => out
     else => return true
   }
 
@@ -169,8 +169,9 @@ pub fn Program.load(bytes: [u8], max_depth: Size = 10_000) -> Program
 
 // A plain call has nowhere to go if its callee pauses.
 inline fn blocks(source: Script, instruction: Instruction) -> Bool {
-  instruction is :wait(_)
-    or (instruction is :call(_, callee, _) and source.functions[callee].resume_entry() is not none)
+  instruction is :wait(_, _)
+    or (instruction is :call(_, callee, _, _)
+      and source.functions[callee].resume_entry() is not none)
 }
 
 // The instructions for resuming have to be kept apart from the rest. The only way in is by a resume

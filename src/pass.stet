@@ -92,11 +92,11 @@ pub spec fn stands_in(
   out: Int,
 ) -> Bool {
   match blocking {
-    :wait(to) => way_in is :jump(target) and target == out and ending == :receive(to)
-    :call(to, callee, arguments) => way_in is :start(_, _, _, target)
+    :wait(to, _) => way_in is :jump(target) and target == out and ending == :receive(to, none)
+    :call(to, callee, arguments, _) => way_in is :start(_, _, _, target, _)
       and target == out
-      and way_in == :start(to, callee, arguments, target)
-      and ending == :resume(to, callee, target)
+      and way_in == :start(to, callee, arguments, target, none)
+      and ending == :resume(to, callee, target, none)
     else => false
   }
 }
@@ -270,8 +270,9 @@ fn split(source: Script, id: FunctionId, points: [PausePoint]) -> Function {
 // Returns the instruction that takes a pause point's place, and the one that completes it later.
 fn replacements(blocking: Instruction, out: Position) -> (Instruction, Instruction) {
   match blocking {
-    :wait(to) => (:jump(out), :receive(to))
-    :call(to, callee, arguments) => (:start(to, callee, arguments, out), :resume(to, callee, out))
+    :wait(to, _) => (:jump(out), :receive(to, none))
+    :call(to, callee, arguments, _) =>
+      (:start(to, callee, arguments, out, none), :resume(to, callee, out, none))
     else => panic("a pause point is a wait or a call")
   }
 }

@@ -16,7 +16,7 @@ pub spec fn code_of(source: Script, id: Int) -> [Instruction] {
 pub spec fn jumps_to(instruction: Instruction, position: Int) -> Bool {
   match instruction {
     :jump(target) | :jump_if(_, target) => target == position
-    :start(_, _, _, target) | :resume(_, _, target) => target == position
+    :start(_, _, _, target, _) | :resume(_, _, target, _) => target == position
     :dispatch(targets) => any target in targets { target == position }
     else => false
   }
@@ -28,7 +28,11 @@ pub spec fn goes_on(instruction: Instruction) -> Bool {
 }
 
 pub spec fn callee_of(instruction: Instruction) -> Int? {
-  if instruction is :call(_, id, _) | :start(_, id, _, _) | :resume(_, id, _) { id } else { none }
+  if instruction is :call(_, id, _, _) | :start(_, id, _, _, _) | :resume(_, id, _, _) {
+    id
+  } else {
+    none
+  }
 }
 
 pub spec fn is_entry(code: [Instruction], position: Int) -> Bool {
@@ -88,7 +92,7 @@ pub spec fn waits_within(source: Script, id: Int, calls: Int) -> Bool {
 
   calls > 0 and any position, instruction in code_of(source, id) {
     is_reached(source, id, position)
-      and (instruction is :wait(_)
+      and (instruction is :wait(_, _)
         or (callee_of(instruction) is some(callee) and waits_within(source, callee, calls - 1)))
   }
 }
@@ -109,15 +113,18 @@ pub spec fn waiting_functions(source: Script) -> [Int] {
 
 // A function can be held up here: it's a wait, or a call that might wait.
 pub spec fn holds_up(source: Script, instruction: Instruction) -> Bool {
-  instruction is :wait(_) or (callee_of(instruction) is some(callee) and might_wait(source, callee))
+  instruction is :wait(_, _)
+    or (callee_of(instruction) is some(callee) and might_wait(source, callee))
 }
 
 pub spec fn reads(instruction: Instruction, register: Register) -> Bool {
   match instruction {
     :move(_, from) | :jump_if(from, _) | :finish(from) | :raise(from) => from == register
     :compute(_, _, left, right) => left == register or right == register
-    :call(_, _, operands) | :act(_, _, operands) | :save(operands) | :start(_, _, operands, _) =>
-      operands.has(register)
+    :call(_, _, operands, _)
+      | :act(_, _, operands)
+      | :save(operands)
+      | :start(_, _, operands, _, _) => operands.has(register)
     else => false
   }
 }
@@ -125,8 +132,8 @@ pub spec fn reads(instruction: Instruction, register: Register) -> Bool {
 pub spec fn overwrites(instruction: Instruction, register: Register) -> Bool {
   match instruction {
     :constant(to, _) | :move(to, _) | :compute(_, to, _, _) => to == register
-    :call(to, _, _) | :act(to, _, _) | :wait(to) => to == register
-    :receive(to) | :start(to, _, _, _) | :resume(to, _, _) => to == register
+    :call(to, _, _, _) | :act(to, _, _) | :wait(to, _) => to == register
+    :receive(to, _) | :start(to, _, _, _, _) | :resume(to, _, _, _) => to == register
     :restore(registers) => registers.has(register)
     else => false
   }

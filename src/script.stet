@@ -15,6 +15,10 @@ pub type ActionId = Size
 // The order is part of the binary format. `equal` and `less` give 1 or 0.
 pub type Operator = add | subtract | multiply | divide | remainder | equal | less
 
+// An instruction's `catch`. If a raise comes to it, the register gets the code, and the function
+// goes on at the target.
+pub data Handler { register: Register, target: Position }
+
 // Where an instruction has a result, it goes in the first register that's named.
 pub type Instruction =
   | constant(Register, Int)
@@ -22,9 +26,9 @@ pub type Instruction =
   | compute(Operator, Register, Register, Register)
   | jump(Position)
   | jump_if(Register, Position)  // Jumps unless the register is 0.
-  | call(Register, FunctionId, List<Register>)
+  | call(Register, FunctionId, List<Register>, Handler?)
   | act(Register, ActionId, List<Register>)  // Has the host do something, and keeps its answer.
-  | wait(Register)  // Blocks until there's a keypress.
+  | wait(Register, Handler?)  // Blocks until there's a keypress or an interrupt.
   | finish(Register)  // Returns the register's value.
   | raise(Register)  // Raises the register's value.
   // The pass emits the rest. A function that ends with `dispatch` is resumable, and that
@@ -34,9 +38,11 @@ pub type Instruction =
   | pause_alone(Size)  // The same, but the function's callers are dropped and not saved.
   | dispatch(List<Position>)  // Takes a pause point's number off the record, and jumps by it.
   | restore(List<Register>)  // Takes their values off the record.
-  | receive(Register)  // Takes the keypress, once the record has been used up.
-  | start(Register, FunctionId, List<Register>, Position)  // Calls, and jumps if the callee pauses.
-  | resume(Register, FunctionId, Position)  // The same, through the callee's second entry.
+  | receive(Register, Handler?)  // Ends a wait, once the record has been used up.
+  // Calls, and jumps if the callee pauses.
+  | start(Register, FunctionId, List<Register>, Position, Handler?)
+  // The same, through the callee's second entry.
+  | resume(Register, FunctionId, Position, Handler?)
 
 pub data Function { name: Text, parameter_count: u8, code: List<Instruction> }
 pub data Script { actions: List<Text>, functions: List<Function> }
@@ -51,12 +57,13 @@ pub fn Function.pause_point_count(self) -> Size {
   if @code.last() is some(:dispatch(targets)) { targets.size } else { 0 }
 }
 
-// Visits the registers that it overwrites, which it does after it has read its operands.
+// Visits the registers that it overwrites, which it does after it has read its operands, unless it
+// raises.
 pub inline fn Instruction.each_written(self, visit: fn(Register)) {
   match self {
     :constant(to, _) | :move(to, _) | :compute(_, to, _, _) => visit(to)
-    :call(to, _, _) | :act(to, _, _) | :wait(to) => visit(to)
-    :receive(to) | :start(to, _, _, _) | :resume(to, _, _) => visit(to)
+    :call(to, _, _, _) | :act(to, _, _) | :wait(to, _) => visit(to)
+    :receive(to, _) | :start(to, _, _, _, _) | :resume(to, _, _, _) => visit(to)
     :restore(registers) => for register in registers { visit(register) }
     :jump(_)
       | :jump_if(_, _)
@@ -76,28 +83,42 @@ pub inline fn Instruction.each_read(self, visit: fn(Register)) {
       visit(left)
       visit(right)
     }
-    :call(_, _, registers)
+    :call(_, _, registers, _)
       | :act(_, _, registers)
       | :save(registers)
-      | :start(_, _, registers, _) => for register in registers { visit(register) }
-    :constant(_, _) | :jump(_) | :wait(_) => {}
-    :pause(_) | :pause_alone(_) | :dispatch(_) | :restore(_) | :receive(_) | :resume(_, _, _) => {}
+      | :start(_, _, registers, _, _) => for register in registers { visit(register) }
+    :constant(_, _) | :jump(_) | :wait(_, _) => {}
+    :pause(_)
+      | :pause_alone(_)
+      | :dispatch(_)
+      | :restore(_)
+      | :receive(_, _)
+      | :resume(_, _, _, _) => {}
   }
 }
 
+// Leaves out the target of a `catch`.
 pub inline fn Instruction.each_target(self, visit: fn(Position)) {
   match self {
     :jump(target) | :jump_if(_, target) => visit(target)
-    :start(_, _, _, target) | :resume(_, _, target) => visit(target)
+    :start(_, _, _, target, _) | :resume(_, _, target, _) => visit(target)
     :dispatch(targets) => for target in targets { visit(target) }
     :constant(_, _) | :move(_, _) | :compute(_, _, _, _) => {}
-    :call(_, _, _) | :act(_, _, _) | :wait(_) | :finish(_) | :raise(_) => {}
-    :save(_) | :pause(_) | :pause_alone(_) | :restore(_) | :receive(_) => {}
+    :call(_, _, _, _) | :act(_, _, _) | :wait(_, _) | :finish(_) | :raise(_) => {}
+    :save(_) | :pause(_) | :pause_alone(_) | :restore(_) | :receive(_, _) => {}
   }
 }
 
 pub fn Instruction.callee(self) -> FunctionId? {
-  if self is :call(_, id, _) | :start(_, id, _, _) | :resume(_, id, _) { id } else { none }
+  if self is :call(_, id, _, _) | :start(_, id, _, _, _) | :resume(_, id, _, _) { id } else { none }
+}
+
+pub fn Instruction.handler(self) -> Handler? {
+  match self {
+    :wait(_, handler) | :receive(_, handler) | :call(_, _, _, handler) => handler
+    :start(_, _, _, _, handler) | :resume(_, _, _, handler) => handler
+    else => none
+  }
 }
 
 // Whether the next instruction can run straight after this one.
@@ -107,14 +128,14 @@ pub fn Instruction.falls_through(self) -> Bool {
 
 // Whether it's part of the way from a resume entry back to a wait, on which the record is read.
 pub fn Instruction.is_for_resuming(self) -> Bool {
-  self is :dispatch(_) | :restore(_) | :receive(_) | :resume(_, _, _)
+  self is :dispatch(_) | :restore(_) | :receive(_, _) | :resume(_, _, _, _)
 }
 
 pub fn Instruction.adds_to_record(self) -> Bool { self is :save(_) | :pause(_) | :pause_alone(_) }
 
 // Where a call goes on if its callee pauses.
 pub fn Instruction.on_pause(self) -> Position? {
-  if self is :start(_, _, _, out) | :resume(_, _, out) { out } else { none }
+  if self is :start(_, _, _, out, _) | :resume(_, _, out, _) { out } else { none }
 }
 
 fn Instruction.is_for_pausing(self) -> Bool {
@@ -123,9 +144,9 @@ fn Instruction.is_for_pausing(self) -> Bool {
     | :pause_alone(_)
     | :dispatch(_)
     | :restore(_)
-    | :receive(_)
-    | :start(_, _, _, _)
-    | :resume(_, _, _)
+    | :receive(_, _)
+    | :start(_, _, _, _, _)
+    | :resume(_, _, _, _)
 }
 
 // Names are limited to what a listing can spell.
@@ -180,19 +201,21 @@ pub spec fn Script.accepts(self, function: Function) -> Bool {
 
 pub spec fn Script.allows(self, function: Function, instruction: Instruction) -> Bool {
   size = function.code.size
+  if instruction.handler() is some(handler) and handler.target >= size { return false }
   match instruction {
-    :constant(_, _) | :move(_, _) | :compute(_, _, _, _) | :wait(_) | :finish(_) | :raise(_) => true
+    :constant(_, _) | :move(_, _) | :compute(_, _, _, _) | :wait(_, _) | :finish(_) | :raise(_) =>
+      true
     :jump(target) | :jump_if(_, target) => target < size
     :act(_, action, _) => action < @actions.size
-    :call(_, callee, arguments) => @takes(callee, arguments)
-    :save(_) | :restore(_) | :receive(_) => function.is_resumable()
+    :call(_, callee, arguments, _) => @takes(callee, arguments)
+    :save(_) | :restore(_) | :receive(_, _) => function.is_resumable()
     :pause(point) | :pause_alone(point) => point < function.pause_point_count()
     :dispatch(targets) => function.is_resumable() and every target in targets { target < size }
-    :start(_, callee, arguments, target) => function.is_resumable()
+    :start(_, callee, arguments, target, _) => function.is_resumable()
       and target < size
       and @takes(callee, arguments)
       and @functions[callee].is_resumable()
-    :resume(_, callee, target) => function.is_resumable()
+    :resume(_, callee, target, _) => function.is_resumable()
       and target < size
       and callee < @functions.size
       and @functions[callee].is_resumable()
@@ -248,6 +271,9 @@ fn Script.flaw_in(self, function: Function, instruction: Instruction) -> Flaw? {
   var leaves_function = false
   instruction.each_target(target => if target >= function.code.size { leaves_function = true })
   if leaves_function { return :bad_target }
+  if instruction.handler() is some(handler) and handler.target >= function.code.size {
+    return :bad_target
+  }
 
   if instruction.is_for_pausing() and function.resume_entry() is none { return :not_resumable }
 
@@ -257,7 +283,7 @@ fn Script.flaw_in(self, function: Function, instruction: Instruction) -> Flaw? {
       return :callee_not_resumable
     }
 
-    if instruction is :call(_, _, arguments) | :start(_, _, arguments, _)
+    if instruction is :call(_, _, arguments, _) | :start(_, _, arguments, _, _)
         and arguments.size != callee.parameter_count {
       return :wrong_argument_count
     }

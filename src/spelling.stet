@@ -35,6 +35,19 @@ spec fn after_instruction(bytes: [u8], instruction: Instruction) -> [u8]? {
 
   claim if result is some(rest) { rest.size < bytes.size }
 
+  after_operation(try after_handler(bytes, instruction.handler()), instruction)
+}
+
+spec fn after_handler(bytes: [u8], handler: Handler?) -> [u8]? {
+  some(Handler { register, target }) = handler else return bytes
+  after_number(try after_byte(try after_byte(bytes, op_catch), register), target)
+}
+
+spec fn after_operation(bytes: [u8], instruction: Instruction) -> [u8]? {
+  opaque
+
+  claim if result is some(rest) { rest.size < bytes.size and bytes[0] != op_catch }
+
   rest = try after_byte(bytes, opcode_of(instruction))
   match instruction {
     :constant(to, value) => after_number(try after_byte(rest, to), leb128.zigzag(value))
@@ -43,14 +56,15 @@ spec fn after_instruction(bytes: [u8], instruction: Instruction) -> [u8]? {
       after_byte(try after_byte(try after_byte(rest, to), left), right)
     :jump(number) | :pause(number) | :pause_alone(number) => after_number(rest, number)
     :jump_if(condition, target) => after_number(try after_byte(rest, condition), target)
-    :call(to, id, arguments) | :act(to, id, arguments) => after_call(rest, to, id, arguments)
-    :wait(register) | :finish(register) | :raise(register) | :receive(register) =>
+    :call(to, id, arguments, _) | :act(to, id, arguments) => after_call(rest, to, id, arguments)
+    :wait(register, _) | :finish(register) | :raise(register) | :receive(register, _) =>
       after_byte(rest, register)
     :save(registers) | :restore(registers) => after_field(rest, registers)
     :dispatch(targets) => after_positions(try after_number(rest, targets.size), targets)
-    :start(to, id, arguments, target) =>
+    :start(to, id, arguments, target, _) =>
       after_number(try after_call(rest, to, id, arguments), target)
-    :resume(to, id, target) => after_number(try after_number(try after_byte(rest, to), id), target)
+    :resume(to, id, target, _) =>
+      after_number(try after_number(try after_byte(rest, to), id), target)
   }
 }
 
@@ -65,9 +79,9 @@ spec fn opcode_of(instruction: Instruction) -> Int {
     :compute(operator, _, _, _) => op_compute + Int(operator)
     :jump(_) => op_jump
     :jump_if(_, _) => op_jump_if
-    :call(_, _, _) => op_call
+    :call(_, _, _, _) => op_call
     :act(_, _, _) => op_act
-    :wait(_) => op_wait
+    :wait(_, _) => op_wait
     :finish(_) => op_return
     :raise(_) => op_raise
     :save(_) => op_save
@@ -75,9 +89,9 @@ spec fn opcode_of(instruction: Instruction) -> Int {
     :pause_alone(_) => op_pause_alone
     :dispatch(_) => op_dispatch
     :restore(_) => op_restore
-    :receive(_) => op_receive
-    :start(_, _, _, _) => op_start
-    :resume(_, _, _) => op_resume
+    :receive(_, _) => op_receive
+    :start(_, _, _, _, _) => op_start
+    :resume(_, _, _, _) => op_resume
   }
 }
 

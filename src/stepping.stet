@@ -135,9 +135,9 @@ inline fn Machine.step(edit self, program: Program, answer: Int) -> Status fails
       @position + 1
     }
     :act(to, _, _) => @complete(to, answer)
-    :call(to, callee, arguments) => @enter(program, to, callee, arguments, none)
-    :start(to, callee, arguments, on_pause) => @enter(program, to, callee, arguments, on_pause)
-    :resume(to, callee, on_pause) => {
+    :call(to, callee, arguments, _) => @enter(program, to, callee, arguments, none)
+    :start(to, callee, arguments, on_pause, _) => @enter(program, to, callee, arguments, on_pause)
+    :resume(to, callee, on_pause, _) => {
       @enter(program, to, callee, [], on_pause)
       @position = program.resume_entry(callee)
     }
@@ -160,11 +160,11 @@ inline fn Machine.step(edit self, program: Program, answer: Int) -> Status fails
     }
     :dispatch(targets) => @position = targets[@saved.choice(targets.size)]
     :restore(live) => @restore(live)
-    :receive(to) => {
+    :receive(to, _) => {
       @saved.finish()
       @complete(to, @key.take() else panic("load refuses a second `receive`"))
     }
-    :wait(_) => panic("load refuses a wait that can be reached")
+    :wait(_, _) => panic("load refuses a wait that can be reached")
   }
 
   :running

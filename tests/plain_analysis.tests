@@ -37,8 +37,8 @@ pub fn Plain.of(source: Script) -> Plain {
 
 pub fn Plain.pause_points(self, id: FunctionId) -> List<Position> {
   @reached(id).sorted().filter(position => match @source.functions[id].code[position] {
-    :wait(_) => true
-    :call(_, callee, _) => @might_wait.has(callee)
+    :wait(_, _) => true
+    :call(_, callee, _, _) => @might_wait.has(callee)
     else => false
   })
 }
@@ -89,7 +89,7 @@ fn Plain.next(self, id: FunctionId, position: Position) -> List<Position> {
     :jump(target) => [target]
     :jump_if(_, target) => [target, position + 1]
     :finish(_) => []
-    :call(_, callee, _) if not @can_return.has(callee) => []
+    :call(_, callee, _, _) if not @can_return.has(callee) => []
     else => [position + 1]
   }
 }
@@ -98,7 +98,7 @@ fn reads(instruction: Instruction, register: Register) -> Bool {
   match instruction {
     :move(_, from) | :jump_if(from, _) | :finish(from) => from == register
     :compute(_, _, left, right) => left == register or right == register
-    :call(_, _, arguments) | :act(_, _, arguments) => arguments.has(register)
+    :call(_, _, arguments, _) | :act(_, _, arguments) => arguments.has(register)
     else => false
   }
 }
@@ -107,8 +107,8 @@ fn overwrites(instruction: Instruction, register: Register) -> Bool {
   instruction is :constant(to, _)
       | :move(to, _)
       | :compute(_, to, _, _)
-      | :call(to, _, _)
+      | :call(to, _, _, _)
       | :act(to, _, _)
-      | :wait(to)
+      | :wait(to, _)
     and to == register
 }

@@ -72,7 +72,7 @@ pub fn run_blocking(
         to,
         answer(edit events, plain.source.actions[action], from.map(r => frame.get(r))),
       )
-      :wait(to) => {
+      :wait(to, _) => {
         // Nothing outside a call that can't return will be read again.
         stack = outer + [frame]
         calls_left_out = stack.find_last_where(
@@ -82,7 +82,7 @@ pub fn run_blocking(
         frame.complete(to, keys.get(keys_used) else return events)
         keys_used += 1
       }
-      :call(_, callee, from) => {
+      :call(_, callee, from, _) => {
         outer.push(frame)
         if outer.size + 1 - calls_left_out > max_depth {
           return events + [:too_deep(running.name, frame.position)]
@@ -93,7 +93,7 @@ pub fn run_blocking(
       :finish(from) => {
         value = frame.get(from)
         frame = outer.pop() else return events + [:finished(value)]
-        :call(to, _, _) =
+        :call(to, _, _, _) =
           plain.source.functions[frame.function].code[frame.position] else panic("it called")
         frame.complete(to, value)
       }

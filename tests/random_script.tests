@@ -44,7 +44,7 @@ pub fn random_script(edit rng: random.Rng, scale: Scale = :small) -> Script {
 fn carry_on(instruction: Instruction) -> Instruction {
   match instruction {
     :jump(target) => :jump_if(0, target)
-    :finish(from) | :call(from, _, _) => :act(from, 0, [from])
+    :finish(from) | :call(from, _, _, _) => :act(from, 0, [from])
     else => instruction
   }
 }
@@ -76,11 +76,16 @@ fn random_instruction(
     8..=10 => :jump_if(to, rng.below(size))
     11..=14 => {
       callee = rng.below(parameter_counts.size)
-      :call(to, callee, List.filled_by(parameter_counts[callee], _ => one_of(edit rng, registers)))
+      :call(
+        to,
+        callee,
+        List.filled_by(parameter_counts[callee], _ => one_of(edit rng, registers)),
+        none,
+      )
     }
     15..=18 =>
       :act(to, rng.below(2), List.filled_by(rng.below(4), _ => one_of(edit rng, registers)))
-    19..=22 => :wait(to)
+    19..=22 => :wait(to, none)
     else => :finish(to)
   }
 }

@@ -101,20 +101,28 @@ spec fn positions_bytes(positions: [Position]) -> [u8] {
 spec fn instruction_bytes(instruction: Instruction) -> [u8] {
   opaque
 
+  some(Handler { register, target }) =
+    instruction.handler() else return operation_bytes(instruction)
+  [op_catch, register] + leb128.encoding(target) + operation_bytes(instruction)
+}
+
+spec fn operation_bytes(instruction: Instruction) -> [u8] {
+  opaque
+
   operands: [u8] = match instruction {
     :constant(to, value) => [to] + leb128.encoding(leb128.zigzag(value))
     :move(to, from) => [to, from]
     :compute(_, to, left, right) => [to, left, right]
     :jump(number) | :pause(number) | :pause_alone(number) => leb128.encoding(number)
     :jump_if(condition, target) => [condition] + leb128.encoding(target)
-    :call(to, id, arguments) | :act(to, id, arguments) =>
+    :call(to, id, arguments, _) | :act(to, id, arguments) =>
       [to] + leb128.encoding(id) + field_bytes(arguments)
-    :wait(register) | :finish(register) | :raise(register) | :receive(register) => [register]
+    :wait(register, _) | :finish(register) | :raise(register) | :receive(register, _) => [register]
     :save(registers) | :restore(registers) => field_bytes(registers)
     :dispatch(targets) => leb128.encoding(targets.size) + positions_bytes(targets)
-    :start(to, id, arguments, target) =>
+    :start(to, id, arguments, target, _) =>
       [to] + leb128.encoding(id) + field_bytes(arguments) + leb128.encoding(target)
-    :resume(to, id, target) => [to] + leb128.encoding(id) + leb128.encoding(target)
+    :resume(to, id, target, _) => [to] + leb128.encoding(id) + leb128.encoding(target)
   }
 
   [u8(opcode_of(instruction))] + operands
@@ -147,13 +155,22 @@ proof fn positions_read_back(positions: [Position], rest: [u8]) {
 proof fn instruction_reads_back(instruction: Instruction, rest: [u8]) {
   claim after_instruction(instruction_bytes(instruction) + rest, instruction) == rest
 
+  operation_reads_back(instruction, rest)
+  if instruction.handler() is some(handler) {
+    number_reads_back(handler.target, operation_bytes(instruction) + rest)
+  }
+}
+
+proof fn operation_reads_back(instruction: Instruction, rest: [u8]) {
+  claim after_operation(operation_bytes(instruction) + rest, instruction) == rest
+
   if instruction is :constant(_, value) { number_reads_back(leb128.zigzag(value), rest) }
   if instruction is :jump(number) | :pause(number) | :pause_alone(number) | :jump_if(_, number) {
     number_reads_back(number, rest)
   }
 
   if instruction is :save(registers) | :restore(registers) { field_reads_back(registers, rest) }
-  if instruction is :call(_, id, arguments) | :act(_, id, arguments) {
+  if instruction is :call(_, id, arguments, _) | :act(_, id, arguments) {
     field_reads_back(arguments, rest)
     number_reads_back(id, field_bytes(arguments) + rest)
   }
@@ -163,13 +180,13 @@ proof fn instruction_reads_back(instruction: Instruction, rest: [u8]) {
     number_reads_back(targets.size, positions_bytes(targets) + rest)
   }
 
-  if instruction is :start(_, id, arguments, target) {
+  if instruction is :start(_, id, arguments, target, _) {
     number_reads_back(target, rest)
     field_reads_back(arguments, leb128.encoding(target) + rest)
     number_reads_back(id, field_bytes(arguments) + leb128.encoding(target) + rest)
   }
 
-  if instruction is :resume(_, id, target) {
+  if instruction is :resume(_, id, target, _) {
     number_reads_back(target, rest)
     number_reads_back(id, leb128.encoding(target) + rest)
   }

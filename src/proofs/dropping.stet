@@ -57,7 +57,7 @@ pub proof fn inner_calls_wait(source: Script, whole: Stack, dropped: Int) {
 
   require 0 <= dropped <= whole.outer.size,
     whole.is_reached(source),
-    whole.top.instruction(source) is :wait(_)
+    whole.top.instruction(source) is :wait(_, _)
   require every i in dropped..whole.outer.size + 1 { whole.frame(i).can_pause(source) }
 
   claim inner.is_waiting(source)

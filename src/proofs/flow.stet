@@ -34,7 +34,7 @@ spec fn Flow.notes_instructions(self, source: Script) -> Bool {
     every position, instruction in code_of(source, id) {
       if @has_reached(id, position) {
         (function.can_return or instruction is not :finish(_))
-          and (function.might_wait or instruction is not :wait(_))
+          and (function.might_wait or instruction is not :wait(_, _))
       }
     }
   }
@@ -140,7 +140,7 @@ spec fn Flow.marks_waiting_callers(self, source: Script) -> Bool {
   every id, function in @functions {
     every position, instruction in code_of(source, id) {
       if paths.is_reached(source, id, position) and not function.might_wait {
-        instruction is not :wait(_)
+        instruction is not :wait(_, _)
           and not (callee_of(instruction) is some(callee)
             and 0 <= callee < @functions.size
             and @functions[callee].might_wait)
@@ -175,7 +175,7 @@ proof fn all_waiting_is_found(source: Script, flow: Flow) {
 pub spec fn Flow.successors(self, position: Int, instruction: Instruction) -> [Int] {
   targets: [Int] = match instruction {
     :jump(target) | :jump_if(_, target) => [target]
-    :start(_, _, _, target) | :resume(_, _, target) => [target]
+    :start(_, _, _, target, _) | :resume(_, _, target, _) => [target]
     :dispatch(all) => all
     else => []
   }

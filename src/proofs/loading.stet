@@ -66,7 +66,7 @@ proof fn edge_from_stub(source: Script, target: Script, id: Int, from: Int, to: 
     0 <= to < code.size
 
   claim is_fair_edge(source, target, id, from, to)
-  claim code[from] is not :wait(_) | :call(_, _, _) | :finish(_)
+  claim code[from] is not :wait(_, _) | :call(_, _, _, _) | :finish(_)
 
   positions = paths.pause_positions(source, id)
   prove pass.is_split(source, id, target.functions[id])

@@ -7,14 +7,14 @@ spec fn stays_below(instruction: Instruction, count: Int) -> Bool {
   match instruction {
     :constant(one, _)
       | :jump_if(one, _)
-      | :wait(one)
+      | :wait(one, _)
       | :finish(one)
       | :raise(one)
-      | :receive(one)
-      | :resume(one, _, _) => one < count
+      | :receive(one, _)
+      | :resume(one, _, _, _) => one < count
     :move(to, from) => to < count and from < count
     :compute(_, to, left, right) => to < count and left < count and right < count
-    :call(to, _, list) | :act(to, _, list) | :start(to, _, list, _) => to < count
+    :call(to, _, list, _) | :act(to, _, list) | :start(to, _, list, _, _) => to < count
       and every register in list { register < count }
     :save(list) | :restore(list) => every register in list { register < count }
     :jump(_) | :pause(_) | :pause_alone(_) | :dispatch(_) => true
@@ -57,8 +57,8 @@ spec fn Program.is_calling(self, caller: Caller, callee: Int, callee_base: Int) 
     and caller.function < @register_counts.size
     and caller.base + @register_counts[caller.function] == callee_base
     and match @script.functions[caller.function].code[at] {
-      :call(to, id, _) => to == caller.to and id == callee and caller.on_pause is none
-      :start(to, id, _, out) | :resume(to, id, out) =>
+      :call(to, id, _, _) => to == caller.to and id == callee and caller.on_pause is none
+      :start(to, id, _, out, _) | :resume(to, id, out, _) =>
         to == caller.to and id == callee and caller.on_pause == out
       else => false
     }
@@ -157,7 +157,7 @@ proof fn step_can_run(program: Program, machine: Machine) {
       and paths.is_reached(program.script, callee, 0)
       and not program.script.functions[callee].code[0].is_for_resuming()
       and program.script.functions[callee].parameter_count <= program.register_counts[callee]
-      and (instruction is :call(_, _, _)
+      and (instruction is :call(_, _, _, _)
         or paths.is_reached(program.script, callee, program.script.functions[callee].code.size - 1))
   }
 

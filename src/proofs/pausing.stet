@@ -11,8 +11,8 @@ pub spec data State { stack: Stack, unread: List<Item>, written: List<Item>, key
 pub spec fn State.step(self, script: Script, answer: Word) -> State {
   top = @stack.top
   match top.instruction(script) {
-    :start(_, callee, arguments, _) => State { ..self, stack: @stack.calling(callee, arguments) }
-    :resume(_, callee, _) => State {
+    :start(_, callee, arguments, _, _) => State { ..self, stack: @stack.calling(callee, arguments) }
+    :resume(_, callee, _, _) => State {
       ..self,
       stack: @stack.calling(callee, []).at(code_of(script, callee).size - 1),
     }
@@ -35,7 +35,7 @@ pub spec fn State.step(self, script: Script, answer: Word) -> State {
       stack: Stack { ..@stack, top: restored(top, live, @unread) }.at(top.position + 1),
       unread: @unread[min(live.size, @unread.size)..],
     }
-    :receive(to) => State { ..self, stack: @stack.completed(to, @key else 0), key: none }
+    :receive(to, _) => State { ..self, stack: @stack.completed(to, @key else 0), key: none }
     else => State { ..self, stack: @stack.step(script, answer) }
   }
 }
@@ -45,7 +45,7 @@ pub spec fn State.can_read(self, script: Script) -> Bool {
   match @stack.top.instruction(script) {
     :dispatch(targets) => @unread.first() is some(:choice(_, count)) and count == targets.size
     :restore(live) => has_values(@unread, live.size)
-    :receive(_) => @unread.size == 0
+    :receive(_, _) => @unread.size == 0
     else => true
   }
 }
@@ -73,7 +73,11 @@ pub spec fn restored(frame: Frame, live: [Register], items: [Item]) -> Frame {
 }
 
 pub spec fn on_pause(script: Script, caller: Frame) -> Int {
-  if caller.instruction(script) is :start(_, _, _, out) | :resume(_, _, out) { out } else { 0 }
+  if caller.instruction(script) is :start(_, _, _, out, _) | :resume(_, _, out, _) {
+    out
+  } else {
+    0
+  }
 }
 
 pub spec fn point_count(script: Script, id: Int) -> Size {

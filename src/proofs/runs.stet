@@ -219,7 +219,7 @@ proof fn step_keeps_track(
   simulation.any_step(source, target, state, stack, answer)
   prove after.follows_state(target, state, answer, status)
   if status is :running {
-    if state.key is some(key) and state.stack.top.instruction(target) is :receive(_) {
+    if state.key is some(key) and state.stack.top.instruction(target) is :receive(_, _) {
       run_begins(origin)
       tracking_is_shown(program, after, origin, next, stack.step(source, key), more)
     } else {

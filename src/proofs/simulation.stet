@@ -76,7 +76,7 @@ pub spec fn is_pausing(source: Script, state: State, stack: Stack) -> Bool {
   inner = stack.items_from(source, depth + 1)
   state.key is none
     and has_same_calls(source, state, stack)
-    and stack.top.instruction(source) is :wait(_)
+    and stack.top.instruction(source) is :wait(_, _)
     and (every i in depth..stack.outer.size + 1 { stack.frame(i).can_pause(source) })
     and stack.first_needed(source, stack.outer.size) == stack.first_needed(source, depth)
     and if top.position == back_of(source, frame) - 1 {
@@ -218,7 +218,7 @@ proof fn plain_step(source: Script, target: Script, state: State, stack: Stack, 
   require is_rewriting_of(source, target),
     is_in_step(source, target, state, stack),
     stack.ending(source) is none
-  require stack.top.instruction(source) is not :call(_, _, _) | :finish(_)
+  require stack.top.instruction(source) is not :call(_, _, _, _) | :finish(_)
   claim is_running(source, target, state.step(target, answer), stack.step(source, answer))
 
   (next_state, next) = (state.step(target, answer), stack.step(source, answer))
@@ -235,12 +235,12 @@ proof fn plain_step(source: Script, target: Script, state: State, stack: Stack, 
 
 proof fn call_step(source: Script, target: Script, state: State, stack: Stack, answer: Word) {
   require is_rewriting_of(source, target), is_in_step(source, target, state, stack)
-  require stack.top.instruction(source) is :call(_, _, _)
+  require stack.top.instruction(source) is :call(_, _, _, _)
   claim is_running(source, target, state.step(target, answer), stack.step(source, answer))
 
   code_at(source, target, stack.top)
   liveness_at(source, state.stack.top, stack.top)
-  if stack.top.instruction(source) is :call(_, callee, arguments) {
+  if stack.top.instruction(source) is :call(_, callee, arguments, _) {
     prove stack.calling(callee, arguments).is_reached(source)
   }
 }
@@ -280,7 +280,7 @@ proof fn running_step(source: Script, target: Script, state: State, stack: Stack
   claim state.can_read(target) and not state.is_done_pausing(target)
   claim if state.stack.top.position != stack.top.position {
     is_quiet(target, state, answer) and is_running(source, target, next_state, stack)
-  } else if stack.top.instruction(source) is :wait(_) {
+  } else if stack.top.instruction(source) is :wait(_, _) {
     is_quiet(target, state, answer) and is_pausing(source, next_state, stack)
   } else {
     state.stack.ending(target) == stack.ending(source)
@@ -297,9 +297,9 @@ proof fn running_step(source: Script, target: Script, state: State, stack: Stack
       prove state.stack.top.get_all(arguments) == stack.top.get_all(arguments)
     }
 
-    if instruction is :call(_, _, _) { call_step(source, target, state, stack, answer) }
+    if instruction is :call(_, _, _, _) { call_step(source, target, state, stack, answer) }
     if instruction is :finish(_) { return_step(source, target, state, stack, answer) }
-    if instruction is not :call(_, _, _) | :finish(_) {
+    if instruction is not :call(_, _, _, _) | :finish(_) {
       plain_step(source, target, state, stack, answer)
     }
   }
@@ -359,7 +359,7 @@ proof fn resuming_step(source: Script, target: Script, state: State, stack: Stac
   require is_rewriting_of(source, target), is_resuming(source, target, state, stack)
 
   claim is_quiet(target, state, answer) and not state.is_done_pausing(target)
-  claim if state.stack.top.instruction(target) is :receive(_) {
+  claim if state.stack.top.instruction(target) is :receive(_, _) {
     is_running(source, target, next_state, stack.step(source, state.key else 0))
   } else {
     next_state.key == state.key and is_resuming(source, target, next_state, stack)
@@ -385,7 +385,7 @@ proof fn resuming_step(source: Script, target: Script, state: State, stack: Stac
 
 // The next instruction is one of the blocking script's own, and isn't a wait.
 pub spec fn takes_own_step(source: Script, target: Script, state: State, stack: Stack) -> Bool {
-  is_in_step(source, target, state, stack) and stack.top.instruction(source) is not :wait(_)
+  is_in_step(source, target, state, stack) and stack.top.instruction(source) is not :wait(_, _)
 }
 
 pub proof fn any_step(source: Script, target: Script, state: State, stack: Stack, answer: Word) {
@@ -407,7 +407,7 @@ pub proof fn any_step(source: Script, target: Script, state: State, stack: Stack
     is_quiet(target, state, answer)
       and if state.key is some(key) {
         not state.is_done_pausing(target)
-          and if state.stack.top.instruction(target) is :receive(_) {
+          and if state.stack.top.instruction(target) is :receive(_, _) {
             is_running(source, target, next_state, stack.step(source, key))
           } else {
             next_state.key == key and is_resuming(source, target, next_state, stack)
@@ -435,7 +435,8 @@ pub proof fn calls_match(source: Script, target: Script, state: State, stack: St
     or is_pausing(source, state, stack)
     or is_resuming(source, target, state, stack)
   claim if state.key is none {
-    takes_own_step(source, target, state, stack) and stack.top.instruction(source) is :call(_, _, _)
+    takes_own_step(source, target, state, stack)
+      and stack.top.instruction(source) is :call(_, _, _, _)
   } else {
     state.stack.depth() < stack.depth()
   }
