@@ -1,27 +1,29 @@
-// Works out which instructions can run, and from that which functions can return and which might
-// wait. It takes time in proportion to the script's size, and doesn't recurse, since a chain of
-// calls can be as long as the script.
+// Works out which instructions can run, and from that which functions can return, which can raise
+// and which might wait. It takes time in proportion to the script's size, and doesn't recurse,
+// since a chain of calls can be as long as the script.
 
 part proofs/flow
 
 import ./paths { Steps, callee_of, code_of }
-import ./script { FunctionId, Instruction, Position, Script }
+import ./script { FunctionId, Instruction, Handler, Position, Script, Spot, raised, returned }
 
 pub data FunctionFlow {
   is_reached: List<Bool>,  // By position, from either of its entries.
   can_return: Bool = false,
+  can_raise: Bool = false,
   might_wait: Bool = false,
 }
 
 // By FunctionId.
 pub data Flow { functions: List<FunctionFlow> }
 
-type Place { function: FunctionId, position: Position }
+type Place { function: FunctionId, spot: Spot }
 
 // It marks exactly what paths.stet defines, and nothing is missed or added.
 pub spec fn Flow.describes(self, source: Script) -> Bool {
   @fits(source) and every id, function in @functions {
     function.can_return == paths.can_return(source, id)
+      and function.can_raise == paths.can_raise(source, id)
       and function.might_wait == paths.might_wait(source, id)
       and every position, is_reached in function.is_reached {
         is_reached == paths.is_reached(source, id, position)
@@ -48,11 +50,9 @@ pub fn analyze(source: Script) -> Flow {
 
   // For each function, the calls of it that have been reached.
   var calls = List.filled(source.functions.size, List<Place>())
-  var pending = List.filled_by(source.functions.size, function => Place { function, position: 0 })
+  var pending = List.filled_by(source.functions.size, function => Place { function, spot: 0 })
   for id, function in source.functions {
-    invariant every place in pending {
-      paths.is_entry(code_of(source, place.function), place.position)
-    }
+    invariant every place in pending { paths.is_entry(code_of(source, place.function), place.spot) }
 
     invariant every each in 0..source.functions.size {
       every position in 0..source.functions[each].code.size {
@@ -62,55 +62,40 @@ pub fn analyze(source: Script) -> Flow {
       }
     }
 
-    if function.resume_entry() is some(position) { pending.push(Place { function: id, position }) }
+    if function.resume_entry() is some(spot) { pending.push(Place { function: id, spot }) }
   }
 
   prove every place in pending { is_reachable(source, place) } by {
-    paths.entry_is_reached(source, place.function, place.position)
+    paths.entry_is_reached(source, place.function, place.spot)
   }
 
-  while pending.pop() is some(Place { function, position }) {
-    decreases (
-      flow.functions.sum(each => each.is_reached.count(is_reached => not is_reached)),
-      pending.size,
-    )
-    invariant flow.is_sound(source, calls) and flow.notes_instructions(source)
+  while pending.pop() is some(Place { function, spot }) {
+    decreases (flow.functions.sum(each => each.unmarked()), pending.size)
+    invariant flow.is_sound(source, calls) and flow.notes_waits(source)
     invariant every place in pending { is_reachable(source, place) }
     invariant flow.is_closed_but_for(source, pending)
 
-    prove every next in 0..source.functions[function].code.size {
-      if paths.leads_to(source, source.functions[function].code[position], position, next) {
-        paths.is_reached(source, function, next)
-      }
-    } by {
-      paths.successor_is_reached(source, function, position, next)
-    }
-
-    if replace(edit flow.functions[function].is_reached[position], true) { continue }
-    instruction = source.functions[function].code[position]
-    if instruction.callee() is some(callee) { calls[callee].push(Place { function, position }) }
-    if instruction is :wait(_, _) {
-      proof paths.holding_up_waits(source, function, position)
-      flow.functions[function].might_wait = true
-    }
-
-    // What follows a call was held back until the callee was known to return.
-    if instruction is :finish(_) and not replace(edit flow.functions[function].can_return, true) {
-      prove paths.can_return(source, function)
-      spec earlier = pending
-      for done, call in calls[function] {
-        invariant every place in pending { is_reachable(source, place) }
-        invariant every place in earlier { has_place(pending, place.function, place.position) }
-        invariant every i in 0..done {
-          has_place(pending, calls[function][i].function, calls[function][i].position + 1)
+    if not flow.functions[function].mark(spot) { continue }
+    if spot >= 0 {
+      prove every next in raised..source.functions[function].code.size {
+        if paths.leads_to(source, source.functions[function].code[spot], spot, next) {
+          paths.is_reached(source, function, next)
         }
-
-        proof paths.successor_is_reached(source, call.function, call.position, call.position + 1)
-        pending.push(Place { ..call, position: call.position + 1 })
+      } by {
+        paths.successor_is_reached(source, function, spot, next)
       }
-    }
 
-    flow.add_successors(edit pending, Place { function, position }, instruction)
+      instruction = source.functions[function].code[spot]
+      if instruction.callee() is some(callee) { calls[callee].push(Place { function, spot }) }
+      if instruction is :wait(_, _) {
+        proof paths.holding_up_waits(source, function, spot)
+        flow.functions[function].might_wait = true
+      }
+
+      flow.add_successors(edit pending, Place { function, spot }, instruction)
+    } else {
+      add_ways_back(source, edit pending, calls[function], spot)
+    }
   }
 
   proof all_is_reached(source, flow)
@@ -119,22 +104,33 @@ pub fn analyze(source: Script) -> Flow {
   flow
 }
 
+// Returns true if the spot wasn't marked already.
+inline fn FunctionFlow.mark(edit self, spot: Spot) -> Bool {
+  if spot == returned { return not replace(edit @can_return, true) }
+  if spot == raised { return not replace(edit @can_raise, true) }
+  not replace(edit @is_reached[spot], true)
+}
+
 inline fn Flow.add_successors(
   self,
   edit pending: List<Place>,
   from: Place,
   instruction: Instruction,
 ) {
-  proved require from.position < Size.largest()
-    and if callee_of(instruction) is some(callee) { callee < @functions.size } else { true }
-  claim pending.size == old pending.size + @successors(from.position, instruction).size
-  claim (old pending).is_prefix_of(pending)
-  claim every i, next in @successors(from.position, instruction) {
-    pending[old pending.size + i].function == from.function
-      and pending[old pending.size + i].position == next
+  @each_successor(from.spot, instruction, spot => pending.push(Place { ..from, spot }))
+  if instruction is :finish(_) { pending.push(Place { ..from, spot: returned }) }
+  if @may_raise_at(instruction) {
+    pending.push(Place { ..from, spot: instruction.raise_target() })
   }
+}
 
-  @each_successor(from.position, instruction, position => pending.push(Place { ..from, position }))
+// What follows these calls was held back until their callee was known to have this way out.
+inline fn add_ways_back(source: Script, edit pending: List<Place>, calls: [Place], way_out: Spot) {
+  for call in calls {
+    instruction = source.functions[call.function].code[call.spot]
+    spot = if way_out == returned { call.spot + 1 } else { instruction.raise_target() }
+    pending.push(Place { ..call, spot })
+  }
 }
 
 // Marks the callers of each function that might wait, and their callers in turn.
@@ -174,7 +170,7 @@ fn Flow.spread_waiting(edit self, calls: [List<Place>], source: ProofOnly<Script
         }
       }
 
-      proof paths.holding_up_waits(source, call.function, call.position)
+      proof paths.holding_up_waits(source, call.function, call.spot)
       if not replace(edit @functions[call.function].might_wait, true) {
         pending.push(call.function)
       }
@@ -182,7 +178,7 @@ fn Flow.spread_waiting(edit self, calls: [List<Place>], source: ProofOnly<Script
   }
 }
 
-// Visits each position that can run straight after this instruction, in the same function.
+// Visits each position that can run straight after this instruction, with nothing raised.
 pub inline fn Flow.each_successor(
   self,
   position: Position,
@@ -192,6 +188,19 @@ pub inline fn Flow.each_successor(
   instruction.each_target(visit)
   if instruction.callee() is some(callee) and not @functions[callee].can_return { return }
   if instruction.falls_through() { visit(position + 1) }
+}
+
+pub fn Flow.may_raise_at(self, instruction: Instruction) -> Bool {
+  match instruction {
+    :wait(_, _) | :receive(_, _) | :raise(_) | :resume(_, _, _, some(_)) => true
+    :compute(operator, _, _, _) => operator is not :equal | :less
+    else => instruction.callee() is some(callee) and @functions[callee].can_raise
+  }
+}
+
+// Returns the instruction's `catch`, unless no raise can come to it.
+pub fn Flow.handler_at(self, instruction: Instruction) -> Handler? {
+  if @may_raise_at(instruction) { instruction.handler() } else { none }
 }
 
 // Whether a function can be held up at this instruction: it's a wait, or a call that might wait.

@@ -83,3 +83,27 @@ test "code is reached from a resume entry too" {
   expect analyze(source).functions
     == [FunctionFlow { is_reached: [true, true, false, true], can_return: true }]
 }
+
+test "a catch is reached exactly if some path raises out of the callee" {
+  handled = "function f 0 / r0 = call g catch r1 late / return r0 / late: / r0 = wait / return r0"
+  (body, raises) = each(
+    ("return r0", false),
+    ("raise r0", true),
+    ("return r0 / raise r0", false),
+    ("r0 = remainder r0 r0 / return r0", true),
+    ("r0 = less r0 r0 / r0 = equal r0 r0 / r0 = act say / return r0", false),
+    ("r0 = call h / return r0", true),
+    ("r0 = call h catch r0 a / a: / return r0", false),
+    ("r0 = call h catch r0 a / return r0 / a: / raise r0", true),
+    ("r0 = call g / raise r0", false),
+  )
+
+  listing = "{handled} / function g 0 / {body} / function h 0 / raise r0"
+  expect waiting_in(listing.replace(" / ", "\n")).has("f") == raises
+}
+
+test "a function may return only by way of a handler" {
+  source = assemble("function f 0\ntop:\nr0 = wait catch r0 end\njump top\nend:\nreturn r0")
+  expect analyze(source).functions
+    == [FunctionFlow { is_reached: [true, true, true], can_return: true, might_wait: true }]
+}

@@ -48,7 +48,7 @@ pub data Fault { function: Text, position: Position, cause: Cause }
 
 Fault is Shown {
   fn text(self) -> Text {
-    code = if @cause is :raised(raised) { " {raised}" } else { "" }
+    code = if @cause is :raised(number) { " {number}" } else { "" }
     "{@function}, instruction {@position}: {@cause.message}{code}"
   }
 }

@@ -3,7 +3,7 @@
 
 part proofs/paths
 
-import ./script { Instruction, Register, Script }
+import ./script { Handler, Instruction, Register, Script, raised, returned }
 
 // The length of a path, which has no limit.
 pub spec data Steps { count: Int }
@@ -35,50 +35,100 @@ pub spec fn callee_of(instruction: Instruction) -> Int? {
   }
 }
 
+pub spec fn catch_of(instruction: Instruction) -> Handler? {
+  match instruction {
+    :wait(_, handler) | :call(_, _, _, handler) | :receive(_, handler) => handler
+    :start(_, _, _, _, handler) | :resume(_, _, _, handler) => handler
+    else => none
+  }
+}
+
+// Whether it may raise, whatever function it names. A `resume` that has a `catch` needn't enter
+// that one, since the record may have left it out.
+pub spec fn raises_anyway(instruction: Instruction) -> Bool {
+  instruction is :wait(_, _)
+    | :receive(_, _)
+    | :raise(_)
+    | :compute(:add | :subtract | :multiply | :divide | :remainder, _, _, _)
+    | :resume(_, _, _, some(_))
+}
+
+// Whether the instruction at `from` can go on to the spot `to`, with nothing raised.
+pub spec fn passes_to(instruction: Instruction, from: Int, to: Int, callee_returns: Bool) -> Bool {
+  jumps_to(instruction, to)
+    or (to == returned and instruction is :finish(_))
+    or (to == from + 1
+      and goes_on(instruction)
+      and (callee_returns or callee_of(instruction) is none))
+}
+
+pub spec fn raises_to(instruction: Instruction, to: Int, callee_raises: Bool) -> Bool {
+  (raises_anyway(instruction) or callee_raises)
+    and to == if catch_of(instruction) is some(handler) { Int(handler.target) } else { raised }
+}
+
 pub spec fn is_entry(code: [Instruction], position: Int) -> Bool {
   0 <= position < code.size
     and (position == 0 or (position == code.size - 1 and code[position] is :dispatch(_)))
 }
 
-// Some path leads here from an entry of the function. It may go either way at a branch, but it only
-// gets past a call if the callee has a path to a `return`.
-pub spec fn is_reached(source: Script, id: Int, position: Int) -> Bool {
+// Some path leads to this spot from an entry of the function. It may go either way at a branch, but
+// it only comes back from a call by a way out that the callee has a path to.
+pub spec fn is_reached(source: Script, id: Int, spot: Int) -> Bool {
   opaque
-  any steps: Steps { is_reached_within(source, id, position, steps.count) }
+  any steps: Steps { is_reached_within(source, id, spot, steps.count) }
 }
 
-pub spec fn is_reached_within(source: Script, id: Int, position: Int, steps: Int) -> Bool {
+pub spec fn is_reached_within(source: Script, id: Int, spot: Int, steps: Int) -> Bool {
   decreases steps
 
   code = code_of(source, id)
-  if steps <= 0 or not (0 <= position < code.size) { return false }
-  is_entry(code, position)
-    or (any from, instruction in code {
-      jumps_to(instruction, position) and is_reached_within(source, id, from, steps - 1)
-    })
-    or (position > 0
-      and goes_on(code[position - 1])
-      and is_reached_within(source, id, position - 1, steps - 1)
-      and if callee_of(code[position - 1]) is some(callee) {
-        any end, last in code_of(source, callee) {
-          last is :finish(_) and is_reached_within(source, callee, end, steps - 1)
-        }
-      } else {
-        true
-      })
+  if steps <= 0 or not (raised <= spot < code.size) { return false }
+  is_entry(code, spot) or any from, instruction in code {
+    callee = callee_of(instruction) else -1
+    is_reached_within(source, id, from, steps - 1)
+      and (passes_to(
+        instruction,
+        from,
+        spot,
+        is_reached_within(source, callee, returned, steps - 1),
+      )
+        or raises_to(
+          instruction,
+          spot,
+          callee >= 0 and is_reached_within(source, callee, raised, steps - 1),
+        ))
+  }
 }
 
-pub spec fn can_return(source: Script, id: Int) -> Bool {
-  opaque
-  any end, last in code_of(source, id) { last is :finish(_) and is_reached(source, id, end) }
+pub spec fn can_return(source: Script, id: Int) -> Bool { is_reached(source, id, returned) }
+
+pub spec fn can_raise(source: Script, id: Int) -> Bool { is_reached(source, id, raised) }
+
+pub spec fn may_raise(source: Script, instruction: Instruction) -> Bool {
+  raises_anyway(instruction)
+    or (callee_of(instruction) is some(callee) and can_raise(source, callee))
 }
 
-// Whether the instruction at `to` can run straight after this one, which is at `from`.
+// The instruction's `catch`, unless no raise can come to it.
+pub spec fn handler_at(source: Script, instruction: Instruction) -> Handler? {
+  if may_raise(source, instruction) { catch_of(instruction) } else { none }
+}
+
+// Whether `to` can come straight after this instruction, which is at `from`, with nothing raised.
+pub spec fn continues_to(source: Script, instruction: Instruction, from: Int, to: Int) -> Bool {
+  passes_to(
+    instruction,
+    from,
+    to,
+    callee_of(instruction) is some(callee) and can_return(source, callee),
+  )
+}
+
+// The same, with or without a raise.
 pub spec fn leads_to(source: Script, instruction: Instruction, from: Int, to: Int) -> Bool {
-  jumps_to(instruction, to)
-    or (to == from + 1
-      and goes_on(instruction)
-      and if callee_of(instruction) is some(callee) { can_return(source, callee) } else { true })
+  continues_to(source, instruction, from, to)
+    or raises_to(instruction, to, may_raise(source, instruction))
 }
 
 // The function reaches a wait, directly or through any number of calls.

@@ -8,6 +8,12 @@ pub type Register = u8
 // An instruction's place in its function, counted in instructions from 0.
 pub type Position = Size
 
+// A position, or one of two more spots that stand for having left the function.
+pub type Spot = Int where raised <= it <= Size.largest()
+
+pub const returned = -1
+pub const raised = -2
+
 // A function's place in Script.functions, and an action's in Script.actions.
 pub type FunctionId = Size
 pub type ActionId = Size
@@ -120,6 +126,9 @@ pub fn Instruction.handler(self) -> Handler? {
     else => none
   }
 }
+
+// Where a raise that comes to this instruction goes.
+pub fn Instruction.raise_target(self) -> Spot { @handler()?.target else raised }
 
 // Whether the next instruction can run straight after this one.
 pub fn Instruction.falls_through(self) -> Bool {

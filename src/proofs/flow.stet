@@ -2,25 +2,34 @@
 
 part of flow
 
-spec fn has_place(places: [Place], id: Int, position: Int) -> Bool {
-  any place in places { place.function == id and place.position == position }
+spec fn has_place(places: [Place], id: Int, spot: Int) -> Bool {
+  any place in places { place.function == id and place.spot == spot }
 }
 
 spec fn is_reachable(source: Script, place: Place) -> Bool {
-  place.position < code_of(source, place.function).size
-    and paths.is_reached(source, place.function, place.position)
+  place.function < source.functions.size
+    and place.spot < code_of(source, place.function).size
+    and paths.is_reached(source, place.function, place.spot)
 }
 
-spec fn Flow.has_reached(self, id: Int, position: Int) -> Bool {
-  0 <= id < @functions.size
-    and 0 <= position < @functions[id].is_reached.size
-    and @functions[id].is_reached[position]
+spec fn FunctionFlow.unmarked(self) -> Int {
+  claim result >= 0
+
+  @is_reached.count(is_reached => not is_reached) + Int(not @can_return) + Int(not @can_raise)
+}
+
+spec fn Flow.has_reached(self, id: Int, spot: Int) -> Bool {
+  if not (0 <= id < @functions.size) { return false }
+  if spot == returned { return @functions[id].can_return }
+  if spot == raised { return @functions[id].can_raise }
+  0 <= spot < @functions[id].is_reached.size and @functions[id].is_reached[spot]
 }
 
 // Nothing is marked or listed without a path.
 spec fn Flow.is_sound(self, source: Script, calls: [List<Place>]) -> Bool {
   @fits(source) and @lists_calls(source, calls) and every id, function in @functions {
     (if function.can_return { paths.can_return(source, id) })
+      and (if function.can_raise { paths.can_raise(source, id) })
       and (if function.might_wait { paths.might_wait(source, id) })
       and every position, is_reached in function.is_reached {
         if is_reached { paths.is_reached(source, id, position) }
@@ -28,14 +37,11 @@ spec fn Flow.is_sound(self, source: Script, calls: [List<Place>]) -> Bool {
   }
 }
 
-// Each `return` and `wait` that has been reached is marked on its function.
-spec fn Flow.notes_instructions(self, source: Script) -> Bool {
+// Each `wait` that has been reached is marked on its function.
+spec fn Flow.notes_waits(self, source: Script) -> Bool {
   every id, function in @functions {
     every position, instruction in code_of(source, id) {
-      if @has_reached(id, position) {
-        (function.can_return or instruction is not :finish(_))
-          and (function.might_wait or instruction is not :wait(_, _))
-      }
+      if @has_reached(id, position) { function.might_wait or instruction is not :wait(_, _) }
     }
   }
 }
@@ -45,9 +51,9 @@ spec fn Flow.lists_calls(self, source: Script, calls: [List<Place>]) -> Bool {
   calls.size == source.functions.size
     and (every callee, places in calls {
       every call in places {
-        @has_reached(call.function, call.position)
-          and call.position < code_of(source, call.function).size
-          and callee_of(code_of(source, call.function)[call.position]) == callee
+        @has_reached(call.function, call.spot)
+          and 0 <= call.spot < code_of(source, call.function).size
+          and callee_of(code_of(source, call.function)[call.spot]) == callee
       }
     })
     and every id in 0..source.functions.size {
@@ -61,35 +67,36 @@ spec fn Flow.lists_calls(self, source: Script, calls: [List<Place>]) -> Bool {
 
 spec fn Flow.lets_past(self, instruction: Instruction) -> Bool {
   paths.goes_on(instruction)
-    and if callee_of(instruction) is some(callee) {
-      0 <= callee < @functions.size and @functions[callee].can_return
-    } else {
-      true
-    }
+    and if callee_of(instruction) is some(callee) { @has_reached(callee, returned) } else { true }
+}
+
+// As `paths.leads_to`, but by the ways out that have been marked so far.
+spec fn Flow.leads_to(self, instruction: Instruction, from: Int, to: Int) -> Bool {
+  callee = callee_of(instruction) else -1
+  paths.passes_to(instruction, from, to, @has_reached(callee, returned))
+    or paths.raises_to(instruction, to, @has_reached(callee, raised))
 }
 
 // Each entry, and whatever follows a marked instruction, is marked or pending.
 spec fn Flow.is_closed_but_for(self, source: Script, pending: [Place]) -> Bool {
   every id in 0..source.functions.size {
     code = code_of(source, id)
-    every to in 0..code.size {
+    every to in raised..code.size {
       if not @has_reached(id, to) and not has_place(pending, id, to) {
-        not paths.is_entry(code, to)
-          and not (to > 0 and @has_reached(id, to - 1) and @lets_past(code[to - 1]))
-          and every from, instruction in code {
-            not (@has_reached(id, from) and paths.jumps_to(instruction, to))
-          }
+        not paths.is_entry(code, to) and every from, instruction in code {
+          not (@has_reached(id, from) and @leads_to(instruction, from, to))
+        }
       }
     }
   }
 }
 
 proof fn short_paths_are_marked(source: Script, flow: Flow, steps: Int) {
-  require flow.fits(source), flow.notes_instructions(source), flow.is_closed_but_for(source, [])
+  require flow.fits(source), flow.is_closed_but_for(source, [])
   decreases steps
   claim every id in 0..source.functions.size {
-    every position in 0..code_of(source, id).size {
-      if paths.is_reached_within(source, id, position, steps) { flow.has_reached(id, position) }
+    every spot in raised..code_of(source, id).size {
+      if paths.is_reached_within(source, id, spot, steps) { flow.has_reached(id, spot) }
     }
   }
 
@@ -97,23 +104,17 @@ proof fn short_paths_are_marked(source: Script, flow: Flow, steps: Int) {
 }
 
 proof fn all_is_reached(source: Script, flow: Flow) {
-  require flow.fits(source), flow.notes_instructions(source), flow.is_closed_but_for(source, [])
+  require flow.fits(source), flow.is_closed_but_for(source, [])
   claim every id in 0..source.functions.size {
-    every position in 0..code_of(source, id).size {
-      if paths.is_reached(source, id, position) { flow.has_reached(id, position) }
+    every spot in raised..code_of(source, id).size {
+      if paths.is_reached(source, id, spot) { flow.has_reached(id, spot) }
     }
   } by {
     prove every steps: Steps {
-      if paths.is_reached_within(source, id, position, steps.count) {
-        flow.has_reached(id, position)
-      }
+      if paths.is_reached_within(source, id, spot, steps.count) { flow.has_reached(id, spot) }
     } by {
       short_paths_are_marked(source, flow, steps.count)
     }
-  }
-
-  claim every id, function in flow.functions {
-    if paths.can_return(source, id) { function.can_return }
   }
 }
 
@@ -121,6 +122,7 @@ spec fn Flow.only_adds_waiting(self, before: Flow) -> Bool {
   @functions.size == before.functions.size and every id, function in @functions {
     function.is_reached == before.functions[id].is_reached
       and function.can_return == before.functions[id].can_return
+      and function.can_raise == before.functions[id].can_raise
       and (function.might_wait or not before.functions[id].might_wait)
   }
 }
