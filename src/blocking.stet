@@ -278,5 +278,5 @@ pub spec fn Frame.point_count(self, source: Script) -> Size {
 }
 
 pub spec fn Frame.live_items(self, source: Script) -> [Item] {
-  paths.to_save(source, @function, @position).map(register => Item.value(@get(register)))
+  paths.to_save(source, @function, @position, :both).map(register => Item.value(@get(register)))
 }

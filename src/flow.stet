@@ -186,8 +186,19 @@ pub inline fn Flow.each_successor(
   visit: fn(Position),
 ) {
   instruction.each_target(visit)
-  if instruction.callee() is some(callee) and not @functions[callee].can_return { return }
-  if instruction.falls_through() { visit(position + 1) }
+  if @falls_through(instruction) { visit(position + 1) }
+}
+
+// Whether some path goes on from this instruction to the next, with nothing raised.
+pub inline fn Flow.falls_through(self, instruction: Instruction) -> Bool {
+  if instruction.callee() is some(callee) and not @functions[callee].can_return { return false }
+  instruction.falls_through()
+}
+
+// Whether the instruction itself may leave its function by `returned` or by `raised`.
+pub inline fn Flow.leaves_by(self, instruction: Instruction, way_out: Spot) -> Bool {
+  if way_out == returned { return instruction is :finish(_) }
+  @may_raise_at(instruction) and instruction.handler() is none
 }
 
 pub fn Flow.may_raise_at(self, instruction: Instruction) -> Bool {

@@ -1,58 +1,134 @@
 // Finds where a function can be held up, and which registers are live there: those that some path
-// goes on to read before it overwrites them. It also finds whether it can still return there.
+// goes on to read before it overwrites them. It also finds which ways out are still open there.
 
 part proofs/liveness
 
 import ./flow { Flow }
 import ./paths { Steps, code_of }
-import ./script { FunctionId, Instruction, Position, Register, Script }
+import ./script {
+  FunctionId, Handler, Instruction, Position, Register, Script, Spot, Ways, raised, returned,
+}
 
 // A wait, or a call that might wait, with the registers that have to outlast it, in ascending
-// order. If the function can't return afterward, nothing of its callers is saved there.
+// order, and whether the function can return afterward. A call saves fewer of them at a wait from
+// which there's only one way back to it, and none if there's no way back.
 pub data PausePoint { position: Position, saved: List<Register>, can_return: Bool = true }
+
+// All that the pass needs to know of a pause point.
+pub data Plan {
+  point: PausePoint,
+  catching: Catching?,  // It's none unless a raise can come to a `catch` there.
+  after_return: Ways,   // The function's ways out, once it has a key or its callee's result.
+  after_raise: Ways,
+}
+
+// A `catch`, with the registers that have to outlast its instruction if that can end in only one
+// way.
+pub data Catching { handler: Handler, by_return: List<Register>, by_raise: List<Register> }
 
 // They're exactly the places where the function can be held up, and each saves exactly the values
 // that may be read later before being overwritten.
 pub spec fn are_pause_points(source: Script, id: Int, points: [PausePoint]) -> Bool {
   positions = paths.pause_positions(source, id)
   points.size == positions.size and every number, point in points {
-    point.position == positions[number]
-      and point.saved == paths.to_save(source, id, point.position)
-      and point.can_return == paths.returns_after(source, id, point.position)
+    point.position == positions[number] and is_exact(source, id, point)
   }
 }
 
-pub fn pause_points(source: Script, flow: Flow, id: FunctionId) -> List<PausePoint> {
+pub spec fn is_exact(source: Script, id: Int, point: PausePoint) -> Bool {
+  point.saved == paths.to_save(source, id, point.position, :both)
+    and point.can_return == paths.returns_after(source, id, point.position)
+}
+
+pub spec fn are_plans(source: Script, id: Int, plans: [Plan]) -> Bool {
+  positions = paths.pause_positions(source, id)
+  plans.size == positions.size and every number, plan in plans {
+    plan.point.position == positions[number] and plan.describes(source, id)
+  }
+}
+
+pub spec fn Plan.describes(self, source: Script, id: Int) -> Bool {
+  position = @point.position
+  instruction = code_of(source, id).get(position) else return false
+  is_exact(source, id, @point)
+    and @after_return == paths.ways_after_return(source, id, position)
+    and @after_raise == paths.ways_after_raise(source, id, position)
+    and if @catching is some(catching) {
+      paths.handler_at(source, instruction) == catching.handler
+        and catching.by_return == paths.to_save(source, id, position, :by_return)
+        and catching.by_raise == paths.to_save(source, id, position, :by_raise)
+    } else {
+      paths.handler_at(source, instruction) is none
+    }
+}
+
+pub fn plans(source: Script, flow: Flow, id: FunctionId) -> List<Plan> {
   proved require source.is_valid() and flow.describes(source) and id < source.functions.size
   claim never panics
-  claim are_pause_points(source, id, result)
+  claim are_plans(source, id, result)
 
   predecessors = Predecessors.of(source, flow, id)
-  live = live_after(source, flow, id, predecessors)
-  can_return = returns_after(source, id, predecessors)
-  var points = List<PausePoint>()
+  ahead = Ahead {
+    live: live_registers(source, flow, id, predecessors),
+    can_return: leading_out(source, flow, id, predecessors, returned),
+    can_raise: leading_out(source, flow, id, predecessors, raised),
+  }
+
+  var found = List<Plan>()
   for position, instruction in source.functions[id].code {
-    invariant points.map(point => Int(point.position))
+    invariant found.map(plan => Int(plan.point.position))
       == range_list(0, position).filter(earlier => paths.is_pause_point(source, id, earlier))
-    invariant every point in points {
-      point.saved == paths.to_save(source, id, point.position)
-        and point.can_return == paths.returns_after(source, id, point.position)
-    }
+    invariant every plan in found { plan.describes(source, id) }
 
     if flow.functions[id].is_reached[position] and flow.might_wait_at(instruction) {
-      // The answer will overwrite the destination, and a call has already read its arguments.
-      saved = surviving(instruction, live[position]).list()
-      proof ascending_lists_agree(saved, paths.to_save(source, id, position))
-      points.push(PausePoint { position, saved, can_return: can_return[position] })
+      found.push(ahead.plan(source, flow, id, position))
     }
   }
 
-  points
+  found
 }
 
-// Returns the registers that are live just after each instruction. An instruction is looked at
+// By position, what the paths that start with that instruction may go on to do.
+type Ahead { live: List<RegisterSet>, can_return: List<Bool>, can_raise: List<Bool> }
+
+inline fn Ahead.ways_from(self, position: Position) -> Ways {
+  Ways.of(@can_return[position], @can_raise[position])
+}
+
+fn Ahead.plan(self, source: Script, flow: Flow, id: FunctionId, position: Position) -> Plan {
+  proved require source.is_valid() and flow.describes(source) and id < source.functions.size
+  proved require @describes(source, id) and paths.is_pause_point(source, id, position)
+  claim never panics
+  claim result.point.position == position and result.describes(source, id)
+
+  instruction = source.functions[id].code[position]
+  var saved = RegisterSet {}, after_return = Ways.neither
+  if flow.falls_through(instruction) {
+    // The answer will overwrite the destination, and a call has already read its arguments.
+    saved = surviving(instruction, @live[position + 1])
+    after_return = @ways_from(position + 1)
+  }
+
+  var catching: Catching? = none, after_raise = Ways.by_raise
+  if flow.handler_at(instruction) is some(handler) {
+    by_raise = surviving_catch(handler, @live[handler.target])
+    catching = Catching { handler, by_return: saved.list(), by_raise: by_raise.list() }
+    _ = saved.add_all(by_raise)
+    after_raise = @ways_from(handler.target)
+  }
+
+  can_return = after_return.has_return or after_raise.has_return
+  Plan {
+    point: PausePoint { position, saved: saved.list(), can_return },
+    catching,
+    after_return,
+    after_raise,
+  }
+}
+
+// Returns the registers that are live just before each instruction. An instruction is looked at
 // again only when its set has grown, which can happen at most once for each register.
-fn live_after(
+fn live_registers(
   source: Script,
   flow: Flow,
   id: FunctionId,
@@ -64,7 +140,7 @@ fn live_after(
 
   code = source.functions[id].code
   is_reached = flow.functions[id].is_reached
-  var live = List.filled(code.size, RegisterSet {})
+  var live = code.map(registers_read)
 
   // The last instruction comes off first, so code with no backward jumps takes one pass.
   var pending = List<Position>(), is_pending = copy is_reached
@@ -86,13 +162,6 @@ fn live_after(
     }
 
     is_pending[position] = false
-    before = live_before(code[position], live[position])
-    prove every register: Register {
-      if before.has(register) { paths.is_live(source, id, position, register) }
-    } by {
-      paths.live_is_read_or_outlasts(source, id, position, register)
-    }
-
     var link = predecessors.first[position]
     while link is some(index) {
       decreases if link is some(at) { at + 1 } else { 0 }
@@ -101,22 +170,19 @@ fn live_after(
         at < predecessors.edges.size and predecessors.edges[at].to == position
       }
 
-      invariant is_pending[position] or every register: Register {
-        before.has(register) == is_needed(code[position], live[position], register)
-      }
-
       invariant every at, edge in predecessors.edges {
         is_pending[edge.to]
           or has_flowed(code, live, edge)
           or (edge.to == position and link is some(last) and at <= last)
       }
 
-      earlier = predecessors.edges[index].from
-      if live[earlier].add_all(before) and not replace(edit is_pending[earlier], true) {
-        pending.push(earlier)
+      edge = predecessors.edges[index]
+      needed = edge.carried(code[edge.from], live[position])
+      if live[edge.from].add_all(needed) and not replace(edit is_pending[edge.from], true) {
+        pending.push(edge.from)
       }
 
-      link = predecessors.edges[index].next
+      link = edge.next
     }
   }
 
@@ -124,14 +190,31 @@ fn live_after(
   live
 }
 
-inline fn live_before(instruction: Instruction, after: RegisterSet) -> RegisterSet {
+fn registers_read(instruction: Instruction) -> RegisterSet {
+  claim every register: Register { result.has(register) == paths.reads(instruction, register) }
+
+  var registers = RegisterSet {}
+  instruction.each_read(register => registers.add(register))
+  registers
+}
+
+// Returns those of the registers that keep their values along the edge, which leaves this
+// instruction.
+fn Edge.carried(self, instruction: Instruction, registers: RegisterSet) -> RegisterSet {
   claim every register: Register {
-    result.has(register) == is_needed(instruction, after, register)
+    result.has(register) == (registers.has(register) and @keeps(instruction, register))
   }
 
-  var before = surviving(instruction, after)
-  instruction.each_read(register => before.add(register))
-  before
+  if @is_catch and instruction.handler() is some(handler) {
+    surviving_catch(handler, registers)
+  } else {
+    surviving(instruction, registers)
+  }
+}
+
+inline fn surviving_catch(handler: Handler, take registers: RegisterSet) -> RegisterSet {
+  registers.remove(handler.register)
+  registers
 }
 
 // Returns those of the registers that the instruction doesn't overwrite.
@@ -145,59 +228,75 @@ fn surviving(instruction: Instruction, take registers: RegisterSet) -> RegisterS
   registers
 }
 
-// Returns whether some path goes on from each instruction to a `return`.
-fn returns_after(source: Script, id: FunctionId, predecessors: Predecessors) -> List<Bool> {
-  proved require id < source.functions.size and predecessors.describes(source, id)
-  claim only_marks_returning(source, id, result) and marks_all_returning(source, id, result)
+// Returns whether some path that starts with each instruction leaves the function by this way out.
+fn leading_out(
+  source: Script,
+  flow: Flow,
+  id: FunctionId,
+  predecessors: Predecessors,
+  way_out: Spot,
+) -> List<Bool> {
+  proved require source.is_valid() and flow.describes(source) and id < source.functions.size
+  proved require predecessors.describes(source, id) and way_out < 0
+  claim only_marks_leaving(source, id, way_out, result)
+    and marks_all_leaving(source, id, way_out, result)
 
   code = source.functions[id].code
-  var can_return = List.filled(code.size, false), pending = List<Position>()
+  var leads_out = List.filled(code.size, false), pending = List<Position>()
   for position, instruction in code {
-    invariant every each in 0..position {
-      if code[each] is :finish(_) { pending.has(each) }
-    }
+    invariant only_marks_leaving(source, id, way_out, leads_out)
+      and marks_last_steps(source, id, way_out, leads_out, position)
+    invariant every each in pending { each < code.size and leads_out[each] }
+    invariant every each, is_marked in leads_out { not is_marked or pending.has(each) }
 
-    if instruction is :finish(_) { pending.push(position) }
+    proof paths.leaves_now_or_later(source, id, position, way_out)
+    if flow.leaves_by(instruction, way_out) {
+      leads_out[position] = true
+      pending.push(position)
+    }
   }
 
   while pending.pop() is some(position) {
-    decreases pending.size + can_return.count(is_marked => not is_marked)
-    invariant only_marks_returning(source, id, can_return)
-    invariant every each in pending { each < code.size and paths.leads_to_return(source, id, each) }
+    decreases pending.size + leads_out.count(is_marked => not is_marked)
+    invariant only_marks_leaving(source, id, way_out, leads_out)
+      and marks_last_steps(source, id, way_out, leads_out, code.size)
+    invariant every each in pending { each < code.size and leads_out[each] }
+    invariant every edge in predecessors.edges {
+      pending.has(edge.to) or has_spread(leads_out, edge)
+    }
 
     var link = predecessors.first[position]
     while link is some(index) {
       decreases if link is some(at) { at + 1 } else { 0 }
-      invariant only_marks_returning(source, id, can_return)
+      invariant only_marks_leaving(source, id, way_out, leads_out)
+        and marks_last_steps(source, id, way_out, leads_out, code.size)
+      invariant leads_out[position]
+        and every each in pending { each < code.size and leads_out[each] }
       invariant if link is some(at) {
         at < predecessors.edges.size and predecessors.edges[at].to == position
       }
 
       invariant every at, edge in predecessors.edges {
         pending.has(edge.to)
-          or has_spread(code, can_return, edge)
+          or has_spread(leads_out, edge)
           or (edge.to == position and link is some(last) and at <= last)
       }
 
       earlier = predecessors.edges[index].from
-      proof paths.returns_here_or_after(source, id, earlier)
-      if not replace(edit can_return[earlier], true) { pending.push(earlier) }
+      proof paths.leaves_now_or_later(source, id, earlier, way_out)
+      if not replace(edit leads_out[earlier], true) { pending.push(earlier) }
       link = predecessors.edges[index].next
     }
   }
 
-  proof all_returns_are_found(source, id, predecessors, can_return)
-  can_return
+  proof all_ways_out_are_found(source, id, predecessors, way_out, leads_out)
+  leads_out
 }
 
 // For each position, a linked list of the reachable instructions that lead straight to it. The
 // lists share one allocation.
 type Predecessors { first: List<Size?>, edges: List<Edge> }
-type Edge { from: Position, to: ProofOnly<Position>, next: Size? }
-
-inline fn Edge.new(from: Position, to: Position, next: Size?) -> Edge {
-  Edge { from, to: proof_only(to), next }
-}
+type Edge { from: Position, to: ProofOnly<Position>, is_catch: Bool, next: Size? }
 
 fn Predecessors.of(source: Script, flow: Flow, id: FunctionId) -> Predecessors {
   proved require source.is_valid() and flow.describes(source) and id < source.functions.size
@@ -208,13 +307,18 @@ fn Predecessors.of(source: Script, flow: Flow, id: FunctionId) -> Predecessors {
   for from, instruction in code {
     invariant predecessors.is_linked(code.size) and predecessors.covers(source, id, from)
 
-    if flow.functions[id].is_reached[from] { predecessors.add(flow, from, instruction) }
+    if flow.functions[id].is_reached[from] {
+      predecessors.add(flow, from, instruction)
+      if flow.handler_at(instruction) is some(handler) {
+        predecessors.link(from, handler.target, is_catch: true)
+      }
+    }
   }
 
   predecessors
 }
 
-// Adds an edge to each of the instruction's successors.
+// Adds an edge to each of the instruction's successors but its handler.
 inline fn Predecessors.add(edit self, flow: Flow, from: Position, instruction: Instruction) {
   spec successors = flow.successors(from, instruction)
   spec size = old @first.size
@@ -230,17 +334,23 @@ inline fn Predecessors.add(edit self, flow: Flow, from: Position, instruction: I
     and @edges.size == start + successors.size
     and (old @edges).is_prefix_of(@edges)
   claim every i, to in successors {
-    @edges[start + i].from == from and @edges[start + i].to == to
+    @edges[start + i].from == from and @edges[start + i].to == to and not @edges[start + i].is_catch
   }
 
   flow.each_successor(from, instruction, to => {
     invariant every i in 0..@edges.size - start {
-      @edges[start + i].from == from and @edges[start + i].to == successors[i]
+      @edges[start + i].from == from
+        and @edges[start + i].to == successors[i]
+        and not @edges[start + i].is_catch
     }
 
-    @edges.push(Edge.new(from, to, @first[to]))
-    @first[to] = @edges.size - 1
+    @link(from, to, is_catch: false)
   })
+}
+
+inline fn Predecessors.link(edit self, from: Position, to: Position, is_catch: Bool) {
+  @edges.push(Edge { from, to: proof_only(to), is_catch, next: @first[to] })
+  @first[to] = @edges.size - 1
 }
 
 // One bit for each of the 256 registers.

@@ -11,12 +11,16 @@ const callees = """
   again:
     r0 = wait
     jump again
+  function absorbs 0
+  again:
+    r0 = wait catch r0 again
+    return r0
   """
 
 // Returns the pause points of a function, whose lines are separated by bars.
 fn points_in(body: Str) -> List<PausePoint> {
   source = assemble("function f 0\n{body.replace("|", "\n")}\n{callees}")
-  pause_points(source, analyze(source), 0)
+  plans(source, analyze(source), 0).map(plan => plan.point)
 }
 
 fn saved_in(body: Str) -> List<List<Register>> { points_in(body).map(point => point.saved) }
@@ -62,6 +66,25 @@ test "a call that can't wait isn't a pause point, and nor is a wait that can't b
 test "registers at the edges of the set's words" {
   expect saved_in("r64 = wait | r0 = act say r255 r192 r191 r128 r127 r64 r63 r0 | return r0")
     == [[0, 63, 127, 128, 191, 192, 255]]
+}
+
+test "a value is saved even if only a handler reads it" {
+  expect saved_in("r0 = wait catch r1 h | return r0 | h: | r0 = add r1 r2 | return r0") == [[2]]
+  expect saved_in("r0 = wait | r0 = call asks r0 catch r1 h | return r0 | h: | raise r2")
+    == [[2], [2]]
+}
+
+test "a raise overwrites the register of its catch, and not the one for the result" {
+  expect saved_in("r0 = wait catch r1 h | return r0 | h: | return r0") == [[0]]
+  expect saved_in("r0 = wait catch r1 h | return r1 | h: | return r1") == [[1]]
+  expect saved_in("r0 = wait catch r1 h | h: | r2 = add r0 r1 | return r2") == [[0, 1]]
+  expect saved_in("r0 = wait catch r0 h | h: | return r0") == [[]]
+}
+
+test "a call's values count only along the ways out that its callee has" {
+  expect saved_in("r0 = call asks r0 catch r0 h | return r1 | h: | return r2") == [[1, 2]]
+  expect saved_in("r0 = call absorbs catch r0 h | return r1 | h: | return r2") == [[1]]
+  expect saved_in("r0 = call hold catch r0 h | return r1 | h: | return r2") == [[2]]
 }
 
 fn can_return_in(body: Str) -> List<Bool> { points_in(body).map(point => point.can_return) }

@@ -22,7 +22,7 @@ part proofs/pass
 
 import ./bytecode
 import ./flow { analyze }
-import ./liveness { PausePoint, are_pause_points, pause_points }
+import ./liveness { PausePoint, Plan, are_pause_points, are_plans, plans }
 import ./paths { code_of }
 import ./script { Function, FunctionId, Instruction, Position, Script }
 
@@ -63,12 +63,12 @@ pub spec fn saves(source: Script, id: Int, number: Int) -> Int {
   claim 0 <= result <= 1
 
   position = paths.pause_positions(source, id).get(number) else return 0
-  if paths.to_save(source, id, position).size == 0 { 0 } else { 1 }
+  if paths.to_save(source, id, position, :both).size == 0 { 0 } else { 1 }
 }
 
 pub spec fn has_stubs(source: Script, id: Int, number: Int, code: [Instruction]) -> Bool {
   position = paths.pause_positions(source, id).get(number) else return false
-  live = paths.to_save(source, id, position)
+  live = paths.to_save(source, id, position, :both)
   (out, back) = (stubs_start(source, id, number), way_back(source, id, number))
   last = back + saves(source, id, number) + 1
   last < code.size
@@ -120,7 +120,7 @@ pub fn survey(bytes: [u8]) -> List<WaitingFunction> {
     if flow.functions[id].might_wait {
       waiting.push(WaitingFunction {
         name: function.name,
-        pause_points: pause_points(source, flow, id),
+        pause_points: plans(source, flow, id).map(plan => plan.point),
       })
     }
   }
@@ -195,7 +195,7 @@ pub fn rewrite(bytes: [u8]) -> List<u8> {
 
     spec start = output.size
     if flow.functions[id].might_wait {
-      function = split(source, id, pause_points(source, flow, id))
+      function = split(source, id, plans(source, flow, id))
       bytecode.put_function(edit output, function)
       spec functions = functions + [function]
     } else {
@@ -237,19 +237,20 @@ fn decode_blocking(bytes: [u8]) -> bytecode.Decoded {
   decoded
 }
 
-fn split(source: Script, id: FunctionId, points: [PausePoint]) -> Function {
+fn split(source: Script, id: FunctionId, planned: [Plan]) -> Function {
   proved require is_blocking(source)
     and id < source.functions.size
-    and are_pause_points(source, id, points)
+    and are_plans(source, id, planned)
   claim never panics
   claim is_split(source, id, result)
 
   var function = copy source.functions[id]
   edit code = function.code
   var ways_back = List<Position>()
-  for number, point in points {
+  for number, plan in planned {
     invariant is_split_up_to(source, id, number, code, ways_back)
 
+    point = plan.point
     out = code.size
     (way_in, ending) = replacements(code[point.position], out)
     code[point.position] = way_in

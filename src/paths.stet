@@ -3,7 +3,7 @@
 
 part proofs/paths
 
-import ./script { Handler, Instruction, Register, Script, raised, returned }
+import ./script { Handler, Instruction, Register, Script, Ways, raised, returned }
 
 // The length of a path, which has no limit.
 pub spec data Steps { count: Int }
@@ -207,45 +207,85 @@ pub spec fn is_read_within(
   code = code_of(source, id)
   if steps <= 0 or not (0 <= position < code.size) { return false }
   if reads(code[position], register) { return true }
-  not overwrites(code[position], register) and any next in 0..code.size {
-    leads_to(source, code[position], position, next)
+  (not overwrites(code[position], register) and any next in 0..code.size {
+    continues_to(source, code[position], position, next)
       and is_read_within(source, id, next, register, steps - 1)
-  }
+  })
+    or (handler_at(source, code[position]) is some(handler)
+      and handler.register != register
+      and is_read_within(source, id, handler.target, register, steps - 1))
 }
 
 // The value that the register has before this instruction may be read after it, before being
-// overwritten.
-pub spec fn outlasts(source: Script, id: Int, position: Int, register: Register) -> Bool {
+// overwritten, if the instruction ends in one of these ways. A raise overwrites the register of the
+// `catch`, and not the one for the result.
+pub spec fn outlasts(
+  source: Script,
+  id: Int,
+  position: Int,
+  register: Register,
+  ways: Ways,
+) -> Bool {
   code = code_of(source, id)
-  0 <= position < code.size
-    and not overwrites(code[position], register)
-    and any next in 0..code.size {
-      leads_to(source, code[position], position, next) and is_live(source, id, next, register)
-    }
+  if not (0 <= position < code.size) { return false }
+  (ways.has_return and not overwrites(code[position], register) and any next in 0..code.size {
+    continues_to(source, code[position], position, next) and is_live(source, id, next, register)
+  })
+    or (ways.has_raise
+      and handler_at(source, code[position]) is some(handler)
+      and handler.register != register
+      and is_live(source, id, handler.target, register))
 }
 
-// Some path that starts with this instruction comes to a `return` of the same function.
-pub spec fn leads_to_return(source: Script, id: Int, position: Int) -> Bool {
+// Some path from this spot leaves the function by `way_out`, which is `returned` or `raised`.
+pub spec fn leads_out(source: Script, id: Int, spot: Int, way_out: Int) -> Bool {
   opaque
-  any steps: Steps { returns_within(source, id, position, steps.count) }
+  any steps: Steps { leaves_within(source, id, spot, way_out, steps.count) }
 }
 
-pub spec fn returns_within(source: Script, id: Int, position: Int, steps: Int) -> Bool {
+pub spec fn leaves_within(source: Script, id: Int, spot: Int, way_out: Int, steps: Int) -> Bool {
   decreases steps
 
   code = code_of(source, id)
-  if steps <= 0 or not (0 <= position < code.size) { return false }
-  code[position] is :finish(_) or any next in 0..code.size {
-    leads_to(source, code[position], position, next) and returns_within(source, id, next, steps - 1)
+  if steps <= 0 or not (0 <= spot < code.size) { return false }
+  leads_to(source, code[spot], spot, way_out) or any next in 0..code.size {
+    leads_to(source, code[spot], spot, next) and leaves_within(source, id, next, way_out, steps - 1)
   }
 }
 
-// The function may return once this instruction is done. If not, its callers never run again.
-pub spec fn returns_after(source: Script, id: Int, position: Int) -> Bool {
-  code = code_of(source, id)
-  0 <= position < code.size and any next in 0..code.size {
-    leads_to(source, code[position], position, next) and leads_to_return(source, id, next)
+// The ways out of the function that some path from this position takes.
+pub spec fn ways_from(source: Script, id: Int, position: Int) -> Ways {
+  Ways.of(leads_out(source, id, position, returned), leads_out(source, id, position, raised))
+}
+
+// The ways out that are open once the wait here gets a key, or the call here returns.
+pub spec fn ways_after_return(source: Script, id: Int, position: Int) -> Ways {
+  instruction = code_of(source, id).get(position) else return :neither
+  if continues_to(source, instruction, position, position + 1) {
+    ways_from(source, id, position + 1)
+  } else {
+    :neither
   }
+}
+
+// The ways out that are open once a raise has come to this position.
+pub spec fn ways_after_raise(source: Script, id: Int, position: Int) -> Ways {
+  instruction = code_of(source, id).get(position) else return :neither
+  handler = handler_at(source, instruction) else return :by_raise
+  ways_from(source, id, handler.target)
+}
+
+// The ways out of the function that are open, if its wait or call here can end in these `ways`.
+pub spec fn ways_out(source: Script, id: Int, position: Int, ways: Ways) -> Ways {
+  (one, other) = (ways_after_return(source, id, position), ways_after_raise(source, id, position))
+  Ways.of(
+    (ways.has_return and one.has_return) or (ways.has_raise and other.has_return),
+    (ways.has_return and one.has_raise) or (ways.has_raise and other.has_raise),
+  )
+}
+
+pub spec fn returns_after(source: Script, id: Int, position: Int) -> Bool {
+  ways_out(source, id, position, :both).has_return
 }
 
 pub spec fn is_pause_point(source: Script, id: Int, position: Int) -> Bool {
@@ -273,17 +313,17 @@ pub spec fn pause_positions(source: Script, id: Int) -> [Int] {
 }
 
 // "A value is saved exactly when it may be read later before being overwritten."
-pub spec fn to_save(source: Script, id: Int, position: Int) -> [Register] {
+pub spec fn to_save(source: Script, id: Int, position: Int, ways: Ways) -> [Register] {
   opaque
 
   claim is_ascending(result) and result.size <= 256
   claim every register: Register {
-    result.has(register) == outlasts(source, id, position, register)
+    result.has(register) == outlasts(source, id, position, register, ways)
   }
 
   range_list(0, 256)
     .map(number => u8(number % 256))
-    .filter(register => outlasts(source, id, position, register))
+    .filter(register => outlasts(source, id, position, register, ways))
 }
 
 pub spec fn is_ascending(registers: [Register]) -> Bool {

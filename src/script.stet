@@ -21,6 +21,21 @@ pub type ActionId = Size
 // The order is part of the binary format. `equal` and `less` give 1 or 0.
 pub type Operator = add | subtract | multiply | divide | remainder | equal | less
 
+// Which of the two ways out of a call are open. The order is part of the binary format.
+pub table Ways | has_return: Bool | has_raise: Bool {
+  neither      | false            | false
+  by_return    | true             | false
+  by_raise     | false            | true
+  both         | true             | true
+}
+
+pub table Ways.of(has_return: Bool, has_raise: Bool) -> Ways {
+  false | false => :neither
+  true  | false => :by_return
+  false | true  => :by_raise
+  true  | true  => :both
+}
+
 // An instruction's `catch`. If a raise comes to it, the register gets the code, and the function
 // goes on at the target.
 pub data Handler { register: Register, target: Position }

@@ -2,7 +2,7 @@ import pausable { PausePoint, WaitingFunction }
 import random
 import ../src/bytecode
 import ./plain_analysis { Plain }
-import ./random_script { Scale, random_script }
+import ./random_script { Scale, raising_script }
 
 // Twenty small scripts, and one of each larger kind.
 fn scales() -> List<Scale> { List.filled(19, Scale.small) + Scale.all }
@@ -10,14 +10,14 @@ fn scales() -> List<Scale> { List.filled(19, Scale.small) + Scale.all }
 test "the pass finds the waits and saves the values that a plain search does" (seed: u32) {
   var rng = random.new(seed)
   for scale in scales() {
-    source = random_script(edit rng, scale)
+    source = raising_script(edit rng, scale)
     plain = Plain.of(source)
     expected = plain.might_wait.keys().sorted().map(id => WaitingFunction {
       name: source.functions[id].name,
       pause_points: plain.pause_points(id).map(position => PausePoint {
         position,
         saved: plain.saved(id, position),
-        can_return: plain.returns_after(id, position),
+        can_return: plain.ways_out(id, position).by_return,
       }),
     })
 
@@ -28,7 +28,7 @@ test "the pass finds the waits and saves the values that a plain search does" (s
 test "a function's bytes are unchanged exactly if it can never wait" (seed: u32) {
   var rng = random.new(seed)
   for scale in scales() {
-    source = random_script(edit rng, scale)
+    source = raising_script(edit rng, scale)
     plain = Plain.of(source)
     input = bytecode.encode(source)
     output = pausable.rewrite(input)

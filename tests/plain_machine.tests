@@ -76,7 +76,7 @@ pub fn run_blocking(
         // Nothing outside a call that can't return will be read again.
         stack = outer + [frame]
         calls_left_out = stack.find_last_where(
-          call => not plain.returns_after(call.function, call.position)
+          call => not plain.ways_out(call.function, call.position).by_return
         ) else 0
         events.push(:waited(with_checksum(fields_for(plain, stack[calls_left_out..]), fingerprint)))
         frame.complete(to, keys.get(keys_used) else return events)

@@ -1,7 +1,7 @@
 // Makes valid, blocking scripts, with loops, recursion and dead code.
 
 import random
-import ../src/script { Function, Instruction, Operator, Register, Script }
+import ../src/script { Function, Handler, Instruction, Operator, Register, Script }
 
 // The most that a script may have of each thing. A large one needs two bytes for some positions.
 pub table Scale  | functions: Int | instructions: Int | parameters: Int | registers: Int {
@@ -14,6 +14,7 @@ pub table Scale  | functions: Int | instructions: Int | parameters: Int | regist
 // These are at the edges of a register set's words, and there are few, so instructions share them.
 const first_registers: [Register; 7] = [0, 1, 2, 63, 64, 130, 255]
 
+// It has no `catch` or `raise`. old_scripts.tests relies on what a seed gives.
 pub fn random_script(edit rng: random.Rng, scale: Scale = :small) -> Script {
   var registers: List<Register> = first_registers
   while registers.size < scale.registers { registers.push_unique(u8(rng.below(256))) }
@@ -39,6 +40,31 @@ pub fn random_script(edit rng: random.Rng, scale: Scale = :small) -> Script {
   }
 
   Script { actions: ["say", "charge"], functions }
+}
+
+// One script in four is left with no `catch` or `raise`. In the others, each function catches at
+// none, some or all of its waits and calls.
+pub fn raising_script(edit rng: random.Rng, scale: Scale = :small) -> Script {
+  var source = random_script(edit rng, scale)
+  if rng.below(4) == 0 { return source }
+  for edit function in source.functions {
+    (size, catches_in_three) = (function.code.size, rng.below(4))
+    for edit instruction in function.code {
+      var handler: Handler? = none
+      if rng.below(3) < catches_in_three {
+        handler = Handler { register: one_of(edit rng, first_registers), target: rng.below(size) }
+      }
+
+      instruction = match instruction {
+        :wait(to, _) => :wait(to, handler)
+        :call(to, callee, arguments, _) => :call(to, callee, arguments, handler)
+        :finish(from) if rng.below(4) == 0 => :raise(from)
+        else => instruction
+      }
+    }
+  }
+
+  source
 }
 
 fn carry_on(instruction: Instruction) -> Instruction {

@@ -34,7 +34,7 @@ proof fn stays_inside(source: Script, stack: Stack, input: Word) {
   claim not next.can_return(source) and next.instruction(source) is not :finish(_)
 
   if 0 <= next.position < paths.code_of(source, next.function).size {
-    paths.returns_here_or_after(source, next.function, next.position)
+    paths.leaves_now_or_later(source, next.function, next.position, script.returned)
   }
 }
 

@@ -25,6 +25,20 @@ spec fn Predecessors.is_newest(self, link: Size?, to: Int, end: Int) -> Bool {
     }
 }
 
+spec fn is_edge(
+  source: Script,
+  instruction: Instruction,
+  from: Int,
+  to: Int,
+  is_catch: Bool,
+) -> Bool {
+  if is_catch {
+    paths.handler_at(source, instruction) is some(handler) and handler.target == to
+  } else {
+    paths.continues_to(source, instruction, from, to)
+  }
+}
+
 // It has exactly the edges that leave the reached instructions before `end`.
 spec fn Predecessors.covers(self, source: Script, id: Int, end: Int) -> Bool {
   code = code_of(source, id)
@@ -32,15 +46,22 @@ spec fn Predecessors.covers(self, source: Script, id: Int, end: Int) -> Bool {
     and (every edge in @edges {
       edge.from < end
         and paths.is_reached(source, id, edge.from)
-        and paths.leads_to(source, code[edge.from], edge.from, edge.to)
+        and is_edge(source, code[edge.from], edge.from, edge.to, edge.is_catch)
     })
     and every from in 0..end {
       every to in 0..code.size {
-        if paths.is_reached(source, id, from) and paths.leads_to(source, code[from], from, to) {
-          any edge in @edges { edge.from == from and edge.to == to }
+        if paths.is_reached(source, id, from) {
+          (not is_edge(source, code[from], from, to, false) or @has(from, to, false))
+            and (not is_edge(source, code[from], from, to, true) or @has(from, to, true))
         }
       }
     }
+}
+
+spec fn Predecessors.has(self, from: Int, to: Int, is_catch: Bool) -> Bool {
+  any edge in @edges {
+    edge.from == from and edge.to == to and edge.is_catch == is_catch
+  }
 }
 
 proof fn predecessors_are_reached(source: Script, id: Int, predecessors: Predecessors) {
@@ -58,50 +79,45 @@ spec fn is_queue(pending: [Position], is_pending: [Bool], size: Int) -> Bool {
     }
 }
 
-spec fn is_needed(instruction: Instruction, after: RegisterSet, register: Register) -> Bool {
-  paths.reads(instruction, register)
-    or (after.has(register) and not paths.overwrites(instruction, register))
+spec fn Edge.keeps(self, instruction: Instruction, register: Register) -> Bool {
+  if @is_catch and paths.catch_of(instruction) is some(handler) {
+    handler.register != register
+  } else {
+    not paths.overwrites(instruction, register)
+  }
 }
 
-// What's needed at the edge's end is live after its start.
+// What's live at the edge's end, and isn't overwritten on the way, is live at its start.
 spec fn has_flowed(code: [Instruction], live: [RegisterSet], edge: Edge) -> Bool {
   live.size == code.size
     and edge.from < code.size
     and edge.to < code.size
     and every register: Register {
-      if is_needed(code[edge.to], live[edge.to], register) { live[edge.from].has(register) }
+      if live[edge.to].has(register) and edge.keeps(code[edge.from], register) {
+        live[edge.from].has(register)
+      }
     }
 }
 
+// Each set has what its instruction reads, and nothing that isn't live.
 spec fn is_sound(source: Script, id: Int, live: [RegisterSet]) -> Bool {
   code = code_of(source, id)
-  live.size == code.size and every position, after in live {
+  live.size == code.size and every position, before in live {
     every register: Register {
-      if after.has(register) and not paths.overwrites(code[position], register) {
-        paths.outlasts(source, id, position, register)
+      if before.has(register) {
+        paths.is_live(source, id, position, register)
+      } else {
+        not paths.reads(code[position], register)
       }
     }
   }
 }
 
 spec fn is_complete(source: Script, id: Int, live: [RegisterSet]) -> Bool {
-  every position, after in live {
+  every position, before in live {
     every register: Register {
-      if paths.is_reached(source, id, position) and paths.outlasts(source, id, position, register) {
-        after.has(register)
-      }
-    }
-  }
-}
-
-spec fn is_settled(source: Script, id: Int, live: [RegisterSet]) -> Bool {
-  code = code_of(source, id)
-  live.size == code.size and every from in 0..code.size {
-    every to in 0..code.size {
-      if paths.is_reached(source, id, from) and paths.leads_to(source, code[from], from, to) {
-        paths.is_reached(source, id, to) and every register: Register {
-          if is_needed(code[to], live[to], register) { live[from].has(register) }
-        }
+      if paths.is_reached(source, id, position) and paths.is_live(source, id, position, register) {
+        before.has(register)
       }
     }
   }
@@ -110,22 +126,31 @@ spec fn is_settled(source: Script, id: Int, live: [RegisterSet]) -> Bool {
 proof fn near_reads_are_found(
   source: Script,
   id: Int,
+  predecessors: Predecessors,
   live: [RegisterSet],
   register: Register,
   steps: Int,
 ) {
-  require is_settled(source, id, live)
+  spec code = code_of(source, id)
+
+  require is_sound(source, id, live), predecessors.describes(source, id)
+  require every edge in predecessors.edges { has_flowed(code, live, edge) }
   decreases steps
-  claim every position, instruction in code_of(source, id) {
+
+  claim every position, before in live {
     if paths.is_reached(source, id, position)
         and paths.is_read_within(source, id, position, register, steps) {
-      is_needed(instruction, live[position], register)
+      before.has(register)
     }
   }
 
-  if steps > 0 { near_reads_are_found(source, id, live, register, steps - 1) }
+  predecessors_are_reached(source, id, predecessors)
+  if steps > 0 {
+    near_reads_are_found(source, id, predecessors, live, register, steps - 1)
+  }
 }
 
+// Nothing is left to flow, so each read has reached every position that has a path to it.
 proof fn all_reads_are_found(
   source: Script,
   id: Int,
@@ -134,103 +159,112 @@ proof fn all_reads_are_found(
 ) {
   spec code = code_of(source, id)
 
-  require live.size == code.size, predecessors.describes(source, id)
+  require is_sound(source, id, live), predecessors.describes(source, id)
   require every edge in predecessors.edges { has_flowed(code, live, edge) }
 
   claim is_complete(source, id, live)
 
-  predecessors_are_reached(source, id, predecessors)
-
-  // Nothing is left to flow, so each read has reached every position that has a path to it.
-  prove is_settled(source, id, live)
-  prove every position, instruction in code {
+  prove every position, before in live {
     every register: Register {
       every steps: Steps {
         if paths.is_reached(source, id, position)
             and paths.is_read_within(source, id, position, register, steps.count) {
-          is_needed(instruction, live[position], register)
+          before.has(register)
         }
       }
     }
   } by {
-    near_reads_are_found(source, id, live, register, steps.count)
+    near_reads_are_found(source, id, predecessors, live, register, steps.count)
   }
 }
 
-// ## Where the function can still return
+// ## Which ways out are still open
 
-spec fn only_marks_returning(source: Script, id: Int, can_return: [Bool]) -> Bool {
-  can_return.size == code_of(source, id).size and every position, is_marked in can_return {
-    if is_marked { paths.returns_after(source, id, position) }
+spec fn only_marks_leaving(source: Script, id: Int, way_out: Int, marks: [Bool]) -> Bool {
+  marks.size == code_of(source, id).size and every position, is_marked in marks {
+    if is_marked { paths.leads_out(source, id, position, way_out) }
   }
 }
 
-spec fn marks_all_returning(source: Script, id: Int, can_return: [Bool]) -> Bool {
-  every position, is_marked in can_return {
-    if paths.is_reached(source, id, position) and paths.returns_after(source, id, position) {
+spec fn marks_all_leaving(source: Script, id: Int, way_out: Int, marks: [Bool]) -> Bool {
+  every position, is_marked in marks {
+    if paths.is_reached(source, id, position) and paths.leads_out(source, id, position, way_out) {
       is_marked
     }
   }
 }
 
-// If the edge's end is a `return` or is marked, its start is marked.
-spec fn has_spread(code: [Instruction], can_return: [Bool], edge: Edge) -> Bool {
-  can_return.size == code.size
-    and edge.from < code.size
-    and edge.to < code.size
-    and (can_return[edge.from] or not (code[edge.to] is :finish(_) or can_return[edge.to]))
+// Each instruction before `end` that may itself leave by this way is marked.
+spec fn marks_last_steps(source: Script, id: Int, way_out: Int, marks: [Bool], end: Int) -> Bool {
+  code = code_of(source, id)
+  end <= marks.size == code.size and every position in 0..end {
+    if paths.leads_to(source, code[position], position, way_out) { marks[position] }
+  }
 }
 
-proof fn near_returns_are_found(
+// If the edge's end is marked, so is its start.
+spec fn has_spread(marks: [Bool], edge: Edge) -> Bool {
+  edge.from < marks.size and edge.to < marks.size and (marks[edge.from] or not marks[edge.to])
+}
+
+proof fn near_ways_out_are_found(
   source: Script,
   id: Int,
   predecessors: Predecessors,
-  can_return: [Bool],
+  way_out: Int,
+  marks: [Bool],
   steps: Int,
 ) {
-  spec code = code_of(source, id)
-
-  require can_return.size == code.size, predecessors.describes(source, id)
-  require every edge in predecessors.edges { has_spread(code, can_return, edge) }
+  require marks_last_steps(source, id, way_out, marks, marks.size),
+    predecessors.describes(source, id)
+  require every edge in predecessors.edges { has_spread(marks, edge) }
   decreases steps
 
-  claim every position, instruction in code {
+  claim every position, is_marked in marks {
     if paths.is_reached(source, id, position)
-        and paths.returns_within(source, id, position, steps) {
-      instruction is :finish(_) or can_return[position]
+        and paths.leaves_within(source, id, position, way_out, steps) {
+      is_marked
     }
   }
 
   predecessors_are_reached(source, id, predecessors)
   if steps > 0 {
-    near_returns_are_found(source, id, predecessors, can_return, steps - 1)
+    near_ways_out_are_found(source, id, predecessors, way_out, marks, steps - 1)
   }
 }
 
-proof fn all_returns_are_found(
+proof fn all_ways_out_are_found(
   source: Script,
   id: Int,
   predecessors: Predecessors,
-  can_return: [Bool],
+  way_out: Int,
+  marks: [Bool],
 ) {
-  spec code = code_of(source, id)
+  require marks_last_steps(source, id, way_out, marks, marks.size),
+    predecessors.describes(source, id)
+  require every edge in predecessors.edges { has_spread(marks, edge) }
 
-  require can_return.size == code.size, predecessors.describes(source, id)
-  require every edge in predecessors.edges { has_spread(code, can_return, edge) }
+  claim marks_all_leaving(source, id, way_out, marks)
 
-  claim marks_all_returning(source, id, can_return)
-
-  predecessors_are_reached(source, id, predecessors)
-  prove every position, instruction in code {
+  prove every position, is_marked in marks {
     every steps: Steps {
       if paths.is_reached(source, id, position)
-          and paths.returns_within(source, id, position, steps.count) {
-        instruction is :finish(_) or can_return[position]
+          and paths.leaves_within(source, id, position, way_out, steps.count) {
+        is_marked
       }
     }
   } by {
-    near_returns_are_found(source, id, predecessors, can_return, steps.count)
+    near_ways_out_are_found(source, id, predecessors, way_out, marks, steps.count)
   }
+}
+
+spec fn Ahead.describes(self, source: Script, id: Int) -> Bool {
+  is_sound(source, id, @live)
+    and is_complete(source, id, @live)
+    and only_marks_leaving(source, id, returned, @can_return)
+    and marks_all_leaving(source, id, returned, @can_return)
+    and only_marks_leaving(source, id, raised, @can_raise)
+    and marks_all_leaving(source, id, raised, @can_raise)
 }
 
 // ## Listing a set of registers

@@ -70,7 +70,8 @@ pub proof fn holding_up_waits(source: Script, id: Int, position: Int) {
 pub proof fn live_is_read_or_outlasts(source: Script, id: Int, position: Int, register: Register) {
   require 0 <= position < code_of(source, id).size
   claim is_live(source, id, position, register)
-    == (reads(code_of(source, id)[position], register) or outlasts(source, id, position, register))
+    == (reads(code_of(source, id)[position], register)
+      or outlasts(source, id, position, register, :both))
 
   code = code_of(source, id)
   if reads(code[position], register) {
@@ -90,24 +91,28 @@ pub proof fn live_is_read_or_outlasts(source: Script, id: Int, position: Int, re
   }
 }
 
-pub proof fn returns_here_or_after(source: Script, id: Int, position: Int) {
-  require 0 <= position < code_of(source, id).size
-  claim leads_to_return(source, id, position)
-    == (code_of(source, id)[position] is :finish(_) or returns_after(source, id, position))
+pub proof fn leaves_now_or_later(source: Script, id: Int, position: Int, way_out: Int) {
+  spec code = code_of(source, id)
 
-  code = code_of(source, id)
-  if code[position] is :finish(_) {
-    prove returns_within(source, id, position, Steps { count: 1 }.count)
+  require 0 <= position < code.size
+
+  claim leads_out(source, id, position, way_out)
+    == (leads_to(source, code[position], position, way_out) or any next in 0..code.size {
+      leads_to(source, code[position], position, next) and leads_out(source, id, next, way_out)
+    })
+
+  if leads_to(source, code[position], position, way_out) {
+    prove leaves_within(source, id, position, way_out, Steps { count: 1 }.count)
   } else {
     prove every next in 0..code.size {
       every steps: Steps {
         if leads_to(source, code[position], position, next)
-            and returns_within(source, id, next, steps.count) {
-          leads_to_return(source, id, position)
+            and leaves_within(source, id, next, way_out, steps.count) {
+          leads_out(source, id, position, way_out)
         }
       }
     } by {
-      prove returns_within(source, id, position, Steps { count: steps.count + 1 }.count)
+      prove leaves_within(source, id, position, way_out, Steps { count: steps.count + 1 }.count)
     }
   }
 }

@@ -30,7 +30,7 @@ spec fn ending_of(source: Script, frame: Frame) -> Int {
 
 spec fn keeps_values(source: Script, rewritten: Frame, frame: Frame) -> Bool {
   every register: Register {
-    if paths.outlasts(source, frame.function, frame.position, register) {
+    if paths.outlasts(source, frame.function, frame.position, register, :both) {
       rewritten.get(register) == frame.get(register)
     }
   }
@@ -166,7 +166,7 @@ proof fn liveness_at(source: Script, rewritten: Frame, frame: Frame) {
 
   prove every register: Register {
     if paths.reads(frame.instruction(source), register)
-        or paths.outlasts(source, frame.function, frame.position, register) {
+        or paths.outlasts(source, frame.function, frame.position, register, :both) {
       paths.is_live(source, frame.function, frame.position, register)
     }
   } by {
@@ -322,7 +322,8 @@ proof fn pausing_step(source: Script, target: Script, state: State, stack: Stack
   prove frame.can_pause(source)
   code_at(source, target, frame)
   if top.position != back_of(source, frame) - 1 {
-    prove items_of(top, to_save(source, frame.function, frame.position)) == frame.live_items(source)
+    prove items_of(top, to_save(source, frame.function, frame.position, :both))
+      == frame.live_items(source)
   } else {
     prove next_state.written == stack.items_from(source, depth)
     if state.is_done_pausing(target) {
@@ -378,7 +379,12 @@ proof fn resuming_step(source: Script, target: Script, state: State, stack: Stac
     }
   } else {
     if top.position == back_of(source, frame) {
-      values_are_restored(top, frame, to_save(source, frame.function, frame.position), state.unread)
+      values_are_restored(
+        top,
+        frame,
+        to_save(source, frame.function, frame.position, :both),
+        state.unread,
+      )
     }
   }
 }
