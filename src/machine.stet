@@ -13,7 +13,9 @@ import ./proofs/dropping { stands_for }
 import ./proofs/pausing { State }
 import ./proofs/simulation
 import ./record { BadRecord }
-import ./script { Flaw, Function, FunctionId, Instruction, Operator, Position, Register, Script }
+import ./script {
+  Flaw, Function, FunctionId, Handler, Instruction, Operator, Position, Register, Script,
+}
 
 // All that's kept of a waiting caller. It can't be copied, so it can't be resumed twice by
 // accident.
@@ -95,7 +97,7 @@ pub spec fn could_block(source: Script, instruction: Instruction) -> Bool {
 pub spec fn keeps_resuming_apart(code: [Instruction], position: Int) -> Bool {
   instruction = code.get(position) else return false
   (position > 0 or not instruction.is_for_resuming()) and every at, next in code {
-    if paths.jumps_to(instruction, at) or (at == position + 1 and paths.goes_on(instruction)) {
+    if paths.passes_to(instruction, position, at, true) or paths.raises_to(instruction, at, true) {
       next.is_for_resuming() == (instruction is :dispatch(_) | :restore(_))
     }
   }
@@ -180,7 +182,9 @@ fn resuming_flaw(code: [Instruction], position: Position) -> Flaw? {
   proved require position < code.size
     and (position + 1 < code.size or not code[position].falls_through())
   proved require every at: Position {
-    if paths.jumps_to(code[position], at) { at < code.size }
+    if paths.jumps_to(code[position], at) or paths.raises_to(code[position], at, true) {
+      at < code.size
+    }
   }
 
   claim never panics
@@ -203,6 +207,10 @@ fn resuming_flaw(code: [Instruction], position: Position) -> Flaw? {
     spec visits += 1
     if code[target].is_for_resuming() != stays_resuming { strays = true }
   })
+
+  if instruction.handler() is some(handler) and code[handler.target].is_for_resuming() {
+    strays = true
+  }
 
   if not strays { none } else if stays_resuming { :resumes_halfway } else { :resumes_unasked }
 }
@@ -238,7 +246,7 @@ inline fn registers_in(instruction: Instruction) -> Size {
     count = max(count, Int(register) + 1)
   })
 
-  count
+  if instruction.handler() is some(handler) { max(count, Int(handler.register) + 1) } else { count }
 }
 
 // Runs a function until it returns or waits. `perform` is given each action's name and arguments,

@@ -209,6 +209,7 @@ test flaw_in {
   "pause 0 | a: | r0 = receive | r0 = receive | return r0 | dispatch a"            => (1, :resumes_unasked)
   "pause 0 | a: | r0 = receive | dispatch a"                                       => (1, :resumes_unasked)
   "pause 0 | a: | r0 = resume f on_pause a | return r0 | dispatch a"               => (1, :resumes_unasked)
+  "pause 0 | a: | r0 = receive catch r0 a | return r0 | dispatch a"                => (1, :resumes_unasked)
   "pause 0 | a: | restore r0 | return r0 | dispatch a"                             => (1, :resumes_halfway)
   "pause 0 | a: | r0 = act charge | return r0 | dispatch a"                        => (3, :resumes_halfway)
 }

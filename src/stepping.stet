@@ -24,6 +24,10 @@ type Caller {
   on_pause: Position?,
 }
 
+// What a `catch` gets for an overflow, and for a division or a remainder by zero.
+const overflow_code = -1
+const division_code = -2
+
 // Whether an instruction ended the run, and how.
 type Status = running | finished(Int) | paused
 
@@ -125,7 +129,16 @@ inline fn Machine.step(edit self, program: Program, answer: Int) -> Status fails
     :constant(to, value) => @complete(to, value)
     :move(to, from) => @complete(to, @get(from))
     :compute(operator, to, left, right) => {
-      value = compute(operator, @get(left), @get(right)) catch cause { fail @fault(program, cause) }
+      value = compute(operator, @get(left), @get(right)) catch cause {
+        @raise(
+          program,
+          if cause == :overflow { overflow_code } else { division_code },
+          cause,
+          @position,
+        )
+        return :running
+      }
+
       @complete(to, value)
     }
     :jump(target) => @position = target
@@ -146,7 +159,7 @@ inline fn Machine.step(edit self, program: Program, answer: Int) -> Status fails
       caller = @leave() else return :finished(result)
       @complete(caller.to, result)
     }
-    :raise(from) => fail @fault(program, :raised(@get(from)))
+    :raise(from) => @raise(program, @get(from), :raised(@get(from)), @position)
     :save(live) => @save(live)
     :pause(point) => {
       @saving.prepend_choice(point, program.script.functions[@function].pause_point_count())
@@ -262,6 +275,26 @@ inline fn Machine.leave(edit self) -> Caller? {
   caller
 }
 
+// Leaves calls until it comes to an instruction that has a `catch`, which may be the present one.
+// If there's none, it ends up in the outermost.
+fn Machine.unwind(edit self, program: Program) -> Handler? {
+  loop {
+    if @instruction(program).handler() is some(handler) { return handler }
+    _ = try @leave()
+  }
+}
+
+// Gives the code to the nearest `catch`. If there's none, the script ends with a fault at this
+// position of the running function.
+fn Machine.raise(edit self, program: Program, code: Int, cause: Cause, position: Position)
+    fails Fault {
+  function = @function
+  handler = @unwind(program)
+    else fail Fault { function: program.script.functions[function].name, position, cause }
+  @registers[@base + handler.register] = code
+  @position = handler.target
+}
+
 fn Machine.save(edit self, live: [Register]) {
   proved require @has_all(live) and @position < Size.largest()
   claim never panics
@@ -337,7 +370,7 @@ fn Machine.fault(self, program: Program, cause: Cause) -> Fault {
   Fault { function: program.script.functions[@function].name, position: @position, cause }
 }
 
-// Money mustn't wrap around, so an overflow is a fault. Division rounds toward zero.
+// Money mustn't wrap around, so an overflow is raised. Division rounds toward zero.
 fn compute(operator: Operator, left: Int, right: Int) -> Int fails Cause {
   match operator {
     :add => left.checked_add(right) else fail :overflow

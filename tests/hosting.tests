@@ -3,9 +3,9 @@
 import pausable { Outcome, Record }
 
 // In the listing, " / " stands for a line break.
-pub fn rewritten(listing: Str) -> List<u8> {
-  pausable.rewrite(pausable.assemble(listing.replace(" / ", "\n")))
-}
+pub fn assembled(listing: Str) -> List<u8> { pausable.assemble(listing.replace(" / ", "\n")) }
+
+pub fn rewritten(listing: Str) -> List<u8> { pausable.rewrite(assembled(listing)) }
 
 // Answers each action with how many there have been.
 pub fn note(edit log: List<Text>, action: Str, values: [Int]) -> Int {

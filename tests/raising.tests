@@ -1,5 +1,5 @@
-import pausable { Fault, Program }
-import ./hosting { forbid, record_of, rewritten }
+import pausable { Fault, PausePoint, Program, WaitingFunction, survey }
+import ./hosting { assembled, forbid, record_of, rewritten }
 
 test "a raise that nothing catches gives its code and its place, whatever the code" {
   program = Program.load(
@@ -16,4 +16,99 @@ test "a raise that nothing catches gives its code and its place, whatever the co
 test "a fault's text has the code" {
   expect "{Fault { function: "g", position: 1, cause: :raised(-7) }}"
     == "g, instruction 1: nothing caught the code -7"
+}
+
+const sharing = """
+  function f 2
+    r2 = call share r0 r1 catch r3 bad
+    return r2
+  bad:
+    return r3
+  function share 2
+    r0 = divide r0 r1
+    return r0
+  """
+
+test "a script that never waits catches its own arithmetic, and is left as it was" {
+  expect rewritten(sharing) == assembled(sharing)
+
+  program = Program.load(rewritten(sharing))
+  expect program.start("f", [7, 2], forbid) is :finished(3)
+  expect program.start("f", [7, 0], forbid) is :finished(-2)
+  expect program.start("f", [Int.min_value(), -1], forbid) is :finished(-1)
+  expect program.start("share", [7, 0], forbid) fails Fault {
+    function: "share",
+    position: 0,
+    cause: :division_by_zero,
+  }
+}
+
+test "a raise goes to the nearest catch, and the register for the result keeps its value" {
+  program = Program.load(rewritten("""
+    function outer 1
+      r0 = call inner r0 catch r1 far
+      return r0
+    far:
+      raise r1
+    function inner 1
+      r0 = call passes catch r1 near
+    near:
+      r0 = add r0 r1
+      return r0
+    function passes 0
+      r0 = call raises
+      return r0
+    function raises 0
+      r0 = constant 5
+      raise r0
+    """))
+
+  expect program.start("outer", [100], forbid) is :finished(105)
+
+  // The handler itself overflows, so that goes further out.
+  expect program.start("outer", [Int.max_value()], forbid) fails Fault {
+    function: "outer",
+    position: 2,
+    cause: :raised(-1),
+  }
+}
+
+test "a handler makes its function wait only if the callee can raise" {
+  listing = "function f 0 / r0 = call g catch r1 late / return r0 / late: / r0 = wait / return r0 / function g 0"
+  quiet = "{listing} / return r0"
+  expect survey(assembled(quiet)).is_empty() and rewritten(quiet) == assembled(quiet)
+
+  raising = "{listing} / raise r0"
+  expect survey(assembled(raising))
+    == [WaitingFunction { name: "f", pause_points: [PausePoint { position: 2, saved: [] }] }]
+  expect rewritten(raising).ends_with([5, 1, 'g', 0, 0x21, 0])
+
+  program = Program.load(rewritten(raising))
+  expect program.resume(record_of(program.start("f", [], forbid)), 7, forbid) is :finished(7)
+}
+
+data Declined {}
+
+test "too_deep, running out of steps and a failed action can't be caught" {
+  program = Program.load(rewritten("""
+    function f 1
+      r0 = call g r0 catch r0 caught
+    caught:
+      return r0
+    function g 1
+      r1 = act charge
+    spin:
+      r1 = add r1 r1
+      jump_if r0 spin
+      r0 = call g r0
+      return r0
+    """))
+
+  expect program.start("f", [0], (_, _) => 0) fails Fault { cause: :too_deep, .. }
+  expect program.start("f", [1], (_, _) => 0, max_steps: 99) fails Fault {
+    cause: :out_of_steps,
+    ..,
+  }
+
+  expect program.start("f", [0], (_, _) => fail Declined {}) fails Declined {}
 }
