@@ -19,7 +19,8 @@ pub type Flaw = script.Flaw
 pub type WaitingFunction = pass.WaitingFunction
 pub type PausePoint = liveness.PausePoint
 
-// Rewritten bytecode that's ready to run, with the methods `load`, `start` and `resume`.
+// Rewritten bytecode that's ready to run, with the methods `load`, `start`, `resume` and
+// `interrupt`.
 pub type Program = machine.Program
 pub type Outcome = machine.Outcome
 pub type Record = machine.Record

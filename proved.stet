@@ -4,8 +4,8 @@ import ./pausable { Outcome, Program, Record }
 
 pub data HostFailed {}
 
-// A `claim never panics` on `start` or `resume` would cover each user's `perform` too. So it's made
-// here, for a host that gives any answers at all and may fail at any action.
+// A `claim never panics` on `start`, `resume` or `interrupt` would cover each user's `perform` too.
+// So it's made here, for a host that gives any answers at all and may fail at any action.
 
 pub fn start_never_panics(
   program: Program,
@@ -31,6 +31,23 @@ pub fn resume_never_panics(
   program.resume(
     Record.from_bytes(bytes),
     key,
+    (_, _) => answers.pop() else fail HostFailed {},
+    max_steps,
+  )
+}
+
+pub fn interrupt_never_panics(
+  program: Program,
+  take bytes: List<u8>,
+  code: Int,
+  take answers: List<Int>,
+  max_steps: Size?,
+) -> Outcome {
+  claim never panics
+
+  program.interrupt(
+    Record.from_bytes(bytes),
+    code,
     (_, _) => answers.pop() else fail HostFailed {},
     max_steps,
   )

@@ -3,7 +3,7 @@
 
 import ./paths { code_of }
 import ./record { Item }
-import ./script { Instruction, Operator, Register, Script }
+import ./script { Instruction, Operator, Register, Script, Signal }
 
 // What a register holds.
 pub type Word = Int where Int.min_value() <= it <= Int.max_value()
@@ -11,7 +11,8 @@ pub type Word = Int where Int.min_value() <= it <= Int.max_value()
 // A call that's in progress. While it's calling another function, its position is that call's.
 pub spec data Frame { function: Int, position: Int, values: List<Word> }
 
-pub spec data Stack { outer: List<Frame>, top: Frame }
+// It has a signal only at a wait, once the host has sent one.
+pub spec data Stack { outer: List<Frame>, top: Frame, signal: Signal? = none }
 
 // Something that the host was asked to do, with its answer.
 pub spec data Action { name: List<u8>, values: List<Word>, answer: Word }

@@ -14,7 +14,7 @@ import ./proofs/pausing { State }
 import ./proofs/simulation
 import ./record { BadRecord }
 import ./script {
-  Flaw, Function, FunctionId, Handler, Instruction, Operator, Position, Register, Script,
+  Flaw, Function, FunctionId, Handler, Instruction, Operator, Position, Register, Script, Signal,
 }
 
 // All that's kept of a waiting caller. It can't be copied, so it can't be resumed twice by
@@ -329,10 +329,10 @@ pub fn Program.resume<E>(
       if @runs(source) and @recognizes(waiting) and stack.is_saved_in(source, waiting.fields()) {
         (not fails BadRecord(_))
           and (if succeeds {
-            ends_with(@after_wait(source, stack, key), actions_done(), result)
+            ends_with(@after_wait(source, stack, :key(key)), actions_done(), result)
           })
           and if fails Fault(fault) {
-            faults_with(@after_wait(source, stack, key), actions_done(), fault)
+            faults_with(@after_wait(source, stack, :key(key)), actions_done(), fault)
           }
       }
     }
@@ -351,7 +351,58 @@ pub fn Program.resume<E>(
   } except [perform]
 
   fields = checksum.strip(waiting.bytes, @fingerprint) else fail BadRecord {}
-  @run(Machine.resuming(self, fields, key), perform, max_steps)
+  @run(Machine.resuming(self, fields, :key(key)), perform, max_steps)
+}
+
+// Raises the code at a waiting caller's wait. Otherwise it's just like `resume`, and so are its
+// claims.
+pub fn Program.interrupt<E>(
+  self,
+  take waiting: Record,
+  code: Int,
+  perform: fn(Str, [Int]) -> Int fails E,
+  max_steps: Size? = none,
+) -> Outcome fails BadRecord | Fault | E {
+  claim if fails Fault(fault) { fault.cause != :out_of_steps or max_steps is not none }
+
+  claim if fails BadRecord(_) { ask never called } except [perform]
+
+  claim if not @recognizes(waiting) { fails BadRecord(_) }
+  claim if succeeds and result is :waiting(given) { @recognizes(given) }
+
+  claim every given: Record {
+    if @recognizes(given) and differ_in_one_byte(given.bytes, waiting.bytes) { fails BadRecord(_) }
+  } by {
+    checksum.changed_record_shows(given.bytes, waiting.bytes, @fingerprint)
+  }
+
+  claim every source: Script {
+    every stack: Stack {
+      if @runs(source) and @recognizes(waiting) and stack.is_saved_in(source, waiting.fields()) {
+        (not fails BadRecord(_))
+          and (if succeeds {
+            ends_with(@after_wait(source, stack, :interrupt(code)), actions_done(), result)
+          })
+          and if fails Fault(fault) {
+            faults_with(@after_wait(source, stack, :interrupt(code)), actions_done(), fault)
+          }
+      }
+    }
+  } except [perform]
+
+  claim every source: Script {
+    every stack: Stack {
+      if @runs(source)
+          and @recognizes(waiting)
+          and stack.is_saved_in(source, waiting.fields())
+          and stack.needed(source).depth() > @max_depth {
+        fails Fault(_) and ask never called
+      }
+    }
+  } except [perform]
+
+  fields = checksum.strip(waiting.bytes, @fingerprint) else fail BadRecord {}
+  @run(Machine.resuming(self, fields, :interrupt(code)), perform, max_steps)
 }
 
 fn Program.resume_entry(self, id: FunctionId) -> Position {
@@ -369,7 +420,7 @@ fn Program.run<E>(
 ) -> Outcome fails BadRecord | Fault | E {
   proved require machine.is_sound(self)
   claim if fails Fault(fault) { fault.cause != :out_of_steps or max_steps is not none }
-  claim if fails BadRecord(_) { machine.key is not none }
+  claim if fails BadRecord(_) { machine.signal is not none }
   claim if fails BadRecord(_) { ask never called } except [perform]
   claim if succeeds and result is :waiting(given) { @recognizes(given) }
   claim every origin: Origin {
@@ -395,7 +446,7 @@ fn Program.run<E>(
     invariant machine.depth() <= @max_depth
 
     invariant machine.is_sound(self)
-    invariant machine.key is none or ((old machine).key is not none and ask never called)
+    invariant machine.signal is none or ((old machine).signal is not none and ask never called)
     invariant every origin: Origin {
       if (old machine).tracks(self, origin, []) { machine.tracks(self, origin, actions_done()) }
     }

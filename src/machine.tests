@@ -260,6 +260,18 @@ test "a fault after a wait gives the position in the script as it was written" {
   }
 }
 
+test "an interrupt in hand-written code gives the position of its receive" {
+  ending = each("return r0", "jump top")
+  listing = "function f 0\ntop:\npause 0\nback:\nr0 = receive\n{ending}\ndispatch back"
+  program = Program.load(bytecode.encode(assemble(listing)))
+  waiting = record_of(program.start("f", [], (_, _) => 0))
+  expect program.interrupt(waiting, 2, (_, _) => 0) fails Fault {
+    function: "f",
+    position: 1,
+    cause: :raised(2),
+  }
+}
+
 test "max_steps stops a script that runs away" {
   program = load("function spin 0\ntop:\njump top\nfunction two 0\nr0 = constant 1\nreturn r0")
   expect program.start("spin", [], (_, _) => 0, max_steps: 1000) fails Fault {

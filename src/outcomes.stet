@@ -61,10 +61,10 @@ spec fn Program.at_start(self, source: Script, id: Int, arguments: [Word]) -> Or
   Origin { source, start: Stack.starting(id, arguments), max_depth: @max_depth, left_out: 0 }
 }
 
-spec fn Program.after_wait(self, source: Script, waiting: Stack, key: Word) -> Origin {
+spec fn Program.after_wait(self, source: Script, waiting: Stack, signal: Signal) -> Origin {
   Origin {
     source,
-    start: waiting.step(source, key),
+    start: Stack { ..waiting, signal },
     max_depth: @max_depth,
     left_out: waiting.depth() - waiting.needed(source).depth(),
   }

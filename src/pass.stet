@@ -271,7 +271,7 @@ fn split(source: Script, id: FunctionId, planned: [Plan]) -> Function {
 // Returns the instruction that takes a pause point's place, and the one that completes it later.
 fn replacements(blocking: Instruction, out: Position) -> (Instruction, Instruction) {
   match blocking {
-    :wait(to, _) => (:jump(out), :receive(to, none))
+    :wait(to, handler) => (:jump(out), :receive(to, handler))
     :call(to, callee, arguments, _) =>
       (:start(to, callee, arguments, out, none), :resume(to, callee, out, none))
     else => panic("a pause point is a wait or a call")

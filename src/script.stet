@@ -36,6 +36,9 @@ pub table Ways.of(has_return: Bool, has_raise: Bool) -> Ways {
   true  | true  => :both
 }
 
+// What ends a wait. An interrupt raises its code there.
+pub type Signal = key(Int) | interrupt(Int)
+
 // An instruction's `catch`. If a raise comes to it, the register gets the code, and the function
 // goes on at the target.
 pub data Handler { register: Register, target: Position }

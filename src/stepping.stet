@@ -12,7 +12,7 @@ type Machine {
   callers: List<Caller> = [],
   saved: record.Reader,
   saving: record.Writer,
-  key: Int?,  // It's none once it has been received.
+  signal: Signal?,  // It's none once it has been received.
 }
 
 // A function that's in the middle of a call. Its registers begin at `base`.
@@ -34,7 +34,7 @@ type Status = running | finished(Int) | paused
 inline fn Machine.starting(program: Program, function: FunctionId, arguments: [Int]) -> Machine {
   proved require function < program.script.functions.size
     and arguments.size == program.script.functions[function].parameter_count
-  claim result.is_sound(program) and result.key is none
+  claim result.is_sound(program) and result.signal is none
   claim result.function == function and result.shows(State {
     stack: Stack.starting(function, arguments),
     unread: [],
@@ -51,16 +51,16 @@ inline fn Machine.starting(program: Program, function: FunctionId, arguments: [I
     registers,
     saved: record.Reader.new([]),
     saving: record.Writer.new(),
-    key: none,
+    signal: none,
   }
 }
 
-inline fn Machine.resuming(program: Program, fields: [u8], key: Int) -> Machine {
+inline fn Machine.resuming(program: Program, fields: [u8], signal: Signal) -> Machine {
   claim if succeeds { result.is_sound(program) }
   claim every source: Script {
     every waiting: Stack {
       if program.runs(source) and waiting.is_saved_in(source, fields) {
-        succeeds and result.tracks(program, program.after_wait(source, waiting, key), [])
+        succeeds and result.tracks(program, program.after_wait(source, waiting, signal), [])
       }
     }
   }
@@ -86,17 +86,17 @@ inline fn Machine.resuming(program: Program, fields: [u8], key: Int) -> Machine 
     registers: List.filled(program.register_counts[function], 0),
     saved,
     saving: record.Writer.new(),
-    key,
+    signal,
   }
 
   prove every source: Script {
     every waiting: Stack {
       if program.runs(source) and waiting.is_saved_in(source, fields) {
-        machine.tracks(program, program.after_wait(source, waiting, key), [])
+        machine.tracks(program, program.after_wait(source, waiting, signal), [])
       }
     }
   } by {
-    resume_is_tracked(program, machine, source, waiting, key)
+    resume_is_tracked(program, machine, source, waiting, signal)
   }
 
   machine
@@ -117,7 +117,7 @@ inline fn Machine.step(edit self, program: Program, answer: Int) -> Status fails
   claim never panics
   claim if succeeds and result is :running { @is_sound(program) }
   claim if succeeds and result is :paused { @has_paused(program) }
-  claim if old @key is none { @key is none and not fails BadRecord(_) }
+  claim if old @signal is none { @signal is none and not fails BadRecord(_) }
   claim if succeeds { @follows(program.script, old self, answer, result) }
   claim if (old self).can_read(program) { never fails BadRecord(_) }
   claim if fails Fault(fault) {
@@ -175,12 +175,23 @@ inline fn Machine.step(edit self, program: Program, answer: Int) -> Status fails
     :restore(live) => @restore(live)
     :receive(to, _) => {
       @saved.finish()
-      @complete(to, @key.take() else panic("load refuses a second `receive`"))
+      match @signal.take() else panic("load refuses a second `receive`") {
+        :key(key) => @complete(to, key)
+        :interrupt(code) => @raise(program, code, :raised(code), @wait_position(program))
+      }
     }
     :wait(_, _) => panic("load refuses a wait that can be reached")
   }
 
   :running
+}
+
+// Where the wait that this `receive` ends was written. The pass follows each one with a jump to the
+// instruction after its wait, and records from before there were interrupts have nothing else to
+// go by.
+inline fn Machine.wait_position(self, program: Program) -> Position {
+  following = program.script.functions[@function].code[@position + 1]
+  if following is :jump(next) and next > 0 { next - 1 } else { @position }
 }
 
 fn Machine.get(self, register: Register) -> Int {

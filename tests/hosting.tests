@@ -13,6 +13,12 @@ pub fn note(edit log: List<Text>, action: Str, values: [Int]) -> Int {
   log.size
 }
 
+// Answers `hold` with 88, and every other action with 0.
+pub fn bank(edit log: List<Text>, action: Str, values: [Int]) -> Int {
+  log.push("{action} {values}")
+  if action == "hold" { 88 } else { 0 }
+}
+
 pub fn forbid(action: Str, values: [Int]) -> Int { panic("it did {action} {values}") }
 
 pub fn record_of(take outcome: Outcome) -> Record {

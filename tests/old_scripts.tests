@@ -1,10 +1,10 @@
 // Callers are waiting on scripts that have no `catch` or `raise`, so those have to come out as they
 // did before there were any. The numbers here are from the package as it was then.
 
-import pausable { Program }
+import pausable { Fault, Program, Record }
 import random
 import ../src/bytecode
-import ./hosting { forbid, record_of, rewritten }
+import ./hosting { bank, forbid, record_of, rewritten }
 import ./plain_machine { crc_after }
 import ./random_script { Scale, random_script }
 
@@ -15,6 +15,23 @@ const payment_record: List<u8> = [0xb6, 0x48, 0x56, 0x83, 0xe7, 0x80, 0x68, 0xe2
 test "a payment has the same record" {
   program = Program.load(rewritten(payment))
   expect record_of(program.start("pay", [730155, 1999], forbid)).bytes == payment_record
+}
+
+test "that record still takes a key, and can be interrupted too" {
+  program = Program.load(rewritten(payment))
+  var log = List<Text>()
+  expect program.resume(
+    Record.from_bytes(payment_record),
+    1,
+    (action, values) => bank(edit log, action, values),
+  ) is :finished(0)
+  expect log == ["charge [730155, 1999]"]
+
+  expect program.interrupt(Record.from_bytes(payment_record), 2, forbid) fails Fault {
+    function: "pay",
+    position: 0,
+    cause: :raised(2),
+  }
 }
 
 test "the helpline is rewritten to the same bytes" {

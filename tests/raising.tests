@@ -1,5 +1,5 @@
 import pausable { Fault, PausePoint, Program, WaitingFunction, survey }
-import ./hosting { assembled, forbid, record_of, rewritten }
+import ./hosting { assembled, bank, forbid, record_of, rewritten }
 
 test "a raise that nothing catches gives its code and its place, whatever the code" {
   program = Program.load(
@@ -111,4 +111,38 @@ test "too_deep, running out of steps and a failed action can't be caught" {
   }
 
   expect program.start("f", [0], (_, _) => fail Declined {}) fails Declined {}
+}
+
+const asking = """
+  function ask 2
+  again:
+    r2 = act prompt
+    r0 = wait catch r2 silent
+    return r0
+  silent:
+    r3 = act sorry r0 r2
+    jump again
+  """
+
+test "silence prompts again, and leaves the same record" {
+  (register, saved, sorry) = each(("r2", u8(0), "sorry [500, 1]"), ("r0", u8(2), "sorry [1, 0]"))
+  listing = asking.replace("catch r2", "catch {register}")
+  expect survey(assembled(listing))[0].pause_points == [PausePoint { position: 1, saved: [saved] }]
+
+  program = Program.load(rewritten(listing))
+  var log = List<Text>()
+  first =
+    record_of(program.start("ask", [500, 9], (action, values) => bank(edit log, action, values)))
+  bytes = copy first.bytes
+  second =
+    record_of(program.interrupt(first, 1, (action, values) => bank(edit log, action, values)))
+  expect log == ["prompt []", sorry, "prompt []"]
+  expect second.bytes == bytes
+  expect program.resume(second, 4, forbid) is :finished(4)
+}
+
+test "an interrupt has the same limit on steps as a key" {
+  program = Program.load(rewritten(asking))
+  record = record_of(program.start("ask", [500, 9], (_, _) => 0))
+  expect program.interrupt(record, 1, forbid, max_steps: 3) fails Fault { cause: :out_of_steps, .. }
 }

@@ -88,7 +88,8 @@ spec fn Machine.is_sound(self, program: Program) -> Bool {
     and @depth() <= program.max_depth
     and program.has(@function, @position)
     and paths.is_reached(program.script, @function, @position)
-    and (@key is not none) == program.script.functions[@function].code[@position].is_for_resuming()
+    and (@signal is not none)
+      == program.script.functions[@function].code[@position].is_for_resuming()
 }
 
 // The last function to be saved has paused, so there's a record to seal.
@@ -201,8 +202,8 @@ spec fn Machine.holds(self, stack: Stack) -> Bool {
 spec fn Machine.shows(self, state: State) -> Bool {
   @holds(state.stack)
     and @saving.items() == state.written
-    and @key == state.key
-    and (@key is none or @saved.holds(state.unread))
+    and @signal == state.stack.signal
+    and (@signal is none or @saved.holds(state.unread))
 }
 
 // The first `count` of these registers have been restored, from a record that has them all.

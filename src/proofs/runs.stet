@@ -280,7 +280,7 @@ proof fn failures_are_tracked(program: Program, machine: Machine, actions: [Acti
   claim every origin: Origin {
     if machine.tracks(program, origin, actions) {
       machine.can_read(program)
-        and (machine.key is not none or not origin.is_too_deep())
+        and (machine.signal is not none or not origin.is_too_deep())
         and gets_as_far(origin, actions)
         and every fault: Fault {
           if machine.is_at_fault(program, fault) { faults_with(origin, actions, fault) }
@@ -352,19 +352,19 @@ proof fn resume_is_tracked(
   machine: Machine,
   source: Script,
   whole: Stack,
-  key: Word,
+  signal: Signal,
 ) {
   spec waiting = whole.needed(source)
   spec id = waiting.frame(0).function
   spec entry = Stack.starting(id, []).at(paths.code_of(program.script, id).size - 1)
-  spec state = State { stack: entry, unread: waiting.items_from(source, 0), written: [], key }
+  spec state = State { stack: entry, unread: waiting.items_from(source, 0), written: [], key: 0 }
 
   require program.runs(source), waiting.is_waiting(source), machine.shows(state)
 
-  claim machine.tracks(program, program.after_wait(source, whole, key), [])
+  claim machine.tracks(program, program.after_wait(source, whole, signal), [])
 
   // The record's calls stand for all of the blocking script's, and still do after the keypress.
   dropping.needed_stands_for_all(source, whole)
-  dropping.steps_alike(source, waiting, whole, key)
+  dropping.steps_alike(source, waiting, whole, 0)
   simulation.code_at(source, program.script, waiting.frame(0))
 }
