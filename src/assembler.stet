@@ -1,7 +1,8 @@
 // Turns a listing into a script. README.md describes the syntax.
 
 import ./script {
-  Function, FunctionId, Handler, Instruction, Operator, Position, Register, Script, is_name,
+  ByWay, Function, FunctionId, Handler, Instruction, Operator, Position, Register, Script, Ways,
+  is_name,
 }
 
 pub type Mistake =
@@ -154,6 +155,10 @@ fn Outline.parse_operation(
     )
     [to, "=", "resume", callee, "on_pause", label] =>
       :resume(register(to), names.function(callee), @target(label), handler)
+    ["save_by_way", ..] => :save_by_way(by_way(words[1..]))
+    ["restore_by_way", ..] => :restore_by_way(by_way(words[1..]))
+    ["pause_by_way", point, after_return, after_raise] =>
+      :pause_by_way(point_number(point), ways(after_return), ways(after_raise))
     else => fail Mistake.unknown_instruction
   }
 }
@@ -181,3 +186,16 @@ fn point_number(word: Str) -> Size { parse_size(word) else fail Mistake.bad_numb
 fn parse_size(word: Str) -> Size? { Size.of(try word.to_int()) }
 
 fn registers(words: [Str]) -> List<Register> { words.map(word => register(word)) }
+
+fn by_way(words: [Str]) -> ByWay {
+  first = words.find("or") else fail Mistake.unknown_instruction
+  rest = words[first + 1..]
+  second = rest.find("or") else fail Mistake.unknown_instruction
+  ByWay {
+    by_return: registers(words[..first]),
+    by_raise: registers(rest[..second]),
+    both: registers(rest[second + 1..]),
+  }
+}
+
+fn ways(word: Str) -> Ways { Ways.from_name(word) else fail Mistake.unknown_instruction }

@@ -34,6 +34,9 @@ const every_instruction = """
     r0 = start resumable r3 on_pause at1 catch r1 at3
     r0 = resume resumable on_pause at1 catch r1 at3
     r0 = receive catch r1 at3
+    save_by_way r1 or r2 or r1 r2
+    restore_by_way or r2 or
+    pause_by_way 1 both by_raise
     pause_alone 0
     dispatch at3 at1
 
@@ -67,6 +70,8 @@ test mistake_in {
   "function f 0\nr0 = power r0 r0"                  => (2, :unknown_instruction)
   "function f 0\nreturn r256"                       => (2, :bad_register("r256"))
   "function f 0\nr0 = constant 9223372036854775808" => (2, :bad_number("9223372036854775808"))
+  "function f 0\nsave_by_way r1 or r2"              => (2, :unknown_instruction)
+  "function f 0\npause_by_way 0 both up"            => (2, :unknown_instruction)
   "function f 0\npause -1"                          => (2, :bad_number("-1"))
   "function f 0\nr0 = act a-b"                      => (2, :bad_name("a-b"))
   "function f 0\nr0 = call g"                       => (2, :unknown_function("g"))

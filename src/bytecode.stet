@@ -20,7 +20,9 @@ part spelling, proofs/bytecode
 
 import cursor { Cursor }
 import leb128
-import ./script { Function, Handler, Instruction, Operator, Position, Script, is_name, spells_name }
+import ./script {
+  ByWay, Function, Handler, Instruction, Operator, Position, Script, Ways, is_name, spells_name,
+}
 
 const magic = "PAUS"
 
@@ -42,6 +44,9 @@ const op_resume: u8 = 0x0f
 const op_pause_alone: u8 = 0x20
 const op_raise: u8 = 0x21
 const op_catch: u8 = 0x22
+const op_save_by_way: u8 = 0x23
+const op_restore_by_way: u8 = 0x24
+const op_pause_by_way: u8 = 0x25
 
 // Each operator has an opcode of its own, counting up from this one.
 const op_compute: u8 = 0x10
@@ -405,12 +410,39 @@ fn read_operation(edit input: Cursor, handler: Handler?) -> Instruction {
       handler,
     )
     bytecode.op_resume => :resume(input.u8(), input.varint_size(), input.varint_size(), handler)
+    bytecode.op_save_by_way => :save_by_way(read_by_way(edit input))
+    bytecode.op_restore_by_way => :restore_by_way(read_by_way(edit input))
+    bytecode.op_pause_by_way =>
+      :pause_by_way(input.varint_size(), read_ways(edit input), read_ways(edit input))
     opcode => {
       operator =
         Operator.all.get(Int(opcode) - op_compute) else fail Malformed.unknown_opcode(offset)
       :compute(operator, input.u8(), input.u8(), input.u8())
     }
   }
+}
+
+fn read_by_way(edit input: Cursor) -> ByWay {
+  claim if succeeds { after_by_way(old input.rest, result) == input.rest }
+  claim every lists: ByWay {
+    if after_by_way(old input.rest, lists) is not none { succeeds and result == lists }
+  }
+
+  ByWay {
+    by_return: copy input.length_prefixed(),
+    by_raise: copy input.length_prefixed(),
+    both: copy input.length_prefixed(),
+  }
+}
+
+fn read_ways(edit input: Cursor) -> Ways {
+  claim if succeeds { after_byte(old input.rest, Int(result)) == input.rest }
+  claim every ways: Ways {
+    if after_byte(old input.rest, Int(ways)) is not none { succeeds and result == ways }
+  }
+
+  offset = input.position()
+  Ways.all.get(input.u8()) else fail Malformed.number_too_large(offset)
 }
 
 pub fn encode(script: Script) -> List<u8> {
@@ -501,7 +533,21 @@ fn put_operation(edit output: List<u8>, instruction: Instruction) {
       put_size(edit output, callee)
       put_size(edit output, on_pause)
     }
+    :save_by_way(lists) => put_by_way(edit output, op_save_by_way, lists)
+    :restore_by_way(lists) => put_by_way(edit output, op_restore_by_way, lists)
+    :pause_by_way(point, after_return, after_raise) => {
+      output.push(op_pause_by_way)
+      put_size(edit output, point)
+      output.extend([u8(Int(after_return)), u8(Int(after_raise))])
+    }
   }
+}
+
+fn put_by_way(edit output: List<u8>, opcode: u8, lists: ByWay) {
+  output.push(opcode)
+  cursor.put_length_prefixed(edit output, lists.by_return)
+  cursor.put_length_prefixed(edit output, lists.by_raise)
+  cursor.put_length_prefixed(edit output, lists.both)
 }
 
 fn put_call(edit output: List<u8>, opcode: u8, to: u8, id: Size, arguments: [u8]) {

@@ -76,6 +76,13 @@ test "a refusal says where the problem is" {
   expect decode(with_byte(29, 9)) fails Invalid { position: 4, flaw: :bad_target, .. }
 }
 
+test "there are only four sets of ways" {
+  start = concat(["PAUS", [0], [1, 10, 1, 'f', 0]])
+  expect decode(start + [0x25, 0, 3, 2, 0x0b, 1, 0]).script.functions[0].code[0]
+    == :pause_by_way(0, :both, :by_raise)
+  expect decode(start + [0x25, 0, 3, 4, 0x0b, 1, 0]) fails Malformed.number_too_large(13)
+}
+
 test "an instruction can't reach past the end of its function" {
   expect decode(with_byte(10, 33)) fails Malformed.truncated(44)
 }

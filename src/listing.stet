@@ -1,6 +1,6 @@
 // Prints a script in the syntax that the assembler reads.
 
-import ./script { Function, Handler, Instruction, Position, Register, Script }
+import ./script { ByWay, Function, Handler, Instruction, Position, Register, Script }
 
 pub fn listing(source: Script) -> Text {
   source.functions.map(function => function_listing(source, function)).join("\n")
@@ -45,7 +45,15 @@ fn spell(source: Script, instruction: Instruction) -> Text {
       "r{to} = start {source.functions[callee].name}{spaced(arguments)} on_pause {label(on_pause)}"
     :resume(to, callee, on_pause, _) =>
       "r{to} = resume {source.functions[callee].name} on_pause {label(on_pause)}"
+    :save_by_way(lists) => "save_by_way{spell_by_way(lists)}"
+    :restore_by_way(lists) => "restore_by_way{spell_by_way(lists)}"
+    :pause_by_way(point, after_return, after_raise) =>
+      "pause_by_way {point} {after_return.name} {after_raise.name}"
   }
+}
+
+fn spell_by_way(lists: ByWay) -> Text {
+  "{spaced(lists.by_return)} or{spaced(lists.by_raise)} or{spaced(lists.both)}"
 }
 
 fn spell_catch(handler: Handler?) -> Text {

@@ -15,6 +15,7 @@ import ./proofs/simulation
 import ./record { BadRecord }
 import ./script {
   Flaw, Function, FunctionId, Handler, Instruction, Operator, Position, Register, Script, Signal,
+  Ways,
 }
 
 // All that's kept of a waiting caller. It can't be copied, so it can't be resumed twice by
@@ -98,7 +99,7 @@ pub spec fn keeps_resuming_apart(code: [Instruction], position: Int) -> Bool {
   instruction = code.get(position) else return false
   (position > 0 or not instruction.is_for_resuming()) and every at, next in code {
     if paths.passes_to(instruction, position, at, true) or paths.raises_to(instruction, at, true) {
-      next.is_for_resuming() == (instruction is :dispatch(_) | :restore(_))
+      next.is_for_resuming() == (instruction is :dispatch(_) | :restore(_) | :restore_by_way(_))
     }
   }
 }
@@ -107,7 +108,7 @@ pub spec fn keeps_resuming_apart(code: [Instruction], position: Int) -> Bool {
 pub spec fn goes_on_pausing(code: [Instruction], position: Int) -> Bool {
   here = code.get(position) else return false
   next = match here {
-    :save(_) => position + 1
+    :save(_) | :save_by_way(_) => position + 1
     :start(_, _, _, out, _) | :resume(_, _, out, _) => out
     else => return true
   }
@@ -194,7 +195,7 @@ fn resuming_flaw(code: [Instruction], position: Position) -> Flaw? {
   if position == 0 and instruction.is_for_resuming() { return :resumes_unasked }
 
   // What follows a `resume` runs only once its callee has received the keypress.
-  stays_resuming = instruction is :dispatch(_) | :restore(_)
+  stays_resuming = instruction is :dispatch(_) | :restore(_) | :restore_by_way(_)
   var strays =
     instruction.falls_through() and code[position + 1].is_for_resuming() != stays_resuming
   spec var visits = 0
@@ -217,7 +218,12 @@ fn resuming_flaw(code: [Instruction], position: Position) -> Flaw? {
 
 // A pause has to go straight down a function's code and then out to a caller, so it always ends.
 inline fn stops_pausing(code: [Instruction], position: Position) -> Bool {
-  next = if code[position] is :save(_) { position + 1 } else { code[position].on_pause() }
+  next = if code[position] is :save(_) | :save_by_way(_) {
+    position + 1
+  } else {
+    code[position].on_pause()
+  }
+
   next is some(at) and not code[at].adds_to_record()
 }
 

@@ -86,6 +86,62 @@ test "after pause_alone, a record has only that function and resuming begins wit
   expect program.resume(waiting, 3, (_, _) => 0) is :finished(3)
 }
 
+// `inner` is given how it's to pause, and returns its key.
+fn catching_program(pause: Str) -> Program {
+  Program.load(bytecode.encode(assemble("""
+    function outer 2
+      r2 = start middle on_pause out catch r2 gone
+      return r0
+    gone:
+      return r1
+    out:
+      save_by_way r0 or r1 or r0 r1
+      pause_by_way 0 by_return by_return
+    back:
+      restore_by_way r0 or r1 or r0 r1
+      r2 = resume middle on_pause out catch r2 gone
+      return r0
+      dispatch back
+    function middle 0
+      r0 = start inner on_pause out
+      return r0
+    out:
+      pause_by_way 0 by_return by_raise
+    back:
+      r0 = resume inner on_pause out
+      return r0
+      dispatch back
+    function inner 0
+      {pause}
+    back:
+      r0 = receive
+      return r0
+      dispatch back
+    """)))
+}
+
+fn fields_after(pause: Str) -> List<u8> {
+  bytes = record_of(catching_program(pause).start("outer", [1, -1], (_, _) => 0)).bytes
+  copy bytes[..bytes.size - checksum.size]
+}
+
+// They're the outermost function, the ways back to it and its values, and then the next function if
+// calls may have been left out.
+test fields_after {
+  "pause 0"                           => [0b00_11_001_1, 0b0_001_01_00]
+  "pause_by_way 0 by_return by_raise" => [0b00_11_001_1, 0b0_001_01_00]
+  "pause_by_way 0 by_return neither"  => [0b00_01_001_1, 0b0_0000000]
+  "pause_alone 0"                     => [0b00_10_001_0, 0b1_10_00000]
+  "pause_by_way 0 neither neither"    => [0b10_000000]
+}
+
+test "past a call that was left out, a raise is caught, and a return finishes the script" {
+  program = catching_program("pause_alone 0")
+  waiting = record_of(program.start("outer", [5, 6], (_, _) => 0))
+  expect program.resume(Record.from_bytes(waiting.bytes), 3, (_, _) => 0) is :finished(3)
+  expect program.interrupt(waiting, 3, (_, _) => 0) is :finished(6)
+}
+
 test "a value isn't saved at a wait that can't return to the function that would read it" {
   program = load("""
     function pay 2
@@ -230,6 +286,8 @@ test "once a pause has begun, it can only be finished" {
   expect flaw_in("save r0 | save r1 | {ending}") is none
   expect flaw_in("save r0 | r0 = act charge | {ending}") == (0, :pauses_halfway)
   expect flaw_in("save r0 | return r0 | {ending}") == (0, :pauses_halfway)
+
+  expect flaw_in("top: | save_by_way or or r0 | jump top | {ending}") == (0, :pauses_halfway)
 
   // This loop can't be reached.
   expect flaw_in("jump out | top: | save r0 | jump top | out: | {ending}") is none

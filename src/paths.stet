@@ -3,7 +3,7 @@
 
 part proofs/paths
 
-import ./script { Handler, Instruction, Register, Script, Ways, raised, returned }
+import ./script { ByWay, Handler, Instruction, Register, Script, Ways, raised, returned }
 
 // The length of a path, which has no limit.
 pub spec data Steps { count: Int }
@@ -24,7 +24,13 @@ pub spec fn jumps_to(instruction: Instruction, position: Int) -> Bool {
 
 // Whether the next instruction follows, once any function that this one calls has returned.
 pub spec fn goes_on(instruction: Instruction) -> Bool {
-  instruction is not :jump(_) | :finish(_) | :raise(_) | :pause(_) | :pause_alone(_) | :dispatch(_)
+  instruction is not :jump(_)
+    | :finish(_)
+    | :raise(_)
+    | :pause(_)
+    | :pause_alone(_)
+    | :pause_by_way(_, _, _)
+    | :dispatch(_)
 }
 
 pub spec fn callee_of(instruction: Instruction) -> Int? {
@@ -167,6 +173,10 @@ pub spec fn holds_up(source: Script, instruction: Instruction) -> Bool {
     or (callee_of(instruction) is some(callee) and might_wait(source, callee))
 }
 
+pub spec fn names(lists: ByWay, register: Register) -> Bool {
+  lists.by_return.has(register) or lists.by_raise.has(register) or lists.both.has(register)
+}
+
 pub spec fn reads(instruction: Instruction, register: Register) -> Bool {
   match instruction {
     :move(_, from) | :jump_if(from, _) | :finish(from) | :raise(from) => from == register
@@ -175,6 +185,7 @@ pub spec fn reads(instruction: Instruction, register: Register) -> Bool {
       | :act(_, _, operands)
       | :save(operands)
       | :start(_, _, operands, _, _) => operands.has(register)
+    :save_by_way(lists) => names(lists, register)
     else => false
   }
 }
@@ -185,6 +196,7 @@ pub spec fn overwrites(instruction: Instruction, register: Register) -> Bool {
     :call(to, _, _, _) | :act(to, _, _) | :wait(to, _) => to == register
     :receive(to, _) | :start(to, _, _, _, _) | :resume(to, _, _, _) => to == register
     :restore(registers) => registers.has(register)
+    :restore_by_way(lists) => names(lists, register)
     else => false
   }
 }

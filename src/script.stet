@@ -36,6 +36,32 @@ pub table Ways.of(has_return: Bool, has_raise: Bool) -> Ways {
   true  | true  => :both
 }
 
+// Returns the ways that these lead to, given where a return leads and where a raise does.
+pub fn Ways.lead_to(self, after_return: Ways, after_raise: Ways) -> Ways {
+  Ways.of(
+    (@has_return and after_return.has_return) or (@has_raise and after_raise.has_return),
+    (@has_return and after_return.has_raise) or (@has_raise and after_raise.has_raise),
+  )
+}
+
+// The registers that a call keeps, for each of the ways back to it that may be open.
+pub data ByWay { by_return: List<Register>, by_raise: List<Register>, both: List<Register> }
+
+pub inline fn ByWay.registers(self, ways: Ways) -> [Register] {
+  match ways {
+    :neither => []
+    :by_return => @by_return
+    :by_raise => @by_raise
+    :both => @both
+  }
+}
+
+inline fn ByWay.each(self, visit: fn(Register)) {
+  for register in @by_return { visit(register) }
+  for register in @by_raise { visit(register) }
+  for register in @both { visit(register) }
+}
+
 // What ends a wait. An interrupt raises its code there.
 pub type Signal = key(Int) | interrupt(Int)
 
@@ -59,7 +85,7 @@ pub type Instruction =
   // instruction is its second entry.
   | save(List<Register>)  // Adds their values to the front of the record.
   | pause(Size)  // Adds this pause point's number to the front of the record, and leaves.
-  | pause_alone(Size)  // The same, but the function's callers are dropped and not saved.
+  | pause_alone(Size)  // The same, but it can't return, so it drops callers up to a `catch`.
   | dispatch(List<Position>)  // Takes a pause point's number off the record, and jumps by it.
   | restore(List<Register>)  // Takes their values off the record.
   | receive(Register, Handler?)  // Ends a wait, once the record has been used up.
@@ -67,6 +93,11 @@ pub type Instruction =
   | start(Register, FunctionId, List<Register>, Position, Handler?)
   // The same, through the callee's second entry.
   | resume(Register, FunctionId, Position, Handler?)
+  // The last three are for scripts that catch. They go by which ways back to this call are open.
+  | save_by_way(ByWay)     // Saves the values for those ways, and then which they are.
+  | restore_by_way(ByWay)  // Takes both off the record.
+  // Pauses, and passes on the ways out that follow from a return here, and from a raise.
+  | pause_by_way(Size, Ways, Ways)
 
 pub data Function { name: Text, parameter_count: u8, code: List<Instruction> }
 pub data Script { actions: List<Text>, functions: List<Function> }
@@ -89,6 +120,8 @@ pub inline fn Instruction.each_written(self, visit: fn(Register)) {
     :call(to, _, _, _) | :act(to, _, _) | :wait(to, _) => visit(to)
     :receive(to, _) | :start(to, _, _, _, _) | :resume(to, _, _, _) => visit(to)
     :restore(registers) => for register in registers { visit(register) }
+    :restore_by_way(lists) => lists.each(visit)
+    :save_by_way(_) | :pause_by_way(_, _, _) => {}
     :jump(_)
       | :jump_if(_, _)
       | :finish(_)
@@ -111,7 +144,8 @@ pub inline fn Instruction.each_read(self, visit: fn(Register)) {
       | :act(_, _, registers)
       | :save(registers)
       | :start(_, _, registers, _, _) => for register in registers { visit(register) }
-    :constant(_, _) | :jump(_) | :wait(_, _) => {}
+    :save_by_way(lists) => lists.each(visit)
+    :constant(_, _) | :jump(_) | :wait(_, _) | :restore_by_way(_) | :pause_by_way(_, _, _) => {}
     :pause(_)
       | :pause_alone(_)
       | :dispatch(_)
@@ -130,6 +164,7 @@ pub inline fn Instruction.each_target(self, visit: fn(Position)) {
     :constant(_, _) | :move(_, _) | :compute(_, _, _, _) => {}
     :call(_, _, _, _) | :act(_, _, _) | :wait(_, _) | :finish(_) | :raise(_) => {}
     :save(_) | :pause(_) | :pause_alone(_) | :restore(_) | :receive(_, _) => {}
+    :save_by_way(_) | :restore_by_way(_) | :pause_by_way(_, _, _) => {}
   }
 }
 
@@ -150,15 +185,23 @@ pub fn Instruction.raise_target(self) -> Spot { @handler()?.target else raised }
 
 // Whether the next instruction can run straight after this one.
 pub fn Instruction.falls_through(self) -> Bool {
-  self is not :jump(_) | :finish(_) | :raise(_) | :pause(_) | :pause_alone(_) | :dispatch(_)
+  self is not :jump(_)
+    | :finish(_)
+    | :raise(_)
+    | :pause(_)
+    | :pause_alone(_)
+    | :pause_by_way(_, _, _)
+    | :dispatch(_)
 }
 
 // Whether it's part of the way from a resume entry back to a wait, on which the record is read.
 pub fn Instruction.is_for_resuming(self) -> Bool {
-  self is :dispatch(_) | :restore(_) | :receive(_, _) | :resume(_, _, _, _)
+  self is :dispatch(_) | :restore(_) | :restore_by_way(_) | :receive(_, _) | :resume(_, _, _, _)
 }
 
-pub fn Instruction.adds_to_record(self) -> Bool { self is :save(_) | :pause(_) | :pause_alone(_) }
+pub fn Instruction.adds_to_record(self) -> Bool {
+  self is :save(_) | :save_by_way(_) | :pause(_) | :pause_alone(_) | :pause_by_way(_, _, _)
+}
 
 // Where a call goes on if its callee pauses.
 pub fn Instruction.on_pause(self) -> Position? {
@@ -166,14 +209,7 @@ pub fn Instruction.on_pause(self) -> Position? {
 }
 
 fn Instruction.is_for_pausing(self) -> Bool {
-  self is :save(_)
-    | :pause(_)
-    | :pause_alone(_)
-    | :dispatch(_)
-    | :restore(_)
-    | :receive(_, _)
-    | :start(_, _, _, _, _)
-    | :resume(_, _, _, _)
+  @adds_to_record() or @is_for_resuming() or self is :start(_, _, _, _, _)
 }
 
 // Names are limited to what a listing can spell.
@@ -236,7 +272,9 @@ pub spec fn Script.allows(self, function: Function, instruction: Instruction) ->
     :act(_, action, _) => action < @actions.size
     :call(_, callee, arguments, _) => @takes(callee, arguments)
     :save(_) | :restore(_) | :receive(_, _) => function.is_resumable()
-    :pause(point) | :pause_alone(point) => point < function.pause_point_count()
+    :save_by_way(_) | :restore_by_way(_) => function.is_resumable()
+    :pause(point) | :pause_alone(point) | :pause_by_way(point, _, _) =>
+      point < function.pause_point_count()
     :dispatch(targets) => function.is_resumable() and every target in targets { target < size }
     :start(_, callee, arguments, target, _) => function.is_resumable()
       and target < size
@@ -317,8 +355,8 @@ fn Script.flaw_in(self, function: Function, instruction: Instruction) -> Flaw? {
   }
 
   match instruction {
-    :pause(point) | :pause_alone(point) if point >= function.pause_point_count() =>
-      :unknown_pause_point
+    :pause(point) | :pause_alone(point) | :pause_by_way(point, _, _)
+      if point >= function.pause_point_count() => :unknown_pause_point
     :act(_, id, _) if id >= @actions.size => :unknown_action
     else => none
   }

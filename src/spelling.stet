@@ -60,6 +60,9 @@ spec fn after_operation(bytes: [u8], instruction: Instruction) -> [u8]? {
     :wait(register, _) | :finish(register) | :raise(register) | :receive(register, _) =>
       after_byte(rest, register)
     :save(registers) | :restore(registers) => after_field(rest, registers)
+    :save_by_way(lists) | :restore_by_way(lists) => after_by_way(rest, lists)
+    :pause_by_way(point, one, other) =>
+      after_byte(try after_byte(try after_number(rest, point), Int(one)), Int(other))
     :dispatch(targets) => after_positions(try after_number(rest, targets.size), targets)
     :start(to, id, arguments, target, _) =>
       after_number(try after_call(rest, to, id, arguments), target)
@@ -70,6 +73,10 @@ spec fn after_operation(bytes: [u8], instruction: Instruction) -> [u8]? {
 
 spec fn after_call(bytes: [u8], to: u8, id: Int, arguments: [u8]) -> [u8]? {
   after_field(try after_number(try after_byte(bytes, to), id), arguments)
+}
+
+spec fn after_by_way(bytes: [u8], lists: ByWay) -> [u8]? {
+  after_field(try after_field(try after_field(bytes, lists.by_return), lists.by_raise), lists.both)
 }
 
 spec fn opcode_of(instruction: Instruction) -> Int {
@@ -92,6 +99,9 @@ spec fn opcode_of(instruction: Instruction) -> Int {
     :receive(_, _) => op_receive
     :start(_, _, _, _, _) => op_start
     :resume(_, _, _, _) => op_resume
+    :save_by_way(_) => op_save_by_way
+    :restore_by_way(_) => op_restore_by_way
+    :pause_by_way(_, _, _) => op_pause_by_way
   }
 }
 

@@ -12,17 +12,12 @@ type Machine {
   callers: List<Caller> = [],
   saved: record.Reader,
   saving: record.Writer,
-  signal: Signal?,  // It's none once it has been received.
+  signal: Signal?,     // It's none once it has been received.
+  ways: Ways = :both,  // While it pauses or resumes, the ways back to the running function.
 }
 
 // A function that's in the middle of a call. Its registers begin at `base`.
-type Caller {
-  function: FunctionId,
-  position: Position,
-  base: Size,
-  to: Register,
-  on_pause: Position?,
-}
+type Caller { function: FunctionId, position: Position, base: Size }
 
 // What a `catch` gets for an overflow, and for a division or a remainder by zero.
 const overflow_code = -1
@@ -78,7 +73,7 @@ inline fn Machine.resuming(program: Program, fields: [u8], signal: Signal) -> Ma
     outermost_is_chosen(program, source, waiting)
   }
 
-  function = program.resumable[saved.choice(program.resumable.size)]
+  function = program.read_function(edit saved)
   proof entries_are_reached(program, function)
   machine = Machine {
     function,
@@ -100,6 +95,10 @@ inline fn Machine.resuming(program: Program, fields: [u8], signal: Signal) -> Ma
   }
 
   machine
+}
+
+inline fn Program.read_function(self, edit saved: record.Reader) -> FunctionId fails BadRecord {
+  @resumable[saved.choice(@resumable.size)]
 }
 
 // How many calls are in progress.
@@ -148,33 +147,39 @@ inline fn Machine.step(edit self, program: Program, answer: Int) -> Status fails
       @position + 1
     }
     :act(to, _, _) => @complete(to, answer)
-    :call(to, callee, arguments, _) => @enter(program, to, callee, arguments, none)
-    :start(to, callee, arguments, on_pause, _) => @enter(program, to, callee, arguments, on_pause)
-    :resume(to, callee, on_pause, _) => {
-      @enter(program, to, callee, [], on_pause)
+    :call(_, callee, arguments, _) | :start(_, callee, arguments, _, _) =>
+      @enter(program, callee, arguments)
+    :resume(_, named, _, handler) => {
+      // If only the `catch` is open, calls may have been left out, so the record says who's next.
+      callee = if handler is none or @ways.has_return {
+        named
+      } else {
+        program.read_function(edit @saved)
+      }
+
+      @enter(program, callee, [])
       @position = program.resume_entry(callee)
     }
-    :finish(from) => {
-      result = @get(from)
-      caller = @leave() else return :finished(result)
-      @complete(caller.to, result)
-    }
+    :finish(from) => return @finish(program, @get(from))
     :raise(from) => @raise(program, @get(from), :raised(@get(from)), @position)
     :save(live) => @save(live)
-    :pause(point) => {
-      @saving.prepend_choice(point, program.script.functions[@function].pause_point_count())
-      caller = @leave() else return :paused
-      @position =
-        caller.on_pause else panic("load refuses a plain call of a function that can pause")
+    :save_by_way(lists) => {
+      @save(lists.registers(@ways))
+      @saving.prepend_choice(Int(@ways), Ways.all.size)
     }
-    :pause_alone(point) => {
-      @saving.prepend_choice(point, program.script.functions[@function].pause_point_count())
-      return :paused
+    :pause(point) => return @pause(program, point, :both)
+    :pause_alone(point) => return @pause(program, point, :by_raise)
+    :pause_by_way(point, after_return, after_raise) =>
+      return @pause(program, point, @ways.lead_to(after_return, after_raise))
+    :restore_by_way(lists) => {
+      @ways = Ways.all[@saved.choice(Ways.all.size)]
+      @restore(lists.registers(@ways))
     }
     :dispatch(targets) => @position = targets[@saved.choice(targets.size)]
     :restore(live) => @restore(live)
     :receive(to, _) => {
       @saved.finish()
+      @ways = :both
       match @signal.take() else panic("load refuses a second `receive`") {
         :key(key) => @complete(to, key)
         :interrupt(code) => @raise(program, code, :raised(code), @wait_position(program))
@@ -224,14 +229,8 @@ fn Machine.complete(edit self, to: Register, value: Int) {
 
 // Adds a callee's registers after those of its caller, and goes to its first instruction. Every
 // call comes through here, and so does each one that's restored from a record.
-fn Machine.enter(
-  edit self,
-  program: Program,
-  to: Register,
-  callee: FunctionId,
-  arguments: [Register],
-  on_pause: Position?,
-) fails Fault {
+fn Machine.enter(edit self, program: Program, callee: FunctionId, arguments: [Register])
+    fails Fault {
   proved require @has_all(arguments) and @position < Size.largest()
   proved require @function < program.script.functions.size
   proved require callee < program.register_counts.size
@@ -244,10 +243,7 @@ fn Machine.enter(
   }
 
   claim if succeeds {
-    @callers
-      == old (
-        @callers + [Caller { function: @function, base: @base, to, position: @position, on_pause }]
-      )
+    @callers == old (@callers + [Caller { function: @function, base: @base, position: @position }])
   }
 
   claim if succeeds { @registers.size == @base + program.register_counts[callee] }
@@ -256,7 +252,7 @@ fn Machine.enter(
   }
 
   if @depth() >= program.max_depth { fail @fault(program, :too_deep) }
-  @callers.push(Caller { function: @function, base: @base, to, position: @position, on_pause })
+  @callers.push(Caller { function: @function, base: @base, position: @position })
   start = @registers.size
   @registers.grow_by(program.register_counts[callee], 0)
   for index, from in arguments {
@@ -272,18 +268,32 @@ fn Machine.enter(
   (@function, @position, @base) = (callee, 0, start)
 }
 
-// Goes back to the caller's call, unless this is the outermost function.
-inline fn Machine.leave(edit self) -> Caller? {
+// Goes back to the caller's call, or returns false if this is the outermost function.
+inline fn Machine.leave(edit self) -> Bool {
   claim every stack: Stack {
-    if (old self).holds(stack) {
-      @holds(stack.left()) and (result is none) == (stack.outer.size == 0)
-    }
+    if (old self).holds(stack) { @holds(stack.left()) and result == (stack.outer.size > 0) }
   }
 
-  caller = try @callers.pop()
+  caller = @callers.pop() else return false
   @registers.truncate(@base)
   (@function, @position, @base) = (caller.function, caller.position, caller.base)
-  caller
+  true
+}
+
+// Gives the value to the caller. What the pass emits never returns to a call that was left out of
+// its record, but other code may, and then there's nothing to go on with.
+inline fn Machine.finish(edit self, program: Program, value: Int) -> Status {
+  function = @function
+  if @leave()
+      and @instruction(program) is :call(to, callee, _, _)
+        | :start(to, callee, _, _, _)
+        | :resume(to, callee, _, _)
+      and callee == function {
+    @complete(to, value)
+    return :running
+  }
+
+  :finished(value)
 }
 
 // Leaves calls until it comes to an instruction that has a `catch`, which may be the present one.
@@ -291,7 +301,7 @@ inline fn Machine.leave(edit self) -> Caller? {
 fn Machine.unwind(edit self, program: Program) -> Handler? {
   loop {
     if @instruction(program).handler() is some(handler) { return handler }
-    _ = try @leave()
+    if not @leave() { return none }
   }
 }
 
@@ -304,6 +314,27 @@ fn Machine.raise(edit self, program: Program, code: Int, cause: Cause, position:
     else fail Fault { function: program.script.functions[function].name, position, cause }
   @registers[@base + handler.register] = code
   @position = handler.target
+}
+
+// Ends the running function's part of the record, and goes on to the nearest caller that one of its
+// ways out leads back to. Those in between are left out.
+fn Machine.pause(edit self, program: Program, point: Size, ways: Ways) -> Status {
+  @saving.prepend_choice(point, program.script.functions[@function].pause_point_count())
+
+  // A function that may return comes straight after its caller. Any other has to be named.
+  if not ways.has_return or @callers.is_empty() {
+    @saving.prepend_choice(
+      program.resumable.partition_point(id => id < @function),
+      program.resumable.size,
+    )
+  }
+
+  if ways == :neither or not @leave() { return :paused }
+  if ways == :by_raise and @unwind(program) is none { return :paused }
+  @ways = ways
+  @position = @instruction(program).on_pause()
+    else panic("load refuses a plain call of a function that can pause")
+  :running
 }
 
 fn Machine.save(edit self, live: [Register]) {
@@ -341,38 +372,11 @@ fn Machine.restore(edit self, live: [Register]) fails BadRecord {
   @position += 1
 }
 
-// Returns the record. The function that paused last is the one that resuming will begin with.
-fn Machine.seal(take self, program: Program) -> Record {
-  proved require @has_paused(program)
+fn Machine.seal(self, program: Program) -> Record {
   claim never panics
-  claim program.recognizes(result)
-  claim every source: Script {
-    every waiting: Stack {
-      if program.runs(source)
-          and waiting.is_waiting(source)
-          and waiting.frame(0).function == @function
-          and @saving.items() == waiting.items_from(source, 0) {
-        waiting.is_written_in(source, result.fields())
-      }
-    }
-  }
+  claim program.recognizes(result) and record.holds(result.fields(), 0, @saving.items())
 
-  index = program.resumable.partition_point(id => id < @function)
-  prove every source: Script {
-    every waiting: Stack {
-      if program.runs(source)
-          and waiting.is_waiting(source)
-          and waiting.frame(0).function == @function {
-        waiting.outermost(source) == :choice(index, program.resumable.size)
-      }
-    }
-  } by {
-    outermost_is_chosen(program, source, waiting)
-  }
-
-  var saving = take @saving
-  saving.prepend_choice(index, program.resumable.size)
-  var bytes = saving.finish()
+  var bytes = @saving.finish()
   checksum.append(edit bytes, program.fingerprint)
   Record { bytes }
 }

@@ -119,6 +119,9 @@ spec fn operation_bytes(instruction: Instruction) -> [u8] {
       [to] + leb128.encoding(id) + field_bytes(arguments)
     :wait(register, _) | :finish(register) | :raise(register) | :receive(register, _) => [register]
     :save(registers) | :restore(registers) => field_bytes(registers)
+    :save_by_way(lists) | :restore_by_way(lists) =>
+      field_bytes(lists.by_return) + field_bytes(lists.by_raise) + field_bytes(lists.both)
+    :pause_by_way(point, one, other) => leb128.encoding(point) + [u8(Int(one)), u8(Int(other))]
     :dispatch(targets) => leb128.encoding(targets.size) + positions_bytes(targets)
     :start(to, id, arguments, target, _) =>
       [to] + leb128.encoding(id) + field_bytes(arguments) + leb128.encoding(target)
@@ -189,6 +192,16 @@ proof fn operation_reads_back(instruction: Instruction, rest: [u8]) {
   if instruction is :resume(_, id, target, _) {
     number_reads_back(target, rest)
     number_reads_back(id, leb128.encoding(target) + rest)
+  }
+
+  if instruction is :save_by_way(lists) | :restore_by_way(lists) {
+    field_reads_back(lists.both, rest)
+    field_reads_back(lists.by_raise, field_bytes(lists.both) + rest)
+    field_reads_back(lists.by_return, field_bytes(lists.by_raise) + field_bytes(lists.both) + rest)
+  }
+
+  if instruction is :pause_by_way(point, one, other) {
+    number_reads_back(point, [u8(Int(one)), u8(Int(other))] + rest)
   }
 
   cases instruction

@@ -18,7 +18,12 @@ spec fn stays_below(instruction: Instruction, count: Int) -> Bool {
     :call(to, _, list, _) | :act(to, _, list) | :start(to, _, list, _, _) => to < count
       and every register in list { register < count }
     :save(list) | :restore(list) => every register in list { register < count }
-    :jump(_) | :pause(_) | :pause_alone(_) | :dispatch(_) => true
+    :save_by_way(lists) | :restore_by_way(lists) => (every register in lists.by_return {
+      register < count
+    })
+      and (every register in lists.by_raise { register < count })
+      and every register in lists.both { register < count }
+    :jump(_) | :pause(_) | :pause_alone(_) | :pause_by_way(_, _, _) | :dispatch(_) => true
   }
 }
 
@@ -50,19 +55,16 @@ spec fn Program.has(self, id: Int, position: Int) -> Bool {
   0 <= id < @script.functions.size and 0 <= position < @script.functions[id].code.size
 }
 
-// The caller is at a call of this function, and its registers end where the callee's begin.
+// The caller is at a call of this function, and its registers end where the callee's begin. Only a
+// `resume` that has a `catch` may be calling a function that it doesn't name.
 spec fn Program.is_calling(self, caller: Caller, callee: Int, callee_base: Int) -> Bool {
   at = caller.position
-  @has(caller.function, at)
-    and paths.is_reached(@script, caller.function, at)
+  if not @has(caller.function, at) { return false }
+  instruction = @script.functions[caller.function].code[at]
+  paths.is_reached(@script, caller.function, at)
     and caller.function < @register_counts.size
     and caller.base + @register_counts[caller.function] == callee_base
-    and match @script.functions[caller.function].code[at] {
-      :call(to, id, _, _) => to == caller.to and id == callee and caller.on_pause is none
-      :start(to, id, _, out, _) | :resume(to, id, out, _) =>
-        to == caller.to and id == callee and caller.on_pause == out
-      else => false
-    }
+    and (paths.callee_of(instruction) == callee or instruction is :resume(_, _, _, some(_)))
 }
 
 spec fn Machine.has(self, register: Register) -> Bool { @base + register < @registers.size }
