@@ -97,6 +97,59 @@ test "the rewritten code, worked by hand" {
   expect rewrite(assemble(payment)) == assemble(expected)
 }
 
+test "the rewritten code of a script that catches, worked by hand" {
+  blocking = """
+    function pay 2
+      r2 = call key catch r2 gone
+      return r0
+    gone:
+      raise r1
+    function key 0
+    again:
+      r0 = wait catch r0 again
+      r0 = wait
+      return r0
+    """
+
+  expected = """
+    function pay 2
+      r2 = start key on_pause out catch r2 gone
+    next:
+      return r0
+    gone:
+      raise r1
+    out:
+      save_by_way r0 or r1 or r0 r1
+      pause_by_way 0 by_return by_raise
+    back:
+      restore_by_way r0 or r1 or r0 r1
+      r2 = resume key on_pause out catch r2 gone
+      jump next
+      dispatch back
+
+    function key 0
+    again:
+      jump out0
+    next0:
+      jump out1
+    next1:
+      return r0
+    out0:
+      pause_by_way 0 both both
+    back0:
+      r0 = receive catch r0 again
+      jump next0
+    out1:
+      pause_by_way 1 by_return by_raise
+    back1:
+      r0 = receive
+      jump next1
+      dispatch back0 back1
+    """
+
+  expect rewrite(assemble(blocking)) == assemble(expected)
+}
+
 test "a function that can't wait keeps its bytes, even ones that the assembler wouldn't write" {
   // Its length and its constant are padded varints, and it has a wait that can't be reached.
   odd: List<u8> = [0x8e, 0x00, 1, 'f', 0, 0x01, 0, 0x82, 0x00, 0x08, 0, 0x07, 0, 0x03, 0x80, 0x00]

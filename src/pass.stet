@@ -17,6 +17,14 @@
 //
 // Where no path goes on from the point to a `return`, the function's callers will never read
 // anything again. So its `pause` is a `pause_alone`, and the record begins with this function.
+//
+// That's all for a script with no `catch`, and waiting callers rely on its bytes staying the same.
+// In any other, which ways back to a call are open depends on the wait below it, so:
+// - Each `pause` is a `pause_by_way`, which works out the ways back to the caller from those to
+//   this call. The machine passes over the callers that they don't lead back to.
+// - A wait's `catch` goes on its `receive`.
+// - A call's `catch` goes on its `start` and its `resume`, and it has a `save_by_way` and a
+//   `restore_by_way`. But if the callee can't raise, the `catch` is just left off.
 
 part proofs/pass
 
@@ -24,7 +32,7 @@ import ./bytecode
 import ./flow { analyze }
 import ./liveness { PausePoint, Plan, are_pause_points, are_plans, plans }
 import ./paths { code_of }
-import ./script { Function, FunctionId, Instruction, Position, Script }
+import ./script { ByWay, Function, FunctionId, Handler, Instruction, Position, Script }
 
 pub data WaitingFunction { name: Text, pause_points: List<PausePoint> }
 
@@ -58,45 +66,90 @@ pub spec fn way_back(source: Script, id: Int, number: Int) -> Int {
   stubs_start(source, id, number) + saves(source, id, number) + 1
 }
 
-// How many `save` instructions a pause point has, which is none if nothing is live there.
+// How many instructions a pause point has for saving, which is none if there's nothing to save.
 pub spec fn saves(source: Script, id: Int, number: Int) -> Int {
   claim 0 <= result <= 1
 
   position = paths.pause_positions(source, id).get(number) else return 0
-  if paths.to_save(source, id, position, :both).size == 0 { 0 } else { 1 }
+  if paths.to_save(source, id, position, :both).size == 0
+      and not paths.is_catching_call(source, id, position) {
+    0
+  } else {
+    1
+  }
 }
 
 pub spec fn has_stubs(source: Script, id: Int, number: Int, code: [Instruction]) -> Bool {
   position = paths.pause_positions(source, id).get(number) else return false
-  live = paths.to_save(source, id, position, :both)
   (out, back) = (stubs_start(source, id, number), way_back(source, id, number))
   last = back + saves(source, id, number) + 1
   last < code.size
-    and (live.size == 0
-      or (code[out] is :save(saved)
-        and saved == live
-        and code[back] is :restore(restored)
-        and restored == live))
-    and code[back - 1] is :pause(point) | :pause_alone(point)
-    and point == number
-    and (code[back - 1] is :pause(_)) == paths.returns_after(source, id, position)
+    and (saves(source, id, number) == 0
+      or keeps_live_values(source, id, position, code[out], code[back]))
+    and is_pause_for(source, id, position, number, code[back - 1])
     and code[last] is :jump(next)
     and next == position + 1
-    and stands_in(code_of(source, id)[position], code[position], code[last - 1], out)
+    and stands_in(source, code_of(source, id)[position], code[position], code[last - 1], out)
+}
+
+pub spec fn keeps_live_values(
+  source: Script,
+  id: Int,
+  position: Int,
+  saving: Instruction,
+  restoring: Instruction,
+) -> Bool {
+  live = paths.to_save(source, id, position, :both)
+  if not paths.is_catching_call(source, id, position) {
+    return saving is :save(saved) and saved == live and restoring == :restore(saved)
+  }
+
+  saving is :save_by_way(lists)
+    and restoring == :restore_by_way(lists)
+    and lists.by_return == paths.to_save(source, id, position, :by_return)
+    and lists.by_raise == paths.to_save(source, id, position, :by_raise)
+    and lists.both == live
+}
+
+pub spec fn is_pause_for(
+  source: Script,
+  id: Int,
+  position: Int,
+  number: Int,
+  pausing: Instruction,
+) -> Bool {
+  match pausing {
+    :pause_by_way(point, after_return, after_raise) => has_catch(source)
+      and point == number
+      and after_return == paths.ways_after_return(source, id, position)
+      and after_raise == paths.ways_after_raise(source, id, position)
+    :pause(point) | :pause_alone(point) => not has_catch(source)
+      and point == number
+      and (pausing is :pause(_)) == paths.returns_after(source, id, position)
+    else => false
+  }
+}
+
+pub spec fn has_catch(source: Script) -> Bool {
+  any function in source.functions {
+    any instruction in function.code { paths.catch_of(instruction) is not none }
+  }
 }
 
 pub spec fn stands_in(
+  source: Script,
   blocking: Instruction,
   way_in: Instruction,
   ending: Instruction,
   out: Int,
 ) -> Bool {
+  handler = paths.handler_at(source, blocking)
   match blocking {
-    :wait(to, _) => way_in is :jump(target) and target == out and ending == :receive(to, none)
+    :wait(to, _) => way_in is :jump(target) and target == out and ending == :receive(to, handler)
     :call(to, callee, arguments, _) => way_in is :start(_, _, _, target, _)
       and target == out
-      and way_in == :start(to, callee, arguments, target, none)
-      and ending == :resume(to, callee, target, none)
+      and way_in == :start(to, callee, arguments, target, handler)
+      and ending == :resume(to, callee, target, handler)
     else => false
   }
 }
@@ -180,6 +233,7 @@ pub fn rewrite(bytes: [u8]) -> List<u8> {
 
   bytecode.Decoded { script: source, header, functions: originals } = decode_blocking(bytes)
   flow = analyze(source)
+  by_way = catches(source)
   var output = copy header
   spec var pieces: List<List<u8>> = []
   spec var functions: List<Function> = []
@@ -195,7 +249,7 @@ pub fn rewrite(bytes: [u8]) -> List<u8> {
 
     spec start = output.size
     if flow.functions[id].might_wait {
-      function = split(source, id, plans(source, flow, id))
+      function = split(source, id, plans(source, flow, id), by_way)
       bytecode.put_function(edit output, function)
       spec functions = functions + [function]
     } else {
@@ -237,10 +291,17 @@ fn decode_blocking(bytes: [u8]) -> bytecode.Decoded {
   decoded
 }
 
-fn split(source: Script, id: FunctionId, planned: [Plan]) -> Function {
-  proved require is_blocking(source)
-    and id < source.functions.size
-    and are_plans(source, id, planned)
+fn catches(source: Script) -> Bool {
+  claim result == has_catch(source)
+
+  source.functions.any(
+    function => function.code.any(instruction => instruction.handler() is not none)
+  )
+}
+
+fn split(source: Script, id: FunctionId, planned: [Plan], by_way: Bool) -> Function {
+  proved require is_blocking(source) and id < source.functions.size
+  proved require are_plans(source, id, planned) and by_way == has_catch(source)
   claim never panics
   claim is_split(source, id, result)
 
@@ -250,30 +311,54 @@ fn split(source: Script, id: FunctionId, planned: [Plan]) -> Function {
   for number, plan in planned {
     invariant is_split_up_to(source, id, number, code, ways_back)
 
-    point = plan.point
-    out = code.size
-    (way_in, ending) = replacements(code[point.position], out)
-    code[point.position] = way_in
+    (position, out) = (plan.point.position, code.size)
+    keeping = save_and_restore(code[position], plan)
+    (way_in, ending) = replacements(code[position], plan.catching?.handler, out)
+    code[position] = way_in
 
-    if not point.saved.is_empty() { code.push(:save(point.saved)) }
-    code.push(if point.can_return { :pause(number) } else { :pause_alone(number) })
+    if keeping is some((saving, _)) { code.push(saving) }
+    code.push(pause(number, plan, by_way))
 
     ways_back.push(code.size)
-    if not point.saved.is_empty() { code.push(:restore(point.saved)) }
+    if keeping is some((_, restoring)) { code.push(restoring) }
     code.push(ending)
-    code.push(:jump(point.position + 1))
+    code.push(:jump(position + 1))
   }
 
   code.push(:dispatch(ways_back))
   function
 }
 
+fn save_and_restore(blocking: Instruction, plan: Plan) -> (Instruction, Instruction)? {
+  saved = plan.point.saved
+
+  // A wait can always end in both ways.
+  if blocking is :call(_, _, _, _) and plan.catching is some(catching) {
+    lists = ByWay { by_return: catching.by_return, by_raise: catching.by_raise, both: saved }
+    return (:save_by_way(lists), :restore_by_way(lists))
+  }
+
+  if saved.is_empty() { none } else { (:save(saved), :restore(saved)) }
+}
+
+fn pause(number: Size, plan: Plan, by_way: Bool) -> Instruction {
+  if by_way {
+    return :pause_by_way(number, plan.after_return, plan.after_raise)
+  }
+
+  if plan.point.can_return { :pause(number) } else { :pause_alone(number) }
+}
+
 // Returns the instruction that takes a pause point's place, and the one that completes it later.
-fn replacements(blocking: Instruction, out: Position) -> (Instruction, Instruction) {
+fn replacements(
+  blocking: Instruction,
+  handler: Handler?,
+  out: Position,
+) -> (Instruction, Instruction) {
   match blocking {
-    :wait(to, handler) => (:jump(out), :receive(to, handler))
+    :wait(to, _) => (:jump(out), :receive(to, handler))
     :call(to, callee, arguments, _) =>
-      (:start(to, callee, arguments, out, none), :resume(to, callee, out, none))
+      (:start(to, callee, arguments, out, handler), :resume(to, callee, out, handler))
     else => panic("a pause point is a wait or a call")
   }
 }

@@ -307,6 +307,13 @@ pub spec fn is_pause_point(source: Script, id: Int, position: Int) -> Bool {
     and holds_up(source, code[position])
 }
 
+// It's a call whose `catch` a raise can come to, so there may be more than one way back to it.
+pub spec fn is_catching_call(source: Script, id: Int, position: Int) -> Bool {
+  code_of(source, id).get(position) is some(instruction)
+    and instruction is :call(_, _, _, _)
+    and handler_at(source, instruction) is not none
+}
+
 // A pause point's number is its place in this list.
 pub spec fn pause_positions(source: Script, id: Int) -> [Int] {
   opaque

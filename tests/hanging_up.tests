@@ -1,0 +1,182 @@
+// Raises that come to a caller's `catch` from a wait further in.
+
+import pausable { BadRecord, Fault, PausePoint, Program, Record, survey }
+import ./hosting { assembled, bank, forbid, record_of, rewritten }
+
+const holding = """
+  function pay 2
+    r2 = act hold r0 r1
+    r3 = call confirm catch r4 gone
+    r3 = act charge r2
+    return r3
+  gone:
+    r3 = act release r0 r2
+    raise r4
+  function confirm 0
+    r0 = call key
+    return r0
+  function key 0
+    r0 = wait
+    return r0
+  """
+
+fn on_hold(program: Program) -> Record {
+  var log = List<Text>()
+  record = record_of(
+    program.start("pay", [730155, 1999], (action, values) => bank(edit log, action, values))
+  )
+  expect log == ["hold [730155, 1999]"]
+  record
+}
+
+test "a key charges the money that's on hold" {
+  expect survey(assembled(holding))[0].pause_points == [PausePoint { position: 1, saved: [0, 2] }]
+
+  program = Program.load(rewritten(holding))
+  var log = List<Text>()
+  expect program.resume(on_hold(program), 1, (action, values) => bank(edit log, action, values))
+    is :finished(0)
+  expect log == ["charge [88]"]
+}
+
+test "a hang-up releases it" {
+  program = Program.load(rewritten(holding))
+  var log = List<Text>()
+  expect program.interrupt(
+    on_hold(program),
+    2,
+    (action, values) => bank(edit log, action, values),
+  ) fails Fault { function: "pay", position: 5, cause: :raised(2) }
+  expect log == ["release [730155, 88]"]
+}
+
+test "an interrupt is refused if any one bit of the record has changed" {
+  program = Program.load(rewritten(holding))
+  intact = on_hold(program).bytes
+  for bit in 0..8 * intact.size {
+    var bytes = copy intact
+    bytes[bit / 8] ^= u8(1 << (bit % 8))
+    expect program.interrupt(Record.from_bytes(bytes), 2, forbid) fails BadRecord {}
+  }
+}
+
+test "an interrupt that nothing catches gives the place of its wait" {
+  program = Program.load(rewritten(holding))
+  expect program.interrupt(record_of(program.start("confirm", [], forbid)), 2, forbid) fails Fault {
+    function: "key",
+    position: 0,
+    cause: :raised(2),
+  }
+}
+
+test "a record that's too deep isn't caught, and can't be interrupted" {
+  record = on_hold(Program.load(rewritten(holding)))
+  expect Program.load(rewritten(holding), max_depth: 2).interrupt(record, 2, forbid) fails Fault {
+    function: "confirm",
+    cause: :too_deep,
+    ..,
+  }
+}
+
+const menus = """
+  function line 1
+    r1 = call a catch r2 gone
+    return r1
+  gone:
+    r1 = act log r0 r2
+    return r2
+  function a 0
+    r0 = wait
+    r0 = call b
+    return r0
+  function b 0
+    r0 = wait
+    r0 = call a
+    return r0
+  """
+
+test "endless menus keep a small record under a hang-up handler" {
+  program = Program.load(rewritten(menus), max_depth: 3)
+  var record = record_of(program.start("line", [730155], forbid))
+  for key in 0..50_000 {
+    expect record.bytes.size <= 8
+    record = record_of(program.resume(record, key, forbid))
+  }
+
+  expect record.bytes.size <= 8
+  var log = List<Text>()
+  expect program.interrupt(record, 2, (action, values) => bank(edit log, action, values))
+    is :finished(2)
+  expect log == ["log [730155, 2]"]
+}
+
+test "the call that has the handler still counts toward the limit" {
+  program = Program.load(rewritten(menus), max_depth: 2)
+  expect program.resume(record_of(program.start("line", [730155], forbid)), 1, forbid) fails Fault {
+    function: "a",
+    position: 1,
+    cause: :too_deep,
+  }
+}
+
+test "once a handler has run, the calls that were left out make no more room" {
+  listing = menus.replace("r1 = act log r0 r2", "r1 = call down r0") + """
+
+    function down 1
+      jump_if r0 deeper
+      return r0
+    deeper:
+      r1 = constant 1
+      r0 = subtract r0 r1
+      r0 = call down r0
+      return r0
+    """
+
+  program = Program.load(rewritten(listing), max_depth: 3)
+  levels = each(1, 2)
+  var record = record_of(program.start("line", [levels], forbid))
+  for key in 0..5 { record = record_of(program.resume(record, key, forbid)) }
+  if levels == 1 {
+    expect program.interrupt(record, 2, forbid) is :finished(2)
+  } else {
+    expect program.interrupt(record, 2, forbid) fails Fault {
+      function: "down",
+      position: 4,
+      cause: :too_deep,
+    }
+  }
+}
+
+const one_way = """
+  function f 3
+    r3 = call g r0 catch r4 gone
+    return r1
+  gone:
+    return r2
+  function g 1
+    jump_if r0 stuck
+  again:
+    r0 = wait catch r0 again
+    return r0
+  stuck:
+    r0 = wait
+    jump stuck
+  """
+
+test "the survey has a call's values for both ways back" {
+  expect survey(assembled(one_way))[0].pause_points == [PausePoint { position: 0, saved: [1, 2] }]
+}
+
+test "what only the handler reads isn't saved at a wait that can't raise to it" {
+  program = Program.load(rewritten(one_way))
+  record = record_of(program.start("f", [0, 5, 6], forbid))
+  expect record.bytes == record_of(program.start("f", [0, 5, 1_000_000], forbid)).bytes
+  expect program.resume(record_of(program.interrupt(record, 2, forbid)), 1, forbid) is :finished(5)
+}
+
+test "what's only read after a return isn't saved at a wait that can't return" {
+  program = Program.load(rewritten(one_way))
+  record = record_of(program.start("f", [1, 5, 6], forbid))
+  expect record.bytes == record_of(program.start("f", [1, 1_000_000, 6], forbid)).bytes
+  expect program.interrupt(record_of(program.resume(record, 1, forbid)), 2, forbid) is :finished(6)
+}
