@@ -1,6 +1,7 @@
 // What the worked cases need of a host.
 
-import pausable { Outcome, Record }
+import pausable { Outcome, Program, Record }
+import ../src/script { Signal }
 
 // In the listing, " / " stands for a line break.
 pub fn assembled(listing: Str) -> List<u8> { pausable.assemble(listing.replace(" / ", "\n")) }
@@ -24,4 +25,17 @@ pub fn forbid(action: Str, values: [Int]) -> Int { panic("it did {action} {value
 pub fn record_of(take outcome: Outcome) -> Record {
   :waiting(record) = take outcome else panic("it should be waiting")
   record
+}
+
+pub fn send<E>(
+  program: Program,
+  take record: Record,
+  signal: Signal,
+  perform: fn(Str, [Int]) -> Int fails E,
+  max_steps: Size,
+) -> Outcome {
+  match signal {
+    :key(key) => program.resume(record, key, perform, max_steps)
+    :interrupt(code) => program.interrupt(record, code, perform, max_steps)
+  }
 }

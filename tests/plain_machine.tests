@@ -1,15 +1,16 @@
 // Runs a script as it was written, blocking at each wait, to say what its rewritten form has to do.
 // It also works out each record from the format's description, a bit at a time.
 
-import ../src/script { FunctionId, Operator, Position, Register }
-import ./plain_analysis { Plain }
+import ../src/script { FunctionId, Operator, Position, Register, Signal }
+import ./plain_analysis { Open, Plain, catch_of }
 
 // What can be seen of a run from outside.
 pub type Event =
   | acted(Text, List<Int>)
   | waited(List<u8>)
   | finished(Int)
-  | faulted(Text, Position)
+  | faulted(Text, Position, Int)  // With the code that a `catch` would have got.
+  | raised(Text, Position, Int)
   | too_deep(Text, Position)
   | cut_off
 
@@ -19,7 +20,12 @@ pub fn answer(edit events: List<Event>, action: Str, arguments: [Int]) -> Int {
   events.size % 3
 }
 
-type Frame { function: FunctionId, position: Position, values: Map<Register, Int> }
+type Frame {
+  function: FunctionId,
+  position: Position,
+  values: Map<Register, Int>,
+  is_left_out: Bool = false,
+}
 
 fn Frame.new(function: FunctionId, arguments: [Int]) -> Frame {
   Frame {
@@ -36,31 +42,34 @@ fn Frame.complete(edit self, to: Register, value: Int) {
   @position += 1
 }
 
-// It stops when the script ends, when it waits with no keys left, or after max_steps. The
+// It stops when the script ends, when it waits with no signals left, or after max_steps. The
 // rewritten bytecode is only for the records' checksums.
 pub fn run_blocking(
   plain: Plain,
   rewritten: [u8],
   function: FunctionId,
   arguments: [Int],
-  keys: [Int],
+  signals: [Signal],
   max_steps: Int,
   max_depth: Int = 10_000,
 ) -> List<Event> {
   var events = List<Event>()
   var frame = Frame.new(function, arguments)
   var outer = List<Frame>()
-  var keys_used = 0, calls_left_out = 0
+  var signals_used = 0
   fingerprint = crc_after(0, rewritten)
   for _ in 0..max_steps {
     running = plain.source.functions[frame.function]
+    var uncaught: Event? = none  // What's being raised, as it would end the script.
     match running.code[frame.position] {
       :constant(to, value) => frame.complete(to, value)
       :move(to, from) => frame.complete(to, frame.get(from))
-      :compute(operator, to, left, right) => {
-        value = exact(operator, frame.get(left), frame.get(right))
-          else return events + [:faulted(running.name, frame.position)]
+      :compute(operator, to, left, right) => if exact(operator, frame.get(left), frame.get(right))
+          is some(value) {
         frame.complete(to, value)
+      } else {
+        by_zero = operator is :divide | :remainder and frame.get(right) == 0
+        uncaught = :faulted(running.name, frame.position, if by_zero { -2 } else { -1 })
       }
       :jump(target) => frame.position = target
       :jump_if(condition, target) => frame.position = if frame.get(condition) == 0 {
@@ -73,18 +82,19 @@ pub fn run_blocking(
         answer(edit events, plain.source.actions[action], from.map(r => frame.get(r))),
       )
       :wait(to, _) => {
-        // Nothing outside a call that can't return will be read again.
-        stack = outer + [frame]
-        calls_left_out = stack.find_last_where(
-          call => not plain.ways_out(call.function, call.position).by_return
-        ) else 0
-        events.push(:waited(with_checksum(fields_for(plain, stack[calls_left_out..]), fingerprint)))
-        frame.complete(to, keys.get(keys_used) else return events)
-        keys_used += 1
+        ways = ways_back(plain, outer + [frame])
+        for depth, edit call in outer { call.is_left_out = not is_kept(plain, call, ways[depth]) }
+        events.push(:waited(with_checksum(fields_for(plain, outer + [frame], ways), fingerprint)))
+        match signals.get(signals_used) else return events {
+          :key(key) => frame.complete(to, key)
+          :interrupt(code) => uncaught = :raised(running.name, frame.position, code)
+        }
+
+        signals_used += 1
       }
       :call(_, callee, from, _) => {
         outer.push(frame)
-        if outer.size + 1 - calls_left_out > max_depth {
+        if outer.count(call => not call.is_left_out) + 1 > max_depth {
           return events + [:too_deep(running.name, frame.position)]
         }
 
@@ -97,7 +107,20 @@ pub fn run_blocking(
           plain.source.functions[frame.function].code[frame.position] else panic("it called")
         frame.complete(to, value)
       }
+      :raise(from) => uncaught = :raised(running.name, frame.position, frame.get(from))
       else => panic("a blocking script has no other instruction")
+    }
+
+    if uncaught is some(event) and event is :faulted(_, _, code) | :raised(_, _, code) {
+      loop {
+        if catch_of(plain.source.functions[frame.function].code[frame.position]) is some(handler) {
+          frame.values[handler.register] = code
+          frame.position = handler.target
+          break
+        }
+
+        frame = outer.pop() else return events + [event]
+      }
     }
   }
 
@@ -132,12 +155,38 @@ pub fn crc_after(earlier: u32, bytes: [u8]) -> u32 {
   register ^ 0xff_ffff
 }
 
-fn fields_for(plain: Plain, frames: [Frame]) -> List<u8> {
+// Returns how each call may end, and last the wait, going by the paths from that wait.
+fn ways_back(plain: Plain, frames: [Frame]) -> List<Open> {
+  var ways = List<Open>(), open = Open {}
+  for frame in reverse frames {
+    ways.push(open)
+    open = plain.ways_out(frame.function, frame.position, open)
+  }
+
+  ways.reversed()
+}
+
+fn is_kept(plain: Plain, frame: Frame, open: Open) -> Bool {
+  open.by_return
+    or (open.by_raise
+      and catch_of(plain.source.functions[frame.function].code[frame.position]) is not none)
+}
+
+fn fields_for(plain: Plain, frames: [Frame], ways: [Open]) -> List<u8> {
   var bits = List<u8>()
-  put_choice(edit bits, frames[0].function, plain.might_wait.keys().sorted())
-  for frame in frames {
+  for depth, frame in frames {
+    if frame.is_left_out { continue }
+    if depth == 0 or not ways[depth - 1].by_return {
+      put_choice(edit bits, frame.function, plain.might_wait.keys().sorted())
+    }
+
     put_choice(edit bits, frame.position, plain.pause_points(frame.function))
-    for register in plain.saved(frame.function, frame.position) {
+    instruction = plain.source.functions[frame.function].code[frame.position]
+    if instruction is :call(_, _, _, _) and plain.live_catch(instruction) is not none {
+      bits.extend([u8(Int(ways[depth].by_raise)), u8(Int(ways[depth].by_return))])
+    }
+
+    for register in plain.saved(frame.function, frame.position, ways[depth]) {
       put_value(edit bits, frame.get(register))
     }
   }

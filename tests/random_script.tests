@@ -1,7 +1,7 @@
 // Makes valid, blocking scripts, with loops, recursion and dead code.
 
 import random
-import ../src/script { Function, Handler, Instruction, Operator, Register, Script }
+import ../src/script { Function, Handler, Instruction, Operator, Register, Script, Signal }
 
 // The most that a script may have of each thing. A large one needs two bytes for some positions.
 pub table Scale  | functions: Int | instructions: Int | parameters: Int | registers: Int {
@@ -80,6 +80,10 @@ pub fn random_value(edit rng: random.Rng) -> Int {
   if rng.below(4) > 0 { return rng.below(10) }
   magnitude = rng.below(1 << rng.below(56)) << rng.below(8)
   if rng.below(2) == 0 { magnitude } else { -magnitude - 1 }
+}
+
+pub fn random_signal(edit rng: random.Rng) -> Signal {
+  if rng.below(3) == 0 { :interrupt(random_value(edit rng)) } else { :key(random_value(edit rng)) }
 }
 
 fn random_instruction(

@@ -1,9 +1,11 @@
 import pausable { Outcome, Program, Record }
 import random
 import ../src/bytecode
+import ../src/script { Signal }
+import ./hosting { send }
 import ./plain_analysis { Plain }
 import ./plain_machine { Event, answer, crc_after, run_blocking, with_checksum }
-import ./random_script { Scale, random_script, random_value }
+import ./random_script { Scale, raising_script, random_signal, random_value }
 
 const callers_per_script = 4
 const plain_steps = 150
@@ -13,7 +15,7 @@ const plain_steps = 150
 const rewritten_steps = 8 * plain_steps
 
 type Caller {
-  keys: List<Int>,
+  signals: List<Signal>,
   expected: List<Event>,
   events: List<Event> = [],
   record: List<u8>? = none,
@@ -28,7 +30,9 @@ fn Caller.follow(
 ) {
   outcome = run(edit @events) catch pausable.Fault(fault) {
     @events.push(match fault.cause {
-      :overflow | :division_by_zero | :raised(_) => :faulted(fault.function, fault.position)
+      :overflow => :faulted(fault.function, fault.position, -1)
+      :division_by_zero => :faulted(fault.function, fault.position, -2)
+      :raised(code) => :raised(fault.function, fault.position, code)
       :too_deep => :too_deep(fault.function, fault.position)
       :out_of_steps => :cut_off
     })
@@ -51,7 +55,7 @@ test "callers who take turns each see what the blocking script would do, and get
   var rng = random.new(seed)
   max_depth = each(10_000, rng.below(5))
   for scale in List.filled(9, Scale.small) + Scale.all {
-    source = random_script(edit rng, scale)
+    source = raising_script(edit rng, scale)
     plain = Plain.of(source)
     rewritten = pausable.rewrite(bytecode.encode(source))
     program = Program.load(rewritten, max_depth)
@@ -60,10 +64,10 @@ test "callers who take turns each see what the blocking script would do, and get
     for _ in 0..callers_per_script {
       id = rng.below(source.functions.size)
       arguments = List.filled_by(source.functions[id].parameter_count, _ => random_value(edit rng))
-      keys = List.filled_by(6, _ => random_value(edit rng))
+      signals = List.filled_by(6, _ => random_signal(edit rng))
       var caller = Caller {
-        keys: keys.reversed(),
-        expected: run_blocking(plain, rewritten, id, arguments, keys, plain_steps, max_depth),
+        signals: signals.reversed(),
+        expected: run_blocking(plain, rewritten, id, arguments, signals, plain_steps, max_depth),
       }
 
       caller.follow(
@@ -80,11 +84,12 @@ test "callers who take turns each see what the blocking script would do, and get
     while not callers.is_empty() {
       index = rng.below(callers.size)
       edit caller = callers[index]
-      if caller.record.take() is some(bytes) and caller.keys.pop() is some(key) {
+      if caller.record.take() is some(bytes) and caller.signals.pop() is some(signal) {
         caller.follow(
-          (edit events) => program.resume(
+          (edit events) => send(
+            program,
             Record.from_bytes(bytes),
-            key,
+            signal,
             (action, values) => answer(edit events, action, values),
             rewritten_steps,
           )
@@ -118,17 +123,23 @@ fn answer_or_decline(edit events: List<Event>, declined: Size, action: Str, valu
 test "an action that fails isn't tried again, and nothing is done after it" (seed: u32) {
   var rng = random.new(seed)
   for _ in 0..20 {
-    source = random_script(edit rng)
+    source = raising_script(edit rng)
     rewritten = pausable.rewrite(bytecode.encode(source))
     program = Program.load(rewritten)
     arguments = List.filled_by(source.functions[0].parameter_count, _ => random_value(edit rng))
-    keys = List.filled_by(6, _ => random_value(edit rng))
-    expected = run_blocking(Plain.of(source), rewritten, 0, arguments, keys, plain_steps)
+    signals = List.filled_by(6, _ => random_signal(edit rng))
+    expected = run_blocking(Plain.of(source), rewritten, 0, arguments, signals, plain_steps)
 
     for declined, event in expected {
       if event is not :acted(_, _) { continue }
       var events = List<Event>()
-      expect run_until_declined(program, arguments, keys, edit events, declined) fails Declined {}
+      expect run_until_declined(
+        program,
+        arguments,
+        signals,
+        edit events,
+        declined,
+      ) fails Declined {}
       expect events == expected[..declined + 1]
     }
   }
@@ -137,7 +148,7 @@ test "an action that fails isn't tried again, and nothing is done after it" (see
 fn run_until_declined(
   program: Program,
   arguments: [Int],
-  keys: [Int],
+  signals: [Signal],
   edit events: List<Event>,
   declined: Size,
 ) {
@@ -147,12 +158,13 @@ fn run_until_declined(
     (action, values) => answer_or_decline(edit events, declined, action, values),
     rewritten_steps,
   )
-  for key in keys {
+  for signal in signals {
     :waiting(record) = take outcome else return
     events.push(:waited(record.bytes))
-    outcome = program.resume(
+    outcome = send(
+      program,
       record,
-      key,
+      signal,
       (action, values) => answer_or_decline(edit events, declined, action, values),
       rewritten_steps,
     )
@@ -162,14 +174,15 @@ fn run_until_declined(
 // They have the right checksum, as a forged record would, or else hardly any would be read.
 test "any bytes are either refused as a record before any action, or resumed" (seed: u32) {
   var rng = random.new(seed)
-  rewritten = pausable.rewrite(bytecode.encode(random_script(edit rng)))
+  rewritten = pausable.rewrite(bytecode.encode(raising_script(edit rng)))
   (program, fingerprint) = (Program.load(rewritten), crc_after(0, rewritten))
   for _ in 0..100 {
     bytes = List.filled_by(rng.below(4), _ => u8(rng.below(256) & rng.below(256)))
     var events = List<Event>()
-    _ = program.resume(
+    _ = send(
+      program,
       Record.from_bytes(with_checksum(bytes, fingerprint)),
-      1,
+      random_signal(edit rng),
       (action, values) => answer(edit events, action, values),
       100,
     ) catch e {
@@ -182,11 +195,11 @@ test "any bytes are either refused as a record before any action, or resumed" (s
 // Most damage is refused, but some makes a different program, which mustn't crash the machine.
 test "damaged bytecode never causes a panic, or a refusal after an action" (seed: u32) {
   var rng = random.new(seed)
-  blocking = bytecode.encode(random_script(edit rng))
+  blocking = bytecode.encode(raising_script(edit rng))
   for intact in [blocking, pausable.rewrite(blocking)] {
     for _ in 0..50 {
       var bytes = copy intact
-      for _ in 0..=rng.below(2) { bytes[rng.below(bytes.size)] = u8(rng.below(24)) }
+      for _ in 0..=rng.below(2) { bytes[rng.below(bytes.size)] = u8(rng.below(40)) }
       run_each_function(bytes) catch _ {}
       run_each_function(pausable.rewrite(bytes)) catch _ {}
     }
@@ -223,12 +236,13 @@ fn run_each_function(bytes: [u8]) {
       continue
     }
 
-    for key in 0..4 {
+    for number in 0..4 {
       :waiting(record) = take outcome else break
       var events = List<Event>()
-      outcome = program.resume(
+      outcome = send(
+        program,
         record,
-        key,
+        if number % 2 == 0 { :key(number) } else { :interrupt(number) },
         (action, values) => answer(edit events, action, values),
         100,
       ) catch e {

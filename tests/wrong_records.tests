@@ -3,7 +3,7 @@ import random
 import ../src/bytecode
 import ../src/script { Script }
 import ./hosting { forbid, note, record_of, rewritten }
-import ./random_script { random_script, random_value }
+import ./random_script { raising_script, random_script, random_value }
 
 const payment = "function pay 2 / r2 = wait / r2 = act charge r0 r1 / return r2"
 const helpline: Str = embed "../demo/helpline.script"
@@ -14,6 +14,7 @@ fn payment_record() -> List<u8> {
 
 fn expect_refused(program: Program, take bytes: List<u8>) {
   expect program.resume(Record.from_bytes(bytes), 1, forbid, max_steps: 1000) fails BadRecord {}
+  expect program.interrupt(Record.from_bytes(bytes), 1, forbid, max_steps: 1000) fails BadRecord {}
 }
 
 test "the same bytecode, loaded afresh, resumes a copy of a record" {
@@ -88,7 +89,7 @@ fn random_records(edit rng: random.Rng, source: Script, program: Program) -> Lis
 
 test "any script's record is refused if any one bit of it has changed" (seed: u32) {
   var rng = random.new(seed)
-  source = random_script(edit rng)
+  source = raising_script(edit rng)
   program = Program.load(pausable.rewrite(bytecode.encode(source)))
   for bytes in random_records(edit rng, source, program) {
     expect_each_changed_bit_refused(program, bytes)
@@ -97,7 +98,7 @@ test "any script's record is refused if any one bit of it has changed" (seed: u3
 
 test "any script's record is refused if any one byte of its bytecode has changed" (seed: u32) {
   var rng = random.new(seed)
-  source = random_script(edit rng)
+  source = raising_script(edit rng)
   intact = pausable.rewrite(bytecode.encode(source))
   records = random_records(edit rng, source, Program.load(intact))
   for offset in 0..intact.size {
