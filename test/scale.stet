@@ -10,8 +10,11 @@ fn main() {
   many_callers(100_000)
   long_function(100_000)
   long_chain(100_000)
+  long_function_with_handlers(100_000)
+  hang_up_below(100_000)
   large_bytecode(100_000)
-  largest_record()
+  largest_record(catches: false)
+  largest_record(catches: true)
 }
 
 // Everyone is waiting at once, and each pays a different amount from a different account.
@@ -101,6 +104,43 @@ fn long_chain(depth: Size) {
   panic("wrong: the chain went past its limit")
 }
 
+// As above, but each block is reached only by a handler, and each call has three sets to save.
+fn long_function_with_handlers(blocks: Size) {
+  var listing = "function f 0\njump b{blocks}\nb0:\nraise r0\n"
+  for block in 1..=blocks {
+    listing.add("b{block}:\nr0 = call key catch r0 b{block - 1}\nreturn r{block % 256}\n")
+  }
+
+  listing.add("function key 0\nr0 = wait\nreturn r0\n")
+  program = Program.load(timed_rewrite("a function with {blocks} handlers", listing))
+  var record = record_of(program.start("f", [], (_, _) => 0))
+  for _ in 1..blocks {
+    record = record_of(program.interrupt(record, 2, (_, _) => 0))
+  }
+
+  _ = program.interrupt(record, 3, (_, _) => 0) catch Fault(fault) {
+    check(fault == Fault { function: "f", position: 1, cause: :raised(3) }, "{fault}")
+    return
+  }
+
+  panic("wrong: the last handler didn't raise")
+}
+
+// Only the first function catches, and the last never returns, so all those between are left out.
+fn hang_up_below(depth: Size) {
+  var listing = "function f0 1\nr1 = call f1 catch r1 gone\nreturn r1\ngone:\nreturn r0\n"
+  for level in 1..depth {
+    listing.add("function f{level} 0\nr0 = call f{level + 1}\nreturn r0\n")
+  }
+
+  listing.add("function f{depth} 0\ntop:\nr0 = wait\njump top\n")
+  rewritten = timed_rewrite("a handler above {depth} calls", listing)
+  record = record_of(Program.load(rewritten, max_depth: depth + 1).start("f0", [7], (_, _) => 0))
+  check(record.bytes.size == (17 + 2 + 8 + 17).ceil_div(8) + checksum_size, "the handler's record")
+  outcome = Program.load(rewritten, max_depth: 2).interrupt(record, 2, (_, _) => 0)
+  check(outcome is :finished(7), "the handler's result")
+}
+
 // Reading all of the bytecode for each keypress would make it thousands of times slower.
 fn large_bytecode(functions: Size) {
   (small, large) = (time_for_keys(0), time_for_keys(functions))
@@ -126,18 +166,25 @@ fn time_for_keys(spare_functions: Size) -> Duration {
 
 // The most memory that the default limit allows: 10,000 calls, each with 255 live values of 64
 // bits.
-fn largest_record() {
+fn largest_record(catches: Bool) {
   registers = List.filled_by(255, index => "r{index + 1}")
   var listing = "function f 1\nr1 = constant 1\nr0 = subtract r0 r1\n"
   for register in registers { listing.add("{register} = constant {Int.max_value()}\n") }
-  listing.add("jump_if r0 deeper\nr0 = wait\nr0 = wait\njump end\ndeeper:\nr0 = call f r0\n")
+  listing.add("jump_if r0 deeper\nr0 = wait\nr0 = wait\njump end\ndeeper:\nr0 = call f r0")
+  listing.add(if catches { " catch r0 end\n" } else { "\n" })
   listing.add("end:\nr0 = act say {registers.join(" ")}\nreturn r255\n")
 
   program = Program.load(pausable.rewrite(pausable.assemble(listing)))
   var record = record_of(program.start("f", [10_000], (_, _) => 0))
   record = record_of(program.resume(record, 1, (_, _) => 0))
-  check(record.bytes.size == 10_000 * (2 + 255 * 67) / 8 + checksum_size, "the largest record")
-  outcome = program.resume(record, 1, (_, _) => 0)
+  bits = 10_000 * (2 + 255 * 67) + if catches { 9999 * 2 } else { 0 }
+  check(record.bytes.size == bits.ceil_div(8) + checksum_size, "the largest record")
+  outcome = if catches {
+    program.interrupt(record, 2, (_, _) => 0)
+  } else {
+    program.resume(record, 1, (_, _) => 0)
+  }
+
   check(outcome is :finished(value) and value == Int.max_value(), "the largest record's result")
 }
 

@@ -67,6 +67,44 @@ pub fn raising_script(edit rng: random.Rng, scale: Scale = :small) -> Script {
   source
 }
 
+// The other scripts seldom wait several calls deep with a way back closed, so these do little else.
+// Each function calls a later one or waits, and then has one ending for a return and another for a
+// raise.
+pub fn nested_script(edit rng: random.Rng) -> Script {
+  count = 2 + rng.below(5)
+  var functions = List<Function>()
+  for id in 0..count {
+    var handler: Handler? = none
+    if rng.below(2) == 0 { handler = Handler { register: u8(rng.below(4)), target: 5 } }
+
+    to = u8(rng.below(4))
+    var code: List<Instruction> = [
+      :constant(u8(rng.below(4)), random_value(edit rng)),
+      if id + 1 < count and rng.below(4) > 0 {
+        :call(to, id + 1, [1, 2, 3], handler)
+      } else {
+        :wait(to, handler)
+      },
+    ]
+
+    for _ in 0..2 {
+      code.push(:act(u8(rng.below(4)), 0, [u8(rng.below(4))]))
+      code.push(
+        if rng.below(3) == 0 { :call(0, rng.below(count), [3, 1, 2], none) } else { :move(0, 0) }
+      )
+      code.push(match rng.below(3) {
+        0 => :finish(u8(rng.below(4)))
+        1 => :raise(u8(rng.below(4)))
+        else => :jump(1)
+      })
+    }
+
+    functions.push(Function { name: "f{id}", parameter_count: 3, code })
+  }
+
+  Script { actions: ["say"], functions }
+}
+
 fn carry_on(instruction: Instruction) -> Instruction {
   match instruction {
     :jump(target) => :jump_if(0, target)

@@ -5,7 +5,7 @@ import ../src/script { Signal }
 import ./hosting { send }
 import ./plain_analysis { Plain }
 import ./plain_machine { Event, answer, crc_after, run_blocking, with_checksum }
-import ./random_script { Scale, raising_script, random_signal, random_value }
+import ./random_script { Scale, nested_script, raising_script, random_signal, random_value }
 
 const callers_per_script = 4
 const plain_steps = 150
@@ -54,8 +54,12 @@ test "callers who take turns each see what the blocking script would do, and get
 ) {
   var rng = random.new(seed)
   max_depth = each(10_000, rng.below(5))
+  var sources = List.filled_by(10, _ => nested_script(edit rng))
   for scale in List.filled(9, Scale.small) + Scale.all {
-    source = raising_script(edit rng, scale)
+    sources.push(raising_script(edit rng, scale))
+  }
+
+  for source in sources {
     plain = Plain.of(source)
     rewritten = pausable.rewrite(bytecode.encode(source))
     program = Program.load(rewritten, max_depth)
@@ -174,7 +178,8 @@ fn run_until_declined(
 // They have the right checksum, as a forged record would, or else hardly any would be read.
 test "any bytes are either refused as a record before any action, or resumed" (seed: u32) {
   var rng = random.new(seed)
-  rewritten = pausable.rewrite(bytecode.encode(raising_script(edit rng)))
+  source = if each(true, false) { raising_script(edit rng) } else { nested_script(edit rng) }
+  rewritten = pausable.rewrite(bytecode.encode(source))
   (program, fingerprint) = (Program.load(rewritten), crc_after(0, rewritten))
   for _ in 0..100 {
     bytes = List.filled_by(rng.below(4), _ => u8(rng.below(256) & rng.below(256)))
