@@ -200,7 +200,7 @@ fn registers_read(instruction: Instruction) -> RegisterSet {
 
 // Returns those of the registers that keep their values along the edge, which leaves this
 // instruction.
-fn Edge.carried(self, instruction: Instruction, registers: RegisterSet) -> RegisterSet {
+inline fn Edge.carried(self, instruction: Instruction, registers: RegisterSet) -> RegisterSet {
   claim every register: Register {
     result.has(register) == (registers.has(register) and @keeps(instruction, register))
   }
@@ -218,7 +218,7 @@ inline fn surviving_catch(handler: Handler, take registers: RegisterSet) -> Regi
 }
 
 // Returns those of the registers that the instruction doesn't overwrite.
-fn surviving(instruction: Instruction, take registers: RegisterSet) -> RegisterSet {
+inline fn surviving(instruction: Instruction, take registers: RegisterSet) -> RegisterSet {
   claim every register: Register {
     result.has(register)
       == (registers.has(register) and not paths.overwrites(instruction, register))
