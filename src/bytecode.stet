@@ -517,7 +517,7 @@ fn put_operation(edit output: List<u8>, instruction: Instruction) {
     :dispatch(targets) => {
       output.push(op_dispatch)
       put_size(edit output, targets.size)
-      for target in targets { put_size(edit output, target) }
+      put_positions(edit output, targets)
     }
     :restore(registers) => {
       output.push(op_restore)
@@ -541,6 +541,12 @@ fn put_operation(edit output: List<u8>, instruction: Instruction) {
       output.extend([u8(Int(after_return)), u8(Int(after_raise))])
     }
   }
+}
+
+fn put_positions(edit output: List<u8>, positions: [Position]) {
+  claim output == old output + positions_bytes(positions)
+
+  for position in positions { put_size(edit output, position) }
 }
 
 fn put_by_way(edit output: List<u8>, opcode: u8, lists: ByWay) {

@@ -117,18 +117,58 @@ inline fn Flow.add_successors(
   from: Place,
   instruction: Instruction,
 ) {
-  @each_successor(from.spot, instruction, spot => pending.push(Place { ..from, spot }))
+  proved require 0 <= from.spot < Size.largest() and @knows_callee(instruction)
+  claim (old pending).is_prefix_of(pending)
+  claim every i in old pending.size..pending.size {
+    pending[i].function == from.function and @leads_to(instruction, from.spot, pending[i].spot)
+  }
+
+  claim every to: Spot {
+    if @leads_to(instruction, from.spot, to) { has_place(pending, from.function, to) }
+  }
+
+  @add_next(edit pending, from, instruction)
   if instruction is :finish(_) { pending.push(Place { ..from, spot: returned }) }
   if @may_raise_at(instruction) {
     pending.push(Place { ..from, spot: instruction.raise_target() })
   }
 }
 
+inline fn Flow.add_next(self, edit pending: List<Place>, from: Place, instruction: Instruction) {
+  proved require 0 <= from.spot < Size.largest() and @knows_callee(instruction)
+  claim pending.size == old pending.size + @successors(from.spot, instruction).size
+  claim (old pending).is_prefix_of(pending)
+  claim every i, next in @successors(from.spot, instruction) {
+    pending[old pending.size + i].function == from.function
+      and pending[old pending.size + i].spot == next
+  }
+
+  @each_successor(from.spot, instruction, spot => pending.push(Place { ..from, spot }))
+}
+
 // What follows these calls was held back until their callee was known to have this way out.
-inline fn add_ways_back(source: Script, edit pending: List<Place>, calls: [Place], way_out: Spot) {
-  for call in calls {
+fn add_ways_back(source: Script, edit pending: List<Place>, calls: [Place], way_out: Spot) {
+  proved require source.is_valid()
+    and way_out < 0
+    and every call in calls { comes_back(source, call, way_out) }
+  proved require every place in pending { is_reachable(source, place) }
+  claim never panics
+  claim (old pending).is_prefix_of(pending)
+    and every place in pending { is_reachable(source, place) }
+  claim every call in calls {
+    has_place(pending, call.function, way_back(source, call, way_out))
+  }
+
+  for done, call in calls {
+    invariant (old pending).is_prefix_of(pending)
+      and every place in pending { is_reachable(source, place) }
+    invariant every i in 0..done {
+      has_place(pending, calls[i].function, way_back(source, calls[i], way_out))
+    }
+
     instruction = source.functions[call.function].code[call.spot]
     spot = if way_out == returned { call.spot + 1 } else { instruction.raise_target() }
+    proof paths.successor_is_reached(source, call.function, call.spot, spot)
     pending.push(Place { ..call, spot })
   }
 }

@@ -64,6 +64,7 @@ pub spec fn Plan.describes(self, source: Script, id: Int) -> Bool {
 
 pub fn plans(source: Script, flow: Flow, id: FunctionId) -> List<Plan> {
   proved require source.is_valid() and flow.describes(source) and id < source.functions.size
+  proved require not source.functions[id].is_resumable()
   claim never panics
   claim are_plans(source, id, result)
 
@@ -98,25 +99,41 @@ inline fn Ahead.ways_from(self, position: Position) -> Ways {
 fn Ahead.plan(self, source: Script, flow: Flow, id: FunctionId, position: Position) -> Plan {
   proved require source.is_valid() and flow.describes(source) and id < source.functions.size
   proved require @describes(source, id) and paths.is_pause_point(source, id, position)
+  proved require not source.functions[id].is_resumable()
   claim never panics
   claim result.point.position == position and result.describes(source, id)
 
   instruction = source.functions[id].code[position]
+  prove instruction is :wait(_, _) | :call(_, _, _, _) by {
+    prove source.allows(source.functions[id], instruction)
+  }
+
   var saved = RegisterSet {}, after_return = Ways.neither
   if flow.falls_through(instruction) {
+    proof paths.successor_is_reached(source, id, position, position + 1)
+
     // The answer will overwrite the destination, and a call has already read its arguments.
     saved = surviving(instruction, @live[position + 1])
     after_return = @ways_from(position + 1)
   }
 
+  prove saved.is_outlasting(source, id, position, :by_return)
+  prove after_return == paths.ways_after_return(source, id, position)
+
   var catching: Catching? = none, after_raise = Ways.by_raise
   if flow.handler_at(instruction) is some(handler) {
+    proof paths.successor_is_reached(source, id, position, handler.target)
     by_raise = surviving_catch(handler, @live[handler.target])
+    prove by_raise.is_outlasting(source, id, position, :by_raise)
+    proof lists_what_to_save(source, id, position, :by_return, saved)
+    proof lists_what_to_save(source, id, position, :by_raise, by_raise)
     catching = Catching { handler, by_return: saved.list(), by_raise: by_raise.list() }
     _ = saved.add_all(by_raise)
     after_raise = @ways_from(handler.target)
   }
 
+  prove after_raise == paths.ways_after_raise(source, id, position)
+  proof lists_what_to_save(source, id, position, :both, saved)
   can_return = after_return.has_return or after_raise.has_return
   Plan {
     point: PausePoint { position, saved: saved.list(), can_return },
@@ -141,6 +158,13 @@ fn live_registers(
   code = source.functions[id].code
   is_reached = flow.functions[id].is_reached
   var live = code.map(registers_read)
+  prove every position, instruction in code {
+    every register: Register {
+      if paths.reads(instruction, register) { paths.is_live(source, id, position, register) }
+    }
+  } by {
+    paths.live_is_read_or_outlasts(source, id, position, register)
+  }
 
   // The last instruction comes off first, so code with no backward jumps takes one pass.
   var pending = List<Position>(), is_pending = copy is_reached
@@ -178,6 +202,12 @@ fn live_registers(
 
       edge = predecessors.edges[index]
       needed = edge.carried(code[edge.from], live[position])
+      prove every register: Register {
+        if needed.has(register) { paths.is_live(source, id, edge.from, register) }
+      } by {
+        paths.live_is_read_or_outlasts(source, id, edge.from, register)
+      }
+
       if live[edge.from].add_all(needed) and not replace(edit is_pending[edge.from], true) {
         pending.push(edge.from)
       }

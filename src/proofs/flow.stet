@@ -12,6 +12,24 @@ spec fn is_reachable(source: Script, place: Place) -> Bool {
     and paths.is_reached(source, place.function, place.spot)
 }
 
+// The place is a call that's reached, and its callee has this way out.
+spec fn comes_back(source: Script, call: Place, way_out: Int) -> Bool {
+  is_reachable(source, call)
+    and call.spot >= 0
+    and callee_of(code_of(source, call.function)[call.spot]) is some(callee)
+    and paths.is_reached(source, callee, way_out)
+}
+
+spec fn way_back(source: Script, call: Place, way_out: Int) -> Int {
+  if way_out == returned { return call.spot + 1 }
+  instruction = code_of(source, call.function).get(call.spot) else return raised
+  if paths.catch_of(instruction) is some(handler) { handler.target } else { raised }
+}
+
+pub spec fn Flow.knows_callee(self, instruction: Instruction) -> Bool {
+  if callee_of(instruction) is some(callee) { callee < @functions.size } else { true }
+}
+
 spec fn FunctionFlow.unmarked(self) -> Int {
   claim result >= 0
 

@@ -142,11 +142,23 @@ proof fn near_reads_are_found(
         and paths.is_read_within(source, id, position, register, steps) {
       before.has(register)
     }
-  }
+  } by {
+    if steps > 0 {
+      predecessors_are_reached(source, id, predecessors)
+      near_reads_are_found(source, id, predecessors, live, register, steps - 1)
+      if paths.is_reached(source, id, position) {
+        if paths.handler_at(source, code[position]) is some(handler)
+            and handler.target < code.size {
+          prove predecessors.has(position, handler.target, true)
+        }
 
-  predecessors_are_reached(source, id, predecessors)
-  if steps > 0 {
-    near_reads_are_found(source, id, predecessors, live, register, steps - 1)
+        prove every next in 0..code.size {
+          if paths.continues_to(source, code[position], position, next) {
+            predecessors.has(position, next, false)
+          }
+        }
+      }
+    }
   }
 }
 
@@ -282,11 +294,27 @@ proof fn lowest_bit_is_cleared(word: u64) {
   }
 }
 
-proof fn ascending_lists_agree(left: [Register], right: [Register]) {
-  require paths.is_ascending(left), paths.is_ascending(right)
-  require every register: Register { left.has(register) == right.has(register) }
-  claim left == right
+spec fn RegisterSet.is_outlasting(
+  self,
+  source: Script,
+  id: Int,
+  position: Int,
+  ways: Ways,
+) -> Bool {
+  every register: Register {
+    @has(register) == paths.outlasts(source, id, position, register, ways)
+  }
+}
 
-  prove every register in left { right.has(register) }
-  prove every register in right { left.has(register) }
+proof fn lists_what_to_save(
+  source: Script,
+  id: Int,
+  position: Int,
+  ways: Ways,
+  registers: RegisterSet,
+) {
+  require registers.is_outlasting(source, id, position, ways)
+  claim registers.list() == paths.to_save(source, id, position, ways)
+
+  paths.ascending_lists_agree(registers.list(), paths.to_save(source, id, position, ways))
 }

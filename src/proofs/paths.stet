@@ -14,8 +14,8 @@ proof fn more_steps_reach(source: Script, id: Int, position: Int, steps: Int, mo
   decreases steps
   claim is_reached_within(source, id, position, more)
 
-  prove every other: Size {
-    every from in 0..code_of(source, other).size {
+  prove every other in 0..source.functions.size {
+    every from in raised..code_of(source, other).size {
       if is_reached_within(source, other, from, steps - 1) {
         is_reached_within(source, other, from, more - 1)
       }
@@ -26,7 +26,7 @@ proof fn more_steps_reach(source: Script, id: Int, position: Int, steps: Int, mo
 }
 
 pub proof fn successor_is_reached(source: Script, id: Int, from: Int, to: Int) {
-  require 0 <= from < code_of(source, id).size, 0 <= to < code_of(source, id).size
+  require 0 <= from < code_of(source, id).size, raised <= to < code_of(source, id).size
   require is_reached(source, id, from), leads_to(source, code_of(source, id)[from], from, to)
   claim is_reached(source, id, to)
 
@@ -34,21 +34,20 @@ pub proof fn successor_is_reached(source: Script, id: Int, from: Int, to: Int) {
   prove every steps: Steps {
     if is_reached_within(source, id, from, steps.count) { is_reached(source, id, to) }
   } by {
-    if not jumps_to(instruction, to) and callee_of(instruction) is some(callee) {
-      prove every end, last in code_of(source, callee) {
-        every inner: Steps {
-          if last is :finish(_) and is_reached_within(source, callee, end, inner.count) {
-            is_reached(source, id, to)
-          }
-        }
+    if passes_to(instruction, from, to, false) or raises_to(instruction, to, false) {
+      prove is_reached_within(source, id, to, Steps { count: steps.count + 1 }.count)
+    } else {
+      callee = callee_of(instruction) else -1
+      way_out = if continues_to(source, instruction, from, to) { returned } else { raised }
+      prove is_reached(source, callee, way_out)
+      prove every inner: Steps {
+        if is_reached_within(source, callee, way_out, inner.count) { is_reached(source, id, to) }
       } by {
         both = max(steps.count, inner.count)
         more_steps_reach(source, id, from, steps.count, both)
-        more_steps_reach(source, callee, end, inner.count, both)
+        more_steps_reach(source, callee, way_out, inner.count, both)
         prove is_reached_within(source, id, to, Steps { count: both + 1 }.count)
       }
-    } else {
-      prove is_reached_within(source, id, to, Steps { count: steps.count + 1 }.count)
     }
   }
 }
@@ -80,13 +79,23 @@ pub proof fn live_is_read_or_outlasts(source: Script, id: Int, position: Int, re
     prove every next in 0..code.size {
       every steps: Steps {
         if not overwrites(code[position], register)
-            and leads_to(source, code[position], position, next)
+            and continues_to(source, code[position], position, next)
             and is_read_within(source, id, next, register, steps.count) {
           is_live(source, id, position, register)
         }
       }
     } by {
       prove is_read_within(source, id, position, register, Steps { count: steps.count + 1 }.count)
+    }
+
+    if handler_at(source, code[position]) is some(handler) and handler.register != register {
+      prove every steps: Steps {
+        if is_read_within(source, id, handler.target, register, steps.count) {
+          is_live(source, id, position, register)
+        }
+      } by {
+        prove is_read_within(source, id, position, register, Steps { count: steps.count + 1 }.count)
+      }
     }
   }
 }
@@ -115,4 +124,52 @@ pub proof fn leaves_now_or_later(source: Script, id: Int, position: Int, way_out
       prove leaves_within(source, id, position, way_out, Steps { count: steps.count + 1 }.count)
     }
   }
+}
+
+// A function has each way out that's open from a position that's reached.
+pub proof fn way_out_is_reached(source: Script, id: Int, position: Int, way_out: Int) {
+  require is_reached(source, id, position),
+    leads_out(source, id, position, way_out),
+    raised <= way_out < 0
+  claim is_reached(source, id, way_out)
+
+  prove every steps: Steps {
+    if leaves_within(source, id, position, way_out, steps.count) { is_reached(source, id, way_out) }
+  } by {
+    near_way_out_is_reached(source, id, position, way_out, steps.count)
+  }
+}
+
+proof fn near_way_out_is_reached(source: Script, id: Int, position: Int, way_out: Int, steps: Int) {
+  spec code = code_of(source, id)
+
+  require is_reached(source, id, position),
+    leaves_within(source, id, position, way_out, steps),
+    raised <= way_out < 0
+  decreases steps
+
+  claim is_reached(source, id, way_out)
+
+  if leads_to(source, code[position], position, way_out) {
+    successor_is_reached(source, id, position, way_out)
+  }
+
+  prove every next in 0..code.size {
+    if leads_to(source, code[position], position, next)
+        and leaves_within(source, id, next, way_out, steps - 1) {
+      is_reached(source, id, way_out)
+    }
+  } by {
+    successor_is_reached(source, id, position, next)
+    near_way_out_is_reached(source, id, next, way_out, steps - 1)
+  }
+}
+
+pub proof fn ascending_lists_agree(left: [Register], right: [Register]) {
+  require is_ascending(left), is_ascending(right)
+  require every register: Register { left.has(register) == right.has(register) }
+  claim left == right
+
+  prove every register in left { right.has(register) }
+  prove every register in right { left.has(register) }
 }
