@@ -295,9 +295,11 @@ fn leading_out(
       pending.has(edge.to) or has_spread(leads_out, edge)
     }
 
+    spec left = pending.size + leads_out.count(is_marked => not is_marked)
     var link = predecessors.first[position]
     while link is some(index) {
       decreases if link is some(at) { at + 1 } else { 0 }
+      invariant pending.size + leads_out.count(is_marked => not is_marked) == left
       invariant only_marks_leaving(source, id, way_out, leads_out)
         and marks_last_steps(source, id, way_out, leads_out, code.size)
       invariant leads_out[position]

@@ -9,7 +9,6 @@ import ./checksum { Checksum, differ_in_one_byte }
 import ./flow { analyze }
 import ./pass { is_rewriting_of }
 import ./paths
-import ./proofs/dropping { stands_for }
 import ./proofs/pausing { State }
 import ./proofs/simulation
 import ./record { BadRecord }
@@ -350,7 +349,7 @@ pub fn Program.resume<E>(
       if @runs(source)
           and @recognizes(waiting)
           and stack.is_saved_in(source, waiting.fields())
-          and stack.needed(source).depth() > @max_depth {
+          and @after_wait(source, stack, :key(key)).is_too_deep() {
         fails Fault(_) and ask never called
       }
     }
@@ -401,7 +400,7 @@ pub fn Program.interrupt<E>(
       if @runs(source)
           and @recognizes(waiting)
           and stack.is_saved_in(source, waiting.fields())
-          and stack.needed(source).depth() > @max_depth {
+          and @after_wait(source, stack, :interrupt(code)).is_too_deep() {
         fails Fault(_) and ask never called
       }
     }

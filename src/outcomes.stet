@@ -1,4 +1,4 @@
-// Says when a call of `start` or `resume` has done what the blocking script would.
+// Says when a call of `start`, `resume` or `interrupt` has done what the blocking script would.
 
 part of machine
 
@@ -58,16 +58,11 @@ spec fn actions_done() -> [Action] {
 }
 
 spec fn Program.at_start(self, source: Script, id: Int, arguments: [Word]) -> Origin {
-  Origin { source, start: Stack.starting(id, arguments), max_depth: @max_depth, left_out: 0 }
+  Origin { source, start: Stack.starting(id, arguments), max_depth: @max_depth }
 }
 
 spec fn Program.after_wait(self, source: Script, waiting: Stack, signal: Signal) -> Origin {
-  Origin {
-    source,
-    start: Stack { ..waiting, signal },
-    max_depth: @max_depth,
-    left_out: waiting.depth() - waiting.needed(source).depth(),
-  }
+  Origin { source, start: waiting.woken(source, signal), max_depth: @max_depth }
 }
 
 // The blocking script does the same actions, and then returns the same value, or comes to a wait
@@ -95,7 +90,7 @@ pub spec fn faults_with(origin: Origin, actions: [Action], fault: Fault) -> Bool
   if fault.cause == :out_of_steps { return gets_as_far(origin, actions) }
   if origin.is_too_deep() { return fault.cause == :too_deep and actions.size == 0 }
   any end: Stack {
-    runs_to(origin, actions, end) and is_fault_of(origin.source, origin.limit(), end, fault)
+    runs_to(origin, actions, end) and is_fault_of(origin.source, origin.max_depth, end, fault)
   }
 }
 
@@ -107,11 +102,18 @@ spec fn is_fault_of(source: Script, limit: Int, stack: Stack, fault: Fault) -> B
   0 <= stack.top.function < source.functions.size
     and fault.function == source.functions[stack.top.function].name
     and fault.position == stack.top.position
-    and match fault.cause {
-      :overflow => stack.ending(source) is some(:overflows)
-      :division_by_zero => stack.ending(source) is some(:divides_by_zero)
-      :raised(code) => stack.ending(source) is some(:raises(expected)) and code == expected
-      :too_deep => stack.calls_past(source, limit)
-      :out_of_steps => false
+    and if fault.cause is :too_deep {
+      stack.calls_past(source, limit)
+    } else {
+      is_cause_of(stack.ending(source), fault.cause)
     }
+}
+
+spec fn is_cause_of(ending: blocking.Ending?, cause: Cause) -> Bool {
+  match cause {
+    :overflow => ending is some(:overflows)
+    :division_by_zero => ending is some(:divides_by_zero)
+    :raised(code) => ending is some(:raises(expected)) and code == expected
+    :too_deep | :out_of_steps => false
+  }
 }

@@ -34,7 +34,7 @@ inline fn Machine.starting(program: Program, function: FunctionId, arguments: [I
     stack: Stack.starting(function, arguments),
     unread: [],
     written: [],
-    key: none,
+    ways: :both,
   })
 
   proof entries_are_reached(program, function)
@@ -63,14 +63,15 @@ inline fn Machine.resuming(program: Program, fields: [u8], signal: Signal) -> Ma
   var saved = record.Reader.new(fields)
   prove every source: Script {
     every waiting: Stack {
-      if program.runs(source) and waiting.is_written_in(source, fields) {
-        saved.holds(
-          record.Items { list: [waiting.outermost(source)] + waiting.items_from(source, 0) }.list
-        ) and program.is_outermost(waiting.outermost(source), waiting.frame(0).function)
+      if program.runs(source) and waiting.is_saved_in(source, fields) {
+        first = simulation.first_state(source, program.script, waiting, signal)
+        items = record.Items { list: waiting.items_from(source, 0) }.list
+        saved.holds(items)
+          and simulation.names_next(program.script, first.stack.top.function, items, first.unread)
       }
     }
   } by {
-    outermost_is_chosen(program, source, waiting)
+    simulation.begins_resuming(source, program.script, waiting, signal)
   }
 
   function = program.read_function(edit saved)
@@ -97,7 +98,33 @@ inline fn Machine.resuming(program: Program, fields: [u8], signal: Signal) -> Ma
   machine
 }
 
+// A record names a function by its place among those that are resumable.
+fn Program.index_of(self, id: FunctionId) -> Size {
+  proved require id < @script.functions.size and @script.functions[id].is_resumable()
+  claim never panics
+  claim result < @resumable.size
+  claim blocking.choice_of(id, pausing.resumable_in(@script)) == :choice(result, @resumable.size)
+
+  proof resumable_are_listed(self)
+  @resumable.partition_point(each => each < id)
+}
+
 inline fn Program.read_function(self, edit saved: record.Reader) -> FunctionId fails BadRecord {
+  spec ids = pausing.resumable_in(@script)
+
+  claim if succeeds {
+    result < @script.functions.size and @script.functions[result].is_resumable()
+  }
+
+  claim every items: record.Items {
+    if (old saved).holds(items.list)
+        and items.list.first() is some(:choice(index, count))
+        and count == ids.size {
+      succeeds and ids.get(index) == Int(result) and saved.holds(items.list[1..])
+    }
+  }
+
+  proof resumable_are_listed(self)
   @resumable[saved.choice(@resumable.size)]
 }
 
@@ -115,12 +142,20 @@ inline fn Machine.step(edit self, program: Program, answer: Int) -> Status fails
   proved require @is_sound(program)
   claim never panics
   claim if succeeds and result is :running { @is_sound(program) }
-  claim if succeeds and result is :paused { @has_paused(program) }
   claim if old @signal is none { @signal is none and not fails BadRecord(_) }
   claim if succeeds { @follows(program.script, old self, answer, result) }
   claim if (old self).can_read(program) { never fails BadRecord(_) }
   claim if fails Fault(fault) {
     (old self).is_at_fault(program, fault) and (old self).actions(program, answer).size == 0
+  }
+
+  // Only a pause adds to the record, and once it has begun, each step takes it nearer to its end.
+  claim if succeeds and result is :running {
+    if (old self).next(program).adds_to_record() {
+      @has_paused_more(program, old self)
+    } else {
+      @saving.items() == (old @saving).items()
+    }
   }
 
   proof step_can_run(program, self)
@@ -147,8 +182,10 @@ inline fn Machine.step(edit self, program: Program, answer: Int) -> Status fails
       @position + 1
     }
     :act(to, _, _) => @complete(to, answer)
-    :call(_, callee, arguments, _) | :start(_, callee, arguments, _, _) =>
+    :call(_, callee, arguments, _) | :start(_, callee, arguments, _, _) => {
+      proof entries_are_reached(program, callee)
       @enter(program, callee, arguments)
+    }
     :resume(_, named, _, handler) => {
       // If only the `catch` is open, calls may have been left out, so the record says who's next.
       callee = if handler is none or @ways.has_return {
@@ -157,6 +194,7 @@ inline fn Machine.step(edit self, program: Program, answer: Int) -> Status fails
         program.read_function(edit @saved)
       }
 
+      proof entries_are_reached(program, callee)
       @enter(program, callee, [])
       @position = program.resume_entry(callee)
     }
@@ -299,7 +337,40 @@ inline fn Machine.finish(edit self, program: Program, value: Int) -> Status {
 // Leaves calls until it comes to an instruction that has a `catch`, which may be the present one.
 // If there's none, it ends up in the outermost.
 fn Machine.unwind(edit self, program: Program) -> Handler? {
+  spec was = (old self).next(program)
+
+  proved require @is_placed(program)
+  claim never panics
+  claim @is_placed(program)
+    and @depth() <= (old self).depth()
+    and result == paths.catch_of(@next(program))
+  claim if paths.may_raise(program.script, was) { paths.may_raise(program.script, @next(program)) }
+  claim if was.on_pause() is not none { @next(program).on_pause() is not none }
+  claim every stack: Stack {
+    if (old self).holds(stack) {
+      @holds(stack.down_to(@callers.size))
+        and stack.catcher(program.script, stack.outer.size)
+          == if result is none { none } else { Int(@callers.size) }
+    }
+  }
+
   loop {
+    decreases @callers.size
+    invariant @is_placed(program) and @depth() <= (old self).depth()
+    invariant if paths.may_raise(program.script, was) {
+      paths.may_raise(program.script, @next(program))
+    }
+
+    invariant if was.on_pause() is not none { @next(program).on_pause() is not none }
+    invariant every stack: Stack {
+      if (old self).holds(stack) {
+        @holds(stack.down_to(@callers.size))
+          and stack.catcher(program.script, stack.outer.size)
+            == stack.catcher(program.script, @callers.size)
+      }
+    }
+
+    proof step_can_run(program, self)
     if @instruction(program).handler() is some(handler) { return handler }
     if not @leave() { return none }
   }
@@ -309,28 +380,57 @@ fn Machine.unwind(edit self, program: Program) -> Handler? {
 // position of the running function.
 fn Machine.raise(edit self, program: Program, code: Int, cause: Cause, position: Position)
     fails Fault {
+  proved require @is_placed(program)
+    and paths.may_raise(program.script, @next(program))
+    and @signal is none
+  claim never panics
+  claim if succeeds { @is_sound(program) }
+  claim if fails Fault(fault) {
+    fault == Fault { function: program.script.functions[old @function].name, position, cause }
+  }
+
+  claim every stack: Stack {
+    if (old self).holds(stack) {
+      succeeds == (stack.catcher(program.script, stack.outer.size) is not none)
+        and if succeeds { @holds(stack.caught(program.script, code)) }
+    }
+  }
+
   function = @function
   handler = @unwind(program)
     else fail Fault { function: program.script.functions[function].name, position, cause }
-  @registers[@base + handler.register] = code
+  proof step_can_run(program, self)
+  @complete(handler.register, code)
   @position = handler.target
 }
 
 // Ends the running function's part of the record, and goes on to the nearest caller that one of its
 // ways out leads back to. Those in between are left out.
 fn Machine.pause(edit self, program: Program, point: Size, ways: Ways) -> Status {
+  proved require @is_placed(program) and @signal is none
+  proved require point < program.script.functions[@function].pause_point_count()
+  claim never panics
+  claim result is :paused | :running
+  claim if result is :running { @is_sound(program) and @has_paused_more(program, old self) }
+  claim every state: State {
+    if (old self).shows(state) {
+      (result is :paused) == (pausing.next_to_pause(program.script, state.stack, ways) is none)
+        and @saving.items() == state.pausing(program.script, point, ways).written
+        and if result is :running { @shows(state.pausing(program.script, point, ways)) }
+    }
+  }
+
+  proof step_can_run(program, self)
   @saving.prepend_choice(point, program.script.functions[@function].pause_point_count())
 
   // A function that may return comes straight after its caller. Any other has to be named.
   if not ways.has_return or @callers.is_empty() {
-    @saving.prepend_choice(
-      program.resumable.partition_point(id => id < @function),
-      program.resumable.size,
-    )
+    @saving.prepend_choice(program.index_of(@function), program.resumable.size)
   }
 
   if ways == :neither or not @leave() { return :paused }
   if ways == :by_raise and @unwind(program) is none { return :paused }
+  proof step_can_run(program, self)
   @ways = ways
   @position = @instruction(program).on_pause()
     else panic("load refuses a plain call of a function that can pause")

@@ -85,18 +85,29 @@ spec fn Machine.has_sound_calls(self, program: Program) -> Bool {
     })
 }
 
-spec fn Machine.is_sound(self, program: Program) -> Bool {
+// Each call in progress is at an instruction that's reached.
+spec fn Machine.is_placed(self, program: Program) -> Bool {
   @has_sound_calls(program)
     and @depth() <= program.max_depth
     and program.has(@function, @position)
     and paths.is_reached(program.script, @function, @position)
-    and (@signal is not none)
-      == program.script.functions[@function].code[@position].is_for_resuming()
 }
 
-// The last function to be saved has paused, so there's a record to seal.
-spec fn Machine.has_paused(self, program: Program) -> Bool {
-  @function < program.script.functions.size and program.script.functions[@function].is_resumable()
+spec fn Machine.is_sound(self, program: Program) -> Bool {
+  @is_placed(program) and (@signal is not none) == @next(program).is_for_resuming()
+}
+
+spec fn Machine.next(self, program: Program) -> Instruction {
+  paths.code_of(program.script, @function).get(@position) else :jump(0)
+}
+
+// A step from `before` has added to the record, and the next will too, further down or further out.
+spec fn Machine.has_paused_more(self, program: Program, before: Machine) -> Bool {
+  @next(program).adds_to_record()
+    and (@depth() < before.depth()
+      or (@depth() == before.depth()
+        and @function == before.function
+        and @position == before.position + 1))
 }
 
 // All that load and the analysis have shown about an instruction that's reached.
@@ -107,10 +118,10 @@ spec fn Program.can_run(self, id: Int, position: Int) -> Bool {
   @script.allows(function, instruction)
     and not could_block(@script, instruction)
     and keeps_resuming_apart(function.code, position)
+    and goes_on_pausing(function.code, position)
     and (not paths.goes_on(instruction) or position + 1 < function.code.size)
     and stays_below(instruction, @register_counts[id])
-    and (instruction is not :finish(_) or paths.can_return(@script, id))
-    and every next in 0..function.code.size {
+    and every next in script.raised..function.code.size {
       if paths.leads_to(@script, instruction, position, next) {
         paths.is_reached(@script, id, next)
       }
@@ -124,7 +135,8 @@ proof fn reached_can_run(program: Program, id: Int, position: Int) {
 
   claim program.can_run(id, position)
 
-  prove every next in 0..source.functions[id].code.size {
+  prove is_runnable_at(source, id, position)
+  prove every next in script.raised..source.functions[id].code.size {
     if paths.leads_to(source, source.functions[id].code[position], position, next) {
       paths.is_reached(source, id, next)
     }
@@ -144,11 +156,9 @@ proof fn entries_are_reached(program: Program, id: Int) {
   paths.entry_is_reached(program.script, id, 0)
 }
 
-// What a step needs to know about its own instruction, its caller's and its callee's.
+// What a step needs to know about its own instruction and its caller's.
 proof fn step_can_run(program: Program, machine: Machine) {
-  spec instruction = program.script.functions[machine.function].code[machine.position]
-
-  require machine.is_sound(program)
+  require machine.is_placed(program)
 
   claim program.can_run(machine.function, machine.position)
   claim if machine.callers.last() is some(caller) {
@@ -156,16 +166,19 @@ proof fn step_can_run(program: Program, machine: Machine) {
       and program.can_run(caller.function, caller.position)
   }
 
-  claim if paths.callee_of(instruction) is some(callee) {
-    program.has(callee, 0)
-      and paths.is_reached(program.script, callee, 0)
-      and not program.script.functions[callee].code[0].is_for_resuming()
-      and program.script.functions[callee].parameter_count <= program.register_counts[callee]
-      and (instruction is :call(_, _, _, _)
-        or paths.is_reached(program.script, callee, program.script.functions[callee].code.size - 1))
-  }
-
   reached_can_run(program, machine.function, machine.position)
+  if machine.callers.last() is some(caller) {
+    reached_can_run(program, caller.function, caller.position)
+  }
+}
+
+proof fn resumable_are_listed(program: Program) {
+  spec listed = program.resumable.map(id => Int(id))
+
+  claim listed == pausing.resumable_in(program.script)
+
+  prove every id in listed { pausing.resumable_in(program.script).has(id) }
+  same_members_sorted(listed, pausing.resumable_in(program.script), (a, b) => a < b)
 }
 
 // ## The machine as a stack of frames
@@ -205,6 +218,7 @@ spec fn Machine.shows(self, state: State) -> Bool {
   @holds(state.stack)
     and @saving.items() == state.written
     and @signal == state.stack.signal
+    and @ways == state.ways
     and (@signal is none or @saved.holds(state.unread))
 }
 
@@ -244,12 +258,11 @@ spec fn Machine.follows_state(
   status: Status,
 ) -> Bool {
   match status {
-    :running => state.stack.ending(source) is none
+    :running => state.ending(source) is none
       and not state.is_done_pausing(source)
       and @shows(state.step(source, answer))
-    :finished(value) => state.stack.ending(source) is some(:returns(expected)) and value == expected
-    :paused => state.is_done_pausing(source)
-      and @function == state.stack.top.function
-      and @saving.items() == state.step(source, answer).written
+    :finished(value) => state.ending(source) is some(:returns(expected)) and value == expected
+    :paused =>
+      state.is_done_pausing(source) and @saving.items() == state.step(source, answer).written
   }
 }

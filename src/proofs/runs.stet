@@ -2,23 +2,8 @@
 
 part of machine
 
-// `inner` is the whole stack, but for the calls that were left out of the record.
-spec fn is_kept_of(origin: Origin, inner: Stack, whole: Stack) -> Bool {
-  stands_for(origin.source, inner, whole) and whole.depth() == origin.left_out + inner.depth()
-}
-
-// The blocking script does these actions on its way to `stack`, which may lack the calls that will
-// never run again.
-spec fn comes_to(origin: Origin, actions: [Action], stack: Stack) -> Bool {
-  opaque
-
-  any whole: Stack {
-    runs_to(origin, actions, whole) and is_kept_of(origin, stack, whole)
-  }
-}
-
 // The rewritten script has done these actions, and so has the blocking one on its way to `stack`.
-// Until the keypress is received, `stack` is the wait that comes just before the start.
+// Until the signal is received, `stack` is the wait that the origin starts at.
 spec fn mirrors(
   origin: Origin,
   target: Script,
@@ -27,12 +12,12 @@ spec fn mirrors(
   actions: [Action],
 ) -> Bool {
   source = origin.source
-  if state.key is some(key) {
+  if state.stack.signal is some(signal) {
     simulation.is_resuming(source, target, state, stack)
-      and is_kept_of(origin, stack.step(source, key), origin.start)
+      and origin.start == stack.woken(source, signal)
       and actions.size == 0
   } else {
-    comes_to(origin, actions, stack)
+    runs_to(origin, actions, stack)
       and (simulation.is_running(source, target, state, stack)
         or simulation.is_pausing(source, state, stack))
   }
@@ -63,8 +48,7 @@ spec fn Machine.actions(self, program: Program, answer: Word) -> [Action] {
 // The items that the machine has saved are those of a wait that the blocking script comes to.
 spec fn Machine.has_saved(self, origin: Origin, actions: [Action]) -> Bool {
   any end: Stack {
-    runs_to(origin, actions, end)
-      and simulation.has_paused(origin.source, end, @function, @saving.items())
+    runs_to(origin, actions, end) and simulation.has_paused(origin.source, end, @saving.items())
   }
 }
 
@@ -94,7 +78,7 @@ proof fn run_goes_on(origin: Origin, actions: [Action], stack: Stack, answer: Wo
   spec more = actions + stack.actions(source, answer)
 
   require runs_to(origin, actions, stack), stack.ending(source) is none
-  require not stack.calls_past(source, origin.limit())
+  require not stack.calls_past(source, origin.max_depth)
 
   claim runs_to(origin, more, stack.step(source, answer))
 
@@ -106,40 +90,6 @@ proof fn run_goes_on(origin: Origin, actions: [Action], stack: Stack, answer: Wo
   } by {
     run = blocking.run_with(origin, Answers { list: answers.list + [answer] }.list)
     prove run.stack == stack.step(source, answer) and run.actions == more
-  }
-}
-
-proof fn comes_further(origin: Origin, actions: [Action], stack: Stack, answer: Word) {
-  spec source = origin.source
-  spec more = actions + stack.actions(source, answer)
-
-  require comes_to(origin, actions, stack), stack.is_reached(source), stack.ending(source) is none
-  require not stack.calls_past(source, origin.max_depth)
-
-  claim comes_to(origin, more, stack.step(source, answer))
-
-  prove every whole: Stack {
-    if runs_to(origin, actions, whole) and is_kept_of(origin, stack, whole) {
-      comes_to(origin, more, stack.step(source, answer))
-    }
-  } by {
-    run_goes_on(origin, actions, whole, answer)
-    dropping.steps_alike(source, stack, whole, answer)
-  }
-}
-
-// The calls that were dropped make no difference to how a run ends.
-proof fn ends_alike(origin: Origin, actions: [Action], stack: Stack) {
-  spec source = origin.source
-
-  require comes_to(origin, actions, stack)
-
-  claim any whole: Stack {
-    runs_to(origin, actions, whole)
-      and whole.top == stack.top
-      and whole.depth() == origin.left_out + stack.depth()
-      and whole.ending(source) == stack.ending(source)
-      and whole.needed(source) == stack.needed(source)
   }
 }
 
@@ -158,7 +108,16 @@ proof fn tracking_is_shown(
   claim machine.tracks(program, origin, actions)
 }
 
-// Whichever phase it's in, the record fits, and only the blocking script's own ending ends it.
+// Where the blocking script is when the rewritten one is about to run one of its instructions.
+spec fn own_stack(origin: Origin, target: Script, state: State, stack: Stack) -> Stack? {
+  if state.stack.signal is none {
+    return if simulation.takes_own_step(origin.source, target, state, stack) { stack } else { none }
+  }
+
+  if state.stack.top.instruction(target) is :receive(_, _) { origin.start } else { none }
+}
+
+// Whichever phase it's in, a step is one of the blocking script's own, or else can't be seen.
 proof fn mirrored_step(
   origin: Origin,
   target: Script,
@@ -167,27 +126,31 @@ proof fn mirrored_step(
   actions: [Action],
   answer: Word,
 ) {
-  spec source = origin.source
-  spec is_too_deep = state.stack.calls_past(target, origin.max_depth)
+  spec (source, next) = (origin.source, state.step(target, answer))
 
   require is_rewriting_of(source, target), mirrors(origin, target, state, stack, actions)
+  require state.stack.outer.size + 1 <= origin.max_depth
 
-  claim state.can_read(target) and gets_as_far(origin, actions)
-  claim if state.stack.ending(target) is not none or (state.key is none and is_too_deep) {
-    comes_to(origin, actions, stack)
-      and (not is_too_deep or stack.calls_past(source, origin.max_depth))
-      and stack.ending(source) == state.stack.ending(target)
-      and stack.top.function == state.stack.top.function
-      and stack.top.position == state.stack.top.position
-      and stack.top.is_reached(source)
+  claim gets_as_far(origin, actions)
+  claim if own_stack(origin, target, state, stack) is some(own) {
+    runs_to(origin, actions, own) and simulation.steps_alike(source, target, state, own, answer)
+  } else {
+    simulation.is_quiet(target, state, answer)
+      and (not state.calls_past(target, origin.max_depth)
+        or (origin.is_too_deep() and actions.size == 0))
+      and if state.is_done_pausing(target) {
+        runs_to(origin, actions, stack) and simulation.has_paused(source, stack, next.written)
+      } else {
+        mirrors(origin, target, next, stack, actions)
+      }
   }
 
-  claim if state.key is not none and is_too_deep { origin.is_too_deep() and actions.size == 0 }
-
-  simulation.any_step(source, target, state, stack, answer)
-
-  // A call that's refused is one of the blocking script's own, or else one of the record's.
-  if is_too_deep { simulation.calls_match(source, target, state, stack) }
+  if state.stack.signal is some(signal) {
+    simulation.step_with_signal(source, target, state, stack, signal, answer)
+    if state.stack.top.instruction(target) is :receive(_, _) { run_begins(origin) }
+  } else {
+    simulation.step_with_no_signal(source, target, state, stack, answer)
+  }
 }
 
 proof fn step_keeps_track(
@@ -215,24 +178,21 @@ proof fn step_keeps_track(
   claim after.has_come_to(program, origin, actions + before.actions(program, answer), status)
 
   (next, more) = (state.step(target, answer), actions + before.actions(program, answer))
+  step_can_run(program, before)
   prove before.actions(program, answer) == state.stack.actions(target, answer)
-  simulation.any_step(source, target, state, stack, answer)
+  mirrored_step(origin, target, state, stack, actions, answer)
   prove after.follows_state(target, state, answer, status)
   if status is :running {
-    if state.key is some(key) and state.stack.top.instruction(target) is :receive(_, _) {
-      run_begins(origin)
-      tracking_is_shown(program, after, origin, next, stack.step(source, key), more)
+    if own_stack(origin, target, state, stack) is some(own) {
+      prove not state.calls_past(target, origin.max_depth)
+      run_goes_on(origin, actions, own, answer)
+      tracking_is_shown(program, after, origin, next, own.step(source, answer), more)
     } else {
-      if simulation.takes_own_step(source, target, state, stack) {
-        comes_further(origin, actions, stack, answer)
-        tracking_is_shown(program, after, origin, next, stack.step(source, answer), more)
-      } else {
-        tracking_is_shown(program, after, origin, next, stack, more)
-      }
+      prove more == actions
+      tracking_is_shown(program, after, origin, next, stack, more)
     }
   } else {
     prove more == actions
-    ends_alike(origin, actions, stack)
   }
 }
 
@@ -270,13 +230,26 @@ spec fn Machine.can_read(self, program: Program) -> Bool {
 spec fn Machine.is_at_fault(self, program: Program, fault: Fault) -> Bool {
   opaque
 
-  every stack: Stack {
-    if @holds(stack) { is_fault_of(program.script, program.max_depth, stack, fault) }
+  every state: State {
+    if @shows(state) and state.can_read(program.script) { is_fault_in(program, state, fault) }
   }
+}
+
+spec fn is_fault_in(program: Program, state: State, fault: Fault) -> Bool {
+  (target, id) = (program.script, state.stack.top.function)
+  0 <= id < target.functions.size
+    and fault.function == target.functions[id].name
+    and fault.position == state.written_position(target)
+    and if fault.cause is :too_deep {
+      state.calls_past(target, program.max_depth)
+    } else {
+      is_cause_of(state.ending(target), fault.cause)
+    }
 }
 
 // What a step's failure, or running out of steps before it, would mean.
 proof fn failures_are_tracked(program: Program, machine: Machine, actions: [Action]) {
+  require machine.depth() <= program.max_depth
   claim every origin: Origin {
     if machine.tracks(program, origin, actions) {
       machine.can_read(program)
@@ -291,35 +264,27 @@ proof fn failures_are_tracked(program: Program, machine: Machine, actions: [Acti
       every stack: Stack {
         if machine.shows(state) and mirrors(origin, program.script, state, stack, actions) {
           state.can_read(program.script) and gets_as_far(origin, actions) and every fault: Fault {
-            if machine.is_at_fault(program, fault) { faults_with(origin, actions, fault) }
+            if is_fault_in(program, state, fault) { faults_with(origin, actions, fault) }
           }
         }
       }
     } by {
       mirrored_step(origin, program.script, state, stack, actions, 0)
+      if own_stack(origin, program.script, state, stack) is some(own) {
+        simulation.code_at(origin.source, program.script, own.top)
+        prove every fault: Fault {
+          if is_fault_in(program, state, fault) {
+            is_fault_of(origin.source, origin.max_depth, own, fault)
+          }
+        }
+      }
     }
   }
 }
 
-proof fn resumable_are_waiting(program: Program, source: Script) {
-  spec waiting = paths.waiting_functions(source)
-  spec resumable = program.resumable.map(id => Int(id))
-
-  require program.runs(source)
-
-  claim resumable == waiting
-
-  prove every id in 0..source.functions.size {
-    program.script.functions[id].is_resumable() == paths.might_wait(source, id)
-  }
-
-  prove every id in resumable { waiting.has(id) }
-  same_members_sorted(resumable, waiting, (a, b) => a < b)
-}
-
 proof fn start_is_tracked(program: Program, machine: Machine, source: Script, arguments: [Word]) {
   spec origin = program.at_start(source, machine.function, arguments)
-  spec state = State { stack: origin.start, unread: [], written: [], key: none }
+  spec state = State { stack: origin.start, unread: [], written: [], ways: :both }
 
   require program.runs(source),
     machine.function < program.script.functions.size,
@@ -329,42 +294,23 @@ proof fn start_is_tracked(program: Program, machine: Machine, source: Script, ar
 
   paths.entry_is_reached(source, machine.function, 0)
   run_begins(origin)
-}
-
-// A record's first item is the choice of its outermost function.
-spec fn Program.is_outermost(self, item: record.Item, id: Int) -> Bool {
-  item is :choice(index, count)
-    and count == @resumable.size
-    and index < count
-    and @resumable[index] == id
-}
-
-proof fn outermost_is_chosen(program: Program, source: Script, waiting: Stack) {
-  require program.runs(source), waiting.is_waiting(source)
-  claim program.is_outermost(waiting.outermost(source), waiting.frame(0).function)
-
-  resumable_are_waiting(program, source)
-  simulation.code_at(source, program.script, waiting.frame(0))
+  tracking_is_shown(program, machine, origin, state, origin.start, [])
 }
 
 proof fn resume_is_tracked(
   program: Program,
   machine: Machine,
   source: Script,
-  whole: Stack,
+  waiting: Stack,
   signal: Signal,
 ) {
-  spec waiting = whole.needed(source)
-  spec id = waiting.frame(0).function
-  spec entry = Stack.starting(id, []).at(paths.code_of(program.script, id).size - 1)
-  spec state = State { stack: entry, unread: waiting.items_from(source, 0), written: [], key: 0 }
+  spec state = simulation.first_state(source, program.script, waiting, signal)
+  spec origin = program.after_wait(source, waiting, signal)
 
   require program.runs(source), waiting.is_waiting(source), machine.shows(state)
 
-  claim machine.tracks(program, program.after_wait(source, whole, signal), [])
+  claim machine.tracks(program, origin, [])
 
-  // The record's calls stand for all of the blocking script's, and still do after the keypress.
-  dropping.needed_stands_for_all(source, whole)
-  dropping.steps_alike(source, waiting, whole, 0)
-  simulation.code_at(source, program.script, waiting.frame(0))
+  simulation.begins_resuming(source, program.script, waiting, signal)
+  tracking_is_shown(program, machine, origin, state, waiting, [])
 }
