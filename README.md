@@ -55,22 +55,93 @@ demo/main.stet runs a whole helpline for two callers at once. To try it:
 | `rewrite(bytes)` | The pass: takes blocking bytecode, and returns resumable bytecode. |
 | `survey(bytes)` | Lists the functions that might wait, where they'd pause, and what they'd save. |
 | `assemble(text)`, `disassemble(bytes)` | Convert between a listing and bytecode, before or after the pass. |
-| `Program.load(bytes, max_depth)` | Checks rewritten bytecode. It refuses any that could still block, or could read its record after an action. `max_depth` is 10,000 if you leave it out. |
+| `Program.load(bytes, max_depth)` | Checks rewritten bytecode. It refuses any that could still block, could read its record after an action, or could go on adding to a record without end. `max_depth` is 10,000 if you leave it out. |
 | `program.start(name, arguments, perform)` | Runs a function, and returns `:finished(value)` or `:waiting(record)`. |
 | `program.resume(record, key, perform)` | Carries on just after the wait, and returns the same. |
+| `program.interrupt(record, code, perform)` | Raises the code at the wait. Otherwise it's just like `resume`, with the same checks, limits and outcomes. |
 | `record.bytes`, `Record.from_bytes(bytes)` | For keeping a record somewhere else. |
 
 - `perform` does each of the script's actions. If it fails, the script ends with that failure.
-- An overflow or a division by zero ends the script with a `Fault`. So does running for more than
-  `max_steps` instructions, which `start` and `resume` take last. There's no limit by default, so pass
-  one if a script might loop forever without waiting.
-- `resume` uses the record up, so resuming it twice doesn't compile. If you store its bytes, it's up
-  to you to resume them only once.
+- A raise that nothing catches ends the script with a `Fault`. So does running for more than
+  `max_steps` instructions, which `start`, `resume` and `interrupt` take last. There's no limit by
+  default, so pass one if a script might loop forever without waiting.
+- `resume` and `interrupt` use the record up, so using it twice doesn't compile. If you store its
+  bytes, it's up to you to use them only once.
+
+### Silence, hang-ups and mistakes
+The host chooses what its codes mean. Here 1 is silence, which prompts again, and 2 is a hang-up, which
+releases the money on hold.
+
+```stet
+import acme/pausable
+
+const silence = 1
+const hang_up = 2
+
+const listing = """
+  function pay 2             ; r0 is the account, and r1 the amount
+    r2 = act hold r0 r1
+    r3 = call confirm catch r4 gone
+    r3 = act charge r2
+    return r3
+  gone:
+    r3 = act release r0 r2
+    return r3
+
+  function confirm 0
+  again:
+    r0 = act prompt
+    r0 = wait catch r1 no_key
+    return r0
+  no_key:
+    r2 = constant 1
+    r2 = equal r1 r2
+    jump_if r2 again         ; it was silence
+    raise r1                 ; anything else is for the caller to handle
+  """
+
+fn perform(action: Str, values: [Int]) -> Int {
+  Console.print("{action} {values}")
+  if action == "hold" { 88 } else { 0 }
+}
+
+fn main() {
+  program = pausable.Program.load(pausable.rewrite(pausable.assemble(listing)))
+  :waiting(asked) = program.start("pay", [730155, 1999], perform) else return
+
+  Console.print("the caller says nothing")
+  :waiting(asked_again) = program.interrupt(asked, silence, perform) else return
+
+  Console.print("the caller hangs up")
+  if program.interrupt(asked_again, hang_up, perform) is :finished(_) { Console.print("done") }
+}
+```
+```text
+hold [730155, 1999]
+prompt []
+the caller says nothing
+prompt []
+the caller hangs up
+release [730155, 88]
+done
+```
+- An interrupt raises its code, and `raise` a register's value. An overflow raises -1, and a division
+  or a remainder by zero raises -2.
+- A raise ends calls from the inside out, until it comes to a wait or a call that has a `catch`. That
+  register gets the code, and the script goes on at the label. Its other registers keep their values,
+  including the one meant for the result.
+- If nothing catches it, the `Fault` gives the function and the position as written. Its cause is
+  `overflow` or `division_by_zero` for arithmetic, and otherwise `raised(code)`.
+- `too_deep`, running out of steps and a failed action can't be caught, so no handler runs for them.
+- A script may wait again after any interrupt, even one that means a hang-up.
+
+A script with no `catch` or `raise` has the same rewritten bytes and the same records as it had before
+there were any. Its waiting callers can be interrupted too.
 
 ### Wrong records
 A record ends with a 3-byte checksum of its contents and of the rewritten bytecode that made it. The
 same bytecode accepts it whenever it's loaded, in any process. If the record has been changed, or the
-bytecode differs in any byte, `resume` refuses it with `BadRecord` before any action.
+bytecode differs in any byte, `resume` and `interrupt` refuse it with `BadRecord` before any action.
 
 A record with just one bit changed is always refused. Any other wrong record may get through by
 chance, about once in 16 million. **That's no defence against forgery,** since anyone can work out a
@@ -92,8 +163,8 @@ A call in progress takes up to 2.1 KB, so the default limit allows one running s
 calls. Pausing and resuming take more. At worst, with every register of every call live and 64 bits
 wide, that's **about 130 MB in all**, and the record is 21 MB. These grow roughly in step with the limit.
 
-That holds for all that `rewrite` emits. Hand-written or damaged bytecode can `save` in a loop without
-going any deeper, and only `max_steps` limits the memory that takes.
+That holds for all that `rewrite` emits. Hand-written bytecode can save a register many times over, but
+only once for each time that its code names it, in each call. `Program.load` refuses a loop of `save`.
 
 ## The bytecode
 `function NAME N` begins a function with N parameters. It has registers r0 to r255 of its own, which
@@ -107,10 +178,13 @@ line of its own is a label, and `;` begins a comment. src/bytecode.stet has the 
 | `jump LABEL`, `jump_if r0 LABEL` | `jump_if` jumps unless the register is 0. |
 | `r0 = call NAME r1 r2`, `return r0` | Calls a function, and returns from one. Recursion is allowed. |
 | `r0 = act NAME r1 r2` | Has the host do an action, and keeps its answer. |
-| `r0 = wait` | Blocks until there's a keypress, which can be any integer. |
+| `r0 = wait` | Blocks until there's a keypress, which can be any integer, or an interrupt. |
+| `raise r0` | Raises the register's value. |
+| `r0 = wait catch r1 LABEL`, `r0 = call NAME r2 catch r1 LABEL` | If a raise comes to the wait or the call, r1 gets the code and the function goes on at the label. |
 
 The pass emits eight more: `save`, `pause`, `pause_alone`, `dispatch`, `restore`, `receive`, `start`
-and `resume`. src/pass.stet shows how they fit together.
+and `resume`. For a script that catches, it also has `save_by_way`, `restore_by_way` and `pause_by_way`.
+src/pass.stet shows how they fit together.
 
 ## Size and speed
 A record has, for each call in progress, which pause point it's at and its live values. A pause point
@@ -119,8 +193,12 @@ takes from 3 to 67 bits: 5 for a flag, 8 for a key, and 38 for ten digits (src/r
 checksum adds 3 bytes (src/checksum.stet). `Program.load` works out the bytecode's part of it, so
 large bytecode doesn't slow a keypress.
 
-If a function can't return from where it has paused, its callers are left out of the record. So menus
-that call each other forever keep a small one. Recursion that might still return makes it grow.
+A caller's values count only along the ways back to it that some path from the wait can take: by a
+return, by its `catch`, or both. Every wait may raise, as may `raise` and all arithmetic but `equal` and
+`less`. A call that catches takes 2 bits to say which ways are open, and if that's only its `catch`, the
+record also names the next function. A call with neither way back is left out, even between two that are
+kept. So menus that call each other forever keep a small record, even under a hang-up handler.
+Recursion that might still return, or that catches at each level, makes it grow.
 
 test/scale.stet has 100,000 callers wait at once on the demo's script. With an eight-digit account and
 a payment under way, a record is at most 16 bytes, and a keypress takes about 0.35 µs. In memory, a
@@ -133,16 +211,18 @@ These are proved for scripts of any size:
 | What's proved | The claim is on |
 |-|-|
 | Exactly the functions that might wait are found, directly or through any chain or cycle of calls. | `analyze`, `survey` |
-| A value is saved exactly when it may be read later before being overwritten. So nothing is saved of a call that the script can't get back to. | `pause_points`, `start`, `resume` |
+| A value is saved exactly when it may be read later before being overwritten, even if only by a handler. A caller's values count only along the ways back to it that are open, and nothing is saved of a call that the script can't get back to. | `plans`, `start`, `resume`, `interrupt` |
 | A function that can never wait comes out byte for byte unchanged, and each other one is split at exactly its pause points. | `rewrite` |
 | The pass accepts all well-formed blocking bytecode, and `Program.load` accepts all that it emits. | `rewrite`, `rewritten_bytes_load` |
-| Resuming continues just after the wait, with no action repeated or skipped. A call does the same actions as the blocking script would with the same `max_depth`, in the same order and with the same values. It then has the same result or fault, or gives the record for the same wait, which `resume` will accept. | `start`, `resume` |
+| Resuming continues just after the wait, with no action repeated or skipped. A call does the same actions as the blocking script would with the same `max_depth`, in the same order and with the same values. It then has the same result or fault, or gives the record for the same wait, which `resume` and `interrupt` will accept. | `start`, `resume`, `interrupt` |
+| That includes raises. Each goes to the nearest `catch` around it, exactly once, however many waits have passed. One that nothing catches gives the right cause and code, and its place as written. | `start`, `resume`, `interrupt` |
 | A record reads back as the pause points and values that were written into it. A value takes the narrowest of the format's eight widths that holds it, and a pause point takes the fewest bits that can count them. | src/record.stet |
-| Each record is given the right checksum, and one with a wrong checksum is refused. So a record is always refused if just one byte of it has changed, or just one byte of its bytecode. The same bytecode, loaded again, expects the same checksum. | `start`, `resume`, `records_keep_to_their_bytecode` |
+| Each record is given the right checksum, and one with a wrong checksum is refused. So a record is always refused if just one byte of it has changed, or just one byte of its bytecode. The same bytecode, loaded again, expects the same checksum. | `start`, `resume`, `interrupt`, `records_keep_to_their_bytecode` |
 | No script or record gets more calls in progress than `max_depth` allows, in any bytecode that loads. | `Program.run` |
-| A script gets `too_deep` only at the first call that would take the blocking script past the limit, or from a record that's deeper than the limit. Such a record gives a fault before any action. | `start`, `resume` |
-| `resume` refuses a record before any action or not at all, and `start` never refuses one. That holds for any bytecode that loads, even if it's hand-written or damaged. | `start`, `resume` |
-| No listing, bytecode or record can make `assemble`, `disassemble`, `survey`, `rewrite`, `Program.load`, `start` or `resume` panic. | each of them, or proved.stet |
+| A script gets `too_deep` only at the first call that would take the blocking script past the limit, or from a record that's deeper than the limit. Such a record gives a fault before any action. | `start`, `resume`, `interrupt` |
+| In any bytecode that loads, only a pause adds to a record. Once it has begun, each step goes on with it, one instruction further down the same function or out in a caller. So it can't go on without end. | `Machine.step` |
+| `resume` and `interrupt` refuse a record before any action or not at all, and `start` never refuses one. That holds for any bytecode that loads, even if it's hand-written or damaged. | `start`, `resume`, `interrupt` |
+| No listing, bytecode or record can make `assemble`, `disassemble`, `survey`, `rewrite`, `Program.load`, `start`, `resume` or `interrupt` panic. | each of them, or proved.stet |
 | `assemble`, `disassemble`, `survey`, `rewrite` and `Program.load` always end. | each of them |
 | An action that fails isn't tried again, and no other follows it in that call. | `Program.run` |
 
@@ -153,15 +233,17 @@ src/spelling.stet says which bytes stand for a script, and the top of src/checks
 is right.
 
 Where the proofs stop:
-- Those of `start` and `resume` are about calls that end. It's only tested that a rewritten script
-  gets as far as the blocking one would.
+- Those of `start`, `resume` and `interrupt` are about calls that end. It's only tested that a rewritten
+  script gets as far as the blocking one would.
+- That a script with no `catch` or `raise` has the same bytes and records as before is only tested,
+  against some that the earlier package made.
 - If a call runs out of `max_steps`, its actions are proved to be the first ones that the blocking
   script does. Counting the steps is only tested, as is the rest of what happens when `perform`
   fails: that the actions until then were right, and that you get its failure.
 - The actions in the claims are those that go through `ask`, a two-line function in src/machine.stet.
   That it's the only caller of `perform`, calls it once, and passes everything on unchanged, is only
   tested.
-- That `start` and `resume` never panic is proved for a host that gives any answers, and may fail at
+- That those three calls never panic is proved for a host that gives any answers, and may fail at
   any action. A panic in your own `perform` isn't covered. Their other claims are proved for the
   `perform` closures that this package's own programs pass.
 - The limit on calls is proved, but the memory that they take is only measured.
@@ -169,15 +251,15 @@ Where the proofs stop:
   larger changes, and those that have no checksum, is only tested. By the same chance, the bytecode's
   part may be equal for two programs, and then the checksum tells none of their records apart.
 - A wrong record that has the right checksum is only proved to cause no panic and no refusal after an
-  action. Hand-written rewritten bytecode has the same guarantees, and those about checksums and the
-  number of calls in progress.
+  action. Hand-written rewritten bytecode has the same guarantees, and those about checksums, the
+  end of a pause and the number of calls in progress.
 - It's only tested that `assemble` and `disassemble` give the right bytes and text, and that a
   refusal names the right place and reason.
 
 The tests check the definitions too, since they compare the package with a separate path search and
 blocking interpreter, and compare records bit for bit. They use hand-worked cases, damaged bytecode
-and records, callers who take turns, and random scripts with loops, recursion and dead code. Those
-have up to 40 functions, 300 instructions in one, and all 256 registers.
+and records, callers who take turns, and random scripts with loops, recursion, handlers and dead code.
+Those have up to 40 functions, 300 instructions in one, and all 256 registers.
 
 Indexes and sums may still have guards at run time, though the claims about panics show that none of
 them fails.

@@ -1,22 +1,29 @@
 #!/bin/sh
-# Adds the package to a new project, and runs and proves the README's example there. An importer
-# proves some of the package's claims again, and that can fail even though they pass here.
+# Adds the package to a new project, and runs the README's examples there. With --prove, it proves
+# them too.
 set -eu
 
 package=$PWD
 work=$(mktemp -d)
 trap 'rm -rf "$work"' EXIT
 
-# Prints the README's block of this kind.
-block() { sed -n "/^\`\`\`$1\$/,/^\`\`\`\$/p" "$package/README.md" | grep -v '^```'; }
+# Prints one of the README's blocks, given its kind and its number among those.
+block() {
+  awk -v kind="$1" -v number="$2" '
+    /^```/ { inside = $0 == "```" kind && ++seen == number; next }
+    inside' "$package/README.md"
+}
 
 stet new "$work/helpline" tool empty
 cd "$work/helpline"
 stet add "$package" acme/pausable
 rm -f src/main.tests
-block stet > src/main.stet
-block text > "$work/expected"
 
-stet run src/main.stet > "$work/printed"
-diff "$work/expected" "$work/printed"
-stet prove --thorough
+for example in 1 2; do
+  block stet $example > src/main.stet
+  block text $example > "$work/expected"
+
+  stet run src/main.stet > "$work/printed"
+  diff "$work/expected" "$work/printed"
+  if [ "${1:-}" = --prove ]; then stet prove --thorough; fi
+done
