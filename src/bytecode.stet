@@ -285,12 +285,6 @@ fn read_code(edit input: Cursor) -> List<Instruction> {
     found.push(read_instruction(edit input))
   }
 
-  prove every code: List<Instruction> {
-    if after_code(old input.rest, code) == [] { found == code }
-  } by {
-    code_begins(old input.rest, code, min(found.size + 1, code.size))
-  }
-
   found
 }
 

@@ -159,13 +159,7 @@ fn add_ways_back(source: Script, edit pending: List<Place>, calls: [Place], way_
     has_place(pending, call.function, way_back(source, call, way_out))
   }
 
-  for done, call in calls {
-    invariant (old pending).is_prefix_of(pending)
-      and every place in pending { is_reachable(source, place) }
-    invariant every i in 0..done {
-      has_place(pending, calls[i].function, way_back(source, calls[i], way_out))
-    }
-
+  for call in calls {
     instruction = source.functions[call.function].code[call.spot]
     spot = if way_out == returned { call.spot + 1 } else { instruction.raise_target() }
     proof paths.successor_is_reached(source, call.function, call.spot, spot)

@@ -159,9 +159,6 @@ proof fn instruction_reads_back(instruction: Instruction, rest: [u8]) {
   claim after_instruction(instruction_bytes(instruction) + rest, instruction) == rest
 
   operation_reads_back(instruction, rest)
-  if instruction.handler() is some(handler) {
-    number_reads_back(handler.target, operation_bytes(instruction) + rest)
-  }
 }
 
 proof fn operation_reads_back(instruction: Instruction, rest: [u8]) {

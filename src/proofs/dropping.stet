@@ -27,6 +27,8 @@ pub proof fn step_opens_no_way(source: Script, frame: Frame, next: Int) {
   claim is_within(paths.ways_from(source, frame.function, next), ways_from(source, frame))
 
   paths.leaves_now_or_later(source, frame.function, frame.position, returned)
+
+  // The same goes for the other way out.
   paths.leaves_now_or_later(source, frame.function, frame.position, raised)
 }
 
@@ -35,6 +37,8 @@ pub proof fn ending_opens_no_way(source: Script, frame: Frame, ways: Ways) {
   claim is_within(frame.ways_out(source, ways), ways_from(source, frame))
 
   paths.leaves_now_or_later(source, frame.function, frame.position, returned)
+
+  // The same goes for the other way out.
   paths.leaves_now_or_later(source, frame.function, frame.position, raised)
 }
 
@@ -58,11 +62,9 @@ pub proof fn call_at_wait(source: Script, stack: Stack, depth: Int) {
   if depth < stack.outer.size {
     (callee, inner) = (stack.frame(depth + 1), stack.ways_at(source, depth + 1))
     call_at_wait(source, stack, depth + 1)
-    prove stack.frame(depth).calls(source, callee) and ways == callee.ways_out(source, inner)
     paths.holding_up_waits(source, callee.function, callee.position)
     ending_opens_no_way(source, callee, inner)
     if ways.has_raise { raise_is_possible(source, callee) }
-    prove has_catch(source) or callee.handler(source) is none
   }
 }
 
@@ -83,10 +85,7 @@ pub proof fn calls_are_passed_over(source: Script, stack: Stack, first: Int, end
   claim stack.ways_at(source, first - 1) == ways
     and stack.items_from(source, first) == stack.items_from(source, end)
 
-  if first < end {
-    calls_are_passed_over(source, stack, first + 1, end)
-    ways_pass_through(source, stack.frame(first), ways)
-  }
+  if first < end { calls_are_passed_over(source, stack, first + 1, end) }
 }
 
 // The first call that's kept, going inward from the one at `depth`.

@@ -151,12 +151,6 @@ proof fn near_reads_are_found(
             and handler.target < code.size {
           prove predecessors.has(position, handler.target, true)
         }
-
-        prove every next in 0..code.size {
-          if paths.continues_to(source, code[position], position, next) {
-            predecessors.has(position, next, false)
-          }
-        }
       }
     }
   }

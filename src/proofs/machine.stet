@@ -135,7 +135,6 @@ proof fn reached_can_run(program: Program, id: Int, position: Int) {
 
   claim program.can_run(id, position)
 
-  prove is_runnable_at(source, id, position)
   prove every next in script.raised..source.functions[id].code.size {
     if paths.leads_to(source, source.functions[id].code[position], position, next) {
       paths.is_reached(source, id, next)
@@ -167,9 +166,6 @@ proof fn step_can_run(program: Program, machine: Machine) {
   }
 
   reached_can_run(program, machine.function, machine.position)
-  if machine.callers.last() is some(caller) {
-    reached_can_run(program, caller.function, caller.position)
-  }
 }
 
 proof fn resumable_are_listed(program: Program) {
@@ -177,7 +173,6 @@ proof fn resumable_are_listed(program: Program) {
 
   claim listed == pausing.resumable_in(program.script)
 
-  prove every id in listed { pausing.resumable_in(program.script).has(id) }
   same_members_sorted(listed, pausing.resumable_in(program.script), (a, b) => a < b)
 }
 

@@ -39,13 +39,6 @@ pub spec fn owner(source: Script, id: Int, position: Int, count: Int) -> Int {
   }
 }
 
-proof fn resumable_if_waiting(source: Script, target: Script, id: Int) {
-  require is_blocking(source), is_rewritten(source, target), 0 <= id < source.functions.size
-  claim target.functions[id].is_resumable() == paths.might_wait(source, id)
-  claim target.functions[id].parameter_count == source.functions[id].parameter_count
-  claim target.functions[id].name == source.functions[id].name
-}
-
 proof fn split_instruction_is_allowed(source: Script, target: Script, id: Int, position: Int) {
   spec function = target.functions[id]
 
@@ -58,20 +51,14 @@ proof fn split_instruction_is_allowed(source: Script, target: Script, id: Int, p
   prove every other in 0..source.functions.size {
     target.functions[other].is_resumable() == paths.might_wait(source, other)
       and target.functions[other].parameter_count == source.functions[other].parameter_count
-  } by {
-    resumable_if_waiting(source, target, other)
   }
 
   prove is_split(source, id, function)
   if position < code_of(source, id).size {
     prove source.allows(source.functions[id], code_of(source, id)[position])
-    if positions.find(position) is some(number) {
-      prove has_stubs(source, id, number, function.code)
-    }
   } else {
     if position < function.code.size - 1 {
       number = owner(source, id, position, positions.size)
-      prove has_stubs(source, id, number, function.code)
       prove source.allows(source.functions[id], code_of(source, id)[positions[number]])
     }
   }

@@ -44,6 +44,8 @@ pub proof fn successor_is_reached(source: Script, id: Int, from: Int, to: Int) {
         if is_reached_within(source, callee, way_out, inner.count) { is_reached(source, id, to) }
       } by {
         both = max(steps.count, inner.count)
+
+        // The paths to the call and through the callee both fit in that many steps.
         more_steps_reach(source, id, from, steps.count, both)
         more_steps_reach(source, callee, way_out, inner.count, both)
         prove is_reached_within(source, id, to, Steps { count: both + 1 }.count)
@@ -160,7 +162,6 @@ proof fn near_way_out_is_reached(source: Script, id: Int, position: Int, way_out
       is_reached(source, id, way_out)
     }
   } by {
-    successor_is_reached(source, id, position, next)
     near_way_out_is_reached(source, id, next, way_out, steps - 1)
   }
 }

@@ -272,11 +272,6 @@ proof fn failures_are_tracked(program: Program, machine: Machine, actions: [Acti
       mirrored_step(origin, program.script, state, stack, actions, 0)
       if own_stack(origin, program.script, state, stack) is some(own) {
         simulation.code_at(origin.source, program.script, own.top)
-        prove every fault: Fault {
-          if is_fault_in(program, state, fault) {
-            is_fault_of(origin.source, origin.max_depth, own, fault)
-          }
-        }
       }
     }
   }
@@ -294,7 +289,6 @@ proof fn start_is_tracked(program: Program, machine: Machine, source: Script, ar
 
   paths.entry_is_reached(source, machine.function, 0)
   run_begins(origin)
-  tracking_is_shown(program, machine, origin, state, origin.start, [])
 }
 
 proof fn resume_is_tracked(
@@ -312,5 +306,4 @@ proof fn resume_is_tracked(
   claim machine.tracks(program, origin, [])
 
   simulation.begins_resuming(source, program.script, waiting, signal)
-  tracking_is_shown(program, machine, origin, state, waiting, [])
 }

@@ -205,8 +205,6 @@ pub proof fn resumable_are_waiting(source: Script, target: Script) {
     target.functions[id].is_resumable() == paths.might_wait(source, id)
   }
 
-  prove every id in resumable_in(target) { paths.waiting_functions(source).has(id) }
-
   same_members_sorted(resumable_in(target), paths.waiting_functions(source), (a, b) => a < b)
 }
 
@@ -306,7 +304,6 @@ proof fn with_fewer_ways(
 
   if outer.last() is some(frame) {
     (ways_out, fewer_out) = (frame.ways_out(source, ways), frame.ways_out(source, fewer))
-    prove is_within(fewer_out, ways_out)
     if frame.is_left_out {
       with_fewer_ways(source, rewritten, outer[..outer.size - 1], ways_out, fewer_out)
     } else {
@@ -317,7 +314,6 @@ proof fn with_fewer_ways(
         ways_out,
         fewer_out,
       )
-      prove is_same_call(source, rewritten[rewritten.size - 1], frame, fewer)
     }
   }
 }
@@ -367,12 +363,10 @@ proof fn catchers_match(
 
   if depth > 0 {
     frame = stack.frame(depth - 1)
-    prove frame.is_reached(source) and frame.calls(source, stack.frame(depth))
     if frame.handler(source) is none { dropping.ways_pass_through(source, frame, :by_raise) }
     if frame.is_left_out {
       catchers_match(source, target, rewritten, count, stack, depth - 1)
     } else {
-      prove meet_at(source, rewritten, count - 1, stack, depth - 1, :by_raise)
       call_at(source, target, rewritten.frame(count - 1), frame, :by_raise)
       if frame.handler(source) is none {
         catchers_match(source, target, rewritten, count - 1, stack, depth - 1)
@@ -423,7 +417,6 @@ proof fn handlers_match(
     }
 
     prove ways_from(source, next.top) == frame.ways_out(source, :by_raise)
-    prove next.is_reached(source)
     prove has_live_values(source, rewritten_next.top, next.top)
   }
 }
@@ -447,12 +440,9 @@ proof fn raises_match(source: Script, target: Script, rewritten: Stack, stack: S
   if frame.handler(source) is not none {
     handlers_match(source, target, rewritten, rewritten.outer.size, stack, stack.outer.size, code)
   } else {
-    dropping.ways_pass_through(source, frame, :by_raise)
     catchers_match(source, target, rewritten, rewritten.outer.size, stack, stack.outer.size)
     if stack.catcher(source, stack.outer.size - 1) is some(depth)
         and rewritten.catcher(target, rewritten.outer.size - 1) is some(at) {
-      prove stack.frame(depth).is_reached(source)
-        and stack.frame(depth).calls(source, stack.frame(depth + 1))
       call_at(source, target, rewritten.frame(at), stack.frame(depth), :by_raise)
       handlers_match(source, target, rewritten, at, stack, depth, code)
     }
@@ -521,7 +511,6 @@ proof fn plain_step(source: Script, target: Script, state: State, stack: Stack, 
   prove next_state.stack.top.position == next.top.position
     and next_state.stack.top.function == next.top.function
     and next.top.function == stack.top.function
-  prove next.signal is none and next_state.stack.signal is none and not next.top.is_left_out
   prove paths.continues_to(
     source,
     stack.top.instruction(source),
@@ -537,8 +526,6 @@ proof fn plain_step(source: Script, target: Script, state: State, stack: Stack, 
     ways_from(source, stack.top),
     ways_from(source, next.top),
   )
-  prove next.is_reached(source)
-  prove is_running(source, target, next_state, next)
 }
 
 proof fn raise_step(source: Script, target: Script, state: State, stack: Stack, answer: Word) {
@@ -547,12 +534,10 @@ proof fn raise_step(source: Script, target: Script, state: State, stack: Stack, 
     stack.raising(source) is not none
   claim steps_alike(source, target, state, stack, answer)
 
-  code_at(source, target, stack.top)
   liveness_at(source, state.stack.top, stack.top)
   prove stack.top.instruction(source) is :raise(_) | :compute(_, _, _, _)
   prove state.stack.top.instruction(target) == stack.top.instruction(source)
   prove state.stack.raising(target) == stack.raising(source)
-  dropping.ending_opens_no_way(source, stack.top, :by_raise)
   with_fewer_ways(
     source,
     state.stack.outer,
@@ -576,8 +561,6 @@ proof fn call_step(source: Script, target: Script, state: State, stack: Stack, a
     (rewritten_next, next) =
       (state.stack.calling(callee, arguments), stack.calling(callee, arguments))
     ways = ways_from(source, next.top)
-    prove state.step(target, answer) == State { ..state, stack: rewritten_next }
-      and stack.step(source, answer) == next
     paths.entry_is_reached(source, callee, 0)
     prove next.is_reached(source)
     if ways.has_raise { dropping.raise_is_possible(source, next.top) }
@@ -676,7 +659,6 @@ proof fn begins_pausing(source: Script, state: State, stack: Stack, depth: Int) 
   claim is_pausing(source, state, stack)
 
   saves_as_listed(source, stack, depth)
-  prove is_pausing_at(source, state, stack, depth)
 }
 
 // What the stubs of a call that's kept save is what the record is to have.
@@ -695,8 +677,6 @@ proof fn saves_as_listed(source: Script, stack: Stack, depth: Int) {
   }
 
   dropping.call_at_wait(source, stack, depth)
-  prove depth == stack.outer.size or frame.calls(source, stack.frame(depth + 1))
-  prove paths.pause_positions(source, id).get(frame.point(source)) == position
   if not paths.is_catching_call(source, id, position) { all_is_saved(source, frame, ways) }
 }
 
@@ -720,12 +700,6 @@ proof fn save_step(
   code_at(source, target, frame)
   live = to_save(source, frame.function, frame.position, state.ways)
   prove items_of(top, live) == items_of(frame, live)
-  if top.instruction(target) is :save_by_way(lists) { prove lists.registers(state.ways) == live }
-  prove next_state == State {
-    ..state,
-    stack: state.stack.at(top.position + 1),
-    written: frame.live_items(source, state.ways) + state.written,
-  }
 }
 
 // The pause passes on the right ways, and completes its call's part of the record.
@@ -792,9 +766,6 @@ proof fn callers_match(source: Script, target: Script, rewritten: Stack, stack: 
   }
 
   if ways is :neither { dropping.calls_are_passed_over(source, stack, 0, depth) }
-  if ways.has_return and depth > 0 {
-    prove meet_at(source, rewritten, rewritten.outer.size - 1, stack, depth - 1, ways)
-  }
 }
 
 spec fn kept_caller(source: Script, stack: Stack, depth: Int) -> Int {
@@ -837,8 +808,6 @@ proof fn pausing_step(
       dropping.call_at_wait(source, stack, found)
       prove caller.is_reached(source) and caller.calls(source, stack.frame(found + 1))
       call_at(source, target, state.stack.frame(at), caller, ways)
-      prove next_state.stack == state.stack.down_to(at).at(out_of(source, caller))
-        and next_state.ways == ways
       prove is_in_stubs(source, next_state, stack, stack.outer, found)
       begins_pausing(source, next_state, stack, found)
     }
@@ -883,9 +852,6 @@ proof fn calls_are_left_out(
     ways = stack.ways_at(source, depth)
     dropping.call_at_wait(source, stack, depth)
     dropping.ways_pass_through(source, stack.frame(depth), ways)
-    prove outer[depth] == Frame { ..stack.frame(depth), is_left_out: true }
-    prove outer[depth].ways_out(source, ways) == stack.ways_at(source, depth - 1)
-    prove has_same_calls(source, rewritten, outer[..depth + 1], ways)
     calls_are_left_out(source, rewritten, stack, signal, depth + 1)
   }
 }
@@ -943,8 +909,6 @@ proof fn enters_next_kept(
   code_at(source, target, stack.frame(next))
   resumable_are_waiting(source, target)
   prove stack.items_from(source, depth) == stack.name_items(source, next) + unread
-  prove paths.waiting_functions(source).has(top.function)
-  prove is_resuming_at(source, target, state, stack, next)
 }
 
 // The state in which a record begins to be read.
@@ -1038,8 +1002,6 @@ proof fn restore_step(
     unread: items_of(frame, live) + stack.items_from(source, depth + 1),
   }
 
-  if top.instruction(target) is :restore_by_way(lists) { prove lists.registers(ways) == live }
-  prove state.step(target, answer) == ready.restoring(live)
   values_are_restored(top, frame, live, ready.unread)
   prove state.can_read(target)
   prove is_resuming_at(source, target, ready.restoring(live), stack, depth)
@@ -1070,10 +1032,7 @@ proof fn resume_step(
   prove frame.calls(source, stack.frame(depth + 1))
   prove woken.outer[depth] == Frame { ..frame, is_left_out: false }
   prove is_same_call(source, top, woken.outer[depth], ways)
-  prove woken.outer[depth].ways_out(source, ways) == stack.ways_at(source, depth - 1)
   outer = state.stack.outer + [top]
-  prove has_same_calls(source, outer, woken.outer[..depth + 1], ways)
-  prove woken.outer == woken.outer[..depth + 1] + woken.outer[depth + 1..]
   enters_next_kept(source, target, outer, stack, signal, depth + 1, state.ways)
   prove top.instruction(target) is :resume(_, callee, _, handler)
     and callee == stack.frame(depth + 1).function
@@ -1106,7 +1065,6 @@ proof fn receive_step(
   (next_state, next) = (state.step(target, answer), woken.step(source, answer))
   code_at(source, target, frame)
   prove woken.is_reached(source)
-  prove has_same_calls(source, state.stack.outer, woken.outer, frame.ways_out(source, :both))
   prove top.instruction(target) is :receive(to, handler)
     and frame.instruction(source) == :wait(to, handler)
   prove state.written_position(target) == frame.position
@@ -1120,9 +1078,7 @@ proof fn receive_step(
         frame.ways_out(source, :by_return),
       )
       goes_to(source, top, frame, next_state.stack.top, next.top)
-      prove ways_from(source, next.top) == frame.ways_out(source, :by_return)
       prove next.is_reached(source)
-      prove is_running(source, target, next_state, next)
     }
     :interrupt(code) => {
       with_fewer_ways(
@@ -1182,7 +1138,6 @@ pub proof fn step_with_no_signal(
       }
     }
   } else if is_running(source, target, state, stack) {
-    prove next_state == State { ..state, stack: state.stack.at(stack.top.position) }
     prove is_running(source, target, next_state, stack)
   } else {
     prove every depth in 0..stack.outer.size + 1 {
