@@ -27,6 +27,7 @@ None.
   after a test of a constant. Code that no path reaches doesn't count, and nor does what follows a call
   of a function that has no path to a `return`, or the `catch` of one that has no path that raises out.
 - Any use as an operand is a read, even if the result is never used, or the callee ignores the argument.
+- If a call might wait, but no path raises out of its callee, the pass leaves its `catch` off.
 - A live constant is saved.
 - Hand-written code whose `save` and `restore` don't match loads. It can act and pause, and then have its
   own record refused, though that `resume` does no action.
@@ -42,9 +43,10 @@ None.
 - `catch` isn't a reserved word. A function, an action or a label may still have that name.
 - `Program.load` refuses bytecode unless `dispatch`, `restore`, `receive` and `resume` are kept apart
   from the rest, as the pass keeps them. A `dispatch` or a `restore` has to lead to one of those four,
-  nothing else may, and a function can't begin with one.
+  nothing else may, not even a `catch`, and a function can't begin with one.
 - `Program.load` refuses bytecode unless each `save` and each `on_pause` that can be reached leads straight
-  to another `save` or to a pause. Not even a `jump` may come between.
+  to another `save` or to a pause. Not even a `jump` may come between. In this rule and the one above,
+  `save_by_way` counts as a `save`, and `restore_by_way` as a `restore`.
 - In hand-written bytecode, an interrupt that nothing catches gives the position of the `receive`. But if a
   `jump` follows that, as in what the pass emits, it gives the position before the jump's label.
 - If hand-written bytecode or a forged record returns to a call that was left out, the script finishes.
@@ -53,7 +55,8 @@ None.
   leaves them all open. A point's `can_return` counts paths through its `catch` too.
 - The pass keeps each function's name and number, and each instruction's position, so a fault in a
   script's arithmetic gives the position as it was written. Positions count instructions from 0.
-- `max_steps` counts the instructions that the pass added too, and starts again at each `resume`.
+- `max_steps` counts the instructions that the pass added too, and starts again at each `resume` or
+  `interrupt`. A raise is one step, however many calls it ends.
   If it runs out in one of those, the fault's position is past the end of the function as written.
 - A record from before records had checksums is a wrong record. Bytecode from then still loads.
-- A record is used up even if `resume` fails. The actions that were done by then stay done.
+- A record is used up even if `resume` or `interrupt` fails. The actions that were done by then stay done.

@@ -8,8 +8,8 @@ later before being overwritten. Functions that can never wait come out byte for 
 package also has an assembler for the bytecode, and a machine that runs what the pass emits.
 
 ## Using it
-Add it with `stet add DIR acme/pausable`, where DIR is this folder. Your first `stet prove` or
-release then proves some of the package's claims again, which takes about 30 seconds.
+Add it with `stet add DIR acme/pausable`, where DIR is this folder. That and your first `stet prove` or
+release prove some of the package's claims again, which takes a few minutes in all.
 
 ```stet
 import acme/pausable

@@ -1,6 +1,7 @@
 #!/bin/sh
-# Adds the package to a new project, and runs the README's examples there. With --prove, it proves
-# them too.
+# Adds the package to a new project, and runs and proves the README's examples there. An importer
+# proves some of the package's claims again, and that can fail even though they pass here.
+# It takes minutes, so the gate doesn't run it. Run it from the project's top.
 set -eu
 
 package=$PWD
@@ -25,5 +26,5 @@ for example in 1 2; do
 
   stet run src/main.stet > "$work/printed"
   diff "$work/expected" "$work/printed"
-  if [ "${1:-}" = --prove ]; then stet prove --thorough; fi
+  stet prove --thorough
 done
