@@ -1,7 +1,11 @@
 # Notes
 
 ## Open questions about the spec
-None.
+- What should busy do if the same keypress or interrupt has already done an action? The ticket on busy
+  says that the caller stays at their wait, with the same record. But the next key would then do that
+  action again, against rule 1: on the demo's helpline, a busy `offer_menu` after `charge` would charge
+  twice. So for now that caller can't be kept waiting, and gets the fault `busy`. Keeping them would take
+  a record of a new kind, or a way for the host to say which actions are safe to repeat.
 
 ## Rules that must always hold
 1. A caller carries on just after the wait. Nobody is charged twice or misses a prompt: the rewritten
@@ -21,6 +25,10 @@ None.
 11. A script with no `catch` or `raise` is rewritten to the same bytes, and has the same records, as before
     there were any. All that the pass emits or has emitted loads.
 12. No bytecode that loads can go on adding to a record without end.
+13. Once the host has answered busy, that script asks for no further action until the host sends it
+    another key or interrupt.
+14. A host that never answers busy gets the same rewritten bytes, records, actions and results as before
+    it could.
 
 ## Other rules
 - "May" is judged by paths, in "might wait" and in "may be read later". Both ways of a branch count, even
@@ -60,3 +68,6 @@ None.
   If it runs out in one of those, the fault's position is past the end of the function as written.
 - A record from before records had checksums is a wrong record. Bytecode from then still loads.
 - A record is used up even if `resume` or `interrupt` fails. The actions that were done by then stay done.
+- Busy keeps a caller at their wait only if it answers the first action of a `resume` or an `interrupt`.
+  Every earlier action counts, even a prompt or a look-up, since the package can't tell them from a charge.
+- An action that was answered with busy wasn't done, so asking for it again doesn't break rule 1.
