@@ -24,6 +24,7 @@ pub type PausePoint = liveness.PausePoint
 pub type Program = machine.Program
 pub type Outcome = machine.Outcome
 pub type Record = machine.Record
+pub type Busy = machine.Busy
 pub type BadStart = machine.BadStart
 pub type BadRecord = record.BadRecord
 pub type Fault = machine.Fault

@@ -26,6 +26,9 @@ pub fn Record.from_bytes(take bytes: List<u8>) -> Record { Record { bytes } }
 
 pub unique type Outcome = finished(Int) | waiting(Record)
 
+// A host fails an action with this to say that it did nothing, and may be asked again.
+pub data Busy {}
+
 pub type BadStart = unknown_function | wrong_argument_count
 
 BadStart is Shown {
@@ -43,6 +46,7 @@ pub table Cause    | message: Str {
   out_of_steps     | "it ran for more than max_steps"
   too_deep         | "it would have more than max_depth calls in progress"
   raised(Int)      | "nothing caught the code"
+  busy             | "the host was busy, and the caller couldn't be kept waiting"
 }
 
 // Ends a script. The actions that it has done stay done.
@@ -255,12 +259,13 @@ inline fn registers_in(instruction: Instruction) -> Size {
 }
 
 // Runs a function until it returns or waits. `perform` is given each action's name and arguments,
-// and returns its answer. If it fails, the script ends with that failure.
+// and returns its answer. If it fails, the script ends with that failure. If it's `Busy`, there's
+// no wait to go back to, so the script ends with a fault.
 pub fn Program.start<E>(
   self,
   name: Str,
   arguments: [Int],
-  perform: fn(Str, [Int]) -> Int fails E,
+  perform: fn(Str, [Int]) -> Int fails Busy | E,
   max_steps: Size? = none,
 ) -> Outcome fails BadStart | BadRecord | Fault | E {
   claim never fails BadRecord
@@ -308,7 +313,7 @@ pub fn Program.resume<E>(
   self,
   take waiting: Record,
   key: Int,
-  perform: fn(Str, [Int]) -> Int fails E,
+  perform: fn(Str, [Int]) -> Int fails Busy | E,
   max_steps: Size? = none,
 ) -> Outcome fails BadRecord | Fault | E {
   claim if fails Fault(fault) { fault.cause != :out_of_steps or max_steps is not none }
@@ -365,7 +370,7 @@ pub fn Program.interrupt<E>(
   self,
   take waiting: Record,
   code: Int,
-  perform: fn(Str, [Int]) -> Int fails E,
+  perform: fn(Str, [Int]) -> Int fails Busy | E,
   max_steps: Size? = none,
 ) -> Outcome fails BadRecord | Fault | E {
   claim if fails Fault(fault) { fault.cause != :out_of_steps or max_steps is not none }
@@ -420,7 +425,7 @@ fn Program.resume_entry(self, id: FunctionId) -> Position {
 fn Program.run<E>(
   self,
   take machine: Machine,
-  perform: fn(Str, [Int]) -> Int fails E,
+  perform: fn(Str, [Int]) -> Int fails Busy | E,
   max_steps: Size?,
 ) -> Outcome fails BadRecord | Fault | E {
   proved require machine.is_sound(self)
@@ -467,7 +472,9 @@ fn Program.run<E>(
     var answer = 0
     if machine.instruction(self) is :act(_, action, arguments) {
       machine.get_all(arguments, edit values)
-      answer = ask(@script.actions[action], values, perform).answer
+      answer = ask(@script.actions[action], values, perform).answer catch Busy(_) {
+        fail machine.fault(self, :busy)
+      }
     }
 
     prove actions_done() == done + machine.actions(self, answer)
@@ -484,7 +491,8 @@ fn Program.run<E>(
 type Reply { answer: Int, action: ProofOnly<Action> }
 
 // Every action goes through here, so that claims can speak of it.
-fn ask<E>(action: Str, values: [Int], perform: fn(Str, [Int]) -> Int fails E) -> Reply fails E {
+fn ask<E>(action: Str, values: [Int], perform: fn(Str, [Int]) -> Int fails Busy | E) -> Reply
+    fails Busy | E {
   claim if succeeds {
     result.action == Action { name: action.bytes, values, answer: result.answer }
   }

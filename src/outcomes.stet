@@ -114,6 +114,6 @@ spec fn is_cause_of(ending: blocking.Ending?, cause: Cause) -> Bool {
     :overflow => ending is some(:overflows)
     :division_by_zero => ending is some(:divides_by_zero)
     :raised(code) => ending is some(:raises(expected)) and code == expected
-    :too_deep | :out_of_steps => false
+    :too_deep | :out_of_steps | :busy => false
   }
 }

@@ -1,6 +1,6 @@
 // What the worked cases need of a host.
 
-import pausable { Outcome, Program, Record }
+import pausable { Busy, Outcome, Program, Record }
 import ../src/script { Signal }
 
 // In the listing, " / " stands for a line break.
@@ -31,7 +31,7 @@ pub fn send<E>(
   program: Program,
   take record: Record,
   signal: Signal,
-  perform: fn(Str, [Int]) -> Int fails E,
+  perform: fn(Str, [Int]) -> Int fails Busy | E,
   max_steps: Size,
 ) -> Outcome {
   match signal {

@@ -12,6 +12,7 @@ pub type Event =
   | faulted(Text, Position, Int)  // With the code that a `catch` would have got.
   | raised(Text, Position, Int)
   | too_deep(Text, Position)
+  | turned_away(Text, Position)
   | cut_off
 
 // The host's answer depends on the past, so an action that's repeated or skipped changes the rest.

@@ -34,6 +34,7 @@ fn Caller.follow(
       :division_by_zero => :faulted(fault.function, fault.position, -2)
       :raised(code) => :raised(fault.function, fault.position, code)
       :too_deep => :too_deep(fault.function, fault.position)
+      :busy => :turned_away(fault.function, fault.position)
       :out_of_steps => :cut_off
     })
 
