@@ -34,7 +34,7 @@ fn Exchange.press(edit self, caller: Str, key: Int) {
 }
 
 fn Exchange.keep(edit self, caller: Str, take outcome: Outcome) {
-  if take outcome is :waiting(record) { @waiting[caller] = record }
+  if take outcome is :waiting(record) | :busy(record) { @waiting[caller] = record }
 }
 
 // A real host would play a prompt or reach the billing system here.

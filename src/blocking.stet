@@ -67,6 +67,10 @@ pub spec fn Stack.calls_past(self, source: Script, limit: Int) -> Bool {
   paths.callee_of(@top.instruction(source)) is not none and @depth() + 1 > limit
 }
 
+pub spec fn Stack.is_at_action(self, source: Script) -> Bool {
+  @top.instruction(source) is :act(_, _, _)
+}
+
 pub spec fn Stack.starting(function: Int, arguments: [Word]) -> Stack {
   Stack { outer: [], top: Frame { function, position: 0, values: arguments } }
 }

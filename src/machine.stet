@@ -24,7 +24,8 @@ pub unique type Record { pub readonly bytes: List<u8> }
 // For a record that was stored. Its bytes are checked when it's resumed.
 pub fn Record.from_bytes(take bytes: List<u8>) -> Record { Record { bytes } }
 
-pub unique type Outcome = finished(Int) | waiting(Record)
+// After `busy`, no action has been done, and the caller is still at the wait where they were.
+pub unique type Outcome = finished(Int) | waiting(Record) | busy(Record)
 
 // A host fails an action with this to say that it did nothing, and may be asked again.
 pub data Busy {}
@@ -305,10 +306,12 @@ pub fn Program.start<E>(
     }
   }
 
-  @run(machine, perform, max_steps)
+  @run(machine, none, perform, max_steps)
 }
 
 // Gives a waiting caller's keypress to their script, and runs it until it returns or waits again.
+// If the host is `Busy` at the first action, it gets the record back. At a later one, the script
+// ends with a fault.
 pub fn Program.resume<E>(
   self,
   take waiting: Record,
@@ -361,7 +364,7 @@ pub fn Program.resume<E>(
   } except [perform]
 
   fields = checksum.strip(waiting.bytes, @fingerprint) else fail BadRecord {}
-  @run(Machine.resuming(self, fields, :key(key)), perform, max_steps)
+  @run(Machine.resuming(self, fields, :key(key)), waiting.bytes, perform, max_steps)
 }
 
 // Raises the code at a waiting caller's wait. Otherwise it's just like `resume`, and so are its
@@ -412,7 +415,7 @@ pub fn Program.interrupt<E>(
   } except [perform]
 
   fields = checksum.strip(waiting.bytes, @fingerprint) else fail BadRecord {}
-  @run(Machine.resuming(self, fields, :interrupt(code)), perform, max_steps)
+  @run(Machine.resuming(self, fields, :interrupt(code)), waiting.bytes, perform, max_steps)
 }
 
 fn Program.resume_entry(self, id: FunctionId) -> Position {
@@ -422,9 +425,11 @@ fn Program.resume_entry(self, id: FunctionId) -> Position {
   @script.functions[id].resume_entry() else panic("only a resumable function is resumed")
 }
 
+// `resumed` is the record that the machine begins at, if there is one.
 fn Program.run<E>(
   self,
   take machine: Machine,
+  resumed: [u8]?,
   perform: fn(Str, [Int]) -> Int fails Busy | E,
   max_steps: Size?,
 ) -> Outcome fails BadRecord | Fault | E {
@@ -450,7 +455,7 @@ fn Program.run<E>(
   // An action that failed may still have taken effect, so it isn't tried again, and none follows.
   claim before ask(_, _, _) { ask never failed } except [perform]
 
-  var values = List<Int>(), steps_left = max_steps
+  var values = List<Int>(), steps_left = max_steps, has_acted = false
   loop {
     // No script or record gets more calls in progress than the limit allows.
     invariant machine.depth() <= @max_depth
@@ -473,8 +478,12 @@ fn Program.run<E>(
     if machine.instruction(self) is :act(_, action, arguments) {
       machine.get_all(arguments, edit values)
       answer = ask(@script.actions[action], values, perform).answer catch Busy(_) {
+        // Going back to the wait after an action would have that action done twice.
+        if not has_acted and resumed is some(bytes) { return :busy(Record { bytes }) }
         fail machine.fault(self, :busy)
       }
+
+      has_acted = true
     }
 
     prove actions_done() == done + machine.actions(self, answer)

@@ -66,12 +66,15 @@ spec fn Program.after_wait(self, source: Script, waiting: Stack, signal: Signal)
 }
 
 // The blocking script does the same actions, and then returns the same value, or comes to a wait
-// that the record is exactly right for.
+// that the record is exactly right for. If the host was busy, it comes to its first action.
 pub spec fn ends_with(origin: Origin, actions: [Action], outcome: Outcome) -> Bool {
   match outcome {
     :finished(value) => returns_value(origin, actions, value)
     :waiting(waiting) => any end: Stack {
       runs_to(origin, actions, end) and end.is_saved_in(origin.source, waiting.fields())
+    }
+    :busy(_) => actions.size == 0 and any end: Stack {
+      runs_to(origin, actions, end) and end.is_at_action(origin.source)
     }
   }
 }
@@ -104,6 +107,8 @@ spec fn is_fault_of(source: Script, limit: Int, stack: Stack, fault: Fault) -> B
     and fault.position == stack.top.position
     and if fault.cause is :too_deep {
       stack.calls_past(source, limit)
+    } else if fault.cause is :busy {
+      stack.is_at_action(source)
     } else {
       is_cause_of(stack.ending(source), fault.cause)
     }

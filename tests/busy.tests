@@ -1,8 +1,8 @@
 // A host that turns actions away without doing them.
 
-import pausable { Busy, Fault, Outcome, Program, Record }
+import pausable { BadRecord, Busy, Fault, Outcome, Program, Record }
 import ../src/script { Signal }
-import ./hosting { bank, record_of, rewritten, send }
+import ./hosting { bank, forbid, record_of, rewritten, send }
 
 // `asked` has the actions that the latest call asked for, whether or not they were done.
 type Host { program: Program, asked: List<Text> = [] }
@@ -31,6 +31,58 @@ fn Host.send(edit self, take record: Record, signal: Signal, busy_at: Str = "") 
   )
 }
 
+// Expects the host to be told that it was busy, and to get the same bytes back.
+fn Host.send_while_busy(edit self, take record: Record, signal: Signal, busy_at: Str) -> Record {
+  bytes = copy record.bytes
+  :busy(kept) = @send(record, signal, busy_at) else panic("it should be busy")
+  expect kept.bytes == bytes
+  kept
+}
+
+const payment = "function pay 2 / r2 = wait / r2 = act charge r0 r1 / return r2"
+
+test "a busy payment can be tried as often as it takes" {
+  var host = Host(payment)
+  var record = record_of(host.start("pay", [730155, 1999]))
+  expect record.bytes == [0xb6, 0x48, 0x56, 0x83, 0xe7, 0x80, 0x68, 0xe2, 0x98]
+  for _ in 0..=1000 {
+    record = host.send_while_busy(record, :key(1), "charge")
+    expect host.asked == ["charge [730155, 1999]"]
+  }
+
+  expect host.send(record, :key(1)) is :finished(0)
+  expect host.asked == ["charge [730155, 1999]"]
+}
+
+fn kept_payment() -> Record {
+  var host = Host(payment)
+  record = record_of(host.start("pay", [730155, 1999]))
+  host.send_while_busy(record, :key(1), "charge")
+}
+
+test "the record that came back is refused if any one bit of it has changed" {
+  program = Program.load(rewritten(payment))
+  intact = kept_payment().bytes
+  for bit in 0..8 * intact.size {
+    var bytes = copy intact
+    bytes[bit / 8] ^= u8(1 << (bit % 8))
+    expect program.resume(Record.from_bytes(bytes), 1, forbid) fails BadRecord {}
+  }
+}
+
+data Declined {}
+
+test "after busy, an action that fails still ends the script with that failure" {
+  program = Program.load(rewritten(payment))
+  expect program.resume(kept_payment(), 1, (_, _) => fail Declined {}) fails Declined {}
+}
+
+test "every integer is still an ordinary answer" {
+  program = Program.load(rewritten(payment))
+  reply = each(-1, -2, 0, Int.min_value(), Int.max_value())
+  expect program.resume(kept_payment(), 1, (_, _) => reply) is :finished(value) and value == reply
+}
+
 const holding = """
   function pay 2
     r2 = act hold r0 r1
@@ -41,6 +93,21 @@ const holding = """
     r3 = act release r0 r2
     return r4
   """
+
+test "a caller may hang up while the host is busy, and that may be busy too" {
+  var host = Host(holding)
+  var record = record_of(host.start("pay", [730155, 1999]))
+  expect host.asked == ["hold [730155, 1999]"]
+
+  record = host.send_while_busy(record, :key(1), "charge")
+  expect host.asked == ["charge [88]"]
+
+  record = host.send_while_busy(record, :interrupt(2), "release")
+  expect host.asked == ["release [730155, 88]"]
+
+  expect host.send(record, :interrupt(2)) is :finished(2)
+  expect host.asked == ["release [730155, 88]"]
+}
 
 test "busy ends a script that's just starting" {
   var host = Host(holding)
@@ -53,6 +120,33 @@ test "busy ends a script that's just starting" {
   expect host.asked == ["hold [730155, 1999]"]
 }
 
+const tipping = """
+  function tip 1
+    r1 = wait
+    r0 = add r0 r1
+    r1 = call bill r0 catch r2 bad
+    return r0
+  bad:
+    r1 = act sorry r2
+    return r2
+  function bill 1
+    r0 = act charge r0
+    jump_if r0 declined
+    return r0
+  declined:
+    raise r0
+  """
+
+test "no catch gets busy, and nothing is left of the key that met it" {
+  var host = Host(tipping)
+  var record = record_of(host.start("tip", [1999]))
+  record = host.send_while_busy(record, :key(5), "charge")
+  expect host.asked == ["charge [2004]"]
+
+  expect host.send(record, :key(3)) is :finished(2002)
+  expect host.asked == ["charge [2002]"]
+}
+
 const helpline: Str = embed "../demo/helpline.script"
 const hash = 11
 
@@ -60,6 +154,17 @@ fn Host.ring_and_press(edit self, keys: [Int]) -> Record {
   var record = record_of(@start("helpline", []))
   for key in keys { record = record_of(@send(record, :key(key))) }
   record
+}
+
+test "the host can tell busy from coming back round to the same wait" {
+  var host = Host(helpline)
+  var record = host.ring_and_press([7, 3, 0, 1, 5, 5, hash])
+  at_menu = copy record.bytes
+  record = host.send_while_busy(record, :key(1), "look_up_balance")
+  expect host.asked == ["look_up_balance [730155]"]
+
+  expect record_of(host.send(record, :key(1))).bytes == at_menu
+  expect host.asked == ["look_up_balance [730155]", "say_balance [4250]", "offer_menu []"]
 }
 
 test "a caller who has been charged isn't put back where they'd be charged again" {

@@ -8,6 +8,7 @@ import ./plain_analysis { Open, Plain, catch_of }
 pub type Event =
   | acted(Text, List<Int>)
   | waited(List<u8>)
+  | kept_waiting(List<u8>)
   | finished(Int)
   | faulted(Text, Position, Int)  // With the code that a `catch` would have got.
   | raised(Text, Position, Int)

@@ -47,6 +47,10 @@ fn Caller.follow(
       @events.push(:waited(record.bytes))
       @record = record.bytes
     }
+    :busy(record) => {
+      @events.push(:kept_waiting(record.bytes))
+      @record = record.bytes
+    }
   }
 }
 
