@@ -1,12 +1,14 @@
 // Runs a script as it was written, blocking at each wait, to say what its rewritten form has to do.
 // It also works out each record from the format's description, a bit at a time.
 
+import pausable { Busy }
 import ../src/script { FunctionId, Operator, Position, Register, Signal }
 import ./plain_analysis { Open, Plain, catch_of }
 
 // What can be seen of a run from outside.
 pub type Event =
   | acted(Text, List<Int>)
+  | asked_while_busy(Text, List<Int>)
   | waited(List<u8>)
   | kept_waiting(List<u8>)
   | finished(Int)
@@ -20,6 +22,18 @@ pub type Event =
 pub fn answer(edit events: List<Event>, action: Str, arguments: [Int]) -> Int {
   events.push(:acted(action, arguments))
   events.size % 3
+}
+
+// The host is busy whenever the number of events so far is one of `busy_at`.
+pub fn answer_unless_busy(
+  edit events: List<Event>,
+  busy_at: [Int],
+  action: Str,
+  arguments: [Int],
+) -> Int {
+  if not busy_at.has(events.size) { return answer(edit events, action, arguments) }
+  events.push(:asked_while_busy(action, arguments))
+  fail Busy {}
 }
 
 type Frame {
@@ -54,11 +68,13 @@ pub fn run_blocking(
   signals: [Signal],
   max_steps: Int,
   max_depth: Int = 10_000,
+  busy_at: [Int] = [],
 ) -> List<Event> {
   var events = List<Event>()
   var frame = Frame.new(function, arguments)
   var outer = List<Frame>()
   var signals_used = 0
+  var last_wait: (List<Frame>, Frame)? = none  // It's none if an action has been done since.
   fingerprint = crc_after(0, rewritten)
   for _ in 0..max_steps {
     running = plain.source.functions[frame.function]
@@ -79,14 +95,24 @@ pub fn run_blocking(
       } else {
         target
       }
-      :act(to, action, from) => frame.complete(
-        to,
-        answer(edit events, plain.source.actions[action], from.map(r => frame.get(r))),
-      )
+      :act(to, action, from) => {
+        (name, values) = (plain.source.actions[action], from.map(r => frame.get(r)))
+        reply = answer_unless_busy(edit events, busy_at, name, values) catch Busy(_) {
+          (outer, frame) =
+            last_wait else return events + [:turned_away(running.name, frame.position)]
+          continue
+        }
+
+        last_wait = none
+        frame.complete(to, reply)
+      }
       :wait(to, _) => {
         ways = ways_back(plain, outer + [frame])
         for depth, edit call in outer { call.is_left_out = not is_kept(plain, call, ways[depth]) }
-        events.push(:waited(with_checksum(fields_for(plain, outer + [frame], ways), fingerprint)))
+        bytes = with_checksum(fields_for(plain, outer + [frame], ways), fingerprint)
+        was_busy = events.last() is some(:asked_while_busy(_, _))
+        events.push(if was_busy { :kept_waiting(bytes) } else { :waited(bytes) })
+        last_wait = (outer, frame)
         match signals.get(signals_used) else return events {
           :key(key) => frame.complete(to, key)
           :interrupt(code) => uncaught = :raised(running.name, frame.position, code)

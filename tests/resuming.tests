@@ -1,10 +1,10 @@
-import pausable { Outcome, Program, Record }
+import pausable { Busy, Outcome, Program, Record }
 import random
 import ../src/bytecode
 import ../src/script { Signal }
 import ./hosting { send }
 import ./plain_analysis { Plain }
-import ./plain_machine { Event, answer, crc_after, run_blocking, with_checksum }
+import ./plain_machine { Event, answer, answer_unless_busy, crc_after, run_blocking, with_checksum }
 import ./random_script { Scale, nested_script, raising_script, random_signal, random_value }
 
 const callers_per_script = 4
@@ -16,6 +16,7 @@ const rewritten_steps = 8 * plain_steps
 
 type Caller {
   signals: List<Signal>,
+  busy_at: List<Int> = [],
   expected: List<Event>,
   events: List<Event> = [],
   record: List<u8>? = none,
@@ -59,6 +60,7 @@ test "callers who take turns each see what the blocking script would do, and get
 ) {
   var rng = random.new(seed)
   max_depth = each(10_000, rng.below(5))
+  busy_times = each(0, 6)
   var sources = List.filled_by(10, _ => nested_script(edit rng))
   for scale in List.filled(9, Scale.small) + Scale.all {
     sources.push(raising_script(edit rng, scale))
@@ -74,16 +76,20 @@ test "callers who take turns each see what the blocking script would do, and get
       id = rng.below(source.functions.size)
       arguments = List.filled_by(source.functions[id].parameter_count, _ => random_value(edit rng))
       signals = List.filled_by(6, _ => random_signal(edit rng))
+      busy_at = List.filled_by(busy_times, _ => Int(rng.below(20)))
       var caller = Caller {
         signals: signals.reversed(),
-        expected: run_blocking(plain, rewritten, id, arguments, signals, plain_steps, max_depth),
+        busy_at,
+        expected: run_blocking(
+          plain, rewritten, id, arguments, signals, plain_steps, max_depth, busy_at,
+        ),
       }
 
       caller.follow(
         (edit events) => program.start(
           source.functions[id].name,
           arguments,
-          (action, values) => answer(edit events, action, values),
+          (action, values) => answer_unless_busy(edit events, busy_at, action, values),
           rewritten_steps,
         )
       )
@@ -94,12 +100,13 @@ test "callers who take turns each see what the blocking script would do, and get
       index = rng.below(callers.size)
       edit caller = callers[index]
       if caller.record.take() is some(bytes) and caller.signals.pop() is some(signal) {
+        busy_at = copy caller.busy_at
         caller.follow(
           (edit events) => send(
             program,
             Record.from_bytes(bytes),
             signal,
-            (action, values) => answer(edit events, action, values),
+            (action, values) => answer_unless_busy(edit events, busy_at, action, values),
             rewritten_steps,
           )
         )
@@ -117,6 +124,63 @@ fn expect_same(events: [Event], expected: [Event]) {
     expect events.first_items(expected.size - 1) == expected[..expected.size - 1]
   } else {
     expect events == expected
+  }
+}
+
+fn answer_at_times(
+  edit events: List<Event>,
+  edit rng: random.Rng,
+  action: Str,
+  values: [Int],
+) -> Int {
+  if rng.below(3) == 0 { fail Busy {} }
+  answer(edit events, action, values)
+}
+
+// The blocking run here knows nothing of busy, so it can't share a mistake about when to go back.
+test "trying again after busy never repeats or skips an action" (seed: u32) {
+  var rng = random.new(seed)
+  for number in 0..20 {
+    source = if number % 2 == 0 { raising_script(edit rng) } else { nested_script(edit rng) }
+    rewritten = pausable.rewrite(bytecode.encode(source))
+    arguments = List.filled_by(source.functions[0].parameter_count, _ => random_value(edit rng))
+    signals = List.filled_by(6, _ => random_signal(edit rng))
+    var caller = Caller {
+      signals: signals.reversed(),
+      expected: run_blocking(Plain.of(source), rewritten, 0, arguments, signals, plain_steps),
+    }
+
+    program = Program.load(rewritten)
+    caller.follow(
+      (edit events) => program.start(
+        "f0",
+        arguments,
+        (action, values) => answer(edit events, action, values),
+        rewritten_steps,
+      )
+    )
+    while caller.record.take() is some(bytes) and caller.signals.pop() is some(signal) {
+      caller.follow(
+        (edit events) => send(
+          program,
+          Record.from_bytes(bytes),
+          signal,
+          (action, values) => answer_at_times(edit events, edit rng, action, values),
+          rewritten_steps,
+        )
+      )
+      if caller.events.last() is some(:kept_waiting(_)) {
+        _ = caller.events.pop()
+        caller.signals.push(signal)
+      }
+    }
+
+    if caller.events.last() is some(:turned_away(_, _)) {
+      _ = caller.events.pop()
+      caller.expected.truncate(caller.events.size)
+    }
+
+    expect_same(caller.events, caller.expected)
   }
 }
 
