@@ -1,6 +1,6 @@
 // Runs the package on large inputs, checks the answers, and prints how long each part took.
 
-import pausable { Fault, Outcome, Program, Record }
+import pausable { Busy, Fault, Outcome, Program, Record }
 
 const helpline: Str = embed "../demo/helpline.script"
 const hash_key = 11
@@ -179,6 +179,11 @@ fn largest_record(catches: Bool) {
   record = record_of(program.resume(record, 1, (_, _) => 0))
   bits = 10_000 * (2 + 255 * 67) + if catches { 9999 * 2 } else { 0 }
   check(record.bytes.size == bits.ceil_div(8) + checksum_size, "the largest record")
+  record = kept_record_of(program.resume(record, 1, (_, _) => fail Busy {}))
+  if catches {
+    record = kept_record_of(program.interrupt(record, 2, (_, _) => fail Busy {}))
+  }
+
   outcome = if catches {
     program.interrupt(record, 2, (_, _) => 0)
   } else {
@@ -200,6 +205,11 @@ fn timed_rewrite(title: Str, listing: Str) -> List<u8> {
 
 fn record_of(take outcome: Outcome) -> Record {
   :waiting(record) = take outcome else panic("the script ended early")
+  record
+}
+
+fn kept_record_of(take outcome: Outcome) -> Record {
+  :busy(record) = take outcome else panic("the host wasn't told that it was busy")
   record
 }
 
