@@ -173,6 +173,9 @@ test "trying again after busy never repeats or skips an action" (seed: u32) {
         _ = caller.events.pop()
         caller.signals.push(signal)
       }
+
+      // It has gone past all that's known, so there's no more to compare.
+      if caller.events.size > caller.expected.size { break }
     }
 
     if caller.events.last() is some(:turned_away(_, _)) {
