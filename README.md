@@ -57,11 +57,12 @@ demo/main.stet runs a whole helpline for two callers at once. To try it:
 | `assemble(text)`, `disassemble(bytes)` | Convert between a listing and bytecode, before or after the pass. |
 | `Program.load(bytes, max_depth)` | Checks rewritten bytecode. It refuses any that could still block, could read its record after an action, or could go on adding to a record without end. `max_depth` is 10,000 if you leave it out. |
 | `program.start(name, arguments, perform)` | Runs a function, and returns `:finished(value)` or `:waiting(record)`. |
-| `program.resume(record, key, perform)` | Carries on just after the wait, and returns the same. |
+| `program.resume(record, key, perform)` | Carries on just after the wait, and returns the same, or else `:busy(record)`. |
 | `program.interrupt(record, code, perform)` | Raises the code at the wait. Otherwise it's just like `resume`, with the same checks, limits and outcomes. |
 | `record.bytes`, `Record.from_bytes(bytes)` | For keeping a record somewhere else. |
 
-- `perform` does each of the script's actions. If it fails, the script ends with that failure.
+- `perform` does each of the script's actions. If it fails, the script ends with that failure,
+  unless it's `Busy`.
 - A raise that nothing catches ends the script with a `Fault`. So does running for more than
   `max_steps` instructions, which `start`, `resume` and `interrupt` take last. There's no limit by
   default, so pass one if a script might loop forever without waiting.
@@ -137,6 +138,76 @@ done
 
 A script with no `catch` or `raise` has the same rewritten bytes and the same records as it had before
 there were any. Its waiting callers can be interrupted too.
+
+### When the host is busy
+`perform` answers busy by failing with `Busy`, which means that it did nothing. Then `resume` or
+`interrupt` returns `:busy(record)`, and the caller is still at the same wait.
+
+```stet
+import acme/pausable
+
+const listing = """
+  function pay 2             ; r0 is the account, and r1 the amount
+    r2 = wait
+    r2 = act charge r0 r1
+    return r1
+  """
+
+type Billing { busy_tries: Int }
+
+fn Billing.perform(edit self, action: Str, values: [Int]) -> Int {
+  if @busy_tries > 0 {
+    @busy_tries -= 1
+    fail pausable.Busy {}
+  }
+
+  Console.print("{action} {values}")
+  0
+}
+
+fn main() {
+  program = pausable.Program.load(pausable.rewrite(pausable.assemble(listing)))
+  var billing = Billing { busy_tries: 2 }
+  var outcome =
+    program.start("pay", [730155, 1999], (action, values) => billing.perform(action, values))
+  loop {
+    record = match take outcome {
+      :waiting(asked) => {
+        Console.print("the caller presses 1")
+        asked
+      }
+      :busy(kept) => {
+        Console.print("busy, so try again")  // A real host would wait a second first.
+        kept
+      }
+      :finished(cents) => {
+        Console.print("paid {cents}")
+        return
+      }
+    }
+
+    outcome = program.resume(record, 1, (action, values) => billing.perform(action, values))
+  }
+}
+```
+```text
+the caller presses 1
+busy, so try again
+busy, so try again
+charge [730155, 1999]
+paid 1999
+```
+- The record has the same bytes as before. Send the same key or interrupt again, as often as you need,
+  or send another.
+- **A caller is kept only if the busy action is the first since their wait.** Otherwise trying again
+  would repeat the earlier ones, and could charge them twice. So put an action that may be busy straight
+  after a wait, with not even a prompt before it.
+- At a later action, or in `start`, busy ends the script with a `Fault`. Its cause is `busy`, and it
+  gives the action's function and position as written. Earlier actions stay done.
+- Busy isn't a raise, so no `catch` gets it. After that fault, it's up to you to release any hold.
+- Answer busy only if you know that nothing was done. A request that timed out may have been.
+- If a generic function of yours passes `perform` on, give that the type
+  `fn(Str, [Int]) -> Int fails Busy | E`. With just `fails E`, `Busy` is a failure like any other.
 
 ### Wrong records
 A record ends with a 3-byte checksum of its contents and of the rewritten bytecode that made it. The

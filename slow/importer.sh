@@ -20,7 +20,7 @@ cd "$work/helpline"
 stet add "$package" acme/pausable
 rm -f src/main.tests
 
-for example in 1 2; do
+for example in 1 2 3; do
   block stet $example > src/main.stet
   block text $example > "$work/expected"
 

@@ -13,7 +13,7 @@ block() {
     inside' README.md
 }
 
-for example in 1 2; do
+for example in 1 2 3; do
   block stet $example | sed 's|^import acme/pausable$|import pausable|' > "$work/main.stet"
   block text $example > "$work/expected"
   stet run "$work/main.stet" > "$work/printed"
