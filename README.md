@@ -285,7 +285,7 @@ These are proved for scripts of any size:
 | A value is saved exactly when it may be read later before being overwritten, even if only by a handler. A caller's values count only along the ways back to it that are open, and nothing is saved of a call that the script can't get back to. | `plans`, `start`, `resume`, `interrupt` |
 | A function that can never wait comes out byte for byte unchanged, and each other one is split at exactly its pause points. | `rewrite` |
 | The pass accepts all well-formed blocking bytecode, and `Program.load` accepts all that it emits. | `rewrite`, `rewritten_bytes_load` |
-| Resuming continues just after the wait, with no action repeated or skipped. A call does the same actions as the blocking script would with the same `max_depth`, in the same order and with the same values. It then has the same result or fault, or gives the record for the same wait, which `resume` and `interrupt` will accept. | `start`, `resume`, `interrupt` |
+| Resuming continues just after the wait, with no action repeated or skipped. A call does the same actions as the blocking script would with the same `max_depth`, in the same order and with the same values. Unless the host is busy, it then has the same result or fault, or gives the record for the same wait, which `resume` and `interrupt` will accept. | `start`, `resume`, `interrupt` |
 | That includes raises. Each goes to the nearest `catch` around it, exactly once, however many waits have passed. One that nothing catches gives the right cause and code, and its place as written. | `start`, `resume`, `interrupt` |
 | A record reads back as the pause points and values that were written into it. A value takes the narrowest of the format's eight widths that holds it, and a pause point takes the fewest bits that can count them. | src/record.stet |
 | Each record is given the right checksum, and one with a wrong checksum is refused. So a record is always refused if just one byte of it has changed, or just one byte of its bytecode. The same bytecode, loaded again, expects the same checksum. | `start`, `resume`, `interrupt`, `records_keep_to_their_bytecode` |
@@ -296,6 +296,8 @@ These are proved for scripts of any size:
 | No listing, bytecode or record can make `assemble`, `disassemble`, `survey`, `rewrite`, `Program.load`, `start`, `resume` or `interrupt` panic. | each of them, or proved.stet |
 | `assemble`, `disassemble`, `survey`, `rewrite` and `Program.load` always end. | each of them |
 | An action that fails isn't tried again, and no other follows it in that call. | `Program.run` |
+| No action follows a busy one in that call. You get `:busy` exactly when the first action after a wait was busy. Then no action has been done, and the record has the same bytes, so trying again repeats nothing. | `start`, `resume`, `interrupt` |
+| You get the fault `busy` exactly when any other action was busy. It gives the place of the blocking script's next action. | `start`, `resume`, `interrupt` |
 
 The claims are only as right as their definitions, which are kept apart from the code that they
 judge. src/paths.stet says what "might wait" and "may be read later" mean, and src/blocking.stet what
@@ -310,13 +312,14 @@ Where the proofs stop:
   against some that the earlier package made.
 - If a call runs out of `max_steps`, its actions are proved to be the first ones that the blocking
   script does. Counting the steps is only tested, as is the rest of what happens when `perform`
-  fails: that the actions until then were right, and that you get its failure.
+  fails: that the actions until then were right, and that you get its failure. So are the name and
+  values of an action that's answered with busy.
 - The actions in the claims are those that go through `ask`, a two-line function in src/machine.stet.
-  That it's the only caller of `perform`, calls it once, and passes everything on unchanged, is only
-  tested.
-- That those three calls never panic is proved for a host that gives any answers, and may fail at
-  any action. A panic in your own `perform` isn't covered. Their other claims are proved for the
-  `perform` closures that this package's own programs pass.
+  That it's the only caller of `perform`, calls it once, reports busy exactly when that fails with
+  `Busy`, and passes everything else on unchanged, is only tested.
+- That those three calls never panic is proved for a host that gives any answers, and may be busy or
+  fail at any action. A panic in your own `perform` isn't covered. Their other claims are proved for
+  the `perform` closures that this package's own programs pass.
 - The limit on calls is proved, but the memory that they take is only measured.
 - The chance of 1 in 16 million is that of a 24-bit CRC, and isn't proved. Refusing records after
   larger changes, and those that have no checksum, is only tested. By the same chance, the bytecode's
@@ -329,8 +332,9 @@ Where the proofs stop:
 
 The tests check the definitions too, since they compare the package with a separate path search and
 blocking interpreter, and compare records bit for bit. They use hand-worked cases, damaged bytecode
-and records, callers who take turns, and random scripts with loops, recursion, handlers and dead code.
-Those have up to 40 functions, 300 instructions in one, and all 256 registers.
+and records, callers who take turns, hosts that are sometimes busy, and random scripts with loops,
+recursion, handlers and dead code. Those have up to 40 functions, 300 instructions in one, and all 256
+registers.
 
 Indexes and sums may still have guards at run time, though the claims about panics show that none of
 them fails.

@@ -291,6 +291,11 @@ pub fn Program.start<E>(
     }
   } except [perform]
 
+  // Busy is always a fault, and no action follows it.
+  claim not (succeeds and result is :busy(_))
+  claim (fails Fault { cause: :busy, .. }) == (ask returned :busy) except [perform]
+  claim before ask(_, _, _) { ask never returned :busy } except [perform]
+
   id = @ids.get(name) else fail BadStart.unknown_function
   if arguments.size != @script.functions[id].parameter_count { fail BadStart.wrong_argument_count }
   machine = Machine.starting(self, id, arguments)
@@ -363,6 +368,20 @@ pub fn Program.resume<E>(
     }
   } except [perform]
 
+  // Busy keeps the caller at the first action, and is a fault at any other. No action follows it.
+  claim (succeeds and result is :busy(_)) == (ask returned :busy and ask.calls.size == 1) except [
+    perform,
+  ]
+  claim (fails Fault { cause: :busy, .. }) == (ask returned :busy and ask.calls.size > 1) except [
+    perform,
+  ]
+  claim before ask(_, _, _) { ask never returned :busy } except [perform]
+
+  // A caller who's kept has lost nothing, and has had nothing done that another key could repeat.
+  claim if succeeds and result is :busy(kept) {
+    kept.bytes == waiting.bytes and actions_done().size == 0
+  } except [perform]
+
   fields = checksum.strip(waiting.bytes, @fingerprint) else fail BadRecord {}
   @run(Machine.resuming(self, fields, :key(key)), waiting.bytes, perform, max_steps)
 }
@@ -414,6 +433,18 @@ pub fn Program.interrupt<E>(
     }
   } except [perform]
 
+  claim (succeeds and result is :busy(_)) == (ask returned :busy and ask.calls.size == 1) except [
+    perform,
+  ]
+  claim (fails Fault { cause: :busy, .. }) == (ask returned :busy and ask.calls.size > 1) except [
+    perform,
+  ]
+  claim before ask(_, _, _) { ask never returned :busy } except [perform]
+
+  claim if succeeds and result is :busy(kept) {
+    kept.bytes == waiting.bytes and actions_done().size == 0
+  } except [perform]
+
   fields = checksum.strip(waiting.bytes, @fingerprint) else fail BadRecord {}
   @run(Machine.resuming(self, fields, :interrupt(code)), waiting.bytes, perform, max_steps)
 }
@@ -455,12 +486,22 @@ fn Program.run<E>(
   // An action that failed may still have taken effect, so it isn't tried again, and none follows.
   claim before ask(_, _, _) { ask never failed } except [perform]
 
+  claim before ask(_, _, _) { ask never returned :busy } except [perform]
+  claim (succeeds and result is :busy(_))
+    == (ask returned :busy and ask.calls.size == 1 and resumed is not none) except [perform]
+  claim (fails Fault { cause: :busy, .. })
+    == (ask returned :busy and (ask.calls.size > 1 or resumed is none)) except [perform]
+  claim if succeeds and result is :busy(kept) {
+    resumed is some(bytes) and kept.bytes == bytes and actions_done().size == 0
+  } except [perform]
+
   var values = List<Int>(), steps_left = max_steps, has_acted = false
   loop {
     // No script or record gets more calls in progress than the limit allows.
     invariant machine.depth() <= @max_depth
 
     invariant machine.is_sound(self)
+    invariant has_acted == (ask called) and ask never returned :busy
     invariant machine.signal is none or ((old machine).signal is not none and ask never called)
     invariant every origin: Origin {
       if (old machine).tracks(self, origin, []) { machine.tracks(self, origin, actions_done()) }
@@ -476,13 +517,15 @@ fn Program.run<E>(
 
     var answer = 0
     if machine.instruction(self) is :act(_, action, arguments) {
+      proof busy_is_tracked(self, machine, done)
       machine.get_all(arguments, edit values)
-      answer = ask(@script.actions[action], values, perform).answer catch Busy(_) {
+      :done(given, _) = ask(@script.actions[action], values, perform) else {
         // Going back to the wait after an action would have that action done twice.
         if not has_acted and resumed is some(bytes) { return :busy(Record { bytes }) }
         fail machine.fault(self, :busy)
       }
 
+      answer = given
       has_acted = true
     }
 
@@ -497,15 +540,15 @@ fn Program.run<E>(
   }
 }
 
-type Reply { answer: Int, action: ProofOnly<Action> }
+type Reply = done(Int, ProofOnly<Action>) | busy
 
 // Every action goes through here, so that claims can speak of it.
 fn ask<E>(action: Str, values: [Int], perform: fn(Str, [Int]) -> Int fails Busy | E) -> Reply
-    fails Busy | E {
-  claim if succeeds {
-    result.action == Action { name: action.bytes, values, answer: result.answer }
+    fails E {
+  claim if succeeds and result is :done(answer, done) {
+    done == Action { name: action.bytes, values, answer }
   }
 
-  answer = perform(action, values)
-  Reply { answer, action: proof_only(Action { name: action.bytes, values, answer }) }
+  answer = perform(action, values) catch Busy(_) { return :busy }
+  :done(answer, proof_only(Action { name: action.bytes, values, answer }))
 }

@@ -54,7 +54,7 @@ pub proof fn records_keep_to_their_bytecode(bytes: [u8], other_bytes: [u8], give
 
 // The actions that the host has done during the call, in order.
 spec fn actions_done() -> [Action] {
-  ask.calls.filter_map(call => call.result).map(reply => reply.action)
+  ask.calls.filter_map(call => if call.result is some(:done(_, action)) { action } else { none })
 }
 
 spec fn Program.at_start(self, source: Script, id: Int, arguments: [Word]) -> Origin {

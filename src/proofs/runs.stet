@@ -277,6 +277,29 @@ proof fn failures_are_tracked(program: Program, machine: Machine, actions: [Acti
   }
 }
 
+// If the machine is at an action, so is the blocking script, and in the same place.
+proof fn busy_is_tracked(program: Program, machine: Machine, actions: [Action]) {
+  require machine.is_placed(program), machine.next(program) is :act(_, _, _)
+  claim every origin: Origin {
+    if machine.tracks(program, origin, actions) {
+      faults_with(origin, actions, machine.fault(program, :busy))
+    }
+  } by {
+    prove every state: State {
+      every stack: Stack {
+        if machine.shows(state) and mirrors(origin, program.script, state, stack, actions) {
+          faults_with(origin, actions, machine.fault(program, :busy))
+        }
+      }
+    } by {
+      step_can_run(program, machine)
+      mirrored_step(origin, program.script, state, stack, actions, 0)
+      prove state.stack.actions(program.script, 0).size == 1
+      simulation.code_at(origin.source, program.script, stack.top)
+    }
+  }
+}
+
 proof fn start_is_tracked(program: Program, machine: Machine, source: Script, arguments: [Word]) {
   spec origin = program.at_start(source, machine.function, arguments)
   spec state = State { stack: origin.start, unread: [], written: [], ways: :both }
