@@ -294,7 +294,6 @@ proof fn busy_is_tracked(program: Program, machine: Machine, actions: [Action]) 
     } by {
       step_can_run(program, machine)
       mirrored_step(origin, program.script, state, stack, actions, 0)
-      prove state.stack.actions(program.script, 0).size == 1
       simulation.code_at(origin.source, program.script, stack.top)
     }
   }

@@ -363,6 +363,8 @@ proof fn catchers_match(
 
   if depth > 0 {
     frame = stack.frame(depth - 1)
+
+    // A raise passes straight through a call that has no `catch`.
     if frame.handler(source) is none { dropping.ways_pass_through(source, frame, :by_raise) }
     if frame.is_left_out {
       catchers_match(source, target, rewritten, count, stack, depth - 1)
@@ -1138,6 +1140,7 @@ pub proof fn step_with_no_signal(
       }
     }
   } else if is_running(source, target, state, stack) {
+    // It's an instruction that the pass added, so the blocking script stays where it is.
     prove is_running(source, target, next_state, stack)
   } else {
     prove every depth in 0..stack.outer.size + 1 {
