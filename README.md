@@ -277,58 +277,73 @@ a payment under way, a record is at most 16 bytes, and a keypress takes about 0.
 functions, and about a second for one function with 100,000 waits and 255 values live at each.
 
 ## What's proved, and what's tested
-These are proved for scripts of any size:
+These are proved for scripts of any size. A *run* is one use of `start`, `resume` or `interrupt`, and
+the *blocking script* is the script as you wrote it, before the pass.
 
 | What's proved | The claim is on |
 |-|-|
 | Exactly the functions that might wait are found, directly or through any chain or cycle of calls. | `analyze`, `survey` |
-| A value is saved exactly when it may be read later before being overwritten, even if only by a handler. A caller's values count only along the ways back to it that are open, and nothing is saved of a call that the script can't get back to. | `plans`, `start`, `resume`, `interrupt` |
-| A function that can never wait comes out byte for byte unchanged, and each other one is split at exactly its pause points. | `rewrite` |
+| A value is saved exactly when some path from the wait may read it before overwriting it, even if only in a handler. Both ways of every branch count. Nothing is saved of a call that no path gets back to. | `plans`, each run |
+| A function that can never wait comes out byte for byte unchanged. Any other is split at exactly the waits, and the calls that might wait, that a path reaches. | `rewrite` |
 | The pass accepts all well-formed blocking bytecode, and `Program.load` accepts all that it emits. | `rewrite`, `rewritten_bytes_load` |
-| Resuming continues just after the wait, with no action repeated or skipped. A call does the same actions as the blocking script would with the same `max_depth`, in the same order and with the same values. Unless the host is busy, it then has the same result or fault, or gives the record for the same wait, which `resume` and `interrupt` will accept. | `start`, `resume`, `interrupt` |
-| That includes raises. Each goes to the nearest `catch` around it, exactly once, however many waits have passed. One that nothing catches gives the right cause and code, and its place as written. | `start`, `resume`, `interrupt` |
-| A record reads back as the pause points and values that were written into it. A value takes the narrowest of the format's eight widths that holds it, and a pause point takes the fewest bits that can count them. | src/record.stet |
-| Each record is given the right checksum, and one with a wrong checksum is refused. So a record is always refused if just one byte of it has changed, or just one byte of its bytecode. The same bytecode, loaded again, expects the same checksum. | `start`, `resume`, `interrupt`, `records_keep_to_their_bytecode` |
-| No script or record gets more calls in progress than `max_depth` allows, in any bytecode that loads. | `Program.run` |
-| A script gets `too_deep` only at the first call that would take the blocking script past the limit, or from a record that's deeper than the limit. Such a record gives a fault before any action. | `start`, `resume`, `interrupt` |
-| In any bytecode that loads, only a pause adds to a record. Once it has begun, each step goes on with it, one instruction further down the same function or out in a caller. So it can't go on without end. | `Machine.step` |
-| `resume` and `interrupt` refuse a record before any action or not at all, and `start` never refuses one. That holds for any bytecode that loads, even if it's hand-written or damaged. | `start`, `resume`, `interrupt` |
-| No listing, bytecode or record can make `assemble`, `disassemble`, `survey`, `rewrite`, `Program.load`, `start`, `resume` or `interrupt` panic. | each of them, or proved.stet |
-| `assemble`, `disassemble`, `survey`, `rewrite` and `Program.load` always end. | each of them |
-| An action that fails isn't tried again, and no other follows it in that call. | `Program.run` |
-| No action follows a busy one in that call. You get `:busy` exactly when the first action after a wait was busy. Then no action has been done, and the record has the same bytes, so trying again repeats nothing. | `start`, `resume`, `interrupt` |
-| You get the fault `busy` exactly when any other action was busy. It gives the place of the blocking script's next action. | `start`, `resume`, `interrupt` |
+| Resuming continues just after the wait, with no action repeated or skipped. A run does the same actions as the blocking script, in the same order and with the same values. | each run |
+| A run ends with the blocking script's result or fault, or with a record for the same wait, which the next run will accept. That's unless the host is busy or fails, or `max_steps` runs out. | each run |
+| A raise goes to the nearest `catch` around it, exactly once, however many waits have passed. One that nothing catches gives the right cause and code, and its place as written. | each run |
+| Once an action has failed or been answered with busy, that run asks for no more. | `Program.run` |
+| You get `:busy` exactly when the first action after a wait was busy. Then no action has been done, and the record has the same bytes, so trying again repeats nothing. | each run |
+| You get the fault `busy` exactly when any other action was busy. It gives the place of the blocking script's next action. | each run |
+| A record reads back as it was written. A value takes the narrowest of the format's eight widths that holds it, and a pause point takes the fewest bits that can count the function's points. | src/record.stet |
+| Each record is given the right checksum, and one with a wrong checksum is refused. So a record is always refused if just one byte of it has changed, or just one byte of its bytecode. The same bytecode, loaded again, expects the same checksum. † | each run, `records_keep_to_their_bytecode` |
+| A record is refused before any action or not at all. † | each run |
+| No script or record gets more calls in progress than `max_depth` allows. † | `Program.run` |
+| A script gets `too_deep` only at the first call that would take the blocking script past the limit, or from a record that's deeper than the limit. Such a record gives a fault before any action. | each run |
+| No bytecode that loads can go on adding to a record without end. † | `Machine.step` |
+| No listing, bytecode or record can cause a panic in `assemble`, `disassemble`, `survey`, `rewrite`, `Program.load` or a run. † | each of them, or proved.stet |
+| `assemble`, `disassemble`, `survey`, `rewrite` and `Program.load` always end. † | each of them |
 
-The claims are only as right as their definitions, which are kept apart from the code that they
-judge. src/paths.stet says what "might wait" and "may be read later" mean, and src/blocking.stet what
-a blocking script does and what its record has in it. src/outcomes.stet compares a call with that,
-src/spelling.stet says which bytes stand for a script, and the top of src/checksum.stet which checksum
-is right.
+† These hold for any bytecode and any record, even hand-written or damaged. The other rules about runs
+are proved for bytecode that `rewrite` emits, and the records that its runs give.
 
 Where the proofs stop:
-- Those of `start`, `resume` and `interrupt` are about calls that end. It's only tested that a rewritten
-  script gets as far as the blocking one would.
-- That a script with no `catch` or `raise` has the same bytes and records as before is only tested,
-  against some that the earlier package made.
-- If a call runs out of `max_steps`, its actions are proved to be the first ones that the blocking
-  script does. Counting the steps is only tested, as is the rest of what happens when `perform`
-  fails: that the actions until then were right, and that you get its failure. So are the name and
-  values of an action that's answered with busy.
-- The actions in the claims are those that go through `ask`, a two-line function in src/machine.stet.
-  That it's the only caller of `perform`, calls it once, reports busy exactly when that fails with
-  `Busy`, and passes everything else on unchanged, is only tested.
-- That those three calls never panic is proved for a host that gives any answers, and may be busy or
-  fail at any action. A panic in your own `perform` isn't covered. Their other claims are proved for
-  the `perform` closures that this package's own programs pass.
-- The limit on calls is proved, but the memory that they take is only measured.
-- The chance of 1 in 16 million is that of a 24-bit CRC, and isn't proved. Refusing records after
-  larger changes, and those that have no checksum, is only tested. By the same chance, the bytecode's
-  part may be equal for two programs, and then the checksum tells none of their records apart.
-- A wrong record that has the right checksum is only proved to cause no panic and no refusal after an
-  action. Hand-written rewritten bytecode has the same guarantees, and those about checksums, the
-  end of a pause and the number of calls in progress.
+- **Each run is proved by itself.** If you resume a record's stored bytes twice, its actions are done
+  twice.
+- **Running out of memory isn't ruled out.** Memory is only measured, and 10 KB of hand-written bytecode
+  can take nearly 2 GB.
+- It isn't proved that a run ends whenever the blocking script would finish or wait. That's only tested.
+- If a run uses up `max_steps`, its actions are proved to be the first ones that the blocking script
+  does. Counting the steps is only tested.
+- If `perform` fails, it's only tested that the actions until then were right, and that you get its
+  failure. That may even be a `BadRecord` or a `Fault` from another script that it ran, and the rules
+  above don't apply to those. A panic in your own `perform` isn't covered either.
+- The name and values of an action that's answered with busy are only tested.
+- The proofs follow each action as far as `ask`, a two-line function in src/machine.stet that hands it to
+  `perform`. It's only tested that nothing else calls `perform`, and that `ask` calls it once, reports
+  busy exactly when it fails with `Busy`, and passes everything else on unchanged.
+- That a run never panics is proved for a host that gives any answers, and may be busy or fail at any
+  action. The other rules about runs are proved for the `perform` functions in this package's own
+  programs. Your `stet prove` proves some of them again for yours, and may need `--thorough`.
+- Refusing a record after more than one byte has changed, or one that has no checksum, is only tested.
+  The chance of 1 in 16 million is that of a 24-bit CRC, and isn't proved. By the same chance, two
+  programs may have the same checksum, and then it tells none of their records apart. Nothing stops a
+  forged record.
+- That a script with no `catch` or `raise` has the same bytes and records as before there were any is
+  only tested, against some that the earlier package made.
 - It's only tested that `assemble` and `disassemble` give the right bytes and text, and that a
   refusal names the right place and reason.
+
+The claims are only as right as their definitions:
+
+| File | What it defines |
+|-|-|
+| src/script.stet | Which scripts are well formed |
+| src/paths.stet | "Might wait" and "may be read later" |
+| src/blocking.stet | What a blocking script does, and what its record has in it |
+| src/outcomes.stet | When a run matches the blocking script |
+| src/spelling.stet | Which bytes stand for a script |
+| src/checksum.stet | Which checksum is right |
+
+These are written apart from the code that they judge, but for a few small helpers that both use. Those
+are only tested. One is `Ways.of`, which helps to decide which calls a record keeps.
 
 The tests check the definitions too, since they compare the package with a separate path search and
 blocking interpreter, and compare records bit for bit. They use hand-worked cases, damaged bytecode
