@@ -1,0 +1,69 @@
+import pausable { Fault, Program, Record }
+import ./hosting { assembled, forbid, record_of, rewritten }
+
+// Its label is one line too low, so it tries the same key again and again.
+const sharing = """
+  function f 0
+    r0 = wait
+  again:
+    r1 = call share r0 catch r2 again
+    return r1
+  function share 1
+    r1 = constant 100
+    r1 = divide r1 r0
+    return r1
+  """
+
+test "a key that makes a script loop ends just that script, though the host gives no limit" {
+  program = Program.load(rewritten(sharing))
+  one = record_of(program.start("f", [], forbid))
+  other = record_of(program.start("f", [], forbid))
+  expect program.resume(one, 0, forbid) fails Fault {
+    function: "share",
+    position: 0,
+    cause: :out_of_steps,
+  }
+
+  expect program.resume(other, 5, forbid) is :finished(20)
+}
+
+const counting = "r1 = constant 1 / again: / r0 = subtract r0 r1 / jump_if r0 again / return r0"
+
+test "a start may take a million steps, unless the host gives another limit or asks for none" {
+  program = Program.load(rewritten("function count 1 / {counting}"))
+  expect program.start("count", [499_999], forbid) is :finished(0)
+  expect program.start("count", [500_000], forbid) fails Fault {
+    function: "count",
+    position: 2,
+    cause: :out_of_steps,
+  }
+
+  expect program.start("count", [500_000], forbid, max_steps: 1_000_002) is :finished(0)
+  expect program.start("count", [500_000], forbid, max_steps: none) is :finished(0)
+}
+
+test "a key and an interrupt have that limit too" {
+  program = Program.load(rewritten("function count 0 / r0 = wait catch r0 go / go: / {counting}"))
+  bytes = record_of(program.start("count", [], forbid)).bytes
+  expect program.resume(Record.from_bytes(bytes), 500_000, forbid) fails Fault {
+    cause: :out_of_steps,
+    ..,
+  }
+
+  expect program.resume(Record.from_bytes(bytes), 500_000, forbid, max_steps: none) is :finished(0)
+
+  expect program.interrupt(Record.from_bytes(bytes), 500_000, forbid) fails Fault {
+    cause: :out_of_steps,
+    ..,
+  }
+
+  expect program.interrupt(Record.from_bytes(bytes), 500_000, forbid, max_steps: none)
+    is :finished(0)
+}
+
+test "hand-written code that loops runs out of steps" {
+  way_back = each("r0 = receive / spin: / jump spin", "restore")
+  program = Program.load(assembled("function f 0 / pause 0 / back: / {way_back} / dispatch back"))
+  record = record_of(program.start("f", [], forbid))
+  expect program.resume(record, 1, forbid) fails Fault { cause: :out_of_steps, .. }
+}
