@@ -497,6 +497,9 @@ fn Program.run<E>(
 
   var values = List<Int>(), steps_left = max_steps, has_acted = false
   loop {
+    decreases steps_left else 0
+    invariant (steps_left is none) == (max_steps is none)
+
     // No script or record gets more calls in progress than the limit allows.
     invariant machine.depth() <= @max_depth
 
