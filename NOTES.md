@@ -29,6 +29,9 @@
     another key or interrupt.
 14. A host that never answers busy gets the same rewritten bytes, records, actions and results as before
     it could.
+15. Under a limit, every run ends, whatever bytecode was loaded, so long as the host's actions end.
+
+Rules 1, 9 and 14 give way to `max_steps`, whether the host gives it or it's the default of 1,000,000.
 
 ## Other rules
 - "May" is judged by paths, in "might wait" and in "may be read later". Both ways of a branch count, even

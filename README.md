@@ -64,8 +64,8 @@ demo/main.stet runs a whole helpline for two callers at once. To try it:
 - `perform` does each of the script's actions. If it fails, the script ends with that failure,
   unless it's `Busy`.
 - A raise that nothing catches ends the script with a `Fault`. So does running for more than
-  `max_steps` instructions, which `start`, `resume` and `interrupt` take last. There's no limit by
-  default, so pass one if a script might loop forever without waiting.
+  `max_steps` instructions, which `start`, `resume` and `interrupt` take last. It's 1,000,000 if you
+  leave it out. `max_steps: none` asks for no limit, and then one looping script can stop every caller.
 - `resume` and `interrupt` use the record up, so using it twice doesn't compile. If you store its
   bytes, it's up to you to use them only once.
 
@@ -300,6 +300,7 @@ the *blocking script* is the script as you wrote it, before the pass.
 | No bytecode that loads can go on adding to a record without end. † | `Machine.step` |
 | No listing, bytecode or record can cause a panic in `assemble`, `disassemble`, `survey`, `rewrite`, `Program.load` or a run. † | each of them, or proved.stet |
 | `assemble`, `disassemble`, `survey`, `rewrite` and `Program.load` always end. † | each of them |
+| Every run ends, unless you pass `max_steps: none`, or your `perform` doesn't end. † | proved.stet |
 
 † These hold for any bytecode and any record, even hand-written or damaged. The other rules about runs
 are proved for bytecode that `rewrite` emits, and the records that its runs give.
@@ -319,8 +320,8 @@ Where the proofs stop:
 - The proofs follow each action as far as `ask`, a two-line function in src/machine.stet that hands it to
   `perform`. It's only tested that nothing else calls `perform`, and that `ask` calls it once, reports
   busy exactly when it fails with `Busy`, and passes everything else on unchanged.
-- That a run never panics is proved for a host that gives any answers, and may be busy or fail at any
-  action. The other rules about runs are proved for the `perform` functions in this package's own
+- That a run ends and never panics is proved for a host that gives any answers, and may be busy or fail
+  at any action. The other rules about runs are proved for the `perform` functions in this package's own
   programs. Your `stet prove` proves some of them again for yours, and may need `--thorough`.
 - Refusing a record after more than one byte has changed, or one that has no checksum, is only tested.
   The chance of 1 in 16 million is that of a 24-bit CRC, and isn't proved. By the same chance, two

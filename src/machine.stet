@@ -259,15 +259,18 @@ inline fn registers_in(instruction: Instruction) -> Size {
   if instruction.handler() is some(handler) { max(count, Int(handler.register) + 1) } else { count }
 }
 
+// Stops a script that loops without waiting from holding up the other callers.
+const default_max_steps = 1_000_000
+
 // Runs a function until it returns or waits. `perform` is given each action's name and arguments,
 // and returns its answer. If it fails, the script ends with that failure. If it's `Busy`, there's
-// no wait to go back to, so the script ends with a fault.
+// no wait to go back to, so the script ends with a fault. For no limit, pass `max_steps: none`.
 pub fn Program.start<E>(
   self,
   name: Str,
   arguments: [Int],
   perform: fn(Str, [Int]) -> Int fails Busy | E,
-  max_steps: Size? = none,
+  max_steps: Size? = default_max_steps,
 ) -> Outcome fails BadStart | BadRecord | Fault | E {
   claim never fails BadRecord
   claim if fails Fault(fault) { fault.cause != :out_of_steps or max_steps is not none }
@@ -322,7 +325,7 @@ pub fn Program.resume<E>(
   take waiting: Record,
   key: Int,
   perform: fn(Str, [Int]) -> Int fails Busy | E,
-  max_steps: Size? = none,
+  max_steps: Size? = default_max_steps,
 ) -> Outcome fails BadRecord | Fault | E {
   claim if fails Fault(fault) { fault.cause != :out_of_steps or max_steps is not none }
 
@@ -393,7 +396,7 @@ pub fn Program.interrupt<E>(
   take waiting: Record,
   code: Int,
   perform: fn(Str, [Int]) -> Int fails Busy | E,
-  max_steps: Size? = none,
+  max_steps: Size? = default_max_steps,
 ) -> Outcome fails BadRecord | Fault | E {
   claim if fails Fault(fault) { fault.cause != :out_of_steps or max_steps is not none }
 

@@ -175,7 +175,7 @@ fn largest_record(catches: Bool) {
   listing.add("end:\nr0 = act say {registers.join(" ")}\nreturn r255\n")
 
   program = Program.load(pausable.rewrite(pausable.assemble(listing)))
-  var record = record_of(program.start("f", [10_000], (_, _) => 0))
+  var record = record_of(program.start("f", [10_000], (_, _) => 0, max_steps: none))
   record = record_of(program.resume(record, 1, (_, _) => 0))
   bits = 10_000 * (2 + 255 * 67) + if catches { 9999 * 2 } else { 0 }
   check(record.bytes.size == bits.ceil_div(8) + checksum_size, "the largest record")
