@@ -278,7 +278,7 @@ pub fn Program.start<E>(
     function.name == name and function.parameter_count == arguments.size
   }
 
-  claim if succeeds and result is :waiting(given) { @recognizes(given) }
+  claim if succeeds and result is :waiting(given) { @recognizes(given) and @bounds(given) }
 
   // It does what the blocking script would, up to its first wait.
   claim every source: Script {
@@ -334,7 +334,7 @@ pub fn Program.resume<E>(
 
   // A record with the wrong checksum is refused, and the next one gets the right checksum.
   claim if not @recognizes(waiting) { fails BadRecord(_) }
-  claim if succeeds and result is :waiting(given) { @recognizes(given) }
+  claim if succeeds and result is :waiting(given) { @recognizes(given) and @bounds(given) }
 
   // A record in which one byte has changed is always refused.
   claim every given: Record {
@@ -403,7 +403,7 @@ pub fn Program.interrupt<E>(
   claim if fails BadRecord(_) { ask never called } except [perform]
 
   claim if not @recognizes(waiting) { fails BadRecord(_) }
-  claim if succeeds and result is :waiting(given) { @recognizes(given) }
+  claim if succeeds and result is :waiting(given) { @recognizes(given) and @bounds(given) }
 
   claim every given: Record {
     if @recognizes(given) and differ_in_one_byte(given.bytes, waiting.bytes) { fails BadRecord(_) }
@@ -467,11 +467,11 @@ fn Program.run<E>(
   perform: fn(Str, [Int]) -> Int fails Busy | E,
   max_steps: Size?,
 ) -> Outcome fails BadRecord | Fault | E {
-  proved require machine.is_sound(self)
+  proved require machine.is_sound(self) and machine.saving.items().size == 0
   claim if fails Fault(fault) { fault.cause != :out_of_steps or max_steps is not none }
   claim if fails BadRecord(_) { machine.signal is not none }
   claim if fails BadRecord(_) { ask never called } except [perform]
-  claim if succeeds and result is :waiting(given) { @recognizes(given) }
+  claim if succeeds and result is :waiting(given) { @recognizes(given) and @bounds(given) }
   claim every origin: Origin {
     if machine.tracks(self, origin, []) {
       (not fails BadRecord(_))
@@ -506,7 +506,7 @@ fn Program.run<E>(
     // No script or record gets more calls in progress than the limit allows.
     invariant machine.depth() <= @max_depth
 
-    invariant machine.is_sound(self)
+    invariant machine.is_sound(self) and machine.has_room_to_pause(self)
     invariant has_acted == (ask called) and ask never returned :busy
     invariant machine.signal is none or ((old machine).signal is not none and ask never called)
     invariant every origin: Origin {

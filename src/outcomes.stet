@@ -28,6 +28,9 @@ spec fn Program.recognizes(self, given: Record) -> Bool {
   checksum.is_intact(given.bytes, @fingerprint)
 }
 
+// The record takes at most 2.2 KB for each call that the program allows.
+spec fn Program.bounds(self, given: Record) -> Bool { given.bytes.size <= 2200 * @max_depth }
+
 // All but its checksum.
 spec fn Record.fields(self) -> [u8] { @bytes[..max(@bytes.size - checksum.size, 0)] }
 

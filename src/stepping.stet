@@ -51,7 +51,7 @@ inline fn Machine.starting(program: Program, function: FunctionId, arguments: [I
 }
 
 inline fn Machine.resuming(program: Program, fields: [u8], signal: Signal) -> Machine {
-  claim if succeeds { result.is_sound(program) }
+  claim if succeeds { result.is_sound(program) and result.saving.items().size == 0 }
   claim every source: Script {
     every waiting: Stack {
       if program.runs(source) and waiting.is_saved_in(source, fields) {
@@ -156,6 +156,12 @@ inline fn Machine.step(edit self, program: Program, answer: Int) -> Status fails
     } else {
       @saving.items() == (old @saving).items()
     }
+  }
+
+  // No call adds more to it than all of its registers.
+  claim if succeeds and (old self).has_room_to_pause(program) {
+    @saving.items().size <= items_by_call * program.max_depth
+      and if result is :running { @has_room_to_pause(program) }
   }
 
   proof step_can_run(program, self)
@@ -475,8 +481,10 @@ fn Machine.restore(edit self, live: [Register]) fails BadRecord {
 fn Machine.seal(self, program: Program) -> Record {
   claim never panics
   claim program.recognizes(result) and record.holds(result.fields(), 0, @saving.items())
+  claim 8 * result.fields().size < 67 * @saving.items().size + 8
 
   var bytes = @saving.finish()
+  proof record.size_is_bounded(bytes, 0, @saving.items())
   checksum.append(edit bytes, program.fingerprint)
   Record { bytes }
 }

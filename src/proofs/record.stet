@@ -99,3 +99,11 @@ proof fn ends_meet(bytes: [u8], front: [Item], at: Int, back: [Item]) {
     ends_meet(bytes, front[..front.size - 1], at - last.width(), [last] + back)
   }
 }
+
+pub proof fn size_is_bounded(bytes: [u8], at: Int, items: [Item]) {
+  require holds(bytes, at, items)
+  decreases items.size
+  claim 8 * bytes.size < at + 67 * items.size + 8
+
+  if items.first() is some(first) { size_is_bounded(bytes, at + first.width(), items[1..]) }
+}
