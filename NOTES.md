@@ -24,7 +24,8 @@
 10. A raise goes to the nearest `catch` around it, exactly once, however many waits have passed.
 11. A script with no `catch` or `raise` is rewritten to the same bytes, and has the same records, as before
     there were any. All that the pass emits or has emitted loads.
-12. No bytecode that loads can go on adding to a record without end.
+12. No bytecode that loads can go on adding to a record without end, or take more memory for a run than
+    README.md says.
 13. Once the host has answered busy, that script asks for no further action until the host sends it
     another key or interrupt.
 14. A host that never answers busy gets the same rewritten bytes, records, actions and results as before
@@ -55,9 +56,9 @@ Rules 1, 9 and 14 give way to `max_steps`, whether the host gives it or it's the
 - `Program.load` refuses bytecode unless `dispatch`, `restore`, `receive` and `resume` are kept apart
   from the rest, as the pass keeps them. A `dispatch` or a `restore` has to lead to one of those four,
   nothing else may, not even a `catch`, and a function can't begin with one.
-- `Program.load` refuses bytecode unless each `save` and each `on_pause` that can be reached leads straight
-  to another `save` or to a pause. Not even a `jump` may come between. In this rule and the one above,
-  `save_by_way` counts as a `save`, and `restore_by_way` as a `restore`.
+- `Program.load` refuses bytecode unless each `on_pause` that can be reached leads straight to a `save` or
+  a pause, and each such `save` to a pause. Not even a `jump` may come between. In this rule and the one
+  above, `save_by_way` counts as a `save`, and `restore_by_way` as a `restore`.
 - In hand-written bytecode, an interrupt that nothing catches gives the position of the `receive`. But if a
   `jump` follows that, as in what the pass emits, it gives the position before the jump's label.
 - If hand-written bytecode or a forged record returns to a call that was left out, the script finishes.

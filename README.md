@@ -55,7 +55,7 @@ demo/main.stet runs a whole helpline for two callers at once. To try it:
 | `rewrite(bytes)` | The pass: takes blocking bytecode, and returns resumable bytecode. |
 | `survey(bytes)` | Lists the functions that might wait, where they'd pause, and what they'd save. |
 | `assemble(text)`, `disassemble(bytes)` | Convert between a listing and bytecode, before or after the pass. |
-| `Program.load(bytes, max_depth)` | Checks rewritten bytecode. It refuses any that could still block, could read its record after an action, or could go on adding to a record without end. `max_depth` is 10,000 if you leave it out. |
+| `Program.load(bytes, max_depth)` | Checks rewritten bytecode. It refuses any that could still block, could read its record after an action, or could save a register twice in one call. `max_depth` is 10,000 if you leave it out. |
 | `program.start(name, arguments, perform)` | Runs a function, and returns `:finished(value)` or `:waiting(record)`. |
 | `program.resume(record, key, perform)` | Carries on just after the wait, and returns the same, or else `:busy(record)`. |
 | `program.interrupt(record, code, perform)` | Raises the code at the wait. Otherwise it's just like `resume`, with the same checks, limits and outcomes. |
@@ -234,8 +234,9 @@ A call in progress takes up to 2.1 KB, so the default limit allows one running s
 calls. Pausing and resuming take more. At worst, with every register of every call live and 64 bits
 wide, that's **about 130 MB in all**, and the record is 21 MB. These grow roughly in step with the limit.
 
-That holds for all that `rewrite` emits. Hand-written bytecode can save a register many times over, but
-only once for each time that its code names it, in each call. `Program.load` refuses a loop of `save`.
+That holds for any bytecode that loads, on top of memory in step with the bytecode's own size.
+`Program.load` refuses a `save` that can be reached if it names a register twice, or doesn't lead straight
+to a pause. The same goes for `save_by_way`, where each of the three lists is judged by itself.
 
 ## The bytecode
 `function NAME N` begins a function with N parameters. It has registers r0 to r255 of its own, which
@@ -297,7 +298,7 @@ the *blocking script* is the script as you wrote it, before the pass.
 | A record is refused before any action or not at all. † | each run |
 | No script or record gets more calls in progress than `max_depth` allows. † | `Program.run` |
 | A script gets `too_deep` only at the first call that would take the blocking script past the limit, or from a record that's deeper than the limit. Such a record gives a fault before any action. | each run |
-| No bytecode that loads can go on adding to a record without end. † | `Machine.step` |
+| No bytecode that loads can go on adding to a record without end, or give one of more than 2.2 KB for each call that `max_depth` allows. † | `Machine.step`, each run |
 | No listing, bytecode or record can cause a panic in `assemble`, `disassemble`, `survey`, `rewrite`, `Program.load` or a run. † | each of them, or proved.stet |
 | `assemble`, `disassemble`, `survey`, `rewrite` and `Program.load` always end. † | each of them |
 | Every run ends, unless you pass `max_steps: none`, or your `perform` doesn't end. † | proved.stet |
@@ -308,8 +309,8 @@ are proved for bytecode that `rewrite` emits, and the records that its runs give
 Where the proofs stop:
 - **Each run is proved by itself.** If you resume a record's stored bytes twice, its actions are done
   twice.
-- **Running out of memory isn't ruled out.** Memory is only measured, and 10 KB of hand-written bytecode
-  can take nearly 2 GB.
+- **Running out of memory isn't ruled out.** The limits on calls and on a record's size are proved, but
+  the 130 MB is only measured.
 - It isn't proved that a run ends whenever the blocking script would finish or wait. That's only tested.
 - If a run uses up `max_steps`, its actions are proved to be the first ones that the blocking script
   does. Counting the steps is only tested.

@@ -108,21 +108,41 @@ pub spec fn keeps_resuming_apart(code: [Instruction], position: Int) -> Bool {
   }
 }
 
-// What follows a `save`, or a callee's pause, is another `save` or a pause.
+// What follows a callee's pause is a `save` or a pause. A `save` names no register twice, and what
+// follows it is a pause.
 pub spec fn goes_on_pausing(code: [Instruction], position: Int) -> Bool {
   here = code.get(position) else return false
-  next = match here {
-    :save(_) | :save_by_way(_) => position + 1
-    :start(_, _, _, out, _) | :resume(_, _, out, _) => out
-    else => return true
+  match here {
+    :start(_, _, _, out, _) | :resume(_, _, out, _) =>
+      code.get(out) is some(next) and next.adds_to_record()
+    :save(_) | :save_by_way(_) => saves_each_once(here)
+      and code.get(position + 1) is some(:pause(_) | :pause_alone(_) | :pause_by_way(_, _, _))
+    else => true
+  }
+}
+
+spec fn saves_each_once(instruction: Instruction) -> Bool {
+  match instruction {
+    :save(live) => are_distinct(live)
+    :save_by_way(lists) =>
+      are_distinct(lists.by_return) and are_distinct(lists.by_raise) and are_distinct(lists.both)
+    else => true
+  }
+}
+
+spec fn are_distinct(registers: [Register]) -> Bool {
+  opaque
+
+  claim if result { registers.size <= 256 } by {
+    pigeonhole_in_range(registers, register => Int(register), 0, 256)
   }
 
-  code.get(next) is some(instruction) and instruction.adds_to_record()
+  registers.all_distinct(register => Int(register))
 }
 
 // Refuses bytecode that could block, or could read its record after an action, so that no caller
-// finds that out halfway through a payment. It also refuses any that could add to a record without
-// end, and so take all the memory.
+// finds that out halfway through a payment. It also refuses any that could save a register more
+// than once in a call, and so take all the memory.
 //
 // A script may have `max_depth` calls in progress. The outermost counts, but is always entered.
 pub fn Program.load(bytes: [u8], max_depth: Size = 10_000) -> Program
@@ -158,8 +178,9 @@ pub fn Program.load(bytes: [u8], max_depth: Size = 10_000) -> Program
         fail function.invalid(position, flaw)
       }
 
-      if flow.functions[id].is_reached[position] and stops_pausing(function.code, position) {
-        fail function.invalid(position, :pauses_halfway)
+      if flow.functions[id].is_reached[position]
+          and pausing_flaw(function.code, position) is some(flaw) {
+        fail function.invalid(position, flaw)
       }
     }
   }
@@ -220,15 +241,50 @@ fn resuming_flaw(code: [Instruction], position: Position) -> Flaw? {
   if not strays { none } else if stays_resuming { :resumes_halfway } else { :resumes_unasked }
 }
 
-// A pause has to go straight down a function's code and then out to a caller, so it always ends.
-inline fn stops_pausing(code: [Instruction], position: Position) -> Bool {
-  next = if code[position] is :save(_) | :save_by_way(_) {
-    position + 1
-  } else {
-    code[position].on_pause()
+// A call that's pausing may save each register once, and then has to go straight out to a caller.
+// So `max_depth` limits the size of a record.
+fn pausing_flaw(code: [Instruction], position: Position) -> Flaw? {
+  proved require position < code.size
+    and (position + 1 < code.size or not code[position].falls_through())
+  proved require if code[position].on_pause() is some(out) { out < code.size }
+  claim never panics
+  claim (result is none) == goes_on_pausing(code, position)
+
+  instruction = code[position]
+  if instruction.on_pause() is some(out) and not code[out].adds_to_record() {
+    return :pauses_halfway
   }
 
-  next is some(at) and not code[at].adds_to_record()
+  if not instruction.is_save() { return none }
+  if not code[position + 1].adds_to_record() { return :pauses_halfway }
+  if code[position + 1].is_save() { return :saves_again }
+  if saves_a_register_twice(instruction) { :repeated_register } else { none }
+}
+
+inline fn saves_a_register_twice(instruction: Instruction) -> Bool {
+  match instruction {
+    :save(live) => has_repeat(live)
+    :save_by_way(lists) =>
+      has_repeat(lists.by_return) or has_repeat(lists.by_raise) or has_repeat(lists.both)
+    else => false
+  }
+}
+
+fn has_repeat(registers: [Register]) -> Bool {
+  claim result == not are_distinct(registers)
+
+  var is_seen = [false; 256]
+  for at, register in registers {
+    invariant every each: Register { is_seen[each] == registers[..at].has(each) }
+    invariant every later in 0..at {
+      every earlier in 0..later { registers[earlier] != registers[later] }
+    }
+
+    if is_seen[register] { return true }
+    is_seen[register] = true
+  }
+
+  false
 }
 
 fn register_count(function: Function) -> Size {

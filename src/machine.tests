@@ -283,7 +283,8 @@ test "bytecode that could go on adding to a record isn't loaded" {
 
 test "once a pause has begun, it can only be finished" {
   ending = "pause 0 | a: | r0 = receive | return r0 | dispatch a"
-  expect flaw_in("save r0 | save r1 | {ending}") is none
+  expect flaw_in("save r0 r1 | {ending}") is none
+  expect flaw_in("save r0 | save r1 | {ending}") == (0, :saves_again)
   expect flaw_in("save r0 | r0 = act charge | {ending}") == (0, :pauses_halfway)
   expect flaw_in("save r0 | return r0 | {ending}") == (0, :pauses_halfway)
 

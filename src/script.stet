@@ -199,6 +199,8 @@ pub fn Instruction.is_for_resuming(self) -> Bool {
   self is :dispatch(_) | :restore(_) | :restore_by_way(_) | :receive(_, _) | :resume(_, _, _, _)
 }
 
+pub fn Instruction.is_save(self) -> Bool { self is :save(_) | :save_by_way(_) }
+
 pub fn Instruction.adds_to_record(self) -> Bool {
   self is :save(_) | :save_by_way(_) | :pause(_) | :pause_alone(_) | :pause_by_way(_, _, _)
 }
@@ -242,6 +244,8 @@ pub table Flaw         | message: Str {
   resumes_unasked      | "it leads into code that's only for resuming"
   resumes_halfway      | "it carries on before the keypress has been received"
   pauses_halfway       | "it carries on before it has finished pausing"
+  saves_again          | "it leads to another save, and not straight to a pause"
+  repeated_register    | "it saves the same register twice"
 }
 
 // Says why a script was refused, and where.

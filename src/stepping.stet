@@ -417,7 +417,11 @@ fn Machine.pause(edit self, program: Program, point: Size, ways: Ways) -> Status
   proved require point < program.script.functions[@function].pause_point_count()
   claim never panics
   claim result is :paused | :running
-  claim if result is :running { @is_sound(program) and @has_paused_more(program, old self) }
+  claim @saving.items().size <= (old @saving).items().size + items_by_pause
+  claim if result is :running {
+    @is_sound(program) and @next(program).adds_to_record() and @depth() < (old self).depth()
+  }
+
   claim every state: State {
     if (old self).shows(state) {
       (result is :paused) == (pausing.next_to_pause(program.script, state.stack, ways) is none)
@@ -447,6 +451,7 @@ fn Machine.save(edit self, live: [Register]) {
   proved require @has_all(live) and @position < Size.largest()
   claim never panics
   claim @position == old @position + 1
+  claim @saving.items().size == (old @saving).items().size + live.size
   claim every stack: Stack {
     if (old self).holds(stack) {
       @saving.items() == pausing.items_of(stack.top, live) + (old @saving).items()

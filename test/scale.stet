@@ -15,6 +15,7 @@ fn main() {
   large_bytecode(100_000)
   largest_record(catches: false)
   largest_record(catches: true)
+  largest_hand_written_record()
 }
 
 // Everyone is waiting at once, and each pays a different amount from a different account.
@@ -164,7 +165,7 @@ fn time_for_keys(spare_functions: Size) -> Duration {
   best
 }
 
-// The most memory that the default limit allows: 10,000 calls, each with 255 live values of 64
+// The most that the pass saves at the default depth: 10,000 calls, each with 255 live values of 64
 // bits.
 fn largest_record(catches: Bool) {
   registers = List.filled_by(255, index => "r{index + 1}")
@@ -191,6 +192,34 @@ fn largest_record(catches: Bool) {
   }
 
   check(outcome is :finished(value) and value == Int.max_value(), "the largest record's result")
+}
+
+// Hand-written code can save all 256 registers of each call, which is as much as loads.
+fn largest_hand_written_record() {
+  all = List.filled_by(256, index => "r{index}").join(" ")
+  filling = List.filled_by(255, index => "r{index + 1} = constant {Int.max_value()}").join("\n")
+  program = Program.load(pausable.assemble("""
+    function f 1
+      r1 = constant 1
+      r0 = add r0 r1
+      r1 = constant {Int.max_value()}
+      r1 = equal r0 r1
+      jump_if r1 last
+      {filling}
+      r1 = start f r0 on_pause out
+    last:
+      {filling}
+    out:
+      save_by_way or or {all}
+      pause 0
+    back:
+      r1 = receive
+      return r1
+      dispatch back
+    """))
+
+  record = record_of(program.start("f", [Int.max_value() - 10_000], (_, _) => 0, max_steps: none))
+  check(record.bytes.size == 10_000 * (2 + 256 * 67) / 8 + checksum_size, "the hand-written record")
 }
 
 fn timed_rewrite(title: Str, listing: Str) -> List<u8> {

@@ -35,3 +35,25 @@ test "bytecode that would save a register over and over isn't loaded" {
   saving = each("save{" r0".repeat(10_000)}", "save r0\n".repeat(10_000))
   expect Program.load(recursion(saving)) fails Invalid { function: "f", position: 6, .. }
 }
+
+fn refusal_of(saving: Str) -> Text? {
+  _ = Program.load(recursion(saving)) catch e { return "{e}" }
+  none
+}
+
+const repeats = "f, instruction 6: it saves the same register twice"
+const saves_again = "f, instruction 6: it leads to another save, and not straight to a pause"
+
+test refusal_of {
+  "save r0 r0"                     => repeats
+  "save r255 r0 r255"              => repeats
+  "save_by_way r1 r1 or or"        => repeats
+  "save_by_way or r1 r1 or"        => repeats
+  "save_by_way or or r1 r1"        => repeats
+  "save r0 / save r1"              => saves_again
+  "save / save_by_way or or"       => saves_again
+  "save_by_way r0 or or / save r1" => saves_again
+  "save r255 r1 r0"                => none
+  "save"                           => none
+  "pause 0 / save r0 r0 / save r0" => none
+}

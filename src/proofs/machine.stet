@@ -119,8 +119,7 @@ const items_by_call = items_by_save + items_by_pause
 // The record is within its bound, and will be even if each call in progress adds all that it may.
 spec fn Machine.has_room_to_pause(self, program: Program) -> Bool {
   if not @next(program).adds_to_record() { return @saving.items().size == 0 }
-  has_saved = @next(program) is not :save(_) | :save_by_way(_)
-  to_come = items_by_call * @depth() - if has_saved { items_by_save } else { 0 }
+  to_come = items_by_call * @depth() - if @next(program).is_save() { 0 } else { items_by_save }
   @saving.items().size + to_come <= items_by_call * program.max_depth
 }
 
