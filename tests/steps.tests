@@ -1,5 +1,5 @@
 import pausable { Fault, Program, Record }
-import ./hosting { assembled, forbid, record_of, rewritten }
+import ./hosting { assembled, forbid, note, record_of, rewritten }
 
 // Its label is one line too low, so it tries the same key again and again.
 const sharing = """
@@ -66,4 +66,67 @@ test "hand-written code that loops runs out of steps" {
   program = Program.load(assembled("function f 0 / pause 0 / back: / {way_back} / dispatch back"))
   record = record_of(program.start("f", [], forbid))
   expect program.resume(record, 1, forbid) fails Fault { cause: :out_of_steps, .. }
+}
+
+const helpline: Str = embed "../demo/helpline.script"
+const hash = 11
+
+// What's done, and how it ends, when a caller confirms a payment under this limit.
+fn confirming(max_steps: Size) -> List<Text> {
+  program = Program.load(rewritten(helpline))
+  var record = record_of(program.start("helpline", [], (_, _) => 0))
+  for key in [7, 3, 0, 1, 5, 5, hash, 2, 1, 9, 9, 9, hash] {
+    record = record_of(program.resume(record, key, (_, _) => 0))
+  }
+
+  var log = List<Text>()
+  outcome = program.resume(
+    record,
+    1,
+    (action, values) => note(edit log, action, values),
+    max_steps,
+  ) catch Fault { function, position, cause: :out_of_steps } {
+    return log + ["out of steps in {function} at {position}"]
+  }
+
+  expect outcome is :waiting(_)
+  log + ["waits"]
+}
+
+test confirming {
+  8 => ["charge [730155, 1999]", "offer_menu []", "waits"]
+  7 => ["charge [730155, 1999]", "offer_menu []", "out of steps in helpline at 3"]
+  3 => ["out of steps in take_payment at 8"]
+  0 => ["out of steps in take_payment at 4"]
+}
+
+test "a caller who's 4,000 calls deep pays only for the script's own instructions" {
+  program = Program.load(rewritten("""
+    function f 1
+      jump_if r0 deeper
+    again:
+      r1 = wait
+      jump_if r1 again
+      return r1
+    deeper:
+      r1 = constant 1
+      r0 = subtract r0 r1
+      r1 = call f r0
+      return r1
+    """))
+
+  bytes = record_of(program.start("f", [3999], forbid)).bytes
+  expect record_of(program.resume(Record.from_bytes(bytes), 1, forbid, max_steps: 2)).bytes == bytes
+  expect program.resume(Record.from_bytes(bytes), 0, forbid, max_steps: 4001) is :finished(0)
+  expect program.resume(Record.from_bytes(bytes), 0, forbid, max_steps: 4000) fails Fault {
+    function: "f",
+    position: 7,
+    cause: :out_of_steps,
+  }
+
+  expect program.interrupt(Record.from_bytes(bytes), 9, forbid, max_steps: 0) fails Fault {
+    function: "f",
+    position: 1,
+    cause: :raised(9),
+  }
 }
