@@ -22,8 +22,8 @@ pub spec data Action { name: List<u8>, values: List<Word>, answer: Word }
 // Why a script can go no further for now. The last three are raises that nothing catches.
 pub spec type Ending = returns(Word) | waits | overflows | divides_by_zero | raises(Word)
 
-// Where a script has got to, and all that it has had the host do on the way.
-pub spec data Run { stack: Stack, actions: List<Action> }
+// Where a script has got to, in how many steps, and all that it has had the host do on the way.
+pub spec data Run { stack: Stack, steps: Int, actions: List<Action> }
 
 // One for each instruction that has run. Only those of the actions matter.
 pub spec data Answers { list: List<Word> }
@@ -33,22 +33,33 @@ pub spec data Origin { source: Script, start: Stack, max_depth: Int }
 
 pub spec fn Origin.is_too_deep(self) -> Bool { @start.depth() > @max_depth }
 
-// The script does exactly these actions in this order, given their answers, and comes to `end`
-// without passing a wait or ever being deeper than its limit.
-pub spec fn runs_to(origin: Origin, actions: [Action], end: Stack) -> Bool {
+// The script does exactly these actions in this order, given their answers, and comes to `end` in
+// exactly this many steps, without passing a wait or ever being deeper than its limit.
+pub spec fn runs_to(origin: Origin, steps: Int, actions: [Action], end: Stack) -> Bool {
   opaque
 
   claim if result { not origin.is_too_deep() }
 
   not origin.is_too_deep() and any answers: Answers {
     run = run_with(origin, answers.list)
-    run.stack == end and run.actions == actions
+    run.stack == end and run.steps == steps and run.actions == actions
   }
+}
+
+// The same, but the steps include the instruction at `end`.
+pub spec fn ends_at(origin: Origin, steps: Int, actions: [Action], end: Stack) -> Bool {
+  runs_to(origin, steps - end.cost(), actions, end)
+}
+
+// Every instruction is one step. A wait counts when the script comes to it, and not again when it
+// gets its key or its interrupt.
+pub spec fn Stack.cost(self) -> Int {
+  if @signal is none { 1 } else { 0 }
 }
 
 pub spec fn run_with(origin: Origin, answers: [Word]) -> Run {
   source = origin.source
-  answer = answers.last() else return Run { stack: origin.start, actions: [] }
+  answer = answers.last() else return Run { stack: origin.start, steps: 0, actions: [] }
   run = run_with(origin, answers[..answers.size - 1])
   if run.stack.ending(source) is not none or run.stack.calls_past(source, origin.max_depth) {
     return run
@@ -56,6 +67,7 @@ pub spec fn run_with(origin: Origin, answers: [Word]) -> Run {
 
   Run {
     stack: run.stack.step(source, answer),
+    steps: run.steps + run.stack.cost(),
     actions: run.actions + run.stack.actions(source, answer),
   }
 }

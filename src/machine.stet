@@ -3,7 +3,7 @@
 
 part stepping, outcomes, proofs/loading, proofs/machine, proofs/runs
 
-import ./blocking { Action, Answers, Frame, Origin, Stack, Word, runs_to }
+import ./blocking { Action, Answers, Frame, Origin, Stack, Word, ends_at, runs_to }
 import ./bytecode
 import ./checksum { Checksum, differ_in_one_byte }
 import ./flow { analyze }
@@ -341,10 +341,10 @@ pub fn Program.start<E>(
     every id, function in source.functions {
       if @runs(source) and function.name == name {
         (if succeeds {
-          ends_with(@at_start(source, id, arguments), actions_done(), result)
+          ends_with(@at_start(source, id, arguments), max_steps, actions_done(), result)
         })
           and if fails Fault(fault) {
-            faults_with(@at_start(source, id, arguments), actions_done(), fault)
+            faults_with(@at_start(source, id, arguments), max_steps, actions_done(), fault)
           }
       }
     }
@@ -359,7 +359,9 @@ pub fn Program.start<E>(
   if arguments.size != @script.functions[id].parameter_count { fail BadStart.wrong_argument_count }
   machine = Machine.starting(self, id, arguments)
   prove every source: Script {
-    if @runs(source) { machine.tracks(self, @at_start(source, id, arguments), []) }
+    if @runs(source) {
+      machine.tracks(self, @at_start(source, id, arguments), 0, [])
+    }
   } by {
     start_is_tracked(self, machine, source, arguments)
   }
@@ -406,10 +408,10 @@ pub fn Program.resume<E>(
       if @runs(source) and @recognizes(waiting) and stack.is_saved_in(source, waiting.fields()) {
         (not fails BadRecord(_))
           and (if succeeds {
-            ends_with(@after_wait(source, stack, :key(key)), actions_done(), result)
+            ends_with(@after_wait(source, stack, :key(key)), max_steps, actions_done(), result)
           })
           and if fails Fault(fault) {
-            faults_with(@after_wait(source, stack, :key(key)), actions_done(), fault)
+            faults_with(@after_wait(source, stack, :key(key)), max_steps, actions_done(), fault)
           }
       }
     }
@@ -472,10 +474,20 @@ pub fn Program.interrupt<E>(
       if @runs(source) and @recognizes(waiting) and stack.is_saved_in(source, waiting.fields()) {
         (not fails BadRecord(_))
           and (if succeeds {
-            ends_with(@after_wait(source, stack, :interrupt(code)), actions_done(), result)
+            ends_with(
+              @after_wait(source, stack, :interrupt(code)),
+              max_steps,
+              actions_done(),
+              result,
+            )
           })
           and if fails Fault(fault) {
-            faults_with(@after_wait(source, stack, :interrupt(code)), actions_done(), fault)
+            faults_with(
+              @after_wait(source, stack, :interrupt(code)),
+              max_steps,
+              actions_done(),
+              fault,
+            )
           }
       }
     }
@@ -529,15 +541,15 @@ fn Program.run<E>(
   claim if fails BadRecord(_) { ask never called } except [perform]
   claim if succeeds and result is :waiting(given) { @recognizes(given) and @bounds(given) }
   claim every origin: Origin {
-    if machine.tracks(self, origin, []) {
+    if machine.tracks(self, origin, 0, []) {
       (not fails BadRecord(_))
-        and (if succeeds { ends_with(origin, actions_done(), result) })
-        and if fails Fault(fault) { faults_with(origin, actions_done(), fault) }
+        and (if succeeds { ends_with(origin, max_steps, actions_done(), result) })
+        and if fails Fault(fault) { faults_with(origin, max_steps, actions_done(), fault) }
     }
   } except [perform]
 
   claim every origin: Origin {
-    if machine.tracks(self, origin, []) and origin.is_too_deep() {
+    if machine.tracks(self, origin, 0, []) and origin.is_too_deep() {
       fails Fault(_) and ask never called
     }
   } except [perform]
@@ -555,9 +567,14 @@ fn Program.run<E>(
   } except [perform]
 
   var values = List<Int>(), steps_left = max_steps, has_acted = false
+  spec var steps = paths.Steps { count: 0 }
   loop {
     decreases steps_left else 0
-    invariant (steps_left is none) == (max_steps is none)
+    invariant if max_steps is some(limit) {
+      steps_left is some(left) and left == limit - steps.count
+    } else {
+      steps_left is none
+    }
 
     // No script or record gets more calls in progress than the limit allows.
     invariant machine.depth() <= @max_depth
@@ -566,12 +583,15 @@ fn Program.run<E>(
     invariant has_acted == (ask called) and ask never returned :busy
     invariant machine.signal is none or ((old machine).signal is not none and ask never called)
     invariant every origin: Origin {
-      if (old machine).tracks(self, origin, []) { machine.tracks(self, origin, actions_done()) }
+      if (old machine).tracks(self, origin, 0, []) {
+        machine.tracks(self, origin, steps.count, actions_done())
+      }
     }
 
-    spec (before, done) = (machine, actions_done())
+    spec (before, taken, done) = (machine, steps.count, actions_done())
+    spec steps = paths.Steps { count: taken + machine.cost(self) }
     proof step_can_run(self, machine)
-    proof failures_are_tracked(self, machine, done)
+    proof failures_are_tracked(self, machine, taken, done)
     if steps_left is some(left) {
       if left == 0 { fail machine.fault(self, :out_of_steps) }
       steps_left = left - 1
@@ -579,7 +599,7 @@ fn Program.run<E>(
 
     var answer = 0
     if machine.instruction(self) is :act(_, action, arguments) {
-      proof busy_is_tracked(self, machine, done)
+      proof busy_is_tracked(self, machine, taken, done)
       machine.get_all(arguments, edit values)
       :done(given, _) = ask(@script.actions[action], values, perform) else {
         // Going back to the wait after an action would have that action done twice.
@@ -593,7 +613,7 @@ fn Program.run<E>(
 
     prove actions_done() == done + machine.actions(self, answer)
     status = machine.step(self, answer)
-    proof steps_keep_track(self, before, machine, done, answer, status)
+    proof steps_keep_track(self, before, machine, taken, done, answer, status)
     match status {
       :running => {}
       :finished(result) => return :finished(result)

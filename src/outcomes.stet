@@ -68,46 +68,82 @@ spec fn Program.after_wait(self, source: Script, waiting: Stack, signal: Signal)
   Origin { source, start: waiting.woken(source, signal), max_depth: @max_depth }
 }
 
+// The blocking script has this outcome, and needs no more steps for it than the limit allows.
+pub spec fn ends_with(
+  origin: Origin,
+  max_steps: Size?,
+  actions: [Action],
+  outcome: Outcome,
+) -> Bool {
+  any steps: paths.Steps {
+    is_within(steps.count, max_steps) and ends_after(origin, steps.count, actions, outcome)
+  }
+}
+
+// The same for a fault, unless it's that the blocking script needs more.
+pub spec fn faults_with(origin: Origin, max_steps: Size?, actions: [Action], fault: Fault) -> Bool {
+  if fault.cause == :out_of_steps {
+    return max_steps is some(limit) and runs_out(origin, limit, actions, fault)
+  }
+
+  any steps: paths.Steps {
+    is_within(steps.count, max_steps) and faults_after(origin, steps.count, actions, fault)
+  }
+}
+
+spec fn is_within(steps: Int, max_steps: Size?) -> Bool {
+  if max_steps is some(limit) { steps <= limit } else { true }
+}
+
 // The blocking script does the same actions, and then returns the same value, or comes to a wait
 // that the record is exactly right for. If the host was busy, it comes to its first action.
-pub spec fn ends_with(origin: Origin, actions: [Action], outcome: Outcome) -> Bool {
+spec fn ends_after(origin: Origin, steps: Int, actions: [Action], outcome: Outcome) -> Bool {
   match outcome {
-    :finished(value) => returns_value(origin, actions, value)
+    :finished(value) => returns_value(origin, steps, actions, value)
     :waiting(waiting) => any end: Stack {
-      runs_to(origin, actions, end) and end.is_saved_in(origin.source, waiting.fields())
+      ends_at(origin, steps, actions, end) and end.is_saved_in(origin.source, waiting.fields())
     }
     :busy(_) => actions.size == 0 and any end: Stack {
-      runs_to(origin, actions, end) and end.is_at_action(origin.source)
+      ends_at(origin, steps, actions, end) and end.is_at_action(origin.source)
     }
   }
 }
 
-spec fn returns_value(origin: Origin, actions: [Action], value: Int) -> Bool {
+spec fn returns_value(origin: Origin, steps: Int, actions: [Action], value: Int) -> Bool {
   any end: Stack {
-    runs_to(origin, actions, end)
+    ends_at(origin, steps, actions, end)
       and end.ending(origin.source) is some(:returns(expected))
       and value == expected
   }
 }
 
-// It does the same actions, and then has the same fault in the same place. If the call ran out of
-// steps, the blocking script may go on to do more. A record that's too deep does nothing.
-pub spec fn faults_with(origin: Origin, actions: [Action], fault: Fault) -> Bool {
-  if fault.cause == :out_of_steps { return gets_as_far(origin, actions) }
+// It does the same actions, and then has the same fault in the same place. A record that's too deep
+// does nothing.
+spec fn faults_after(origin: Origin, steps: Int, actions: [Action], fault: Fault) -> Bool {
   if origin.is_too_deep() { return fault.cause == :too_deep and actions.size == 0 }
   any end: Stack {
-    runs_to(origin, actions, end) and is_fault_of(origin.source, origin.max_depth, end, fault)
+    ends_at(origin, steps, actions, end)
+      and is_fault_of(origin.source, origin.max_depth, end, fault)
   }
 }
 
-spec fn gets_as_far(origin: Origin, actions: [Action]) -> Bool {
-  actions.size == 0 or any end: Stack { runs_to(origin, actions, end) }
+// It does the same actions in these steps, and the instruction at the fault would be one more.
+spec fn runs_out(origin: Origin, steps: Int, actions: [Action], fault: Fault) -> Bool {
+  any end: Stack {
+    runs_to(origin, steps, actions, end)
+      and end.cost() > 0
+      and is_place_of(origin.source, end, fault)
+  }
 }
 
-spec fn is_fault_of(source: Script, limit: Int, stack: Stack, fault: Fault) -> Bool {
+spec fn is_place_of(source: Script, stack: Stack, fault: Fault) -> Bool {
   0 <= stack.top.function < source.functions.size
     and fault.function == source.functions[stack.top.function].name
     and fault.position == stack.top.position
+}
+
+spec fn is_fault_of(source: Script, limit: Int, stack: Stack, fault: Fault) -> Bool {
+  is_place_of(source, stack, fault)
     and if fault.cause is :too_deep {
       stack.calls_past(source, limit)
     } else if fault.cause is :busy {

@@ -55,7 +55,7 @@ inline fn Machine.resuming(program: Program, fields: [u8], signal: Signal) -> Ma
   claim every source: Script {
     every waiting: Stack {
       if program.runs(source) and waiting.is_saved_in(source, fields) {
-        succeeds and result.tracks(program, program.after_wait(source, waiting, signal), [])
+        succeeds and result.tracks(program, program.after_wait(source, waiting, signal), 0, [])
       }
     }
   }
@@ -88,7 +88,7 @@ inline fn Machine.resuming(program: Program, fields: [u8], signal: Signal) -> Ma
   prove every source: Script {
     every waiting: Stack {
       if program.runs(source) and waiting.is_saved_in(source, fields) {
-        machine.tracks(program, program.after_wait(source, waiting, signal), [])
+        machine.tracks(program, program.after_wait(source, waiting, signal), 0, [])
       }
     }
   } by {

@@ -16,7 +16,7 @@ pub type Event =
   | raised(Text, Position, Int)
   | too_deep(Text, Position)
   | turned_away(Text, Position)
-  | cut_off
+  | cut_off(Text, Position)
 
 // The host's answer depends on the past, so an action that's repeated or skipped changes the rest.
 pub fn answer(edit events: List<Event>, action: Str, arguments: [Int]) -> Int {
@@ -58,8 +58,9 @@ fn Frame.complete(edit self, to: Register, value: Int) {
   @position += 1
 }
 
-// It stops when the script ends, when it waits with no signals left, or after max_steps. The
-// rewritten bytecode is only for the records' checksums.
+// It stops when the script ends, when it waits with no signals left, or when it would run more than
+// max_steps instructions since its start or its last wait. The rewritten bytecode is only for the
+// records' checksums.
 pub fn run_blocking(
   plain: Plain,
   rewritten: [u8],
@@ -76,8 +77,12 @@ pub fn run_blocking(
   var signals_used = 0
   var last_wait: (List<Frame>, Frame)? = none  // It's none if an action has been done since.
   fingerprint = crc_after(0, rewritten)
-  for _ in 0..max_steps {
+  var steps = 0
+  loop {
     running = plain.source.functions[frame.function]
+    if steps == max_steps { return events + [:cut_off(running.name, frame.position)] }
+    steps += 1
+
     var uncaught: Event? = none  // What's being raised, as it would end the script.
     match running.code[frame.position] {
       :constant(to, value) => frame.complete(to, value)
@@ -100,6 +105,7 @@ pub fn run_blocking(
         reply = answer_unless_busy(edit events, busy_at, name, values) catch Busy(_) {
           (outer, frame) =
             last_wait else return events + [:turned_away(running.name, frame.position)]
+          steps = 0
           continue
         }
 
@@ -119,6 +125,7 @@ pub fn run_blocking(
         }
 
         signals_used += 1
+        steps = 0
       }
       :call(_, callee, from, _) => {
         outer.push(frame)
@@ -151,8 +158,6 @@ pub fn run_blocking(
       }
     }
   }
-
-  events + [:cut_off]
 }
 
 fn exact(operator: Operator, left: i128, right: i128) -> Int? {

@@ -7,16 +7,12 @@ import ./plain_analysis { Plain }
 import ./plain_machine { Event, answer, answer_unless_busy, crc_after, run_blocking, with_checksum }
 import ./random_script { Scale, nested_script, raising_script, random_signal, random_value }
 
-const callers_per_script = 4
-const plain_steps = 150
-
-// Each call that's in progress costs at most five more steps between one wait and the next, and it
-// took one to begin. So the rewritten script gets at least as far as the blocking one.
-const rewritten_steps = 8 * plain_steps
+const ample_steps = 150
 
 type Caller {
   signals: List<Signal>,
   busy_at: List<Int> = [],
+  max_steps: Size = ample_steps,
   expected: List<Event>,
   events: List<Event> = [],
   record: List<u8>? = none,
@@ -36,7 +32,7 @@ fn Caller.follow(
       :raised(code) => :raised(fault.function, fault.position, code)
       :too_deep => :too_deep(fault.function, fault.position)
       :busy => :turned_away(fault.function, fault.position)
-      :out_of_steps => :cut_off
+      :out_of_steps => :cut_off(fault.function, fault.position)
     })
 
     return
@@ -72,7 +68,7 @@ test "callers who take turns each see what the blocking script would do, and get
     program = Program.load(rewritten, max_depth)
 
     var callers = List<Caller>()
-    for _ in 0..callers_per_script {
+    for max_steps in List.filled(4, Size(ample_steps)) + [rng.below(8), rng.below(25)] {
       id = rng.below(source.functions.size)
       arguments = List.filled_by(source.functions[id].parameter_count, _ => random_value(edit rng))
       signals = List.filled_by(6, _ => random_signal(edit rng))
@@ -80,8 +76,9 @@ test "callers who take turns each see what the blocking script would do, and get
       var caller = Caller {
         signals: signals.reversed(),
         busy_at,
+        max_steps,
         expected: run_blocking(
-          plain, rewritten, id, arguments, signals, plain_steps, max_depth, busy_at,
+          plain, rewritten, id, arguments, signals, max_steps, max_depth, busy_at,
         ),
       }
 
@@ -90,7 +87,7 @@ test "callers who take turns each see what the blocking script would do, and get
           source.functions[id].name,
           arguments,
           (action, values) => answer_unless_busy(edit events, busy_at, action, values),
-          rewritten_steps,
+          max_steps,
         )
       )
       callers.push(caller)
@@ -100,30 +97,21 @@ test "callers who take turns each see what the blocking script would do, and get
       index = rng.below(callers.size)
       edit caller = callers[index]
       if caller.record.take() is some(bytes) and caller.signals.pop() is some(signal) {
-        busy_at = copy caller.busy_at
+        (busy_at, max_steps) = (copy caller.busy_at, caller.max_steps)
         caller.follow(
           (edit events) => send(
             program,
             Record.from_bytes(bytes),
             signal,
             (action, values) => answer_unless_busy(edit events, busy_at, action, values),
-            rewritten_steps,
+            max_steps,
           )
         )
       } else {
-        expect_same(caller.events, caller.expected)
+        expect caller.events == caller.expected
         _ = callers.swap_remove(index)
       }
     }
-  }
-}
-
-// If the blocking run was cut off, it says nothing about what comes later.
-fn expect_same(events: [Event], expected: [Event]) {
-  if expected.last() is some(:cut_off) {
-    expect events.first_items(expected.size - 1) == expected[..expected.size - 1]
-  } else {
-    expect events == expected
   }
 }
 
@@ -147,7 +135,7 @@ test "trying again after busy never repeats or skips an action" (seed: u32) {
     signals = List.filled_by(6, _ => random_signal(edit rng))
     var caller = Caller {
       signals: signals.reversed(),
-      expected: run_blocking(Plain.of(source), rewritten, 0, arguments, signals, plain_steps),
+      expected: run_blocking(Plain.of(source), rewritten, 0, arguments, signals, ample_steps),
     }
 
     program = Program.load(rewritten)
@@ -156,7 +144,7 @@ test "trying again after busy never repeats or skips an action" (seed: u32) {
         "f0",
         arguments,
         (action, values) => answer(edit events, action, values),
-        rewritten_steps,
+        ample_steps,
       )
     )
     while caller.record.take() is some(bytes) and caller.signals.pop() is some(signal) {
@@ -166,7 +154,7 @@ test "trying again after busy never repeats or skips an action" (seed: u32) {
           Record.from_bytes(bytes),
           signal,
           (action, values) => answer_at_times(edit events, edit rng, action, values),
-          rewritten_steps,
+          ample_steps,
         )
       )
       if caller.events.last() is some(:kept_waiting(_)) {
@@ -183,7 +171,7 @@ test "trying again after busy never repeats or skips an action" (seed: u32) {
       caller.expected.truncate(caller.events.size)
     }
 
-    expect_same(caller.events, caller.expected)
+    expect caller.events == caller.expected
   }
 }
 
@@ -204,7 +192,7 @@ test "an action that fails isn't tried again, and nothing is done after it" (see
     program = Program.load(rewritten)
     arguments = List.filled_by(source.functions[0].parameter_count, _ => random_value(edit rng))
     signals = List.filled_by(6, _ => random_signal(edit rng))
-    expected = run_blocking(Plain.of(source), rewritten, 0, arguments, signals, plain_steps)
+    expected = run_blocking(Plain.of(source), rewritten, 0, arguments, signals, ample_steps)
 
     for declined, event in expected {
       if event is not :acted(_, _) { continue }
@@ -232,7 +220,7 @@ fn run_until_declined(
     "f0",
     arguments,
     (action, values) => answer_or_decline(edit events, declined, action, values),
-    rewritten_steps,
+    ample_steps,
   )
   for signal in signals {
     :waiting(record) = take outcome else return
@@ -242,7 +230,7 @@ fn run_until_declined(
       record,
       signal,
       (action, values) => answer_or_decline(edit events, declined, action, values),
-      rewritten_steps,
+      ample_steps,
     )
   }
 }

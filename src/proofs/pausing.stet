@@ -35,6 +35,15 @@ pub spec fn State.step(self, script: Script, answer: Word) -> State {
   }
 }
 
+// How much of `max_steps` the next instruction uses.
+pub spec fn State.cost(self, script: Script) -> Int {
+  cost_at(script, @stack.top.function, @stack.top.position)
+}
+
+pub spec fn cost_at(script: Script, id: Int, position: Int) -> Int {
+  if 0 <= position < code_of(script, id).size { 1 } else { 0 }
+}
+
 pub spec fn State.resuming(self, script: Script, callee: Int) -> State {
   State { ..self, stack: @stack.calling(callee, []).at(code_of(script, callee).size - 1) }
 }

@@ -482,7 +482,7 @@ pub spec fn steps_alike(
       or is_running(source, target, state.step(target, answer), stack.step(source, answer)))
 }
 
-spec fn is_in_step(source: Script, target: Script, state: State, stack: Stack) -> Bool {
+pub spec fn is_in_step(source: Script, target: Script, state: State, stack: Stack) -> Bool {
   is_running(source, target, state, stack) and state.stack.top.position == stack.top.position
 }
 
