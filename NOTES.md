@@ -31,6 +31,8 @@
 14. A host that never answers busy gets the same rewritten bytes, records, actions and results as before
     it could.
 15. Under a limit, every run ends, whatever bytecode was loaded, so long as the host's actions end.
+16. A script that the pass rewrote gets `out_of_steps` only if, as written, it would run more instructions
+    than the limit in that run.
 
 Rules 1, 9 and 14 give way to `max_steps`, whether the host gives it or it's the default of 1,000,000.
 
@@ -67,9 +69,8 @@ Rules 1, 9 and 14 give way to `max_steps`, whether the host gives it or it's the
   leaves them all open. A point's `can_return` counts paths through its `catch` too.
 - The pass keeps each function's name and number, and each instruction's position, so a fault in a
   script's arithmetic gives the position as it was written. Positions count instructions from 0.
-- `max_steps` counts the instructions that the pass added too, and starts again at each `resume` or
-  `interrupt`. A raise is one step, however many calls it ends.
-  If it runs out in one of those, the fault's position is past the end of the function as written.
+- An instruction that has no step left gives `out_of_steps`, even if it would have raised or been too
+  deep. But a record that's wrong or too deep says so even under a limit of 0.
 - A record from before records had checksums is a wrong record. Bytecode from then still loads.
 - A record is used up even if `resume` or `interrupt` fails. The actions that were done by then stay done.
 - Busy keeps a caller at their wait only if it answers the first action of a `resume` or an `interrupt`.

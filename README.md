@@ -221,6 +221,22 @@ checksum. So keep records where callers can't change them.
 To change scripts while callers wait, keep the old program loaded until its callers are done. Start
 new callers on the new one, and keep track of which program each caller is on.
 
+### Counting steps
+Each instruction that the script runs, as you wrote it, is one step, including the wait that it comes to.
+Resuming and pausing cost nothing, and nor does getting a key or a raised code to its place. So a run
+whose wait fits in `max_steps` always gives its record. The count starts again at each key or interrupt.
+
+A run that needs more ends with a `Fault`. Its cause is `out_of_steps`, and it gives the function and
+position of the first instruction that wasn't run. Earlier actions stay done.
+
+In hand-written bytecode, each instruction is one step too, but these are free:
+- `receive`, `resume`, and every kind of `save` and `pause`
+- a `dispatch`, unless one of its labels is at a `dispatch`
+- either kind of `restore`, if it's just above a `receive` or a `resume`
+- a `jump` that's just below a `receive` or a `resume`, unless its label is just below one too
+
+So no loop is free, and a function that goes on resuming itself is stopped by `max_depth`.
+
 ### Depth and memory
 A call that would put more than `max_depth` calls in progress ends that script with a `Fault`. Its
 cause is `too_deep`, and it gives the function and position of the call. Earlier actions stay done.
@@ -289,6 +305,7 @@ the *blocking script* is the script as you wrote it, before the pass.
 | The pass accepts all well-formed blocking bytecode, and `Program.load` accepts all that it emits. | `rewrite`, `rewritten_bytes_load` |
 | Resuming continues just after the wait, with no action repeated or skipped. A run does the same actions as the blocking script, in the same order and with the same values. | each run |
 | A run ends with the blocking script's result or fault, or with a record for the same wait, which the next run will accept. That's unless the host is busy or fails, or `max_steps` runs out. | each run |
+| You get `out_of_steps` only if the blocking script would run more than `max_steps` instructions in that run. It comes after just the actions that fit, and gives the place of the first instruction that doesn't. Any other result or fault is one that the blocking script comes to within the limit. | each run |
 | A raise goes to the nearest `catch` around it, exactly once, however many waits have passed. One that nothing catches gives the right cause and code, and its place as written. | each run |
 | Once an action has failed or been answered with busy, that run asks for no more. | `Program.run` |
 | You get `:busy` exactly when the first action after a wait was busy. Then no action has been done, and the record has the same bytes, so trying again repeats nothing. | each run |
@@ -311,9 +328,10 @@ Where the proofs stop:
   twice.
 - **Running out of memory isn't ruled out.** The limits on calls and on a record's size are proved, but
   the 130 MB is only measured.
-- It isn't proved that a run ends whenever the blocking script would finish or wait. That's only tested.
-- If a run uses up `max_steps`, its actions are proved to be the first ones that the blocking script
-  does. Counting the steps is only tested.
+- With `max_steps: none`, it's only tested that a run ends whenever the blocking script would finish or
+  wait.
+- The exact count of steps in hand-written bytecode is only tested, and so is that the default is
+  1,000,000.
 - If `perform` fails, it's only tested that the actions until then were right, and that you get its
   failure. That may even be a `BadRecord` or a `Fault` from another script that it ran, and the rules
   above don't apply to those. A panic in your own `perform` isn't covered either.
@@ -339,7 +357,7 @@ The claims are only as right as their definitions:
 |-|-|
 | src/script.stet | Which scripts are well formed |
 | src/paths.stet | "Might wait" and "may be read later" |
-| src/blocking.stet | What a blocking script does, and what its record has in it |
+| src/blocking.stet | What a blocking script does, how its steps are counted, and what its record has in it |
 | src/outcomes.stet | When a run matches the blocking script |
 | src/spelling.stet | Which bytes stand for a script |
 | src/checksum.stet | Which checksum is right |

@@ -6,6 +6,7 @@ part stepping, outcomes, proofs/loading, proofs/machine, proofs/runs
 import ./blocking { Action, Answers, Frame, Origin, Stack, Word, ends_at, runs_to }
 import ./bytecode
 import ./checksum { Checksum, differ_in_one_byte }
+import ./counting
 import ./flow { analyze }
 import ./pass { is_rewriting_of }
 import ./paths
@@ -63,6 +64,7 @@ Fault is Shown {
 pub type Program {
   script: Script,
   register_counts: List<Size>,  // By FunctionId.
+  is_step: List<List<Bool>>,    // By FunctionId, and then by Position.
   ids: Map<Text, FunctionId>,
   resumable: List<FunctionId>,  // In ascending order. A record begins with a choice of these.
   fingerprint: Checksum,        // Of the bytecode. Each record's checksum carries on from it.
@@ -72,6 +74,8 @@ pub type Program {
   claim @script.is_valid() and @script.has_distinct_names() and is_runnable(@script)
   claim @register_counts.size == @script.functions.size
   claim every id, function in @script.functions { has_room(function, @register_counts[id]) }
+  claim @is_step.size == @script.functions.size
+  claim every id, marks in @is_step { marks_steps(marks, @script, id) }
   claim has_names(@ids, @script, @script.functions.size)
   claim has_resumable(@resumable, @script, @script.functions.size)
 
@@ -187,6 +191,7 @@ pub fn Program.load(bytes: [u8], max_depth: Size = 10_000) -> Program
 
   Program {
     register_counts: source.functions.map(register_count),
+    is_step: source.functions.map(steps_in),
     script: source,
     ids,
     resumable,
@@ -285,6 +290,10 @@ fn has_repeat(registers: [Register]) -> Bool {
   }
 
   false
+}
+
+fn steps_in(function: Function) -> List<Bool> {
+  List.filled_by(function.code.size, position => counting.is_step(function.code, position))
 }
 
 fn register_count(function: Function) -> Size {
@@ -569,7 +578,9 @@ fn Program.run<E>(
   var values = List<Int>(), steps_left = max_steps, has_acted = false
   spec var steps = paths.Steps { count: 0 }
   loop {
-    decreases steps_left else 0
+    decreases (steps_left else 0, machine.most_for_free(self))
+    invariant machine.most_for_free(self) >= 0
+    invariant (steps_left is none) == (max_steps is none)
     invariant if max_steps is some(limit) {
       steps_left is some(left) and left == limit - steps.count
     } else {
@@ -588,11 +599,12 @@ fn Program.run<E>(
       }
     }
 
+    spec left_before = steps_left
     spec (before, taken, done) = (machine, steps.count, actions_done())
     spec steps = paths.Steps { count: taken + machine.cost(self) }
     proof step_can_run(self, machine)
     proof failures_are_tracked(self, machine, taken, done)
-    if steps_left is some(left) {
+    if steps_left is some(left) and @is_step[machine.function][machine.position] {
       if left == 0 { fail machine.fault(self, :out_of_steps) }
       steps_left = left - 1
     }
@@ -614,6 +626,11 @@ fn Program.run<E>(
     prove actions_done() == done + machine.actions(self, answer)
     status = machine.step(self, answer)
     proof steps_keep_track(self, before, machine, taken, done, answer, status)
+    prove if status is :running and max_steps is not none {
+      (steps_left else 0) < (left_before else 0)
+        or (steps_left == left_before and machine.most_for_free(self) < before.most_for_free(self))
+    }
+
     match status {
       :running => {}
       :finished(result) => return :finished(result)

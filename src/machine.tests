@@ -346,16 +346,16 @@ test "max_steps stops a script that runs away" {
   expect program.start("two", [], (_, _) => 0, max_steps: 2) is :finished(1)
 }
 
-test "max_steps counts the instructions that the pass added, and starts again at each resume" {
+test "max_steps counts just the script's own instructions, and starts again at each resume" {
   program = load("function f 1\ntop:\nr1 = wait\nr1 = act say r0\njump top")
 
-  // A turn is dispatch, restore, receive and jump, the script's three, and then save and pause.
+  // A turn is the action, the jump and the next wait.
   var waiting = record_of(program.start("f", [7], (_, _) => 0))
   for _ in 0..3 {
-    waiting = record_of(program.resume(waiting, 1, (_, _) => 0, max_steps: 9))
+    waiting = record_of(program.resume(waiting, 1, (_, _) => 0, max_steps: 3))
   }
 
-  expect program.resume(waiting, 1, (_, _) => 0, max_steps: 8) fails Fault {
+  expect program.resume(waiting, 1, (_, _) => 0, max_steps: 2) fails Fault {
     cause: :out_of_steps,
     ..,
   }

@@ -164,6 +164,11 @@ inline fn Machine.step(edit self, program: Program, answer: Int) -> Status fails
       and if result is :running { @has_room_to_pause(program) }
   }
 
+  // Instructions that cost nothing can't follow each other without end.
+  claim if succeeds and result is :running and (old self).cost(program) == 0 {
+    @most_for_free(program) < (old self).most_for_free(program)
+  }
+
   proof step_can_run(program, self)
   match @instruction(program) {
     :constant(to, value) => @complete(to, value)

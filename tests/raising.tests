@@ -144,5 +144,10 @@ test "silence prompts again, and leaves the same record" {
 test "an interrupt has the same limit on steps as a key" {
   program = Program.load(rewritten(asking))
   record = record_of(program.start("ask", [500, 9], (_, _) => 0))
-  expect program.interrupt(record, 1, forbid, max_steps: 3) fails Fault { cause: :out_of_steps, .. }
+  again = record_of(program.interrupt(record, 1, (_, _) => 0, max_steps: 4))
+  expect program.interrupt(again, 1, forbid, max_steps: 0) fails Fault {
+    function: "ask",
+    position: 3,
+    cause: :out_of_steps,
+  }
 }

@@ -130,3 +130,45 @@ test "a caller who's 4,000 calls deep pays only for the script's own instruction
     cause: :raised(9),
   }
 }
+
+// The smallest limit under which a key gets through hand-written code that has this way back.
+fn steps_by_hand(way_back: Str) -> Size? {
+  program = Program.load(
+    assembled(
+      "function f 0 / out: / save r0 / pause 0 / back: / {way_back} / entry: / dispatch back"
+    )
+  )
+  for max_steps in 0..100 {
+    record = record_of(program.start("f", [], forbid, max_steps: 0))
+    _ = program.resume(record, 1, forbid, max_steps) catch Fault { cause: :out_of_steps, .. } {
+      continue
+    }
+
+    return max_steps
+  }
+
+  none
+}
+
+test steps_by_hand {
+  "restore r0 / r0 = receive / jump out"                     => 0
+  "restore r0 / r0 = receive / return r0"                    => 1
+  "restore r0 / r0 = receive / jump_if r0 out / return r0"   => 1
+  "restore r0 / r0 = receive / jump a / a: / jump out"       => 1
+  "restore / restore / restore r0 / r0 = receive / jump out" => 2
+  "dispatch a / a: / restore r0 / r0 = receive / jump out"   => 1
+  "restore r0 / dispatch a / a: / r0 = receive / jump out"   => 1
+}
+
+test "no loop in hand-written code is free" {
+  expect steps_by_hand(
+    each(
+      "",
+      "restore",
+      "dispatch entry",
+      "restore / dispatch back",
+      "restore r0 / r0 = receive / a: / jump a",
+      "restore r0 / r0 = receive / a: / jump b / r0 = resume f on_pause out / b: / jump a",
+    )
+  ) is none
+}

@@ -2,6 +2,7 @@
 // proved to follow this, so the proof that the pass is right needn't look at the machine's layout.
 
 import ../blocking { Ending, Frame, Stack, Word, choice_of, ways_item }
+import ../counting
 import ../paths { code_of }
 import ../record { Item }
 import ../script { Register, Script, Ways }
@@ -41,7 +42,12 @@ pub spec fn State.cost(self, script: Script) -> Int {
 }
 
 pub spec fn cost_at(script: Script, id: Int, position: Int) -> Int {
-  if 0 <= position < code_of(script, id).size { 1 } else { 0 }
+  opaque
+
+  claim 0 <= result <= 1
+
+  code = code_of(script, id)
+  if 0 <= position < code.size and counting.is_step(code, position) { 1 } else { 0 }
 }
 
 pub spec fn State.resuming(self, script: Script, callee: Int) -> State {

@@ -172,9 +172,18 @@ proof fn mirrored_step(
   }
 
   if state.stack.signal is some(signal) {
+    simulation.resuming_is_free(source, target, state, stack)
     simulation.step_with_signal(source, target, state, stack, signal, answer)
     if state.stack.top.instruction(target) is :receive(_, _) { run_begins(origin) }
   } else {
+    if simulation.is_running(source, target, state, stack) {
+      simulation.running_costs(source, target, state, stack)
+    }
+
+    if simulation.is_pausing(source, state, stack) {
+      simulation.pausing_is_free(source, target, state, stack)
+    }
+
     simulation.step_with_no_signal(source, target, state, stack, answer)
   }
 }

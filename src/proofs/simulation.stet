@@ -6,7 +6,7 @@
 // always running, pausing or resuming.
 
 import ./dropping { is_possible, is_within, next_kept, ways_from }
-import ./pausing { State, items_of, restored, resumable_in }
+import ./pausing { State, cost_at, items_of, restored, resumable_in }
 import ../blocking { Frame, Stack, Word, code_for }
 import ../pass { has_stubs, is_rewriting_of, saves, stubs_start, way_back }
 import ../paths { code_of, to_save }
@@ -82,7 +82,9 @@ spec fn runs_alike(source: Script, target: Script, rewritten: Stack, stack: Stac
     and top.function == stack.top.function
     and has_live_values(source, top, stack.top)
     and (top.position == stack.top.position
-      or (top.instruction(target) is :jump(next) and next == stack.top.position))
+      or (top.instruction(target) is :jump(next)
+        and next == stack.top.position
+        and cost_at(target, top.function, top.position) == 0))
 }
 
 pub spec fn is_running(source: Script, target: Script, state: State, stack: Stack) -> Bool {
@@ -195,6 +197,40 @@ pub proof fn code_at(source: Script, target: Script, frame: Frame) {
   }
 
   if frame.can_pause(source) { paths.holding_up_waits(source, id, frame.position) }
+}
+
+proof fn own_instruction_counts(source: Script, target: Script, frame: Frame) {
+  spec (id, position) = (frame.function, frame.position)
+
+  require is_rewriting_of(source, target), frame.is_reached(source)
+
+  claim cost_at(target, id, position) == 1
+
+  code_at(source, target, frame)
+  if position > 0 {
+    previous = Frame { ..frame, position: position - 1 }
+    if previous.is_reached(source) { code_at(source, target, previous) }
+    prove not previous.instruction(target).is_for_resuming()
+  }
+}
+
+proof fn stubs_are_free(source: Script, target: Script, frame: Frame) {
+  spec (id, code) = (frame.function, code_of(target, frame.function))
+
+  require is_rewriting_of(source, target), frame.is_reached(source), frame.can_pause(source)
+
+  claim cost_at(target, id, back_of(source, frame)) == 0
+  claim cost_at(target, id, ending_of(source, frame)) == 0
+  claim cost_at(target, id, ending_of(source, frame) + 1) == 0
+  claim cost_at(target, id, code.size - 1) == 0
+
+  code_at(source, target, frame)
+  prove pass.is_split(source, id, target.functions[id])
+  if code[code.size - 1] is :dispatch(ways_back) {
+    prove every number, back in ways_back { code.get(back) is not some(:dispatch(_)) } by {
+      prove has_stubs(source, id, number, code)
+    }
+  }
 }
 
 pub proof fn resumable_are_waiting(source: Script, target: Script) {
@@ -610,6 +646,7 @@ proof fn return_step(source: Script, target: Script, state: State, stack: Stack,
     prove caller.is_reached(source) and caller.calls(source, stack.top)
     code_at(source, target, caller)
     call_at(source, target, rewritten, caller, :by_return)
+    if caller.can_pause(source) { stubs_are_free(source, target, caller) }
     paths.successor_is_reached(source, stack.top.function, stack.top.position, returned)
     prove next == stack.left().completed(caller.destination(source), stack.top.get(from))
     prove next_state == State {
@@ -1066,6 +1103,7 @@ proof fn receive_step(
 
   (next_state, next) = (state.step(target, answer), woken.step(source, answer))
   code_at(source, target, frame)
+  stubs_are_free(source, target, frame)
   prove woken.is_reached(source)
   prove top.instruction(target) is :receive(to, handler)
     and frame.instruction(source) == :wait(to, handler)
@@ -1123,8 +1161,12 @@ pub proof fn step_with_no_signal(
         has_paused(source, stack, next_state.written)
       } else {
         next_state.stack.signal is none
-          and (is_running(source, target, next_state, stack)
-            or is_pausing(source, next_state, stack))
+          and if is_running(source, target, state, stack)
+              and not is_in_step(source, target, state, stack) {
+                is_running(source, target, next_state, stack)
+              } else {
+                is_pausing(source, next_state, stack)
+              }
       }
   }
 
@@ -1203,5 +1245,44 @@ pub proof fn step_with_signal(
     } else {
       dispatch_step(source, target, state, stack, depth, answer)
     }
+  }
+}
+
+// ## What a step costs
+
+pub proof fn running_costs(source: Script, target: Script, state: State, stack: Stack) {
+  require is_rewriting_of(source, target), is_running(source, target, state, stack)
+  claim state.cost(target) == if is_in_step(source, target, state, stack) { 1 } else { 0 }
+  claim not state.stack.top.instruction(target).adds_to_record()
+
+  own_instruction_counts(source, target, stack.top)
+}
+
+pub proof fn pausing_is_free(source: Script, target: Script, state: State, stack: Stack) {
+  require is_rewriting_of(source, target), is_pausing(source, state, stack)
+  claim state.cost(target) == 0 and state.stack.top.instruction(target).adds_to_record()
+
+  prove every depth in 0..stack.outer.size + 1 {
+    if is_pausing_at(source, state, stack, depth) {
+      state.stack.top.instruction(target).adds_to_record()
+    }
+  } by {
+    if state.stack.top.position != back_of(source, stack.frame(depth)) - 1 {
+      save_step(source, target, state, stack, depth, 0)
+    } else {
+      pause_is_right(source, target, state, stack, depth, 0)
+    }
+  }
+}
+
+pub proof fn resuming_is_free(source: Script, target: Script, state: State, stack: Stack) {
+  require is_rewriting_of(source, target), is_resuming(source, target, state, stack)
+  claim state.cost(target) == 0
+
+  prove every depth in 0..stack.outer.size + 1 {
+    if is_resuming_at(source, target, state, stack, depth) { state.cost(target) == 0 }
+  } by {
+    dropping.call_at_wait(source, stack, depth)
+    stubs_are_free(source, target, stack.frame(depth))
   }
 }
