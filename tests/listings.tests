@@ -1,6 +1,9 @@
 import codec
 import pausable { BadLine, Program }
+import random
+import ../src/bytecode
 import ./hosting { assembled, note }
+import ./random_script { raising_script }
 
 test "an act whose name was left out is refused" {
   expect assembled(
@@ -21,4 +24,26 @@ test "bytecode that already has an action named r0 is still rewritten, loaded an
       .start("pay", [730155, 1999], (action, values) => note(edit log, action, values))
     is :finished(1)
   expect log == ["r0 [1999]"]
+}
+
+fn random_listing(edit rng: random.Rng) -> Text {
+  pausable.disassemble(bytecode.encode(raising_script(edit rng)))
+}
+
+// An action takes any number of registers, so nothing could tell that one of those was missing.
+test "an instruction that has lost any word but a register is refused" (seed: u32) {
+  var rng = random.new(seed)
+  listing = random_listing(edit rng)
+  lines = listing.lines()
+  for index, line in lines {
+    if not line.starts_with(" ") { continue }
+    words = line.words().list()
+    for lost, word in words {
+      if word.strip_prefix("r")?.to_int() is not none { continue }
+      slip = (words[..lost] + words[lost + 1..]).join(" ")
+      expect pausable.assemble(
+        (lines[..index] + [slip[..]] + lines[index + 1..]).join("\n")
+      ) fails BadLine { line: index + 1, .. }
+    }
+  }
 }
