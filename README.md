@@ -274,6 +274,12 @@ The pass emits eight more: `save`, `pause`, `pause_alone`, `dispatch`, `restore`
 and `resume`. For a script that catches, it also has `save_by_way`, `restore_by_way` and `pause_by_way`.
 src/pass.stet shows how they fit together.
 
+In a listing, an action's name can't be `r` and then only digits, since that's how an `act` looks when its
+name has been left out. Bytecode that already has such an action is still rewritten, loaded and run.
+
+**Keep bytecode as bytes,** since a listing of it may not give the same bytes back. `assemble` refuses
+such a name, and drops an action that's never used. Other bytes would refuse your waiting callers' records.
+
 ## Size and speed
 A record has, for each call in progress, which pause point it's at and its live values. A pause point
 takes the fewest bits that can count the function's points, which is none if there's only one. A value

@@ -56,7 +56,7 @@ pub fn assemble(text: Str) -> List<u8> fails BadLine | Invalid {
   bytecode.encode(assembler.assemble(text))
 }
 
-// Turns bytecode into a listing that `assemble` can read.
+// Turns bytecode into a listing, though `assemble` may not give the same bytes back from it.
 pub fn disassemble(bytes: [u8]) -> Text fails Malformed | Invalid {
   claim never panics
   claim terminates

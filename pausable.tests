@@ -179,6 +179,7 @@ fn refusal_of(text: Str) -> Text {
 }
 
 test refusal_of {
+  "function f 0\nr2 = act r0 r1"       => "line 2: expected an action's name, but r0 looks like a register"
   "function f 0\nreturn x"             => "line 2: x isn't a register from r0 to r255"
   "function f 0\nr0 = wait"            => "f, instruction 0: it can run past the end of its code"
   "function f 0\nr0 = wait\nreturn r0" => "f, instruction 0: it could block, so the script has to be rewritten first"

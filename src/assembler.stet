@@ -15,6 +15,7 @@ pub type Mistake =
   | unknown_label(Text)
   | unknown_function(Text)
   | duplicate_name(Text)
+  | register_as_action(Text)
 
 Mistake is Shown {
   fn text(self) -> Text {
@@ -28,6 +29,7 @@ Mistake is Shown {
       :unknown_label(word) => "this function has no label {word}"
       :unknown_function(word) => "there's no function {word}"
       :duplicate_name(word) => "{word} is already defined"
+      :register_as_action(word) => "expected an action's name, but {word} looks like a register"
     }
   }
 }
@@ -173,8 +175,16 @@ fn Names.function(self, name: Str) -> FunctionId {
 
 fn Names.action(edit self, name: Str) -> Size {
   if not is_name(name) { fail Mistake.bad_name(name) }
+  if looks_like_register(name) { fail Mistake.register_as_action(name) }
   next = @actions.size
   @actions.get_or_insert(name, next)
+}
+
+// It may have any number of digits, even too many for a register.
+fn looks_like_register(word: Str) -> Bool {
+  word.strip_prefix("r") is some(digits)
+    and not digits.is_empty()
+    and digits.bytes.all(byte => byte.is_digit())
 }
 
 fn register(word: Str) -> Register { parse_register(word) else fail Mistake.bad_register(word) }

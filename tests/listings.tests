@@ -6,9 +6,11 @@ import ./hosting { assembled, note }
 import ./random_script { raising_script }
 
 test "an act whose name was left out is refused" {
-  expect assembled(
-    "function pay 2 / r2 = act {each("r0", "r256", "r007")} r1 / return r2"
-  ) fails BadLine { line: 2, .. }
+  name = each("r0", "r256", "r007", "r99999999999999999999")
+  expect assembled("function pay 2 / r2 = act {name} r1 / return r2") fails BadLine {
+    line: 2,
+    mistake: :register_as_action(name),
+  }
 }
 
 test "an action's name may still begin with r" {
