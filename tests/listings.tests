@@ -49,3 +49,23 @@ test "an instruction that has lost any word but a register is refused" (seed: u3
     }
   }
 }
+
+fn refused_line(listing: Str) -> Int? {
+  _ = pausable.assemble(listing) catch BadLine(e) { return e.line }
+  none
+}
+
+test refused_line {
+  "function f 0\nr0 = act a ; c\rr0 = act charge\nreturn r0" => 2
+  "function f 0\nr0 =\ract a\nreturn r0"                     => 2
+  "; pay\rfunction f 0\rreturn r0\r"                         => 1
+  "function f 0\r\nreturn r0\r\r\n"                          => 2
+  "function f 0\r\nreturn r0\r"                              => 2
+  "function f 0\nreturn r0\n\r"                              => 3
+}
+
+const helpline: Str = embed "../demo/helpline.script"
+
+test "lines may end with CR LF" {
+  expect pausable.assemble(helpline.replace("\n", "\r\n")) == pausable.assemble(helpline)
+}
