@@ -69,3 +69,20 @@ const helpline: Str = embed "../demo/helpline.script"
 test "lines may end with CR LF" {
   expect pausable.assemble(helpline.replace("\n", "\r\n")) == pausable.assemble(helpline)
 }
+
+test "however its lines end, a listing means what an editor would show, or is refused" (seed: u32) {
+  var rng = random.new(seed)
+  listing = random_listing(edit rng)
+  var text = "", first_lone_cr: Int? = none
+  for index, line in listing.lines() {
+    ending = if rng.below(30) == 0 { "\r" } else if rng.below(2) == 0 { "\n" } else { "\r\n" }
+    if ending == "\r" and first_lone_cr is none { first_lone_cr = index + 1 }
+    text.add("{line} {if rng.below(2) == 0 { "; why" } else { "" }}{ending}")
+  }
+
+  if first_lone_cr is some(line) {
+    expect refused_line(text) == line
+  } else {
+    expect pausable.assemble(text) == pausable.assemble(listing)
+  }
+}
