@@ -6,6 +6,9 @@
   action again, against rule 1: on the demo's helpline, a busy `offer_menu` after `charge` would charge
   twice. So for now that caller can't be kept waiting, and gets the fault `busy`. Keeping them would take
   a record of a new kind, or a way for the host to say which actions are safe to repeat.
+- Should a listing also be refused for a form feed, a vertical tab, U+0085, U+2028 or U+2029 in a comment?
+  Some editors break a line at those, so they could hide an instruction as a lone CR could. Only CR was
+  asked for, so for now they're part of the comment.
 
 ## Rules that must always hold
 1. A caller carries on just after the wait. Nobody is charged twice or misses a prompt: the rewritten
@@ -49,7 +52,6 @@ Rules 1, 9 and 14 give way to `max_steps`, whether the host gives it or it's the
 - For a record that's too deep, the fault names the deepest function that fits. Its position is that of a
   `resume` that the pass added, so it's past the end of the function as written.
 - Bytecode is refused if any of it is ill formed, even code that can't be reached.
-- A listing's lines end at LF or CR LF. A CR alone doesn't end a line, or a comment.
 - A blocking function's last instruction has to be a `return`, a `raise` or a `jump`.
 - A `catch` may name the register that's meant for the result, and its label may be the next instruction.
 - `raise` and `interrupt` may give any code, even -1 or -2. If nothing catches it, the cause is still

@@ -179,6 +179,7 @@ fn refusal_of(text: Str) -> Text {
 }
 
 test refusal_of {
+  "function f 0 ; c\rreturn r0"        => "line 1: a carriage return (CR) with no line feed (LF) after it could hide an instruction"
   "function f 0\nr2 = act r0 r1"       => "line 2: expected an action's name, but r0 looks like a register"
   "function f 0\nreturn x"             => "line 2: x isn't a register from r0 to r255"
   "function f 0\nr0 = wait"            => "f, instruction 0: it can run past the end of its code"

@@ -16,6 +16,7 @@ pub type Mistake =
   | unknown_function(Text)
   | duplicate_name(Text)
   | register_as_action(Text)
+  | lone_carriage_return
 
 Mistake is Shown {
   fn text(self) -> Text {
@@ -30,6 +31,8 @@ Mistake is Shown {
       :unknown_function(word) => "there's no function {word}"
       :duplicate_name(word) => "{word} is already defined"
       :register_as_action(word) => "expected an action's name, but {word} looks like a register"
+      :lone_carriage_return =>
+        "a carriage return (CR) with no line feed (LF) after it could hide an instruction"
     }
   }
 }
@@ -58,6 +61,10 @@ type Names { functions: Map<Str, FunctionId> = Map(), actions: Map<Text, Size> =
 pub fn assemble(listing: Str) -> Script {
   var outlines = List<Outline>(), names = Names {}
   for index, text in listing.lines() {
+    if text.has('\r') {
+      fail BadLine { line: index + 1, mistake: :lone_carriage_return }
+    }
+
     line = Line { number: index + 1, words: text.cut(';').0.words().list() }
     add_line(edit outlines, edit names, line) catch mistake {
       fail BadLine { line: index + 1, mistake }
