@@ -1,11 +1,6 @@
 # Notes
 
 ## Open questions about the spec
-- What should busy do if the same keypress or interrupt has already done an action? The ticket on busy
-  says that the caller stays at their wait, with the same record. But the next key would then do that
-  action again, against rule 1: on the demo's helpline, a busy `offer_menu` after `charge` would charge
-  twice. So for now that caller can't be kept waiting, and gets the fault `busy`. Keeping them would take
-  a record of a new kind, or a way for the host to say which actions are safe to repeat.
 - Should a listing also be refused for a form feed, a vertical tab, U+0085, U+2028 or U+2029 in a comment?
   Some editors break a line at those, so they could hide an instruction as a lone CR could. Only CR was
   asked for, so for now they're part of the comment.
