@@ -579,12 +579,12 @@ fn Program.run<E>(
   spec var steps = paths.Steps { count: 0 }
   loop {
     decreases (steps_left else 0, machine.most_for_free(self))
-    invariant machine.most_for_free(self) >= 0
-    invariant (steps_left is none) == (max_steps is none)
-    invariant if max_steps is some(limit) {
-      steps_left is some(left) and left == limit - steps.count
-    } else {
-      steps_left is none
+
+    // Under a limit, the measure counts down to an end.
+    invariant (steps_left is none) == (max_steps is none) and machine.most_for_free(self) >= 0
+
+    invariant if steps_left is some(left) and max_steps is some(limit) {
+      left == limit - steps.count
     }
 
     // No script or record gets more calls in progress than the limit allows.
@@ -599,16 +599,20 @@ fn Program.run<E>(
       }
     }
 
-    spec left_before = steps_left
-    spec (before, taken, done) = (machine, steps.count, actions_done())
+    spec (before, left_before, taken, done) = (machine, steps_left, steps.count, actions_done())
     spec steps = paths.Steps { count: taken + machine.cost(self) }
     proof step_can_run(self, machine)
     proof failures_are_tracked(self, machine, taken, done)
     if steps_left is some(left) and @is_step[machine.function][machine.position] {
-      if left == 0 { fail machine.fault(self, :out_of_steps) }
+      if left == 0 {
+        proof limit_is_reached(max_steps, taken, done, machine.fault(self, :out_of_steps))
+        fail machine.fault(self, :out_of_steps)
+      }
+
       steps_left = left - 1
     }
 
+    proof faults_fit(max_steps, steps, done)
     var answer = 0
     if machine.instruction(self) is :act(_, action, arguments) {
       proof busy_is_tracked(self, machine, taken, done)
@@ -626,6 +630,9 @@ fn Program.run<E>(
     prove actions_done() == done + machine.actions(self, answer)
     status = machine.step(self, answer)
     proof steps_keep_track(self, before, machine, taken, done, answer, status)
+    proof endings_fit(machine, max_steps, steps, actions_done())
+
+    // The loop's measure falls only under a limit, so it's proved from here, for proved.stet.
     prove if status is :running and max_steps is not none {
       (steps_left else 0) < (left_before else 0)
         or (steps_left == left_before and machine.most_for_free(self) < before.most_for_free(self))

@@ -75,6 +75,8 @@ pub spec fn ends_with(
   actions: [Action],
   outcome: Outcome,
 ) -> Bool {
+  opaque
+
   any steps: paths.Steps {
     is_within(steps.count, max_steps) and ends_after(origin, steps.count, actions, outcome)
   }
@@ -82,6 +84,8 @@ pub spec fn ends_with(
 
 // The same for a fault, unless it's that the blocking script needs more.
 pub spec fn faults_with(origin: Origin, max_steps: Size?, actions: [Action], fault: Fault) -> Bool {
+  opaque
+
   if fault.cause == :out_of_steps {
     return max_steps is some(limit) and runs_out(origin, limit, actions, fault)
   }
@@ -120,6 +124,8 @@ spec fn returns_value(origin: Origin, steps: Int, actions: [Action], value: Int)
 // It does the same actions, and then has the same fault in the same place. A record that's too deep
 // does nothing.
 spec fn faults_after(origin: Origin, steps: Int, actions: [Action], fault: Fault) -> Bool {
+  opaque
+
   if origin.is_too_deep() { return fault.cause == :too_deep and actions.size == 0 }
   any end: Stack {
     ends_at(origin, steps, actions, end)
@@ -129,6 +135,8 @@ spec fn faults_after(origin: Origin, steps: Int, actions: [Action], fault: Fault
 
 // It does the same actions in these steps, and the instruction at the fault would be one more.
 spec fn runs_out(origin: Origin, steps: Int, actions: [Action], fault: Fault) -> Bool {
+  opaque
+
   any end: Stack {
     runs_to(origin, steps, actions, end)
       and end.cost() > 0
