@@ -279,12 +279,7 @@ fn has_repeat(registers: [Register]) -> Bool {
   claim result == not are_distinct(registers)
 
   var is_seen = [false; 256]
-  for at, register in registers {
-    invariant every each: Register { is_seen[each] == registers[..at].has(each) }
-    invariant every later in 0..at {
-      every earlier in 0..later { registers[earlier] != registers[later] }
-    }
-
+  for register in registers {
     if is_seen[register] { return true }
     is_seen[register] = true
   }

@@ -377,7 +377,6 @@ proof fn busy_is_tracked(program: Program, machine: Machine, steps: Int, actions
         }
       }
     } by {
-      step_can_run(program, machine)
       mirrored_step(origin, program.script, state, stack, steps, actions, 0)
       simulation.code_at(origin.source, program.script, stack.top)
     }

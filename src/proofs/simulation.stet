@@ -210,7 +210,6 @@ proof fn own_instruction_counts(source: Script, target: Script, frame: Frame) {
   if position > 0 {
     previous = Frame { ..frame, position: position - 1 }
     if previous.is_reached(source) { code_at(source, target, previous) }
-    prove not previous.instruction(target).is_for_resuming()
   }
 }
 
@@ -227,9 +226,7 @@ proof fn stubs_are_free(source: Script, target: Script, frame: Frame) {
   code_at(source, target, frame)
   prove pass.is_split(source, id, target.functions[id])
   if code[code.size - 1] is :dispatch(ways_back) {
-    prove every number, back in ways_back { code.get(back) is not some(:dispatch(_)) } by {
-      prove has_stubs(source, id, number, code)
-    }
+    prove every number, back in ways_back { code.get(back) is not some(:dispatch(_)) }
   }
 }
 
