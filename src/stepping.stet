@@ -446,6 +446,17 @@ fn Machine.pause(edit self, program: Program, point: Size, ways: Ways) -> Status
   if ways == :neither or not @leave() { return :paused }
   if ways == :by_raise and @unwind(program) is none { return :paused }
   proof step_can_run(program, self)
+
+  // It's now in the next call to pause. An importer's proof doesn't find that by itself.
+  prove every stack: Stack {
+    if (old self).holds(stack) {
+      pausing.next_to_pause(program.script, stack, ways) == Int(@callers.size)
+        and @holds(stack.down_to(@callers.size))
+    }
+  } by {
+    prove stack.left().down_to(@callers.size) == stack.down_to(@callers.size)
+  }
+
   @ways = ways
   @position = @instruction(program).on_pause()
     else panic("load refuses a plain call of a function that can pause")
