@@ -55,7 +55,7 @@ demo/main.stet runs a whole helpline for two callers at once. To try it:
 | `rewrite(bytes)` | The pass: takes blocking bytecode, and returns resumable bytecode. |
 | `survey(bytes)` | Lists the functions that might wait, where they'd pause, and what they'd save. |
 | `assemble(text)`, `disassemble(bytes)` | Convert between a listing and bytecode, before or after the pass. |
-| `Program.load(bytes, max_depth)` | Checks rewritten bytecode. It refuses any that could still block, could read its record after an action, or could save a register twice in one call. `max_depth` is 10,000 if you leave it out. |
+| `Program.load(bytes, max_depth)` | Checks rewritten bytecode. It refuses any that could still block, could read its record after an action, or could save a register twice at one pause. `max_depth` is 10,000 if you leave it out. |
 | `program.start(name, arguments, perform)` | Runs a function, and returns `:finished(value)` or `:waiting(record)`. |
 | `program.resume(record, key, perform)` | Carries on just after the wait, and returns the same, or else `:busy(record)`. |
 | `program.interrupt(record, code, perform)` | Raises the code at the wait. Otherwise it's just like `resume`, with the same checks, limits and outcomes. |
@@ -310,7 +310,7 @@ the *blocking script* is the script as you wrote it, before the pass.
 | A value is saved exactly when some path from the wait may read it before overwriting it, even if only in a handler. Both ways of every branch count. Nothing is saved of a call that no path gets back to. | `plans`, each run |
 | A function that can never wait comes out byte for byte unchanged. Any other is split at exactly the waits, and the calls that might wait, that a path reaches. | `rewrite` |
 | The pass accepts all well-formed blocking bytecode, and `Program.load` accepts all that it emits. | `rewrite`, `rewritten_bytes_load` |
-| Resuming continues just after the wait, with no action repeated or skipped. A run does the same actions as the blocking script, in the same order and with the same values. | each run |
+| Resuming continues just after the wait, with no action repeated or skipped. A run does the same actions as the blocking script, in the same order and with the same values, as far as `max_steps` allows. | each run |
 | A run ends with the blocking script's result or fault, or with a record for the same wait, which the next run will accept. That's unless the host is busy or fails, or `max_steps` runs out. | each run |
 | You get `out_of_steps` only if the blocking script would run more than `max_steps` instructions in that run. It comes after just the actions that fit, and gives the place of the first instruction that doesn't. Any other result or fault is one that the blocking script comes to within the limit. | each run |
 | A raise goes to the nearest `catch` around it, exactly once, however many waits have passed. One that nothing catches gives the right cause and code, and its place as written. | each run |
@@ -374,9 +374,9 @@ are only tested. One is `Ways.of`, which helps to decide which calls a record ke
 
 The tests check the definitions too, since they compare the package with a separate path search and
 blocking interpreter, and compare records bit for bit. They use hand-worked cases, damaged bytecode
-and records, callers who take turns, hosts that are sometimes busy, and random scripts with loops,
-recursion, handlers and dead code. Those have up to 40 functions, 300 instructions in one, and all 256
-registers.
+and records, callers who take turns, hosts that are sometimes busy, small limits on steps, and random
+scripts with loops, recursion, handlers and dead code. Those have up to 40 functions, 300 instructions in
+one, and all 256 registers.
 
 Indexes and sums may still have guards at run time, though the claims about panics show that none of
 them fails.
