@@ -258,7 +258,8 @@ to a pause. The same goes for `save_by_way`, where each of the three lists is ju
 `function NAME N` begins a function with N parameters. It has registers r0 to r255 of its own, which
 hold 64-bit integers. The arguments arrive in the first ones, and the rest start at 0. `NAME:` on a
 line of its own is a label, and `;` begins a comment. A line ends with LF or CR LF, and one with any other
-CR is refused, even in a comment. src/bytecode.stet has the binary format.
+CR is refused, even in a comment. A form feed, a vertical tab, U+0085, U+2028 or U+2029 in a comment is part
+of the comment, even if your editor shows a new line there. src/bytecode.stet has the binary format.
 
 | Instruction | Meaning |
 |-|-|
