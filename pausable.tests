@@ -1,5 +1,7 @@
+import ./tests/samples { in_lines }
+
 test "bytecode can be listed and assembled again" {
-  bytes = assemble("function ask 0\nagain:\nr0 = wait\njump_if r0 again\nreturn r0")
+  bytes = assemble(in_lines("function ask 0 / again: / r0 = wait / jump_if r0 again / return r0"))
   text = disassemble(bytes)
   expect text == "function ask 0\nat0:\n  r0 = wait\n  jump_if r0 at0\n  return r0\n"
   expect assemble(text) == bytes
@@ -174,14 +176,14 @@ test "a script can't be rewritten twice" {
 }
 
 fn refusal_of(text: Str) -> Text {
-  _ = Program.load(assemble(text)) catch e { return "{e}" }
+  _ = Program.load(assemble(in_lines(text))) catch e { return "{e}" }
   "none"
 }
 
 test refusal_of {
-  "function f 0 ; c\rreturn r0"        => "line 1: a carriage return (CR) with no line feed (LF) after it could hide an instruction"
-  "function f 0\nr2 = act r0 r1"       => "line 2: expected an action's name, but r0 looks like a register"
-  "function f 0\nreturn x"             => "line 2: x isn't a register from r0 to r255"
-  "function f 0\nr0 = wait"            => "f, instruction 0: it can run past the end of its code"
-  "function f 0\nr0 = wait\nreturn r0" => "f, instruction 0: it could block, so the script has to be rewritten first"
+  "function f 0 ; c\rreturn r0"          => "line 1: a carriage return (CR) with no line feed (LF) after it could hide an instruction"
+  "function f 0 / r2 = act r0 r1"        => "line 2: expected an action's name, but r0 looks like a register"
+  "function f 0 / return x"              => "line 2: x isn't a register from r0 to r255"
+  "function f 0 / r0 = wait"             => "f, instruction 0: it can run past the end of its code"
+  "function f 0 / r0 = wait / return r0" => "f, instruction 0: it could block, so the script has to be rewritten first"
 }

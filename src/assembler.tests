@@ -1,5 +1,6 @@
 import ./listing { listing }
 import ./script { Invalid }
+import ../tests/samples { in_lines }
 
 const every_instruction = """
   function main 0
@@ -56,36 +57,36 @@ test "comments, blank lines and spacing are ignored" {
 }
 
 fn mistake_in(text: Str) -> (Int, Mistake)? {
-  _ = assemble(text) catch BadLine(e) { return (e.line, e.mistake) }
+  _ = assemble(in_lines(text)) catch BadLine(e) { return (e.line, e.mistake) }
   none
 }
 
 test mistake_in {
-  "return r0"                                       => (1, :outside_function)
-  "function f"                                      => (1, :bad_heading)
-  "function f 256"                                  => (1, :bad_heading)
-  "function 9f 0"                                   => (1, :bad_name("9f"))
-  "function f 0\nreturn r0\nfunction f 0"           => (3, :duplicate_name("f"))
-  "function f 0\na:\na:"                            => (3, :duplicate_name("a"))
-  "function f 0\nr0 = power r0 r0"                  => (2, :unknown_instruction)
-  "function f 0\nreturn r256"                       => (2, :bad_register("r256"))
-  "function f 0\nr0 = constant 9223372036854775808" => (2, :bad_number("9223372036854775808"))
-  "function f 0\nsave_by_way r1 or r2"              => (2, :unknown_instruction)
-  "function f 0\npause_by_way 0 both up"            => (2, :unknown_instruction)
-  "function f 0\npause -1"                          => (2, :bad_number("-1"))
-  "function f 0\nr0 = act a-b"                      => (2, :bad_name("a-b"))
-  "function f 0\nr0 = call g"                       => (2, :unknown_function("g"))
-  "function f 0\na:\njump a\nfunction g 0\njump a"  => (5, :unknown_label("a"))
+  "return r0"                                        => (1, :outside_function)
+  "function f"                                       => (1, :bad_heading)
+  "function f 256"                                   => (1, :bad_heading)
+  "function 9f 0"                                    => (1, :bad_name("9f"))
+  "function f 0 / return r0 / function f 0"          => (3, :duplicate_name("f"))
+  "function f 0 / a: / a:"                           => (3, :duplicate_name("a"))
+  "function f 0 / r0 = power r0 r0"                  => (2, :unknown_instruction)
+  "function f 0 / return r256"                       => (2, :bad_register("r256"))
+  "function f 0 / r0 = constant 9223372036854775808" => (2, :bad_number("9223372036854775808"))
+  "function f 0 / save_by_way r1 or r2"              => (2, :unknown_instruction)
+  "function f 0 / pause_by_way 0 both up"            => (2, :unknown_instruction)
+  "function f 0 / pause -1"                          => (2, :bad_number("-1"))
+  "function f 0 / r0 = act a-b"                      => (2, :bad_name("a-b"))
+  "function f 0 / r0 = call g"                       => (2, :unknown_function("g"))
+  "function f 0 / a: / jump a / function g 0 / jump a" => (5, :unknown_label("a"))
 }
 
 test "a catch needs a register and a label of its own function, after a wait or a call" {
-  expect mistake_in("function f 0\nr0 = wait catch r1 a") == (2, :unknown_label("a"))
-  expect mistake_in("function f 0\na:\njump a\nfunction g 0\nr0 = call f catch r1 a")
+  expect mistake_in("function f 0 / r0 = wait catch r1 a") == (2, :unknown_label("a"))
+  expect mistake_in("function f 0 / a: / jump a / function g 0 / r0 = call f catch r1 a")
     == (5, :unknown_label("a"))
-  expect mistake_in("function f 0\na:\nr0 = wait catch x a") == (3, :bad_register("x"))
-  expect mistake_in("function f 0\na:\nr0 = wait catch a") == (3, :unknown_instruction)
-  expect mistake_in("function f 0\na:\nr0 = add r0 r0 catch r1 a") == (3, :unknown_instruction)
-  expect mistake_in("function f 0\na:\nr0 = act say catch r1 a") == (3, :bad_register("catch"))
+  expect mistake_in("function f 0 / a: / r0 = wait catch x a") == (3, :bad_register("x"))
+  expect mistake_in("function f 0 / a: / r0 = wait catch a") == (3, :unknown_instruction)
+  expect mistake_in("function f 0 / a: / r0 = add r0 r0 catch r1 a") == (3, :unknown_instruction)
+  expect mistake_in("function f 0 / a: / r0 = act say catch r1 a") == (3, :bad_register("catch"))
 }
 
 test "a function, an action or a label may be named catch" {
@@ -106,11 +107,12 @@ test "a function, an action or a label may be named catch" {
 }
 
 test "what's assembled is validated" {
-  expect assemble("function f 0\nr0 = wait catch r0 end\nreturn r0\nend:") fails Invalid {
-    position: 0,
+  expect assemble(
+    in_lines("function f 0 / r0 = wait catch r0 end / return r0 / end:")
+  ) fails Invalid { position: 0, flaw: :bad_target, .. }
+
+  expect assemble(in_lines("function f 0 / jump end / end:")) fails Invalid {
     flaw: :bad_target,
     ..,
   }
-
-  expect assemble("function f 0\njump end\nend:") fails Invalid { flaw: :bad_target, .. }
 }

@@ -1,8 +1,9 @@
 import ./assembler { assemble }
+import ../tests/samples { in_lines }
 
 // Returns the names of the functions that might wait.
 fn waiting_in(listing: Str) -> List<Text> {
-  source = assemble(listing)
+  source = assemble(in_lines(listing))
   var names = List<Text>()
   for id, function in analyze(source).functions {
     if function.might_wait { names.push(source.functions[id].name) }
@@ -79,7 +80,8 @@ test "nothing is reached after a call that can't return" {
 }
 
 test "code is reached from a resume entry too" {
-  source = assemble("function f 0\npause 0\nback:\nreturn r0\nreturn r1\ndispatch back")
+  source =
+    assemble(in_lines("function f 0 / pause 0 / back: / return r0 / return r1 / dispatch back"))
   expect analyze(source).functions
     == [FunctionFlow { is_reached: [true, true, false, true], can_return: true }]
 }
@@ -99,11 +101,12 @@ test "a catch is reached exactly if some path raises out of the callee" {
   )
 
   listing = "{handled} / function g 0 / {body} / function h 0 / raise r0"
-  expect waiting_in(listing.replace(" / ", "\n")).has("f") == raises
+  expect waiting_in(listing).has("f") == raises
 }
 
 test "a function may return only by way of a handler" {
-  source = assemble("function f 0\ntop:\nr0 = wait catch r0 end\njump top\nend:\nreturn r0")
+  source =
+    assemble(in_lines("function f 0 / top: / r0 = wait catch r0 end / jump top / end: / return r0"))
   expect analyze(source).functions
     == [FunctionFlow { is_reached: [true, true, true], can_return: true, might_wait: true }]
 }

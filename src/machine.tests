@@ -1,8 +1,7 @@
-import ./assembler { assemble }
-import ./pass { rewrite }
 import ./script { Invalid }
+import ../tests/hosting { assembled, rewritten }
 
-fn load(listing: Str) -> Program { Program.load(rewrite(bytecode.encode(assemble(listing)))) }
+fn load(listing: Str) -> Program { Program.load(rewritten(listing)) }
 
 // Stands in for the host. It answers each action with how many there have been.
 fn note(edit log: List<Text>, action: Str, arguments: [Int]) -> Int {
@@ -53,7 +52,7 @@ test "resuming continues just after the wait, with no action repeated or skipped
 }
 
 test "with one place to wait and nothing to save, a record is just its checksum" {
-  program = load("function f 0\nr0 = wait\nreturn r0")
+  program = load("function f 0 / r0 = wait / return r0")
   waiting = record_of(program.start("f", [], (_, _) => 0))
   expect waiting.bytes == sealed(program, [])
   expect program.resume(waiting, 3, (_, _) => 0) is :finished(3)
@@ -80,7 +79,7 @@ test "after pause_alone, a record has only that function and resuming begins wit
       dispatch back
     """
 
-  program = Program.load(bytecode.encode(assemble(listing)))
+  program = Program.load(assembled(listing))
   waiting = record_of(program.start("outer", [7], (_, _) => 0))
   expect waiting.bytes == sealed(program, [0b1_0000000])
   expect program.resume(waiting, 3, (_, _) => 0) is :finished(3)
@@ -88,7 +87,7 @@ test "after pause_alone, a record has only that function and resuming begins wit
 
 // `inner` is given how it's to pause, and returns its key.
 fn catching_program(pause: Str) -> Program {
-  Program.load(bytecode.encode(assemble("""
+  Program.load(assembled("""
     function outer 2
       r2 = start middle on_pause out catch r2 gone
       return r0
@@ -117,7 +116,7 @@ fn catching_program(pause: Str) -> Program {
       r0 = receive
       return r0
       dispatch back
-    """)))
+    """))
 }
 
 fn fields_after(pause: Str) -> List<u8> {
@@ -215,20 +214,21 @@ test "a record that's cut short or too long is refused before any action, whatev
 }
 
 test "bytecode that could block isn't loaded" {
-  expect Program.load(bytecode.encode(assemble(payment))) fails Invalid {
+  expect Program.load(assembled(payment)) fails Invalid {
     function: "ask",
     position: 1,
     flaw: :not_rewritten,
   }
 
-  half_done = "function f 0\nr0 = call g\nreturn r0\nfunction g 0\nout:\npause 0\ndispatch out"
-  expect Program.load(bytecode.encode(assemble(half_done))) fails Invalid {
+  half_done =
+    "function f 0 / r0 = call g / return r0 / function g 0 / out: / pause 0 / dispatch out"
+  expect Program.load(assembled(half_done)) fails Invalid {
     function: "f",
     position: 0,
     flaw: :not_rewritten,
   }
 
-  expect load("function f 0\nreturn r0\nr0 = wait\nreturn r0").start("f", [], (_, _) => 0)
+  expect load("function f 0 / return r0 / r0 = wait / return r0").start("f", [], (_, _) => 0)
     is :finished(0)
 }
 
@@ -244,54 +244,53 @@ test "bytecode that could act and then find its record bad isn't loaded" {
       dispatch back
     """
 
-  expect Program.load(bytecode.encode(assemble(listing))) fails Invalid {
+  expect Program.load(assembled(listing)) fails Invalid {
     function: "f",
     position: 1,
     flaw: :resumes_unasked,
   }
 }
 
-// Loads a function whose lines are separated by bars.
 fn flaw_in(body: Str) -> (Position, Flaw)? {
-  bytes = bytecode.encode(assemble("function f 0\n{body.replace("|", "\n")}"))
+  bytes = assembled("function f 0 / {body}")
   _ = Program.load(bytes) catch Invalid(e) { return (e.position, e.flaw) }
   none
 }
 
 test flaw_in {
-  "pause 0 | a: | restore r1 | restore r2 | r0 = receive | return r0 | dispatch a" => none
-  "a: | r0 = receive | return r0 | dispatch a"                                     => (0, :resumes_unasked)
-  "pause 0 | a: | r0 = receive | jump a | dispatch a"                              => (2, :resumes_unasked)
-  "pause 0 | a: | r0 = receive | r0 = receive | return r0 | dispatch a"            => (1, :resumes_unasked)
-  "pause 0 | a: | r0 = receive | dispatch a"                                       => (1, :resumes_unasked)
-  "pause 0 | a: | r0 = resume f on_pause a | return r0 | dispatch a"               => (1, :resumes_unasked)
-  "pause 0 | a: | r0 = receive catch r0 a | return r0 | dispatch a"                => (1, :resumes_unasked)
-  "pause 0 | a: | restore r0 | return r0 | dispatch a"                             => (1, :resumes_halfway)
-  "pause 0 | a: | r0 = act charge | return r0 | dispatch a"                        => (3, :resumes_halfway)
+  "pause 0 / a: / restore r1 / restore r2 / r0 = receive / return r0 / dispatch a" => none
+  "a: / r0 = receive / return r0 / dispatch a"                                     => (0, :resumes_unasked)
+  "pause 0 / a: / r0 = receive / jump a / dispatch a"                              => (2, :resumes_unasked)
+  "pause 0 / a: / r0 = receive / r0 = receive / return r0 / dispatch a"            => (1, :resumes_unasked)
+  "pause 0 / a: / r0 = receive / dispatch a"                                       => (1, :resumes_unasked)
+  "pause 0 / a: / r0 = resume f on_pause a / return r0 / dispatch a"               => (1, :resumes_unasked)
+  "pause 0 / a: / r0 = receive catch r0 a / return r0 / dispatch a"                => (1, :resumes_unasked)
+  "pause 0 / a: / restore r0 / return r0 / dispatch a"                             => (1, :resumes_halfway)
+  "pause 0 / a: / r0 = act charge / return r0 / dispatch a"                        => (3, :resumes_halfway)
 }
 
 test "bytecode that could go on adding to a record isn't loaded" {
-  expect flaw_in("top: | save r0 | jump top | dispatch") == (0, :pauses_halfway)
+  expect flaw_in("top: / save r0 / jump top / dispatch") == (0, :pauses_halfway)
 
-  callee = "function g 0 | save r0 | pause 0 | back: | r0 = receive | return r0 | dispatch back"
-  expect flaw_in("top: | r0 = start g on_pause top | return r0 | dispatch | {callee}")
+  callee = "function g 0 / save r0 / pause 0 / back: / r0 = receive / return r0 / dispatch back"
+  expect flaw_in("top: / r0 = start g on_pause top / return r0 / dispatch / {callee}")
     == (0, :pauses_halfway)
   expect flaw_in(
-    "top: | r0 = start g on_pause out | out: | pause 0 | a: | r0 = resume g on_pause top | return r0 | dispatch a | {callee}"
+    "top: / r0 = start g on_pause out / out: / pause 0 / a: / r0 = resume g on_pause top / return r0 / dispatch a / {callee}"
   ) == (2, :pauses_halfway)
 }
 
 test "once a pause has begun, it can only be finished" {
-  ending = "pause 0 | a: | r0 = receive | return r0 | dispatch a"
-  expect flaw_in("save r0 r1 | {ending}") is none
-  expect flaw_in("save r0 | save r1 | {ending}") == (0, :saves_again)
-  expect flaw_in("save r0 | r0 = act charge | {ending}") == (0, :pauses_halfway)
-  expect flaw_in("save r0 | return r0 | {ending}") == (0, :pauses_halfway)
+  ending = "pause 0 / a: / r0 = receive / return r0 / dispatch a"
+  expect flaw_in("save r0 r1 / {ending}") is none
+  expect flaw_in("save r0 / save r1 / {ending}") == (0, :saves_again)
+  expect flaw_in("save r0 / r0 = act charge / {ending}") == (0, :pauses_halfway)
+  expect flaw_in("save r0 / return r0 / {ending}") == (0, :pauses_halfway)
 
-  expect flaw_in("top: | save_by_way or or r0 | jump top | {ending}") == (0, :pauses_halfway)
+  expect flaw_in("top: / save_by_way or or r0 / jump top / {ending}") == (0, :pauses_halfway)
 
   // This loop can't be reached.
-  expect flaw_in("jump out | top: | save r0 | jump top | out: | {ending}") is none
+  expect flaw_in("jump out / top: / save r0 / jump top / out: / {ending}") is none
 }
 
 test "a start has to name a function and give it its arguments" {
@@ -310,7 +309,7 @@ test "the host's failure ends the script" {
 }
 
 test "a fault after a wait gives the position in the script as it was written" {
-  program = load("function f 1\nr1 = wait\nr0 = divide r0 r1\nreturn r0")
+  program = load("function f 1 / r1 = wait / r0 = divide r0 r1 / return r0")
   waiting = record_of(program.start("f", [6], (_, _) => 0))
   expect program.resume(waiting, 0, (_, _) => 0) fails Fault {
     function: "f",
@@ -321,8 +320,8 @@ test "a fault after a wait gives the position in the script as it was written" {
 
 test "an interrupt in hand-written code gives the position of its receive" {
   ending = each("return r0", "jump top")
-  listing = "function f 0\ntop:\npause 0\nback:\nr0 = receive\n{ending}\ndispatch back"
-  program = Program.load(bytecode.encode(assemble(listing)))
+  listing = "function f 0 / top: / pause 0 / back: / r0 = receive / {ending} / dispatch back"
+  program = Program.load(assembled(listing))
   waiting = record_of(program.start("f", [], (_, _) => 0))
   expect program.interrupt(waiting, 2, (_, _) => 0) fails Fault {
     function: "f",
@@ -332,7 +331,7 @@ test "an interrupt in hand-written code gives the position of its receive" {
 }
 
 test "max_steps stops a script that runs away" {
-  program = load("function spin 0\ntop:\njump top\nfunction two 0\nr0 = constant 1\nreturn r0")
+  program = load("function spin 0 / top: / jump top / function two 0 / r0 = constant 1 / return r0")
   expect program.start("spin", [], (_, _) => 0, max_steps: 1000) fails Fault {
     cause: :out_of_steps,
     ..,
@@ -347,7 +346,7 @@ test "max_steps stops a script that runs away" {
 }
 
 test "max_steps counts just the script's own instructions, and starts again at each resume" {
-  program = load("function f 1\ntop:\nr1 = wait\nr1 = act say r0\njump top")
+  program = load("function f 1 / top: / r1 = wait / r1 = act say r0 / jump top")
 
   // A turn is the action, the jump and the next wait.
   var waiting = record_of(program.start("f", [7], (_, _) => 0))

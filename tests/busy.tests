@@ -3,6 +3,7 @@
 import pausable { BadRecord, Busy, Fault, Outcome, Program, Record }
 import ../src/script { Signal }
 import ./hosting { bank, forbid, record_of, rewritten, send }
+import ./samples { helpline, keys_to_confirmation, keys_to_menu, payment, payment_record }
 
 // `asked` has the actions that the latest call asked for, whether or not they were done.
 type Host { program: Program, asked: List<Text> = [] }
@@ -39,12 +40,10 @@ fn Host.send_while_busy(edit self, take record: Record, signal: Signal, busy_at:
   kept
 }
 
-const payment = "function pay 2 / r2 = wait / r2 = act charge r0 r1 / return r2"
-
 test "a busy payment can be tried as often as it takes" {
   var host = Host(payment)
   var record = record_of(host.start("pay", [730155, 1999]))
-  expect record.bytes == [0xb6, 0x48, 0x56, 0x83, 0xe7, 0x80, 0x68, 0xe2, 0x98]
+  expect record.bytes == payment_record
   for _ in 0..=1000 {
     record = host.send_while_busy(record, :key(1), "charge")
     expect host.asked == ["charge [730155, 1999]"]
@@ -147,9 +146,6 @@ test "no catch gets busy, and nothing is left of the key that met it" {
   expect host.asked == ["charge [2002]"]
 }
 
-const helpline: Str = embed "../demo/helpline.script"
-const hash = 11
-
 fn Host.ring_and_press(edit self, keys: [Int]) -> Record {
   var record = record_of(@start("helpline", []))
   for key in keys { record = record_of(@send(record, :key(key))) }
@@ -158,7 +154,7 @@ fn Host.ring_and_press(edit self, keys: [Int]) -> Record {
 
 test "the host can tell busy from coming back round to the same wait" {
   var host = Host(helpline)
-  var record = host.ring_and_press([7, 3, 0, 1, 5, 5, hash])
+  var record = host.ring_and_press(keys_to_menu)
   at_menu = copy record.bytes
   record = host.send_while_busy(record, :key(1), "look_up_balance")
   expect host.asked == ["look_up_balance [730155]"]
@@ -169,7 +165,7 @@ test "the host can tell busy from coming back round to the same wait" {
 
 test "a caller who has been charged isn't put back where they'd be charged again" {
   var host = Host(helpline)
-  record = host.ring_and_press([7, 3, 0, 1, 5, 5, hash, 2, 1, 9, 9, 9, hash])
+  record = host.ring_and_press(keys_to_confirmation)
   expect host.send(record, :key(1), busy_at: "offer_menu") fails Fault {
     function: "helpline",
     position: 2,

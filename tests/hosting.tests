@@ -2,9 +2,9 @@
 
 import pausable { Busy, Outcome, Program, Record }
 import ../src/script { Signal }
+import ./samples { in_lines }
 
-// In the listing, " / " stands for a line break.
-pub fn assembled(listing: Str) -> List<u8> { pausable.assemble(listing.replace(" / ", "\n")) }
+pub fn assembled(listing: Str) -> List<u8> { pausable.assemble(in_lines(listing)) }
 
 pub fn rewritten(listing: Str) -> List<u8> { pausable.rewrite(assembled(listing)) }
 

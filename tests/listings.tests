@@ -4,6 +4,7 @@ import random
 import ../src/bytecode
 import ./hosting { assembled, note }
 import ./random_script { raising_script }
+import ./samples { helpline }
 
 test "an act whose name was left out is refused" {
   name = each("r0", "r256", "r007", "r99999999999999999999")
@@ -63,8 +64,6 @@ test refused_line {
   "function f 0\r\nreturn r0\r"                              => 2
   "function f 0\nreturn r0\n\r"                              => 3
 }
-
-const helpline: Str = embed "../demo/helpline.script"
 
 test "lines may end with CR LF" {
   expect pausable.assemble(helpline.replace("\n", "\r\n")) == pausable.assemble(helpline)

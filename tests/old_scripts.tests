@@ -7,10 +7,7 @@ import ../src/bytecode
 import ./hosting { bank, forbid, record_of, rewritten }
 import ./plain_machine { crc_after }
 import ./random_script { Scale, random_script }
-
-const helpline: Str = embed "../demo/helpline.script"
-const payment = "function pay 2 / r2 = wait / r2 = act charge r0 r1 / return r2"
-const payment_record: List<u8> = [0xb6, 0x48, 0x56, 0x83, 0xe7, 0x80, 0x68, 0xe2, 0x98]
+import ./samples { helpline, payment, payment_record }
 
 test "a payment has the same record" {
   program = Program.load(rewritten(payment))

@@ -6,6 +6,7 @@ import ./hosting { send }
 import ./plain_analysis { Plain }
 import ./plain_machine { Event, answer, answer_unless_busy, crc_after, run_blocking, with_checksum }
 import ./random_script { Scale, nested_script, raising_script, random_signal, random_value }
+import ./samples { helpline }
 
 const ample_steps = 150
 
@@ -270,8 +271,6 @@ test "damaged bytecode never causes a panic, or a refusal after an action" (seed
     }
   }
 }
-
-const helpline: Str = embed "../demo/helpline.script"
 
 // These bytes cover each opcode, and each position in the helpline's functions.
 test "nor does any small change to one byte of the rewritten helpline" {

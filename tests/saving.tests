@@ -32,7 +32,7 @@ test deepest_record_size {
 }
 
 test "bytecode that would save a register over and over isn't loaded" {
-  saving = each("save{" r0".repeat(10_000)}", "save r0\n".repeat(10_000))
+  saving = each("save{" r0".repeat(10_000)}", "save r0 / ".repeat(10_000))
   expect Program.load(recursion(saving)) fails Invalid { function: "f", position: 6, .. }
 }
 

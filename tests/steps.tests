@@ -1,5 +1,6 @@
 import pausable { Fault, Program, Record }
 import ./hosting { assembled, forbid, note, record_of, rewritten }
+import ./samples { helpline, keys_to_confirmation }
 
 // Its label is one line too low, so it tries the same key again and again.
 const sharing = """
@@ -68,16 +69,11 @@ test "hand-written code that loops runs out of steps" {
   expect program.resume(record, 1, forbid) fails Fault { cause: :out_of_steps, .. }
 }
 
-const helpline: Str = embed "../demo/helpline.script"
-const hash = 11
-
 // What's done, and how it ends, when a caller confirms a payment under this limit.
 fn confirming(max_steps: Size) -> List<Text> {
   program = Program.load(rewritten(helpline))
   var record = record_of(program.start("helpline", [], (_, _) => 0))
-  for key in [7, 3, 0, 1, 5, 5, hash, 2, 1, 9, 9, 9, hash] {
-    record = record_of(program.resume(record, key, (_, _) => 0))
-  }
+  for key in keys_to_confirmation { record = record_of(program.resume(record, key, (_, _) => 0)) }
 
   var log = List<Text>()
   outcome = program.resume(

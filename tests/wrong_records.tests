@@ -4,13 +4,7 @@ import ../src/bytecode
 import ../src/script { Script }
 import ./hosting { forbid, note, record_of, rewritten }
 import ./random_script { raising_script, random_script, random_value }
-
-const payment = "function pay 2 / r2 = wait / r2 = act charge r0 r1 / return r2"
-const helpline: Str = embed "../demo/helpline.script"
-
-fn payment_record() -> List<u8> {
-  record_of(Program.load(rewritten(payment)).start("pay", [730155, 1999], forbid)).bytes
-}
+import ./samples { helpline, keys_to_confirmation, payment, payment_record }
 
 fn expect_refused(program: Program, take bytes: List<u8>) {
   expect program.resume(Record.from_bytes(bytes), 1, forbid, max_steps: 1000) fails BadRecord {}
@@ -18,7 +12,7 @@ fn expect_refused(program: Program, take bytes: List<u8>) {
 }
 
 test "the same bytecode, loaded afresh, resumes a copy of a record" {
-  bytes = payment_record()
+  bytes = record_of(Program.load(rewritten(payment)).start("pay", [730155, 1999], forbid)).bytes
   expect bytes.size <= 9
 
   var log = List<Text>()
@@ -30,7 +24,7 @@ test "the same bytecode, loaded afresh, resumes a copy of a record" {
 
 test "a script that has been changed refuses the old one's record" {
   changed = payment.replace("charge r0 r1", each("refund r0 r1", "charge r1 r0"))
-  expect_refused(Program.load(rewritten(changed)), payment_record())
+  expect_refused(Program.load(rewritten(changed)), payment_record)
 }
 
 test "a record with no checksum is refused, and so is an empty one" {
@@ -42,9 +36,7 @@ test "a record with no checksum is refused, and so is an empty one" {
 test "a payment on the helpline isn't made if any one bit of its record has changed" {
   program = Program.load(rewritten(helpline))
   var record = record_of(program.start("helpline", [], (_, _) => 0))
-  for key in [7, 3, 0, 1, 5, 5, 11, 2, 1, 9, 9, 9, 11] {
-    record = record_of(program.resume(record, key, (_, _) => 0))
-  }
+  for key in keys_to_confirmation { record = record_of(program.resume(record, key, (_, _) => 0)) }
 
   expect record.bytes.size <= 12
   expect_each_changed_bit_refused(program, record.bytes)
