@@ -1,18 +1,5 @@
 import ./script { Invalid }
-import ../tests/hosting { assembled, rewritten }
-
-fn load(listing: Str) -> Program { Program.load(rewritten(listing)) }
-
-// Stands in for the host. It answers each action with how many there have been.
-fn note(edit log: List<Text>, action: Str, arguments: [Int]) -> Int {
-  log.push("{action} {arguments}")
-  log.size
-}
-
-fn record_of(take outcome: Outcome) -> Record {
-  :waiting(waiting) = take outcome else panic("it should be waiting")
-  waiting
-}
+import ../tests/hosting { Declined, Host, assembled, forbid, loaded, record_of }
 
 fn sealed(program: Program, take fields: List<u8>) -> List<u8> {
   checksum.append(edit fields, program.fingerprint)
@@ -33,26 +20,23 @@ const payment = """
   """
 
 test "resuming continues just after the wait, with no action repeated or skipped" {
-  program = load(payment)
-  var log = List<Text>()
-  first =
-    record_of(program.start("pay", [7], (action, arguments) => note(edit log, action, arguments)))
-  expect log == ["balance [7]", "say [1]"]
+  var host = Host(loaded(payment))
+  host.answers = Map.of_pairs([("balance", 1), ("say", 2), ("charge", 4)])
+  first = record_of(host.start("pay", [7]))
+  expect host.asked == ["balance [7]", "say [1]"]
 
   // It's the first of two functions, at the first of two points, with a 7 that takes eight bits.
-  expect first.bytes == sealed(program, [0b0_0_010_011, 0b10_000000])
+  expect first.bytes == sealed(host.program, [0b0_0_010_011, 0b10_000000])
 
-  second =
-    record_of(program.resume(first, 5, (action, arguments) => note(edit log, action, arguments)))
-  expect log[2..] == ["say [5]"]
+  second = record_of(host.send(first, :key(5)))
+  expect host.asked == ["say [5]"]
   stored = Record.from_bytes(second.bytes)
-  expect program.resume(stored, 9, (action, arguments) => note(edit log, action, arguments))
-    is :finished(4)
-  expect log[3..] == ["charge [7, 5, 9]"]
+  expect host.send(stored, :key(9)) is :finished(4)
+  expect host.asked == ["charge [7, 5, 9]"]
 }
 
 test "with one place to wait and nothing to save, a record is just its checksum" {
-  program = load("function f 0 / r0 = wait / return r0")
+  program = loaded("function f 0 / r0 = wait / return r0")
   waiting = record_of(program.start("f", [], (_, _) => 0))
   expect waiting.bytes == sealed(program, [])
   expect program.resume(waiting, 3, (_, _) => 0) is :finished(3)
@@ -142,7 +126,7 @@ test "past a call that was left out, a raise is caught, and a return finishes th
 }
 
 test "a value isn't saved at a wait that can't return to the function that would read it" {
-  program = load("""
+  program = loaded("""
     function pay 2
       r1 = call check r1
       r1 = act charge r0
@@ -165,7 +149,7 @@ test "a value isn't saved at a wait that can't return to the function that would
 }
 
 test "going round menus that call each other doesn't grow the record, or use up max_steps" {
-  program = load("""
+  program = loaded("""
     function menu 1
       r1 = wait
       r1 = call pay r0
@@ -177,39 +161,32 @@ test "going round menus that call each other doesn't grow the record, or use up 
       return r1
     """)
 
-  var waiting = record_of(program.start("menu", [7], (_, _) => 0))
+  var host = Host(program)
+  var waiting = record_of(host.start("menu", [7]))
   first = copy waiting.bytes
   for cents in 0..100 {
-    var log = List<Text>()
-    for key in [2, cents] {
-      waiting = record_of(
-        program.resume(
-          waiting,
-          key,
-          (action, arguments) => note(edit log, action, arguments),
-          max_steps: 20,
-        )
-      )
-    }
+    waiting = record_of(host.send(waiting, :key(2), max_steps: 20))
+    expect host.asked.is_empty()
 
-    expect log == ["charge [7, {cents}]"]
+    waiting = record_of(host.send(waiting, :key(cents), max_steps: 20))
+    expect host.asked == ["charge [7, {cents}]"]
     expect waiting.bytes == first
   }
 }
 
 test "a record that's cut short or too long is refused before any action, whatever its checksum" {
-  program = load(payment)
+  program = loaded(payment)
   whole = record_of(program.start("pay", [7], (_, _) => 0)).bytes
   bytes = whole[..whole.size - checksum.size]
   for damaged in [copy bytes[..0], copy bytes[..1], bytes + [0], [bytes[0], bytes[1] | 1]] {
     expect program.resume(
       Record.from_bytes(if each(true, false) { sealed(program, damaged) } else { damaged }),
       1,
-      (_, _) => panic("it acted"),
+      forbid,
     ) fails BadRecord {}
   }
 
-  empty = load("")
+  empty = loaded("")
   expect empty.resume(Record.from_bytes(sealed(empty, [])), 1, (_, _) => 0) fails BadRecord {}
 }
 
@@ -228,7 +205,7 @@ test "bytecode that could block isn't loaded" {
     flaw: :not_rewritten,
   }
 
-  expect load("function f 0 / return r0 / r0 = wait / return r0").start("f", [], (_, _) => 0)
+  expect loaded("function f 0 / return r0 / r0 = wait / return r0").start("f", [], (_, _) => 0)
     is :finished(0)
 }
 
@@ -294,14 +271,12 @@ test "once a pause has begun, it can only be finished" {
 }
 
 test "a start has to name a function and give it its arguments" {
-  expect load(payment).start("refund", [7], (_, _) => 0) fails BadStart.unknown_function
-  expect load(payment).start("pay", [], (_, _) => 0) fails BadStart.wrong_argument_count
+  expect loaded(payment).start("refund", [7], (_, _) => 0) fails BadStart.unknown_function
+  expect loaded(payment).start("pay", [], (_, _) => 0) fails BadStart.wrong_argument_count
 }
 
-data Declined {}
-
 test "the host's failure ends the script" {
-  expect load(payment).start("pay", [7], (action, _) => if action == "say" {
+  expect loaded(payment).start("pay", [7], (action, _) => if action == "say" {
     fail Declined {}
   } else {
     0
@@ -309,7 +284,7 @@ test "the host's failure ends the script" {
 }
 
 test "a fault after a wait gives the position in the script as it was written" {
-  program = load("function f 1 / r1 = wait / r0 = divide r0 r1 / return r0")
+  program = loaded("function f 1 / r1 = wait / r0 = divide r0 r1 / return r0")
   waiting = record_of(program.start("f", [6], (_, _) => 0))
   expect program.resume(waiting, 0, (_, _) => 0) fails Fault {
     function: "f",
@@ -331,7 +306,8 @@ test "an interrupt in hand-written code gives the position of its receive" {
 }
 
 test "max_steps stops a script that runs away" {
-  program = load("function spin 0 / top: / jump top / function two 0 / r0 = constant 1 / return r0")
+  program =
+    loaded("function spin 0 / top: / jump top / function two 0 / r0 = constant 1 / return r0")
   expect program.start("spin", [], (_, _) => 0, max_steps: 1000) fails Fault {
     cause: :out_of_steps,
     ..,
@@ -346,7 +322,7 @@ test "max_steps stops a script that runs away" {
 }
 
 test "max_steps counts just the script's own instructions, and starts again at each resume" {
-  program = load("function f 1 / top: / r1 = wait / r1 = act say r0 / jump top")
+  program = loaded("function f 1 / top: / r1 = wait / r1 = act say r0 / jump top")
 
   // A turn is the action, the jump and the next wait.
   var waiting = record_of(program.start("f", [7], (_, _) => 0))

@@ -2,35 +2,8 @@
 
 import pausable { BadRecord, Busy, Fault, Outcome, Program, Record }
 import ../src/script { Signal }
-import ./hosting { bank, forbid, record_of, rewritten, send }
+import ./hosting { Declined, Host, forbid, loaded, record_of, with_each_bit_changed }
 import ./samples { helpline, keys_to_confirmation, keys_to_menu, payment, payment_record }
-
-// `asked` has the actions that the latest call asked for, whether or not they were done.
-type Host { program: Program, asked: List<Text> = [] }
-
-fn Host.new(listing: Str) -> Host { Host { program: Program.load(rewritten(listing)) } }
-
-fn answer(edit asked: List<Text>, busy_at: Str, action: Str, values: [Int]) -> Int {
-  reply = bank(edit asked, action, values)
-  if action == busy_at { fail Busy {} }
-  if action == "look_up_balance" { 4250 } else { reply }
-}
-
-fn Host.start(edit self, name: Str, arguments: [Int], busy_at: Str = "") -> Outcome {
-  @asked.clear()
-  @program.start(name, arguments, (action, values) => answer(edit @asked, busy_at, action, values))
-}
-
-fn Host.send(edit self, take record: Record, signal: Signal, busy_at: Str = "") -> Outcome {
-  @asked.clear()
-  send(
-    @program,
-    record,
-    signal,
-    (action, values) => answer(edit @asked, busy_at, action, values),
-    1000,
-  )
-}
 
 // Expects the host to be told that it was busy, and to get the same bytes back.
 fn Host.send_while_busy(edit self, take record: Record, signal: Signal, busy_at: Str) -> Record {
@@ -41,7 +14,7 @@ fn Host.send_while_busy(edit self, take record: Record, signal: Signal, busy_at:
 }
 
 test "a busy payment can be tried as often as it takes" {
-  var host = Host(payment)
+  var host = Host(loaded(payment))
   var record = record_of(host.start("pay", [730155, 1999]))
   expect record.bytes == payment_record
   for _ in 0..=1000 {
@@ -54,30 +27,25 @@ test "a busy payment can be tried as often as it takes" {
 }
 
 fn kept_payment() -> Record {
-  var host = Host(payment)
+  var host = Host(loaded(payment))
   record = record_of(host.start("pay", [730155, 1999]))
   host.send_while_busy(record, :key(1), "charge")
 }
 
 test "the record that came back is refused if any one bit of it has changed" {
-  program = Program.load(rewritten(payment))
-  intact = kept_payment().bytes
-  for bit in 0..8 * intact.size {
-    var bytes = copy intact
-    bytes[bit / 8] ^= u8(1 << (bit % 8))
+  program = loaded(payment)
+  for bytes in with_each_bit_changed(kept_payment().bytes) {
     expect program.resume(Record.from_bytes(bytes), 1, forbid) fails BadRecord {}
   }
 }
 
-data Declined {}
-
 test "after busy, an action that fails still ends the script with that failure" {
-  program = Program.load(rewritten(payment))
+  program = loaded(payment)
   expect program.resume(kept_payment(), 1, (_, _) => fail Declined {}) fails Declined {}
 }
 
 test "every integer is still an ordinary answer" {
-  program = Program.load(rewritten(payment))
+  program = loaded(payment)
   reply = each(-1, -2, 0, Int.min_value(), Int.max_value())
   expect program.resume(kept_payment(), 1, (_, _) => reply) is :finished(value) and value == reply
 }
@@ -94,7 +62,7 @@ const holding = """
   """
 
 test "a caller may hang up while the host is busy, and that may be busy too" {
-  var host = Host(holding)
+  var host = Host(loaded(holding))
   var record = record_of(host.start("pay", [730155, 1999]))
   expect host.asked == ["hold [730155, 1999]"]
 
@@ -109,7 +77,7 @@ test "a caller may hang up while the host is busy, and that may be busy too" {
 }
 
 test "busy ends a script that's just starting" {
-  var host = Host(holding)
+  var host = Host(loaded(holding))
   expect host.start("pay", [730155, 1999], busy_at: "hold") fails Fault {
     function: "pay",
     position: 0,
@@ -137,7 +105,7 @@ const tipping = """
   """
 
 test "no catch gets busy, and nothing is left of the key that met it" {
-  var host = Host(tipping)
+  var host = Host(loaded(tipping))
   var record = record_of(host.start("tip", [1999]))
   record = host.send_while_busy(record, :key(5), "charge")
   expect host.asked == ["charge [2004]"]
@@ -146,14 +114,8 @@ test "no catch gets busy, and nothing is left of the key that met it" {
   expect host.asked == ["charge [2002]"]
 }
 
-fn Host.ring_and_press(edit self, keys: [Int]) -> Record {
-  var record = record_of(@start("helpline", []))
-  for key in keys { record = record_of(@send(record, :key(key))) }
-  record
-}
-
 test "the host can tell busy from coming back round to the same wait" {
-  var host = Host(helpline)
+  var host = Host(loaded(helpline))
   var record = host.ring_and_press(keys_to_menu)
   at_menu = copy record.bytes
   record = host.send_while_busy(record, :key(1), "look_up_balance")
@@ -164,7 +126,7 @@ test "the host can tell busy from coming back round to the same wait" {
 }
 
 test "a caller who has been charged isn't put back where they'd be charged again" {
-  var host = Host(helpline)
+  var host = Host(loaded(helpline))
   record = host.ring_and_press(keys_to_confirmation)
   expect host.send(record, :key(1), busy_at: "offer_menu") fails Fault {
     function: "helpline",
@@ -176,7 +138,7 @@ test "a caller who has been charged isn't put back where they'd be charged again
 }
 
 test "busy after another action isn't caught, and gives the place of the busy one" {
-  var host = Host("""
+  var host = Host(loaded("""
     function line 0
       r0 = wait catch r0 next
     next:
@@ -191,7 +153,7 @@ test "busy after another action isn't caught, and gives the place of the busy on
       r0 = act log r0
       r0 = wait
       return r0
-    """)
+    """))
 
   record = record_of(host.start("line", []))
   expect host.send(record, each(Signal.key(2), Signal.interrupt(2)), busy_at: "log") fails Fault {

@@ -1,8 +1,8 @@
 import pausable { Fault, Program }
-import ./hosting { forbid, note, record_of, rewritten }
+import ./hosting { Host, forbid, loaded, record_of, rewritten }
 
 test "runaway recursion ends its own script" {
-  program = Program.load(rewritten("function f 0 / r255 = call f / return r255"))
+  program = loaded("function f 0 / r255 = call f / return r255")
 
   // max_steps comes first, so that a broken limit fails the test before it takes all the memory.
   expect program.start("f", [], forbid, max_steps: 20_000) fails Fault { cause: :too_deep, .. }
@@ -23,36 +23,30 @@ const countdown = """
   """
 
 test "a script may have exactly max_depth calls in progress" {
-  program = Program.load(rewritten(countdown), max_depth: 3)
-  var log = List<Text>()
-  record = record_of(program.start("down", [2], (action, values) => note(edit log, action, values)))
-  expect log == ["step [2]", "step [1]"]
-  expect program.resume(record, 7, forbid) is :finished(7)
+  var host = Host(Program.load(rewritten(countdown), max_depth: 3))
+  record = record_of(host.start("down", [2]))
+  expect host.asked == ["step [2]", "step [1]"]
+  expect host.program.resume(record, 7, forbid) is :finished(7)
 }
 
 test "one call more is a fault, and the actions before it stay done" {
-  program = Program.load(rewritten(countdown), max_depth: 3)
-  var log = List<Text>()
-  expect program.start(
-    "down",
-    [3],
-    (action, values) => note(edit log, action, values),
-  ) fails Fault { function: "down", position: 6, cause: :too_deep }
-  expect log == ["step [3]", "step [2]", "step [1]"]
+  var host = Host(Program.load(rewritten(countdown), max_depth: 3))
+  expect host.start("down", [3]) fails Fault { function: "down", position: 6, cause: :too_deep }
+  expect host.asked == ["step [3]", "step [2]", "step [1]"]
 }
 
 test "the default limit is 10,000" {
-  program = Program.load(rewritten(countdown))
-  record = record_of(program.start("down", [9999], (_, _) => 0))
-  expect program.resume(record, 7, forbid) is :finished(7)
+  var host = Host(loaded(countdown))
+  record = record_of(host.start("down", [9999]))
+  expect host.program.resume(record, 7, forbid) is :finished(7)
 
-  var log = List<Text>()
-  expect program.start(
-    "down",
-    [10_000],
-    (action, values) => note(edit log, action, values),
-  ) fails Fault { function: "down", position: 6, cause: :too_deep }
-  expect log.size == 10_000
+  expect host.start("down", [10_000]) fails Fault {
+    function: "down",
+    position: 6,
+    cause: :too_deep,
+  }
+
+  expect host.asked.size == 10_000
 }
 
 test "a record is resumed under any limit that it fits, and is too deep for any other" {

@@ -1,7 +1,7 @@
 // Raises that come to a caller's `catch` from a wait further in.
 
 import pausable { BadRecord, Fault, PausePoint, Program, Record, survey }
-import ./hosting { assembled, bank, forbid, record_of, rewritten }
+import ./hosting { Host, assembled, forbid, loaded, record_of, rewritten, with_each_bit_changed }
 
 const holding = """
   function pay 2
@@ -20,48 +20,43 @@ const holding = """
     return r0
   """
 
-fn on_hold(program: Program) -> Record {
-  var log = List<Text>()
-  record = record_of(
-    program.start("pay", [730155, 1999], (action, values) => bank(edit log, action, values))
-  )
-  expect log == ["hold [730155, 1999]"]
+fn Host.put_on_hold(edit self) -> Record {
+  record = record_of(@start("pay", [730155, 1999]))
+  expect @asked == ["hold [730155, 1999]"]
   record
 }
 
 test "a key charges the money that's on hold" {
   expect survey(assembled(holding))[0].pause_points == [PausePoint { position: 1, saved: [0, 2] }]
 
-  program = Program.load(rewritten(holding))
-  var log = List<Text>()
-  expect program.resume(on_hold(program), 1, (action, values) => bank(edit log, action, values))
-    is :finished(0)
-  expect log == ["charge [88]"]
+  var host = Host(loaded(holding))
+  record = host.put_on_hold()
+  expect host.send(record, :key(1)) is :finished(0)
+  expect host.asked == ["charge [88]"]
 }
 
 test "a hang-up releases it" {
-  program = Program.load(rewritten(holding))
-  var log = List<Text>()
-  expect program.interrupt(
-    on_hold(program),
-    2,
-    (action, values) => bank(edit log, action, values),
-  ) fails Fault { function: "pay", position: 5, cause: :raised(2) }
-  expect log == ["release [730155, 88]"]
+  var host = Host(loaded(holding))
+  record = host.put_on_hold()
+  expect host.send(record, :interrupt(2)) fails Fault {
+    function: "pay",
+    position: 5,
+    cause: :raised(2),
+  }
+
+  expect host.asked == ["release [730155, 88]"]
 }
 
 test "an interrupt is refused if any one bit of the record has changed" {
-  program = Program.load(rewritten(holding))
-  intact = on_hold(program).bytes
-  for bit in 0..8 * intact.size {
-    var bytes = copy intact
-    bytes[bit / 8] ^= u8(1 << (bit % 8))
-    expect program.interrupt(Record.from_bytes(bytes), 2, forbid) fails BadRecord {}
+  var host = Host(loaded(holding))
+  record = host.put_on_hold()
+  for bytes in with_each_bit_changed(record.bytes) {
+    expect host.program.interrupt(Record.from_bytes(bytes), 2, forbid) fails BadRecord {}
   }
 }
 
 test "an interrupt that nothing catches gives the place of its wait" {
-  program = Program.load(rewritten(holding))
+  program = loaded(holding)
   expect program.interrupt(record_of(program.start("confirm", [], forbid)), 2, forbid) fails Fault {
     function: "key",
     position: 0,
@@ -70,7 +65,8 @@ test "an interrupt that nothing catches gives the place of its wait" {
 }
 
 test "a record that's too deep isn't caught, and can't be interrupted" {
-  record = on_hold(Program.load(rewritten(holding)))
+  var host = Host(loaded(holding))
+  record = host.put_on_hold()
   expect Program.load(rewritten(holding), max_depth: 2).interrupt(record, 2, forbid) fails Fault {
     function: "confirm",
     cause: :too_deep,
@@ -104,10 +100,9 @@ test "endless menus keep a small record under a hang-up handler" {
   }
 
   expect record.bytes.size <= 8
-  var log = List<Text>()
-  expect program.interrupt(record, 2, (action, values) => bank(edit log, action, values))
-    is :finished(2)
-  expect log == ["log [730155, 2]"]
+  var host = Host(program)
+  expect host.send(record, :interrupt(2)) is :finished(2)
+  expect host.asked == ["log [730155, 2]"]
 }
 
 test "the call that has the handler still counts toward the limit" {
@@ -168,14 +163,14 @@ test "the survey has a call's values for both ways back" {
 }
 
 test "what only the handler reads isn't saved at a wait that can't raise to it" {
-  program = Program.load(rewritten(one_way))
+  program = loaded(one_way)
   record = record_of(program.start("f", [0, 5, 6], forbid))
   expect record.bytes == record_of(program.start("f", [0, 5, 1_000_000], forbid)).bytes
   expect program.resume(record_of(program.interrupt(record, 2, forbid)), 1, forbid) is :finished(5)
 }
 
 test "what's only read after a return isn't saved at a wait that can't return" {
-  program = Program.load(rewritten(one_way))
+  program = loaded(one_way)
   record = record_of(program.start("f", [1, 5, 6], forbid))
   expect record.bytes == record_of(program.start("f", [1, 1_000_000, 6], forbid)).bytes
   expect program.interrupt(record_of(program.resume(record, 1, forbid)), 2, forbid) is :finished(6)

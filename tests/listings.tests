@@ -2,7 +2,7 @@ import codec
 import pausable { BadLine, Program }
 import random
 import ../src/bytecode
-import ./hosting { assembled, note }
+import ./hosting { Host, assembled }
 import ./random_script { raising_script }
 import ./samples { helpline }
 
@@ -22,11 +22,10 @@ test "an action's name may still begin with r" {
 
 test "bytecode that already has an action named r0 is still rewritten, loaded and run" {
   bytes = codec.from_hex("5041555301027230010c037061790206020001010802") else panic("it's hex")
-  var log = List<Text>()
-  expect Program.load(pausable.rewrite(bytes))
-      .start("pay", [730155, 1999], (action, values) => note(edit log, action, values))
-    is :finished(1)
-  expect log == ["r0 [1999]"]
+  var host = Host(Program.load(pausable.rewrite(bytes)))
+  host.answers["r0"] = 1
+  expect host.start("pay", [730155, 1999]) is :finished(1)
+  expect host.asked == ["r0 [1999]"]
 }
 
 fn random_listing(edit rng: random.Rng) -> Text {

@@ -4,27 +4,22 @@
 import pausable { Fault, Program, Record }
 import random
 import ../src/bytecode
-import ./hosting { bank, forbid, record_of, rewritten }
+import ./hosting { Host, forbid, loaded, record_of, rewritten }
 import ./plain_machine { crc_after }
 import ./random_script { Scale, random_script }
 import ./samples { helpline, payment, payment_record }
 
 test "a payment has the same record" {
-  program = Program.load(rewritten(payment))
+  program = loaded(payment)
   expect record_of(program.start("pay", [730155, 1999], forbid)).bytes == payment_record
 }
 
 test "that record still takes a key, and can be interrupted too" {
-  program = Program.load(rewritten(payment))
-  var log = List<Text>()
-  expect program.resume(
-    Record.from_bytes(payment_record),
-    1,
-    (action, values) => bank(edit log, action, values),
-  ) is :finished(0)
-  expect log == ["charge [730155, 1999]"]
+  var host = Host(loaded(payment))
+  expect host.send(Record.from_bytes(payment_record), :key(1)) is :finished(0)
+  expect host.asked == ["charge [730155, 1999]"]
 
-  expect program.interrupt(Record.from_bytes(payment_record), 2, forbid) fails Fault {
+  expect host.program.interrupt(Record.from_bytes(payment_record), 2, forbid) fails Fault {
     function: "pay",
     position: 0,
     cause: :raised(2),

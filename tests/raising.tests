@@ -1,10 +1,8 @@
 import pausable { Fault, PausePoint, Program, WaitingFunction, survey }
-import ./hosting { assembled, bank, forbid, record_of, rewritten }
+import ./hosting { Declined, Host, assembled, forbid, loaded, record_of, rewritten }
 
 test "a raise that nothing catches gives its code and its place, whatever the code" {
-  program = Program.load(
-    rewritten("function f 0 / r0 = call g / return r0 / function g 0 / r7 = wait / raise r7")
-  )
+  program = loaded("function f 0 / r0 = call g / return r0 / function g 0 / r7 = wait / raise r7")
   code = each(2, 0, -1, -2, Int.min_value())
   expect program.resume(record_of(program.start("f", [], forbid)), code, forbid) fails Fault {
     function: "g",
@@ -32,7 +30,7 @@ const sharing = """
 test "a script that never waits catches its own arithmetic, and is left as it was" {
   expect rewritten(sharing) == assembled(sharing)
 
-  program = Program.load(rewritten(sharing))
+  program = loaded(sharing)
   expect program.start("f", [7, 2], forbid) is :finished(3)
   expect program.start("f", [7, 0], forbid) is :finished(-2)
   expect program.start("f", [Int.min_value(), -1], forbid) is :finished(-1)
@@ -44,7 +42,7 @@ test "a script that never waits catches its own arithmetic, and is left as it wa
 }
 
 test "a raise goes to the nearest catch, and the register for the result keeps its value" {
-  program = Program.load(rewritten("""
+  program = loaded("""
     function outer 1
       r0 = call inner r0 catch r1 far
       return r0
@@ -61,7 +59,7 @@ test "a raise goes to the nearest catch, and the register for the result keeps i
     function raises 0
       r0 = constant 5
       raise r0
-    """))
+    """)
 
   expect program.start("outer", [100], forbid) is :finished(105)
 
@@ -83,14 +81,12 @@ test "a handler makes its function wait only if the callee can raise" {
     == [WaitingFunction { name: "f", pause_points: [PausePoint { position: 2, saved: [] }] }]
   expect rewritten(raising).ends_with([5, 1, 'g', 0, 0x21, 0])
 
-  program = Program.load(rewritten(raising))
+  program = loaded(raising)
   expect program.resume(record_of(program.start("f", [], forbid)), 7, forbid) is :finished(7)
 }
 
-data Declined {}
-
 test "too_deep, running out of steps and a failed action can't be caught" {
-  program = Program.load(rewritten("""
+  program = loaded("""
     function f 1
       r0 = call g r0 catch r0 caught
     caught:
@@ -102,7 +98,7 @@ test "too_deep, running out of steps and a failed action can't be caught" {
       jump_if r0 spin
       r0 = call g r0
       return r0
-    """))
+    """)
 
   expect program.start("f", [0], (_, _) => 0) fails Fault { cause: :too_deep, .. }
   expect program.start("f", [1], (_, _) => 0, max_steps: 99) fails Fault {
@@ -129,20 +125,19 @@ test "silence prompts again, and leaves the same record" {
   listing = asking.replace("catch r2", "catch {register}")
   expect survey(assembled(listing))[0].pause_points == [PausePoint { position: 1, saved: [saved] }]
 
-  program = Program.load(rewritten(listing))
-  var log = List<Text>()
-  first =
-    record_of(program.start("ask", [500, 9], (action, values) => bank(edit log, action, values)))
+  var host = Host(loaded(listing))
+  first = record_of(host.start("ask", [500, 9]))
+  expect host.asked == ["prompt []"]
+
   bytes = copy first.bytes
-  second =
-    record_of(program.interrupt(first, 1, (action, values) => bank(edit log, action, values)))
-  expect log == ["prompt []", sorry, "prompt []"]
+  second = record_of(host.send(first, :interrupt(1)))
+  expect host.asked == [sorry, "prompt []"]
   expect second.bytes == bytes
-  expect program.resume(second, 4, forbid) is :finished(4)
+  expect host.program.resume(second, 4, forbid) is :finished(4)
 }
 
 test "an interrupt has the same limit on steps as a key" {
-  program = Program.load(rewritten(asking))
+  program = loaded(asking)
   record = record_of(program.start("ask", [500, 9], (_, _) => 0))
   again = record_of(program.interrupt(record, 1, (_, _) => 0, max_steps: 4))
   expect program.interrupt(again, 1, forbid, max_steps: 0) fails Fault {

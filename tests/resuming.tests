@@ -2,7 +2,7 @@ import pausable { Busy, Outcome, Program, Record }
 import random
 import ../src/bytecode
 import ../src/script { Signal }
-import ./hosting { send }
+import ./hosting { Declined, send }
 import ./plain_analysis { Plain }
 import ./plain_machine { Event, answer, answer_unless_busy, crc_after, run_blocking, with_checksum }
 import ./random_script { Scale, nested_script, raising_script, random_signal, random_value }
@@ -175,8 +175,6 @@ test "trying again after busy never repeats or skips an action" (seed: u32) {
     expect caller.events == caller.expected
   }
 }
-
-data Declined {}
 
 fn answer_or_decline(edit events: List<Event>, declined: Size, action: Str, values: [Int]) -> Int {
   reply = answer(edit events, action, values)

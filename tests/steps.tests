@@ -1,5 +1,5 @@
 import pausable { Fault, Program, Record }
-import ./hosting { assembled, forbid, note, record_of, rewritten }
+import ./hosting { Host, assembled, forbid, loaded, record_of }
 import ./samples { helpline, keys_to_confirmation }
 
 // Its label is one line too low, so it tries the same key again and again.
@@ -16,7 +16,7 @@ const sharing = """
   """
 
 test "a key that makes a script loop ends just that script, though the host gives no limit" {
-  program = Program.load(rewritten(sharing))
+  program = loaded(sharing)
   one = record_of(program.start("f", [], forbid))
   other = record_of(program.start("f", [], forbid))
   expect program.resume(one, 0, forbid) fails Fault {
@@ -31,7 +31,7 @@ test "a key that makes a script loop ends just that script, though the host give
 const counting = "r1 = constant 1 / again: / r0 = subtract r0 r1 / jump_if r0 again / return r0"
 
 test "a start may take a million steps, unless the host gives another limit or asks for none" {
-  program = Program.load(rewritten("function count 1 / {counting}"))
+  program = loaded("function count 1 / {counting}")
   expect program.start("count", [499_999], forbid) is :finished(0)
   expect program.start("count", [500_000], forbid) fails Fault {
     function: "count",
@@ -44,7 +44,7 @@ test "a start may take a million steps, unless the host gives another limit or a
 }
 
 test "a key and an interrupt have that limit too" {
-  program = Program.load(rewritten("function count 0 / r0 = wait catch r0 go / go: / {counting}"))
+  program = loaded("function count 0 / r0 = wait catch r0 go / go: / {counting}")
   bytes = record_of(program.start("count", [], forbid)).bytes
   expect program.resume(Record.from_bytes(bytes), 500_000, forbid) fails Fault {
     cause: :out_of_steps,
@@ -71,22 +71,18 @@ test "hand-written code that loops runs out of steps" {
 
 // What's done, and how it ends, when a caller confirms a payment under this limit.
 fn confirming(max_steps: Size) -> List<Text> {
-  program = Program.load(rewritten(helpline))
-  var record = record_of(program.start("helpline", [], (_, _) => 0))
-  for key in keys_to_confirmation { record = record_of(program.resume(record, key, (_, _) => 0)) }
-
-  var log = List<Text>()
-  outcome = program.resume(
-    record,
-    1,
-    (action, values) => note(edit log, action, values),
-    max_steps,
-  ) catch Fault { function, position, cause: :out_of_steps } {
-    return log + ["out of steps in {function} at {position}"]
+  var host = Host(loaded(helpline))
+  record = host.ring_and_press(keys_to_confirmation)
+  outcome = host.send(record, :key(1), max_steps: max_steps) catch Fault {
+    function,
+    position,
+    cause: :out_of_steps,
+  } {
+    return host.asked + ["out of steps in {function} at {position}"]
   }
 
   expect outcome is :waiting(_)
-  log + ["waits"]
+  host.asked + ["waits"]
 }
 
 test confirming {
@@ -97,7 +93,7 @@ test confirming {
 }
 
 test "a caller who's 4,000 calls deep pays only for the script's own instructions" {
-  program = Program.load(rewritten("""
+  program = loaded("""
     function f 1
       jump_if r0 deeper
     again:
@@ -109,7 +105,7 @@ test "a caller who's 4,000 calls deep pays only for the script's own instruction
       r0 = subtract r0 r1
       r1 = call f r0
       return r1
-    """))
+    """)
 
   bytes = record_of(program.start("f", [3999], forbid)).bytes
   expect record_of(program.resume(Record.from_bytes(bytes), 1, forbid, max_steps: 2)).bytes == bytes

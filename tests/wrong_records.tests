@@ -2,7 +2,7 @@ import pausable { BadRecord, Program, Record }
 import random
 import ../src/bytecode
 import ../src/script { Script }
-import ./hosting { forbid, note, record_of, rewritten }
+import ./hosting { Host, forbid, loaded, record_of, with_each_bit_changed }
 import ./random_script { raising_script, random_script, random_value }
 import ./samples { helpline, keys_to_confirmation, payment, payment_record }
 
@@ -12,47 +12,34 @@ fn expect_refused(program: Program, take bytes: List<u8>) {
 }
 
 test "the same bytecode, loaded afresh, resumes a copy of a record" {
-  bytes = record_of(Program.load(rewritten(payment)).start("pay", [730155, 1999], forbid)).bytes
+  bytes = record_of(loaded(payment).start("pay", [730155, 1999], forbid)).bytes
   expect bytes.size <= 9
 
-  var log = List<Text>()
-  outcome = Program.load(rewritten(payment))
-    .resume(Record.from_bytes(bytes), 1, (action, values) => note(edit log, action, values))
-  expect outcome is :finished(1)
-  expect log == ["charge [730155, 1999]"]
+  var host = Host(loaded(payment))
+  host.answers["charge"] = 1
+  expect host.send(Record.from_bytes(bytes), :key(1)) is :finished(1)
+  expect host.asked == ["charge [730155, 1999]"]
 }
 
 test "a script that has been changed refuses the old one's record" {
   changed = payment.replace("charge r0 r1", each("refund r0 r1", "charge r1 r0"))
-  expect_refused(Program.load(rewritten(changed)), payment_record)
+  expect_refused(loaded(changed), payment_record)
 }
 
 test "a record with no checksum is refused, and so is an empty one" {
-  program = Program.load(rewritten(payment))
+  program = loaded(payment)
   expect_refused(program, [0xb6, 0x48, 0x56, 0x83, 0xe7, 0x80])
   expect_refused(program, [])
 }
 
 test "a payment on the helpline isn't made if any one bit of its record has changed" {
-  program = Program.load(rewritten(helpline))
-  var record = record_of(program.start("helpline", [], (_, _) => 0))
-  for key in keys_to_confirmation { record = record_of(program.resume(record, key, (_, _) => 0)) }
-
+  var host = Host(loaded(helpline))
+  record = host.ring_and_press(keys_to_confirmation)
   expect record.bytes.size <= 12
-  expect_each_changed_bit_refused(program, record.bytes)
+  for bytes in with_each_bit_changed(record.bytes) { expect_refused(host.program, bytes) }
 
-  var log = List<Text>()
-  expect program.resume(record, 1, (action, values) => note(edit log, action, values))
-    is :waiting(_)
-  expect log == ["charge [730155, 1999]", "offer_menu []"]
-}
-
-fn expect_each_changed_bit_refused(program: Program, intact: [u8]) {
-  for bit in 0..8 * intact.size {
-    var bytes = copy intact
-    bytes[bit / 8] ^= u8(1 << (bit % 8))
-    expect_refused(program, bytes)
-  }
+  expect host.send(record, :key(1)) is :waiting(_)
+  expect host.asked == ["charge [730155, 1999]", "offer_menu []"]
 }
 
 // Starts each function, and returns the records of its first few waits.
@@ -83,8 +70,8 @@ test "any script's record is refused if any one bit of it has changed" (seed: u3
   var rng = random.new(seed)
   source = raising_script(edit rng)
   program = Program.load(pausable.rewrite(bytecode.encode(source)))
-  for bytes in random_records(edit rng, source, program) {
-    expect_each_changed_bit_refused(program, bytes)
+  for intact in random_records(edit rng, source, program) {
+    for bytes in with_each_bit_changed(intact) { expect_refused(program, bytes) }
   }
 }
 
