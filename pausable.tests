@@ -7,7 +7,7 @@ test "bytecode can be listed and assembled again" {
   expect assemble(text) == bytes
 }
 
-const payment = """
+const three_waits = """
   function pay 1
     r1 = act balance r0
     r2 = call confirm r1
@@ -29,7 +29,7 @@ const payment = """
   """
 
 test "the survey names each function that might wait, and what it saves" {
-  expect survey(assemble(payment)) == [
+  expect survey(assemble(three_waits)) == [
     WaitingFunction { name: "pay", pause_points: [PausePoint { position: 1, saved: [0] }] },
     WaitingFunction {
       name: "confirm",
@@ -96,7 +96,7 @@ test "the rewritten code, worked by hand" {
       return r0
     """
 
-  expect rewrite(assemble(payment)) == assemble(expected)
+  expect rewrite(assemble(three_waits)) == assemble(expected)
 }
 
 test "the rewritten code of a script that catches, worked by hand" {
@@ -162,13 +162,13 @@ test "a function that can't wait keeps its bytes, even ones that the assembler w
 }
 
 test "a script with no waits comes out as it went in" {
-  for text in ["", payment.replace("wait", "constant 1")] {
+  for text in ["", three_waits.replace("wait", "constant 1")] {
     expect rewrite(assemble(text)) == assemble(text)
   }
 }
 
 test "a script can't be rewritten twice" {
-  expect rewrite(rewrite(assemble(payment))) fails Invalid {
+  expect rewrite(rewrite(assemble(three_waits))) fails Invalid {
     function: "pay",
     flaw: :already_rewritten,
     ..,

@@ -6,7 +6,7 @@ fn sealed(program: Program, take fields: List<u8>) -> List<u8> {
   fields
 }
 
-const payment = """
+const two_questions = """
   function pay 1
     r1 = act balance r0
     r2 = call ask r1
@@ -20,7 +20,7 @@ const payment = """
   """
 
 test "resuming continues just after the wait, with no action repeated or skipped" {
-  var host = Host(loaded(payment))
+  var host = Host(loaded(two_questions))
   host.answers = Map.of_pairs([("balance", 1), ("say", 2), ("charge", 4)])
   first = record_of(host.start("pay", [7]))
   expect host.asked == ["balance [7]", "say [1]"]
@@ -175,7 +175,7 @@ test "going round menus that call each other doesn't grow the record, or use up 
 }
 
 test "a record that's cut short or too long is refused before any action, whatever its checksum" {
-  program = loaded(payment)
+  program = loaded(two_questions)
   whole = record_of(program.start("pay", [7], (_, _) => 0)).bytes
   bytes = whole[..whole.size - checksum.size]
   for damaged in [copy bytes[..0], copy bytes[..1], bytes + [0], [bytes[0], bytes[1] | 1]] {
@@ -191,7 +191,7 @@ test "a record that's cut short or too long is refused before any action, whatev
 }
 
 test "bytecode that could block isn't loaded" {
-  expect Program.load(assembled(payment)) fails Invalid {
+  expect Program.load(assembled(two_questions)) fails Invalid {
     function: "ask",
     position: 1,
     flaw: :not_rewritten,
@@ -271,12 +271,12 @@ test "once a pause has begun, it can only be finished" {
 }
 
 test "a start has to name a function and give it its arguments" {
-  expect loaded(payment).start("refund", [7], (_, _) => 0) fails BadStart.unknown_function
-  expect loaded(payment).start("pay", [], (_, _) => 0) fails BadStart.wrong_argument_count
+  expect loaded(two_questions).start("refund", [7], (_, _) => 0) fails BadStart.unknown_function
+  expect loaded(two_questions).start("pay", [], (_, _) => 0) fails BadStart.wrong_argument_count
 }
 
 test "the host's failure ends the script" {
-  expect loaded(payment).start("pay", [7], (action, _) => if action == "say" {
+  expect loaded(two_questions).start("pay", [7], (action, _) => if action == "say" {
     fail Declined {}
   } else {
     0

@@ -2,7 +2,7 @@ import pausable { PausePoint, WaitingFunction }
 import random
 import ../src/bytecode
 import ./plain_analysis { Plain }
-import ./random_script { Scale, raising_script }
+import ./random_script { Scale, random_script }
 
 // Twenty small scripts, and one of each larger kind.
 fn scales() -> List<Scale> { List.filled(19, Scale.small) + Scale.all }
@@ -10,7 +10,7 @@ fn scales() -> List<Scale> { List.filled(19, Scale.small) + Scale.all }
 test "the pass finds the waits and saves the values that a plain search does" (seed: u32) {
   var rng = random.new(seed)
   for scale in scales() {
-    source = raising_script(edit rng, scale)
+    source = random_script(edit rng, scale)
     plain = Plain.of(source)
     expected = plain.might_wait.keys().sorted().map(id => WaitingFunction {
       name: source.functions[id].name,
@@ -28,7 +28,7 @@ test "the pass finds the waits and saves the values that a plain search does" (s
 test "a function's bytes are unchanged exactly if it can never wait" (seed: u32) {
   var rng = random.new(seed)
   for scale in scales() {
-    source = raising_script(edit rng, scale)
+    source = random_script(edit rng, scale)
     plain = Plain.of(source)
     input = bytecode.encode(source)
     output = pausable.rewrite(input)

@@ -50,7 +50,7 @@ test "every integer is still an ordinary answer" {
   expect program.resume(kept_payment(), 1, (_, _) => reply) is :finished(value) and value == reply
 }
 
-const holding = """
+const hold_then_wait = """
   function pay 2
     r2 = act hold r0 r1
     r3 = wait catch r4 gone
@@ -62,7 +62,7 @@ const holding = """
   """
 
 test "a caller may hang up while the host is busy, and that may be busy too" {
-  var host = Host(loaded(holding))
+  var host = Host(loaded(hold_then_wait))
   var record = record_of(host.start("pay", [730155, 1999]))
   expect host.asked == ["hold [730155, 1999]"]
 
@@ -77,7 +77,7 @@ test "a caller may hang up while the host is busy, and that may be busy too" {
 }
 
 test "busy ends a script that's just starting" {
-  var host = Host(loaded(holding))
+  var host = Host(loaded(hold_then_wait))
   expect host.start("pay", [730155, 1999], busy_at: "hold") fails Fault {
     function: "pay",
     position: 0,

@@ -3,7 +3,7 @@
 import pausable { BadRecord, Fault, PausePoint, Program, Record, survey }
 import ./hosting { Host, assembled, forbid, loaded, record_of, rewritten, with_each_bit_changed }
 
-const holding = """
+const hold_then_call = """
   function pay 2
     r2 = act hold r0 r1
     r3 = call confirm catch r4 gone
@@ -27,16 +27,17 @@ fn Host.put_on_hold(edit self) -> Record {
 }
 
 test "a key charges the money that's on hold" {
-  expect survey(assembled(holding))[0].pause_points == [PausePoint { position: 1, saved: [0, 2] }]
+  expect survey(assembled(hold_then_call))[0].pause_points
+    == [PausePoint { position: 1, saved: [0, 2] }]
 
-  var host = Host(loaded(holding))
+  var host = Host(loaded(hold_then_call))
   record = host.put_on_hold()
   expect host.send(record, :key(1)) is :finished(0)
   expect host.asked == ["charge [88]"]
 }
 
 test "a hang-up releases it" {
-  var host = Host(loaded(holding))
+  var host = Host(loaded(hold_then_call))
   record = host.put_on_hold()
   expect host.send(record, :interrupt(2)) fails Fault {
     function: "pay",
@@ -48,7 +49,7 @@ test "a hang-up releases it" {
 }
 
 test "an interrupt is refused if any one bit of the record has changed" {
-  var host = Host(loaded(holding))
+  var host = Host(loaded(hold_then_call))
   record = host.put_on_hold()
   for bytes in with_each_bit_changed(record.bytes) {
     expect host.program.interrupt(Record.from_bytes(bytes), 2, forbid) fails BadRecord {}
@@ -56,7 +57,7 @@ test "an interrupt is refused if any one bit of the record has changed" {
 }
 
 test "an interrupt that nothing catches gives the place of its wait" {
-  program = loaded(holding)
+  program = loaded(hold_then_call)
   expect program.interrupt(record_of(program.start("confirm", [], forbid)), 2, forbid) fails Fault {
     function: "key",
     position: 0,
@@ -65,13 +66,10 @@ test "an interrupt that nothing catches gives the place of its wait" {
 }
 
 test "a record that's too deep isn't caught, and can't be interrupted" {
-  var host = Host(loaded(holding))
+  var host = Host(loaded(hold_then_call))
   record = host.put_on_hold()
-  expect Program.load(rewritten(holding), max_depth: 2).interrupt(record, 2, forbid) fails Fault {
-    function: "confirm",
-    cause: :too_deep,
-    ..,
-  }
+  expect Program.load(rewritten(hold_then_call), max_depth: 2)
+    .interrupt(record, 2, forbid) fails Fault { function: "confirm", cause: :too_deep, .. }
 }
 
 const menus = """

@@ -3,7 +3,7 @@ import pausable { BadLine, Program }
 import random
 import ../src/bytecode
 import ./hosting { Host, assembled }
-import ./random_script { raising_script }
+import ./random_script { random_script }
 import ./samples { helpline }
 
 test "an act whose name was left out is refused" {
@@ -29,7 +29,7 @@ test "bytecode that already has an action named r0 is still rewritten, loaded an
 }
 
 fn random_listing(edit rng: random.Rng) -> Text {
-  pausable.disassemble(bytecode.encode(raising_script(edit rng)))
+  pausable.disassemble(bytecode.encode(random_script(edit rng)))
 }
 
 // An action takes any number of registers, so nothing could tell that one of those was missing.

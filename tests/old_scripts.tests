@@ -6,7 +6,7 @@ import random
 import ../src/bytecode
 import ./hosting { Host, forbid, loaded, record_of, rewritten }
 import ./plain_machine { crc_after }
-import ./random_script { Scale, random_script }
+import ./random_script { Scale, script_without_catch }
 import ./samples { helpline, payment, payment_record }
 
 test "a payment has the same record" {
@@ -33,7 +33,7 @@ test "the helpline is rewritten to the same bytes" {
 test "so are random scripts" {
   var rng = random.new(1), sum = u32(0)
   for scale in List.filled(300, Scale.small) + Scale.all {
-    sum = crc_after(sum, pausable.rewrite(bytecode.encode(random_script(edit rng, scale))))
+    sum = crc_after(sum, pausable.rewrite(bytecode.encode(script_without_catch(edit rng, scale))))
   }
 
   expect sum == 0xea_c203

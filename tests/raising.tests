@@ -16,7 +16,7 @@ test "a fault's text has the code" {
     == "g, instruction 1: nothing caught the code -7"
 }
 
-const sharing = """
+const caught_division = """
   function f 2
     r2 = call share r0 r1 catch r3 bad
     return r2
@@ -28,9 +28,9 @@ const sharing = """
   """
 
 test "a script that never waits catches its own arithmetic, and is left as it was" {
-  expect rewritten(sharing) == assembled(sharing)
+  expect rewritten(caught_division) == assembled(caught_division)
 
-  program = loaded(sharing)
+  program = loaded(caught_division)
   expect program.start("f", [7, 2], forbid) is :finished(3)
   expect program.start("f", [7, 0], forbid) is :finished(-2)
   expect program.start("f", [Int.min_value(), -1], forbid) is :finished(-1)

@@ -14,8 +14,33 @@ pub table Scale  | functions: Int | instructions: Int | parameters: Int | regist
 // These are at the edges of a register set's words, and there are few, so instructions share them.
 const first_registers: [Register; 7] = [0, 1, 2, 63, 64, 130, 255]
 
-// It has no `catch` or `raise`. old_scripts.tests relies on what a seed gives.
+// One script in four is left with no `catch` or `raise`. In the others, each function catches at
+// none, some or all of its waits and calls.
 pub fn random_script(edit rng: random.Rng, scale: Scale = :small) -> Script {
+  var source = script_without_catch(edit rng, scale)
+  if rng.below(4) == 0 { return source }
+  for edit function in source.functions {
+    (size, catches_in_three) = (function.code.size, rng.below(4))
+    for edit instruction in function.code {
+      var handler: Handler? = none
+      if rng.below(3) < catches_in_three {
+        handler = Handler { register: one_of(edit rng, first_registers), target: rng.below(size) }
+      }
+
+      instruction = match instruction {
+        :wait(to, _) => :wait(to, handler)
+        :call(to, callee, arguments, _) => :call(to, callee, arguments, handler)
+        :finish(from) if rng.below(4) == 0 => :raise(from)
+        else => instruction
+      }
+    }
+  }
+
+  source
+}
+
+// It has no `catch` or `raise`. old_scripts.tests relies on what a seed gives.
+pub fn script_without_catch(edit rng: random.Rng, scale: Scale = :small) -> Script {
   var registers: List<Register> = first_registers
   while registers.size < scale.registers { registers.push_unique(u8(rng.below(256))) }
 
@@ -40,31 +65,6 @@ pub fn random_script(edit rng: random.Rng, scale: Scale = :small) -> Script {
   }
 
   Script { actions: ["say", "charge"], functions }
-}
-
-// One script in four is left with no `catch` or `raise`. In the others, each function catches at
-// none, some or all of its waits and calls.
-pub fn raising_script(edit rng: random.Rng, scale: Scale = :small) -> Script {
-  var source = random_script(edit rng, scale)
-  if rng.below(4) == 0 { return source }
-  for edit function in source.functions {
-    (size, catches_in_three) = (function.code.size, rng.below(4))
-    for edit instruction in function.code {
-      var handler: Handler? = none
-      if rng.below(3) < catches_in_three {
-        handler = Handler { register: one_of(edit rng, first_registers), target: rng.below(size) }
-      }
-
-      instruction = match instruction {
-        :wait(to, _) => :wait(to, handler)
-        :call(to, callee, arguments, _) => :call(to, callee, arguments, handler)
-        :finish(from) if rng.below(4) == 0 => :raise(from)
-        else => instruction
-      }
-    }
-  }
-
-  source
 }
 
 // The other scripts seldom wait several calls deep with a way back closed, so these do little else.

@@ -5,7 +5,7 @@ import ../src/script { Signal }
 import ./hosting { Declined, send }
 import ./plain_analysis { Plain }
 import ./plain_machine { Event, answer, answer_unless_busy, crc_after, run_blocking, with_checksum }
-import ./random_script { Scale, nested_script, raising_script, random_signal, random_value }
+import ./random_script { Scale, nested_script, random_script, random_signal, random_value }
 import ./samples { helpline }
 
 const ample_steps = 150
@@ -60,7 +60,7 @@ test "callers who take turns each see what the blocking script would do, and get
   busy_times = each(0, 6)
   var sources = List.filled_by(10, _ => nested_script(edit rng))
   for scale in List.filled(9, Scale.small) + Scale.all {
-    sources.push(raising_script(edit rng, scale))
+    sources.push(random_script(edit rng, scale))
   }
 
   for source in sources {
@@ -130,7 +130,7 @@ fn answer_at_times(
 test "trying again after busy never repeats or skips an action" (seed: u32) {
   var rng = random.new(seed)
   for number in 0..20 {
-    source = if number % 2 == 0 { raising_script(edit rng) } else { nested_script(edit rng) }
+    source = if number % 2 == 0 { random_script(edit rng) } else { nested_script(edit rng) }
     rewritten = pausable.rewrite(bytecode.encode(source))
     arguments = List.filled_by(source.functions[0].parameter_count, _ => random_value(edit rng))
     signals = List.filled_by(6, _ => random_signal(edit rng))
@@ -186,7 +186,7 @@ fn answer_or_decline(edit events: List<Event>, declined: Size, action: Str, valu
 test "an action that fails isn't tried again, and nothing is done after it" (seed: u32) {
   var rng = random.new(seed)
   for _ in 0..20 {
-    source = raising_script(edit rng)
+    source = random_script(edit rng)
     rewritten = pausable.rewrite(bytecode.encode(source))
     program = Program.load(rewritten)
     arguments = List.filled_by(source.functions[0].parameter_count, _ => random_value(edit rng))
@@ -237,7 +237,7 @@ fn run_until_declined(
 // They have the right checksum, as a forged record would, or else hardly any would be read.
 test "any bytes are either refused as a record before any action, or resumed" (seed: u32) {
   var rng = random.new(seed)
-  source = if each(true, false) { raising_script(edit rng) } else { nested_script(edit rng) }
+  source = if each(true, false) { random_script(edit rng) } else { nested_script(edit rng) }
   rewritten = pausable.rewrite(bytecode.encode(source))
   (program, fingerprint) = (Program.load(rewritten), crc_after(0, rewritten))
   for _ in 0..100 {
@@ -259,7 +259,7 @@ test "any bytes are either refused as a record before any action, or resumed" (s
 // Most damage is refused, but some makes a different program, which mustn't crash the machine.
 test "damaged bytecode never causes a panic, or a refusal after an action" (seed: u32) {
   var rng = random.new(seed)
-  blocking = bytecode.encode(raising_script(edit rng))
+  blocking = bytecode.encode(random_script(edit rng))
   for intact in [blocking, pausable.rewrite(blocking)] {
     for _ in 0..50 {
       var bytes = copy intact

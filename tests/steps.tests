@@ -3,7 +3,7 @@ import ./hosting { Host, assembled, forbid, loaded, record_of }
 import ./samples { helpline, keys_to_confirmation }
 
 // Its label is one line too low, so it tries the same key again and again.
-const sharing = """
+const endless_retry = """
   function f 0
     r0 = wait
   again:
@@ -16,7 +16,7 @@ const sharing = """
   """
 
 test "a key that makes a script loop ends just that script, though the host gives no limit" {
-  program = loaded(sharing)
+  program = loaded(endless_retry)
   one = record_of(program.start("f", [], forbid))
   other = record_of(program.start("f", [], forbid))
   expect program.resume(one, 0, forbid) fails Fault {

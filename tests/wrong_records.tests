@@ -3,7 +3,7 @@ import random
 import ../src/bytecode
 import ../src/script { Script }
 import ./hosting { Host, forbid, loaded, record_of, with_each_bit_changed }
-import ./random_script { raising_script, random_script, random_value }
+import ./random_script { random_script, script_without_catch, random_value }
 import ./samples { helpline, keys_to_confirmation, payment, payment_record }
 
 fn expect_refused(program: Program, take bytes: List<u8>) {
@@ -68,7 +68,7 @@ fn random_records(edit rng: random.Rng, source: Script, program: Program) -> Lis
 
 test "any script's record is refused if any one bit of it has changed" (seed: u32) {
   var rng = random.new(seed)
-  source = raising_script(edit rng)
+  source = random_script(edit rng)
   program = Program.load(pausable.rewrite(bytecode.encode(source)))
   for intact in random_records(edit rng, source, program) {
     for bytes in with_each_bit_changed(intact) { expect_refused(program, bytes) }
@@ -77,7 +77,7 @@ test "any script's record is refused if any one bit of it has changed" (seed: u3
 
 test "any script's record is refused if any one byte of its bytecode has changed" (seed: u32) {
   var rng = random.new(seed)
-  source = raising_script(edit rng)
+  source = random_script(edit rng)
   intact = pausable.rewrite(bytecode.encode(source))
   records = random_records(edit rng, source, Program.load(intact))
   for offset in 0..intact.size {
@@ -92,7 +92,7 @@ test "any script's record is refused if any one byte of its bytecode has changed
 test "records are refused if they're another script's, or are cut, extended or shuffled" {
   var rng = random.new(1), earlier = List<List<u8>>()
   for _ in 0..100 {
-    source = random_script(edit rng)
+    source = script_without_catch(edit rng)
     program = Program.load(pausable.rewrite(bytecode.encode(source)))
     for bytes in earlier { expect_refused(program, bytes) }
 
