@@ -1,23 +1,13 @@
-import ./script { Invalid }
+// What the machine puts in a record, and how a run ends. The limits, busy and loading's refusals
+// each have a file in tests/.
+
 import ../tests/hosting { Declined, Host, assembled, forbid, loaded, record_of }
+import ../tests/samples { two_questions }
 
 fn sealed(program: Program, take fields: List<u8>) -> List<u8> {
   checksum.append(edit fields, program.fingerprint)
   fields
 }
-
-const two_questions = """
-  function pay 1
-    r1 = act balance r0
-    r2 = call ask r1
-    r3 = call ask r2
-    r3 = act charge r0 r2 r3
-    return r3
-  function ask 1
-    r1 = act say r0
-    r1 = wait
-    return r1
-  """
 
 test "resuming continues just after the wait, with no action repeated or skipped" {
   var host = Host(loaded(two_questions))
@@ -125,55 +115,6 @@ test "past a call that was left out, a raise is caught, and a return finishes th
   expect program.interrupt(waiting, 3, (_, _) => 0) is :finished(6)
 }
 
-test "a value isn't saved at a wait that can't return to the function that would read it" {
-  program = loaded("""
-    function pay 2
-      r1 = call check r1
-      r1 = act charge r0
-      return r0
-    function check 1
-      jump_if r0 on_hold
-      r0 = wait
-      return r0
-    on_hold:
-      r0 = wait
-      jump on_hold
-    """)
-
-  on_hold = record_of(program.start("pay", [73_015_512, 1], (_, _) => 0))
-  expect on_hold.bytes == record_of(program.start("pay", [0, 1], (_, _) => 0)).bytes
-
-  // The same call does need the account at its other wait.
-  asked = record_of(program.start("pay", [73_015_512, 0], (_, _) => 0))
-  expect program.resume(asked, 1, (_, _) => 0) is :finished(73_015_512)
-}
-
-test "going round menus that call each other doesn't grow the record, or use up max_steps" {
-  program = loaded("""
-    function menu 1
-      r1 = wait
-      r1 = call pay r0
-      return r1
-    function pay 1
-      r1 = wait
-      r1 = act charge r0 r1
-      r1 = call menu r0
-      return r1
-    """)
-
-  var host = Host(program)
-  var waiting = record_of(host.start("menu", [7]))
-  first = copy waiting.bytes
-  for cents in 0..100 {
-    waiting = record_of(host.send(waiting, :key(2), max_steps: 20))
-    expect host.asked.is_empty()
-
-    waiting = record_of(host.send(waiting, :key(cents), max_steps: 20))
-    expect host.asked == ["charge [7, {cents}]"]
-    expect waiting.bytes == first
-  }
-}
-
 test "a record that's cut short or too long is refused before any action, whatever its checksum" {
   program = loaded(two_questions)
   whole = record_of(program.start("pay", [7], (_, _) => 0)).bytes
@@ -188,86 +129,6 @@ test "a record that's cut short or too long is refused before any action, whatev
 
   empty = loaded("")
   expect empty.resume(Record.from_bytes(sealed(empty, [])), 1, (_, _) => 0) fails BadRecord {}
-}
-
-test "bytecode that could block isn't loaded" {
-  expect Program.load(assembled(two_questions)) fails Invalid {
-    function: "ask",
-    position: 1,
-    flaw: :not_rewritten,
-  }
-
-  half_done =
-    "function f 0 / r0 = call g / return r0 / function g 0 / out: / pause 0 / dispatch out"
-  expect Program.load(assembled(half_done)) fails Invalid {
-    function: "f",
-    position: 0,
-    flaw: :not_rewritten,
-  }
-
-  expect loaded("function f 0 / return r0 / r0 = wait / return r0").start("f", [], (_, _) => 0)
-    is :finished(0)
-}
-
-test "bytecode that could act and then find its record bad isn't loaded" {
-  listing = """
-    function f 0
-      pause 0
-    back:
-      r0 = act charge
-      restore r1
-      r2 = receive
-      return r2
-      dispatch back
-    """
-
-  expect Program.load(assembled(listing)) fails Invalid {
-    function: "f",
-    position: 1,
-    flaw: :resumes_unasked,
-  }
-}
-
-fn flaw_in(body: Str) -> (Position, Flaw)? {
-  bytes = assembled("function f 0 / {body}")
-  _ = Program.load(bytes) catch Invalid(e) { return (e.position, e.flaw) }
-  none
-}
-
-test flaw_in {
-  "pause 0 / a: / restore r1 / restore r2 / r0 = receive / return r0 / dispatch a" => none
-  "a: / r0 = receive / return r0 / dispatch a"                                     => (0, :resumes_unasked)
-  "pause 0 / a: / r0 = receive / jump a / dispatch a"                              => (2, :resumes_unasked)
-  "pause 0 / a: / r0 = receive / r0 = receive / return r0 / dispatch a"            => (1, :resumes_unasked)
-  "pause 0 / a: / r0 = receive / dispatch a"                                       => (1, :resumes_unasked)
-  "pause 0 / a: / r0 = resume f on_pause a / return r0 / dispatch a"               => (1, :resumes_unasked)
-  "pause 0 / a: / r0 = receive catch r0 a / return r0 / dispatch a"                => (1, :resumes_unasked)
-  "pause 0 / a: / restore r0 / return r0 / dispatch a"                             => (1, :resumes_halfway)
-  "pause 0 / a: / r0 = act charge / return r0 / dispatch a"                        => (3, :resumes_halfway)
-}
-
-test "bytecode that could go on adding to a record isn't loaded" {
-  expect flaw_in("top: / save r0 / jump top / dispatch") == (0, :pauses_halfway)
-
-  callee = "function g 0 / save r0 / pause 0 / back: / r0 = receive / return r0 / dispatch back"
-  expect flaw_in("top: / r0 = start g on_pause top / return r0 / dispatch / {callee}")
-    == (0, :pauses_halfway)
-  expect flaw_in(
-    "top: / r0 = start g on_pause out / out: / pause 0 / a: / r0 = resume g on_pause top / return r0 / dispatch a / {callee}"
-  ) == (2, :pauses_halfway)
-}
-
-test "once a pause has begun, it can only be finished" {
-  ending = "pause 0 / a: / r0 = receive / return r0 / dispatch a"
-  expect flaw_in("save r0 r1 / {ending}") is none
-  expect flaw_in("save r0 / save r1 / {ending}") == (0, :saves_again)
-  expect flaw_in("save r0 / r0 = act charge / {ending}") == (0, :pauses_halfway)
-  expect flaw_in("save r0 / return r0 / {ending}") == (0, :pauses_halfway)
-
-  expect flaw_in("top: / save_by_way or or r0 / jump top / {ending}") == (0, :pauses_halfway)
-
-  // This loop can't be reached.
-  expect flaw_in("jump out / top: / save r0 / jump top / out: / {ending}") is none
 }
 
 test "a start has to name a function and give it its arguments" {
@@ -302,37 +163,6 @@ test "an interrupt in hand-written code gives the position of its receive" {
     function: "f",
     position: 1,
     cause: :raised(2),
-  }
-}
-
-test "max_steps stops a script that runs away" {
-  program =
-    loaded("function spin 0 / top: / jump top / function two 0 / r0 = constant 1 / return r0")
-  expect program.start("spin", [], (_, _) => 0, max_steps: 1000) fails Fault {
-    cause: :out_of_steps,
-    ..,
-  }
-
-  expect program.start("two", [], (_, _) => 0, max_steps: 1) fails Fault {
-    cause: :out_of_steps,
-    ..,
-  }
-
-  expect program.start("two", [], (_, _) => 0, max_steps: 2) is :finished(1)
-}
-
-test "max_steps counts just the script's own instructions, and starts again at each resume" {
-  program = loaded("function f 1 / top: / r1 = wait / r1 = act say r0 / jump top")
-
-  // A turn is the action, the jump and the next wait.
-  var waiting = record_of(program.start("f", [7], (_, _) => 0))
-  for _ in 0..3 {
-    waiting = record_of(program.resume(waiting, 1, (_, _) => 0, max_steps: 3))
-  }
-
-  expect program.resume(waiting, 1, (_, _) => 0, max_steps: 2) fails Fault {
-    cause: :out_of_steps,
-    ..,
   }
 }
 

@@ -1,3 +1,5 @@
+// Compares the pass with a plain search, on random scripts.
+
 import pausable { PausePoint, WaitingFunction }
 import random
 import ../src/bytecode

@@ -1,3 +1,5 @@
+// The limit `max_depth`.
+
 import pausable { Fault, Program }
 import ./hosting { Host, forbid, loaded, record_of, rewritten }
 

@@ -139,37 +139,3 @@ test "once a handler has run, the calls that were left out make no more room" {
     }
   }
 }
-
-const one_way = """
-  function f 3
-    r3 = call g r0 catch r4 gone
-    return r1
-  gone:
-    return r2
-  function g 1
-    jump_if r0 stuck
-  again:
-    r0 = wait catch r0 again
-    return r0
-  stuck:
-    r0 = wait
-    jump stuck
-  """
-
-test "the survey has a call's values for both ways back" {
-  expect survey(assembled(one_way))[0].pause_points == [PausePoint { position: 0, saved: [1, 2] }]
-}
-
-test "what only the handler reads isn't saved at a wait that can't raise to it" {
-  program = loaded(one_way)
-  record = record_of(program.start("f", [0, 5, 6], forbid))
-  expect record.bytes == record_of(program.start("f", [0, 5, 1_000_000], forbid)).bytes
-  expect program.resume(record_of(program.interrupt(record, 2, forbid)), 1, forbid) is :finished(5)
-}
-
-test "what's only read after a return isn't saved at a wait that can't return" {
-  program = loaded(one_way)
-  record = record_of(program.start("f", [1, 5, 6], forbid))
-  expect record.bytes == record_of(program.start("f", [1, 1_000_000, 6], forbid)).bytes
-  expect program.interrupt(record_of(program.resume(record, 1, forbid)), 2, forbid) is :finished(6)
-}

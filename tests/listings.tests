@@ -1,3 +1,5 @@
+// Which listings are refused, and what their line endings and comments mean.
+
 import codec
 import pausable { BadLine, Program }
 import random

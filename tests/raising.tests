@@ -1,5 +1,8 @@
+// Where a raise goes, and what can't be caught.
+
 import pausable { Fault, PausePoint, Program, WaitingFunction, survey }
 import ./hosting { Declined, Host, assembled, forbid, loaded, record_of, rewritten }
+import ./samples { asking }
 
 test "a raise that nothing catches gives its code and its place, whatever the code" {
   program = loaded("function f 0 / r0 = call g / return r0 / function g 0 / r7 = wait / raise r7")
@@ -109,17 +112,6 @@ test "too_deep, running out of steps and a failed action can't be caught" {
   expect program.start("f", [0], (_, _) => fail Declined {}) fails Declined {}
 }
 
-const asking = """
-  function ask 2
-  again:
-    r2 = act prompt
-    r0 = wait catch r2 silent
-    return r0
-  silent:
-    r3 = act sorry r0 r2
-    jump again
-  """
-
 test "silence prompts again, and leaves the same record" {
   (register, saved, sorry) = each(("r2", u8(0), "sorry [500, 1]"), ("r0", u8(2), "sorry [1, 0]"))
   listing = asking.replace("catch r2", "catch {register}")
@@ -134,15 +126,4 @@ test "silence prompts again, and leaves the same record" {
   expect host.asked == [sorry, "prompt []"]
   expect second.bytes == bytes
   expect host.program.resume(second, 4, forbid) is :finished(4)
-}
-
-test "an interrupt has the same limit on steps as a key" {
-  program = loaded(asking)
-  record = record_of(program.start("ask", [500, 9], (_, _) => 0))
-  again = record_of(program.interrupt(record, 1, (_, _) => 0, max_steps: 4))
-  expect program.interrupt(again, 1, forbid, max_steps: 0) fails Fault {
-    function: "ask",
-    position: 3,
-    cause: :out_of_steps,
-  }
 }

@@ -1,3 +1,5 @@
+// Runs random scripts beside a plain interpreter, and tries damaged bytecode and forged records.
+
 import pausable { Busy, Outcome, Program, Record }
 import random
 import ../src/bytecode

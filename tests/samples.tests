@@ -8,6 +8,31 @@ pub const payment = "function pay 2 / r2 = wait / r2 = act charge r0 r1 / return
 // What `payment` waits in, if it's started with [730155, 1999].
 pub const payment_record: List<u8> = [0xb6, 0x48, 0x56, 0x83, 0xe7, 0x80, 0x68, 0xe2, 0x98]
 
+pub const two_questions = """
+  function pay 1
+    r1 = act balance r0
+    r2 = call ask r1
+    r3 = call ask r2
+    r3 = act charge r0 r2 r3
+    return r3
+  function ask 1
+    r1 = act say r0
+    r1 = wait
+    return r1
+  """
+
+// It prompts again after any interrupt.
+pub const asking = """
+  function ask 2
+  again:
+    r2 = act prompt
+    r0 = wait catch r2 silent
+    return r0
+  silent:
+    r3 = act sorry r0 r2
+    jump again
+  """
+
 pub const helpline: Str = embed "../demo/helpline.script"
 
 const hash = 11

@@ -1,6 +1,50 @@
+// The limit `max_steps`, and how steps are counted.
+
 import pausable { Fault, Program, Record }
 import ./hosting { Host, assembled, forbid, loaded, record_of }
-import ./samples { helpline, keys_to_confirmation }
+import ./samples { asking, helpline, keys_to_confirmation }
+
+test "max_steps stops a script that runs away" {
+  program =
+    loaded("function spin 0 / top: / jump top / function two 0 / r0 = constant 1 / return r0")
+  expect program.start("spin", [], (_, _) => 0, max_steps: 1000) fails Fault {
+    cause: :out_of_steps,
+    ..,
+  }
+
+  expect program.start("two", [], (_, _) => 0, max_steps: 1) fails Fault {
+    cause: :out_of_steps,
+    ..,
+  }
+
+  expect program.start("two", [], (_, _) => 0, max_steps: 2) is :finished(1)
+}
+
+test "max_steps counts just the script's own instructions, and starts again at each resume" {
+  program = loaded("function f 1 / top: / r1 = wait / r1 = act say r0 / jump top")
+
+  // A turn is the action, the jump and the next wait.
+  var waiting = record_of(program.start("f", [7], (_, _) => 0))
+  for _ in 0..3 {
+    waiting = record_of(program.resume(waiting, 1, (_, _) => 0, max_steps: 3))
+  }
+
+  expect program.resume(waiting, 1, (_, _) => 0, max_steps: 2) fails Fault {
+    cause: :out_of_steps,
+    ..,
+  }
+}
+
+test "an interrupt has the same limit on steps as a key" {
+  program = loaded(asking)
+  record = record_of(program.start("ask", [500, 9], (_, _) => 0))
+  again = record_of(program.interrupt(record, 1, (_, _) => 0, max_steps: 4))
+  expect program.interrupt(again, 1, forbid, max_steps: 0) fails Fault {
+    function: "ask",
+    position: 3,
+    cause: :out_of_steps,
+  }
+}
 
 // Its label is one line too low, so it tries the same key again and again.
 const endless_retry = """

@@ -1,3 +1,5 @@
+// Records that are stale, damaged or another program's.
+
 import pausable { BadRecord, Program, Record }
 import random
 import ../src/bytecode
