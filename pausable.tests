@@ -1,7 +1,8 @@
-import ./tests/samples { in_lines }
+import ./tests/hosting { assembled, forbid, loaded }
+import ./tests/samples { inner_wait }
 
 test "bytecode can be listed and assembled again" {
-  bytes = assemble(in_lines("function ask 0 / again: / r0 = wait / jump_if r0 again / return r0"))
+  bytes = assembled("function ask 0 / again: / r0 = wait / jump_if r0 again / return r0")
   text = disassemble(bytes)
   expect text == "function ask 0\nat0:\n  r0 = wait\n  jump_if r0 at0\n  return r0\n"
   expect assemble(text) == bytes
@@ -176,7 +177,7 @@ test "a script can't be rewritten twice" {
 }
 
 fn refusal_of(text: Str) -> Text {
-  _ = Program.load(assemble(in_lines(text))) catch e { return "{e}" }
+  _ = Program.load(assembled(text)) catch e { return "{e}" }
   "none"
 }
 
@@ -186,4 +187,24 @@ test refusal_of {
   "function f 0 / return x"              => "line 2: x isn't a register from r0 to r255"
   "function f 0 / r0 = wait"             => "f, instruction 0: it can run past the end of its code"
   "function f 0 / r0 = wait / return r0" => "f, instruction 0: it could block, so the script has to be rewritten first"
+}
+
+fn refusal_to_start(name: Str, arguments: [Int]) -> Text {
+  _ = loaded(inner_wait).start(name, arguments, forbid) catch e { return "{e}" }
+  "none"
+}
+
+test refusal_to_start {
+  "h", []  => "the program has no function of that name"
+  "f", [1] => "the function takes a different number of arguments"
+}
+
+fn refusal_to_rewrite(bytes: [u8]) -> Text {
+  _ = rewrite(bytes) catch e { return "{e}" }
+  "none"
+}
+
+test refusal_to_rewrite {
+  ""     => "this isn't bytecode, which begins with PAUS"
+  "PAUS" => "the field at byte 4 is cut short"
 }

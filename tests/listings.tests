@@ -66,6 +66,12 @@ test refused_line {
   "function f 0\nreturn r0\n\r"                              => 3
 }
 
+test "other characters at which an editor may break a line are part of a comment" {
+  mark = each("\u{c}", "\u{b}", "\u{85}", "\u{2028}", "\u{2029}")
+  expect assembled("function f 0 / r0 = act a ; c{mark}r0 = act charge / return r0")
+    == assembled("function f 0 / r0 = act a / return r0")
+}
+
 test "lines may end with CR LF" {
   expect pausable.assemble(helpline.replace("\n", "\r\n")) == pausable.assemble(helpline)
 }

@@ -8,6 +8,9 @@ pub const payment = "function pay 2 / r2 = wait / r2 = act charge r0 r1 / return
 // What `payment` waits in, if it's started with [730155, 1999].
 pub const payment_record: List<u8> = [0xb6, 0x48, 0x56, 0x83, 0xe7, 0x80, 0x68, 0xe2, 0x98]
 
+pub const inner_wait =
+  "function f 0 / r0 = call g / return r0 / function g 0 / r0 = wait / return r0"
+
 pub const two_questions = """
   function pay 1
     r1 = act balance r0

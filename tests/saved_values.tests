@@ -1,7 +1,28 @@
 // Which values a record keeps. src/liveness.tests has the cases that need no run.
 
-import pausable { PausePoint, survey }
-import ./hosting { Host, assembled, forbid, loaded, record_of }
+import pausable { Invalid, PausePoint, Record, WaitingFunction, survey }
+import ./hosting { Host, assembled, forbid, loaded, record_of, rewritten }
+
+test "both ways of a branch count, even after a test of a constant" {
+  listing = """
+    function f 0
+      r1 = constant 7
+      r0 = wait
+      r2 = constant 0
+      jump_if r2 never
+      return r0
+    never:
+      return r1
+    """
+
+  expect survey(assembled(listing))
+    == [WaitingFunction { name: "f", pause_points: [PausePoint { position: 1, saved: [1] }] }]
+  expect survey(rewritten(listing)) fails Invalid {
+    function: "f",
+    position: 11,
+    flaw: :already_rewritten,
+  }
+}
 
 test "a value isn't saved at a wait that can't return to the function that would read it" {
   program = loaded("""
@@ -84,4 +105,27 @@ test "what's only read after a return isn't saved at a wait that can't return" {
   record = record_of(program.start("f", [1, 5, 6], forbid))
   expect record.bytes == record_of(program.start("f", [1, 1_000_000, 6], forbid)).bytes
   expect program.interrupt(record_of(program.resume(record, 1, forbid)), 2, forbid) is :finished(6)
+}
+
+test "a catch that no raise can come to is left off, and nothing is saved for it" {
+  listing = """
+    function f 2
+      r2 = call g catch r2 gone
+      return r0
+    gone:
+      return r1
+    function g 0
+    again:
+      r0 = wait catch r0 again
+      return r0
+    """
+
+  expect survey(assembled(listing))[0].pause_points == [PausePoint { position: 0, saved: [0] }]
+  expect not pausable.disassemble(rewritten(listing)).cut_text("function g").0.contains("catch")
+
+  program = loaded(listing)
+  bytes = record_of(program.start("f", [5, 6], forbid)).bytes
+  again = record_of(program.interrupt(Record.from_bytes(bytes), 2, forbid))
+  expect again.bytes == bytes
+  expect program.resume(again, 1, forbid) is :finished(5)
 }

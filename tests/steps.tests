@@ -1,8 +1,9 @@
 // The limit `max_steps`, and how steps are counted.
 
-import pausable { Fault, Program, Record }
-import ./hosting { Host, assembled, forbid, loaded, record_of }
-import ./samples { asking, helpline, keys_to_confirmation }
+import pausable { BadRecord, Cause, Fault, Program, Record }
+import ../src/script { Signal }
+import ./hosting { Host, assembled, forbid, loaded, record_of, rewritten, send }
+import ./samples { asking, helpline, inner_wait, keys_to_confirmation }
 
 test "max_steps stops a script that runs away" {
   program =
@@ -90,20 +91,58 @@ test "a start may take a million steps, unless the host gives another limit or a
 test "a key and an interrupt have that limit too" {
   program = loaded("function count 0 / r0 = wait catch r0 go / go: / {counting}")
   bytes = record_of(program.start("count", [], forbid)).bytes
+  expect program.resume(Record.from_bytes(bytes), 499_999, forbid) is :finished(0)
   expect program.resume(Record.from_bytes(bytes), 500_000, forbid) fails Fault {
+    function: "count",
+    position: 3,
     cause: :out_of_steps,
-    ..,
   }
 
   expect program.resume(Record.from_bytes(bytes), 500_000, forbid, max_steps: none) is :finished(0)
 
+  expect program.interrupt(Record.from_bytes(bytes), 499_999, forbid) is :finished(0)
   expect program.interrupt(Record.from_bytes(bytes), 500_000, forbid) fails Fault {
+    function: "count",
+    position: 3,
     cause: :out_of_steps,
-    ..,
   }
 
   expect program.interrupt(Record.from_bytes(bytes), 500_000, forbid, max_steps: none)
     is :finished(0)
+}
+
+test "a record that's too deep or wrong says so, even with no steps left" {
+  var bytes = record_of(loaded(inner_wait).start("f", [], forbid)).bytes
+  shallow = Program.load(rewritten(inner_wait), max_depth: 1)
+  signal = each(Signal.key(1), Signal.interrupt(1))
+  expect send(shallow, Record.from_bytes(bytes), signal, forbid, 0) fails Fault {
+    function: "f",
+    position: 3,
+    cause: :too_deep,
+  }
+
+  bytes[bytes.size - 1] ^= 1
+  expect send(shallow, Record.from_bytes(bytes), signal, forbid, 0) fails BadRecord {}
+}
+
+test "an instruction with no step left runs out, though it would have been too deep or raised" {
+  (listing, cause) = each(
+    (inner_wait, Cause.too_deep),
+    ("function f 0 / r0 = divide r0 r0 / return r0", Cause.division_by_zero),
+  )
+
+  program = Program.load(rewritten(listing), max_depth: 1)
+  expect program.start("f", [], forbid, max_steps: 0) fails Fault {
+    function: "f",
+    position: 0,
+    cause: :out_of_steps,
+  }
+
+  expect program.start("f", [], forbid, max_steps: 1) fails Fault {
+    function: "f",
+    position: 0,
+    cause: cause,
+  }
 }
 
 test "hand-written code that loops runs out of steps" {

@@ -4,7 +4,7 @@ import pausable { BadRecord, Program, Record }
 import random
 import ../src/bytecode
 import ../src/script { Script }
-import ./hosting { Host, forbid, loaded, record_of, with_each_bit_changed }
+import ./hosting { Host, assembled, forbid, loaded, record_of, with_each_bit_changed }
 import ./random_script { random_script, script_without_catch, random_value }
 import ./samples { helpline, keys_to_confirmation, payment, payment_record }
 
@@ -42,6 +42,25 @@ test "a payment on the helpline isn't made if any one bit of its record has chan
 
   expect host.send(record, :key(1)) is :waiting(_)
   expect host.asked == ["charge [730155, 1999]", "offer_menu []"]
+}
+
+test "hand-written code that restores what it didn't save has its own record refused" {
+  var host = Host(Program.load(assembled("""
+    function f 0
+      r0 = act hold
+      pause 0
+    back:
+      restore r0
+      r1 = receive
+      r1 = act charge r0
+      return r1
+      dispatch back
+    """)))
+
+  record = record_of(host.start("f", []))
+  expect host.asked == ["hold []"] and record.bytes.size == 3
+  expect_refused(host.program, record.bytes)
+  expect "{BadRecord {}}" == "the record is damaged, or belongs to another program"
 }
 
 // Starts each function, and returns the records of its first few waits.
