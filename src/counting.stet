@@ -4,7 +4,7 @@
 // doesn't say where those begin, so a stub is known by its shape. Anything of another shape counts,
 // so that hand-written code can't loop for free.
 
-import ./script { Instruction, Position }
+import ./script { Instruction, Position, ends_resuming }
 
 pub fn is_step(code: [Instruction], position: Position) -> Bool {
   instruction = code.get(position) else return false
@@ -15,9 +15,4 @@ pub fn is_step(code: [Instruction], position: Position) -> Bool {
     :jump(target) => not ends_resuming(code, position - 1) or ends_resuming(code, target - 1)
     else => not instruction.adds_to_record()
   }
-}
-
-// Whether there's a `receive` or a `resume` at this position.
-pub fn ends_resuming(code: [Instruction], position: Int) -> Bool {
-  code.get(position) is some(:receive(_, _) | :resume(_, _, _, _))
 }

@@ -5,7 +5,7 @@ part of machine
 // The program is what the pass makes of this blocking script.
 spec fn Program.runs(self, source: Script) -> Bool { is_rewriting_of(source, @script) }
 
-// Whatever the pass emits is loaded, as a program that `start` and `resume`'s claims apply to.
+// Whatever the pass emits is loaded, as a program that the claims about runs apply to.
 pub proof fn rewritten_bytes_load(blocking_bytes: [u8]) {
   claim if bytecode.decode(blocking_bytes) returns before
       and pass.rewrite(blocking_bytes) returns bytes

@@ -3,28 +3,39 @@
 // The function's own instructions keep their positions, so no jump has to be adjusted. Each pause
 // point is replaced by one instruction, and gets two stubs after the function's code:
 //
-//                    r = wait         r = call f a b
-//   in its place     jump out         r = start f a b on_pause out
-//   out:             save LIVE        save LIVE
-//                    pause N          pause N
-//   back:            restore LIVE     restore LIVE
-//                    r = receive      r = resume f on_pause out
-//                    jump NEXT        jump NEXT
+//                  r = wait CATCH       r = call f a b CATCH
+//   in its place   jump out             r = start f a b on_pause out CATCH
+//   out:           SAVE                 SAVE
+//                  PAUSE                PAUSE
+//   back:          RESTORE              RESTORE
+//                  r = receive CATCH    r = resume f on_pause out CATCH
+//                  jump NEXT            jump NEXT
+//
+//   NEXT           the instruction after the pause point
+//   CATCH          the point's own `catch`, if it has one and a raise can come to it
+//   SAVE, RESTORE  save_by_way, restore_by_way   at a call that has a CATCH
+//                  save, restore                 at any other point that has live values
+//                  nothing                       otherwise
+//   PAUSE          pause_by_way                  if the script has a `catch` in any function
+//                  pause                         or else, if some path goes on to a `return`
+//                  pause_alone                   otherwise
 //
 // Last comes the resume entry, a `dispatch` to each point's `back`. So a pause leaves the functions
 // from the innermost outward, and resuming goes back in from the outermost, through stubs alone.
 // None of the script's own instructions runs again.
 //
-// Where no path goes on from the point to a `return`, the function's callers will never read
-// anything again. So its `pause` is a `pause_alone`, and the record begins with this function.
+// A record leaves out the callers that there's no way back to. With no `catch`, that's all those
+// above a `pause_alone`. With one, the ways back to a call depend on the wait below it, so each
+// `pause_by_way` works out those to its caller from those to its own call.
 //
-// That's all for a script with no `catch`, and waiting callers rely on its bytes staying the same.
-// In any other, which ways back to a call are open depends on the wait below it, so:
-// - Each `pause` is a `pause_by_way`, which works out the ways back to the caller from those to
-//   this call. The machine passes over the callers that they don't lead back to.
-// - A wait's `catch` goes on its `receive`.
-// - A call's `catch` goes on its `start` and its `resume`, and it has a `save_by_way` and a
-//   `restore_by_way`. But if the callee can't raise, the `catch` is just left off.
+// Take care if you change a stub. Stored bytecode keeps the old shape, and a record is refused if
+// its script is rewritten to other bytes. And bytecode doesn't mark its stubs, so these go by which
+// instruction is next to which:
+// - `is_step` (counting.stet) counts no step for a RESTORE that's just above a `receive` or a
+//   `resume`, or for a `jump` that's just below one.
+// - `Machine.wait_position` (stepping.stet) finds where a wait was written from the `jump NEXT`
+//   that's just below its `receive`.
+// - `Program.load` refuses a SAVE that isn't just above a PAUSE.
 
 part proofs/pass
 

@@ -194,24 +194,32 @@ pub fn Instruction.falls_through(self) -> Bool {
     | :dispatch(_)
 }
 
-// Whether it's part of the way from a resume entry back to a wait, on which the record is read.
-pub fn Instruction.is_for_resuming(self) -> Bool {
-  self is :dispatch(_) | :restore(_) | :restore_by_way(_) | :receive(_, _) | :resume(_, _, _, _)
-}
-
-pub fn Instruction.is_save(self) -> Bool { self is :save(_) | :save_by_way(_) }
-
-pub fn Instruction.adds_to_record(self) -> Bool {
-  self is :save(_) | :save_by_way(_) | :pause(_) | :pause_alone(_) | :pause_by_way(_, _, _)
-}
-
 // Where a call goes on if its callee pauses.
 pub fn Instruction.on_pause(self) -> Position? {
   if self is :start(_, _, _, out, _) | :resume(_, _, out, _) { out } else { none }
 }
 
-fn Instruction.is_for_pausing(self) -> Bool {
+// Whether it's one of the instructions that the pass adds. Each is of just one of these three
+// kinds.
+fn Instruction.needs_resume_entry(self) -> Bool {
   @adds_to_record() or @is_for_resuming() or self is :start(_, _, _, _, _)
+}
+
+// Whether it's part of the way out from a wait, on which the record is written.
+pub fn Instruction.adds_to_record(self) -> Bool {
+  self is :save(_) | :save_by_way(_) | :pause(_) | :pause_alone(_) | :pause_by_way(_, _, _)
+}
+
+pub fn Instruction.is_save(self) -> Bool { self is :save(_) | :save_by_way(_) }
+
+// Whether it's part of the way from a resume entry back to a wait, on which the record is read.
+pub fn Instruction.is_for_resuming(self) -> Bool {
+  self is :dispatch(_) | :restore(_) | :restore_by_way(_) | :receive(_, _) | :resume(_, _, _, _)
+}
+
+// Whether this position has one of the two instructions that end a function's part of that way.
+pub fn ends_resuming(code: [Instruction], position: Int) -> Bool {
+  code.get(position) is some(:receive(_, _) | :resume(_, _, _, _))
 }
 
 // Names are limited to what a listing can spell.
@@ -344,11 +352,11 @@ fn Script.flaw_in(self, function: Function, instruction: Instruction) -> Flaw? {
     return :bad_target
   }
 
-  if instruction.is_for_pausing() and function.resume_entry() is none { return :not_resumable }
+  if instruction.needs_resume_entry() and function.resume_entry() is none { return :not_resumable }
 
   if instruction.callee() is some(id) {
     callee = @functions.get(id) else return :unknown_function
-    if instruction.is_for_pausing() and callee.resume_entry() is none {
+    if instruction.needs_resume_entry() and callee.resume_entry() is none {
       return :callee_not_resumable
     }
 

@@ -241,8 +241,7 @@ inline fn Machine.step(edit self, program: Program, answer: Int) -> Status fails
 }
 
 // Where the wait that this `receive` ends was written. The pass follows each one with a jump to the
-// instruction after its wait, and records from before there were interrupts have nothing else to
-// go by.
+// instruction after its wait (pass.stet), and stored bytecode has nothing else to go by.
 inline fn Machine.wait_position(self, program: Program) -> Position {
   following = program.script.functions[@function].code[@position + 1]
   if following is :jump(next) and next > 0 { next - 1 } else { @position }

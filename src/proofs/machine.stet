@@ -144,7 +144,7 @@ fn Machine.most_for_free(self, program: Program) -> Int {
     :receive(_, _) | :resume(_, _, _, _) => 2 + to_enter + to_pause
     :save(_) | :save_by_way(_) => 2 * @depth()
     :pause(_) | :pause_alone(_) | :pause_by_way(_, _, _) => 2 * @depth() - 1
-    else => if counting.ends_resuming(function.code, @position - 1) { 1 + to_pause } else { 0 }
+    else => if script.ends_resuming(function.code, @position - 1) { 1 + to_pause } else { 0 }
   }
 }
 

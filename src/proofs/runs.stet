@@ -1,4 +1,4 @@
-// Joins the machine's steps into whole calls of `start` and `resume`.
+// Joins the machine's steps into whole calls of `start`, `resume` and `interrupt`.
 
 part of machine
 
