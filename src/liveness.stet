@@ -108,35 +108,35 @@ fn Ahead.plan(self, source: Script, flow: Flow, id: FunctionId, position: Positi
     prove source.allows(source.functions[id], instruction)
   }
 
-  var saved = RegisterSet {}, after_return = Ways.neither
+  var by_return = RegisterSet {}, after_return = Ways.neither
   if flow.falls_through(instruction) {
     proof paths.successor_is_reached(source, id, position, position + 1)
 
     // The answer will overwrite the destination, and a call has already read its arguments.
-    saved = surviving(instruction, @live[position + 1])
+    by_return = surviving(instruction, @live[position + 1])
     after_return = @ways_from(position + 1)
   }
 
-  prove saved.is_outlasting(source, id, position, :by_return)
+  prove by_return.is_outlasting(source, id, position, :by_return)
   prove after_return == paths.ways_after_return(source, id, position)
 
-  var catching: Catching? = none, after_raise = Ways.by_raise
+  var both = copy by_return, catching: Catching? = none, after_raise = Ways.by_raise
   if flow.handler_at(instruction) is some(handler) {
     proof paths.successor_is_reached(source, id, position, handler.target)
     by_raise = surviving_catch(handler, @live[handler.target])
     prove by_raise.is_outlasting(source, id, position, :by_raise)
-    proof lists_what_to_save(source, id, position, :by_return, saved)
+    proof lists_what_to_save(source, id, position, :by_return, by_return)
     proof lists_what_to_save(source, id, position, :by_raise, by_raise)
-    catching = Catching { handler, by_return: saved.list(), by_raise: by_raise.list() }
-    _ = saved.add_all(by_raise)
+    catching = Catching { handler, by_return: by_return.list(), by_raise: by_raise.list() }
+    _ = both.add_all(by_raise)
     after_raise = @ways_from(handler.target)
   }
 
   prove after_raise == paths.ways_after_raise(source, id, position)
-  proof lists_what_to_save(source, id, position, :both, saved)
+  proof lists_what_to_save(source, id, position, :both, both)
   can_return = after_return.has_return or after_raise.has_return
   Plan {
-    point: PausePoint { position, saved: saved.list(), can_return },
+    point: PausePoint { position, saved: both.list(), can_return },
     catching,
     after_return,
     after_raise,
@@ -186,21 +186,13 @@ fn live_registers(
     }
 
     is_pending[position] = false
-    var link = predecessors.first[position]
-    while link is some(index) {
-      decreases if link is some(at) { at + 1 } else { 0 }
+    for edge in predecessors.edges_to(position) {
+      decreases _rest.most_left()
       invariant is_sound(source, id, live) and is_queue(pending, is_pending, code.size)
-      invariant if link is some(at) {
-        at < predecessors.edges.size and predecessors.edges[at].to == position
+      invariant every at, each in predecessors.edges {
+        is_pending[each.to] or has_flowed(code, live, each) or _rest.will_visit(at)
       }
 
-      invariant every at, edge in predecessors.edges {
-        is_pending[edge.to]
-          or has_flowed(code, live, edge)
-          or (edge.to == position and link is some(last) and at <= last)
-      }
-
-      edge = predecessors.edges[index]
       needed = edge.carried(code[edge.from], live[position])
       prove every register: Register {
         if needed.has(register) { paths.is_live(source, id, edge.from, register) }
@@ -211,8 +203,6 @@ fn live_registers(
       if live[edge.from].add_all(needed) and not replace(edit is_pending[edge.from], true) {
         pending.push(edge.from)
       }
-
-      link = edge.next
     }
   }
 
@@ -288,36 +278,22 @@ fn leading_out(
 
   while pending.pop() is some(position) {
     decreases pending.size + leads_out.count(is_marked => not is_marked)
-    invariant only_marks_leaving(source, id, way_out, leads_out)
-      and marks_last_steps(source, id, way_out, leads_out, code.size)
-    invariant every each in pending { each < code.size and leads_out[each] }
+    invariant is_marking(source, id, way_out, leads_out, pending)
     invariant every edge in predecessors.edges {
       pending.has(edge.to) or has_spread(leads_out, edge)
     }
 
     spec left = pending.size + leads_out.count(is_marked => not is_marked)
-    var link = predecessors.first[position]
-    while link is some(index) {
-      decreases if link is some(at) { at + 1 } else { 0 }
+    for edge in predecessors.edges_to(position) {
+      decreases _rest.most_left()
       invariant pending.size + leads_out.count(is_marked => not is_marked) == left
-      invariant only_marks_leaving(source, id, way_out, leads_out)
-        and marks_last_steps(source, id, way_out, leads_out, code.size)
-      invariant leads_out[position]
-        and every each in pending { each < code.size and leads_out[each] }
-      invariant if link is some(at) {
-        at < predecessors.edges.size and predecessors.edges[at].to == position
+      invariant is_marking(source, id, way_out, leads_out, pending) and leads_out[position]
+      invariant every at, each in predecessors.edges {
+        pending.has(each.to) or has_spread(leads_out, each) or _rest.will_visit(at)
       }
 
-      invariant every at, edge in predecessors.edges {
-        pending.has(edge.to)
-          or has_spread(leads_out, edge)
-          or (edge.to == position and link is some(last) and at <= last)
-      }
-
-      earlier = predecessors.edges[index].from
-      proof paths.leaves_now_or_later(source, id, earlier, way_out)
-      if not replace(edit leads_out[earlier], true) { pending.push(earlier) }
-      link = predecessors.edges[index].next
+      proof paths.leaves_now_or_later(source, id, edge.from, way_out)
+      if not replace(edit leads_out[edge.from], true) { pending.push(edge.from) }
     }
   }
 
@@ -383,6 +359,25 @@ inline fn Predecessors.add(edit self, flow: Flow, from: Position, instruction: I
 inline fn Predecessors.link(edit self, from: Position, to: Position, is_catch: Bool) {
   @edges.push(Edge { from, to: proof_only(to), is_catch, next: @first[to] })
   @first[to] = @edges.size - 1
+}
+
+inline fn Predecessors.edges_to(self, position: Position) -> EdgesTo {
+  proved require @is_linked(@first.size) and position < @first.size
+
+  EdgesTo { edges: @edges, position: proof_only(position), link: @first[position] }
+}
+
+// Goes through the edges that lead to one position.
+type EdgesTo { edges: [Edge], position: ProofOnly<Position>, link: Size? }
+  claim are_linked(@edges)
+  claim if @link is some(at) { at < @edges.size and @edges[at].to == @position }
+
+EdgesTo is Iterator {
+  inline fn next(edit self) -> Edge? {
+    edge = @edges[try @link]
+    @link = edge.next
+    edge
+  }
 }
 
 // One bit for each of the 256 registers.

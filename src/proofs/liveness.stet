@@ -10,19 +10,31 @@ spec fn Predecessors.describes(self, source: Script, id: Int) -> Bool {
 // Each list starts at the newest edge to its position, and goes through them all to the oldest.
 spec fn Predecessors.is_linked(self, size: Int) -> Bool {
   @first.size == size
-    and (every to, link in @first { @is_newest(link, to, @edges.size) })
-    and every at, edge in @edges {
-      edge.from < size and edge.to < size and @is_newest(edge.next, edge.to, at)
-    }
+    and (every to, link in @first { is_newest(@edges, link, to, @edges.size) })
+    and (every edge in @edges { edge.from < size and edge.to < size })
+    and are_linked(@edges)
+}
+
+spec fn are_linked(edges: [Edge]) -> Bool {
+  every at, edge in edges { is_newest(edges, edge.next, edge.to, at) }
 }
 
 // The link is to the last edge before `end` that leads to this position.
-spec fn Predecessors.is_newest(self, link: Size?, to: Int, end: Int) -> Bool {
-  end <= @edges.size
-    and (if link is some(at) { at < end and @edges[at].to == to } else { true })
+spec fn is_newest(edges: [Edge], link: Size?, to: Int, end: Int) -> Bool {
+  end <= edges.size
+    and (if link is some(at) { at < end and edges[at].to == to } else { true })
     and every other in 0..end {
-      if @edges[other].to == to { link is some(at) and other <= at }
+      if edges[other].to == to { link is some(at) and other <= at }
     }
+}
+
+// The edge with this index is still to come.
+spec fn EdgesTo.will_visit(self, at: Int) -> Bool {
+  @link is some(newest) and 0 <= at <= newest and @edges[at].to == @position
+}
+
+spec fn EdgesTo.most_left(self) -> Int {
+  if @link is some(newest) { newest + 1 } else { 0 }
 }
 
 spec fn is_edge(
@@ -206,6 +218,19 @@ spec fn marks_last_steps(source: Script, id: Int, way_out: Int, marks: [Bool], e
   end <= marks.size == code.size and every position in 0..end {
     if paths.leads_to(source, code[position], position, way_out) { marks[position] }
   }
+}
+
+// The marks so far are right, and each position that's still to be searched from has one.
+spec fn is_marking(
+  source: Script,
+  id: Int,
+  way_out: Int,
+  marks: [Bool],
+  pending: [Position],
+) -> Bool {
+  only_marks_leaving(source, id, way_out, marks)
+    and marks_last_steps(source, id, way_out, marks, marks.size)
+    and every position in pending { position < marks.size and marks[position] }
 }
 
 // If the edge's end is marked, so is its start.
