@@ -98,6 +98,13 @@ inline fn Machine.resuming(program: Program, fields: [u8], signal: Signal) -> Ma
   machine
 }
 
+fn Program.resume_entry(self, id: FunctionId) -> Position {
+  proved require id < @script.functions.size and @script.functions[id].is_resumable()
+  claim never panics
+
+  @script.functions[id].resume_entry() else panic("only a resumable function is resumed")
+}
+
 // A record names a function by its place among those that are resumable.
 fn Program.index_of(self, id: FunctionId) -> Size {
   proved require id < @script.functions.size and @script.functions[id].is_resumable()

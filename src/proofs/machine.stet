@@ -2,36 +2,6 @@
 
 part of machine
 
-// Each register that the instruction names is one of the first `count`.
-spec fn stays_below(instruction: Instruction, count: Int) -> Bool {
-  if paths.catch_of(instruction) is some(handler) and handler.register >= count { return false }
-  match instruction {
-    :constant(one, _)
-      | :jump_if(one, _)
-      | :wait(one, _)
-      | :finish(one)
-      | :raise(one)
-      | :receive(one, _)
-      | :resume(one, _, _, _) => one < count
-    :move(to, from) => to < count and from < count
-    :compute(_, to, left, right) => to < count and left < count and right < count
-    :call(to, _, list, _) | :act(to, _, list) | :start(to, _, list, _, _) => to < count
-      and every register in list { register < count }
-    :save(list) | :restore(list) => every register in list { register < count }
-    :save_by_way(lists) | :restore_by_way(lists) => (every register in lists.by_return {
-      register < count
-    })
-      and (every register in lists.by_raise { register < count })
-      and every register in lists.both { register < count }
-    :jump(_) | :pause(_) | :pause_alone(_) | :pause_by_way(_, _, _) | :dispatch(_) => true
-  }
-}
-
-spec fn has_room(function: Function, count: Int) -> Bool {
-  function.parameter_count <= count <= 256
-    and every instruction in function.code { stays_below(instruction, count) }
-}
-
 spec fn marks_steps(marks: [Bool], source: Script, id: Int) -> Bool {
   marks.size == paths.code_of(source, id).size
     and every position, mark in marks { mark == (pausing.cost_at(source, id, position) > 0) }
