@@ -6,10 +6,11 @@
 //   loading    `Program.load` and its checks
 //   runnable   what those checks are proved to accept
 //   running    `start`, `resume` and `interrupt`
+//   promises   what those three are proved to do
 //   outcomes   when a run matches the blocking script
 //   stepping   what each instruction does
 
-part loading, runnable, running, outcomes, stepping
+part loading, runnable, running, promises, outcomes, stepping
 part proofs/loading, proofs/machine, proofs/runs
 
 import ./blocking { Action, Answers, Frame, Origin, Stack, Word, ends_at, runs_to }

@@ -1,4 +1,5 @@
-// Runs a script from its start, or from a wait, until it ends or waits again.
+// Runs a script from its start, or from a wait, until it ends or waits again. promises.stet says
+// what each claim about `end` means.
 
 part of machine
 
@@ -15,31 +16,29 @@ pub fn Program.start<E>(
   perform: fn(Str, [Int]) -> Int fails Busy | E,
   max_steps: Size? = default_max_steps,
 ) -> Outcome fails BadStart | BadRecord | Fault | E {
+  spec end = End {
+    outcome: if succeeds { result } else { none },
+    fault: if fails Fault(fault) { fault } else { none },
+    is_refusal: fails BadRecord(_),
+  }
+
   claim never fails BadRecord
-  claim if fails Fault(fault) { fault.cause != :out_of_steps or max_steps is not none }
   claim (fails BadStart(_)) == not any function in @script.functions {
     function.name == name and function.parameter_count == arguments.size
   }
-
-  claim if succeeds and result is :waiting(given) { @recognizes(given) and @bounds(given) }
 
   // It does what the blocking script would, up to its first wait.
   claim every source: Script {
     every id, function in source.functions {
       if @runs(source) and function.name == name {
-        (if succeeds {
-          ends_with(@at_start(source, id, arguments), max_steps, actions_done(), result)
-        })
-          and if fails Fault(fault) {
-            faults_with(@at_start(source, id, arguments), max_steps, actions_done(), fault)
-          }
+        end.matches(@at_start(source, id, arguments), max_steps)
       }
     }
   } except [perform]
 
-  // Busy is always a fault, and no action follows it.
+  claim end.runs_out_only_under(max_steps) and end.gives_good_record(self)
   claim not (succeeds and result is :busy(_))
-  claim (fails Fault { cause: :busy, .. }) == (ask returned :busy) except [perform]
+  claim end.reports_busy(none) except [perform]
   claim before ask(_, _, _) { ask never returned :busy } except [perform]
 
   id = @ids.get(name) else fail BadStart.unknown_function
@@ -72,70 +71,22 @@ pub fn Program.resume<E>(
   perform: fn(Str, [Int]) -> Int fails Busy | E,
   max_steps: Size? = default_max_steps,
 ) -> Outcome fails BadRecord | Fault | E {
-  claim if fails Fault(fault) { fault.cause != :out_of_steps or max_steps is not none }
-
-  // A record is refused before any action is done, or not at all.
-  claim if fails BadRecord(_) { ask never called } except [perform]
-
-  // A record with the wrong checksum is refused, and the next one gets the right checksum.
-  claim if not @recognizes(waiting) { fails BadRecord(_) }
-  claim if succeeds and result is :waiting(given) { @recognizes(given) and @bounds(given) }
-
-  // A record in which one byte has changed is always refused.
-  claim every given: Record {
-    if @recognizes(given) and differ_in_one_byte(given.bytes, waiting.bytes) { fails BadRecord(_) }
-  } by {
-    checksum.changed_record_shows(given.bytes, waiting.bytes, @fingerprint)
+  spec end = End {
+    outcome: if succeeds { result } else { none },
+    fault: if fails Fault(fault) { fault } else { none },
+    is_refusal: fails BadRecord(_),
   }
 
-  // A record that was given for a wait is accepted, and carries on just after that wait, with no
-  // action repeated or skipped.
-  claim every source: Script {
-    every stack: Stack {
-      if @runs(source) and @recognizes(waiting) and stack.is_saved_in(source, waiting.fields()) {
-        (not fails BadRecord(_))
-          and (if succeeds {
-            ends_with(@after_wait(source, stack, :key(key)), max_steps, actions_done(), result)
-          })
-          and if fails Fault(fault) {
-            faults_with(@after_wait(source, stack, :key(key)), max_steps, actions_done(), fault)
-          }
-      }
-    }
-  } except [perform]
-
-  // A record that's deeper than the limit gives a fault before any action.
-  claim every source: Script {
-    every stack: Stack {
-      if @runs(source)
-          and @recognizes(waiting)
-          and stack.is_saved_in(source, waiting.fields())
-          and @after_wait(source, stack, :key(key)).is_too_deep() {
-        fails Fault(_) and ask never called
-      }
-    }
-  } except [perform]
-
-  // Busy keeps the caller at the first action, and is a fault at any other. No action follows it.
-  claim (succeeds and result is :busy(_)) == (ask returned :busy and ask.calls.size == 1) except [
-    perform,
-  ]
-  claim (fails Fault { cause: :busy, .. }) == (ask returned :busy and ask.calls.size > 1) except [
-    perform,
-  ]
+  claim end.runs_out_only_under(max_steps) and end.gives_good_record(self)
+  claim end.refuses_wrong_record(self, waiting)
+  claim end.refuses_before_acting() and end.reports_busy(waiting.bytes) except [perform]
+  claim end.carries_on(self, waiting, :key(key), max_steps) except [perform]
   claim before ask(_, _, _) { ask never returned :busy } except [perform]
 
-  // A caller who's kept has lost nothing, and has had nothing done that another key could repeat.
-  claim if succeeds and result is :busy(kept) {
-    kept.bytes == waiting.bytes and actions_done().size == 0
-  } except [perform]
-
-  fields = checksum.strip(waiting.bytes, @fingerprint) else fail BadRecord {}
-  @run(Machine.resuming(self, fields, :key(key)), waiting.bytes, perform, max_steps)
+  @wake(waiting, :key(key), perform, max_steps)
 }
 
-// Raises the code at a waiting caller's wait. Otherwise it's just like `resume`, and so are its
-// claims.
+// Raises the code at a waiting caller's wait. Otherwise it's just like `resume`.
 pub fn Program.interrupt<E>(
   self,
   take waiting: Record,
@@ -143,68 +94,31 @@ pub fn Program.interrupt<E>(
   perform: fn(Str, [Int]) -> Int fails Busy | E,
   max_steps: Size? = default_max_steps,
 ) -> Outcome fails BadRecord | Fault | E {
-  claim if fails Fault(fault) { fault.cause != :out_of_steps or max_steps is not none }
-
-  claim if fails BadRecord(_) { ask never called } except [perform]
-
-  claim if not @recognizes(waiting) { fails BadRecord(_) }
-  claim if succeeds and result is :waiting(given) { @recognizes(given) and @bounds(given) }
-
-  claim every given: Record {
-    if @recognizes(given) and differ_in_one_byte(given.bytes, waiting.bytes) { fails BadRecord(_) }
-  } by {
-    checksum.changed_record_shows(given.bytes, waiting.bytes, @fingerprint)
+  spec end = End {
+    outcome: if succeeds { result } else { none },
+    fault: if fails Fault(fault) { fault } else { none },
+    is_refusal: fails BadRecord(_),
   }
 
-  claim every source: Script {
-    every stack: Stack {
-      if @runs(source) and @recognizes(waiting) and stack.is_saved_in(source, waiting.fields()) {
-        (not fails BadRecord(_))
-          and (if succeeds {
-            ends_with(
-              @after_wait(source, stack, :interrupt(code)),
-              max_steps,
-              actions_done(),
-              result,
-            )
-          })
-          and if fails Fault(fault) {
-            faults_with(
-              @after_wait(source, stack, :interrupt(code)),
-              max_steps,
-              actions_done(),
-              fault,
-            )
-          }
-      }
-    }
-  } except [perform]
-
-  claim every source: Script {
-    every stack: Stack {
-      if @runs(source)
-          and @recognizes(waiting)
-          and stack.is_saved_in(source, waiting.fields())
-          and @after_wait(source, stack, :interrupt(code)).is_too_deep() {
-        fails Fault(_) and ask never called
-      }
-    }
-  } except [perform]
-
-  claim (succeeds and result is :busy(_)) == (ask returned :busy and ask.calls.size == 1) except [
-    perform,
-  ]
-  claim (fails Fault { cause: :busy, .. }) == (ask returned :busy and ask.calls.size > 1) except [
-    perform,
-  ]
+  claim end.runs_out_only_under(max_steps) and end.gives_good_record(self)
+  claim end.refuses_wrong_record(self, waiting)
+  claim end.refuses_before_acting() and end.reports_busy(waiting.bytes) except [perform]
+  claim end.carries_on(self, waiting, :interrupt(code), max_steps) except [perform]
   claim before ask(_, _, _) { ask never returned :busy } except [perform]
 
-  claim if succeeds and result is :busy(kept) {
-    kept.bytes == waiting.bytes and actions_done().size == 0
-  } except [perform]
+  @wake(waiting, :interrupt(code), perform, max_steps)
+}
 
+inline fn Program.wake<E>(
+  self,
+  waiting: Record,
+  signal: Signal,
+  perform: fn(Str, [Int]) -> Int fails Busy | E,
+  max_steps: Size?,
+) -> Outcome fails BadRecord | Fault | E {
+  proof changed_record_is_not_recognized(self, waiting)
   fields = checksum.strip(waiting.bytes, @fingerprint) else fail BadRecord {}
-  @run(Machine.resuming(self, fields, :interrupt(code)), waiting.bytes, perform, max_steps)
+  @run(Machine.resuming(self, fields, signal), waiting.bytes, perform, max_steps)
 }
 
 // `resumed` is the record that the machine begins at, if there is one.
@@ -215,36 +129,25 @@ fn Program.run<E>(
   perform: fn(Str, [Int]) -> Int fails Busy | E,
   max_steps: Size?,
 ) -> Outcome fails BadRecord | Fault | E {
+  spec end = End {
+    outcome: if succeeds { result } else { none },
+    fault: if fails Fault(fault) { fault } else { none },
+    is_refusal: fails BadRecord(_),
+  }
+
   proved require machine.is_sound(self) and machine.saving.items().size == 0
-  claim if fails Fault(fault) { fault.cause != :out_of_steps or max_steps is not none }
+  claim end.runs_out_only_under(max_steps) and end.gives_good_record(self)
   claim if fails BadRecord(_) { machine.signal is not none }
-  claim if fails BadRecord(_) { ask never called } except [perform]
-  claim if succeeds and result is :waiting(given) { @recognizes(given) and @bounds(given) }
+  claim end.refuses_before_acting() and end.reports_busy(resumed) except [perform]
   claim every origin: Origin {
     if machine.tracks(self, origin, 0, []) {
-      (not fails BadRecord(_))
-        and (if succeeds { ends_with(origin, max_steps, actions_done(), result) })
-        and if fails Fault(fault) { faults_with(origin, max_steps, actions_done(), fault) }
-    }
-  } except [perform]
-
-  claim every origin: Origin {
-    if machine.tracks(self, origin, 0, []) and origin.is_too_deep() {
-      fails Fault(_) and ask never called
+      end.matches(origin, max_steps) and end.stops_if_too_deep(origin)
     }
   } except [perform]
 
   // An action that failed may still have taken effect, so it isn't tried again, and none follows.
   claim before ask(_, _, _) { ask never failed } except [perform]
-
   claim before ask(_, _, _) { ask never returned :busy } except [perform]
-  claim (succeeds and result is :busy(_))
-    == (ask returned :busy and ask.calls.size == 1 and resumed is not none) except [perform]
-  claim (fails Fault { cause: :busy, .. })
-    == (ask returned :busy and (ask.calls.size > 1 or resumed is none)) except [perform]
-  claim if succeeds and result is :busy(kept) {
-    resumed is some(bytes) and kept.bytes == bytes and actions_done().size == 0
-  } except [perform]
 
   var values = List<Int>(), steps_left = max_steps, has_acted = false
   spec var steps = paths.Steps { count: 0 }

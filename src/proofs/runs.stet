@@ -455,3 +455,13 @@ proof fn resume_is_tracked(
 
   simulation.begins_resuming(source, program.script, waiting, signal)
 }
+
+proof fn changed_record_is_not_recognized(program: Program, changed: Record) {
+  claim every given: Record {
+    if program.recognizes(given) and differ_in_one_byte(given.bytes, changed.bytes) {
+      not program.recognizes(changed)
+    }
+  } by {
+    checksum.changed_record_shows(given.bytes, changed.bytes, program.fingerprint)
+  }
+}
