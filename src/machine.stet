@@ -11,7 +11,7 @@
 //   stepping   what each instruction does
 
 part loading, runnable, running, promises, outcomes, stepping
-part proofs/loading, proofs/machine, proofs/runs
+part proofs/loading, proofs/machine, proofs/runs, proofs/progress
 
 import ./blocking { Action, Answers, Frame, Origin, Stack, Word, ends_at, runs_to }
 import ./bytecode

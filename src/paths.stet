@@ -5,7 +5,8 @@ part proofs/paths
 
 import ./script { ByWay, Handler, Instruction, Register, Script, Ways, raised, returned }
 
-// The length of a path, which has no limit.
+// A number of steps, along a path or in a run, for claims that say "after some number of steps".
+// `any steps: Int` would cover only 64 bits, but the Int in a spec type has no limit.
 pub spec data Steps { count: Int }
 
 // A function that doesn't exist has no code.

@@ -150,46 +150,25 @@ fn Program.run<E>(
   claim before ask(_, _, _) { ask never returned :busy } except [perform]
 
   var values = List<Int>(), steps_left = max_steps, has_acted = false
-  spec var steps = paths.Steps { count: 0 }
+  proof pace_begins(self, machine, max_steps)
   loop {
+    spec now = Progress { machine, steps_left, actions: actions_done() }
+
     decreases (steps_left else 0, machine.most_for_free(self))
-
-    // Under a limit, the measure counts down to an end.
-    invariant (steps_left is none) == (max_steps is none) and machine.most_for_free(self) >= 0
-
-    invariant if steps_left is some(left) and max_steps is some(limit) {
-      left == limit - steps.count
-    }
 
     // No script or record gets more calls in progress than the limit allows.
     invariant machine.depth() <= @max_depth
 
-    invariant machine.is_sound(self) and machine.has_room_to_pause(self)
+    invariant now.follows_from(old machine, self, max_steps)
     invariant has_acted == (ask called) and ask never returned :busy
-    invariant machine.signal is none or ((old machine).signal is not none and ask never called)
-    invariant every origin: Origin {
-      if (old machine).tracks(self, origin, 0, []) {
-        machine.tracks(self, origin, steps.count, actions_done())
-      }
-    }
+    invariant machine.signal is none or not has_acted
 
-    spec (before, left_before, taken, done) = (machine, steps_left, steps.count, actions_done())
-    spec steps = paths.Steps { count: taken + machine.cost(self) }
-    proof step_can_run(self, machine)
-    proof failures_are_tracked(self, machine, taken, done)
-    if steps_left is some(left) and @is_step[machine.function][machine.position] {
-      if left == 0 {
-        proof limit_is_reached(max_steps, taken, done, machine.fault(self, :out_of_steps))
-        fail machine.fault(self, :out_of_steps)
-      }
+    spec before = now
+    proof early_endings_match(self, max_steps, now)
+    machine.count_step(self, edit steps_left)
 
-      steps_left = left - 1
-    }
-
-    proof faults_fit(max_steps, steps, done)
     var answer = 0
     if machine.instruction(self) is :act(_, action, arguments) {
-      proof busy_is_tracked(self, machine, taken, done)
       machine.get_all(arguments, edit values)
       :done(given, _) = ask(@script.actions[action], values, perform) else {
         // Going back to the wait after an action would have that action done twice.
@@ -201,22 +180,28 @@ fn Program.run<E>(
       has_acted = true
     }
 
-    prove actions_done() == done + machine.actions(self, answer)
     status = machine.step(self, answer)
-    proof steps_keep_track(self, before, machine, taken, done, answer, status)
-    proof endings_fit(machine, max_steps, steps, actions_done())
-
-    // The loop's measure falls only under a limit, so it's proved from here, for proved.stet.
-    prove if status is :running and max_steps is not none {
-      (steps_left else 0) < (left_before else 0)
-        or (steps_left == left_before and machine.most_for_free(self) < before.most_for_free(self))
-    }
-
+    proof step_keeps_pace(
+      self,
+      max_steps,
+      before,
+      Progress { machine, steps_left, actions: actions_done() },
+      answer,
+      status,
+    )
     match status {
       :running => {}
       :finished(result) => return :finished(result)
       :paused => return :waiting(machine.seal(self))
     }
+  }
+}
+
+// If there's a limit, this takes a step from it for the next instruction, unless that's free.
+inline fn Machine.count_step(self, program: Program, edit steps_left: Size?) fails Fault {
+  if steps_left is some(left) and program.is_step[@function][@position] {
+    if left == 0 { fail @fault(program, :out_of_steps) }
+    steps_left = left - 1
   }
 }
 

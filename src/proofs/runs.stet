@@ -383,48 +383,6 @@ proof fn busy_is_tracked(program: Program, machine: Machine, steps: Int, actions
   }
 }
 
-proof fn limit_is_reached(max_steps: Size?, steps: Int, actions: [Action], fault: Fault) {
-  require max_steps is some(limit) and limit == steps, fault.cause == :out_of_steps
-  claim every origin: Origin {
-    if runs_out(origin, steps, actions, fault) { faults_with(origin, max_steps, actions, fault) }
-  }
-}
-
-// A fault in these steps is within the limit, and so is a caller who's kept in place of one.
-proof fn faults_fit(max_steps: Size?, steps: paths.Steps, actions: [Action]) {
-  require is_within(steps.count, max_steps)
-  claim every origin: Origin {
-    every fault: Fault {
-      if faults_after(origin, steps.count, actions, fault) {
-        faults_with(origin, max_steps, actions, fault)
-          and if fault.cause is :busy and actions.size == 0 {
-            every kept: Record { ends_with(origin, max_steps, actions, :busy(kept)) }
-          }
-      }
-    }
-  }
-}
-
-proof fn endings_fit(machine: Machine, max_steps: Size?, steps: paths.Steps, actions: [Action]) {
-  require is_within(steps.count, max_steps)
-  claim every origin: Origin {
-    every value: Word {
-      if returns_value(origin, steps.count, actions, value) {
-        ends_with(origin, max_steps, actions, :finished(value))
-      }
-    }
-  }
-
-  claim every origin: Origin {
-    every given: Record {
-      if machine.has_saved(origin, steps.count, actions)
-          and record.holds(given.fields(), 0, machine.saving.items()) {
-        ends_with(origin, max_steps, actions, :waiting(given))
-      }
-    }
-  }
-}
-
 proof fn start_is_tracked(program: Program, machine: Machine, source: Script, arguments: [Word]) {
   spec origin = program.at_start(source, machine.function, arguments)
   spec state = State { stack: origin.start, unread: [], written: [], ways: :both }
