@@ -40,24 +40,11 @@ spec fn Progress.has_taken(
     }
 }
 
-proof fn pace_is_shown(
-  program: Program,
-  origin: Origin,
-  max_steps: Size?,
-  now: Progress,
-  steps: paths.Steps,
-) {
-  require now.has_taken(steps.count, program, origin, max_steps)
-  claim now.keeps_pace(program, origin, max_steps)
-}
-
 proof fn pace_begins(program: Program, machine: Machine, max_steps: Size?) {
   spec now = Progress { machine, steps_left: max_steps, actions: [] }
 
   claim every origin: Origin {
     if machine.tracks(program, origin, 0, []) { now.keeps_pace(program, origin, max_steps) }
-  } by {
-    pace_is_shown(program, origin, max_steps, now, paths.Steps { count: 0 })
   }
 }
 
@@ -100,17 +87,8 @@ proof fn early_endings_match(program: Program, max_steps: Size?, now: Progress) 
       }
     } by {
       failures_are_tracked(program, machine, steps.count, now.actions)
-      if now.steps_left is some(0) and machine.cost(program) > 0 {
-        limit_is_reached(max_steps, steps.count, now.actions, machine.fault(program, :out_of_steps))
-      } else {
-        faults_fit(
-          max_steps,
-          paths.Steps { count: steps.count + machine.cost(program) },
-          now.actions,
-        )
-        if machine.next(program) is :act(_, _, _) {
-          busy_is_tracked(program, machine, steps.count, now.actions)
-        }
+      if machine.next(program) is :act(_, _, _) {
+        busy_is_tracked(program, machine, steps.count, now.actions)
       }
     }
   }
@@ -165,54 +143,9 @@ proof fn step_keeps_pace(
         after.may_have(status, program, origin, max_steps)
       }
     } by {
-      more = paths.Steps { count: steps.count + cost }
       steps_keep_track(
         program, before.machine, after.machine, steps.count, before.actions, answer, status,
       )
-      endings_fit(after.machine, max_steps, more, after.actions)
-      if status is :running { pace_is_shown(program, origin, max_steps, after, more) }
-    }
-  }
-}
-
-proof fn limit_is_reached(max_steps: Size?, steps: Int, actions: [Action], fault: Fault) {
-  require max_steps is some(limit) and limit == steps, fault.cause == :out_of_steps
-  claim every origin: Origin {
-    if runs_out(origin, steps, actions, fault) { faults_with(origin, max_steps, actions, fault) }
-  }
-}
-
-// A fault in these steps is within the limit, and so is a caller who's kept in place of one.
-proof fn faults_fit(max_steps: Size?, steps: paths.Steps, actions: [Action]) {
-  require is_within(steps.count, max_steps)
-  claim every origin: Origin {
-    every fault: Fault {
-      if faults_after(origin, steps.count, actions, fault) {
-        faults_with(origin, max_steps, actions, fault)
-          and if fault.cause is :busy and actions.size == 0 {
-            every kept: Record { ends_with(origin, max_steps, actions, :busy(kept)) }
-          }
-      }
-    }
-  }
-}
-
-proof fn endings_fit(machine: Machine, max_steps: Size?, steps: paths.Steps, actions: [Action]) {
-  require is_within(steps.count, max_steps)
-  claim every origin: Origin {
-    every value: Word {
-      if returns_value(origin, steps.count, actions, value) {
-        ends_with(origin, max_steps, actions, :finished(value))
-      }
-    }
-  }
-
-  claim every origin: Origin {
-    every given: Record {
-      if machine.has_saved(origin, steps.count, actions)
-          and record.holds(given.fields(), 0, machine.saving.items()) {
-        ends_with(origin, max_steps, actions, :waiting(given))
-      }
     }
   }
 }
