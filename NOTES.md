@@ -33,7 +33,8 @@ or it's the default of 1,000,000.
 - "May" is judged by paths, in "might wait" and in "may be read later". Both ways of a branch count, even
   after a test of a constant. Code that no path reaches doesn't count, and nor does what follows a call
   of a function that has no path to a `return`, or the `catch` of one that has no path that raises out.
-  If such a call might wait, the pass leaves that `catch` off.
+  If such a call might wait, the pass leaves that `catch` off. Every wait may raise, as may `raise` and all
+  arithmetic but `equal` and `less`.
 - Any use as an operand is a read, even if the result is never used, or the callee ignores the argument.
   A value that may be read is saved even if it's a constant.
 - For a call, `survey` lists what's saved if all of its callee's ways out are open, even if no wait below
@@ -48,8 +49,8 @@ or it's the default of 1,000,000.
   keeps them. A `dispatch` or a `restore` has to lead to a `dispatch`, a `restore`, a `receive` or a
   `resume`. Nothing else may lead to those four, not even a `catch`, and a function can't begin with one.
   Each `on_pause` that can be reached has to lead straight to a `save` or a pause, and each such `save` to
-  a pause, with not even a `jump` between. `save_by_way` counts as a `save`, and `restore_by_way` as a
-  `restore`.
+  a pause, with not even a `jump` between. Such a `save` may not name a register twice. `restore_by_way`
+  counts as a `restore`, and `save_by_way` as a `save`, with each of its three lists judged by itself.
 
 ### Raising and catching
 - A `catch` may name the register that's meant for the result, and its label may be the next instruction.
@@ -72,3 +73,10 @@ or it's the default of 1,000,000.
 - An interrupt that nothing catches gives the position of the `receive`. But if a `jump` follows that, as
   in what the pass emits, it gives the position before the jump's label.
 - If such code or a forged record returns to a call that was left out, the script finishes.
+- Each instruction is one step, but these are free:
+  - `receive`, `resume`, and every kind of `save` and `pause`
+  - a `dispatch`, unless one of its labels is at a `dispatch`
+  - either kind of `restore`, if it's just above a `receive` or a `resume`
+  - a `jump` that's just below a `receive` or a `resume`, unless its label is just below one too
+
+  So no loop is free, and a function that goes on resuming itself is stopped by `max_depth`.
