@@ -152,19 +152,19 @@ fn Program.run<E>(
   var values = List<Int>(), steps_left = max_steps, has_acted = false
   proof pace_begins(self, machine, max_steps)
   loop {
-    spec now = Progress { machine, steps_left, actions: actions_done() }
+    spec before = Progress { machine, steps_left, actions: actions_done() }
 
+    // This falls only under a limit, which is when proved.stet claims that a run ends.
     decreases (steps_left else 0, machine.most_for_free(self))
 
     // No script or record gets more calls in progress than the limit allows.
     invariant machine.depth() <= @max_depth
 
-    invariant now.follows_from(old machine, self, max_steps)
+    invariant before.follows_from(old machine, self, max_steps)
     invariant has_acted == (ask called) and ask never returned :busy
     invariant machine.signal is none or not has_acted
 
-    spec before = now
-    proof early_endings_match(self, max_steps, now)
+    proof early_endings_match(self, max_steps, before)
     machine.count_step(self, edit steps_left)
 
     var answer = 0
@@ -181,14 +181,8 @@ fn Program.run<E>(
     }
 
     status = machine.step(self, answer)
-    proof step_keeps_pace(
-      self,
-      max_steps,
-      before,
-      Progress { machine, steps_left, actions: actions_done() },
-      answer,
-      status,
-    )
+    spec after = Progress { machine, steps_left, actions: actions_done() }
+    proof step_keeps_pace(self, max_steps, before, after, answer, status)
     match status {
       :running => {}
       :finished(result) => return :finished(result)
